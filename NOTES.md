@@ -1,0 +1,12 @@
+# Notes
+
+## Open questions
+- SPEC.md doesn't say which characteristic polynomial it means. This package returns det(xI − A), whose leading coefficient is always 1, and not det(A − xI).
+- SPEC.md doesn't say how large an entry may be, so an entry may be an integer of any size.
+
+## Rules that must always hold
+1. Every determinant and every coefficient is exactly what plain big-integer arithmetic gives, with the right sign.
+2. A singular matrix has determinant 0, and no other matrix has, whichever primes divide its determinant.
+3. Work never stops until the product of the primes exceeds twice a proven bound on the answer's size.
+4. A lane that hits a zero pivot is finished separately. It's never dropped, and it never spoils another lane.
+5. The count of primes that's reported is the count that was needed, and no prime is counted twice.
