@@ -1,0 +1,87 @@
+// The plain versions that the tests compare against. They use std's big integers, and none of the
+// package's arithmetic.
+
+import big
+import ./integer { Integer }
+import ./matrix { Matrix }
+import ./natural { Natural }
+
+pub type Rows = List<List<big.Integer>>
+
+pub fn number(n: Int) -> big.Integer { big.Integer.from_int(n) }
+
+pub fn rows_of(rows: List<List<Int>>) -> Rows { rows.map(row => row.map(number)) }
+
+pub fn to_integer(n: big.Integer) -> Integer {
+  Integer.parse(n.decimal()) else panic("std wrote {n}, which isn't decimal")
+}
+
+pub fn to_matrix(rows: Rows) -> Matrix { Matrix.of(rows.map(row => row.map(to_integer))) }
+
+pub fn from_natural(n: Natural) -> big.Integer {
+  var total = number(0)
+  for limb in reverse n.limbs { total = total.shl(56).add_int(limb) }
+  total
+}
+
+// Bareiss's elimination, in which every division is exact.
+pub fn determinant(rows: Rows) -> big.Integer {
+  var a = copy rows, previous = number(1), sign = 1
+  for k in 0..a.size {
+    offset = a[k..].find_where(row => not row[k].is_zero()) else return number(0)
+    if offset > 0 {
+      a.swap(k, k + offset)
+      sign = -sign
+    }
+
+    for i in k + 1..a.size {
+      for j in k + 1..a.size {
+        a[i][j] = exact_quotient(a[i][j].mul(a[k][k]).sub(a[i][k].mul(a[k][j])), previous)
+      }
+    }
+
+    previous = a[k][k]
+  }
+
+  previous.mul_int(sign)
+}
+
+// The coefficients of det(xI - A), lowest first, by the method of Faddeev and LeVerrier. It has no
+// pivots, so it shares no cases with an elimination.
+pub fn characteristic_polynomial(rows: Rows) -> List<big.Integer> {
+  size = rows.size
+  var coefficients = List.filled(size + 1, number(1))
+  var power = List.filled(size, List.filled(size, number(0)))
+  for k in 1..=size {
+    for i in 0..size { power[i][i] = power[i][i].add(coefficients[size - k + 1]) }
+    power = product(rows, power)
+
+    var trace_sum = number(0)
+    for i in 0..size { trace_sum = trace_sum.add(power[i][i]) }
+    coefficients[size - k] = exact_quotient(trace_sum, number(-k))
+  }
+
+  coefficients
+}
+
+fn product(a: Rows, b: Rows) -> Rows {
+  a.map(row => List.filled_by(b.size, j => {
+    var total = number(0)
+    for k, entry in row { total = total.add(entry.mul(b[k][j])) }
+    total
+  }))
+}
+
+fn exact_quotient(n: big.Integer, divisor: big.Integer) -> big.Integer {
+  division = n.div_rem_truncated(divisor) else panic("divided by zero")
+  expect division.remainder.is_zero()
+  division.quotient
+}
+
+test "the plain versions agree with answers that were worked out by hand" {
+  rows = rows_of([[0, 2, 1], [3, -1, 4], [5, 0, 2]])
+  expect determinant(rows) == number(33)
+  expect characteristic_polynomial(rows) == [-33, -13, -1, 1].map(number)
+  expect determinant(rows_of([[1, 2], [2, 4]])) == number(0)
+  expect determinant([]) == number(1)
+}
