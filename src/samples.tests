@@ -1,0 +1,64 @@
+// Matrices for tests to draw.
+
+import big
+import random
+import ./plain { Rows, number }
+
+// The package's first primes. Entries that are multiples of them are zero in only some lanes.
+pub const first_primes: List<Int> = [
+  268_435_399, 268_435_367, 268_435_361, 268_435_337, 268_435_331, 268_435_313, 268_435_291,
+  268_435_273, 268_435_243, 268_435_183,
+]
+
+pub type Entries = signs | sparse | bytes | extreme | huge | prime_multiples
+pub type Shape = general | singular | triangular | two_blocks | long_column
+
+// Nine rows reach into a third tile of the elimination.
+pub type SmallSize = Int where 0 <= it <= 9
+
+pub data Sample { size: SmallSize, entries: Entries, shape: Shape, seed: Int }
+
+pub fn Sample.rows(self) -> Rows { draw(@size, @entries, @shape, @seed) }
+
+pub fn draw(size: Size, entries: Entries, shape: Shape, seed: Int) -> Rows {
+  var rng = random.new(seed), rows: Rows = []
+  for i in 0..size {
+    rows.push([])
+    for j in 0..size {
+      entry = draw_entry(entries, edit rng)
+      rows[i].push(match shape {
+        :triangular if i > j => number(0)
+        :two_blocks if j < size / 2 <= i => number(0)
+        :long_column if j == size / 2 => entry.shl(100)
+        else => entry
+      })
+    }
+  }
+
+  if shape is :singular and size > 1 {
+    copied = rng.below(size)
+    rows[(copied + 1 + rng.below(size - 1)) % size] = rows[copied].map(n => n.mul_int(-3))
+  }
+
+  rows
+}
+
+fn draw_entry(entries: Entries, edit rng: random.Rng) -> big.Integer {
+  sign = 1 - 2 * rng.below(2)
+  match entries {
+    :signs => number(sign)
+    :sparse => number(if rng.below(3) == 0 { sign } else { 0 })
+    :bytes => number(sign * rng.below(256))
+    :extreme =>
+      number(if sign < 0 { Int.min_value() } else { Int.max_value() }).mul_int(rng.below(2))
+    :huge => number(rng.below(1 << 60)).pow(rng.below(4)).mul_int(sign)
+    :prime_multiples => {
+      var entry = number(sign * rng.below(4))
+      for prime in first_primes {
+        if rng.below(4) == 0 { entry = entry.mul_int(prime) }
+      }
+
+      entry
+    }
+  }
+}
