@@ -1,0 +1,54 @@
+import big
+import ./plain { from_natural, number }
+import ./samples
+
+fn has_no_divisor(n: Int) -> Bool {
+  for divisor in 2..=n.isqrt() {
+    if n % divisor == 0 { return false }
+  }
+
+  true
+}
+
+fn product_of(primes: [Prime]) -> big.Integer {
+  var product = number(1)
+  for prime in primes { product = product.mul_int(prime) }
+  product
+}
+
+fn power_of_two(exponent: Size) -> Natural {
+  var n = Natural.of(u64(1) << (exponent % 32))
+  for _ in 0..exponent / 32 { n.multiply_add(1 << 32, 0) }
+  n
+}
+
+test "a window has the numbers that trial division calls prime" {
+  window = each(0, 1, window_count - 1)
+  top = prime_limit - 1 - window * window_size
+  expect sieve_window(window) == List.filled_by(window_size, at => top - at).filter(has_no_divisor)
+}
+
+test "the samples know the first primes" {
+  expect first_window[..samples.first_primes.size] == samples.first_primes
+}
+
+test "the product exceeds twice the bound, and wouldn't with one prime fewer" (bits: u8, n: u64) {
+  bound = power_of_two(bits).times(Natural.of(n))
+  primes = enough_for(bound.times(bound))
+  twice = from_natural(bound).mul_int(2)
+  expect product_of(primes).compare(twice) > 0
+  expect primes.is_empty() or product_of(primes[..primes.size - 1]).compare(twice) <= 0
+}
+
+test "a bound just over half of a product takes another prime" {
+  half = u64(first_window[0] * first_window[1] / 2)
+  expect enough_for(Natural.of(half).times(Natural.of(half))).size == 2
+  expect enough_for(Natural.of(half + 1).times(Natural.of(half + 1))).size == 3
+  expect enough_for(Natural.of(0)).is_empty()
+}
+
+test "the primes go on into the next window, and it's a failure if there's none" {
+  squared_bound = power_of_two(2 * prime_bits * (first_window.size + 2))
+  expect enough_for(squared_bound) == first_window + sieve_window(1)[..3]
+  expect enough_within(1, squared_bound) fails OutOfPrimes {}
+}
