@@ -1,0 +1,158 @@
+// Arithmetic modulo several primes at once, one in each lane of a vector.
+//
+// A residue x is kept in Montgomery's form, as x * 2^32 modulo its prime. Reducing a product then
+// takes two multiplications and a shift, and no division. A sum of products is reduced only once.
+
+import arrays
+import ./primes { Prime, prime_bits }
+
+pub const width = 8
+
+// A residue in each lane, below that lane's prime.
+pub type Lanes = [u32; width]
+
+// In each lane, a sum of products that hasn't been reduced.
+pub type Sums = [u64; width]
+
+// A set of lanes, with bit k for lane k.
+pub type LaneSet = u8
+
+pub const all_lanes: LaneSet = 0xff
+pub const zero: Lanes = [0; width]
+
+// A sum starts below 2^60, and is below that again after each `fold`. This many products, each
+// below 2^56, can be added to it before it might overflow.
+pub const products_per_fold = 240
+
+pub type Moduli {
+  pub readonly primes: Lanes,
+  // -1 / prime, modulo 2^32.
+  negated_inverses: Lanes,
+  // The forms of 1 and of 2^32.
+  pub readonly one: Lanes,
+  radix: Lanes,
+}
+
+pub fn Moduli.new(primes: [Prime; width]) -> Moduli {
+  one = arrays.map(primes, prime => (1 << 32) % prime)
+  var radix = zero
+  for k in 0..width { radix[k] = u32(one[k] * one[k] % primes[k]) }
+  Moduli {
+    primes: arrays.map(primes, prime => u32(prime)),
+    negated_inverses: arrays.map(primes, prime => negated_inverse(u32(prime))),
+    one: arrays.map(one, n => u32(n)),
+    radix,
+  }
+}
+
+// Newton's method. An odd number is its own inverse to 3 bits, and each step doubles that.
+fn negated_inverse(odd: u32) -> u32 {
+  var inverse = odd
+  for _ in 0..4 { inverse = inverse *% (2 -% odd *% inverse) }
+  0 -% inverse
+}
+
+// Returns `sum / 2^32` modulo the prime, if the sum is below `prime * 2^32`.
+inline fn montgomery(sum: u64, prime: u32, negated_inverse: u32) -> u32 {
+  multiple = u32.wrap(sum) *% negated_inverse
+  shifted = u32((sum +% u64(multiple) * u64(prime)) >> 32)
+  min(shifted, shifted -% prime)
+}
+
+// Returns a sum that reduces to `a`, for products to be added to.
+pub inline fn start_sum(a: Lanes) -> Sums {
+  var sums: Sums = [0; width]
+  for k in 0..width { sums[k] = u64(a[k]) << 32 }
+  sums
+}
+
+// The caller has to `fold` at least once in every `products_per_fold` calls.
+pub inline fn add_product(edit sums: Sums, a: Lanes, b: Lanes) {
+  for k in 0..width { sums[k] = sums[k] +% u64(a[k]) * u64(b[k]) }
+}
+
+// Makes room in a sum without changing its residue.
+pub inline fn Moduli.fold(self, edit sums: Sums) {
+  for k in 0..width {
+    sums[k] = u64(u32(sums[k] >> 32)) * u64(@one[k]) + u64(u32.wrap(sums[k]))
+  }
+}
+
+// The sums have to be just folded, or else of no more than 8 products.
+pub inline fn Moduli.reduce(self, sums: Sums) -> Lanes {
+  var reduced = zero
+  for k in 0..width {
+    reduced[k] = montgomery(sums[k], @primes[k], @negated_inverses[k])
+  }
+
+  reduced
+}
+
+pub inline fn Moduli.multiply(self, a: Lanes, b: Lanes) -> Lanes {
+  var sums: Sums = [0; width]
+  add_product(edit sums, a, b)
+  @reduce(sums)
+}
+
+pub inline fn Moduli.add(self, a: Lanes, b: Lanes) -> Lanes {
+  var total = zero
+  for k in 0..width { total[k] = min(a[k] +% b[k], a[k] +% b[k] -% @primes[k]) }
+  total
+}
+
+pub inline fn Moduli.negate(self, a: Lanes) -> Lanes {
+  var negated = zero
+  for k in 0..width {
+    negated[k] = if a[k] == 0 { 0 } else { @primes[k] -% a[k] }
+  }
+
+  negated
+}
+
+// Raises each lane to the power `prime - 2`, which by Fermat's little theorem inverts it. A lane
+// that's zero stays zero.
+pub simd fn Moduli.invert(self, a: Lanes) -> Lanes {
+  var inverse = @one, square = a
+  for bit in 0..prime_bits {
+    var factor = zero
+    for k in 0..width {
+      factor[k] = if ((@primes[k] -% 2) >> bit) & 1 == 1 { square[k] } else { @one[k] }
+    }
+
+    inverse = @multiply(inverse, factor)
+    square = @multiply(square, square)
+  }
+
+  inverse
+}
+
+// Returns the form of `n` in every lane.
+pub inline fn Moduli.encode(self, n: u32) -> Lanes { @multiply([n; width], @radix) }
+
+// Returns the ordinary remainders that `a` is the form of.
+pub inline fn Moduli.decode(self, a: Lanes) -> Lanes { @multiply(a, [1; width]) }
+
+pub inline fn nonzero_lanes(a: Lanes) -> LaneSet {
+  var lanes: LaneSet = 0
+  for k in 0..width {
+    lanes |= if a[k] != 0 { u8(1) << k } else { 0 }
+  }
+
+  lanes
+}
+
+// Returns the sum of `xs[i] * ys[i]`.
+pub inline fn Moduli.dot(self, xs: [Lanes], ys: [Lanes]) -> Lanes {
+  require xs.size == ys.size
+
+  var sums: Sums = [0; width]
+  for start in 0..xs.size by products_per_fold {
+    for at in start..min(start + products_per_fold, xs.size) {
+      add_product(edit sums, xs[at], ys[at])
+    }
+
+    @fold(edit sums)
+  }
+
+  @reduce(sums)
+}
