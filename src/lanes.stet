@@ -30,7 +30,7 @@ pub type Moduli {
   negated_inverses: Lanes,
   // The forms of 1 and of 2^32.
   pub readonly one: Lanes,
-  radix: Lanes,
+  pub readonly radix: Lanes,
 }
 
 pub fn Moduli.new(primes: [Prime; width]) -> Moduli {

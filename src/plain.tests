@@ -24,6 +24,11 @@ pub fn from_natural(n: Natural) -> big.Integer {
   total
 }
 
+pub fn remainder(n: big.Integer, prime: Int) -> u32 {
+  division = n.div_rem_floor(number(prime)) else panic("divided by zero")
+  u32(division.remainder.to_int() else panic("a remainder is larger than its divisor"))
+}
+
 // Bareiss's elimination, in which every division is exact.
 pub fn determinant(rows: Rows) -> big.Integer {
   var a = copy rows, previous = number(1), sign = 1

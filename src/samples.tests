@@ -2,7 +2,9 @@
 
 import big
 import random
+import ./lanes { Moduli, width }
 import ./plain { Rows, number }
+import ./primes { Prime }
 
 // The package's first primes. Entries that are multiples of them are zero in only some lanes.
 pub const first_primes: List<Int> = [
@@ -61,4 +63,11 @@ fn draw_entry(entries: Entries, edit rng: random.Rng) -> big.Integer {
       entry
     }
   }
+}
+
+// The first primes, one in each lane.
+pub fn first_moduli() -> Moduli {
+  var primes: [Prime; width] = [first_primes[0]; width]
+  for k in 0..width { primes[k] = first_primes[k] }
+  Moduli.new(primes)
 }

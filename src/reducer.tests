@@ -1,0 +1,19 @@
+import arrays
+import big
+import ./plain { number }
+import ./samples
+
+fn expect_right_residue(n: big.Integer) {
+  (moduli, entry) = (samples.first_moduli(), plain.to_integer(n))
+  residue = Reducer.new(moduli, entry.magnitude.limbs.size).residue(entry)
+  expect moduli.decode(residue) == arrays.map(moduli.primes, prime => plain.remainder(n, prime))
+}
+
+test "a residue is the plain remainder" (n: Int, exponent: u8) {
+  expect_right_residue(number(n).pow(each(1, exponent % 8)))
+}
+
+test "numbers whose limbs are all full don't overflow a sum" {
+  limbs = each(0, 1, 2, 119, 120, 121, 600)
+  expect_right_residue(number(1).shl(56 * limbs).sub_int(1).mul_int(each(1, -1)))
+}
