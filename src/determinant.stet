@@ -1,0 +1,165 @@
+// The determinant in every lane, by Gaussian elimination.
+//
+// It takes a panel of four columns at a time, and applies all the earlier steps to it at once. So
+// nearly all of the work is long sums of products, in tiles of four rows by four columns that stay
+// in registers. Only the multipliers are kept from one panel to the next.
+
+import ./lanes { Lanes, Moduli, Sums, products_per_fold, width }
+import ./matrix { Matrix }
+import ./pivots { Outcome, Pivots }
+import ./reducer { Reducer }
+
+const tile = 4
+
+// Four entries that are next to each other, in a row or in a column.
+type Strip = [Lanes; tile]
+
+// The matrix is padded to whole tiles with the identity, which leaves its determinant alone.
+type Elimination {
+  // For each position, the row of the matrix that swaps have brought there.
+  order: List<Size>,
+  // The columns that are being eliminated, with a strip for each row.
+  panel: List<Strip>,
+  // `multipliers[row / tile][step][row % tile]` times the step's pivot row is added to the row.
+  multipliers: List<List<Strip>>,
+  pivots: Pivots,
+  // The product of the pivots so far, with the sign of the swaps.
+  product: Lanes,
+}
+
+pub fn eliminate(matrix: Matrix, reducer: Reducer) -> Outcome {
+  moduli = reducer.moduli
+  size = matrix.size().round_up(tile)
+  var state = Elimination {
+    order: List.filled_by(size, row => row),
+    panel: List.filled(size, [lanes.zero; tile]),
+    multipliers: List.filled_by(size / tile, t => List.filled((t + 1) * tile, [lanes.zero; tile])),
+    pivots: Pivots.new(),
+    product: moduli.one,
+  }
+
+  for left in 0..size by tile {
+    state.load_panel(matrix, reducer, left)
+    state.apply_earlier_steps(moduli, left)
+    if not state.eliminate_panel(moduli, left) {
+      return Outcome { remainders: [lanes.zero], set_aside: state.pivots.set_aside() }
+    }
+  }
+
+  Outcome { remainders: [moduli.decode(state.product)], set_aside: state.pivots.set_aside() }
+}
+
+simd fn Elimination.load_panel(edit self, matrix: Matrix, reducer: Reducer, left: Size) {
+  for position, row in @order {
+    for j in 0..tile {
+      column = left + j
+      @panel[position][j] = if row < matrix.size() and column < matrix.size() {
+        reducer.residue(matrix.rows[row][column])
+      } else if row == column {
+        reducer.moduli.one
+      } else {
+        lanes.zero
+      }
+    }
+  }
+}
+
+simd fn Elimination.apply_earlier_steps(edit self, moduli: Moduli, left: Size) {
+  for t, multipliers in @multipliers {
+    top = t * tile
+    steps = min(top, left)
+    add_products(moduli, edit @panel[top..][..tile], multipliers[..steps], @panel[..top][..steps])
+    if top >= left { continue }
+
+    // These rows were pivots, so each also needs the steps of those above it in its own tile.
+    for step in top..top + tile - 1 {
+      pivot_row = @panel[step]
+      for row in step + 1..top + tile {
+        add_multiple(moduli, edit @panel[row], multipliers[step][row % tile], pivot_row, 0)
+      }
+    }
+  }
+}
+
+// Returns false if a column has no pivot, so that the determinant is zero in every live lane.
+simd fn Elimination.eliminate_panel(edit self, moduli: Moduli, left: Size) -> Bool {
+  for j in 0..tile {
+    step = left + j
+    chosen = @pivots.choose(step, @panel.size, row => @panel[row][j]) else return false
+    if chosen != step {
+      @swap_rows(step, chosen)
+      @product = moduli.negate(@product)
+    }
+
+    pivot_row = @panel[step]
+    @product = moduli.multiply(@product, pivot_row[j])
+    scale = moduli.negate(moduli.invert(pivot_row[j]))
+    for row in step + 1..@panel.size {
+      multiplier = moduli.multiply(@panel[row][j], scale)
+      @multipliers[row / tile][step][row % tile] = multiplier
+      add_multiple(moduli, edit @panel[row], multiplier, pivot_row, j + 1)
+    }
+  }
+
+  true
+}
+
+// Swaps the row at this step with a later one.
+fn Elimination.swap_rows(edit self, step: Size, other: Size) {
+  @order.swap(step, other)
+  @panel.swap(step, other)
+  for earlier in 0..step {
+    held = @multipliers[step / tile][earlier][step % tile]
+    @multipliers[step / tile][earlier][step % tile] =
+      replace(edit @multipliers[other / tile][earlier][other % tile], held)
+  }
+}
+
+// Adds a multiple of the pivot row to another, in the columns from `from` on.
+inline fn add_multiple(
+  moduli: Moduli,
+  edit row: Strip,
+  multiplier: Lanes,
+  pivot_row: Strip,
+  from: Size,
+) {
+  for j in from..tile {
+    row[j] = moduli.add(row[j], moduli.multiply(multiplier, pivot_row[j]))
+  }
+}
+
+// Adds the sum of `multipliers[step][i] * pivot_rows[step][j]` to `rows[i][j]`. This is the hot
+// loop.
+simd fn add_products(
+  moduli: Moduli,
+  edit rows: [Strip],
+  multipliers: [Strip],
+  pivot_rows: [Strip],
+) {
+  require rows.size == tile, multipliers.size == pivot_rows.size
+
+  if multipliers.is_empty() { return }
+
+  var sums: [[Sums; tile]; tile] = [[[0; width]; tile]; tile]
+  for i in 0..tile {
+    for j in 0..tile { sums[i][j] = lanes.start_sum(rows[i][j]) }
+  }
+
+  for start in 0..multipliers.size by products_per_fold {
+    for step in start..min(start + products_per_fold, multipliers.size) {
+      for i in 0..tile {
+        for j in 0..tile {
+          lanes.add_product(edit sums[i][j], multipliers[step][i], pivot_rows[step][j])
+        }
+      }
+    }
+
+    for i in 0..tile {
+      for j in 0..tile { moduli.fold(edit sums[i][j]) }
+    }
+  }
+
+  for i in 0..tile {
+    for j in 0..tile { rows[i][j] = moduli.reduce(sums[i][j]) }
+  }
+}

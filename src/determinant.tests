@@ -1,0 +1,33 @@
+import ./plain { Rows, rows_of }
+import ./samples { Sample, first_primes }
+
+// Checks each lane that was finished, and returns the others.
+fn checked_lanes_set_aside(rows: Rows) -> lanes.LaneSet {
+  matrix = plain.to_matrix(rows)
+  outcome = eliminate(matrix, Reducer.new(samples.first_moduli(), matrix.longest_entry()))
+  expected = plain.determinant(rows)
+  expect outcome.remainders.size == 1
+  for k in 0..width {
+    if (outcome.set_aside >> k) & 1 == 0 {
+      expect outcome.remainders[0][k] == plain.remainder(expected, first_primes[k])
+    }
+  }
+
+  outcome.set_aside
+}
+
+test "a lane that isn't set aside has the determinant's remainder" (sample: Sample) {
+  expect checked_lanes_set_aside(sample.rows()) != lanes.all_lanes
+}
+
+test "a pivot that's zero in every lane costs a swap, and no lane" (seed: Int) {
+  expect checked_lanes_set_aside(samples.draw(13, :sparse, :general, seed)) == 0
+}
+
+test "just the lanes that hit a zero pivot are set aside" {
+  (p, q) = (first_primes[1], first_primes[6])
+  expect checked_lanes_set_aside(rows_of([[p * q, 1], [1, 1]])) == 0b0100_0010
+
+  // Here the zero only appears after the first step.
+  expect checked_lanes_set_aside(rows_of([[1, 1, 0], [1, p + 1, 1], [0, 1, 1]])) == 0b0000_0010
+}

@@ -1,0 +1,33 @@
+// All lanes take their pivot from the same row, so that they can share each step. A lane in which
+// that entry is zero can't follow, and is set aside.
+
+import ./lanes { Lanes, LaneSet }
+
+// An answer's remainders. Those in a lane that was set aside mean nothing.
+pub data Outcome { remainders: List<Lanes>, set_aside: LaneSet }
+
+// There's always a live lane, so each elimination finishes at least one prime.
+pub type Pivots { live: LaneSet = lanes.all_lanes }
+  claim @live != 0
+
+pub fn Pivots.new() -> Pivots { Pivots {} }
+
+// Returns the first row in `from..to` whose entry isn't zero in every live lane, and sets aside the
+// lanes in which it is. Returns none if the live lanes have only zeros.
+pub inline fn Pivots.choose(edit self, from: Size, to: Size, entry: fn(Size) -> Lanes) -> Size? {
+  for row in from..to {
+    can_follow = @live & lanes.nonzero_lanes(entry(row))
+    if can_follow != 0 {
+      @live = can_follow
+      return row
+    }
+  }
+
+  none
+}
+
+pub fn Pivots.set_aside(self) -> LaneSet {
+  claim result != lanes.all_lanes
+
+  ~@live
+}
