@@ -33,7 +33,12 @@ pub type Moduli {
   pub readonly radix: Lanes,
 }
 
-pub fn Moduli.new(primes: [Prime; width]) -> Moduli {
+// Lanes that are left over repeat the first prime, and so do just what its lane does.
+pub fn Moduli.new(batch: [Prime]) -> Moduli {
+  require 1 <= batch.size <= width
+
+  var primes: [Prime; width] = [batch[0]; width]
+  primes[..batch.size].copy_from(batch)
   one = arrays.map(primes, prime => (1 << 32) % prime)
   var radix = zero
   for k in 0..width { radix[k] = u32(one[k] * one[k] % primes[k]) }
@@ -141,18 +146,27 @@ pub inline fn nonzero_lanes(a: Lanes) -> LaneSet {
   lanes
 }
 
-// Returns the sum of `xs[i] * ys[i]`.
-pub inline fn Moduli.dot(self, xs: [Lanes], ys: [Lanes]) -> Lanes {
-  require xs.size == ys.size
-
+// Returns the sum of `count` products, each of the pair that `factors` gives for its position.
+pub inline fn Moduli.sum_of_products(
+  self,
+  count: Size,
+  factors: fn(Size) -> (Lanes, Lanes),
+) -> Lanes {
   var sums: Sums = [0; width]
-  for start in 0..xs.size by products_per_fold {
-    for at in start..min(start + products_per_fold, xs.size) {
-      add_product(edit sums, xs[at], ys[at])
+  for start in 0..count by products_per_fold {
+    for at in start..min(start + products_per_fold, count) {
+      (a, b) = factors(at)
+      add_product(edit sums, a, b)
     }
 
     @fold(edit sums)
   }
 
   @reduce(sums)
+}
+
+pub inline fn Moduli.dot(self, xs: [Lanes], ys: [Lanes]) -> Lanes {
+  require xs.size == ys.size
+
+  @sum_of_products(xs.size, at => (xs[at], ys[at]))
 }

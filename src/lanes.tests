@@ -53,3 +53,7 @@ test "there's room for a whole run of products after the largest start" {
   moduli.fold(edit sums)
   expect moduli.reduce(sums) == expected
 }
+
+test "spare lanes repeat the first prime" {
+  expect Moduli.new(ends[3..5]).primes == arrays.map([3, 4, 3, 3, 3, 3, 3, 3], at => u32(ends[at]))
+}

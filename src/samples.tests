@@ -7,7 +7,7 @@ import ./plain { Rows, number }
 import ./primes { Prime }
 
 // The package's first primes. Entries that are multiples of them are zero in only some lanes.
-pub const first_primes: List<Int> = [
+pub const first_primes: List<Prime> = [
   268_435_399, 268_435_367, 268_435_361, 268_435_337, 268_435_331, 268_435_313, 268_435_291,
   268_435_273, 268_435_243, 268_435_183,
 ]
@@ -66,8 +66,4 @@ fn draw_entry(entries: Entries, edit rng: random.Rng) -> big.Integer {
 }
 
 // The first primes, one in each lane.
-pub fn first_moduli() -> Moduli {
-  var primes: [Prime; width] = [first_primes[0]; width]
-  for k in 0..width { primes[k] = first_primes[k] }
-  Moduli.new(primes)
-}
+pub fn first_moduli() -> Moduli { Moduli.new(first_primes[..width]) }
