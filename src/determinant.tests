@@ -8,7 +8,7 @@ fn checked_lanes_set_aside(rows: Rows) -> lanes.LaneSet {
   expected = plain.determinant(rows)
   expect outcome.remainders.size == 1
   for k in 0..width {
-    if (outcome.set_aside >> k) & 1 == 0 {
+    if not outcome.has_set_aside(k) {
       expect outcome.remainders[0][k] == plain.remainder(expected, first_primes[k])
     }
   }

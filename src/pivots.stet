@@ -6,6 +6,8 @@ import ./lanes { Lanes, LaneSet }
 // An answer's remainders. Those in a lane that was set aside mean nothing.
 pub data Outcome { remainders: List<Lanes>, set_aside: LaneSet }
 
+pub fn Outcome.has_set_aside(self, lane: Size) -> Bool { (@set_aside >> lane) & 1 == 1 }
+
 // There's always a live lane, so each elimination finishes at least one prime.
 pub type Pivots { live: LaneSet = lanes.all_lanes }
   claim @live != 0
