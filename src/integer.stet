@@ -7,7 +7,7 @@ const group_digits = 16
 const group_base = 10_000_000_000_000_000
 
 // A whole number of any size. Zero isn't negative, so `==` compares values.
-pub type Integer { pub readonly is_negative: Bool, pub readonly magnitude: Natural }
+pub type Integer { pub readonly is_negative: Bool, internal readonly magnitude: Natural }
 
 pub Integer is Equal
 
