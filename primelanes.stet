@@ -1,4 +1,4 @@
-// Exact determinants of integer matrices.
+// Exact determinants and characteristic polynomials of integer matrices.
 //
 // Each lane of a vector does the same elimination modulo a different small prime, and the answer is
 // rebuilt from the remainders. So no number grows large until the very end.
@@ -9,6 +9,7 @@ import parallel
 import ./src/batch
 import ./src/bound
 import ./src/determinant as gaussian
+import ./src/hessenberg
 import ./src/integer
 import ./src/lanes
 import ./src/matrix as matrices
@@ -36,6 +37,12 @@ pub fn determinant(matrix: Matrix) -> Answer<Integer> fails OutOfPrimes {
   Answer { value, primes_needed, primes_set_aside } =
     solve(matrix, bound.squared_determinant_bound(matrix), 1, gaussian.eliminate)
   Answer { value: value[0], primes_needed, primes_set_aside }
+}
+
+// Returns the exact coefficients of det(xI - A). That of x^k is at position k, so there's one more
+// than the matrix has rows, and the last is 1.
+pub fn characteristic_polynomial(matrix: Matrix) -> Answer<List<Integer>> fails OutOfPrimes {
+  solve(matrix, bound.squared_coefficient_bound(matrix), matrix.size() + 1, hessenberg.eliminate)
 }
 
 // Returns the `count` numbers whose remainders `eliminate` finds, if none exceeds the bound.

@@ -61,3 +61,38 @@ test "a prime that hits a zero pivot is counted, and finished" {
   expect determinant(Matrix.of_ints([[p, 2], [3, 1]]))
     == Answer { value: Integer.of(p - 6), primes_needed: 2, primes_set_aside: 1 }
 }
+
+fn polynomial_text(rows: List<List<Int>>) -> Text {
+  characteristic_polynomial(Matrix.of_ints(rows)).value.map(n => n.text()).join(" ")
+}
+
+test polynomial_text {
+  []                                 => "1"
+  [[5]]                              => "-5 1"
+  [[0, 0], [0, 0]]                   => "0 0 1"
+  [[1, 0, 0], [0, 1, 0], [0, 0, 1]]  => "-1 3 -3 1"
+  [[0, 0, 0], [1, 0, 0], [0, 1, 0]]  => "0 0 0 1"
+  [[1, 2, 3], [4, 5, 6], [7, 8, 9]]  => "0 -18 -15 1"
+  [[0, 2, 1], [3, -1, 4], [5, 0, 2]] => "-33 -13 -1 1"
+}
+
+fn expect_plain_polynomial(rows: plain.Rows) {
+  expect characteristic_polynomial(to_matrix(rows)).value
+    == plain.characteristic_polynomial(rows).map(to_integer)
+}
+
+test "a characteristic polynomial equals the plain big-integer one" (sample: Sample) {
+  expect_plain_polynomial(sample.rows())
+}
+
+test "every kind of sample has the plain characteristic polynomial" {
+  expect_plain_polynomial(
+    samples.draw(each(2, 7), each(samples.Entries.all), each(samples.Shape.all), 1)
+  )
+}
+
+test "a polynomial's primes that hit a zero pivot are counted, and finished" {
+  p = first_primes[0]
+  expect characteristic_polynomial(Matrix.of_ints([[1, 2], [p, 3]]))
+    == Answer { value: [3 - 2 * p, -4, 1].map(Integer.of), primes_needed: 2, primes_set_aside: 1 }
+}

@@ -1,0 +1,126 @@
+// The characteristic polynomial in every lane, by elimination to Hessenberg form.
+//
+// It finds L and H with A L = L H, a column at a time. L is lower triangular with ones on its
+// diagonal, and H is zero below its subdiagonal. H is similar to A, so it has the same polynomial,
+// and its columns give that by a recurrence. In this order all of the work is long sums of
+// products.
+
+import ./integer { Integer }
+import ./lanes { Lanes, Moduli }
+import ./matrix { Matrix }
+import ./pivots { Outcome, Pivots }
+import ./reducer { Reducer }
+
+type Elimination {
+  // Step k is the last to need column k of A, and leaves column k + 1 of L below the diagonal
+  // there.
+  rows: List<List<Lanes>>,
+  // At step k, the first k + 1 entries of H's column k, negated, and then the rest of L's column k
+  // from its diagonal down. What's left of A L - L H in a row is then one sum of products.
+  vector: List<Lanes>,
+  pivots: Pivots,
+}
+
+// Polynomial k is a multiple of the characteristic polynomial of H's first k rows and columns.
+type Polynomials {
+  // `coefficients[degree][k - degree]` belongs to polynomial k.
+  coefficients: List<List<Lanes>>,
+  // A zero on H's subdiagonal starts a new block, which needs none of the polynomials before it.
+  block_start: Size,
+  // The last polynomial times this has 1 as its leading coefficient.
+  scale: Lanes,
+}
+
+// The remainders are those of the coefficients of det(xI - A), lowest first.
+pub fn eliminate(matrix: Matrix, reducer: Reducer) -> Outcome {
+  moduli = reducer.moduli
+  var state = Elimination {
+    rows: matrix.rows.map(row => residues(row, reducer)),
+    vector: List.filled(matrix.size() + 1, lanes.zero),
+    pivots: Pivots.new(),
+  }
+
+  var polynomials = Polynomials { coefficients: [[moduli.one]], block_start: 0, scale: moduli.one }
+  for step in 0..matrix.size() {
+    state.find_column(moduli, step)
+    pivot = state.take_pivot(moduli, step)
+    polynomials.push(moduli, state.vector[..step + 1], pivot)
+  }
+
+  Outcome { remainders: polynomials.last(moduli), set_aside: state.pivots.set_aside() }
+}
+
+simd fn residues(row: [Integer], reducer: Reducer) -> List<Lanes> {
+  var out = List.filled(row.size, lanes.zero)
+  for at, entry in row { out[at] = reducer.residue(entry) }
+  out
+}
+
+// Finds H's column down to the diagonal. Below that, it leaves L's next column, not yet scaled.
+simd fn Elimination.find_column(edit self, moduli: Moduli, step: Size) {
+  size = @rows.size
+  @vector[step + 1] = moduli.one
+  for row in step + 1..size {
+    @vector[row + 1] = if step > 0 { @rows[row][step - 1] } else { lanes.zero }
+  }
+
+  for row in 0..step + 1 {
+    // L's first column is zero below its diagonal, and isn't stored.
+    known = max(row - 1, 0)
+    from_a = moduli.dot(@rows[row][step..], @vector[step + 1..])
+    from_l = moduli.dot(@rows[row][..known], @vector[1..known + 1])
+    @vector[row] = moduli.negate(moduli.add(from_a, from_l))
+  }
+
+  for row in step + 1..size { @rows[row][step] = moduli.dot(@rows[row], @vector[1..]) }
+}
+
+// An entry of H's subdiagonal that isn't zero.
+type Pivot { value: Lanes, inverse: Lanes }
+
+// Brings a pivot to the subdiagonal, and scales L's next column by it. Returns none if there are
+// only zeros below the diagonal.
+simd fn Elimination.take_pivot(edit self, moduli: Moduli, step: Size) -> Pivot? {
+  next = step + 1
+  chosen = try @pivots.choose(next, @rows.size, row => @rows[row][step])
+  if chosen != next {
+    // Swapping the same two columns keeps the matrix similar.
+    @rows.swap(next, chosen)
+    for edit row in @rows { row.swap(next, chosen) }
+  }
+
+  value = @rows[next][step]
+  inverse = moduli.invert(value)
+  for row in next + 1..@rows.size {
+    @rows[row][step] = moduli.multiply(@rows[row][step], inverse)
+  }
+
+  Pivot { value, inverse }
+}
+
+// The next polynomial is x times the last, less each one in the block times its entry of H's
+// column, all divided by the pivot.
+simd fn Polynomials.push(edit self, moduli: Moduli, negated_column: [Lanes], pivot: Pivot?) {
+  next = negated_column.size
+  inverse = pivot?.inverse else moduli.one
+  @coefficients.push([])
+
+  for degree in 0..next + 1 {
+    first = max(degree, @block_start)
+    shifted = if degree > 0 { @coefficients[degree - 1][next - degree] } else { lanes.zero }
+    rest = moduli.dot(@coefficients[degree][first - degree..], negated_column[first..])
+    @coefficients[degree].push(moduli.multiply(moduli.add(shifted, rest), inverse))
+  }
+
+  match pivot {
+    some(found) => @scale = moduli.multiply(@scale, found.value)
+    none => @block_start = next
+  }
+}
+
+// Returns the ordinary remainders of the last polynomial, with 1 as its leading coefficient.
+simd fn Polynomials.last(self, moduli: Moduli) -> List<Lanes> {
+  @coefficients.map(
+    of_degree => moduli.decode(moduli.multiply(of_degree[of_degree.size - 1], @scale))
+  )
+}
