@@ -2,7 +2,7 @@
 //
 // It takes a panel of four columns at a time, and applies all the earlier steps to it at once. So
 // nearly all of the work is long sums of products, in tiles of four rows by four columns that stay
-// in registers. Only the multipliers are kept from one panel to the next.
+// in registers. Only the multipliers are kept from one block of panels to the next.
 
 import ./lanes { Lanes, Moduli, Sums, products_per_fold, width }
 import ./matrix { Matrix }
@@ -11,15 +11,23 @@ import ./reducer { Reducer }
 
 const tile = 4
 
+// The multipliers of a large matrix don't fit in the cache. Loading several panels together lets
+// each be used several times when it's fetched.
+const panels_per_block = 4
+const block = panels_per_block * tile
+
 // Four entries that are next to each other, in a row or in a column.
 type Strip = [Lanes; tile]
+
+// Four columns, with a strip for each row.
+type Panel = List<Strip>
 
 // The matrix is padded to whole tiles with the identity, which leaves its determinant alone.
 type Elimination {
   // For each position, the row of the matrix that swaps have brought there.
   order: List<Size>,
-  // The columns that are being eliminated, with a strip for each row.
-  panel: List<Strip>,
+  // The block of columns that's being eliminated.
+  panels: List<Panel>,
   // `multipliers[row / tile][step][row % tile]` times the step's pivot row is added to the row.
   multipliers: List<List<Strip>>,
   pivots: Pivots,
@@ -32,72 +40,94 @@ pub fn eliminate(matrix: Matrix, reducer: Reducer) -> Outcome {
   size = matrix.size().round_up(tile)
   var state = Elimination {
     order: List.filled_by(size, row => row),
-    panel: List.filled(size, [lanes.zero; tile]),
+    panels: List.filled(panels_per_block, List.filled(size, [lanes.zero; tile])),
     multipliers: List.filled_by(size / tile, t => List.filled((t + 1) * tile, [lanes.zero; tile])),
     pivots: Pivots.new(),
     product: moduli.one,
   }
 
-  for left in 0..size by tile {
-    state.load_panel(matrix, reducer, left)
-    state.apply_earlier_steps(moduli, left)
-    if not state.eliminate_panel(moduli, left) {
-      return Outcome { remainders: [lanes.zero], set_aside: state.pivots.set_aside() }
+  for start in 0..size by block {
+    state.panels.truncate((size - start) / tile)
+    state.load_block(matrix, reducer, start)
+    apply_steps(moduli, edit state.panels, state.multipliers, 0, start)
+    for at in 0..state.panels.size {
+      left = start + at * tile
+      apply_steps(moduli, edit state.panels[at..at + 1], state.multipliers, start, left)
+      if not state.eliminate_panel(moduli, at, left) {
+        return Outcome { remainders: [lanes.zero], set_aside: state.pivots.set_aside() }
+      }
     }
   }
 
   Outcome { remainders: [moduli.decode(state.product)], set_aside: state.pivots.set_aside() }
 }
 
-simd fn Elimination.load_panel(edit self, matrix: Matrix, reducer: Reducer, left: Size) {
+simd fn Elimination.load_block(edit self, matrix: Matrix, reducer: Reducer, start: Size) {
   for position, row in @order {
-    for j in 0..tile {
-      column = left + j
-      @panel[position][j] = if row < matrix.size() and column < matrix.size() {
-        reducer.residue(matrix.rows[row][column])
-      } else if row == column {
-        reducer.moduli.one
-      } else {
-        lanes.zero
+    for at, edit panel in @panels {
+      for j in 0..tile {
+        column = start + at * tile + j
+        panel[position][j] = if row < matrix.size() and column < matrix.size() {
+          reducer.residue(matrix.rows[row][column])
+        } else if row == column {
+          reducer.moduli.one
+        } else {
+          lanes.zero
+        }
       }
     }
   }
 }
 
-simd fn Elimination.apply_earlier_steps(edit self, moduli: Moduli, left: Size) {
-  for t, multipliers in @multipliers {
+// Applies the steps in `from..to`, which are whole tiles, to panels that have had the earlier ones.
+simd fn apply_steps(
+  moduli: Moduli,
+  edit panels: [Panel],
+  multipliers: [List<Strip>],
+  from: Size,
+  to: Size,
+) {
+  for t in from / tile..multipliers.size {
     top = t * tile
-    steps = min(top, left)
-    add_products(moduli, edit @panel[top..][..tile], multipliers[..steps], @panel[..top][..steps])
-    if top >= left { continue }
+    end = min(top, to)
+    for edit panel in panels {
+      add_products(
+        moduli,
+        edit panel[top..][..tile],
+        multipliers[t][from..end],
+        panel[..top][from..end],
+      )
+      if top >= to { continue }
 
-    // These rows were pivots, so each also needs the steps of those above it in its own tile.
-    for step in top..top + tile - 1 {
-      pivot_row = @panel[step]
-      for row in step + 1..top + tile {
-        add_multiple(moduli, edit @panel[row], multipliers[step][row % tile], pivot_row, 0)
+      // These rows were pivots, so each also needs the steps of those above it in its own tile.
+      for step in top..top + tile - 1 {
+        pivot_row = panel[step]
+        for row in step + 1..top + tile {
+          add_multiple(moduli, edit panel[row], multipliers[t][step][row % tile], pivot_row, 0)
+        }
       }
     }
   }
 }
 
 // Returns false if a column has no pivot, so that the determinant is zero in every live lane.
-simd fn Elimination.eliminate_panel(edit self, moduli: Moduli, left: Size) -> Bool {
+simd fn Elimination.eliminate_panel(edit self, moduli: Moduli, at: Size, left: Size) -> Bool {
   for j in 0..tile {
     step = left + j
-    chosen = @pivots.choose(step, @panel.size, row => @panel[row][j]) else return false
+    chosen = @pivots.choose(step, @order.size, row => @panels[at][row][j]) else return false
     if chosen != step {
       @swap_rows(step, chosen)
       @product = moduli.negate(@product)
     }
 
-    pivot_row = @panel[step]
+    edit panel = @panels[at]
+    pivot_row = panel[step]
     @product = moduli.multiply(@product, pivot_row[j])
     scale = moduli.negate(moduli.invert(pivot_row[j]))
-    for row in step + 1..@panel.size {
-      multiplier = moduli.multiply(@panel[row][j], scale)
+    for row in step + 1..panel.size {
+      multiplier = moduli.multiply(panel[row][j], scale)
       @multipliers[row / tile][step][row % tile] = multiplier
-      add_multiple(moduli, edit @panel[row], multiplier, pivot_row, j + 1)
+      add_multiple(moduli, edit panel[row], multiplier, pivot_row, j + 1)
     }
   }
 
@@ -107,7 +137,7 @@ simd fn Elimination.eliminate_panel(edit self, moduli: Moduli, left: Size) -> Bo
 // Swaps the row at this step with a later one.
 fn Elimination.swap_rows(edit self, step: Size, other: Size) {
   @order.swap(step, other)
-  @panel.swap(step, other)
+  for edit panel in @panels { panel.swap(step, other) }
   for earlier in 0..step {
     held = @multipliers[step / tile][earlier][step % tile]
     @multipliers[step / tile][earlier][step % tile] =

@@ -31,3 +31,9 @@ test "just the lanes that hit a zero pivot are set aside" {
   // Here the zero only appears after the first step.
   expect checked_lanes_set_aside(rows_of([[1, 1, 0], [1, p + 1, 1], [0, 1, 1]])) == 0b0000_0010
 }
+
+test "steps and swaps carry over from one block to the next" {
+  entries = each(samples.Entries.sparse, :bytes)
+  rows = samples.draw(each(block, block + 1, 2 * block + 5), entries, each(:general, :singular), 1)
+  expect checked_lanes_set_aside(rows) == 0
+}
