@@ -7,7 +7,7 @@ pub module
 
 import parallel
 import ./src/batch
-import ./src/bound
+import ./src/bound as bounds
 import ./src/determinant as gaussian
 import ./src/hessenberg
 import ./src/integer
@@ -35,32 +35,32 @@ pub data Answer<T> { value: T, primes_needed: Size, primes_set_aside: Size }
 // Returns the exact determinant. That of a matrix with no rows is 1.
 pub fn determinant(matrix: Matrix) -> Answer<Integer> fails OutOfPrimes {
   Answer { value, primes_needed, primes_set_aside } =
-    solve(matrix, bound.squared_determinant_bound(matrix), 1, gaussian.eliminate)
+    solve(matrix, bounds.of_determinant(matrix), 1, gaussian.eliminate)
   Answer { value: value[0], primes_needed, primes_set_aside }
 }
 
 // Returns the exact coefficients of det(xI - A). That of x^k is at position k, so there's one more
 // than the matrix has rows, and the last is 1.
 pub fn characteristic_polynomial(matrix: Matrix) -> Answer<List<Integer>> fails OutOfPrimes {
-  solve(matrix, bound.squared_coefficient_bound(matrix), matrix.size() + 1, hessenberg.eliminate)
+  solve(matrix, bounds.of_coefficients(matrix), matrix.size() + 1, hessenberg.eliminate)
 }
 
 // Returns the `count` numbers whose remainders `eliminate` finds, if none exceeds the bound.
 fn solve(
   matrix: Matrix,
-  squared_bound: Natural,
+  bound: Natural,
   count: Size,
   eliminate: pure fn(Matrix, Reducer) -> Outcome,
 ) -> Answer<List<Integer>> fails OutOfPrimes {
-  chosen = primes.enough_for(squared_bound)
+  chosen = primes.enough_for(bound)
   longest = matrix.longest_entry()
-  batches = parallel.map(chosen.chunks(lanes.width).list(), of_batch => {
+  batches = parallel.map(chosen.primes.chunks(lanes.width).list(), of_batch => {
     batch.finish(of_batch, moduli => eliminate(matrix, Reducer.new(moduli, longest)))
   })
 
   Answer {
     value: rebuild.from_remainders(chosen, batches.map(finished => finished.remainders), count),
-    primes_needed: chosen.size,
+    primes_needed: chosen.primes.size,
     primes_set_aside: batches.sum(finished => finished.set_aside),
   }
 }

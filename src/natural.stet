@@ -36,22 +36,21 @@ pub fn Natural.multiply_add(edit self, factor: Limb, addend: Limb) {
 
   var carry = addend
   for at in 0..@limbs.size {
-    (carry, @limbs[at]) = split_product(@limbs[at], factor, carry, 0)
+    total = i128(@limbs[at]) * factor + carry
+    @limbs[at] = Int(total & (base - 1))
+    carry = Int(total >> limb_bits)
   }
 
   if carry > 0 { @limbs.push(carry) }
 }
 
-// Adds `a * b` to this number.
-pub fn Natural.add_product(edit self, a: Natural, b: Natural) {
-  for shift, factor in b.limbs { add_multiple(edit @limbs, a.limbs, factor, shift) }
-  trim(edit @limbs)
-}
+// Returns this number times `2^bits`.
+pub fn Natural.shifted_left(self, bits: Size) -> Natural {
+  if @is_zero() { return self }
 
-pub fn Natural.times(self, other: Natural) -> Natural {
-  var product = Natural.of(0)
-  product.add_product(self, other)
-  product
+  var shifted = Natural { limbs: List<Limb>.filled(bits / limb_bits, 0) + @limbs }
+  shifted.multiply_add(1 << (bits % limb_bits), 0)
+  shifted
 }
 
 pub fn Natural.minus(self, other: Natural) -> Natural {
@@ -81,30 +80,6 @@ pub fn Natural.divide(edit self, divisor: Limb) -> Limb {
 
   trim(edit @limbs)
   remainder
-}
-
-// Returns the high and the low limb of `a * b + c + d`.
-inline fn split_product(a: Limb, b: Limb, c: Limb, d: Limb) -> (Limb, Limb) {
-  total = i128(a) * b + (c + d)
-  (Int(total >> limb_bits), Int(total & (base - 1)))
-}
-
-// Adds `limbs * factor`, moved up by `shift` limbs, to `total`.
-fn add_multiple(edit total: List<Limb>, limbs: [Limb], factor: Limb, shift: Size) {
-  end = shift + limbs.size
-  total.grow_to(end, 0)
-
-  var carry: Limb = 0
-  for at, limb in limbs {
-    (carry, total[shift + at]) = split_product(limb, factor, total[shift + at], carry)
-  }
-
-  for at in end..total.size {
-    if carry == 0 { return }
-    (carry, total[at]) = split_product(0, 0, total[at], carry)
-  }
-
-  if carry > 0 { total.push(carry) }
 }
 
 fn trim(edit limbs: List<Limb>) {

@@ -40,13 +40,9 @@ test "comparing and subtracting agree with std" (first: Pieces, second: Pieces) 
   }
 }
 
-test "products agree with std" (first: Pieces, second: Pieces, third: Pieces) {
-  (a, b, c) = (natural_of(first), natural_of(second), natural_of(third))
-  expect a.times(b).plain() == a.plain().mul(b.plain())
-
-  var total = copy c
-  total.add_product(a, b)
-  expect total.plain() == a.plain().mul(b.plain()).add(c.plain())
+test "shifting agrees with std" (pieces: Pieces, bits: u8) {
+  n = natural_of(pieces)
+  expect n.shifted_left(bits).plain() == n.plain().shl(bits)
 }
 
 test "multiplying by a limb agrees with std, and dividing undoes it" (
@@ -67,7 +63,7 @@ test "multiplying by a limb agrees with std, and dividing undoes it" (
 
 test "a carry runs through every full limb" {
   var n = natural_of([:full, :full, :full])
-  n.add_product(Natural.of(1), Natural.of(1))
+  n.multiply_add(1, 1)
   expect n.limbs == [0, 0, 0, 1]
   expect n.minus(Natural.of(1)) == natural_of([:full, :full, :full])
 }

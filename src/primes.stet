@@ -24,25 +24,26 @@ pub OutOfPrimes is Shown {
   }
 }
 
+// Primes that all differ, and their product.
+pub type Chosen { pub readonly primes: List<Prime>, pub readonly product: Natural }
+
 // Returns the fewest primes whose product exceeds twice the bound. A number within the bound is
 // then the only one with its remainders, whatever its sign.
-pub fn enough_for(squared_bound: Natural) -> List<Prime> fails OutOfPrimes {
-  enough_within(window_count, squared_bound)
-}
+pub fn enough_for(bound: Natural) -> Chosen fails OutOfPrimes { enough_within(window_count, bound) }
 
-fn enough_within(windows: Size, squared_bound: Natural) -> List<Prime> fails OutOfPrimes {
+fn enough_within(windows: Size, bound: Natural) -> Chosen fails OutOfPrimes {
   require windows <= window_count
 
-  squared_goal = squared_bound.times(Natural.of(4))
-  var chosen = List<Prime>(), squared_product = Natural.of(1)
-  if squared_goal.is_less_than(squared_product) { return chosen }
+  goal = bound.shifted_left(1)
+  var chosen = Chosen { primes: [], product: Natural.of(1) }
+  if goal.is_less_than(chosen.product) { return chosen }
 
   for window in 0..windows {
     candidates = if window == 0 { first_window } else { sieve_window(window) }
     for prime in candidates {
-      chosen.push(prime)
-      squared_product.multiply_add(prime * prime, 0)
-      if squared_goal.is_less_than(squared_product) { return chosen }
+      chosen.primes.push(prime)
+      chosen.product.multiply_add(prime, 0)
+      if goal.is_less_than(chosen.product) { return chosen }
     }
   }
 

@@ -16,12 +16,6 @@ fn product_of(primes: [Prime]) -> big.Integer {
   product
 }
 
-fn power_of_two(exponent: Size) -> Natural {
-  var n = Natural.of(u64(1) << (exponent % 32))
-  for _ in 0..exponent / 32 { n.multiply_add(1 << 32, 0) }
-  n
-}
-
 test "a window has the numbers that trial division calls prime" {
   window = each(0, 1, window_count - 1)
   top = prime_limit - 1 - window * window_size
@@ -33,8 +27,10 @@ test "the samples know the first primes" {
 }
 
 test "the product exceeds twice the bound, and wouldn't with one prime fewer" (bits: u8, n: u64) {
-  bound = power_of_two(bits).times(Natural.of(n))
-  primes = enough_for(bound.times(bound))
+  bound = Natural.of(n).shifted_left(bits)
+  Chosen { primes, product } = enough_for(bound)
+  expect from_natural(product) == product_of(primes)
+
   twice = from_natural(bound).mul_int(2)
   expect product_of(primes).compare(twice) > 0
   expect primes.is_empty() or product_of(primes[..primes.size - 1]).compare(twice) <= 0
@@ -42,13 +38,13 @@ test "the product exceeds twice the bound, and wouldn't with one prime fewer" (b
 
 test "a bound just over half of a product takes another prime" {
   half = u64(first_window[0] * first_window[1] / 2)
-  expect enough_for(Natural.of(half).times(Natural.of(half))).size == 2
-  expect enough_for(Natural.of(half + 1).times(Natural.of(half + 1))).size == 3
-  expect enough_for(Natural.of(0)).is_empty()
+  expect enough_for(Natural.of(half)).primes.size == 2
+  expect enough_for(Natural.of(half + 1)).primes.size == 3
+  expect enough_for(Natural.of(0)).primes.is_empty()
 }
 
 test "the primes go on into the next window, and it's a failure if there's none" {
-  squared_bound = power_of_two(2 * prime_bits * (first_window.size + 2))
-  expect enough_for(squared_bound) == first_window + sieve_window(1)[..3]
-  expect enough_within(1, squared_bound) fails OutOfPrimes {}
+  bound = Natural.of(1).shifted_left(prime_bits * (first_window.size + 2))
+  expect enough_for(bound).primes == first_window + sieve_window(1)[..3]
+  expect enough_within(1, bound) fails OutOfPrimes {}
 }

@@ -6,13 +6,14 @@
 import ./integer { Integer }
 import ./lanes { Lanes, Moduli, width }
 import ./natural { Natural }
-import ./primes { Prime }
+import ./primes { Chosen, Prime }
 
 // Returns the numbers nearest to zero that have these remainders. `remainders[batch][i]` has those
-// of number i, for the batch of primes that starts at `batch * width`. The primes must all differ.
-pub fn from_remainders(primes: [Prime], remainders: [List<Lanes>], count: Size) -> List<Integer> {
-  require remainders.size == primes.size.ceil_div(width)
+// of number i, for the batch of primes that starts at `batch * width`.
+pub fn from_remainders(chosen: Chosen, remainders: [List<Lanes>], count: Size) -> List<Integer> {
+  require remainders.size == chosen.primes.size.ceil_div(width)
 
+  primes = chosen.primes
   var digits = List.filled(count, List<u32>())
   for batch, of_batch in remainders {
     push_digits(
@@ -23,9 +24,7 @@ pub fn from_remainders(primes: [Prime], remainders: [List<Lanes>], count: Size) 
     )
   }
 
-  var modulus = Natural.of(1)
-  for pair in primes.chunks(2) { modulus.multiply_add(pair[0] * (pair.get(1) else 1), 0) }
-  digits.map(of_number => nearest_to_zero(evaluate(of_number, primes), modulus))
+  digits.map(of_number => nearest_to_zero(evaluate(of_number, primes), chosen.product))
 }
 
 // Gives each number its digits for the primes from `start` on.

@@ -1,20 +1,20 @@
 import big
 import ./plain { number }
 
-fn some_primes(count: Size) -> List<Prime> {
-  var squared_bound = Natural.of(1)
-  for _ in 0..count { squared_bound.multiply_add(natural.base - 1, 0) }
-  copy primes.enough_for(squared_bound)[..count]
+fn some_primes(count: Size) -> Chosen {
+  chosen = primes.enough_for(Natural.of(1).shifted_left(28 * count - 2))
+  expect chosen.primes.size == count
+  chosen
 }
 
-fn half_of_product(chosen: [Prime]) -> big.Integer {
+fn half_of_product(chosen: Chosen) -> big.Integer {
   var product = number(1)
-  for prime in chosen { product = product.mul_int(prime) }
+  for prime in chosen.primes { product = product.mul_int(prime) }
   product.shr(1)
 }
 
-fn expect_rebuilt(numbers: [big.Integer], chosen: [Prime]) {
-  remainders = chosen.chunks(width).map(batch => numbers.map(n => {
+fn expect_rebuilt(numbers: [big.Integer], chosen: Chosen) {
+  remainders = chosen.primes.chunks(width).map(batch => numbers.map(n => {
     var of_number = lanes.zero
     for k, prime in batch { of_number[k] = plain.remainder(n, prime) }
     of_number
@@ -31,10 +31,10 @@ test "the ends of the range come back with their signs" {
 
 test "any number in the range comes back" (count: u8, bytes: List<u8>) {
   chosen = some_primes(1 + count % 30)
-  magnitude = big.Nat.from_bytes(bytes).pow(5).low_bits(27 * chosen.size - 1).to_integer()
+  magnitude = big.Nat.from_bytes(bytes).pow(5).low_bits(27 * chosen.primes.size - 1).to_integer()
   expect_rebuilt([magnitude, magnitude.neg()], chosen)
 }
 
 test "with no primes, the only number is zero" {
-  expect from_remainders([], [], 1) == [Integer.of(0)]
+  expect from_remainders(primes.enough_for(Natural.of(0)), [], 1) == [Integer.of(0)]
 }

@@ -1,0 +1,42 @@
+import big
+import ./plain { from_natural, number, to_integer }
+
+fn Estimate.plain(self) -> big.Integer { number(@mantissa).shl(@exponent) }
+
+// An estimate is never below the exact number, and is above it by at most 1 part in 2^50.
+fn expect_just_above(estimate: Estimate, exact: big.Integer) {
+  expect estimate.plain().compare(exact) >= 0
+  expect estimate.plain().compare(exact.add(exact.shr(50))) <= 0
+}
+
+// A number with its leading bits anywhere, and either zeros or ones below them.
+data Drawn { leading: u64, shift: u8, has_ones: Bool }
+
+fn Drawn.plain(self) -> big.Integer {
+  big.Nat.from_u64(@leading)
+    .to_integer()
+    .add_int(Int(@has_ones))
+    .shl(@shift)
+    .sub_int(Int(@has_ones))
+}
+
+fn Drawn.estimate(self) -> Estimate { Estimate.of(to_integer(@plain()).magnitude) }
+
+test "estimates, their sums and their products are just above the truth" (a: Drawn, b: Drawn) {
+  expect_just_above(a.estimate(), a.plain())
+  expect_just_above(a.estimate().plus(b.estimate()), a.plain().add(b.plain()))
+  expect_just_above(a.estimate().times(b.estimate()), a.plain().mul(b.plain()))
+}
+
+test "a square root is rounded up, by at most 1 and 1 part in 2^26" (a: Drawn) {
+  root = from_natural(a.estimate().square_root())
+  expect root.mul(root).compare(a.plain()) >= 0
+
+  below = a.plain().magnitude.sqrt().to_integer()
+  expect root.compare(below.add(below.shr(26)).add_int(1)) <= 0
+}
+
+test "small numbers are exact" (n: u16) {
+  estimate = Estimate.exactly(n)
+  expect estimate.times(estimate).square_root() == Natural.of(n)
+}
