@@ -6,7 +6,7 @@
 // products.
 
 import ./integer { Integer }
-import ./lanes { Lanes, Moduli }
+import ./lanes { Lanes, Moduli, Sums, products_per_fold, width }
 import ./matrix { Matrix }
 import ./pivots { Outcome, Pivots }
 import ./reducer { Reducer }
@@ -18,6 +18,8 @@ type Elimination {
   // At step k, the first k + 1 entries of H's column k, negated, and then the rest of L's column k
   // from its diagonal down. What's left of A L - L H in a row is then one sum of products.
   vector: List<Lanes>,
+  // Scratch space, for a sum of products from each row.
+  sums: List<Lanes>,
   pivots: Pivots,
 }
 
@@ -37,6 +39,7 @@ pub fn eliminate(matrix: Matrix, reducer: Reducer) -> Outcome {
   var state = Elimination {
     rows: matrix.rows.map(row => residues(row, reducer)),
     vector: List.filled(matrix.size() + 1, lanes.zero),
+    sums: List.filled(matrix.size(), lanes.zero),
     pivots: Pivots.new(),
   }
 
@@ -64,15 +67,50 @@ simd fn Elimination.find_column(edit self, moduli: Moduli, step: Size) {
     @vector[row + 1] = if step > 0 { @rows[row][step - 1] } else { lanes.zero }
   }
 
+  // Each of these rows has an entry of H, which the next rows need.
+  dot_each(moduli, @rows[..step + 1], step, @vector[step + 1..], edit @sums)
   for row in 0..step + 1 {
     // L's first column is zero below its diagonal, and isn't stored.
     known = max(row - 1, 0)
-    from_a = moduli.dot(@rows[row][step..], @vector[step + 1..])
     from_l = moduli.dot(@rows[row][..known], @vector[1..known + 1])
-    @vector[row] = moduli.negate(moduli.add(from_a, from_l))
+    @vector[row] = moduli.negate(moduli.add(@sums[row], from_l))
   }
 
-  for row in step + 1..size { @rows[row][step] = moduli.dot(@rows[row], @vector[1..]) }
+  dot_each(moduli, @rows[step + 1..], 0, @vector[1..], edit @sums)
+  for at, edit row in @rows[step + 1..] { row[step] = @sums[at] }
+}
+
+// Sets `out[i]` to the product of `vector` with row i from column `from` on. Taking several rows
+// together shares the loads of the vector, and keeps more requests to memory under way.
+simd fn dot_each(
+  moduli: Moduli,
+  rows: [List<Lanes>],
+  from: Size,
+  vector: [Lanes],
+  edit out: [Lanes],
+) {
+  var top: Size = 0
+  while top + 4 <= rows.size {
+    end = from + vector.size
+    (a, b) = (rows[top][from..end], rows[top + 1][from..end])
+    (c, d) = (rows[top + 2][from..end], rows[top + 3][from..end])
+    var sums: [Sums; 4] = [[0; width]; 4]
+    for start in 0..vector.size by products_per_fold {
+      for at in start..min(start + products_per_fold, vector.size) {
+        lanes.add_product(edit sums[0], a[at], vector[at])
+        lanes.add_product(edit sums[1], b[at], vector[at])
+        lanes.add_product(edit sums[2], c[at], vector[at])
+        lanes.add_product(edit sums[3], d[at], vector[at])
+      }
+
+      for i in 0..4 { moduli.fold(edit sums[i]) }
+    }
+
+    for i in 0..4 { out[top + i] = moduli.reduce(sums[i]) }
+    top += 4
+  }
+
+  for row in top..rows.size { out[row] = moduli.dot(rows[row][from..], vector) }
 }
 
 // An entry of H's subdiagonal that isn't zero.
