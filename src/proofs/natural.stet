@@ -1,0 +1,60 @@
+// How a number's limbs relate to its value.
+
+part of natural
+
+pub proof fn place_is_shift(at: Int) {
+  require at >= 0
+  claim place(at) == 1 << (limb_bits * at)
+
+  if at > 0 {
+    place_is_shift(at - 1)
+    shift_of_sum(limb_bits * (at - 1), limb_bits)
+  }
+}
+
+proof fn place_of_sum(a: Int, b: Int) {
+  require a >= 0, b >= 0
+  claim place(a + b) == place(a) * place(b)
+
+  if b > 0 { place_of_sum(a, b - 1) }
+}
+
+proof fn places_grow(a: Int, b: Int) {
+  require 0 <= a <= b
+  claim place(a) <= place(b)
+}
+
+proof fn value_splits(limbs: [Limb], at: Int) {
+  require 0 <= at <= limbs.size
+  claim value_of(limbs) == value_of(limbs[..at]) + value_of(limbs[at..]) * place(at)
+
+  if at < limbs.size {
+    value_splits(limbs[..limbs.size - 1], at)
+    place_of_sum(at, limbs.size - 1 - at)
+  }
+}
+
+proof fn zeros_are_zero(limbs: [Limb]) {
+  require every limb in limbs { limb == 0 }
+  claim value_of(limbs) == 0
+}
+
+proof fn reaches_top_place(limbs: [Limb]) {
+  require limbs.last() != 0
+  claim if limbs.size > 0 { value_of(limbs) >= place(limbs.size - 1) }
+}
+
+proof fn shorter_is_less(a: [Limb], b: [Limb]) {
+  require b.last() != 0
+  claim if a.size < b.size { value_of(a) < value_of(b) }
+
+  if a.size < b.size {
+    reaches_top_place(b)
+    places_grow(a.size, b.size - 1)
+  }
+}
+
+proof fn top_limb_decides(a: [Limb], b: [Limb]) {
+  require a.size == b.size, a.size > 0
+  claim if a[a.size - 1] < b[a.size - 1] { value_of(a) < value_of(b) }
+}
