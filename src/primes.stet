@@ -1,5 +1,7 @@
 // Chooses the primes that an answer needs, largest first.
 
+part proofs/primes
+
 import ./natural { Natural }
 
 // With 28 bits, hundreds of products of residues can be added in 64 bits before one is reduced.
@@ -11,6 +13,9 @@ pub type Prime = Int where prime_limit / 2 <= it < prime_limit
 // Primes are sieved a window at a time, going down from the limit.
 const window_size = 1 << 14
 const window_count = prime_limit / 2 / window_size
+
+type Window { index: Size, primes: List<Prime> }
+  claim are_primes_of(@primes, @index)
 
 // These are enough for answers of about 7,000 digits, so most calls sieve nothing.
 const first_window = sieve_window(0)
@@ -26,39 +31,106 @@ pub OutOfPrimes is Shown {
 
 // Primes that all differ, and their product.
 pub type Chosen { pub readonly primes: List<Prime>, pub readonly product: Natural }
+  claim @product.value() == product_of(@primes)
+  claim goes_down(@primes) and every prime in @primes { is_prime(prime) }
+
+pub spec fn product_of(primes: [Prime]) -> Int {
+  claim result > 0
+
+  last = primes.last() else return 1
+  product_of(primes[..primes.size - 1]) * last
+}
+
+pub spec fn is_prime(n: Int) -> Bool {
+  n > 1 and every divisor in 2..n { n % divisor != 0 }
+}
+
+pub spec fn goes_down(primes: [Prime]) -> Bool {
+  every j in 0..primes.size {
+    every i in 0..j { primes[i] > primes[j] }
+  }
+}
+
+// The product exceeds twice the bound, and wouldn't without the last prime.
+pub spec fn is_just_enough(primes: [Prime], bound: Int) -> Bool {
+  product_of(primes) > 2 * bound
+    and (primes.size == 0 or product_of(primes[..primes.size - 1]) <= 2 * bound)
+}
 
 // Returns the fewest primes whose product exceeds twice the bound. A number within the bound is
 // then the only one with its remainders, whatever its sign.
-pub fn enough_for(bound: Natural) -> Chosen fails OutOfPrimes { enough_within(window_count, bound) }
+pub fn enough_for(bound: Natural) -> Chosen fails OutOfPrimes {
+  claim if succeeds { is_just_enough(result.primes, bound.value()) }
+
+  enough_within(window_count, bound)
+}
 
 fn enough_within(windows: Size, bound: Natural) -> Chosen fails OutOfPrimes {
   require windows <= window_count
+  claim if succeeds { is_just_enough(result.primes, bound.value()) }
 
   goal = bound.shifted_left(1)
-  var chosen = Chosen { primes: [], product: Natural.of(1) }
-  if goal.is_less_than(chosen.product) { return chosen }
+  var primes = List<Prime>(), product = Natural.of(1)
+  if goal.is_less_than(product) { return Chosen { primes, product } }
 
   for window in 0..windows {
-    candidates = if window == 0 { first_window } else { sieve_window(window) }
-    for prime in candidates {
-      chosen.primes.push(prime)
-      chosen.product.multiply_add(prime, 0)
-      if goal.is_less_than(chosen.product) { return chosen }
+    invariant product.value() == product_of(primes) and product.value() <= goal.value()
+    invariant goes_down(primes)
+    invariant every prime in primes { is_prime(prime) and prime > top_of(window) }
+
+    candidates = if window == first_window.index {
+      first_window.primes
+    } else {
+      sieve_window(window).primes
+    }
+
+    prove are_primes_of(candidates, window)
+    for at, prime in candidates {
+      invariant product.value() == product_of(primes) and product.value() <= goal.value()
+      invariant goes_down(primes)
+      invariant every taken in primes { is_prime(taken) and taken > top_of(window + 1) }
+      invariant at == candidates.size or every taken in primes { taken > candidates[at] }
+
+      primes.push(prime)
+      product.multiply_add(prime, 0)
+      if goal.is_less_than(product) { return Chosen { primes, product } }
     }
   }
 
   fail OutOfPrimes {}
 }
 
-fn sieve_window(window: Size) -> List<Prime> {
+spec fn top_of(window: Int) -> Int { prime_limit - 1 - window * window_size }
+
+spec fn are_primes_of(primes: [Prime], window: Int) -> Bool {
+  goes_down(primes) and every prime in primes {
+    is_prime(prime) and top_of(window + 1) < prime <= top_of(window)
+  }
+}
+
+fn sieve_window(window: Size) -> Window {
   require window < window_count
+  claim result.index == window
 
   // Position `at` stands for the number `top - at`.
   top = prime_limit - 1 - window * window_size
   var is_composite = List.filled(window_size, false)
   for divisor in 2..1 << (prime_bits / 2) {
+    invariant is_composite.size == window_size
+    invariant every i in 0..window_size {
+      is_composite[i] or has_no_divisor_below(top - i, divisor)
+    }
+
     var at = top % divisor
     while at < window_size {
+      invariant is_composite.size == window_size and at >= 0 and (top - at) % divisor == 0
+      invariant every i in 0..window_size {
+        is_composite[i] or has_no_divisor_below(top - i, divisor)
+      }
+
+      invariant every i in 0..min(at, window_size) { is_composite[i] or (top - i) % divisor != 0 }
+
+      proof no_multiple_between(top - at, divisor)
       is_composite[at] = true
       at += divisor
     }
@@ -66,8 +138,14 @@ fn sieve_window(window: Size) -> List<Prime> {
 
   var primes = List<Prime>()
   for at in 0..window_size {
-    if not is_composite[at] { primes.push(top - at) }
+    invariant goes_down(primes)
+      and every prime in primes { is_prime(prime) and top - at < prime <= top }
+
+    if not is_composite[at] {
+      proof small_divisors_decide(top - at)
+      primes.push(top - at)
+    }
   }
 
-  primes
+  Window { index: window, primes }
 }

@@ -19,11 +19,12 @@ fn product_of(primes: [Prime]) -> big.Integer {
 test "a window has the numbers that trial division calls prime" {
   window = each(0, 1, window_count - 1)
   top = prime_limit - 1 - window * window_size
-  expect sieve_window(window) == List.filled_by(window_size, at => top - at).filter(has_no_divisor)
+  expect sieve_window(window).primes
+    == List.filled_by(window_size, at => top - at).filter(has_no_divisor)
 }
 
 test "the samples know the first primes" {
-  expect first_window[..samples.first_primes.size] == samples.first_primes
+  expect first_window.primes[..samples.first_primes.size] == samples.first_primes
 }
 
 test "the product exceeds twice the bound, and wouldn't with one prime fewer" (bits: u8, n: u64) {
@@ -37,14 +38,14 @@ test "the product exceeds twice the bound, and wouldn't with one prime fewer" (b
 }
 
 test "a bound just over half of a product takes another prime" {
-  half = u64(first_window[0] * first_window[1] / 2)
+  half = u64(first_window.primes[0] * first_window.primes[1] / 2)
   expect enough_for(Natural.of(half)).primes.size == 2
   expect enough_for(Natural.of(half + 1)).primes.size == 3
   expect enough_for(Natural.of(0)).primes.is_empty()
 }
 
 test "the primes go on into the next window, and it's a failure if there's none" {
-  bound = Natural.of(1).shifted_left(prime_bits * (first_window.size + 2))
-  expect enough_for(bound).primes == first_window + sieve_window(1)[..3]
+  bound = Natural.of(1).shifted_left(prime_bits * (first_window.primes.size + 2))
+  expect enough_for(bound).primes == first_window.primes + sieve_window(1).primes[..3]
   expect enough_within(1, bound) fails OutOfPrimes {}
 }
