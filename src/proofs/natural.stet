@@ -2,7 +2,7 @@
 
 part of natural
 
-pub proof fn place_is_shift(at: Int) {
+proof fn place_is_shift(at: Int) {
   require at >= 0
   claim place(at) == 1 << (limb_bits * at)
 
@@ -57,4 +57,16 @@ proof fn shorter_is_less(a: [Limb], b: [Limb]) {
 proof fn top_limb_decides(a: [Limb], b: [Limb]) {
   require a.size == b.size, a.size > 0
   claim if a[a.size - 1] < b[a.size - 1] { value_of(a) < value_of(b) }
+}
+
+pub proof fn top_two_limbs_bound(limbs: [Limb]) {
+  require limbs.size >= 2
+
+  spec lower = limbs.size - 2
+  claim value_of(limbs)
+    <= (limbs[lower + 1] * base + limbs[lower] + Int(lower > 0)) * (1 << (lower * limb_bits))
+
+  place_is_shift(lower)
+  prove value_of(limbs)
+    == value_of(limbs[..lower]) + (limbs[lower + 1] * base + limbs[lower]) * place(lower)
 }
