@@ -11,11 +11,20 @@ pub type Integer { pub readonly is_negative: Bool, internal readonly magnitude: 
 
 pub Integer is Equal
 
+pub spec fn Integer.value(self) -> Int {
+  if @is_negative { -@magnitude.value() } else { @magnitude.value() }
+}
+
 pub fn Integer.of(n: Int) -> Integer {
+  claim result.value() == n
+
   Integer { is_negative: n < 0, magnitude: Natural.of(u64(i128(n).abs())) }
 }
 
 pub fn with_sign(is_negative: Bool, take magnitude: Natural) -> Integer {
+  claim result.value()
+    == if is_negative { -(old magnitude).value() } else { (old magnitude).value() }
+
   Integer { is_negative: is_negative and not magnitude.is_zero(), magnitude }
 }
 

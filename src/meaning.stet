@@ -1,0 +1,122 @@
+// What the answers are, for claims to refer to: determinants, defined by expansion along a row.
+
+import ./matrix { Matrix }
+
+pub spec fn determinant(matrix: Matrix) -> Int { coefficient_of(Pencil.of(matrix), 0) }
+
+// The coefficient of x^degree in det(xI - A).
+pub spec fn coefficient(matrix: Matrix, degree: Int) -> Int {
+  coefficient_of(Pencil.characteristic(matrix), degree)
+}
+
+// A or xI - A, or the transpose of one. Each entry is a constant plus a slope times x.
+pub spec data Pencil { matrix: Matrix, is_characteristic: Bool, is_transposed: Bool }
+
+pub spec fn Pencil.of(matrix: Matrix) -> Pencil {
+  Pencil { matrix, is_characteristic: false, is_transposed: false }
+}
+
+pub spec fn Pencil.characteristic(matrix: Matrix) -> Pencil {
+  Pencil { matrix, is_characteristic: true, is_transposed: false }
+}
+
+pub spec fn Pencil.transposed(self) -> Pencil {
+  Pencil { ..self, is_transposed: not @is_transposed }
+}
+
+pub spec fn Pencil.size(self) -> Int { @matrix.rows.size }
+
+pub spec fn Pencil.constant(self, row: Int, column: Int) -> Int {
+  n = if @is_transposed { entry(@matrix, column, row) } else { entry(@matrix, row, column) }
+  if @is_characteristic { -n } else { n }
+}
+
+pub spec fn Pencil.slope(self, row: Int, column: Int) -> Int {
+  Int(@is_characteristic and row == column)
+}
+
+spec fn entry(matrix: Matrix, row: Int, column: Int) -> Int {
+  if 0 <= row < matrix.rows.size and 0 <= column < matrix.rows[row].size {
+    matrix.rows[row][column].value()
+  } else {
+    0
+  }
+}
+
+// The coefficient of x^degree in the pencil's determinant.
+pub spec fn coefficient_of(pencil: Pencil, degree: Int) -> Int {
+  minor(pencil, range_list(0, pencil.size()), range_list(0, pencil.size()), degree)
+}
+
+// The same for the determinant of just these rows and columns.
+pub spec fn minor(pencil: Pencil, rows: [Int], columns: [Int], degree: Int) -> Int {
+  decreases (rows.size, columns.size + 1)
+
+  if rows.size == 0 {
+    Int(degree == 0)
+  } else {
+    expansion(pencil, rows, columns, degree, columns.size)
+  }
+}
+
+// The first `count` terms of the expansion along the first row.
+pub spec fn expansion(pencil: Pencil, rows: [Int], columns: [Int], degree: Int, count: Int) -> Int {
+  require rows.size > 0, 0 <= count <= columns.size
+  decreases (rows.size, count)
+
+  if count == 0 { return 0 }
+  at = count - 1
+  term = pencil.constant(rows[0], columns[at]) * minor(
+    pencil,
+    rows[1..],
+    columns.without(at),
+    degree,
+  ) + pencil.slope(rows[0], columns[at]) * minor(pencil, rows[1..], columns.without(at), degree - 1)
+  expansion(pencil, rows, columns, degree, at) + alternated(at, term)
+}
+
+pub spec fn alternated(at: Int, term: Int) -> Int {
+  if at % 2 == 0 { term } else { -term }
+}
+
+// A check on the definitions, against the formulas that everyone knows.
+pub proof fn two_by_two(matrix: Matrix) {
+  require matrix.rows.size == 2
+
+  spec a = entry(matrix, 0, 0)
+  spec b = entry(matrix, 0, 1)
+  spec c = entry(matrix, 1, 0)
+  spec d = entry(matrix, 1, 1)
+  claim determinant(matrix) == a * d - b * c
+  claim coefficient(matrix, 2) == 1 and coefficient(matrix, 1) == -(a + d)
+  claim coefficient(matrix, 0) == a * d - b * c
+
+  prove range_list(0, 2) == [0, 1]
+  expand_two(Pencil.of(matrix), 0)
+  expand_two(Pencil.characteristic(matrix), 0)
+  expand_two(Pencil.characteristic(matrix), 1)
+  expand_two(Pencil.characteristic(matrix), 2)
+}
+
+proof fn expand_two(pencil: Pencil, degree: Int) {
+  claim minor(pencil, [0, 1], [0, 1], degree)
+    == pencil.constant(0, 0) * single(pencil, 1, degree)
+      + pencil.slope(0, 0) * single(pencil, 1, degree - 1)
+      - pencil.constant(0, 1) * single(pencil, 0, degree)
+
+  prove every column in 0..2 {
+    every d in degree - 1..degree + 1 {
+      minor(pencil, [1], [column], d) == single(pencil, column, d)
+    }
+  }
+}
+
+spec fn single(pencil: Pencil, column: Int, degree: Int) -> Int {
+  if degree == 0 {
+    pencil.constant(1, column)
+  } else if degree == 1 {
+    pencil.slope(1, column)
+  } else {
+    0
+  }
+}
