@@ -13,6 +13,7 @@ import ./src/hessenberg
 import ./src/integer
 import ./src/lanes
 import ./src/matrix as matrices
+import ./src/meaning
 import ./src/natural { Natural }
 import ./src/pivots { Outcome }
 import ./src/primes
@@ -34,6 +35,11 @@ pub data Answer<T> { value: T, primes_needed: Size, primes_set_aside: Size }
 
 // Returns the exact determinant. That of a matrix with no rows is 1.
 pub fn determinant(matrix: Matrix) -> Answer<Integer> fails OutOfPrimes {
+  claim if succeeds { rebuild.from_remainders returned _ }
+  claim before rebuild.from_remainders(chosen, _, _) {
+    primes.product_of(chosen.primes) > 2 * meaning.determinant(matrix).abs()
+  }
+
   Answer { value, primes_needed, primes_set_aside } =
     solve(matrix, bounds.of_determinant(matrix), 1, gaussian.eliminate)
   Answer { value: value[0], primes_needed, primes_set_aside }
@@ -42,6 +48,13 @@ pub fn determinant(matrix: Matrix) -> Answer<Integer> fails OutOfPrimes {
 // Returns the exact coefficients of det(xI - A). That of x^k is at position k, so there's one more
 // than the matrix has rows, and the last is 1.
 pub fn characteristic_polynomial(matrix: Matrix) -> Answer<List<Integer>> fails OutOfPrimes {
+  claim if succeeds { rebuild.from_remainders returned _ }
+  claim before rebuild.from_remainders(chosen, _, _) {
+    every degree: Int {
+      primes.product_of(chosen.primes) > 2 * meaning.coefficient(matrix, degree).abs()
+    }
+  }
+
   solve(matrix, bounds.of_coefficients(matrix), matrix.size() + 1, hessenberg.eliminate)
 }
 
