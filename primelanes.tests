@@ -96,3 +96,19 @@ test "a polynomial's primes that hit a zero pivot are counted, and finished" {
   expect characteristic_polynomial(Matrix.of_ints([[1, 2], [p, 3]]))
     == Answer { value: [3 - 2 * p, -4, 1].map(Integer.of), primes_needed: 2, primes_set_aside: 1 }
 }
+
+test "lanes are set aside and finished in matrices of several blocks" {
+  var rows = samples.draw(21, :bytes, :general, each(1, 2))
+
+  // Each of these rows is zero modulo one prime where it should give a pivot, but not elsewhere.
+  for k, row in [0, 5, 17] {
+    for column in 0..=row {
+      rows[row][column] = rows[row][column].mul_int(first_primes[k])
+    }
+  }
+
+  answer = determinant(to_matrix(rows))
+  expect answer.value == to_integer(plain.determinant(rows))
+  expect answer.primes_set_aside == 3
+  expect_plain_polynomial(rows)
+}

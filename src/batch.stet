@@ -19,6 +19,8 @@ pub fn finish(primes: [Prime], eliminate: fn(Moduli) -> Outcome) -> Finished {
   set_aside = waiting.size
 
   while not waiting.is_empty() {
+    decreases waiting.size
+
     again = eliminate(Moduli.new(waiting.map(k => primes[k])))
     var still_waiting = List<Int>()
     for lane, k in waiting {
@@ -30,6 +32,7 @@ pub fn finish(primes: [Prime], eliminate: fn(Moduli) -> Outcome) -> Finished {
       for i, edit remainder in remainders { remainder[k] = again.remainders[i][lane] }
     }
 
+    if still_waiting.size >= waiting.size { panic("an elimination always finishes a lane") }
     waiting = still_waiting
   }
 
