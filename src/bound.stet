@@ -32,15 +32,10 @@ fn product_of_lengths(matrix: Matrix, is_characteristic: Bool) -> Natural {
   var by_row = List.filled(size, Estimate.exactly(0))
   var by_column = List.filled(size, Estimate.exactly(0))
   for i, row in matrix.rows {
-    invariant by_row.size == size and by_column.size == size
+    // Each row that's done has an estimate that covers its squared length.
     invariant every r in 0..i { by_row[r].value() >= squared_length(pencil, r, size) }
-    invariant every c in 0..size {
-      by_column[c].value() >= squared_length(pencil.transposed(), c, i)
-    }
 
     for j, entry in row {
-      invariant by_row.size == size and by_column.size == size
-      invariant every r in 0..i { by_row[r].value() >= squared_length(pencil, r, size) }
       invariant by_row[i].value() >= squared_length(pencil, i, j)
       invariant every c in 0..size {
         by_column[c].value()
@@ -50,7 +45,6 @@ fn product_of_lengths(matrix: Matrix, is_characteristic: Bool) -> Natural {
       square = squared_size(entry.magnitude, is_characteristic and i == j)
       prove hadamard.reach(pencil, i, j)
         == entry.magnitude.value() + Int(is_characteristic and i == j)
-      prove hadamard.reach(pencil.transposed(), j, i) == hadamard.reach(pencil, i, j)
       by_row[i] = by_row[i].plus(square)
       by_column[j] = by_column[j].plus(square)
     }
@@ -74,7 +68,6 @@ inline fn squared_size(magnitude: Natural, adds_one: Bool) -> Estimate {
 
   var size = Estimate.of(magnitude)
   if adds_one { size = size.plus(Estimate.exactly(1)) }
-  proof product_grows(exact, exact, size.value(), size.value())
   size.times(size)
 }
 
@@ -82,12 +75,7 @@ fn product(factors: [Estimate]) -> Estimate {
   claim result.value() >= exact_product(factors)
 
   var total = Estimate.exactly(1)
-  for at, factor in factors {
-    invariant total.value() >= exact_product(factors[..at])
-
-    proof mul_monotonic(exact_product(factors[..at]), total.value(), factor.value())
-    total = total.times(factor)
-  }
+  for factor in factors { total = total.times(factor) }
 
   total
 }
@@ -111,12 +99,6 @@ proof fn product_covers_volume(pencil: Pencil, lengths: [Estimate]) {
   if lengths.size == 0 { return }
   last = lengths.size - 1
   product_covers_volume(pencil, lengths[..last])
-  product_grows(
-    squared_volume(pencil, 0, last),
-    squared_length(pencil, last, pencil.size()),
-    exact_product(lengths[..last]),
-    lengths[last].value(),
-  )
 }
 
 proof fn root_is_a_bound(pencil: Pencil, lengths: [Estimate], root: Int, degree: Int) {
@@ -126,10 +108,4 @@ proof fn root_is_a_bound(pencil: Pencil, lengths: [Estimate], root: Int, degree:
 
   product_covers_volume(pencil, lengths)
   hadamard.inequality(pencil, degree)
-  product_grows(
-    root + 1,
-    root + 1,
-    coefficient_of(pencil, degree).abs(),
-    coefficient_of(pencil, degree).abs(),
-  )
 }

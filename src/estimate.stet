@@ -44,16 +44,13 @@ pub inline fn Estimate.plus(self, other: Estimate) -> Estimate {
   // A longer shift would round any mantissa up to the same 0 or 1.
   shift = min(coarse.exponent - fine.exponent, mantissa_bits)
   aligned = (fine.mantissa + (1 << shift) - 1) >> shift
-  prove aligned * (1 << shift) >= fine.mantissa
   proof rescaled(fine.mantissa, fine.exponent, aligned, shift)
-  proof shifts_grow(aligned, fine.exponent + shift, coarse.exponent)
   rounded_up(coarse.mantissa + aligned, coarse.exponent)
 }
 
 pub inline fn Estimate.times(self, other: Estimate) -> Estimate {
   claim result.value() >= @value() * other.value()
 
-  proof shift_of_sum(@exponent, other.exponent)
   rounded_up(i128(@mantissa) * other.mantissa, @exponent + other.exponent)
 }
 
@@ -64,10 +61,6 @@ pub fn Estimate.square_root(self) -> Natural {
   square = if @exponent % 2 == 0 { @mantissa } else { 2 * @mantissa }
   below = square.isqrt()
   root = if below * below == square { below } else { below + 1 }
-  proof shift_of_sum(@exponent / 2, @exponent / 2)
-  proof shift_of_sum(2 * (@exponent / 2), @exponent % 2)
-  prove @value() == square * (1 << (@exponent / 2)) * (1 << (@exponent / 2))
-  proof mul_monotonic(square, root * root, (1 << (@exponent / 2)) * (1 << (@exponent / 2)))
   Natural.of(u64(root)).shifted_left(@exponent / 2)
 }
 
@@ -78,7 +71,6 @@ inline fn rounded_up(n: i128, exponent: Size) -> Estimate {
   if n <= 1 << mantissa_bits { return Estimate { mantissa: Int(n), exponent } }
   shift = u64(n >> mantissa_bits).bit_width()
   mantissa = Int((n - 1) >> shift) + 1
-  prove mantissa * (1 << shift) >= n
   proof rescaled(n, exponent, mantissa, shift)
   Estimate { mantissa, exponent: exponent + shift }
 }
@@ -88,13 +80,4 @@ proof fn rescaled(n: Int, exponent: Int, coarser: Int, shift: Int) {
   claim coarser * (1 << (exponent + shift)) >= n * (1 << exponent)
 
   shift_of_sum(exponent, shift)
-  mul_monotonic(n, coarser * (1 << shift), 1 << exponent)
-}
-
-proof fn shifts_grow(n: Int, less: Int, more: Int) {
-  require n >= 0, 0 <= less <= more
-  claim n * (1 << less) <= n * (1 << more)
-
-  shift_of_sum(less, more - less)
-  mul_monotonic(1 << less, 1 << more, n)
 }

@@ -91,7 +91,6 @@ pub proof fn two_by_two(matrix: Matrix) {
   claim coefficient(matrix, 2) == 1 and coefficient(matrix, 1) == -(a + d)
   claim coefficient(matrix, 0) == a * d - b * c
 
-  prove range_list(0, 2) == [0, 1]
   expand_two(Pencil.of(matrix), 0)
   expand_two(Pencil.characteristic(matrix), 0)
   expand_two(Pencil.characteristic(matrix), 1)

@@ -48,7 +48,6 @@ pub fn Natural.of(n: u64) -> Natural {
 pub fn Natural.is_zero(self) -> Bool {
   claim result == (@value() == 0)
 
-  proof reaches_top_place(@limbs)
   @limbs.is_empty()
 }
 
@@ -61,8 +60,6 @@ pub fn Natural.is_less_than(self, other: Natural) -> Bool {
   for at in reverse 0..@limbs.size {
     invariant @value() - other.value() == value_of(@limbs[..at]) - value_of(other.limbs[..at])
 
-    proof top_limb_decides(@limbs[..at + 1], other.limbs[..at + 1])
-    proof top_limb_decides(other.limbs[..at + 1], @limbs[..at + 1])
     if @limbs[at] != other.limbs[at] { return @limbs[at] < other.limbs[at] }
   }
 
@@ -76,10 +73,8 @@ pub fn Natural.multiply_add(edit self, factor: Limb, addend: Limb) {
 
   var carry = addend
   for at in 0..@limbs.size {
-    invariant @limbs.size == old @limbs.size and @limbs[at..] == (old @limbs)[at..]
     invariant value_of(@limbs[..at]) + carry * place(at)
       == value_of((old @limbs)[..at]) * factor + addend
-    invariant at == 0 or (old @limbs)[at - 1] == 0 or carry > 0 or @limbs[at - 1] > 0
 
     total = i128(@limbs[at]) * factor + carry
     @limbs[at] = Int(total & (base - 1))
@@ -142,9 +137,5 @@ pub fn Natural.divide(edit self, divisor: Limb) -> Limb {
 fn trim(edit limbs: List<Limb>) {
   claim value_of(limbs) == value_of(old limbs) and limbs.last() != 0
 
-  while limbs.last() == 0 {
-    invariant value_of(limbs) == value_of(old limbs)
-
-    _ = limbs.pop()
-  }
+  while limbs.last() == 0 { _ = limbs.pop() }
 }

@@ -84,7 +84,6 @@ fn enough_within(windows: Size, bound: Natural) -> Chosen fails OutOfPrimes {
       sieve_window(window).primes
     }
 
-    prove are_primes_of(candidates, window)
     for at, prime in candidates {
       invariant product.value() == product_of(primes) and product.value() <= goal.value()
       invariant goes_down(primes)
@@ -116,7 +115,7 @@ fn sieve_window(window: Size) -> Window {
   top = prime_limit - 1 - window * window_size
   var is_composite = List.filled(window_size, false)
   for divisor in 2..1 << (prime_bits / 2) {
-    invariant is_composite.size == window_size
+    // What isn't crossed out has none of the divisors that have been tried.
     invariant every i in 0..window_size {
       is_composite[i] or has_no_divisor_below(top - i, divisor)
     }
@@ -128,9 +127,6 @@ fn sieve_window(window: Size) -> Window {
         is_composite[i] or has_no_divisor_below(top - i, divisor)
       }
 
-      invariant every i in 0..min(at, window_size) { is_composite[i] or (top - i) % divisor != 0 }
-
-      proof no_multiple_between(top - at, divisor)
       is_composite[at] = true
       at += divisor
     }

@@ -118,7 +118,6 @@ pub proof fn is_bilinear(
       + t * p * inner(size, v, y)
       + t * q * inner(size, v, z)
 
-  is_linear(size, s, u, t, v, mix(size, p, y, q, z))
   is_linear(size, p, y, q, z, u)
   is_linear(size, p, y, q, z, v)
 }
@@ -184,7 +183,6 @@ pub proof fn component_is_within_length(w: Form, from: Int, to: Int, columns: [I
 
   if from < to {
     is_positive(to - from - 1, lacking(w))
-    is_positive(to - from - 1, having(w))
     component_is_within_length(lacking(w), from + 1, to, columns)
     if columns.size > 0 {
       component_is_within_length(having(w), from + 1, to, columns[1..])
@@ -243,14 +241,7 @@ proof fn along_splits(a: [Int], w: Form, from: Int, columns: [Int], count: Int) 
       along(a, lacking(w), from + 1, columns, count)
     }
 
-  if count > 1 {
-    along_splits(a, w, from, columns, count - 1)
-    prove columns.without(count - 1)[0] == columns[0]
-    prove columns.without(count - 1)[1..] == columns[1..].without(count - 2)
-  } else {
-    prove columns.without(0) == columns[1..]
-    prove columns.size == 1 or columns[1] > from
-  }
+  if count > 1 { along_splits(a, w, from, columns, count - 1) }
 }
 
 // Wedging is expansion along a row.
@@ -260,12 +251,8 @@ pub proof fn component_of_wedge(a: [Int], w: Form, from: Int, columns: [Int]) {
   claim component(wedge(a[from..], w), from, a.size, columns)
     == along(a, w, from, columns, columns.size)
 
-  if from == a.size {
-    prove columns.size == 0 or from <= columns[0] < a.size
-    return
-  }
+  if from == a.size { return }
 
-  prove a[from..][1..] == a[from + 1..]
   if columns.size > 0 { along_splits(a, w, from, columns, columns.size) }
   if columns.size > 0 and columns[0] == from {
     component_of_wedge(a, having(w), from + 1, columns[1..])

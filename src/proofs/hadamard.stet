@@ -144,7 +144,6 @@ proof fn shares_cover(a: [Int], b: [Int], u: Form, v: Form) {
   square_of_mix(size, u, 1, v)
   square_of_mix(size, u, -1, v)
   mul_monotonic(2 * inner(size, u, v), squared(size, u) + squared(size, v), dot(a, b).abs())
-  mul_monotonic(-2 * inner(size, u, v), squared(size, u) + squared(size, v), dot(a, b).abs())
 }
 
 proof fn square_of_mix(size: Int, u: Form, t: Int, v: Form) {
@@ -242,16 +241,8 @@ proof fn total_is_within_volume(pencil: Pencil, row: Int, degree: Int) {
     return
   }
 
-  (a, b) = (constants(pencil, row), slopes(pencil, row))
   total_is_within_volume(pencil, row + 1, degree)
   total_grows(pencil, row, degree)
-  shares_add_up(a, b, product(pencil, row + 1, degree))
   growth_is_within_length(pencil, row, 0)
   volume_splits(pencil, row, size)
-  mul_monotonic(growth(a, b), squared_length(pencil, row, size), total(pencil, row + 1, degree))
-  mul_monotonic(
-    total(pencil, row + 1, degree),
-    squared_volume(pencil, row + 1, size),
-    squared_length(pencil, row, size),
-  )
 }

@@ -6,10 +6,7 @@ proof fn place_is_shift(at: Int) {
   require at >= 0
   claim place(at) == 1 << (limb_bits * at)
 
-  if at > 0 {
-    place_is_shift(at - 1)
-    shift_of_sum(limb_bits * (at - 1), limb_bits)
-  }
+  if at > 0 { place_is_shift(at - 1) }
 }
 
 proof fn place_of_sum(a: Int, b: Int) {
@@ -39,24 +36,11 @@ proof fn zeros_are_zero(limbs: [Limb]) {
   claim value_of(limbs) == 0
 }
 
-proof fn reaches_top_place(limbs: [Limb]) {
-  require limbs.last() != 0
-  claim if limbs.size > 0 { value_of(limbs) >= place(limbs.size - 1) }
-}
-
 proof fn shorter_is_less(a: [Limb], b: [Limb]) {
   require b.last() != 0
   claim if a.size < b.size { value_of(a) < value_of(b) }
 
-  if a.size < b.size {
-    reaches_top_place(b)
-    places_grow(a.size, b.size - 1)
-  }
-}
-
-proof fn top_limb_decides(a: [Limb], b: [Limb]) {
-  require a.size == b.size, a.size > 0
-  claim if a[a.size - 1] < b[a.size - 1] { value_of(a) < value_of(b) }
+  if a.size < b.size { places_grow(a.size, b.size - 1) }
 }
 
 pub proof fn top_two_limbs_bound(limbs: [Limb]) {
@@ -67,6 +51,4 @@ pub proof fn top_two_limbs_bound(limbs: [Limb]) {
     <= (limbs[lower + 1] * base + limbs[lower] + Int(lower > 0)) * (1 << (lower * limb_bits))
 
   place_is_shift(lower)
-  prove value_of(limbs)
-    == value_of(limbs[..lower]) + (limbs[lower + 1] * base + limbs[lower]) * place(lower)
 }

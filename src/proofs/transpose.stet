@@ -142,7 +142,5 @@ proof fn sums_swap(
     keeps_minors(pencil, other_rows, other_columns, degree)
     keeps_minors(pencil, other_rows, other_columns, degree - 1)
     keeps_minors(pencil, other_rows, other_columns, degree - 2)
-    prove term(pencil, rows, columns, degree, height - 1, width - 1)
-      == term(pencil.transposed(), columns, rows, degree, width - 1, height - 1)
   }
 }
