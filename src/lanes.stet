@@ -3,7 +3,6 @@
 // A residue x is kept in Montgomery's form, as x * 2^32 modulo its prime. Reducing a product then
 // takes two multiplications and a shift, and no division. A sum of products is reduced only once.
 
-import arrays
 import ./primes { Prime, prime_bits }
 
 pub const width = 8
@@ -37,17 +36,17 @@ pub type Moduli {
 pub fn Moduli.new(batch: [Prime]) -> Moduli {
   require 1 <= batch.size <= width
 
-  var primes: [Prime; width] = [batch[0]; width]
-  primes[..batch.size].copy_from(batch)
-  one = arrays.map(primes, prime => (1 << 32) % prime)
-  var radix = zero
-  for k in 0..width { radix[k] = u32(one[k] * one[k] % primes[k]) }
-  Moduli {
-    primes: arrays.map(primes, prime => u32(prime)),
-    negated_inverses: arrays.map(primes, prime => negated_inverse(u32(prime))),
-    one: arrays.map(one, n => u32(n)),
-    radix,
+  var moduli = Moduli { primes: zero, negated_inverses: zero, one: zero, radix: zero }
+  for k in 0..width {
+    prime = batch[if k < batch.size { k } else { 0 }]
+    one = (1 << 32) % prime
+    moduli.primes[k] = u32(prime)
+    moduli.negated_inverses[k] = negated_inverse(u32(prime))
+    moduli.one[k] = u32(one)
+    moduli.radix[k] = u32(one * one % prime)
   }
+
+  moduli
 }
 
 // Newton's method. An odd number is its own inverse to 3 bits, and each step doubles that.

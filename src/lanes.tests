@@ -1,12 +1,14 @@
-import arrays
-
 // Some of the largest primes and some of the smallest.
 const ends: [Prime; width] = [
   268_435_399, 268_435_367, 268_435_361, 268_435_337, 134_217_757, 134_217_773, 134_217_779,
   134_217_781,
 ]
 
-fn remainders(n: Int) -> Lanes { arrays.map(ends, prime => u32(n.floor_mod(prime))) }
+fn remainders(n: Int) -> Lanes {
+  var out = zero
+  for k, prime in ends { out[k] = u32(n.floor_mod(prime)) }
+  out
+}
 
 test "each lane agrees with plain remainders" (x: u32, y: i32) {
   moduli = Moduli.new(ends)
@@ -24,7 +26,7 @@ test "a lane times its inverse is one, unless it's zero" (x: u32) {
   n = each(x, u32(ends[2]), u32(ends[5] - 1))
   a = moduli.encode(n)
   product = moduli.decode(moduli.multiply(a, moduli.invert(a)))
-  expect product == arrays.map(ends, prime => u32(Int(n) % prime != 0))
+  expect product[..] == ends.map(prime => u32(Int(n) % prime != 0))
 }
 
 test "a multiple of one prime is zero in just its lane" {
@@ -55,5 +57,5 @@ test "there's room for a whole run of products after the largest start" {
 }
 
 test "spare lanes repeat the first prime" {
-  expect Moduli.new(ends[3..5]).primes == arrays.map([3, 4, 3, 3, 3, 3, 3, 3], at => u32(ends[at]))
+  expect Moduli.new(ends[3..5]).primes[..] == [3, 4, 3, 3, 3, 3, 3, 3].map(at => u32(ends[at]))
 }
