@@ -66,7 +66,7 @@ fn solve(
   eliminate: pure fn(Matrix, Reducer) -> Outcome,
 ) -> Answer<List<Integer>> fails OutOfPrimes {
   chosen = primes.enough_for(bound)
-  longest = matrix.longest_entry()
+  longest = matrices.longest_entry(matrix)
   batches = parallel.map(chosen.primes.chunks(lanes.width).list(), of_batch => {
     batch.finish(of_batch, moduli => eliminate(matrix, Reducer.new(moduli, longest)))
   })

@@ -1,10 +1,11 @@
+import ./matrix as matrices
 import ./plain { Rows, rows_of }
 import ./samples { Sample, first_primes }
 
 // Checks each lane that was finished, and returns the others.
 fn checked_lanes_set_aside(rows: Rows) -> lanes.LaneSet {
   matrix = plain.to_matrix(rows)
-  outcome = eliminate(matrix, Reducer.new(samples.first_moduli(), matrix.longest_entry()))
+  outcome = eliminate(matrix, Reducer.new(samples.first_moduli(), matrices.longest_entry(matrix)))
   expected = plain.determinant(rows)
   expect outcome.remainders.size == 1
   for k in 0..width {

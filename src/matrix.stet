@@ -33,9 +33,9 @@ pub fn Matrix.of_ints(rows: List<List<Int>>) -> Matrix fails NotSquare {
 pub fn Matrix.size(self) -> Size { @rows.size }
 
 // The number of limbs in the longest entry.
-pub fn Matrix.longest_entry(self) -> Size {
+pub fn longest_entry(matrix: Matrix) -> Size {
   var longest: Size = 0
-  for row in @rows {
+  for row in matrix.rows {
     for entry in row { longest = max(longest, entry.magnitude.limbs.size) }
   }
 
