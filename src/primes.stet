@@ -20,6 +20,9 @@ type Window { index: Size, primes: List<Prime> }
 // These are enough for answers of about 7,000 digits, so most calls sieve nothing.
 const first_window = sieve_window(0)
 
+// The product of all 7,027,290 primes has this many limbs.
+const limbs_of_all_primes = 3_457_721
+
 // The answer might have over 58 million digits, which is more than all the primes can tell apart.
 pub data OutOfPrimes {}
 
@@ -62,6 +65,8 @@ pub spec fn is_just_enough(primes: [Prime], bound: Int) -> Bool {
 pub fn enough_for(bound: Natural) -> Chosen fails OutOfPrimes {
   claim if succeeds { is_just_enough(result.primes, bound.value()) }
 
+  // Finding this out by multiplying would take hours.
+  if bound.limbs.size > limbs_of_all_primes { fail OutOfPrimes {} }
   enough_within(window_count, bound)
 }
 

@@ -49,3 +49,9 @@ test "the primes go on into the next window, and it's a failure if there's none"
   expect enough_for(bound).primes == first_window.primes + sieve_window(1).primes[..3]
   expect enough_within(1, bound) fails OutOfPrimes {}
 }
+
+test "a bound that's longer than the product of all the primes is refused at once" {
+  bound = Natural.of(1).shifted_left(natural.limb_bits * limbs_of_all_primes)
+  expect enough_for(bound) fails OutOfPrimes {}
+  expect OutOfPrimes {}.text().contains("too large")
+}
