@@ -10,3 +10,9 @@
 3. Work never stops until the product of the primes exceeds twice a proven bound on the answer's size.
 4. A lane that hits a zero pivot is finished separately. It's never dropped, and it never spoils another lane.
 5. The count of primes that's reported is the count that was needed, and no prime is counted twice.
+
+## Other rules
+- A matrix with no rows has determinant 1 and characteristic polynomial 1.
+- A determinant with a row or a column of zeros needs no primes, since its bound is 0.
+- The primes are always the largest below 2^28, in order, so a matrix gives the same counts on every machine.
+- A lane isn't set aside for a zero that all the lanes still at work share. They swap rows together.
