@@ -9,12 +9,12 @@ import parallel
 import ./src/batch
 import ./src/bound as bounds
 import ./src/determinant as gaussian
+import ./src/estimate { Estimate }
 import ./src/hessenberg
 import ./src/integer
 import ./src/lanes
 import ./src/matrix as matrices
 import ./src/meaning
-import ./src/natural { Natural }
 import ./src/pivots { Outcome }
 import ./src/primes
 import ./src/rebuild
@@ -61,7 +61,7 @@ pub fn characteristic_polynomial(matrix: Matrix) -> Answer<List<Integer>> fails 
 // Returns the `count` numbers whose remainders `eliminate` finds, if none exceeds the bound.
 fn solve(
   matrix: Matrix,
-  bound: Natural,
+  bound: Estimate,
   count: Size,
   eliminate: pure fn(Matrix, Reducer) -> Outcome,
 ) -> Answer<List<Integer>> fails OutOfPrimes {

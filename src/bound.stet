@@ -8,7 +8,7 @@ import ./proofs/hadamard { squared_length, squared_volume }
 import ./proofs/transpose
 
 // Hadamard's inequality: a determinant's size is at most the product of the lengths of its rows.
-pub fn of_determinant(matrix: Matrix) -> Natural {
+pub fn of_determinant(matrix: Matrix) -> Estimate {
   claim meaning.determinant(matrix).abs() <= result.value()
 
   product_of_lengths(matrix, false)
@@ -16,7 +16,7 @@ pub fn of_determinant(matrix: Matrix) -> Natural {
 
 // No coefficient of det(xI - A) is larger than Hadamard's bound for A with each entry of its
 // diagonal moved 1 further from zero.
-pub fn of_coefficients(matrix: Matrix) -> Natural {
+pub fn of_coefficients(matrix: Matrix) -> Estimate {
   claim every degree: Int { meaning.coefficient(matrix, degree).abs() <= result.value() }
 
   product_of_lengths(matrix, true)
@@ -24,7 +24,7 @@ pub fn of_coefficients(matrix: Matrix) -> Natural {
 
 // Columns serve as well as rows, and this takes whichever give less. One long column, as in
 // Cramer's rule, would otherwise be counted in every row.
-fn product_of_lengths(matrix: Matrix, is_characteristic: Bool) -> Natural {
+fn product_of_lengths(matrix: Matrix, is_characteristic: Bool) -> Estimate {
   spec pencil = Pencil { matrix, is_characteristic, is_transposed: false }
   claim every degree: Int { coefficient_of(pencil, degree).abs() <= result.value() }
 

@@ -1,8 +1,8 @@
 import big
-import ./plain { from_natural, number, rows_of, to_matrix }
+import ./plain { from_estimate, number, rows_of, to_matrix }
 import ./samples { Sample }
 
-fn is_within(n: big.Integer, bound: Natural) -> Bool { n.abs().compare(from_natural(bound)) <= 0 }
+fn is_within(n: big.Integer, bound: Estimate) -> Bool { n.abs().compare(from_estimate(bound)) <= 0 }
 
 test "no determinant or coefficient exceeds its bound" (sample: Sample) {
   rows = sample.rows()
@@ -16,15 +16,17 @@ test "no determinant or coefficient exceeds its bound" (sample: Sample) {
 test "a Hadamard matrix meets its bound exactly" {
   rows = rows_of([[1, 1, 1, 1], [1, -1, 1, -1], [1, 1, -1, -1], [1, -1, -1, 1]])
   expect plain.determinant(rows) == number(16)
-  expect of_determinant(to_matrix(rows)) == Natural.of(16)
+  expect from_estimate(of_determinant(to_matrix(rows))) == number(16)
 }
 
 test "the bound is by rows or by columns, whichever is less" {
   rows: List<List<Int>> = each([[1, 100], [2, 100]], [[1, 2], [100, 100]])
-  expect of_determinant(Matrix.of_ints(rows)) == Natural.of(317)  // The root of 5 * 20,000.
+
+  // The root of 5 * 20,000.
+  expect from_estimate(of_determinant(Matrix.of_ints(rows))) == number(317)
 }
 
 test "the bound on coefficients moves the diagonal away from zero" {
-  expect of_coefficients(Matrix.of_ints([[-3, 0], [0, 4]])) == Natural.of(4 * 5)
-  expect of_coefficients(Matrix.of_ints([[0, 0], [0, 0]])) == Natural.of(1)
+  expect from_estimate(of_coefficients(Matrix.of_ints([[-3, 0], [0, 4]]))) == number(4 * 5)
+  expect from_estimate(of_coefficients(Matrix.of_ints([[0, 0], [0, 0]]))) == number(1)
 }

@@ -1,5 +1,6 @@
-// Upper estimates of large numbers, for working out a bound. They keep only their leading bits, so
-// each operation takes a few instructions however large the number is, and they always round up.
+// Estimates of large numbers, which keep only their leading bits. So each operation takes a few
+// instructions, however large the number is. An Estimate always rounds up, and serves for a bound.
+// A LowEstimate always rounds down, and serves for the product of primes that has to exceed it.
 
 import ./natural { Natural, base, limb_bits }
 
@@ -8,7 +9,7 @@ const mantissa_bits = 60
 type Mantissa = Int where 0 <= it <= 1 << mantissa_bits
 
 // Stands for `mantissa * 2^exponent`. A number that fits in the mantissa is kept exactly.
-pub type Estimate { mantissa: Mantissa, exponent: Size }
+pub type Estimate { pub readonly mantissa: Mantissa, pub readonly exponent: Size }
 
 pub spec fn Estimate.value(self) -> Int {
   claim result >= 0
@@ -55,13 +56,71 @@ pub inline fn Estimate.times(self, other: Estimate) -> Estimate {
 }
 
 // Returns a whole number that's no less than the square root.
-pub fn Estimate.square_root(self) -> Natural {
+pub fn Estimate.square_root(self) -> Estimate {
   claim result.value() * result.value() >= @value()
 
   square = if @exponent % 2 == 0 { @mantissa } else { 2 * @mantissa }
   below = square.isqrt()
   root = if below * below == square { below } else { below + 1 }
-  Natural.of(u64(root)).shifted_left(@exponent / 2)
+  proof shift_of_sum(@exponent / 2, @exponent / 2)
+  Estimate { mantissa: root, exponent: @exponent / 2 }
+}
+
+pub fn Estimate.doubled(self) -> Estimate {
+  claim result.value() == 2 * @value()
+
+  Estimate { mantissa: @mantissa, exponent: @exponent + 1 }
+}
+
+pub fn Estimate.is_less_than(self, other: Estimate) -> Bool {
+  claim result == (@value() < other.value())
+
+  is_less(@mantissa, @exponent, other.mantissa, other.exponent)
+}
+
+pub fn Estimate.power_of_two(exponent: Size) -> Estimate {
+  claim result.value() == 1 << exponent
+
+  Estimate { mantissa: 1, exponent }
+}
+
+// So many bits are kept that the product of all the primes is too low by under 1 part in 2^70.
+const low_mantissa_bits = 96
+
+type LowMantissa = i128 where 0 <= it < i128(1) << low_mantissa_bits
+
+pub type LowEstimate { mantissa: LowMantissa, exponent: Size }
+
+pub spec fn LowEstimate.value(self) -> Int { @mantissa * (1 << @exponent) }
+
+pub fn LowEstimate.one() -> LowEstimate {
+  claim result.value() == 1
+
+  LowEstimate { mantissa: 1, exponent: 0 }
+}
+
+pub inline fn LowEstimate.times(self, factor: Int) -> LowEstimate {
+  require 0 <= factor < 1 << 30
+  claim result.value() <= @value() * factor
+
+  product = @mantissa * factor
+  shift = u64(product >> low_mantissa_bits).bit_width()
+  proof shift_of_sum(@exponent, shift)
+  LowEstimate { mantissa: product >> shift, exponent: @exponent + shift }
+}
+
+pub inline fn LowEstimate.exceeds(self, other: Estimate) -> Bool {
+  claim result == (@value() > other.value())
+
+  is_less(other.mantissa, other.exponent, @mantissa, @exponent)
+}
+
+inline fn is_less(a: LowMantissa, a_exponent: Size, b: LowMantissa, b_exponent: Size) -> Bool {
+  claim result == (a * (1 << a_exponent) < b * (1 << b_exponent))
+
+  // A longer shift would take any mantissa to the same 0.
+  shift = min((a_exponent - b_exponent).abs(), low_mantissa_bits)
+  if a_exponent >= b_exponent { b > 0 and a <= (b - 1) >> shift } else { a >> shift < b }
 }
 
 inline fn rounded_up(n: i128, exponent: Size) -> Estimate {

@@ -1,5 +1,5 @@
 import big
-import ./plain { from_natural, number, to_integer }
+import ./plain { number, to_integer }
 
 fn Estimate.plain(self) -> big.Integer { number(@mantissa).shl(@exponent) }
 
@@ -29,7 +29,7 @@ test "estimates, their sums and their products are just above the truth" (a: Dra
 }
 
 test "a square root is rounded up, by at most 1 and 1 part in 2^26" (a: Drawn) {
-  root = from_natural(a.estimate().square_root())
+  root = a.estimate().square_root().plain()
   expect root.mul(root).compare(a.plain()) >= 0
 
   below = a.plain().magnitude.sqrt().to_integer()
@@ -38,5 +38,28 @@ test "a square root is rounded up, by at most 1 and 1 part in 2^26" (a: Drawn) {
 
 test "small numbers are exact" (n: u16) {
   estimate = Estimate.exactly(n)
-  expect estimate.times(estimate).square_root() == Natural.of(n)
+  expect estimate.times(estimate).square_root().plain() == number(n)
+}
+
+test "comparisons are exact" (a: Drawn, b: Drawn, factors: List<u16>) {
+  (x, y) = (a.estimate(), each(a, b).estimate())
+  expect x.is_less_than(y) == (x.plain().compare(y.plain()) < 0)
+
+  var low = LowEstimate.one()
+  for factor in factors { low = low.times(factor) }
+  expect low.exceeds(x) == (low.plain().compare(x.plain()) > 0)
+}
+
+fn LowEstimate.plain(self) -> big.Integer {
+  number(Int(@mantissa >> 48)).shl(48).add_int(Int(@mantissa % (1 << 48))).shl(@exponent)
+}
+
+test "a low estimate of a product is just below the truth" (factors: List<u32>) {
+  var low = LowEstimate.one(), exact = number(1)
+  for factor in factors {
+    (low, exact) = (low.times(factor / 4), exact.mul_int(factor / 4))
+  }
+
+  expect low.plain().compare(exact) <= 0
+  expect low.plain().compare(exact.sub(exact.shr(80))) >= 0
 }

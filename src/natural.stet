@@ -84,21 +84,6 @@ pub fn Natural.multiply_add(edit self, factor: Limb, addend: Limb) {
   if carry > 0 { @limbs.push(carry) }
 }
 
-// Returns this number times `2^bits`.
-pub fn Natural.shifted_left(self, bits: Size) -> Natural {
-  claim result.value() == @value() * (1 << bits)
-
-  if @is_zero() { return self }
-
-  var shifted = Natural { limbs: List<Limb>.filled(bits / limb_bits, 0) + @limbs }
-  proof value_splits(shifted.limbs, bits / limb_bits)
-  proof zeros_are_zero(shifted.limbs[..bits / limb_bits])
-  proof place_is_shift(bits / limb_bits)
-  proof shift_of_sum(limb_bits * (bits / limb_bits), bits % limb_bits)
-  shifted.multiply_add(1 << (bits % limb_bits), 0)
-  shifted
-}
-
 pub fn Natural.minus(self, other: Natural) -> Natural {
   require not @is_less_than(other)
   claim result.value() == @value() - other.value()

@@ -40,11 +40,6 @@ test "comparing and subtracting agree with std" (first: Pieces, second: Pieces) 
   }
 }
 
-test "shifting agrees with std" (pieces: Pieces, bits: u8) {
-  n = natural_of(pieces)
-  expect n.shifted_left(bits).plain() == n.plain().shl(bits)
-}
-
 test "multiplying by a limb agrees with std, and dividing undoes it" (
   pieces: Pieces,
   one: Limb,

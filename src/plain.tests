@@ -2,9 +2,9 @@
 // package's arithmetic.
 
 import big
+import ./estimate { Estimate }
 import ./integer { Integer }
 import ./matrix { Matrix }
-import ./natural { Natural }
 
 pub type Rows = List<List<big.Integer>>
 
@@ -18,11 +18,7 @@ pub fn to_integer(n: big.Integer) -> Integer {
 
 pub fn to_matrix(rows: Rows) -> Matrix { Matrix.of(rows.map(row => row.map(to_integer))) }
 
-pub fn from_natural(n: Natural) -> big.Integer {
-  var total = number(0)
-  for limb in reverse n.limbs { total = total.shl(56).add_int(limb) }
-  total
-}
+pub fn from_estimate(n: Estimate) -> big.Integer { number(n.mantissa).shl(n.exponent) }
 
 pub fn remainder(n: big.Integer, prime: Int) -> u32 {
   division = n.div_rem_floor(number(prime)) else panic("divided by zero")

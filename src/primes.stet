@@ -2,7 +2,7 @@
 
 part proofs/primes
 
-import ./natural { Natural }
+import ./estimate { Estimate, LowEstimate }
 
 // With 28 bits, hundreds of products of residues can be added in 64 bits before one is reduced.
 pub const prime_bits = 28
@@ -20,8 +20,8 @@ type Window { index: Size, primes: List<Prime> }
 // These are enough for answers of about 7,000 digits, so most calls sieve nothing.
 const first_window = sieve_window(0)
 
-// The product of all 7,027,290 primes has this many limbs.
-const limbs_of_all_primes = 3_457_721
+// The product of all 7,027,290 primes has this many bits.
+const bits_of_all_primes = 193_632_364
 
 // The answer might have over 58 million digits, which is more than all the primes can tell apart.
 pub data OutOfPrimes {}
@@ -32,9 +32,8 @@ pub OutOfPrimes is Shown {
   }
 }
 
-// Primes that all differ, and their product.
-pub type Chosen { pub readonly primes: List<Prime>, pub readonly product: Natural }
-  claim @product.value() == product_of(@primes)
+// Primes that all differ.
+pub type Chosen { pub readonly primes: List<Prime> }
   claim goes_down(@primes) and every prime in @primes { is_prime(prime) }
 
 pub spec fn product_of(primes: [Prime]) -> Int {
@@ -54,32 +53,29 @@ pub spec fn goes_down(primes: [Prime]) -> Bool {
   }
 }
 
-// The product exceeds twice the bound, and wouldn't without the last prime.
-pub spec fn is_just_enough(primes: [Prime], bound: Int) -> Bool {
-  product_of(primes) > 2 * bound
-    and (primes.size == 0 or product_of(primes[..primes.size - 1]) <= 2 * bound)
-}
-
 // Returns the fewest primes whose product exceeds twice the bound. A number within the bound is
 // then the only one with its remainders, whatever its sign.
-pub fn enough_for(bound: Natural) -> Chosen fails OutOfPrimes {
-  claim if succeeds { is_just_enough(result.primes, bound.value()) }
+pub fn enough_for(bound: Estimate) -> Chosen fails OutOfPrimes {
+  claim if succeeds { product_of(result.primes) > 2 * bound.value() }
+  tested claim if succeeds and result.primes.size > 0 {
+    product_of(result.primes[..result.primes.size - 1]) <= 2 * bound.value()
+  }
 
-  // Finding this out by multiplying would take hours.
-  if bound.limbs.size > limbs_of_all_primes { fail OutOfPrimes {} }
+  // This saves sieving all of them to find out.
+  if not bound.is_less_than(Estimate.power_of_two(bits_of_all_primes)) { fail OutOfPrimes {} }
   enough_within(window_count, bound)
 }
 
-fn enough_within(windows: Size, bound: Natural) -> Chosen fails OutOfPrimes {
+fn enough_within(windows: Size, bound: Estimate) -> Chosen fails OutOfPrimes {
   require windows <= window_count
-  claim if succeeds { is_just_enough(result.primes, bound.value()) }
+  claim if succeeds { product_of(result.primes) > 2 * bound.value() }
 
-  goal = bound.shifted_left(1)
-  var primes = List<Prime>(), product = Natural.of(1)
-  if goal.is_less_than(product) { return Chosen { primes, product } }
+  goal = bound.doubled()
+  var primes = List<Prime>(), product = LowEstimate.one()
+  if product.exceeds(goal) { return Chosen { primes } }
 
   for window in 0..windows {
-    invariant product.value() == product_of(primes) and product.value() <= goal.value()
+    invariant product.value() <= product_of(primes)
     invariant goes_down(primes)
     invariant every prime in primes { is_prime(prime) and prime > top_of(window) }
 
@@ -90,14 +86,14 @@ fn enough_within(windows: Size, bound: Natural) -> Chosen fails OutOfPrimes {
     }
 
     for at, prime in candidates {
-      invariant product.value() == product_of(primes) and product.value() <= goal.value()
+      invariant product.value() <= product_of(primes)
       invariant goes_down(primes)
       invariant every taken in primes { is_prime(taken) and taken > top_of(window + 1) }
       invariant at == candidates.size or every taken in primes { taken > candidates[at] }
 
       primes.push(prime)
-      product.multiply_add(prime, 0)
-      if goal.is_less_than(product) { return Chosen { primes, product } }
+      product = product.times(prime)
+      if product.exceeds(goal) { return Chosen { primes } }
     }
   }
 

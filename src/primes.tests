@@ -1,5 +1,5 @@
 import big
-import ./plain { from_natural, number }
+import ./plain { from_estimate, number }
 import ./samples
 
 fn has_no_divisor(n: Int) -> Bool {
@@ -28,30 +28,28 @@ test "the samples know the first primes" {
 }
 
 test "the product exceeds twice the bound, and wouldn't with one prime fewer" (bits: u8, n: u64) {
-  bound = Natural.of(n).shifted_left(bits)
-  Chosen { primes, product } = enough_for(bound)
-  expect from_natural(product) == product_of(primes)
-
-  twice = from_natural(bound).mul_int(2)
+  bound = Estimate.exactly(Int(n >> 4)).times(Estimate.power_of_two(bits))
+  primes = enough_for(bound).primes
+  twice = from_estimate(bound).mul_int(2)
   expect product_of(primes).compare(twice) > 0
   expect primes.is_empty() or product_of(primes[..primes.size - 1]).compare(twice) <= 0
 }
 
 test "a bound just over half of a product takes another prime" {
-  half = u64(first_window.primes[0] * first_window.primes[1] / 2)
-  expect enough_for(Natural.of(half)).primes.size == 2
-  expect enough_for(Natural.of(half + 1)).primes.size == 3
-  expect enough_for(Natural.of(0)).primes.is_empty()
+  half = first_window.primes[0] * first_window.primes[1] / 2
+  expect enough_for(Estimate.exactly(half)).primes.size == 2
+  expect enough_for(Estimate.exactly(half + 1)).primes.size == 3
+  expect enough_for(Estimate.exactly(0)).primes.is_empty()
 }
 
 test "the primes go on into the next window, and it's a failure if there's none" {
-  bound = Natural.of(1).shifted_left(prime_bits * (first_window.primes.size + 2))
+  bound = Estimate.power_of_two(prime_bits * (first_window.primes.size + 2))
   expect enough_for(bound).primes == first_window.primes + sieve_window(1).primes[..3]
   expect enough_within(1, bound) fails OutOfPrimes {}
 }
 
 test "a bound that's longer than the product of all the primes is refused at once" {
-  bound = Natural.of(1).shifted_left(natural.limb_bits * limbs_of_all_primes)
+  bound = Estimate.power_of_two(bits_of_all_primes)
   expect enough_for(bound) fails OutOfPrimes {}
   expect OutOfPrimes {}.text().contains("too large")
 }

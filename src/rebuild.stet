@@ -24,7 +24,9 @@ pub fn from_remainders(chosen: Chosen, remainders: [List<Lanes>], count: Size) -
     )
   }
 
-  digits.map(of_number => nearest_to_zero(evaluate(of_number, primes), chosen.product))
+  var product = Natural.of(1)
+  for prime in primes { product.multiply_add(prime, 0) }
+  digits.map(of_number => nearest_to_zero(evaluate(of_number, primes), product))
 }
 
 // Gives each number its digits for the primes from `start` on.

@@ -1,8 +1,9 @@
 import big
+import ./estimate { Estimate }
 import ./plain { number }
 
 fn some_primes(count: Size) -> Chosen {
-  chosen = primes.enough_for(Natural.of(1).shifted_left(28 * count - 2))
+  chosen = primes.enough_for(Estimate.power_of_two(28 * count - 2))
   expect chosen.primes.size == count
   chosen
 }
@@ -36,5 +37,5 @@ test "any number in the range comes back" (count: u8, bytes: List<u8>) {
 }
 
 test "with no primes, the only number is zero" {
-  expect from_remainders(primes.enough_for(Natural.of(0)), [], 1) == [Integer.of(0)]
+  expect from_remainders(primes.enough_for(Estimate.exactly(0)), [], 1) == [Integer.of(0)]
 }

@@ -9,31 +9,9 @@ proof fn place_is_shift(at: Int) {
   if at > 0 { place_is_shift(at - 1) }
 }
 
-proof fn place_of_sum(a: Int, b: Int) {
-  require a >= 0, b >= 0
-  claim place(a + b) == place(a) * place(b)
-
-  if b > 0 { place_of_sum(a, b - 1) }
-}
-
 proof fn places_grow(a: Int, b: Int) {
   require 0 <= a <= b
   claim place(a) <= place(b)
-}
-
-proof fn value_splits(limbs: [Limb], at: Int) {
-  require 0 <= at <= limbs.size
-  claim value_of(limbs) == value_of(limbs[..at]) + value_of(limbs[at..]) * place(at)
-
-  if at < limbs.size {
-    value_splits(limbs[..limbs.size - 1], at)
-    place_of_sum(at, limbs.size - 1 - at)
-  }
-}
-
-proof fn zeros_are_zero(limbs: [Limb]) {
-  require every limb in limbs { limb == 0 }
-  claim value_of(limbs) == 0
 }
 
 proof fn shorter_is_less(a: [Limb], b: [Limb]) {
