@@ -2,7 +2,7 @@
 // instructions, however large the number is. An Estimate always rounds up, and serves for a bound.
 // A LowEstimate always rounds down, and serves for the product of primes that has to exceed it.
 
-import ./natural { Natural, base, limb_bits }
+import ./natural { Natural, base, place, value_of }
 
 const mantissa_bits = 60
 
@@ -23,18 +23,31 @@ pub fn Estimate.exactly(n: Mantissa) -> Estimate {
   Estimate { mantissa: n, exponent: 0 }
 }
 
-pub inline fn Estimate.of(n: Natural) -> Estimate {
+pub fn Estimate.of(n: Natural) -> Estimate {
   claim result.value() >= n.value()
 
-  size = n.limbs.size
-  if size <= 1 {
-    return Estimate.exactly(if size == 0 { 0 } else { n.limbs[0] })
+  // The limbs below the top four are worth less than 1 more in those.
+  lower = max(n.limbs.size - 4, 0)
+  var leading: i128 = 0
+  for at in reverse lower..n.limbs.size {
+    invariant 0 <= leading < place(n.limbs.size - at)
+    invariant n.value() == leading * place(at) + value_of(n.limbs[..at])
+
+    leading = leading * base + n.limbs[at]
   }
 
-  // The limbs below the top two are worth less than 1 more in those.
-  leading = i128(n.limbs[size - 1]) * base + n.limbs[size - 2] + Int(size > 2)
-  proof natural.top_two_limbs_bound(n.limbs)
-  rounded_up(leading, (size - 2) * limb_bits)
+  rounded_up(leading + Int(lower > 0), 0).times(power_of_base(lower))
+}
+
+fn power_of_base(exponent: Size) -> Estimate {
+  decreases exponent
+  claim result.value() >= place(exponent)
+
+  if exponent == 0 { return Estimate.exactly(1) }
+  root = power_of_base(exponent / 2)
+  proof natural.place_of_sum(exponent / 2, exponent / 2)
+  square = root.times(root)
+  if exponent % 2 == 0 { square } else { square.times(Estimate.exactly(base)) }
 }
 
 pub inline fn Estimate.plus(self, other: Estimate) -> Estimate {

@@ -1,10 +1,6 @@
 // The package's big integers, which are a matrix's entries and its answers.
 
-import ./natural { Natural }
-
-// The most decimal digits that fit in a limb.
-const group_digits = 16
-const group_base = 10_000_000_000_000_000
+import ./natural { Limb, Natural, base, limb_digits }
 
 // A whole number of any size. Zero isn't negative, so `==` compares values.
 pub type Integer { pub readonly is_negative: Bool, internal readonly magnitude: Natural }
@@ -34,34 +30,30 @@ pub fn Integer.parse(text: Str) -> Integer? {
   digits = if is_negative or text.starts_with("+") { text.bytes[1..] } else { text.bytes }
   if digits.is_empty() { return none }
 
-  var magnitude = Natural.of(0)
-  for group in digits.chunks(group_digits) {
-    magnitude.multiply_add(Int(10).pow(group.size), Int(try group.parse_digits(10)))
+  var limbs = List<Limb>.filled(digits.size.ceil_div(limb_digits), 0)
+  for at, edit limb in limbs {
+    end = digits.size - at * limb_digits
+    limb = u32(try digits[max(end - limb_digits, 0)..end].parse_digits(10))
   }
 
-  with_sign(is_negative, magnitude)
+  with_sign(is_negative, Natural.of_limbs(limbs))
 }
 
 // Returns none if the number doesn't fit in an Int.
 pub fn Integer.to_int(self) -> Int? {
-  magnitude: i128 = match @magnitude.limbs {
-    [] => 0
-    [low] => low
-    [low, high] => i128(high) * natural.base + low
-    else => return none
-  }
+  if @magnitude.limbs.size > 3 { return none }
 
+  var magnitude: i128 = 0
+  for limb in reverse @magnitude.limbs { magnitude = magnitude * base + limb }
   Int.of(if @is_negative { -magnitude } else { magnitude })
 }
 
 pub Integer is Shown {
   fn text(self) -> Text {
-    var rest = copy @magnitude, groups = List<Int>()
-    while not rest.is_zero() { groups.push(rest.divide(group_base)) }
-
-    leading = groups.pop() else return "0"
+    limbs = @magnitude.limbs
+    leading = limbs.last() else return "0"
     var text = if @is_negative { "-{leading}" } else { "{leading}" }
-    for group in reverse groups { text.add(group.zero_pad(group_digits)) }
+    for limb in reverse limbs[..limbs.size - 1] { text.add_padded(limb, limb_digits) }
     text
   }
 }

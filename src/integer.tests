@@ -1,4 +1,5 @@
 import big
+import ./plain { number, remainder }
 
 fn reprinted(text: Str) -> Text? { Integer.parse(text).map(n => n.text()) }
 
@@ -36,11 +37,15 @@ test "only the numbers in an Int's range convert to one" {
 }
 
 test "long numbers are read and printed as std does it" (is_negative: Bool, bytes: List<u8>) {
-  plain = big.Integer.from_sign_and_magnitude(is_negative, big.Nat.from_bytes(bytes))
-  n = Integer.parse(plain.decimal()) else panic("std's text wasn't read")
-  expect n.text() == plain.decimal()
-  expect n.is_negative == plain.negative
+  exact = big.Integer.from_sign_and_magnitude(is_negative, big.Nat.from_bytes(bytes))
+  n = Integer.parse(exact.decimal()) else panic("std's text wasn't read")
+  expect n.text() == exact.decimal()
+  expect n.is_negative == exact.negative
   for at, limb in n.magnitude.limbs {
-    expect plain.magnitude.shr(56 * at).low_bits(56).to_u64() == u64(limb)
+    expect limb == remainder(quotient(exact.abs(), number(base).pow(at)), base)
   }
+}
+
+fn quotient(n: big.Integer, divisor: big.Integer) -> big.Integer {
+  n.div_rem_floor(divisor)?.quotient else panic("divided by zero")
 }

@@ -15,5 +15,5 @@ test "rows of the wrong length are refused" {
 
 test "the longest entry is counted in limbs" {
   expect longest_entry(Matrix.of_ints([[0]])) == 0
-  expect longest_entry(Matrix.of_ints([[1, 2], [Int.min_value(), 3]])) == 2
+  expect longest_entry(Matrix.of_ints([[1, 2], [Int.min_value(), 3]])) == 3
 }

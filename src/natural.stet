@@ -3,12 +3,12 @@
 
 part proofs/natural
 
-// A limb is as wide as two of the primes. So one pass over a number takes in a pair of them, and
-// half a limb can be multiplied in a lane like any residue.
-pub const limb_bits = 56
-pub const base = 1 << limb_bits
+// Limbs are decimal, so that reading and printing a number take one pass. The lanes don't mind what
+// the base is, and a product of two limbs leaves room in 64 bits for a long sum of them.
+pub const limb_digits = 8
+pub const base = 100_000_000
 
-pub type Limb = Int where 0 <= it < base
+pub type Limb = u32 where it < base
 
 // The lowest limb comes first. The last isn't 0, so each number has one form, and `==` compares
 // values.
@@ -41,8 +41,15 @@ pub spec fn place(at: Int) -> Int {
 pub fn Natural.of(n: u64) -> Natural {
   claim result.value() == n
 
-  (high, low) = (Int(n / base), Int(n % base))
-  Natural { limbs: if high > 0 { [low, high] } else if low > 0 { [low] } else { [] } }
+  Natural.of_limbs([u32(n % base), u32(n / base % base), u32(n / base / base)])
+}
+
+// There may be zeros at the top.
+pub fn Natural.of_limbs(take limbs: List<Limb>) -> Natural {
+  claim result.value() == value_of(old limbs)
+
+  while limbs.last() == 0 { _ = limbs.pop() }
+  Natural { limbs }
 }
 
 pub fn Natural.is_zero(self) -> Bool {
@@ -67,21 +74,23 @@ pub fn Natural.is_less_than(self, other: Natural) -> Bool {
 }
 
 // Replaces this number with `self * factor + addend`.
-pub fn Natural.multiply_add(edit self, factor: Limb, addend: Limb) {
+pub fn Natural.multiply_add(edit self, factor: u32, addend: u32) {
   require factor > 0
   claim @value() == (old self).value() * factor + addend
 
-  var carry = addend
+  var carry: Int = addend
   for at in 0..@limbs.size {
+    invariant 0 <= carry < 1 << 32
     invariant value_of(@limbs[..at]) + carry * place(at)
       == value_of((old @limbs)[..at]) * factor + addend
 
-    total = i128(@limbs[at]) * factor + carry
-    @limbs[at] = Int(total & (base - 1))
-    carry = Int(total >> limb_bits)
+    total = u64(Int(@limbs[at]) * factor + carry)
+    @limbs[at] = u32(total % base)
+    carry = Int(total / base)
   }
 
-  if carry > 0 { @limbs.push(carry) }
+  if carry > 0 { @limbs.push(u32(carry % base)) }
+  if carry >= base { @limbs.push(u32(carry / base)) }
 }
 
 pub fn Natural.minus(self, other: Natural) -> Natural {
@@ -95,32 +104,10 @@ pub fn Natural.minus(self, other: Natural) -> Natural {
     invariant value_of(limbs) - borrow * place(at)
       == value_of(@limbs[..at]) - value_of(other.limbs[..min(at, other.limbs.size)])
 
-    difference = limb - borrow - if at < other.limbs.size { other.limbs[at] } else { 0 }
+    difference = Int(limb) - borrow - if at < other.limbs.size { Int(other.limbs[at]) } else { 0 }
     borrow = Int(difference < 0)
-    limbs.push(difference + borrow * base)
+    limbs.push(u32(difference + borrow * base))
   }
 
-  trim(edit limbs)
-  Natural { limbs }
-}
-
-// Replaces this number with its quotient, and returns the remainder.
-pub fn Natural.divide(edit self, divisor: Limb) -> Limb {
-  require divisor > 0
-
-  var remainder: Limb = 0
-  for at in reverse 0..@limbs.size {
-    dividend = i128(remainder) * base + @limbs[at]
-    @limbs[at] = Int(dividend / divisor)
-    remainder = Int(dividend - i128(@limbs[at]) * divisor)
-  }
-
-  trim(edit @limbs)
-  remainder
-}
-
-fn trim(edit limbs: List<Limb>) {
-  claim value_of(limbs) == value_of(old limbs) and limbs.last() != 0
-
-  while limbs.last() == 0 { _ = limbs.pop() }
+  Natural.of_limbs(limbs)
 }

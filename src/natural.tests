@@ -5,14 +5,11 @@ type Piece = empty | full | other(Limb)
 type Pieces = List<Piece> where it.size <= 6
 
 fn natural_of(pieces: [Piece]) -> Natural {
-  var limbs: List<Limb> = pieces.map(piece => match piece {
+  Natural.of_limbs(pieces.map(piece => match piece {
     :empty => 0
     :full => base - 1
     :other(limb) => limb
-  })
-
-  trim(edit limbs)
-  Natural { limbs }
+  }))
 }
 
 // The same number in std's type. It also checks that the number is in its one form.
@@ -20,11 +17,11 @@ fn Natural.plain(self) -> Nat {
   expect @limbs.last() != 0
 
   var total = Nat.zero()
-  for limb in reverse @limbs { total = total.shl(56).add(small(limb)) }
+  for limb in reverse @limbs { total = total.mul(small(base)).add(small(limb)) }
   total
 }
 
-fn small(limb: Limb) -> Nat { Nat.from_u64(u64(limb)) }
+fn small(n: u32) -> Nat { Nat.from_u64(n) }
 
 test "a number keeps the value that it's made from" (n: u64) {
   expect Natural.of(n).plain() == Nat.from_u64(n)
@@ -40,20 +37,13 @@ test "comparing and subtracting agree with std" (first: Pieces, second: Pieces) 
   }
 }
 
-test "multiplying by a limb agrees with std, and dividing undoes it" (
-  pieces: Pieces,
-  one: Limb,
-  other: Limb,
-) {
-  (addend, factor) = (min(one, other), max(one, other))
-  if addend == factor { return }
+test "multiplying by a word agrees with std" (pieces: Pieces, factor: u32, addend: u32) {
+  if factor == 0 { return }
 
   start = natural_of(pieces)
   var n = copy start
   n.multiply_add(factor, addend)
   expect n.plain() == start.plain().mul(small(factor)).add(small(addend))
-  expect n.divide(factor) == addend
-  expect n == start
 }
 
 test "a carry runs through every full limb" {

@@ -25,7 +25,7 @@ pub fn from_remainders(chosen: Chosen, remainders: [List<Lanes>], count: Size) -
   }
 
   var product = Natural.of(1)
-  for prime in primes { product.multiply_add(prime, 0) }
+  for prime in primes { product.multiply_add(u32(prime), 0) }
   digits.map(of_number => nearest_to_zero(evaluate(of_number, primes), product))
 }
 
@@ -56,16 +56,12 @@ simd fn push_digits(edit digits: [List<u32>], primes: [Prime], start: Size, rema
   }
 }
 
-// Horner's rule, taking two digits in each pass.
+// Horner's rule.
 fn evaluate(digits: [u32], primes: [Prime]) -> Natural {
   require digits.size == primes.size
 
-  var n = Natural.of(if digits.size % 2 == 1 { digits[digits.size - 1] } else { 0 })
-  for pair in reverse 0..digits.size / 2 {
-    (low, high) = (2 * pair, 2 * pair + 1)
-    n.multiply_add(primes[low] * primes[high], digits[low] + primes[low] * digits[high])
-  }
-
+  var n = Natural.of(0)
+  for at, digit in reverse digits { n.multiply_add(u32(primes[at]), digit) }
   n
 }
 

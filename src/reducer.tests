@@ -1,4 +1,5 @@
 import big
+import ./natural
 import ./plain { number }
 import ./samples
 
@@ -13,6 +14,6 @@ test "a residue is the plain remainder" (n: Int, exponent: u8) {
 }
 
 test "numbers whose limbs are all full don't overflow a sum" {
-  limbs = each(0, 1, 2, 119, 120, 121, 600)
-  expect_right_residue(number(1).shl(56 * limbs).sub_int(1).mul_int(each(1, -1)))
+  limbs = each(0, 1, 2, 239, 240, 241, 1200)
+  expect_right_residue(number(natural.base).pow(limbs).sub_int(1).mul_int(each(1, -1)))
 }
