@@ -1,4 +1,5 @@
 import big { Nat }
+import random
 
 // Carries and borrows only travel far through limbs that are empty or full.
 type Piece = empty | full | other(Limb)
@@ -51,4 +52,30 @@ test "a carry runs through every full limb" {
   n.multiply_add(1, 1)
   expect n.limbs == [0, 0, 0, 1]
   expect n.minus(Natural.of(1)) == natural_of([:full, :full, :full])
+}
+
+test "sums and products agree with std" (first: Pieces, second: Pieces) {
+  (a, b) = (natural_of(first), natural_of(second))
+  expect a.plus(b).plain() == a.plain().add(b.plain())
+  expect a.times(b).plain() == a.plain().mul(b.plain())
+  expect sum_of_products(a, b, b, b).plain() == a.plain().add(b.plain()).mul(b.plain())
+}
+
+fn drawn(size: Size, edit rng: random.Rng) -> Natural {
+  Natural.of_limbs(List.filled_by(size, _ => u32([0, base - 1, rng.below(base)][rng.below(3)])))
+}
+
+test "factors that have to be split have std's product" {
+  var rng = random.new(1)
+  (a, b) = (drawn(each(0, 1, 64, 65, 200), edit rng), drawn(each(65, 128, 150), edit rng))
+  expect product(a.limbs, b.limbs, 64).plain() == a.plain().mul(b.plain())
+}
+
+test "the largest limbs don't overflow the longest sums" {
+  size = each(most_terms, most_terms + 1)
+  full = List<Limb>.filled(size, base - 1)
+
+  // This is like 999 * 999, which is 998001.
+  expect product(full, full, most_terms).limbs
+    == List<Limb>.filled(1, 1) + List<Limb>.filled(size - 1, 0) + [base - 2] + full[1..]
 }
