@@ -4,7 +4,7 @@ import ./samples { first_primes }
 fn finish_smallest(moduli: Moduli) -> Outcome {
   var remainder = lanes.zero, set_aside: lanes.LaneSet = 0
   for k, prime in moduli.primes {
-    if prime == moduli.primes.min() { remainder[k] = prime } else { set_aside |= u8(1) << k }
+    if prime == moduli.primes.min() { remainder[k] = u32(prime) } else { set_aside |= u8(1) << k }
   }
 
   Outcome { remainders: [remainder], set_aside }

@@ -10,6 +10,10 @@ pub const width = 8
 // A residue in each lane, below that lane's prime.
 pub type Lanes = [u32; width]
 
+// The same in the width that products have, which saves converting each result for the next step.
+// A wide residue is *loose*: it's only known to be below twice its prime.
+pub type Wide = [u64; width]
+
 // In each lane, a sum of products that hasn't been reduced.
 pub type Sums = [u64; width]
 
@@ -24,9 +28,9 @@ pub const zero: Lanes = [0; width]
 pub const products_per_fold = 240
 
 pub type Moduli {
-  pub readonly primes: Lanes,
+  pub readonly primes: Wide,
   // -1 / prime, modulo 2^32.
-  negated_inverses: Lanes,
+  negated_inverses: Wide,
   // The forms of 1 and of 2^32.
   pub readonly one: Lanes,
   pub readonly radix: Lanes,
@@ -36,11 +40,11 @@ pub type Moduli {
 pub fn Moduli.new(batch: [Prime]) -> Moduli {
   require 1 <= batch.size <= width
 
-  var moduli = Moduli { primes: zero, negated_inverses: zero, one: zero, radix: zero }
+  var moduli = Moduli { primes: [0; width], negated_inverses: [0; width], one: zero, radix: zero }
   for k in 0..width {
     prime = batch[if k < batch.size { k } else { 0 }]
     one = (1 << 32) % prime
-    moduli.primes[k] = u32(prime)
+    moduli.primes[k] = u64(prime)
     moduli.negated_inverses[k] = negated_inverse(u32(prime))
     moduli.one[k] = u32(one)
     moduli.radix[k] = u32(one * one % prime)
@@ -56,11 +60,41 @@ fn negated_inverse(odd: u32) -> u32 {
   0 -% inverse
 }
 
-// Returns `sum / 2^32` modulo the prime, if the sum is below `prime * 2^32`.
-inline fn montgomery(sum: u64, prime: u32, negated_inverse: u32) -> u32 {
-  multiple = u32.wrap(sum) *% negated_inverse
-  shifted = u32((sum +% u64(multiple) * u64(prime)) >> 32)
-  min(shifted, shifted -% prime)
+pub inline fn widen(a: Lanes) -> Wide {
+  var wide: Wide = [0; width]
+  for k in 0..width { wide[k] = a[k] }
+  wide
+}
+
+inline fn low_half(n: u64) -> u64 { u64(u32.wrap(n)) }
+
+pub inline fn product(a: Wide, b: Wide) -> Sums {
+  var sums: Sums = [0; width]
+  for k in 0..width { sums[k] = low_half(a[k]) * low_half(b[k]) }
+  sums
+}
+
+pub inline fn add_wide_product(edit sums: Sums, a: Wide, b: Wide) {
+  for k in 0..width { sums[k] = sums[k] +% low_half(a[k]) * low_half(b[k]) }
+}
+
+// Montgomery's reduction, which divides by 2^32 modulo the prime. The result is below
+// `sums / 2^32 + prime`, so it's loose if the sums are below `prime * 2^32`.
+pub inline fn Moduli.shrink(self, sums: Sums) -> Wide {
+  var shrunk = copy sums
+  add_wide_product(edit shrunk, product(sums, @negated_inverses), @primes)
+  for k in 0..width { shrunk[k] >>= 32 }
+  shrunk
+}
+
+// Returns a loose product, if both factors are below four times the prime.
+pub inline fn Moduli.times(self, a: Wide, b: Wide) -> Wide { @shrink(product(a, b)) }
+
+// Takes a loose residue below its prime.
+pub inline fn Moduli.tighten(self, a: Wide) -> Lanes {
+  var tight = zero
+  for k in 0..width { tight[k] = u32.wrap(min(a[k], a[k] -% @primes[k])) }
+  tight
 }
 
 // Returns a sum that reduces to `a`, for products to be added to.
@@ -83,51 +117,60 @@ pub inline fn Moduli.fold(self, edit sums: Sums) {
 }
 
 // The sums have to be just folded, or else of no more than 8 products.
-pub inline fn Moduli.reduce(self, sums: Sums) -> Lanes {
-  var reduced = zero
-  for k in 0..width {
-    reduced[k] = montgomery(sums[k], @primes[k], @negated_inverses[k])
-  }
-
-  reduced
-}
+pub inline fn Moduli.reduce(self, sums: Sums) -> Lanes { @tighten(@shrink(sums)) }
 
 pub inline fn Moduli.multiply(self, a: Lanes, b: Lanes) -> Lanes {
-  var sums: Sums = [0; width]
-  add_product(edit sums, a, b)
-  @reduce(sums)
+  @reduce(product(widen(a), widen(b)))
 }
 
 pub inline fn Moduli.add(self, a: Lanes, b: Lanes) -> Lanes {
-  var total = zero
-  for k in 0..width { total[k] = min(a[k] +% b[k], a[k] +% b[k] -% @primes[k]) }
-  total
+  var total: Wide = [0; width]
+  for k in 0..width { total[k] = u64(a[k]) + u64(b[k]) }
+  @tighten(total)
+}
+
+// The result may be twice the prime, which is still small enough for a factor.
+pub inline fn Moduli.minus(self, a: Wide) -> Wide {
+  var negated: Wide = [0; width]
+  for k in 0..width { negated[k] = @primes[k] +% @primes[k] -% a[k] }
+  negated
 }
 
 pub inline fn Moduli.negate(self, a: Lanes) -> Lanes {
-  var negated = zero
-  for k in 0..width {
-    negated[k] = if a[k] == 0 { 0 } else { @primes[k] -% a[k] }
-  }
-
-  negated
+  var negated: Wide = [0; width]
+  for k in 0..width { negated[k] = @primes[k] -% u64(a[k]) }
+  @tighten(negated)
 }
 
 // Raises each lane to the power `prime - 2`, which by Fermat's little theorem inverts it. A lane
 // that's zero stays zero.
 pub simd fn Moduli.invert(self, a: Lanes) -> Lanes {
-  var inverse = @one, square = a
-  for bit in 0..prime_bits {
-    var factor = zero
+  one = widen(@one)
+  var inverse = copy one, square = widen(a), exponents = copy @primes
+  for k in 0..width { exponents[k] = exponents[k] -% 2 }
+  for _ in 0..prime_bits {
+    var factor: Wide = [0; width]
     for k in 0..width {
-      factor[k] = if ((@primes[k] -% 2) >> bit) & 1 == 1 { square[k] } else { @one[k] }
+      factor[k] = if exponents[k] & 1 == 1 { square[k] } else { one[k] }
     }
 
-    inverse = @multiply(inverse, factor)
-    square = @multiply(square, square)
+    for k in 0..width { exponents[k] >>= 1 }
+
+    square = @times(square, square)
+    inverse = @times(inverse, factor)
   }
 
-  inverse
+  @tighten(inverse)
+}
+
+pub simd fn Moduli.power(self, a: Lanes, exponent: Size) -> Lanes {
+  var raised = widen(@one), square = widen(a)
+  for bit in 0..u64(exponent).bit_width() {
+    if (exponent >> bit) & 1 == 1 { raised = @times(raised, square) }
+    square = @times(square, square)
+  }
+
+  @tighten(raised)
 }
 
 // Returns the form of `n` in every lane.

@@ -19,6 +19,9 @@ test "each lane agrees with plain remainders" (x: u32, y: i32) {
   expect moduli.decode(moduli.multiply(a, b)) == remainders(m * n)
   expect moduli.decode(moduli.negate(a)) == remainders(-m)
   expect moduli.add(a, moduli.negate(a)) == zero
+  expect moduli.power(a, 5) == moduli.multiply(moduli.power(a, 3), moduli.multiply(a, a))
+  expect moduli.tighten(moduli.times(moduli.minus(widen(a)), moduli.minus(widen(b))))
+    == moduli.multiply(a, b)
 }
 
 test "a lane times its inverse is one, unless it's zero" (x: u32) {
@@ -57,5 +60,5 @@ test "there's room for a whole run of products after the largest start" {
 }
 
 test "spare lanes repeat the first prime" {
-  expect Moduli.new(ends[3..5]).primes[..] == [3, 4, 3, 3, 3, 3, 3, 3].map(at => u32(ends[at]))
+  expect Moduli.new(ends[3..5]).primes[..] == [3, 4, 3, 3, 3, 3, 3, 3].map(at => u64(ends[at]))
 }

@@ -75,26 +75,6 @@ pub fn Natural.is_less_than(self, other: Natural) -> Bool {
   false
 }
 
-// Replaces this number with `self * factor + addend`.
-pub fn Natural.multiply_add(edit self, factor: u32, addend: u32) {
-  require factor > 0
-  claim @value() == (old self).value() * factor + addend
-
-  var carry: Int = addend
-  for at in 0..@limbs.size {
-    invariant 0 <= carry < 1 << 32
-    invariant value_of(@limbs[..at]) + carry * place(at)
-      == value_of((old @limbs)[..at]) * factor + addend
-
-    total = u64(Int(@limbs[at]) * factor + carry)
-    @limbs[at] = u32(total % base)
-    carry = Int(total / base)
-  }
-
-  if carry > 0 { @limbs.push(u32(carry % base)) }
-  if carry >= base { @limbs.push(u32(carry / base)) }
-}
-
 pub fn Natural.minus(self, other: Natural) -> Natural {
   require not @is_less_than(other)
   claim result.value() == @value() - other.value()
@@ -162,7 +142,7 @@ pub fn sum_of_products(a: Natural, b: Natural, c: Natural, d: Natural) -> Natura
   var sums = room_for(size + 1)
   add_product(edit sums, a.limbs, b.limbs)
   add_product(edit sums, c.limbs, d.limbs)
-  carried(sums, size + 1)
+  carried_blocks(sums, size + 1)
 }
 
 // Karatsuba's method splits the factors until they have at most `longest` limbs.
@@ -172,7 +152,7 @@ fn product(a: [Limb], b: [Limb], longest: Size) -> Natural {
   if max(a.size, b.size) <= longest {
     var sums = room_for(a.size + b.size)
     add_product(edit sums, a, b)
-    return carried(sums, a.size + b.size)
+    return carried_blocks(sums, a.size + b.size)
   }
 
   half = max(a.size, b.size).ceil_div(2).round_up(block_size)
@@ -211,11 +191,15 @@ simd fn in_blocks(limbs: [Limb]) -> List<Block> {
   blocks
 }
 
-// Returns the number that has these sums in its places, and at most `size` limbs.
-fn carried(sums: [Block], size: Size) -> Natural {
+fn carried_blocks(sums: [Block], size: Size) -> Natural {
+  carried(size, at => sums[at / block_size][at % block_size])
+}
+
+// Returns the number that has these sums in its places. It has to fit in `size` limbs.
+pub inline fn carried(size: Size, sum_at: fn(Size) -> u64) -> Natural {
   var limbs = List<Limb>.filled(size, 0), carry: u64 = 0
   for at, edit limb in limbs {
-    total = sums[at / block_size][at % block_size] + carry
+    total = sum_at(at) + carry
     limb = u32(total % base)
     carry = total / base
   }

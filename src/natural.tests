@@ -38,18 +38,8 @@ test "comparing and subtracting agree with std" (first: Pieces, second: Pieces) 
   }
 }
 
-test "multiplying by a word agrees with std" (pieces: Pieces, factor: u32, addend: u32) {
-  if factor == 0 { return }
-
-  start = natural_of(pieces)
-  var n = copy start
-  n.multiply_add(factor, addend)
-  expect n.plain() == start.plain().mul(small(factor)).add(small(addend))
-}
-
 test "a carry runs through every full limb" {
-  var n = natural_of([:full, :full, :full])
-  n.multiply_add(1, 1)
+  n = natural_of([:full, :full, :full]).plus(Natural.of(1))
   expect n.limbs == [0, 0, 0, 1]
   expect n.minus(Natural.of(1)) == natural_of([:full, :full, :full])
 }

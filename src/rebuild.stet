@@ -1,72 +1,156 @@
-// Rebuilds numbers from their remainders, by Garner's form of the Chinese remainder theorem.
+// Rebuilds numbers from their remainders, by the Chinese remainder theorem.
 //
-// A number is first found in a mixed radix, as d0 + d1 * p0 + d2 * p0 * p1 and so on, where each
-// digit is below its own prime. That needs only arithmetic in lanes.
+// A prime's *cofactor* is the product of all the others, and its *share* of a number is the
+// remainder divided by that cofactor, modulo the prime. The sum of each share times its cofactor
+// has all the right remainders. It's added up in a tree, so most of the work is long products.
 
+import parallel
+import ./group { Group, Places }
 import ./integer { Integer }
-import ./lanes { Lanes, Moduli, width }
-import ./natural { Natural }
+import ./lanes { Lanes, Moduli, Wide, width }
+import ./natural { Natural, base }
 import ./primes { Chosen, Prime }
+
+// With fewer primes than this, the work isn't worth handing to another core.
+const primes_for_a_core = 128
 
 // Returns the numbers nearest to zero that have these remainders. `remainders[batch][i]` has those
 // of number i, for the batch of primes that starts at `batch * width`.
-pub fn from_remainders(chosen: Chosen, remainders: [List<Lanes>], count: Size) -> List<Integer> {
+pub fn from_remainders(
+  chosen: Chosen,
+  take remainders: List<List<Lanes>>,
+  count: Size,
+) -> List<Integer> {
   require remainders.size == chosen.primes.size.ceil_div(width)
 
   primes = chosen.primes
-  var digits = List.filled(count, List<u32>())
-  for batch, of_batch in remainders {
-    push_digits(
-      edit digits,
-      primes[..min((batch + 1) * width, primes.size)],
-      batch * width,
-      of_batch,
-    )
+  if primes.size < primes_for_a_core {
+    for batch, edit of_batch in remainders { make_shares(edit of_batch, primes, batch) }
+  } else {
+    remainders.parallel_each((batch, edit of_batch) => make_shares(edit of_batch, primes, batch))
   }
 
-  var product = Natural.of(1)
-  for prime in primes { product.multiply_add(u32(prime), 0) }
-  digits.map(of_number => nearest_to_zero(evaluate(of_number, primes), product))
+  Subtotal { product, sums } = add_up(primes, remainders, count, 0, primes.size)
+  sums.map(sum => nearest_to_zero(sum, product))
 }
 
-// Gives each number its digits for the primes from `start` on.
-simd fn push_digits(edit digits: [List<u32>], primes: [Prime], start: Size, remainders: [Lanes]) {
-  moduli = Moduli.new(primes[start..])
+simd fn make_shares(edit remainders: [Lanes], primes: [Prime], batch: Size) {
+  moduli = Moduli.new(primes.chunk_up_to(batch, width))
+  inverses = inverse_cofactors(moduli, primes, batch)
 
-  // A digit's place is the product of the primes before it.
-  var places = List<Lanes>(), place = moduli.one
-  for prime in primes {
-    places.push(place)
-    place = moduli.multiply(place, moduli.encode(u32(prime)))
-  }
+  // Only the inverses are in Montgomery's form, so a product with one is an ordinary remainder.
+  for edit remainder in remainders { remainder = moduli.multiply(remainder, inverses) }
+}
 
-  var own_places = copy moduli.one
-  for k in 0..primes.size - start { own_places[k] = places[start + k][k] }
-  inverse_places = moduli.invert(own_places)
+simd fn inverse_cofactors(moduli: Moduli, primes: [Prime], batch: Size) -> Lanes {
+  // The primes aren't in Montgomery's form, so each product is short by a factor of 2^32.
+  var cofactors = lanes.widen(moduli.power(moduli.radix, primes.size))
 
-  // Only the places are in Montgomery's form, so a product with one is an ordinary remainder.
-  for i, edit known in digits {
-    var reached = moduli.sum_of_products(start, at => ([known[at]; width], places[at]))
-    for k in 0..primes.size - start {
-      missing = moduli.add(remainders[i], moduli.negate(reached))
-      digit = moduli.multiply(missing, inverse_places)[k]
-      known.push(digit)
-      reached = moduli.add(reached, moduli.multiply([digit; width], places[start + k]))
+  // Separate products don't have to wait for each other.
+  var products: [Wide; width] = [lanes.widen(moduli.one); width]
+  for other in 0..primes.size / width {
+    if other == batch { continue }
+    of_other = primes[other * width..][..width]
+    for k in 0..width {
+      products[k] = moduli.times(products[k], [u64(of_other[k]); width])
     }
   }
+
+  for k in 0..width { cofactors = moduli.times(cofactors, products[k]) }
+
+  whole = primes.size / width * width
+  for prime in primes[min(batch * width, whole)..min((batch + 1) * width, whole)]
+      + primes[whole..] {
+    var factor: Wide = [u64(prime); width]
+    for k in 0..width {
+      factor[k] = if factor[k] == moduli.primes[k] { 1 } else { factor[k] }
+    }
+
+    cofactors = moduli.times(cofactors, factor)
+  }
+
+  moduli.invert(moduli.tighten(cofactors))
 }
 
-// Horner's rule.
-fn evaluate(digits: [u32], primes: [Prime]) -> Natural {
-  require digits.size == primes.size
+// The product of some of the primes, and for each number, the sum of their shares times their
+// cofactors in that product.
+type Subtotal { product: Natural, sums: List<Natural> }
 
-  var n = Natural.of(0)
-  for at, digit in reverse digits { n.multiply_add(u32(primes[at]), digit) }
-  n
+fn add_up(primes: [Prime], shares: [List<Lanes>], count: Size, from: Size, to: Size) -> Subtotal {
+  require from <= to <= primes.size
+  decreases to - from
+
+  if to - from <= group.most_primes { return add_up_group(primes, shares, count, from, to) }
+
+  middle = from + ((to - from) / 2).round_up(group.most_primes)
+  if to - from < primes_for_a_core {
+    low = add_up(primes, shares, count, from, middle)
+    high = add_up(primes, shares, count, middle, to)
+    return Subtotal {
+      product: low.product.times(high.product),
+      sums: List.filled_by(count, i => joined_sum(low, high, i)),
+    }
+  }
+
+  (low, high) = parallel.both_complete(
+    () => add_up(primes, shares, count, from, middle),
+    () => add_up(primes, shares, count, middle, to),
+  )
+
+  (product, sums) = parallel.both_complete(
+    () => low.product.times(high.product),
+    () => parallel.filled_by(count, i => joined_sum(low, high, i)),
+  )
+
+  Subtotal { product, sums }
 }
 
-// Returns `n` or `n - modulus`, whichever is nearer to zero.
-fn nearest_to_zero(take n: Natural, modulus: Natural) -> Integer {
-  below = modulus.minus(n)
-  if below.is_less_than(n) { integer.with_sign(true, below) } else { integer.with_sign(false, n) }
+fn joined_sum(low: Subtotal, high: Subtotal, i: Size) -> Natural {
+  natural.sum_of_products(low.sums[i], high.product, high.sums[i], low.product)
+}
+
+simd fn add_up_group(
+  primes: [Prime],
+  shares: [List<Lanes>],
+  count: Size,
+  from: Size,
+  to: Size,
+) -> Subtotal {
+  of_primes = Group.new(primes[from..to])
+  var sums = List<Natural>()
+  for i in 0..count {
+    sums.push(carried(of_primes.sum(at => shares[(from + at) / width][i][(from + at) % width])))
+  }
+
+  Subtotal { product: carried(of_primes.product), sums }
+}
+
+fn carried(places: Places) -> Natural { natural.carried(places.size, at => places[at]) }
+
+// Returns the number nearest to zero that differs from `n` by a multiple of the modulus. The
+// quotient has to fit in 32 bits.
+fn nearest_to_zero(n: Natural, modulus: Natural) -> Integer {
+  // The leading limbs give the nearest multiple, or if two are about as near, one of them.
+  lower = max(modulus.limbs.size - 3, 0)
+  quotient = (leading(n, lower) / leading(modulus, lower)).round().to_int()
+    else panic("a modulus isn't zero")
+  multiple = natural.carried(modulus.limbs.size + 2, at => {
+    if at < modulus.limbs.size { u64(modulus.limbs[at]) * u64(u32(quotient)) } else { 0 }
+  })
+
+  is_below = n.is_less_than(multiple)
+  distance = if is_below { multiple.minus(n) } else { n.minus(multiple) }
+  other_way = modulus.minus(distance)
+  if other_way.is_less_than(distance) {
+    integer.with_sign(not is_below, other_way)
+  } else {
+    integer.with_sign(is_below, distance)
+  }
+}
+
+// The value of the limbs from `lower` up.
+fn leading(n: Natural, lower: Size) -> F64 {
+  var value = 0.0
+  for at in reverse lower..n.limbs.size { value = value * F64(base) + F64(n.limbs[at]) }
+  value
 }

@@ -25,7 +25,7 @@ fn expect_rebuilt(numbers: [big.Integer], chosen: Chosen) {
 }
 
 test "the ends of the range come back with their signs" {
-  chosen = some_primes(each(1, 2, 3, 7, 8, 9, 16, 17, 265))
+  chosen = some_primes(each(1, 2, 3, 7, 8, 9, 15, 16, 17, 31, 265))
   half = half_of_product(chosen)
   expect_rebuilt([number(0), number(1), number(-1), half, half.neg(), half.sub_int(1)], chosen)
 }
