@@ -1,9 +1,9 @@
 // Bounds on the size of an answer.
 
 import ./estimate { Estimate }
+import ./integer { Integer }
 import ./matrix { Matrix }
 import ./meaning { Pencil, coefficient_of }
-import ./natural { Natural }
 import ./proofs/hadamard { squared_length, squared_volume }
 import ./proofs/transpose
 
@@ -28,6 +28,76 @@ fn product_of_lengths(matrix: Matrix, is_characteristic: Bool) -> Estimate {
   spec pencil = Pencil { matrix, is_characteristic, is_transposed: false }
   claim every degree: Int { coefficient_of(pencil, degree).abs() <= result.value() }
 
+  Lengths { by_row, by_column } =
+    (small_lengths(matrix, is_characteristic) else any_lengths(matrix, is_characteristic))
+  (of_rows, of_columns) = (product(by_row).square_root(), product(by_column).square_root())
+  prove every degree: Int {
+    coefficient_of(pencil, degree).abs() <= min(of_rows.value(), of_columns.value())
+  } by {
+    root_is_a_bound(pencil, by_row, of_rows.value(), degree)
+    root_is_a_bound(pencil.transposed(), by_column, of_columns.value(), degree)
+    transpose.keeps_minors(
+      pencil,
+      range_list(0, pencil.size()),
+      range_list(0, pencil.size()),
+      degree,
+    )
+  }
+
+  if of_columns.is_less_than(of_rows) { of_columns } else { of_rows }
+}
+
+// Estimates of the squared lengths.
+type Lengths { by_row: List<Estimate>, by_column: List<Estimate> }
+
+spec fn Lengths.cover(self, matrix: Matrix, is_characteristic: Bool) -> Bool {
+  pencil = Pencil { matrix, is_characteristic, is_transposed: false }
+  @by_row.size == pencil.size()
+    and cover_rows(@by_row, pencil)
+    and @by_column.size == pencil.size()
+    and cover_rows(@by_column, pencil.transposed())
+}
+
+// Below this many rows and this size of entry, a squared length fits in an estimate's mantissa.
+const small_limit = 1 << 20
+
+// Adds up the squares exactly, or returns none if they might be too large for that.
+fn small_lengths(matrix: Matrix, is_characteristic: Bool) -> Lengths? {
+  spec pencil = Pencil { matrix, is_characteristic, is_transposed: false }
+  claim if result is some(lengths) { lengths.cover(matrix, is_characteristic) }
+
+  size = matrix.size()
+  if size >= small_limit { return none }
+
+  var by_row = List.filled(size, Estimate.exactly(0)), by_column = List.filled(size, 0)
+  for i, row in matrix.rows {
+    invariant every r in 0..i { by_row[r].value() >= squared_length(pencil, r, size) }
+    invariant every c in 0..size { by_column[c] == squared_length(pencil.transposed(), c, i) }
+
+    var of_row = 0
+    for j, entry in row {
+      invariant of_row == squared_length(pencil, i, j)
+      invariant every c in 0..size {
+        by_column[c] == squared_length(pencil.transposed(), c, if c < j { i + 1 } else { i })
+      }
+
+      if entry.capped >= small_limit { return none }
+      reach = Int(entry.capped) + Int(is_characteristic) * Int(i == j)
+      prove hadamard.reach(pencil, i, j) == reach
+      of_row += reach * reach
+      by_column[j] += reach * reach
+    }
+
+    by_row[i] = Estimate.exactly(of_row)
+  }
+
+  Lengths { by_row, by_column: by_column.map(Estimate.exactly) }
+}
+
+fn any_lengths(matrix: Matrix, is_characteristic: Bool) -> Lengths {
+  spec pencil = Pencil { matrix, is_characteristic, is_transposed: false }
+  claim result.cover(matrix, is_characteristic)
+
   size = matrix.size()
   var by_row = List.filled(size, Estimate.exactly(0))
   var by_column = List.filled(size, Estimate.exactly(0))
@@ -42,31 +112,21 @@ fn product_of_lengths(matrix: Matrix, is_characteristic: Bool) -> Estimate {
           >= squared_length(pencil.transposed(), c, if c < j { i + 1 } else { i })
       }
 
-      square = squared_size(entry.magnitude, is_characteristic and i == j)
-      prove hadamard.reach(pencil, i, j)
-        == entry.magnitude.value() + Int(is_characteristic and i == j)
+      square = squared_size(entry, is_characteristic and i == j)
+      prove hadamard.reach(pencil, i, j) == entry.value().abs() + Int(is_characteristic and i == j)
       by_row[i] = by_row[i].plus(square)
       by_column[j] = by_column[j].plus(square)
     }
   }
 
-  (of_rows, of_columns) = (product(by_row).square_root(), product(by_column).square_root())
-  prove every degree: Int {
-    coefficient_of(pencil, degree).abs() <= min(of_rows.value(), of_columns.value())
-  } by {
-    root_is_a_bound(pencil, by_row, of_rows.value(), degree)
-    root_is_a_bound(pencil.transposed(), by_column, of_columns.value(), degree)
-    transpose.keeps_minors(pencil, range_list(0, size), range_list(0, size), degree)
-  }
-
-  if of_columns.is_less_than(of_rows) { of_columns } else { of_rows }
+  Lengths { by_row, by_column }
 }
 
-inline fn squared_size(magnitude: Natural, adds_one: Bool) -> Estimate {
-  spec exact = magnitude.value() + Int(adds_one)
+inline fn squared_size(entry: Integer, adds_one: Bool) -> Estimate {
+  spec exact = entry.value().abs() + Int(adds_one)
   claim result.value() >= exact * exact
 
-  var size = Estimate.of(magnitude)
+  var size = Estimate.of(entry)
   if adds_one { size = size.plus(Estimate.exactly(1)) }
   size.times(size)
 }

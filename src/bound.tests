@@ -30,3 +30,12 @@ test "the bound on coefficients moves the diagonal away from zero" {
   expect from_estimate(of_coefficients(Matrix.of_ints([[-3, 0], [0, 4]]))) == number(4 * 5)
   expect from_estimate(of_coefficients(Matrix.of_ints([[0, 0], [0, 0]]))) == number(1)
 }
+
+test "small entries have the same lengths either way" (sample: Sample, is_characteristic: Bool) {
+  matrix = to_matrix(sample.rows())
+  if small_lengths(matrix, is_characteristic) is some(lengths) {
+    expect lengths == any_lengths(matrix, is_characteristic)
+  } else {
+    expect sample.entries is not (:signs | :sparse | :bytes) or sample.shape is :long_column
+  }
+}

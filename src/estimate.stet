@@ -2,6 +2,7 @@
 // instructions, however large the number is. An Estimate always rounds up, and serves for a bound.
 // A LowEstimate always rounds down, and serves for the product of primes that has to exceed it.
 
+import ./integer { Integer }
 import ./natural { Natural, base, place, value_of }
 
 const mantissa_bits = 60
@@ -23,7 +24,14 @@ pub fn Estimate.exactly(n: Mantissa) -> Estimate {
   Estimate { mantissa: n, exponent: 0 }
 }
 
-pub fn Estimate.of(n: Natural) -> Estimate {
+// Returns an estimate of the number's magnitude.
+pub inline fn Estimate.of(n: Integer) -> Estimate {
+  claim result.value() >= n.value().abs()
+
+  if n.long is some(long) { of_long(long.value) } else { Estimate.exactly(n.capped) }
+}
+
+fn of_long(n: Natural) -> Estimate {
   claim result.value() >= n.value()
 
   // The limbs below the top four are worth less than 1 more in those.

@@ -20,7 +20,7 @@ fn Drawn.plain(self) -> big.Integer {
     .sub_int(Int(@has_ones))
 }
 
-fn Drawn.estimate(self) -> Estimate { Estimate.of(to_integer(@plain()).magnitude) }
+fn Drawn.estimate(self) -> Estimate { Estimate.of(to_integer(@plain())) }
 
 test "estimates, their sums and their products are just above the truth" (a: Drawn, b: Drawn) {
   expect_just_above(a.estimate(), a.plain())

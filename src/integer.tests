@@ -41,11 +41,17 @@ test "long numbers are read and printed as std does it" (is_negative: Bool, byte
   n = Integer.parse(exact.decimal()) else panic("std's text wasn't read")
   expect n.text() == exact.decimal()
   expect n.is_negative == exact.negative
-  for at, limb in n.magnitude.limbs {
-    expect limb == remainder(quotient(exact.abs(), number(base).pow(at)), base)
+  for at in 0..=n.limb_count() {
+    expect n.limb(at) == remainder(quotient(exact.abs(), number(base).pow(at)), base)
   }
 }
 
 fn quotient(n: big.Integer, divisor: big.Integer) -> big.Integer {
   n.div_rem_floor(divisor)?.quotient else panic("divided by zero")
+}
+
+test "a number is the same however it's made, on both sides of one limb" {
+  n = each(base - 1, base, base + 1) * each(1, -1)
+  expect Integer.parse("{n}") == Integer.of(n)
+  expect Integer.of(n).text() == "{n}" and Integer.of(n).to_int() == n
 }

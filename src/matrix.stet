@@ -36,7 +36,7 @@ pub fn Matrix.size(self) -> Size { @rows.size }
 pub fn longest_entry(matrix: Matrix) -> Size {
   var longest: Size = 0
   for row in matrix.rows {
-    for entry in row { longest = max(longest, entry.magnitude.limbs.size) }
+    for entry in row { longest = max(longest, entry.limb_count()) }
   }
 
   longest

@@ -20,8 +20,7 @@ pub simd fn Reducer.new(moduli: Moduli, longest: Size) -> Reducer {
 }
 
 pub inline fn Reducer.residue(self, n: Integer) -> Lanes {
-  limbs = n.magnitude.limbs
-  magnitude = @moduli.sum_of_products(limbs.size, at => ([limbs[at]; width], @weights[at]))
+  magnitude = @moduli.sum_of_products(n.limb_count(), at => ([n.limb(at); width], @weights[at]))
 
   // Signs are often random, so a branch here would be mispredicted half the time.
   [magnitude, @moduli.negate(magnitude)][Int(n.is_negative)]

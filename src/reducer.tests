@@ -5,7 +5,7 @@ import ./samples
 
 fn expect_right_residue(n: big.Integer) {
   (moduli, entry) = (samples.first_moduli(), plain.to_integer(n))
-  residue = Reducer.new(moduli, entry.magnitude.limbs.size).residue(entry)
+  residue = Reducer.new(moduli, entry.limb_count()).residue(entry)
   expect moduli.decode(residue)[..] == moduli.primes.map(prime => plain.remainder(n, Int(prime)))
 }
 
