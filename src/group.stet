@@ -1,5 +1,6 @@
 // The Chinese remainder theorem for a few primes, whose product fits in two vectors of limbs.
 
+import ./lanes { Lanes, Moduli, Wide, width }
 import ./natural { base }
 import ./primes { Prime }
 
@@ -13,7 +14,7 @@ pub type Places = [u64; limb_count]
 pub type Group {
   pub readonly product: Places,
   // For each prime, the product of the others.
-  cofactors: List<Places>,
+  pub cofactors: List<Places>,
 }
 
 pub fn Group.new(primes: [Prime]) -> Group {
@@ -53,4 +54,35 @@ pub inline fn Group.sum(self, share: fn(Size) -> u32) -> Places {
   }
 
   sums
+}
+
+// For each prime of one batch, returns the inverse of the product of all the other primes.
+pub simd fn inverse_cofactors(moduli: Moduli, primes: [Prime], batch: Size) -> Lanes {
+  // The primes aren't in Montgomery's form, so each product is short by a factor of 2^32.
+  var cofactors = lanes.widen(moduli.power(moduli.radix, primes.size))
+
+  // Separate products don't have to wait for each other.
+  var products: [Wide; width] = [lanes.widen(moduli.one); width]
+  for other in 0..primes.size / width {
+    if other == batch { continue }
+    of_other = primes[other * width..][..width]
+    for k in 0..width {
+      products[k] = moduli.times(products[k], [u64(of_other[k]); width])
+    }
+  }
+
+  for k in 0..width { cofactors = moduli.times(cofactors, products[k]) }
+
+  whole = primes.size / width * width
+  for prime in primes[min(batch * width, whole)..min((batch + 1) * width, whole)]
+      + primes[whole..] {
+    var factor: Wide = [u64(prime); width]
+    for k in 0..width {
+      factor[k] = if factor[k] == moduli.primes[k] { 1 } else { factor[k] }
+    }
+
+    cofactors = moduli.times(cofactors, factor)
+  }
+
+  moduli.invert(moduli.tighten(cofactors))
 }

@@ -20,6 +20,8 @@ type Window { index: Size, primes: List<Prime> }
 // These are enough for answers of about 7,000 digits, so most calls sieve nothing.
 const first_window = sieve_window(0)
 
+pub fn first(count: Size) -> List<Prime> { copy first_window.primes[..count] }
+
 // The product of all 7,027,290 primes has this many bits.
 const bits_of_all_primes = 193_632_364
 

@@ -5,9 +5,10 @@
 // has all the right remainders. It's added up in a tree, so most of the work is long products.
 
 import parallel
+import ./few
 import ./group { Group, Places }
 import ./integer { Integer }
-import ./lanes { Lanes, Moduli, Wide, width }
+import ./lanes { Lanes, Moduli, width }
 import ./natural { Natural, base }
 import ./primes { Chosen, Prime }
 
@@ -24,6 +25,8 @@ pub fn from_remainders(
   require remainders.size == chosen.primes.size.ceil_div(width)
 
   primes = chosen.primes
+  if few.from_remainders(primes, remainders, count) is some(numbers) { return numbers }
+
   if primes.size < primes_for_a_core {
     for batch, edit of_batch in remainders { make_shares(edit of_batch, primes, batch) }
   } else {
@@ -36,40 +39,10 @@ pub fn from_remainders(
 
 simd fn make_shares(edit remainders: [Lanes], primes: [Prime], batch: Size) {
   moduli = Moduli.new(primes.chunk_up_to(batch, width))
-  inverses = inverse_cofactors(moduli, primes, batch)
+  inverses = group.inverse_cofactors(moduli, primes, batch)
 
   // Only the inverses are in Montgomery's form, so a product with one is an ordinary remainder.
   for edit remainder in remainders { remainder = moduli.multiply(remainder, inverses) }
-}
-
-simd fn inverse_cofactors(moduli: Moduli, primes: [Prime], batch: Size) -> Lanes {
-  // The primes aren't in Montgomery's form, so each product is short by a factor of 2^32.
-  var cofactors = lanes.widen(moduli.power(moduli.radix, primes.size))
-
-  // Separate products don't have to wait for each other.
-  var products: [Wide; width] = [lanes.widen(moduli.one); width]
-  for other in 0..primes.size / width {
-    if other == batch { continue }
-    of_other = primes[other * width..][..width]
-    for k in 0..width {
-      products[k] = moduli.times(products[k], [u64(of_other[k]); width])
-    }
-  }
-
-  for k in 0..width { cofactors = moduli.times(cofactors, products[k]) }
-
-  whole = primes.size / width * width
-  for prime in primes[min(batch * width, whole)..min((batch + 1) * width, whole)]
-      + primes[whole..] {
-    var factor: Wide = [u64(prime); width]
-    for k in 0..width {
-      factor[k] = if factor[k] == moduli.primes[k] { 1 } else { factor[k] }
-    }
-
-    cofactors = moduli.times(cofactors, factor)
-  }
-
-  moduli.invert(moduli.tighten(cofactors))
 }
 
 // The product of some of the primes, and for each number, the sum of their shares times their
