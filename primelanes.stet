@@ -5,20 +5,15 @@
 
 pub module
 
-import parallel
-import ./src/batch
+import ./src/batch { Finished }
 import ./src/bound as bounds
-import ./src/determinant as gaussian
 import ./src/estimate { Estimate }
-import ./src/hessenberg
 import ./src/integer
-import ./src/lanes
 import ./src/matrix as matrices
 import ./src/meaning
-import ./src/pivots { Outcome }
-import ./src/primes
+import ./src/methods
+import ./src/primes { Prime }
 import ./src/rebuild
-import ./src/reducer { Reducer }
 
 // An integer of any size. Make one with `Integer.of` or `Integer.parse`.
 pub type Integer = integer.Integer
@@ -40,9 +35,12 @@ pub fn determinant(matrix: Matrix) -> Answer<Integer> fails OutOfPrimes {
     primes.product_of(chosen.primes) > 2 * meaning.determinant(matrix).abs()
   }
 
-  Answer { value, primes_needed, primes_set_aside } =
-    solve(matrix, bounds.of_determinant(matrix), 1, gaussian.eliminate)
-  Answer { value: value[0], primes_needed, primes_set_aside }
+  var found = solve(matrix, bounds.of_determinant(matrix), 1, methods.determinant)
+  Answer {
+    value: found.value.swap_remove(0),
+    primes_needed: found.primes_needed,
+    primes_set_aside: found.primes_set_aside,
+  }
 }
 
 // Returns the exact coefficients of det(xI - A). That of x^k is at position k, so there's one more
@@ -55,7 +53,12 @@ pub fn characteristic_polynomial(matrix: Matrix) -> Answer<List<Integer>> fails 
     }
   }
 
-  solve(matrix, bounds.of_coefficients(matrix), matrix.size() + 1, hessenberg.eliminate)
+  solve(
+    matrix,
+    bounds.of_coefficients(matrix),
+    matrix.size() + 1,
+    methods.characteristic_polynomial,
+  )
 }
 
 // Returns the `count` numbers whose remainders `eliminate` finds, if none exceeds the bound.
@@ -63,17 +66,13 @@ fn solve(
   matrix: Matrix,
   bound: Estimate,
   count: Size,
-  eliminate: pure fn(Matrix, Reducer) -> Outcome,
+  eliminate: fn(Matrix, [Prime]) -> Finished,
 ) -> Answer<List<Integer>> fails OutOfPrimes {
   chosen = primes.enough_for(bound)
-  longest = matrices.longest_entry(matrix)
-  batches = parallel.map(chosen.primes.chunks(lanes.width).list(), of_batch => {
-    batch.finish(of_batch, moduli => eliminate(matrix, Reducer.new(moduli, longest)))
-  })
-
+  Finished { remainders, set_aside } = eliminate(matrix, chosen.primes)
   Answer {
-    value: rebuild.from_remainders(chosen, batches.map(finished => finished.remainders), count),
+    value: rebuild.from_remainders(chosen, remainders, count),
     primes_needed: chosen.primes.size,
-    primes_set_aside: batches.sum(finished => finished.set_aside),
+    primes_set_aside: set_aside,
   }
 }

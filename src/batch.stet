@@ -1,19 +1,63 @@
-// Finishes every prime of a batch, however many of its lanes are set aside on the way.
+// Finishes every prime, a batch at a time, however many lanes are set aside on the way.
 
+import parallel
 import ./lanes { Lanes, Moduli, width }
 import ./pivots { Outcome }
 import ./primes { Prime }
 
-// Lane k of each remainder is for the batch's prime k. `set_aside` counts the primes that hit a
-// zero pivot.
-pub data Finished { remainders: List<Lanes>, set_aside: Size }
+// Lane k of `remainders[batch][i]` has number i modulo that batch's prime k. `set_aside` counts the
+// primes that hit a zero pivot.
+pub data Finished { remainders: List<List<Lanes>>, set_aside: Size }
+
+type Batch { remainders: List<Lanes>, set_aside: Size }
+
+pub fn finish_on_all_cores(primes: [Prime], eliminate: pure fn(Moduli) -> Outcome) -> Finished {
+  batches = parallel.filled_by(primes.size.ceil_div(width), at => {
+    finish(primes.chunk_up_to(at, width), eliminate)
+  })
+
+  var finished = Finished { remainders: [], set_aside: 0 }
+  for batch in take batches { finished.add(batch) }
+  finished
+}
+
+// This is for work that's over before another core could start.
+pub fn finish_in_turn(primes: [Prime], eliminate: fn(Moduli) -> Outcome) -> Finished {
+  var finished = Finished { remainders: [], set_aside: 0 }
+  for of_batch in primes.chunks(width) { finished.add(finish(of_batch, eliminate)) }
+  finished
+}
+
+fn Finished.add(edit self, take batch: Batch) {
+  @set_aside += batch.set_aside
+  @remainders.push(batch.remainders)
+}
+
+// Small matrices need only the first two batches, whose moduli are set up when the package is
+// built. Item k is for the batch that ends with prime k.
+const first_primes = primes.first(2 * width)
+
+const first_moduli: List<Moduli> =
+  List.filled_by(first_primes.size, k => Moduli.new(first_primes[k / width * width..k + 1]))
+
+fn moduli_of(primes: [Prime]) -> Moduli {
+  require 1 <= primes.size <= width
+
+  for start in 0..first_primes.size by width {
+    if first_primes[start..].starts_with(primes) { return first_moduli[start + primes.size - 1] }
+  }
+
+  Moduli.new(primes)
+}
 
 // The lanes that are set aside start again in an elimination of their own, where they choose pivots
 // that suit them. That may set some aside once more, but never all.
-pub fn finish(primes: [Prime], eliminate: fn(Moduli) -> Outcome) -> Finished {
+fn finish(primes: [Prime], eliminate: fn(Moduli) -> Outcome) -> Batch {
   require 1 <= primes.size <= width
 
-  first = eliminate(Moduli.new(primes))
+  first = eliminate(moduli_of(primes))
+  if first.set_aside == 0 { return Batch { remainders: first.remainders, set_aside: 0 } }
+
   var waiting = List.filled_by(primes.size, k => k).filter(k => first.has_set_aside(k))
   var remainders = first.remainders
   set_aside = waiting.size
@@ -36,5 +80,5 @@ pub fn finish(primes: [Prime], eliminate: fn(Moduli) -> Outcome) -> Finished {
     waiting = still_waiting
   }
 
-  Finished { remainders, set_aside }
+  Batch { remainders, set_aside }
 }

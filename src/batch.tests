@@ -1,5 +1,3 @@
-import ./samples { first_primes }
-
 // An elimination that finishes only the smallest of its primes, and gives that prime as its answer.
 fn finish_smallest(moduli: Moduli) -> Outcome {
   var remainder = lanes.zero, set_aside: lanes.LaneSet = 0
@@ -15,4 +13,21 @@ test "every prime is finished, in its own lane, even if it takes a round for eac
   finished = finish(primes, finish_smallest)
   expect finished.set_aside == primes.size - 1
   for k, prime in primes { expect finished.remainders[0][k] == prime }
+}
+
+test "the moduli that are set up ahead are those of their primes" {
+  start = each(0, 1, width)
+  of_batch = primes.first(start + each(1..width + 1))[start..]
+  expect moduli_of(of_batch) == Moduli.new(of_batch)
+}
+
+test "the batches come back in order, with their counts added up" {
+  finished = each(
+    finish_in_turn(first_primes, finish_smallest),
+    finish_on_all_cores(first_primes, finish_smallest),
+  )
+
+  expect finished.set_aside == 2 * (width - 1)
+  expect finished.remainders.map(of_batch => Int(of_batch[0][0]))
+    == [first_primes[0], first_primes[width]]
 }

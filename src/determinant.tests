@@ -6,15 +6,7 @@ import ./samples { Sample, first_primes }
 fn checked_lanes_set_aside(rows: Rows) -> lanes.LaneSet {
   matrix = plain.to_matrix(rows)
   outcome = eliminate(matrix, Reducer.new(samples.first_moduli(), matrices.longest_entry(matrix)))
-  expected = plain.determinant(rows)
-  expect outcome.remainders.size == 1
-  for k in 0..width {
-    if not outcome.has_set_aside(k) {
-      expect outcome.remainders[0][k] == plain.remainder(expected, first_primes[k])
-    }
-  }
-
-  outcome.set_aside
+  samples.checked_lanes_set_aside(outcome, [plain.determinant(rows)])
 }
 
 test "a lane that isn't set aside has the determinant's remainder" (sample: Sample) {

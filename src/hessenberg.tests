@@ -6,15 +6,7 @@ import ./samples { Sample, first_primes }
 fn checked_lanes_set_aside(rows: Rows) -> lanes.LaneSet {
   matrix = plain.to_matrix(rows)
   outcome = eliminate(matrix, Reducer.new(samples.first_moduli(), matrices.longest_entry(matrix)))
-  expected = plain.characteristic_polynomial(rows)
-  for k in 0..lanes.width {
-    if not outcome.has_set_aside(k) {
-      expect outcome.remainders.map(remainder => remainder[k])
-        == expected.map(coefficient => plain.remainder(coefficient, first_primes[k]))
-    }
-  }
-
-  outcome.set_aside
+  samples.checked_lanes_set_aside(outcome, plain.characteristic_polynomial(rows))
 }
 
 test "a lane that isn't set aside has the remainder of every coefficient" (sample: Sample) {

@@ -2,7 +2,8 @@
 
 import big
 import random
-import ./lanes { Moduli, width }
+import ./lanes { LaneSet, Moduli, width }
+import ./pivots { Outcome }
 import ./plain { Rows, number }
 import ./primes { Prime }
 
@@ -67,3 +68,15 @@ fn draw_entry(entries: Entries, edit rng: random.Rng) -> big.Integer {
 
 // The first primes, one in each lane.
 pub fn first_moduli() -> Moduli { Moduli.new(first_primes[..width]) }
+
+// Checks each lane of the first moduli that was finished, and returns the others.
+pub fn checked_lanes_set_aside(outcome: Outcome, expected: [big.Integer]) -> LaneSet {
+  for k in 0..width {
+    if not outcome.has_set_aside(k) {
+      expect outcome.remainders.map(remainder => remainder[k])
+        == expected.map(n => plain.remainder(n, first_primes[k]))
+    }
+  }
+
+  outcome.set_aside
+}

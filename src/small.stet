@@ -1,0 +1,150 @@
+// Elimination for small matrices, in which inverting each pivot would take longer than all the
+// rest. It multiplies the other rows by the pivots instead, and inverts only once, at the end.
+
+import ./lanes { Moduli, Wide, width }
+import ./matrix { Matrix }
+import ./natural { base }
+import ./pivots { Outcome, Pivots }
+
+// A matrix of this size fills the fastest cache.
+pub const most_rows = 24
+
+// A small matrix whose entries are all below every prime, row after row.
+pub type Entries { size: Size, values: List<Int> }
+
+pub fn Entries.of(matrix: Matrix) -> Entries? {
+  size = matrix.size()
+  if size > most_rows { return none }
+
+  var values = List.filled(size * size, 0)
+  for i, row in matrix.rows {
+    edit of_row = values[i * size..][..row.size]
+    for j, entry in row {
+      if entry.capped == base { return none }
+      of_row[j] = entry.signed_capped()
+    }
+  }
+
+  Entries { size, values }
+}
+
+// `size` rows of `columns` loose residues.
+pub data Grid { size: Size, columns: Size, cells: List<Wide> }
+
+pub simd fn determinant(entries: Entries, moduli: Moduli) -> Outcome {
+  size = entries.size
+  var grid = Grid { size, columns: size, cells: List.filled(entries.values.size, [0; width]) }
+
+  // These aren't put in Montgomery's form, so they stand for the entries divided by 2^32.
+  for at, value in entries.values {
+    for k in 0..width { grid.cells[at][k] = moduli.primes[k] +% u64.wrap(value) }
+  }
+
+  var pivots = Pivots.new()
+  swaps = grid.eliminate(moduli, edit pivots)
+    else return Outcome { remainders: [lanes.zero], set_aside: pivots.set_aside() }
+
+  // Each row has been multiplied by the pivots of all the pairs above it. Dividing that by 2^32
+  // makes up for the entries.
+  var numerator = lanes.widen(moduli.one), denominator = copy numerator, scale = copy numerator
+  for top in 0..size by 2 {
+    first = grid.cells[top * size + top]
+    if top + 1 == size {
+      numerator = moduli.times(numerator, first)
+      denominator = moduli.times(denominator, moduli.shrink(scale))
+    } else {
+      second = grid.cells[(top + 1) * size + top + 1]
+      of_row = moduli.shrink(scale)
+      numerator = moduli.times(numerator, second)
+      denominator = moduli.times(denominator, moduli.times(of_row, of_row))
+      scale = moduli.times(scale, moduli.times(first, second))
+    }
+  }
+
+  if swaps % 2 == 1 { numerator = moduli.minus(numerator) }
+  inverse = lanes.widen(moduli.invert(moduli.tighten(denominator)))
+  Outcome {
+    remainders: [moduli.tighten(moduli.times(moduli.shrink(numerator), inverse))],
+    set_aside: pivots.set_aside(),
+  }
+}
+
+// Leaves a triangular system on and above the diagonal, and returns the number of swaps. Returns
+// none if a column has no pivot. It takes two columns at once, which halves the reductions.
+pub simd fn Grid.eliminate(edit self, moduli: Moduli, edit pivots: Pivots) -> Size? {
+  (size, columns) = (@size, @columns)
+  var swaps: Size = 0
+  for top in 0..size by 2 {
+    swaps += try @take_pivot(moduli, edit pivots, top)
+    next = top + 1
+    if next == size { break }
+
+    first = copy @cells[top * columns + top]
+    beside = moduli.minus(@cells[top * columns + next])
+    for row in next..size {
+      at = row * columns + top
+      @cells[at + 1] = combined(moduli, first, @cells[at + 1], beside, @cells[at])
+    }
+
+    swaps += try @take_pivot(moduli, edit pivots, next)
+    @cells.edit_split((top + 2) * columns, (edit above, edit below) => {
+      above[top * columns..].edit_split(columns, (edit first_row, edit second_row) => {
+        apply_pair(moduli, first_row[top..], edit second_row[top..], edit below, columns)
+      })
+    })
+  }
+
+  swaps
+}
+
+// Brings a pivot to the diagonal, and returns the number of swaps that it took.
+inline fn Grid.take_pivot(edit self, moduli: Moduli, edit pivots: Pivots, step: Size) -> Size? {
+  chosen = try pivots.choose(step, @size, row => moduli.tighten(@cells[row * @columns + step]))
+  if chosen == step { return 0 }
+
+  for column in 0..@columns {
+    @cells.swap(step * @columns + column, chosen * @columns + column)
+  }
+
+  1
+}
+
+// The two pivot rows start at the first pivot's column. That pivot has already been applied to the
+// next column, and to no other.
+inline fn apply_pair(
+  moduli: Moduli,
+  first_row: [Wide],
+  edit second_row: [Wide],
+  edit below: [Wide],
+  columns: Size,
+) {
+  require 2 <= first_row.size <= columns, second_row.size == first_row.size
+
+  (first, second) = (first_row[0], copy second_row[1])
+  under_first = moduli.minus(second_row[0])
+  for j in 2..first_row.size {
+    second_row[j] = combined(moduli, first, second_row[j], under_first, first_row[j])
+  }
+
+  both = moduli.times(first, second)
+  negated_second = moduli.minus(second)
+  for end in columns..=below.size by columns {
+    edit row = below[end - first_row.size..][..first_row.size]
+    of_first = moduli.times(row[0], negated_second)
+    of_second = moduli.minus(row[1])
+    for j in 2..first_row.size {
+      // Three products of loose residues are below 12 / 16 of the prime times 2^32.
+      var sums = lanes.product(both, row[j])
+      lanes.add_wide_product(edit sums, of_first, first_row[j])
+      lanes.add_wide_product(edit sums, of_second, second_row[j])
+      row[j] = moduli.shrink(sums)
+    }
+  }
+}
+
+// Returns `a * b + c * d`.
+inline fn combined(moduli: Moduli, a: Wide, b: Wide, c: Wide, d: Wide) -> Wide {
+  var sums = lanes.product(a, b)
+  lanes.add_wide_product(edit sums, c, d)
+  moduli.shrink(sums)
+}
