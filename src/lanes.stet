@@ -90,6 +90,13 @@ pub inline fn Moduli.shrink(self, sums: Sums) -> Wide {
 // Returns a loose product, if both factors are below four times the prime.
 pub inline fn Moduli.times(self, a: Wide, b: Wide) -> Wide { @shrink(product(a, b)) }
 
+// Returns `a * b + c * d`, for loose residues.
+pub inline fn Moduli.combine(self, a: Wide, b: Wide, c: Wide, d: Wide) -> Wide {
+  var sums = product(a, b)
+  add_wide_product(edit sums, c, d)
+  @shrink(sums)
+}
+
 // Takes a loose residue below its prime.
 pub inline fn Moduli.tighten(self, a: Wide) -> Lanes {
   var tight = zero
@@ -211,4 +218,17 @@ pub inline fn Moduli.dot(self, xs: [Lanes], ys: [Lanes]) -> Lanes {
   require xs.size == ys.size
 
   @sum_of_products(xs.size, at => (xs[at], ys[at]))
+}
+
+// A sum has room for this many products of loose residues.
+const most_loose_products = 63
+
+pub inline fn Moduli.loose_dot(self, xs: [Wide], ys: [Wide]) -> Wide {
+  require xs.size == ys.size, xs.size <= most_loose_products
+
+  // The newest of the terms is usually the first, so it's added last.
+  var sums: Sums = [0; width]
+  for at in reverse 0..xs.size { add_wide_product(edit sums, xs[at], ys[at]) }
+  @fold(edit sums)
+  @shrink(sums)
 }

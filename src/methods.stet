@@ -3,6 +3,7 @@
 import ./batch { Finished }
 import ./determinant as gaussian
 import ./hessenberg
+import ./krylov
 import ./matrix as matrices { Matrix }
 import ./primes { Prime }
 import ./reducer { Reducer }
@@ -21,9 +22,15 @@ pub fn determinant(matrix: Matrix, primes: [Prime]) -> Finished {
 }
 
 pub fn characteristic_polynomial(matrix: Matrix, primes: [Prime]) -> Finished {
+  if krylov.Columns.of(matrix) is some(columns) {
+    return batch.finish_in_turn(primes, moduli => {
+      if krylov.polynomial(columns, moduli) is some(outcome) { return outcome }
+      hessenberg.eliminate(matrix, Reducer.new(moduli, matrices.longest_entry(matrix)))
+    })
+  }
+
   longest = matrices.longest_entry(matrix)
-  batch.finish_on_all_cores(
-    primes,
-    moduli => hessenberg.eliminate(matrix, Reducer.new(moduli, longest)),
-  )
+  batch.finish_on_all_cores(primes, moduli => {
+    hessenberg.eliminate(matrix, Reducer.new(moduli, longest))
+  })
 }

@@ -41,8 +41,10 @@ pub simd fn determinant(entries: Entries, moduli: Moduli) -> Outcome {
   }
 
   var pivots = Pivots.new()
-  swaps = grid.eliminate(moduli, edit pivots)
-    else return Outcome { remainders: [lanes.zero], set_aside: pivots.set_aside() }
+  Progress { steps, swaps } = grid.eliminate(moduli, edit pivots)
+  if steps < size {
+    return Outcome { remainders: [lanes.zero], set_aside: pivots.set_aside() }
+  }
 
   // Each row has been multiplied by the pivots of all the pairs above it. Dividing that by 2^32
   // makes up for the entries.
@@ -69,13 +71,16 @@ pub simd fn determinant(entries: Entries, moduli: Moduli) -> Outcome {
   }
 }
 
-// Leaves a triangular system on and above the diagonal, and returns the number of swaps. Returns
-// none if a column has no pivot. It takes two columns at once, which halves the reductions.
-pub simd fn Grid.eliminate(edit self, moduli: Moduli, edit pivots: Pivots) -> Size? {
+pub data Progress { steps: Size, swaps: Size }
+
+// Leaves a triangular system on and above the diagonal, as far as the first column with no pivot.
+// It takes two columns at once, which halves the reductions.
+pub simd fn Grid.eliminate(edit self, moduli: Moduli, edit pivots: Pivots) -> Progress {
   (size, columns) = (@size, @columns)
   var swaps: Size = 0
   for top in 0..size by 2 {
-    swaps += try @take_pivot(moduli, edit pivots, top)
+    first_swaps = @take_pivot(moduli, edit pivots, top) else return Progress { steps: top, swaps }
+    swaps += first_swaps
     next = top + 1
     if next == size { break }
 
@@ -83,10 +88,11 @@ pub simd fn Grid.eliminate(edit self, moduli: Moduli, edit pivots: Pivots) -> Si
     beside = moduli.minus(@cells[top * columns + next])
     for row in next..size {
       at = row * columns + top
-      @cells[at + 1] = combined(moduli, first, @cells[at + 1], beside, @cells[at])
+      @cells[at + 1] = moduli.combine(first, @cells[at + 1], beside, @cells[at])
     }
 
-    swaps += try @take_pivot(moduli, edit pivots, next)
+    next_swaps = @take_pivot(moduli, edit pivots, next) else return Progress { steps: next, swaps }
+    swaps += next_swaps
     @cells.edit_split((top + 2) * columns, (edit above, edit below) => {
       above[top * columns..].edit_split(columns, (edit first_row, edit second_row) => {
         apply_pair(moduli, first_row[top..], edit second_row[top..], edit below, columns)
@@ -94,7 +100,7 @@ pub simd fn Grid.eliminate(edit self, moduli: Moduli, edit pivots: Pivots) -> Si
     })
   }
 
-  swaps
+  Progress { steps: size, swaps }
 }
 
 // Brings a pivot to the diagonal, and returns the number of swaps that it took.
@@ -123,7 +129,7 @@ inline fn apply_pair(
   (first, second) = (first_row[0], copy second_row[1])
   under_first = moduli.minus(second_row[0])
   for j in 2..first_row.size {
-    second_row[j] = combined(moduli, first, second_row[j], under_first, first_row[j])
+    second_row[j] = moduli.combine(first, second_row[j], under_first, first_row[j])
   }
 
   both = moduli.times(first, second)
@@ -140,11 +146,4 @@ inline fn apply_pair(
       row[j] = moduli.shrink(sums)
     }
   }
-}
-
-// Returns `a * b + c * d`.
-inline fn combined(moduli: Moduli, a: Wide, b: Wide, c: Wide, d: Wide) -> Wide {
-  var sums = lanes.product(a, b)
-  lanes.add_wide_product(edit sums, c, d)
-  moduli.shrink(sums)
 }
