@@ -4,27 +4,22 @@
 // nearly all of the work is long sums of products, in tiles of four rows by four columns that stay
 // in registers. Only the multipliers are kept from one block of panels to the next.
 
-import ./lanes { Lanes, Moduli, Sums, products_per_fold, width }
-import ./matrix { Matrix }
+import ./lanes { Lanes, Moduli, Strip, Sums, products_per_fold, tile, width }
+import ./packed { Packed }
 import ./pivots { Outcome, Pivots }
 import ./reducer { Reducer }
-
-const tile = 4
 
 // The multipliers of a large matrix don't fit in the cache. Loading several panels together lets
 // each be used several times when it's fetched.
 const panels_per_block = 4
 const block = panels_per_block * tile
 
-// Four entries that are next to each other, in a row or in a column.
-type Strip = [Lanes; tile]
-
 // Four columns, with a strip for each row.
 type Panel = List<Strip>
 
-// The matrix is padded to whole tiles with the identity, which leaves its determinant alone.
 type Elimination {
-  // For each position, the row of the matrix that swaps have brought there.
+  // For each row of the matrix, the position that swaps have brought it to, and the reverse.
+  positions: List<Size>,
   order: List<Size>,
   // The block of columns that's being eliminated.
   panels: List<Panel>,
@@ -35,10 +30,11 @@ type Elimination {
   product: Lanes,
 }
 
-pub fn eliminate(matrix: Matrix, reducer: Reducer) -> Outcome {
-  moduli = reducer.moduli
-  size = matrix.size().round_up(tile)
+pub fn eliminate(matrix: Packed, moduli: Moduli) -> Outcome {
+  reducer = Reducer.for_matrix(matrix, moduli)
+  size = matrix.size.round_up(tile)
   var state = Elimination {
+    positions: List.filled_by(size, row => row),
     order: List.filled_by(size, row => row),
     panels: List.filled(panels_per_block, List.filled(size, [lanes.zero; tile])),
     multipliers: List.filled_by(size / tile, t => List.filled((t + 1) * tile, [lanes.zero; tile])),
@@ -62,19 +58,12 @@ pub fn eliminate(matrix: Matrix, reducer: Reducer) -> Outcome {
   Outcome { remainders: [moduli.decode(state.product)], set_aside: state.pivots.set_aside() }
 }
 
-simd fn Elimination.load_block(edit self, matrix: Matrix, reducer: Reducer, start: Size) {
-  for position, row in @order {
+simd fn Elimination.load_block(edit self, matrix: Packed, reducer: Reducer, start: Size) {
+  for t, of_rows in matrix.bundles {
     for at, edit panel in @panels {
-      for j in 0..tile {
-        column = start + at * tile + j
-        panel[position][j] = if row < matrix.size() and column < matrix.size() {
-          reducer.residue(matrix.rows[row][column])
-        } else if row == column {
-          reducer.moduli.one
-        } else {
-          lanes.zero
-        }
-      }
+      reducer.reduce(of_rows[start / tile + at], (i, strip) => {
+        panel[@positions[t * tile + i]] = strip
+      })
     }
   }
 }
@@ -136,6 +125,7 @@ simd fn Elimination.eliminate_panel(edit self, moduli: Moduli, at: Size, left: S
 
 // Swaps the row at this step with a later one.
 fn Elimination.swap_rows(edit self, step: Size, other: Size) {
+  @positions.swap(@order[step], @order[other])
   @order.swap(step, other)
   for edit panel in @panels { panel.swap(step, other) }
   for earlier in 0..step {

@@ -1,11 +1,9 @@
-import ./matrix as matrices
 import ./plain { Rows, rows_of }
 import ./samples { Sample, first_primes }
 
 // Checks each lane that was finished, and returns the others.
 fn checked_lanes_set_aside(rows: Rows) -> lanes.LaneSet {
-  matrix = plain.to_matrix(rows)
-  outcome = eliminate(matrix, Reducer.new(samples.first_moduli(), matrices.longest_entry(matrix)))
+  outcome = eliminate(Packed.of(plain.to_matrix(rows)), samples.first_moduli())
   samples.checked_lanes_set_aside(outcome, [plain.determinant(rows)])
 }
 

@@ -5,9 +5,8 @@
 // and its columns give that by a recurrence. In this order all of the work is long sums of
 // products.
 
-import ./integer { Integer }
-import ./lanes { Lanes, Moduli, Sums, products_per_fold, width }
-import ./matrix { Matrix }
+import ./lanes { Lanes, Moduli, Sums, products_per_fold, tile, width }
+import ./packed { Packed }
 import ./pivots { Outcome, Pivots }
 import ./reducer { Reducer }
 
@@ -34,17 +33,16 @@ type Polynomials {
 }
 
 // The remainders are those of the coefficients of det(xI - A), lowest first.
-pub fn eliminate(matrix: Matrix, reducer: Reducer) -> Outcome {
-  moduli = reducer.moduli
+pub fn eliminate(matrix: Packed, moduli: Moduli) -> Outcome {
   var state = Elimination {
-    rows: matrix.rows.map(row => residues(row, reducer)),
-    vector: List.filled(matrix.size() + 1, lanes.zero),
-    sums: List.filled(matrix.size(), lanes.zero),
+    rows: residues(matrix, moduli),
+    vector: List.filled(matrix.size + 1, lanes.zero),
+    sums: List.filled(matrix.size, lanes.zero),
     pivots: Pivots.new(),
   }
 
   var polynomials = Polynomials { coefficients: [[moduli.one]], block_start: 0, scale: moduli.one }
-  for step in 0..matrix.size() {
+  for step in 0..matrix.size {
     state.find_column(moduli, step)
     pivot = state.take_pivot(moduli, step)
     polynomials.push(moduli, state.vector[..step + 1], pivot)
@@ -53,10 +51,22 @@ pub fn eliminate(matrix: Matrix, reducer: Reducer) -> Outcome {
   Outcome { remainders: polynomials.last(moduli), set_aside: state.pivots.set_aside() }
 }
 
-simd fn residues(row: [Integer], reducer: Reducer) -> List<Lanes> {
-  var out = List.filled(row.size, lanes.zero)
-  for at, entry in row { out[at] = reducer.residue(entry) }
-  out
+simd fn residues(matrix: Packed, moduli: Moduli) -> List<List<Lanes>> {
+  reducer = Reducer.for_matrix(matrix, moduli)
+  padded = matrix.size.round_up(tile)
+  var rows = List.filled_by(padded, _ => List.filled(padded, lanes.zero))
+  for t, of_rows in matrix.bundles {
+    for u, bundle in of_rows {
+      reducer.reduce(bundle, (i, strip) => {
+        edit entries = rows[t * tile + i][u * tile..][..tile]
+        for j in 0..tile { entries[j] = strip[j] }
+      })
+    }
+  }
+
+  rows.truncate(matrix.size)
+  for edit row in rows { row.truncate(matrix.size) }
+  rows
 }
 
 // Finds H's column down to the diagonal. Below that, it leaves L's next column, not yet scaled.

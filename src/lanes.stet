@@ -17,6 +17,12 @@ pub type Wide = [u64; width]
 // In each lane, a sum of products that hasn't been reduced.
 pub type Sums = [u64; width]
 
+// Matrices are worked on in tiles of this many rows and columns, which stay in registers.
+pub const tile = 4
+
+// Four entries that are next to each other, in a row or in a column.
+pub type Strip = [Lanes; tile]
+
 // A set of lanes, with bit k for lane k.
 pub type LaneSet = u8
 

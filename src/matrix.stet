@@ -31,13 +31,3 @@ pub fn Matrix.of_ints(rows: List<List<Int>>) -> Matrix fails NotSquare {
 
 // The number of rows, which is also the number of columns.
 pub fn Matrix.size(self) -> Size { @rows.size }
-
-// The number of limbs in the longest entry.
-pub fn longest_entry(matrix: Matrix) -> Size {
-  var longest: Size = 0
-  for row in matrix.rows {
-    for entry in row { longest = max(longest, entry.limb_count()) }
-  }
-
-  longest
-}

@@ -12,8 +12,3 @@ test "rows of the wrong length are refused" {
   expect NotSquare { row: 1, row_size: 1, row_count: 2 }.text()
     == "the matrix isn't square: it has 2 rows, and row 1 has 1 entry"
 }
-
-test "the longest entry is counted in limbs" {
-  expect longest_entry(Matrix.of_ints([[0]])) == 0
-  expect longest_entry(Matrix.of_ints([[1, 2], [Int.min_value(), 3]])) == 3
-}

@@ -4,9 +4,9 @@ import ./batch { Finished }
 import ./determinant as gaussian
 import ./hessenberg
 import ./krylov
-import ./matrix as matrices { Matrix }
+import ./matrix { Matrix }
+import ./packed { Packed }
 import ./primes { Prime }
-import ./reducer { Reducer }
 import ./small
 
 pub fn determinant(matrix: Matrix, primes: [Prime]) -> Finished {
@@ -14,23 +14,18 @@ pub fn determinant(matrix: Matrix, primes: [Prime]) -> Finished {
     return batch.finish_in_turn(primes, moduli => small.determinant(entries, moduli))
   }
 
-  longest = matrices.longest_entry(matrix)
-  batch.finish_on_all_cores(
-    primes,
-    moduli => gaussian.eliminate(matrix, Reducer.new(moduli, longest)),
-  )
+  entries = Packed.of(matrix)
+  batch.finish_on_all_cores(primes, moduli => gaussian.eliminate(entries, moduli))
 }
 
 pub fn characteristic_polynomial(matrix: Matrix, primes: [Prime]) -> Finished {
   if krylov.Columns.of(matrix) is some(columns) {
     return batch.finish_in_turn(primes, moduli => {
       if krylov.polynomial(columns, moduli) is some(outcome) { return outcome }
-      hessenberg.eliminate(matrix, Reducer.new(moduli, matrices.longest_entry(matrix)))
+      hessenberg.eliminate(Packed.of(matrix), moduli)
     })
   }
 
-  longest = matrices.longest_entry(matrix)
-  batch.finish_on_all_cores(primes, moduli => {
-    hessenberg.eliminate(matrix, Reducer.new(moduli, longest))
-  })
+  entries = Packed.of(matrix)
+  batch.finish_on_all_cores(primes, moduli => { hessenberg.eliminate(entries, moduli) })
 }

@@ -3,10 +3,19 @@ import ./natural
 import ./plain { number }
 import ./samples
 
+// The number goes in several positions of a bundle, beside shorter ones.
 fn expect_right_residue(n: big.Integer) {
-  (moduli, entry) = (samples.first_moduli(), plain.to_integer(n))
-  residue = Reducer.new(moduli, entry.limb_count()).residue(entry)
-  expect moduli.decode(residue)[..] == moduli.primes.map(prime => plain.remainder(n, Int(prime)))
+  (moduli, at) = (samples.first_moduli(), each(0, 6, 15))
+  var bundle: Bundle = [], residues = List<lanes.Lanes>()
+  for other in 0..vector_size {
+    packed.put(edit bundle, other, plain.to_integer(if other == at { n } else { number(other) }))
+  }
+
+  reducer = Reducer.new(moduli, packed.decimal_radix, bundle.size)
+  reducer.reduce(bundle, (_, strip) => residues.extend(strip))
+  expect moduli.decode(residues[at])[..]
+    == moduli.primes.map(prime => plain.remainder(n, Int(prime)))
+  expect moduli.decode(residues[1]) == [1; width]
 }
 
 test "a residue is the plain remainder" (n: Int, exponent: u8) {
@@ -14,6 +23,23 @@ test "a residue is the plain remainder" (n: Int, exponent: u8) {
 }
 
 test "numbers whose limbs are all full don't overflow a sum" {
-  limbs = each(0, 1, 2, 239, 240, 241, 1200)
+  limbs = each(0, 1, 2, run, run + 1, stretch - 1, stretch, stretch + 1, 1200)
   expect_right_residue(number(natural.base).pow(limbs).sub_int(1).mul_int(each(1, -1)))
+}
+
+test "digits that all push one lane's sum the same way don't overflow it" {
+  (moduli, sign) = (samples.first_moduli(), each(1, -1))
+  var reducer = Reducer.new(moduli, packed.decimal_radix, stretch)
+  largest = i32(1 << (digit_bits - 1))
+  reducer.weights.fill([halves.pack(largest, largest); vector_size])
+  digit = i32(sign * largest_digit)
+
+  // Each weight is now 2^13 + 2^27, and the sum is divided by 2^32, which `encode` undoes.
+  var first = lanes.zero
+  reducer.reduce(List.filled(stretch, [halves.pack(digit, digit); vector_size]), (_, strip) => {
+    first = moduli.multiply(strip[0], moduli.radix)
+  })
+
+  sum = number(2 * stretch * sign * largest_digit * ((1 << 13) + (1 << 27)))
+  expect first[..] == moduli.primes.map(prime => plain.remainder(sum, Int(prime)))
 }
