@@ -2,8 +2,11 @@
 
 pub const block_size = 32
 
-// Coefficients, lowest first. A sum of products may wrap on the way, as long as it fits at the end.
-pub type Block = [u64; block_size]
+// A factor's coefficients, lowest first.
+pub type Block = [u32; block_size]
+
+// A product's coefficients. They may wrap on the way, as long as they fit at the end.
+pub type SumBlock = [u64; block_size]
 
 // A factor with fewer blocks than this is multiplied directly.
 const karatsuba_blocks = 4
@@ -13,7 +16,7 @@ const karatsuba_blocks = 4
 pub const most_blocks = (karatsuba_blocks - 1) << 5
 
 // Adds the product of `a` and `b` to `sums`.
-pub simd fn add_product(edit sums: [Block], a: [Block], b: [Block]) {
+pub simd fn add_product(edit sums: [SumBlock], a: [Block], b: [Block]) {
   require sums.size == a.size + b.size, a.size <= most_blocks, b.size <= most_blocks
 
   half = max(a.size, b.size).ceil_div(2)
@@ -35,15 +38,18 @@ pub simd fn add_product(edit sums: [Block], a: [Block], b: [Block]) {
   add(edit sums[2 * half..], high)
 }
 
-pub inline fn zeros(blocks: Size) -> List<Block> { List.filled(blocks, [0; block_size]) }
+pub inline fn zeros(blocks: Size) -> List<SumBlock> { List.filled(blocks, [0; block_size]) }
 
 inline fn sum_of_halves(factor: [Block], half: Size) -> List<Block> {
   var sum = copy factor[..half]
-  add(edit sum, factor[half..])
+  for at in half..factor.size {
+    for k in 0..block_size { sum[at - half][k] = sum[at - half][k] +% factor[at][k] }
+  }
+
   sum
 }
 
-inline fn add(edit sums: [Block], terms: [Block]) {
+inline fn add(edit sums: [SumBlock], terms: [SumBlock]) {
   require terms.size <= sums.size
 
   for at in 0..terms.size {
@@ -51,7 +57,7 @@ inline fn add(edit sums: [Block], terms: [Block]) {
   }
 }
 
-inline fn subtract(edit sums: [Block], terms: [Block]) {
+inline fn subtract(edit sums: [SumBlock], terms: [SumBlock]) {
   require terms.size <= sums.size
 
   for at in 0..terms.size {
@@ -66,22 +72,22 @@ type Vector = [u64; width]
 
 // Coefficients of `a` that are a whole vector apart need the same shift of `b`, so they share its
 // loads, and the product of two blocks stays in registers.
-simd fn add_directly(edit sums: [Block], a: [Block], b: [Block]) {
+simd fn add_directly(edit sums: [SumBlock], a: [Block], b: [Block]) {
   require sums.size == a.size + b.size
 
-  var padded = [u64(0); block_size + 2 * width]
+  var padded = [u32(0); block_size + 2 * width]
   for j in 0..b.size {
     for k in 0..block_size { padded[width + k] = b[j][k] }
     for i in 0..a.size {
       var product: [Vector; 2 * vectors] = [[0; width]; 2 * vectors]
       for shift in 0..width {
-        var shifted: [Vector; vectors + 1] = [[0; width]; vectors + 1]
+        var shifted: [[u32; width]; vectors + 1] = [[0; width]; vectors + 1]
         for v in 0..vectors + 1 {
           for k in 0..width { shifted[v][k] = padded[(v + 1) * width - shift + k] }
         }
 
         for u in 0..vectors {
-          factor = u32.wrap(a[i][u * width + shift])
+          factor = a[i][u * width + shift]
           for v in 0..vectors + 1 { add_multiple(edit product[u + v], factor, shifted[v]) }
         }
       }
@@ -94,11 +100,11 @@ simd fn add_directly(edit sums: [Block], a: [Block], b: [Block]) {
   }
 }
 
-inline fn add_multiple(edit sums: Vector, factor: u32, terms: Vector) {
-  for k in 0..width { sums[k] = sums[k] +% u64(factor) * u64(u32.wrap(terms[k])) }
+inline fn add_multiple(edit sums: Vector, factor: u32, terms: [u32; width]) {
+  for k in 0..width { sums[k] = sums[k] +% u64(factor) * u64(terms[k]) }
 }
 
-inline fn add_vector(edit block: Block, at: Size, terms: Vector) {
+inline fn add_vector(edit block: SumBlock, at: Size, terms: Vector) {
   require at < vectors
 
   for k in 0..width { block[at * width + k] = block[at * width + k] +% terms[k] }

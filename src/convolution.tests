@@ -1,20 +1,22 @@
 import random
 
-fn plain_product(a: [u64], b: [u64]) -> List<u64> {
+fn plain_product(a: [u32], b: [u32]) -> List<u64> {
   var sums = List<u64>.filled(a.size + b.size, 0)
   for i, x in a {
-    for j, y in b { sums[i + j] += x * y }
+    for j, y in b { sums[i + j] += u64(x) * y }
   }
 
   sums
 }
 
-fn flattened(blocks: [Block]) -> List<u64> { blocks.flat_map(block => block[..].list()) }
+fn flattened<T: Copy>(blocks: [[T; block_size]]) -> List<T> {
+  blocks.flat_map(block => block[..].list())
+}
 
 fn drawn(blocks: Size, edit rng: random.Rng) -> List<Block> {
-  var factor = zeros(blocks)
+  var factor = List<Block>.filled(blocks, [0; block_size])
   for edit block in factor {
-    for k in 0..block_size { block[k] = u64(rng.below(1 << 27)) }
+    for k in 0..block_size { block[k] = u32(rng.below(1 << 27)) }
   }
 
   factor

@@ -3,7 +3,7 @@
 
 part proofs/natural
 
-import ./convolution { Block, block_size }
+import ./convolution { Block, SumBlock, block_size }
 
 // Limbs are decimal, so that reading and printing a number take one pass. The lanes don't mind what
 // the base is, and a product of two limbs leaves room in 64 bits for a long sum of them.
@@ -175,23 +175,24 @@ fn halves(limbs: [Limb], half: Size) -> (Natural, Natural) {
 }
 
 // Each factor is rounded up to whole blocks, which may take one more than their product does.
-fn room_for(limbs: Size) -> List<Block> { convolution.zeros(limbs.ceil_div(block_size) + 1) }
+fn room_for(limbs: Size) -> List<SumBlock> { convolution.zeros(limbs.ceil_div(block_size) + 1) }
 
-fn add_product(edit sums: [Block], a: [Limb], b: [Limb]) {
+fn add_product(edit sums: [SumBlock], a: [Limb], b: [Limb]) {
   (a_blocks, b_blocks) = (in_blocks(a), in_blocks(b))
   convolution.add_product(edit sums[..a_blocks.size + b_blocks.size], a_blocks, b_blocks)
 }
 
 simd fn in_blocks(limbs: [Limb]) -> List<Block> {
-  var blocks = convolution.zeros(limbs.size.ceil_div(block_size))
+  var blocks = List<Block>.filled(limbs.size.ceil_div(block_size), [0; block_size])
   for at, edit block in blocks {
-    for k, limb in limbs.chunk_up_to(at, block_size) { block[k] = limb }
+    of_block = limbs.chunk_up_to(at, block_size)
+    for k in 0..of_block.size { block[k] = of_block[k] }
   }
 
   blocks
 }
 
-fn carried_blocks(sums: [Block], size: Size) -> Natural {
+fn carried_blocks(sums: [SumBlock], size: Size) -> Natural {
   carried(size, at => sums[at / block_size][at % block_size])
 }
 
