@@ -45,7 +45,7 @@ pub inline fn Factor.of(moduli: Moduli, for_low: Lanes, for_high: Lanes) -> Fact
   Factor { low, high }
 }
 
-inline fn nearest_to_zero(moduli: Moduli, a: Lanes) -> [i32; width] {
+pub inline fn nearest_to_zero(moduli: Moduli, a: Lanes) -> [i32; width] {
   var primes = [u32(0); width], nearest = [i32(0); width]
   for k in 0..width { primes[k] = u32.wrap(moduli.primes[k]) }
   for k in 0..width {

@@ -1,0 +1,63 @@
+import random
+import ./primes { Prime }
+
+// Some of the largest primes and some of the smallest.
+const ends: [Prime; width] = [
+  268_435_399, 268_435_367, 268_435_361, 268_435_337, 134_217_757, 134_217_773, 134_217_779,
+  134_217_781,
+]
+
+fn remainders(n: Int) -> Lanes {
+  var out = lanes.zero
+  for k, prime in ends { out[k] = u32(n.floor_mod(prime)) }
+  out
+}
+
+fn Tiling.plain(self, splits: Splits, at: Size) -> Lanes { @moduli.tighten(@residue(splits, at)) }
+
+test "a tile has the plain sums of products" (seed: Int, steps: u8) {
+  tiling = Tiling.new(Moduli.new(ends))
+  var rng = random.new(seed), splits = List<Splits>(), factors = List<Factors>()
+  var expected = [[0; tile]; tile]
+  for step in 0..steps % 30 {
+    a = List.filled_by(tile, _ => rng.below(1 << 29) - (1 << 28))
+    b = List.filled_by(tile, _ => rng.below(1 << 29) - (1 << 28))
+    splits.push(zero_splits)
+    factors.push(zero_factors)
+    for i in 0..tile {
+      tiling.put_split(edit splits[step], i, remainders(a[i]))
+      tiling.put_factor(edit factors[step], i, remainders(b[i]))
+      for j in 0..tile { expected[i][j] += a[i] * b[j] }
+    }
+  }
+
+  var sums = zero_tile
+  tiling.add_products(edit sums, splits, factors)
+  for i in 0..tile {
+    reduced = tiling.reduce(sums[i])
+    for j in 0..tile {
+      expect tiling.plain(reduced, j) == remainders(expected[i][j])
+    }
+  }
+}
+
+test "any sums reduce to a small residue, and fold to the same one" (low: i32, high: i32) {
+  tiling = Tiling.new(Moduli.new(ends))
+  limit = i32(29 << 26)
+  (a, b) = (each(low % limit, limit, -limit), each(high % limit, limit, -limit))
+  var sums: Tile = [[[a; vector_size], [b; vector_size], halves.zeros, halves.zeros]; tile]
+  expected = remainders(Int(a) + (Int(b) << digit_bits))
+
+  reduced = tiling.reduce(sums[0])
+  expect tiling.plain(reduced, 1) == expected
+  expect reduced.all(n => low_of(n).abs() <= 8192 and high_of(n).abs() <= 8765)
+  expect tiling.plain(tiling.reduce(start_row(reduced)), 1) == expected
+
+  tiling.fold(edit sums)
+  expect tiling.plain(tiling.reduce(sums[0]), 1) == expected
+  expect sums[0].all(vector => vector.all(n => n.abs() < 269_000_000))
+}
+
+test "the largest products don't overflow a sum between folds" {
+  expect 269_000_000 + products_per_fold * (8192 + 8765) * 8192 < 29 << 26
+}
