@@ -1,0 +1,67 @@
+// The *moments* of a matrix A are its probes of A^i v, for each of a block of vectors v. They're
+// exact integers, so they're found once, for all the primes. They hold all that the polynomial
+// depends on, in far fewer numbers than the matrix has.
+
+import ./extended { Shape }
+import ./halves { vector_size }
+import ./packed { Bundle }
+
+const radix_bits = 13
+pub const radix = 1 << radix_bits
+
+// Number `i * block + probe` in `of_vectors[v]` is that probe of A^i v.
+pub data Moments { shape: Shape, of_vectors: List<Sequence> }
+
+pub type Sequence { pub readonly bundles: List<Bundle> = [], count: Size = 0 }
+
+pub fn Sequence.new() -> Sequence { Sequence {} }
+
+// Adds the number that has these digits, lowest first. Each is worth `2^bits` of the one before,
+// but may be any number below 2^62.
+pub inline fn Sequence.push(edit self, size: Size, bits: Size, digit: fn(Size) -> Int) {
+  require 1 <= bits <= 52
+
+  at = @count % vector_size
+  if at == 0 { @bundles.push([]) }
+  @count += 1
+
+  edit bundle = @bundles[@bundles.size - 1]
+  var rest: i128 = 0, known = 0, place: Size = 0
+  for from in 0..size {
+    rest += i128(digit(from)) << known
+    known += bits
+    while known >= 2 * radix_bits {
+      put_pair(edit bundle, place, at, edit rest)
+      place += 1
+      known -= 2 * radix_bits
+    }
+  }
+
+  while rest != 0 {
+    put_pair(edit bundle, place, at, edit rest)
+    place += 1
+  }
+}
+
+// Takes the lowest two digits off `rest`.
+inline fn put_pair(edit bundle: Bundle, place: Size, at: Size, edit rest: i128) {
+  require at < vector_size
+
+  low = take_digit(edit rest)
+  high = take_digit(edit rest)
+  if low == 0 and high == 0 { return }
+
+  bundle.grow_to(place + 1, halves.zeros)
+  bundle[place][at] = halves.pack(low, high)
+}
+
+inline fn take_digit(edit rest: i128) -> i32 {
+  raised = rest + radix / 2
+  rest = raised >> radix_bits
+  i32(raised & (radix - 1)) - radix / 2
+}
+
+// Gives back the room that the bundles took as they grew.
+pub fn Sequence.shrink(edit self) {
+  for edit bundle in @bundles { bundle.shrink_to_fit() }
+}
