@@ -129,6 +129,13 @@ pub inline fn Moduli.fold(self, edit sums: Sums) {
   }
 }
 
+// Reduces sums of any size to loose residues.
+pub inline fn Moduli.loosen(self, sums: Sums) -> Wide {
+  var folded = copy sums
+  @fold(edit folded)
+  @shrink(folded)
+}
+
 // The sums have to be just folded, or else of no more than 8 products.
 pub inline fn Moduli.reduce(self, sums: Sums) -> Lanes { @tighten(@shrink(sums)) }
 
@@ -235,6 +242,5 @@ pub inline fn Moduli.loose_dot(self, xs: [Wide], ys: [Wide]) -> Wide {
   // The newest of the terms is usually the first, so it's added last.
   var sums: Sums = [0; width]
   for at in reverse 0..xs.size { add_wide_product(edit sums, xs[at], ys[at]) }
-  @fold(edit sums)
-  @shrink(sums)
+  @loosen(sums)
 }

@@ -8,10 +8,18 @@ import ./matrix { Matrix }
 import ./packed { Packed }
 import ./primes { Prime }
 import ./small
+import ./plan
+import ./lanczos
 
 pub fn determinant(matrix: Matrix, primes: [Prime]) -> Finished {
   if small.Entries.of(matrix) is some(entries) {
     return batch.finish_in_turn(primes, moduli => small.determinant(entries, moduli))
+  }
+
+  if plan.moments_for(matrix, primes.size, :determinant) is some(found) {
+    return batch.finish_on_all_cores(primes, moduli => {
+      lanczos.determinant(found, moduli) else gaussian.eliminate(Packed.of(matrix), moduli)
+    })
   }
 
   entries = Packed.of(matrix)

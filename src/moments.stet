@@ -12,6 +12,11 @@ pub const radix = 1 << radix_bits
 // Number `i * block + probe` in `of_vectors[v]` is that probe of A^i v.
 pub data Moments { shape: Shape, of_vectors: List<Sequence> }
 
+// The size of the longest bundle.
+pub fn Moments.longest(self) -> Size {
+  @of_vectors.flat_map(sequence => sequence.bundles.map(bundle => bundle.size)).max() else 0
+}
+
 pub type Sequence { pub readonly bundles: List<Bundle> = [], count: Size = 0 }
 
 pub fn Sequence.new() -> Sequence { Sequence {} }

@@ -1,7 +1,7 @@
 // Elimination for small matrices, in which inverting each pivot would take longer than all the
 // rest. It multiplies the other rows by the pivots instead, and inverts only once, at the end.
 
-import ./lanes { Moduli, Wide, width }
+import ./lanes { Lanes, Moduli, Wide, width }
 import ./matrix { Matrix }
 import ./natural { base }
 import ./pivots { Outcome, Pivots }
@@ -31,31 +31,36 @@ pub fn Entries.of(matrix: Matrix) -> Entries? {
 // `size` rows of `columns` loose residues.
 pub data Grid { size: Size, columns: Size, cells: List<Wide> }
 
-pub simd fn determinant(entries: Entries, moduli: Moduli) -> Outcome {
-  size = entries.size
-  var grid = Grid { size, columns: size, cells: List.filled(entries.values.size, [0; width]) }
+pub fn Grid.zero(size: Size) -> Grid {
+  Grid { size, columns: size, cells: List.filled(size * size, [0; width]) }
+}
 
-  // These aren't put in Montgomery's form, so they stand for the entries divided by 2^32.
+pub simd fn determinant(entries: Entries, moduli: Moduli) -> Outcome {
+  var grid = Grid.zero(entries.size), pivots = Pivots.new()
   for at, value in entries.values {
     for k in 0..width { grid.cells[at][k] = moduli.primes[k] +% u64.wrap(value) }
   }
 
-  var pivots = Pivots.new()
-  Progress { steps, swaps } = grid.eliminate(moduli, edit pivots)
-  if steps < size {
-    return Outcome { remainders: [lanes.zero], set_aside: pivots.set_aside() }
-  }
+  remainder = grid.determinant(moduli, edit pivots)
+  Outcome { remainders: [remainder], set_aside: pivots.set_aside() }
+}
+
+// Both the cells and the result are ordinary remainders. The cells are used up.
+pub simd fn Grid.determinant(edit self, moduli: Moduli, edit pivots: Pivots) -> Lanes {
+  size = @size
+  Progress { steps, swaps } = @eliminate(moduli, edit pivots)
+  if steps < size { return lanes.zero }
 
   // Each row has been multiplied by the pivots of all the pairs above it. Dividing that by 2^32
-  // makes up for the entries.
+  // makes up for the cells not being in Montgomery's form.
   var numerator = lanes.widen(moduli.one), denominator = copy numerator, scale = copy numerator
   for top in 0..size by 2 {
-    first = grid.cells[top * size + top]
+    first = @cells[top * size + top]
     if top + 1 == size {
       numerator = moduli.times(numerator, first)
       denominator = moduli.times(denominator, moduli.shrink(scale))
     } else {
-      second = grid.cells[(top + 1) * size + top + 1]
+      second = @cells[(top + 1) * size + top + 1]
       of_row = moduli.shrink(scale)
       numerator = moduli.times(numerator, second)
       denominator = moduli.times(denominator, moduli.times(of_row, of_row))
@@ -65,10 +70,7 @@ pub simd fn determinant(entries: Entries, moduli: Moduli) -> Outcome {
 
   if swaps % 2 == 1 { numerator = moduli.minus(numerator) }
   inverse = lanes.widen(moduli.invert(moduli.tighten(denominator)))
-  Outcome {
-    remainders: [moduli.tighten(moduli.times(moduli.shrink(numerator), inverse))],
-    set_aside: pivots.set_aside(),
-  }
+  moduli.tighten(moduli.times(moduli.shrink(numerator), inverse))
 }
 
 pub data Progress { steps: Size, swaps: Size }

@@ -1,0 +1,200 @@
+// Eliminates the matrix of moments in every lane, a block at a time, by Lanczos's recurrence.
+//
+// Let S(i) be the square of the moments of A^i. Step j has a polynomial P(j) of degree j, whose
+// coefficients are squares and whose leading one is the identity. Its *residual* at i is the sum of
+// S(i + t) times coefficient t, and is zero for each i below j. The one at j is the step's pivot.
+//
+// If every pivot has an inverse, the moments' n by n Hankel matrix has one too, so the vectors
+// behind them are a basis. In that basis A is the block companion matrix of the last polynomial,
+// whose determinant is therefore det(xI - A). Nothing here is left to chance but the speed.
+
+import ./blocks { Square }
+import ./halves { vector_size }
+import ./lanes { Moduli, tile }
+import ./moments { Moments }
+import ./pivots { Outcome, Pivots }
+import ./reducer { Reducer }
+import ./small { Grid }
+import ./tiles { Factors, Splits, Tile, Tiling, products_per_fold }
+
+// `[column / tile][degree * block + row]`.
+pub type Polynomial = List<List<Splits>>
+
+// Returns none if a pivot is singular in every live lane. That happens if the matrix has more
+// independent vectors for one eigenvalue than the block has, and otherwise only by bad luck.
+pub simd fn last_polynomial(found: Moments, tiling: Tiling, edit pivots: Pivots) -> Polynomial? {
+  (moduli, shape) = (tiling.moduli, found.shape)
+  block = shape.block
+  residues = residues_of(found, tiling)
+  var current: Polynomial =
+    List.filled_by(block / tile, _ => { List.filled(shape.padded() + block, tiles.zero_splits) })
+
+  var previous = copy current
+  put_identity(tiling, edit current, 0)
+
+  var earlier_inverse = Square.zero(block), earlier_next = Square.zero(block)
+  for step in 0..shape.blocks() {
+    [pivot, next] = residuals(tiling, residues, current, step)
+    inverse = try blocks.negated_inverse(moduli, pivot, edit pivots)
+
+    // These multiples of the last two polynomials cancel the residuals of x times the last.
+    of_previous = blocks.multiply_add(moduli, earlier_inverse, pivot, Square.zero(block))
+    left_over = blocks.multiply_add(moduli, earlier_next, of_previous, next)
+    of_current = blocks.multiply_add(moduli, inverse, left_over, Square.zero(block))
+    advance(tiling, current, edit previous, factors_of(tiling, of_current, of_previous), step)
+    swap(edit current, edit previous)
+    (earlier_inverse, earlier_next) = (inverse, next)
+  }
+
+  current
+}
+
+// `[vector / tile][i * block + probe]`. The residues keep Montgomery's factor, which scales every
+// moment alike, and so changes no polynomial.
+simd fn residues_of(found: Moments, tiling: Tiling) -> List<List<Factors>> {
+  reducer = Reducer.new(tiling.moduli, moments.radix, found.longest())
+  size = (found.shape.steps() * found.shape.block).round_up(vector_size)
+  var residues =
+    List.filled_by(found.shape.block / tile, _ => List.filled(size, tiles.zero_factors))
+  for strip, edit of_strip in residues {
+    for at in 0..size / vector_size {
+      for v in 0..tile {
+        reducer.reduce(found.of_vectors[strip * tile + v].bundles[at], (i, four) => {
+          edit factors = of_strip[at * vector_size + i * tile..][..tile]
+          for j in 0..tile { tiling.put_factor(edit factors[j], v, four[j]) }
+        })
+      }
+    }
+  }
+
+  residues
+}
+
+inline fn put_identity(tiling: Tiling, edit polynomial: Polynomial, degree: Size) {
+  block = polynomial.size * tile
+  for at in 0..block {
+    tiling.put_split(edit polynomial[at / tile][degree * block + at], at % tile, [1; lanes.width])
+  }
+}
+
+// This many rows of moments and of a polynomial stay in the fastest cache together.
+const stretch = 5 * products_per_fold
+
+// Returns the polynomial's residuals at `step` and at the one after.
+simd fn residuals(
+  tiling: Tiling,
+  residues: [List<Factors>],
+  polynomial: Polynomial,
+  step: Size,
+) -> [Square; 2] {
+  block = polynomial.size * tile
+  rows = (step + 1) * block
+  var found: [Square; 2] = [Square.zero(block), Square.zero(block)]
+  var totals = List<Tile>.filled(2 * polynomial.size, tiles.zero_tile)
+  for top, of_vectors in residues {
+    totals.fill(tiles.zero_tile)
+    for start in 0..rows by stretch {
+      count = min(stretch, rows - start)
+      for at, edit total in totals {
+        var sums = copy total
+        from = (step + at % 2) * block + start
+        tiling.add_products(
+          edit sums,
+          polynomial[at / 2][start..][..count],
+          of_vectors[from..][..count],
+        )
+        total = sums
+      }
+    }
+
+    for at, total in totals {
+      for j in 0..tile {
+        column = tiling.reduce(total[j])
+        for i in 0..tile {
+          found[at % 2].cells[(top * tile + i) * block + at / 2 * tile + j] =
+            tiling.residue(column, i)
+        }
+      }
+    }
+  }
+
+  found
+}
+
+// `[column / tile][row]`, with the rows of the second square after those of the first.
+simd fn factors_of(tiling: Tiling, first: Square, second: Square) -> List<List<Factors>> {
+  block = first.size
+  var factors = List.filled_by(block / tile, _ => List.filled(2 * block, tiles.zero_factors))
+  for strip, edit of_strip in factors {
+    for row, edit of_row in of_strip {
+      square = if row < block { first } else { second }
+      forms = square.cells[row % block * block + strip * tile..][..tile]
+      for j in 0..tile {
+        tiling.put_factor(edit of_row, j, tiling.moduli.reduce(forms[j]))
+      }
+    }
+  }
+
+  factors
+}
+
+// Replaces the previous polynomial with the next: x times the current one, plus both of them times
+// their factors.
+simd fn advance(
+  tiling: Tiling,
+  current: Polynomial,
+  edit previous: Polynomial,
+  factors: [List<Factors>],
+  step: Size,
+) {
+  strips = current.size
+  block = strips * tile
+  var band = List<[Splits; tile]>.filled(2 * strips, [tiles.zero_splits; tile])
+  for top in 0..(step + 1) * block by tile {
+    for strip in 0..strips {
+      band[strip][..].copy_from(current[strip][top..][..tile])
+      band[strips + strip][..].copy_from(previous[strip][top..][..tile])
+    }
+
+    for strip, of_strip in factors {
+      var sums = tiles.zero_tile
+      if top >= block {
+        lower = current[strip][top - block..][..tile]
+        for i in 0..tile { sums[i] = tiles.start_row(lower[i]) }
+      }
+
+      for at, rows in band {
+        if at > 0 and at % (products_per_fold / tile) == 0 { tiling.fold(edit sums) }
+        four = of_strip[at * tile..][..tile]
+        for k in 0..tile {
+          for i in 0..tile { tiles.add_multiples(edit sums[i], rows[i], k, four[k]) }
+        }
+      }
+
+      edit out = previous[strip][top..][..tile]
+      for i in 0..tile { out[i] = tiling.reduce(sums[i]) }
+    }
+  }
+
+  put_identity(tiling, edit previous, step + 1)
+}
+
+// The padding multiplies the determinant by -1 for each of its rows.
+pub simd fn determinant(found: Moments, moduli: Moduli) -> Outcome? {
+  tiling = Tiling.new(moduli)
+  var pivots = Pivots.new()
+  polynomial = try last_polynomial(found, tiling, edit pivots)
+
+  // The padded size is even, so the determinant is the polynomial's at 0.
+  block = found.shape.block
+  var grid = Grid.zero(block)
+  for at, edit cell in grid.cells {
+    cell = tiling.residue(polynomial[at % block / tile][at / block], at % tile)
+  }
+
+  padded = grid.determinant(moduli, edit pivots)
+  Outcome {
+    remainders: [if found.shape.padding() % 2 == 0 { padded } else { moduli.negate(padded) }],
+    set_aside: pivots.set_aside(),
+  }
+}

@@ -1,0 +1,31 @@
+import ./dense
+import ./extended { Block, Profile, Shape }
+import ./plain { Rows, rows_of }
+import ./samples { Sample }
+
+pub fn moments_of(rows: Rows, block: Block) -> Moments? {
+  (matrix, shape) = (plain.to_matrix(rows), Shape { size: rows.size, block })
+  dense.moments(matrix, shape, try dense.digits_for(try Profile.of(matrix), shape))
+}
+
+// Checks each lane that was finished, and returns the others.
+fn checked_lanes_set_aside(rows: Rows, block: Block) -> lanes.LaneSet? {
+  outcome = try determinant(try moments_of(rows, block), samples.first_moduli())
+  samples.checked_lanes_set_aside(outcome, [plain.determinant(rows)])
+}
+
+test "a lane that isn't set aside has the determinant's remainder" (sample: Sample) {
+  expect checked_lanes_set_aside(sample.rows(), 4) != lanes.all_lanes
+}
+
+test "every block size and padding finishes, whether or not the matrix is singular" {
+  (size, block) = each((12, 4), (13, 4), (14, 4), (17, 8), (31, 16))
+  expect checked_lanes_set_aside(samples.draw(size, :bytes, each(:general, :singular), 1), block)
+    == 0
+}
+
+test "an eigenvalue with more vectors than the block is left to another method" {
+  (repeats, expected) = each((4, some(lanes.LaneSet(0))), (5, none))
+  rows = rows_of(List.filled_by(8, i => List.filled_by(8, j => Int(i == j) * max(i + 1, repeats))))
+  expect checked_lanes_set_aside(rows, 4) == expected
+}

@@ -1,0 +1,74 @@
+// Decides whether a matrix's moments are worth finding, and in what size of block.
+//
+// Larger blocks need fewer powers of the matrix, and so shorter integers, but leave more for each
+// prime to do. The costs are rough counts of cycles. They're the same on every machine, so the
+// choice is too.
+
+import ./dense { Digits }
+import ./extended { Block, Profile, Shape }
+import ./lanes { width }
+import ./matrix { Matrix }
+import ./moments { Moments }
+
+pub type Goal = determinant | polynomial
+
+// Below this, the estimates never favor the moments, so it isn't worth looking at the entries.
+const least_rows = 48
+
+const block_sizes: [Block; 3] = [4, 8, 16]
+
+type Plan { shape: Shape, digits: Digits, cost: F64 }
+
+// Returns none if it would be quicker to eliminate the matrix itself.
+pub fn moments_for(matrix: Matrix, primes: Size, goal: Goal) -> Moments? {
+  if matrix.size() < least_rows { return none }
+
+  plan = try cheapest(matrix.size(), try Profile.of(matrix), primes, goal)
+  dense.moments(matrix, plan.shape, plan.digits)
+}
+
+fn cheapest(size: Size, profile: Profile, primes: Size, goal: Goal) -> Plan? {
+  batches = F64(primes.ceil_div(width))
+  var plans = List<Plan>()
+  for block in block_sizes {
+    shape = Shape { size, block }
+    digits = dense.digits_for(profile, shape) else continue
+    cost = dense_cost(shape, profile, digits) + batches * block_cost(shape, profile, goal)
+    plans.push(Plan { shape, digits, cost })
+  }
+
+  best = try plans.min_by(plan => plan.cost)
+  if best.cost < batches * direct_cost(size, goal) { best } else { none }
+}
+
+// For one batch.
+fn direct_cost(size: Size, goal: Goal) -> F64 {
+  n = F64(size)
+  match goal {
+    :determinant => n * n * (0.45 * n + 20.0)
+    :polynomial => n * n * (1.5 * n + 40.0)
+  }
+}
+
+// For one batch.
+fn block_cost(shape: Shape, profile: Profile, goal: Goal) -> F64 {
+  (n, m) = (F64(shape.padded()), F64(shape.block))
+  reducing = 2.0 * n * m * (25.0 + average_bits(shape, profile) / 40.0)
+  eliminating = n * (1.7 * m * n + 8.0 * m * m + 800.0)
+  match goal {
+    :determinant => reducing + eliminating
+    :polynomial => reducing + eliminating + n * ((0.4 * m + 3.0) * n + m * m * m + 900.0)
+  }
+}
+
+fn dense_cost(shape: Shape, profile: Profile, digits: Digits) -> F64 {
+  n = F64(shape.padded())
+  places = average_bits(shape, profile) / F64(digits.bits) + 3.0
+  2.0 * n * n * (n + 32.0) * F64(digits.pieces) * places / 55.0
+}
+
+// The length of a vector's entries, halfway through the steps. Signs that differ make it less than
+// the norm would allow.
+fn average_bits(shape: Shape, profile: Profile) -> F64 {
+  F64(shape.blocks()) * max(F64(profile.norm).log2() - 3.0, 1.0)
+}
