@@ -149,6 +149,16 @@ pub inline fn Moduli.add(self, a: Lanes, b: Lanes) -> Lanes {
   @tighten(total)
 }
 
+// The second term may be twice the prime.
+pub inline fn Moduli.loose_sum(self, a: Wide, b: Wide) -> Wide {
+  var total: Wide = [0; width]
+  for k in 0..width {
+    total[k] = min(a[k] +% b[k], a[k] +% b[k] -% (@primes[k] +% @primes[k]))
+  }
+
+  total
+}
+
 // The result may be twice the prime, which is still small enough for a factor.
 pub inline fn Moduli.minus(self, a: Wide) -> Wide {
   var negated: Wide = [0; width]

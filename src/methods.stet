@@ -10,6 +10,7 @@ import ./primes { Prime }
 import ./small
 import ./plan
 import ./lanczos
+import ./interpolation
 
 pub fn determinant(matrix: Matrix, primes: [Prime]) -> Finished {
   if small.Entries.of(matrix) is some(entries) {
@@ -34,6 +35,13 @@ pub fn characteristic_polynomial(matrix: Matrix, primes: [Prime]) -> Finished {
     })
   }
 
+  if plan.moments_for(matrix, primes.size, :polynomial) is some(found) {
+    return batch.finish_on_all_cores(primes, moduli => {
+      if interpolation.characteristic_polynomial(found, moduli) is some(outcome) { return outcome }
+      hessenberg.eliminate(Packed.of(matrix), moduli)
+    })
+  }
+
   entries = Packed.of(matrix)
-  batch.finish_on_all_cores(primes, moduli => { hessenberg.eliminate(entries, moduli) })
+  batch.finish_on_all_cores(primes, moduli => hessenberg.eliminate(entries, moduli))
 }
