@@ -4,16 +4,13 @@
 // the combination of them that's zero. If the first n are independent, that's the polynomial. The
 // lanes share A's entries, which are small enough that its products are exact in floats.
 
-import ./lanes { Moduli, Wide, width }
+import ./lanes { Floats, Moduli, Wide, rounder, width }
 import ./matrix { Matrix }
 import ./pivots { Outcome, Pivots }
 import ./small { Grid, most_rows }
 
 // A row of entries below this, times residues of at most 2^27, adds up to less than 2^53.
 const entry_limit = 1 << 21
-
-// A whole number in each lane.
-type Floats = [F64; width]
 
 // Zeros follow the matrix's own entries.
 type Column = [F64; most_rows]
@@ -110,19 +107,12 @@ simd fn find_vectors<rows>(columns: [Column], moduli: Moduli, edit cells: [Wide]
     var sums: [Floats; rows] = [[0.0; width]; rows]
     for j in 0..size {
       factors = copy vector[j]
-      for i in 0..rows { add_multiple(edit sums[i], columns[j][i], factors) }
+      for i in 0..rows { lanes.add_multiple(edit sums[i], columns[j][i], factors) }
     }
 
     for i in 0..rows { vector[i] = nearest_remainders(sums[i], primes, reciprocals) }
   }
 }
-
-inline fn add_multiple(edit sums: Floats, entry: F64, factors: Floats) {
-  for k in 0..width { sums[k] = entry.mul_add(factors[k], sums[k]) }
-}
-
-// Adding this to a float below 2^51 rounds it to a whole number, which is then in its low bits.
-const rounder = F64(3 << 51)
 
 // The remainders are at most half of the primes, and 1 more if the quotients were rounded badly.
 inline fn nearest_remainders(sums: Floats, primes: Floats, reciprocals: Floats) -> Floats {

@@ -17,6 +17,16 @@ pub type Wide = [u64; width]
 // In each lane, a sum of products that hasn't been reduced.
 pub type Sums = [u64; width]
 
+// A whole number in each lane. Arithmetic on them is exact as far as 2^53.
+pub type Floats = [F64; width]
+
+// Adding this to a float below 2^51 rounds it to a whole number, which is then in its low bits.
+pub const rounder = F64(3 << 51)
+
+pub inline fn add_multiple(edit sums: Floats, factor: F64, terms: Floats) {
+  for k in 0..width { sums[k] = factor.mul_add(terms[k], sums[k]) }
+}
+
 // Matrices are worked on in tiles of this many rows and columns, which stay in registers.
 pub const tile = 4
 

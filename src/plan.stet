@@ -4,27 +4,33 @@
 // prime to do. The costs are rough counts of cycles. They're the same on every machine, so the
 // choice is too.
 
-import ./dense { Digits }
+import ./dense
 import ./extended { Block, Profile, Shape }
 import ./lanes { width }
 import ./matrix { Matrix }
 import ./moments { Moments }
+import ./sparse
 
 pub type Goal = determinant | polynomial
 
 // Below this, the estimates never favor the moments, so it isn't worth looking at the entries.
 const least_rows = 48
 
-const block_sizes: [Block; 3] = [4, 8, 16]
+// Blocks of 4 are seldom faster, and fail for more matrices.
+const block_sizes: [Block; 2] = [8, 16]
 
-type Plan { shape: Shape, digits: Digits, cost: F64 }
+type Product = dense(dense.Digits) | sparse(sparse.DigitBits)
+type Plan { shape: Shape, product: Product, cost: F64 }
 
 // Returns none if it would be quicker to eliminate the matrix itself.
 pub fn moments_for(matrix: Matrix, primes: Size, goal: Goal) -> Moments? {
   if matrix.size() < least_rows { return none }
 
   plan = try cheapest(matrix.size(), try Profile.of(matrix), primes, goal)
-  dense.moments(matrix, plan.shape, plan.digits)
+  match plan.product {
+    :dense(digits) => dense.moments(matrix, plan.shape, digits)
+    :sparse(bits) => sparse.moments(matrix, plan.shape, bits)
+  }
 }
 
 fn cheapest(size: Size, profile: Profile, primes: Size, goal: Goal) -> Plan? {
@@ -32,9 +38,16 @@ fn cheapest(size: Size, profile: Profile, primes: Size, goal: Goal) -> Plan? {
   var plans = List<Plan>()
   for block in block_sizes {
     shape = Shape { size, block }
-    digits = dense.digits_for(profile, shape) else continue
-    cost = dense_cost(shape, profile, digits) + batches * block_cost(shape, profile, goal)
-    plans.push(Plan { shape, digits, cost })
+    in_lanes = batches * block_cost(shape, profile, goal)
+    if dense.digits_for(profile, shape) is some(digits) {
+      cost = in_lanes + dense_cost(shape, profile, digits)
+      plans.push(Plan { shape, product: :dense(digits), cost })
+    }
+
+    if sparse.digit_bits_for(profile, shape) is some(bits) {
+      cost = in_lanes + sparse_cost(shape, profile, bits)
+      plans.push(Plan { shape, product: :sparse(bits), cost })
+    }
   }
 
   best = try plans.min_by(plan => plan.cost)
@@ -61,10 +74,16 @@ fn block_cost(shape: Shape, profile: Profile, goal: Goal) -> F64 {
   }
 }
 
-fn dense_cost(shape: Shape, profile: Profile, digits: Digits) -> F64 {
+fn dense_cost(shape: Shape, profile: Profile, digits: dense.Digits) -> F64 {
   n = F64(shape.padded())
   places = average_bits(shape, profile) / F64(digits.bits) + 3.0
   2.0 * n * n * (n + 32.0) * F64(digits.pieces) * places / 55.0
+}
+
+fn sparse_cost(shape: Shape, profile: Profile, bits: sparse.DigitBits) -> F64 {
+  n = F64(shape.padded())
+  layers = average_bits(shape, profile) / F64(bits * width) + 0.6
+  2.0 * n * (1.5 * F64(profile.nonzeros) + 10.0 * n) * layers
 }
 
 // The length of a vector's entries, halfway through the steps. Signs that differ make it less than

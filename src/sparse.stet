@@ -1,0 +1,122 @@
+// Finds the moments of a sparse matrix.
+//
+// A vector's entries are big integers, in signed digits that are short enough for a row's sum of
+// products to be exact in a float. Eight digits of an entry are multiplied at once.
+
+import parallel
+import ./extended { Profile, Shape }
+import ./lanes { Floats, rounder, width }
+import ./matrix { Matrix }
+import ./moments { Moments, Sequence }
+
+// A digit is at most 2^bits, so that with a norm below 2^(53 - bits) the sums are exact. It's half
+// of that before a carry is added, which therefore mustn't be larger than the other half.
+pub type DigitBits = Int where 27 <= it <= 52
+
+// Returns the longest digits that are safe, if any are.
+pub fn digit_bits_for(profile: Profile, shape: Shape) -> DigitBits? {
+  DigitBits.of(53 - (try u64.of(profile.extended_norm(shape))).bit_width())
+}
+
+type Entry { column: u32, value: F64 }
+type Row { index: Size, entries: List<Entry> }
+
+// Two vectors are multiplied together, which halves the work of finding the entries.
+const together = 2
+
+// Eight digits of each entry of those vectors.
+type Layer = List<[Floats; together]>
+
+pub fn moments(matrix: Matrix, shape: Shape, bits: DigitBits) -> Moments {
+  var rows = parallel.filled_by(shape.padded() + shape.block, index => {
+    var entries = List<Entry>()
+    extended.each_entry(matrix, shape, index, (column, value) => {
+      entries.push(Entry { column: u32(column), value: F64(value) })
+    })
+
+    Row { index, entries }
+  })
+
+  // This lets the processor predict where each row ends.
+  rows.sort_by_int(row => row.entries.size)
+  var of_vectors = List<Sequence>()
+  for pair in take parallel.filled_by(shape.block / together, at => {
+    sequences(rows, shape, bits, at * together)
+  }) {
+    of_vectors.append(pair)
+  }
+
+  Moments { shape, of_vectors }
+}
+
+fn sequences(rows: [Row], shape: Shape, bits: DigitBits, first: Size) -> List<Sequence> {
+  zeros: Layer = List.filled(rows.size, [[0.0; width]; together])
+  var layers: List<Layer> = [zeros], product = copy zeros
+  for row in 0..shape.padded() {
+    for v in 0..together {
+      layers[0][row][v][0] = F64(extended.start_entry(shape, first + v, row))
+    }
+  }
+
+  var found = List.filled(together, Sequence.new())
+  var carries = List.filled(rows.size, [0.0; together])
+  for _ in 0..shape.steps() {
+    carries.fill([0.0; together])
+    for edit layer in layers {
+      multiply_layer(rows, layer, bits, edit carries, edit product)
+      swap(edit layer, edit product)
+    }
+
+    if carries.any(of_row => of_row.any(carry => carry != 0.0)) {
+      layers.push(zeros)
+      for row, edit digits in layers[layers.size - 1] {
+        for v in 0..together { digits[v][0] = carries[row][v] }
+      }
+    }
+
+    for v, edit sequence in found {
+      for row in shape.padded()..rows.size {
+        sequence.push(layers.size * width, bits, at => {
+          layers[at / width][row][v][at % width].to_int() else panic("a digit fits in 53 bits")
+        })
+      }
+    }
+  }
+
+  for edit sequence in found { sequence.shrink() }
+  found
+}
+
+// Each row's carry comes from the layer below, and is replaced by that for the layer above.
+simd fn multiply_layer(
+  rows: [Row],
+  layer: [[Floats; together]],
+  bits: DigitBits,
+  edit carries: [[F64; together]],
+  edit product: [[Floats; together]],
+) {
+  radix = F64(1 << bits)
+  reciprocal = 1.0 / radix
+  for row in rows {
+    var sums: [Floats; together] = [[0.0; width]; together]
+    for entry in row.entries {
+      for v in 0..together {
+        lanes.add_multiple(edit sums[v], entry.value, layer[entry.column][v])
+      }
+    }
+
+    for v in 0..together {
+      product[row.index][v] = carried(sums[v], radix, reciprocal, edit carries[row.index][v])
+    }
+  }
+}
+
+// Each digit passes its excess to the next, which doesn't pass it on any further.
+inline fn carried(sums: Floats, radix: F64, reciprocal: F64, edit carry: F64) -> Floats {
+  var high: Floats = [0.0; width], digits: Floats = [carry; width]
+  for k in 0..width { high[k] = sums[k].mul_add(reciprocal, rounder) - rounder }
+  for k in 1..width { digits[k] = high[k - 1] }
+  for k in 0..width { digits[k] += high[k].mul_add(-radix, sums[k]) }
+  carry = high[width - 1]
+  digits
+}

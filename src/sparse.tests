@@ -1,0 +1,33 @@
+import random
+import ./moments as checks
+
+fn checked_digit_bits(matrix: Matrix, block: extended.Block) -> DigitBits? {
+  shape = Shape { size: matrix.size(), block }
+  bits = try digit_bits_for(try Profile.of(matrix), shape)
+  checks.expect_plain_moments(moments(matrix, shape, bits), matrix)
+  bits
+}
+
+test "a sparse matrix gives the plain moments" (size: u8, bits: u8, seed: Int) {
+  var rng = random.new(seed)
+  (rows, largest) = (1 + Int(size) % 12, 1 << (Int(bits) % 22))
+  matrix = Matrix.of_ints(List.filled_by(rows, _ => {
+    List.filled_by(rows, _ => [0, 0, 0, largest, -rng.below(largest)][rng.below(5)])
+  }))
+
+  expect checked_digit_bits(matrix, 4) is not none
+}
+
+test "the largest norm is exact through several layers, and a larger one is refused" {
+  (entry, expected) = each(((1 << 22) - 1, some(27)), (1 << 22, none))
+  matrix = Matrix.of_ints(List.filled(16, List.filled(16, entry * each(1, -1))))
+  expect checked_digit_bits(matrix, 4) == expected
+}
+
+test "entries that outgrow a layer go on in the next" {
+  matrix = Matrix.of_ints(List.filled_by(40, i => {
+    List.filled_by(40, j => if (i + 1) % 40 == j or i == j { 30_000_000 - i * j } else { 0 })
+  }))
+
+  expect checked_digit_bits(matrix, 4) == 27
+}
