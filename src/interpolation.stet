@@ -55,7 +55,7 @@ simd fn values_around_zero(
       for i in 0..tile {
         of_odd = tiling.reduce(odd[i])
         for j in 0..tile {
-          (a, b) = (tiling.residue(of_even[i], j), tiling.residue(of_odd, j))
+          (a, b) = (tiling.residue(of_even[i][j]), tiling.residue(of_odd[j]))
           grids[2 * i].cells[at * tile + j] = moduli.loose_sum(a, b)
           grids[2 * i + 1].cells[at * tile + j] = moduli.loose_sum(a, moduli.minus(b))
         }
@@ -87,7 +87,7 @@ simd fn evens_first(polynomial: Polynomial, tiling: Tiling) -> List<List<Factors
       splits = polynomial[at % polynomial.size][degree * block + at / polynomial.size]
       edit factors = of_strip[position(degree, terms)]
       for j in 0..tile {
-        tiling.put_factor(edit factors, j, tiling.moduli.tighten(tiling.residue(splits, j)))
+        tiling.put_factor(edit factors, j, tiling.moduli.tighten(tiling.residue(splits[j])))
       }
     }
   }
@@ -103,7 +103,7 @@ simd fn put_powers(edit powers: [Splits], first: Size, tiling: Tiling) {
   for degree in 0..powers.size {
     edit splits = powers[position(degree, powers.size)]
     for i in 0..tile {
-      tiling.put_split(edit splits, i, moduli.tighten(raised[i]))
+      splits[i] = tiling.split(moduli.tighten(raised[i]))
       raised[i] = moduli.times(raised[i], forms[i])
     }
   }

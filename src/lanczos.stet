@@ -73,7 +73,7 @@ simd fn residues_of(found: Moments, tiling: Tiling) -> List<List<Factors>> {
 inline fn put_identity(tiling: Tiling, edit polynomial: Polynomial, degree: Size) {
   block = polynomial.size * tile
   for at in 0..block {
-    tiling.put_split(edit polynomial[at / tile][degree * block + at], at % tile, [1; lanes.width])
+    polynomial[at / tile][degree * block + at][at % tile] = tiling.split([1; lanes.width])
   }
 }
 
@@ -96,14 +96,12 @@ simd fn residuals(
     for start in 0..rows by stretch {
       count = min(stretch, rows - start)
       for at, edit total in totals {
-        var sums = copy total
         from = (step + at % 2) * block + start
         tiling.add_products(
-          edit sums,
+          edit total,
           polynomial[at / 2][start..][..count],
           of_vectors[from..][..count],
         )
-        total = sums
       }
     }
 
@@ -112,7 +110,7 @@ simd fn residuals(
         column = tiling.reduce(total[j])
         for i in 0..tile {
           found[at % 2].cells[(top * tile + i) * block + at / 2 * tile + j] =
-            tiling.residue(column, i)
+            tiling.residue(column[i])
         }
       }
     }
@@ -138,6 +136,8 @@ simd fn factors_of(tiling: Tiling, first: Square, second: Square) -> List<List<F
   factors
 }
 
+const no_rows = [tiles.zero_splits; tile]
+
 // Replaces the previous polynomial with the next: x times the current one, plus both of them times
 // their factors.
 simd fn advance(
@@ -157,17 +157,15 @@ simd fn advance(
     }
 
     for strip, of_strip in factors {
-      var sums = tiles.zero_tile
-      if top >= block {
-        lower = current[strip][top - block..][..tile]
-        for i in 0..tile { sums[i] = tiles.start_row(lower[i]) }
-      }
+      var sums: Tile = [[[0; vector_size]; 4]; tile]
+      lower = if top >= block { current[strip][top - block..][..tile] } else { no_rows[..] }
+      for i in 0..tile { tiles.start_row(edit sums[i], lower[i]) }
 
       for at, rows in band {
         if at > 0 and at % (products_per_fold / tile) == 0 { tiling.fold(edit sums) }
         four = of_strip[at * tile..][..tile]
         for k in 0..tile {
-          for i in 0..tile { tiles.add_multiples(edit sums[i], rows[i], k, four[k]) }
+          for i in 0..tile { tiles.add_multiples(edit sums[i], rows[i][k], four[k]) }
         }
       }
 
@@ -189,7 +187,7 @@ pub simd fn determinant(found: Moments, moduli: Moduli) -> Outcome? {
   block = found.shape.block
   var grid = Grid.zero(block)
   for at, edit cell in grid.cells {
-    cell = tiling.residue(polynomial[at % block / tile][at / block], at % tile)
+    cell = tiling.residue(polynomial[at % block / tile][at / block][at % tile])
   }
 
   padded = grid.determinant(moduli, edit pivots)

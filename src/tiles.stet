@@ -6,14 +6,15 @@
 import ./halves { Factor, Halves, Vector, digit_bits, high_of, low_of, vector_size }
 import ./lanes { Lanes, Moduli, Wide, tile, width }
 
-// Four split residues, each within 1.07 * 2^27 of zero.
-pub type Splits = [Halves; tile * width]
+// A residue that's within 1.07 * 2^27 of zero, as its two digits.
+pub type Split = [Halves; width]
+pub type Splits = [Split; tile]
 
 // Four factors.
 pub data Factors { low: [Halves; tile * width], high: [Halves; tile * width] }
 
-pub const zero_splits: Splits = [0; tile * width]
-pub const zero_factors = Factors { low: zero_splits, high: zero_splits }
+pub const zero_splits: Splits = [[0; width]; tile]
+pub const zero_factors = Factors { low: [0; tile * width], high: [0; tile * width] }
 
 // Four sums, two to a vector. They're the low and the high sums of the first two, and then of the
 // others. A high sum counts 2^14 times.
@@ -64,47 +65,40 @@ pub inline fn Tiling.put_factor(self, edit factors: Factors, at: Size, residue: 
   for k in 0..width { factors.high[at * width + k] = factor.high[k] }
 }
 
-pub inline fn Tiling.put_split(self, edit splits: Splits, at: Size, residue: Lanes) {
-  require at < tile
-
-  nearest = halves.nearest_to_zero(@moduli, residue)
-  for k in 0..width { splits[at * width + k] = split(nearest[k]) }
+pub inline fn Tiling.split(self, residue: Lanes) -> Split {
+  var digits = halves.nearest_to_zero(@moduli, residue)
+  for k in 0..width { digits[k] = digits_of(digits[k]) }
+  digits
 }
 
-inline fn split(n: i32) -> Halves { halves.pack(halves.low_digit(n), halves.high_digit(n)) }
+inline fn digits_of(n: i32) -> Halves { halves.pack(halves.low_digit(n), halves.high_digit(n)) }
 
-// Returns one of the four as a loose residue.
-pub inline fn Tiling.residue(self, splits: Splits, at: Size) -> Wide {
-  require at < tile
-
+// The result is loose.
+pub inline fn Tiling.residue(self, split: Split) -> Wide {
   var loose = [u32(0); width]
   for k in 0..width {
-    n = splits[at * width + k]
-    loose[k] = u32.wrap(low_of(n) +% (high_of(n) <<% digit_bits) +% @primes[k])
+    loose[k] = u32.wrap(low_of(split[k]) +% (high_of(split[k]) <<% digit_bits) +% @primes[k])
   }
 
   lanes.widen(loose)
 }
 
-// Returns sums that start at these residues.
-pub inline fn start_row(splits: Splits) -> Row {
-  var row: Row = [halves.zeros; 4]
+// Starts the sums at these residues.
+pub inline fn start_row(edit row: Row, splits: Splits) {
   for pair in 0..2 {
-    for k in 0..vector_size { row[2 * pair][k] = low_of(splits[pair * vector_size + k]) }
-    for k in 0..vector_size {
-      row[2 * pair + 1][k] = high_of(splits[pair * vector_size + k])
-    }
+    both = halves.joined(splits[2 * pair], splits[2 * pair + 1])
+    var low: Vector = [0; vector_size], high: Vector = [0; vector_size]
+    for k in 0..vector_size { low[k] = low_of(both[k]) }
+    for k in 0..vector_size { high[k] = high_of(both[k]) }
+    row[2 * pair] = low
+    row[2 * pair + 1] = high
   }
-
-  row
 }
 
-// Adds one of the four split residues times each of the factors.
-pub inline fn add_multiples(edit row: Row, splits: Splits, at: Size, factors: Factors) {
-  require at < tile
-
+// Adds the residue times each of the factors.
+pub inline fn add_multiples(edit row: Row, split: Split, factors: Factors) {
   var twice = halves.zeros
-  for k in 0..vector_size { twice[k] = splits[at * width + k % width] }
+  for k in 0..vector_size { twice[k] = split[k % width] }
   for pair in 0..2 {
     halves.add_products(edit row[2 * pair], twice, half_of(factors.low, pair))
     halves.add_products(edit row[2 * pair + 1], twice, half_of(factors.high, pair))
@@ -123,29 +117,44 @@ inline fn half_of(four: [Halves; tile * width], pair: Size) -> Vector {
 pub inline fn Tiling.fold(self, edit sums: Tile) {
   for i in 0..tile {
     for pair in 0..2 {
-      var low = halves.zeros, high = halves.zeros
-      for k in 0..vector_size { low[k] = sums[i][2 * pair][k] & 0xffff }
-      for k in 0..vector_size { high[k] = sums[i][2 * pair + 1][k] & 0xffff }
-      halves.add_products(edit low, sums[i][2 * pair + 1], @low_of_top)
+      var high = lower_halves(sums[i][2 * pair + 1])
       halves.add_products(edit high, sums[i][2 * pair + 1], @high_of_top)
       halves.add_products(edit high, sums[i][2 * pair], [4 << 16; vector_size])
+      var low = lower_halves(sums[i][2 * pair])
+      halves.add_products(edit low, sums[i][2 * pair + 1], @low_of_top)
       sums[i][2 * pair] = low
       sums[i][2 * pair + 1] = high
     }
   }
 }
 
-// Adds `splits[step][i] * factors[step][j]` to each `sums[i][j]`. They have to start folded, and
+inline fn lower_halves(sums: Vector) -> Vector {
+  var lower: Vector = [0; vector_size]
+  for k in 0..vector_size { lower[k] = sums[k] & 0xffff }
+  lower
+}
+
+// Adds `splits[step][i] * factors[step][j]` to each `totals[i][j]`. They have to start folded, and
 // they end so.
-pub inline fn Tiling.add_products(self, edit sums: Tile, splits: [Splits], factors: [Factors]) {
+pub inline fn Tiling.add_products(self, edit totals: Tile, splits: [Splits], factors: [Factors]) {
   require splits.size == factors.size
+
+  // These stay in registers only if they're made from a literal, and copied one at a time.
+  var sums: Tile = [[[0; vector_size]; 4]; tile]
+  for i in 0..tile {
+    for v in 0..4 { sums[i][v] = totals[i][v] }
+  }
 
   for start in 0..splits.size by products_per_fold {
     for step in start..min(start + products_per_fold, splits.size) {
-      for i in 0..tile { add_multiples(edit sums[i], splits[step], i, factors[step]) }
+      for i in 0..tile { add_multiples(edit sums[i], splits[step][i], factors[step]) }
     }
 
     @fold(edit sums)
+  }
+
+  for i in 0..tile {
+    for v in 0..4 { totals[i][v] = sums[i][v] }
   }
 }
 
@@ -157,13 +166,21 @@ const rounder = F32(3 << 22)
 pub inline fn Tiling.reduce(self, row: Row) -> Splits {
   var splits = zero_splits
   for pair in 0..2 {
-    for k in 0..vector_size {
-      (low, high) = (row[2 * pair][k], row[2 * pair + 1][k])
-      rounded = F32(high +% (low >> digit_bits)).mul_add(@reciprocals[k], rounder)
-      quotient = i32.wrap(rounded.bits() -% rounder.bits())
-      splits[pair * vector_size + k] = split(low +% (high <<% digit_bits) -% quotient *% @primes[k])
-    }
+    both = @reduce_pair(row[2 * pair], row[2 * pair + 1])
+    for k in 0..width { splits[2 * pair][k] = both[k] }
+    for k in 0..width { splits[2 * pair + 1][k] = both[width + k] }
   }
 
   splits
+}
+
+inline fn Tiling.reduce_pair(self, low: Vector, high: Vector) -> Vector {
+  var both = halves.zeros
+  for k in 0..vector_size {
+    rounded = F32(high[k] +% (low[k] >> digit_bits)).mul_add(@reciprocals[k], rounder)
+    quotient = i32.wrap(rounded.bits() -% rounder.bits())
+    both[k] = digits_of(low[k] +% (high[k] <<% digit_bits) -% quotient *% @primes[k])
+  }
+
+  both
 }

@@ -13,7 +13,7 @@ fn remainders(n: Int) -> Lanes {
   out
 }
 
-fn Tiling.plain(self, splits: Splits, at: Size) -> Lanes { @moduli.tighten(@residue(splits, at)) }
+fn Tiling.plain(self, splits: Splits, at: Size) -> Lanes { @moduli.tighten(@residue(splits[at])) }
 
 test "a tile has the plain sums of products" (seed: Int, steps: u8) {
   tiling = Tiling.new(Moduli.new(ends))
@@ -25,7 +25,7 @@ test "a tile has the plain sums of products" (seed: Int, steps: u8) {
     splits.push(zero_splits)
     factors.push(zero_factors)
     for i in 0..tile {
-      tiling.put_split(edit splits[step], i, remainders(a[i]))
+      splits[step][i] = tiling.split(remainders(a[i]))
       tiling.put_factor(edit factors[step], i, remainders(b[i]))
       for j in 0..tile { expected[i][j] += a[i] * b[j] }
     }
@@ -50,8 +50,9 @@ test "any sums reduce to a small residue, and fold to the same one" (low: i32, h
 
   reduced = tiling.reduce(sums[0])
   expect tiling.plain(reduced, 1) == expected
-  expect reduced.all(n => low_of(n).abs() <= 8192 and high_of(n).abs() <= 8765)
-  expect tiling.plain(tiling.reduce(start_row(reduced)), 1) == expected
+  expect reduced[1].all(n => low_of(n).abs() <= 8192 and high_of(n).abs() <= 8765)
+  start_row(edit sums[1], reduced)
+  expect tiling.plain(tiling.reduce(sums[1]), 1) == expected
 
   tiling.fold(edit sums)
   expect tiling.plain(tiling.reduce(sums[0]), 1) == expected
