@@ -76,19 +76,24 @@ fn small_lengths(matrix: Matrix, is_characteristic: Bool) -> Lengths? {
 
     var of_row = 0
     for j, entry in row {
-      invariant of_row == squared_length(pencil, i, j)
+      spec pending = if is_characteristic and i < j { 2 * row[i].value().abs() + 1 } else { 0 }
+
+      invariant of_row + pending == squared_length(pencil, i, j)
       invariant every c in 0..size {
-        by_column[c] == squared_length(pencil.transposed(), c, if c < j { i + 1 } else { i })
+        by_column[c] + (if c == i { pending } else { 0 })
+          == squared_length(pencil.transposed(), c, if c < j { i + 1 } else { i })
       }
 
-      if entry.capped >= small_limit { return none }
-      reach = Int(entry.capped) + Int(is_characteristic) * Int(i == j)
-      prove hadamard.reach(pencil, i, j) == reach
-      of_row += reach * reach
-      by_column[j] += reach * reach
+      if not -small_limit < entry.capped < small_limit { return none }
+      square = Int(entry.capped) * entry.capped
+      of_row += square
+      by_column[j] += square
     }
 
-    by_row[i] = Estimate.exactly(of_row)
+    // Moving the diagonal's entry away from zero adds this much to its square.
+    moved = if is_characteristic { 2 * Int(row[i].capped.abs()) + 1 } else { 0 }
+    by_column[i] += moved
+    by_row[i] = Estimate.exactly(of_row + moved)
   }
 
   Lengths { by_row, by_column: by_column.map(Estimate.exactly) }

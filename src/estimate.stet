@@ -28,7 +28,7 @@ pub fn Estimate.exactly(n: Mantissa) -> Estimate {
 pub inline fn Estimate.of(n: Integer) -> Estimate {
   claim result.value() >= n.value().abs()
 
-  if n.long is some(long) { of_long(long.value) } else { Estimate.exactly(n.capped) }
+  if n.long is some(long) { of_long(long.value) } else { Estimate.exactly(n.capped.abs()) }
 }
 
 fn of_long(n: Natural) -> Estimate {

@@ -25,10 +25,10 @@ const largest_weight = 16
 pub inline fn each_entry(matrix: Matrix, shape: Shape, row: Size, visit: fn(Size, Int)) {
   if row < shape.size {
     for column, entry in matrix.rows[row] {
-      if entry.capped == base {
+      if entry.capped.abs() == base {
         visit(column, entry.to_int() else panic("a matrix with a profile has no such entry"))
       } else if entry.capped != 0 {
-        visit(column, entry.signed_capped())
+        visit(column, entry.capped)
       }
     }
   } else if row < shape.padded() {
@@ -69,8 +69,8 @@ pub fn Profile.of(matrix: Matrix) -> Profile? {
   for row in matrix.rows {
     var sum: i128 = 0
     for entry in row {
-      var magnitude = u64(entry.capped)
-      if entry.capped == base {
+      var magnitude = u64(entry.capped.abs())
+      if entry.capped.abs() == base {
         value = try entry.to_int()
         if not -entry_limit < value < entry_limit { return none }
         magnitude = u64(value.abs())

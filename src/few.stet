@@ -88,11 +88,12 @@ pub simd fn from_remainders(
 // Reads a ten's complement. Signs are often random, so this doesn't branch on them.
 inline fn from_complement(edit limbs: [u32]) -> Integer {
   is_negative = limbs[limbs.size - 1] >= base / 2
+  (offset, sign) = (u32(is_negative) * (base - 1), 1 -% 2 * u32(is_negative))
   var size: Size = 0, carry = u32(is_negative)
   for at in 0..limbs.size {
-    flipped = [limbs[at], base - 1 - limbs[at]][Int(is_negative)] + carry
-    carry = u32(flipped == base)
-    limbs[at] = flipped - carry * base
+    limbs[at] = offset +% sign *% limbs[at] +% carry
+    carry = 0
+    if limbs[at] == base { (limbs[at], carry) = (0, 1) }
     size = max(size, (at + 1) * Int(limbs[at] != 0))
   }
 

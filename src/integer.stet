@@ -2,59 +2,58 @@
 
 import ./natural { Limb, Natural, base, limb_digits }
 
-// A whole number of any size. Zero isn't negative, so `==` compares values. A magnitude of one limb
-// is kept in `capped`, and takes no allocation. For any other, `capped` is the base.
+// A whole number of any size. Zero isn't negative, so `==` compares values. A number of one limb is
+// kept in `capped`, and takes no allocation. For any other, `capped` is the base with its sign.
 pub type Integer {
   pub readonly is_negative: Bool,
   internal readonly capped: Capped,
   internal readonly long: Box<Natural>?,
 }
-  claim (@long is none) == (@capped < base)
+  claim @is_negative == (@capped < 0)
+  claim (@long is none) == (-base < @capped < base)
   claim if @long is some(long) { long.limbs.size > 1 }
 
-type Capped = u32 where it <= base
+type Capped = i32 where -base <= it <= base
 
 pub Integer is Equal
 
 pub spec fn Integer.value(self) -> Int {
-  magnitude = if @long is some(long) { long.value.value() } else { Int(@capped) }
-  if @is_negative { -magnitude } else { magnitude }
+  long = @long else return @capped
+  if @is_negative { -long.value.value() } else { long.value.value() }
 }
 
 pub inline fn Integer.of(n: Int) -> Integer {
   claim result.value() == n
 
   if -base < n < base {
-    return Integer { is_negative: n < 0, capped: u32(n.abs()), long: none }
+    return Integer { is_negative: n < 0, capped: i32(n), long: none }
   }
 
   with_sign(n < 0, Natural.of(u64(i128(n).abs())))
 }
 
-pub fn with_sign(is_negative: Bool, take magnitude: Natural) -> Integer {
+pub inline fn with_sign(is_negative: Bool, take magnitude: Natural) -> Integer {
   claim result.value()
     == if is_negative { -(old magnitude).value() } else { (old magnitude).value() }
 
+  sign = 1 - 2 * i32(is_negative)
   match magnitude.limbs {
     [] => Integer { is_negative: false, capped: 0, long: none }
-    [limb] => Integer { is_negative, capped: limb, long: none }
-    else => Integer { is_negative, capped: base, long: Box.of(magnitude) }
+    [limb] => Integer { is_negative, capped: sign * i32(limb), long: none }
+    else => Integer { is_negative, capped: sign * base, long: Box.of(magnitude) }
   }
 }
 
 // The number of limbs in the magnitude.
 internal inline fn Integer.limb_count(self) -> Size {
-  if @long is some(long) { long.limbs.size } else { Int(@capped > 0) }
+  if @long is some(long) { long.limbs.size } else { Int(@capped != 0) }
 }
 
 // Those above the last are 0.
 internal inline fn Integer.limb(self, at: Size) -> Limb {
   if at >= @limb_count() { return 0 }
-  if @long is some(long) { long.limbs[at] } else { @capped }
+  if @long is some(long) { long.limbs[at] } else { u32(@capped.abs()) }
 }
-
-// The number itself if it has one limb, and otherwise the base with the number's sign.
-internal inline fn Integer.signed_capped(self) -> Int { Int(@capped) * (1 - 2 * Int(@is_negative)) }
 
 // Reads decimal digits, which may follow a `+` or a `-`. Returns none for any other text.
 pub fn Integer.parse(text: Str) -> Integer? {
@@ -81,12 +80,31 @@ pub fn Integer.to_int(self) -> Int? {
 
 pub Integer is Shown {
   fn text(self) -> Text {
-    long = @long else return "{@signed_capped()}"
+    long = @long else return "{@capped}"
     top = long.limbs.size - 1
-    var text = ""
-    text.reserve(1 + long.limbs.size * limb_digits)
-    text.add_int(Int(long.limbs[top]) * (1 - 2 * Int(@is_negative)))
-    for limb in reverse long.limbs[..top] { text.add_padded(limb, limb_digits) }
-    text
+    leading = digits_of(long.limbs[top])
+    zeros = leading.trailing_zeros() / 8
+
+    // Without a sign, the first digit goes over the minus. The next limb covers what's left over.
+    start = Int(@is_negative) + limb_digits - zeros
+    var bytes = List<u8>.filled(start + top * limb_digits, '-')
+    bytes.store_le64(Int(@is_negative), (leading | ascii_zeros) >> (8 * zeros))
+    for at in 0..top {
+      bytes.store_le64(start + at * limb_digits, digits_of(long.limbs[top - 1 - at]) | ascii_zeros)
+    }
+
+    bytes.into_text() else panic("digits are text")
   }
+}
+
+const ascii_zeros: u64 = 0x3030_3030_3030_3030
+
+// Returns a limb's digits in the bytes of a word, with the first in the lowest byte. Each step
+// splits all the groups at once, and divides by multiplying.
+inline fn digits_of(limb: Limb) -> u64 {
+  fours = u64(limb / 10_000) | (u64(limb % 10_000) << 32)
+  hundreds = ((fours *% 10_486) >> 20) & 0x0000_007f_0000_007f
+  twos = hundreds | ((fours -% 100 *% hundreds) <<% 16)
+  tens = ((twos *% 103) >> 10) & 0x000f_000f_000f_000f
+  tens | ((twos -% 10 *% tens) <<% 8)
 }

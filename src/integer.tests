@@ -55,3 +55,10 @@ test "a number is the same however it's made, on both sides of one limb" {
   expect Integer.parse("{n}") == Integer.of(n)
   expect Integer.of(n).text() == "{n}" and Integer.of(n).to_int() == n
 }
+
+test "each group of four digits is printed right, in both places of a limb" {
+  for n in 0..10_000 {
+    expect (digits_of(u32(n * 10_001)) | ascii_zeros).le_bytes()[..]
+      == n.zero_pad(4).repeat(2).bytes
+  }
+}

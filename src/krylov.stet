@@ -23,8 +23,8 @@ pub fn Columns.of(matrix: Matrix) -> Columns? {
   var columns = List<Column>.filled(matrix.size(), [0.0; most_rows])
   for i, row in matrix.rows {
     for j, entry in row {
-      if entry.capped >= entry_limit { return none }
-      columns[j][i] = F64(entry.signed_capped())
+      if not -entry_limit < entry.capped < entry_limit { return none }
+      columns[j][i] = F64(entry.capped)
     }
   }
 

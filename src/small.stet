@@ -20,8 +20,8 @@ pub fn Entries.of(matrix: Matrix) -> Entries? {
   for i, row in matrix.rows {
     edit of_row = values[i * size..][..row.size]
     for j, entry in row {
-      if entry.capped == base { return none }
-      of_row[j] = entry.signed_capped()
+      if entry.capped.abs() == base { return none }
+      of_row[j] = entry.capped
     }
   }
 
@@ -36,11 +36,13 @@ pub fn Grid.zero(size: Size) -> Grid {
 }
 
 pub simd fn determinant(entries: Entries, moduli: Moduli) -> Outcome {
-  var grid = Grid.zero(entries.size), pivots = Pivots.new()
-  for at, value in entries.values {
-    for k in 0..width { grid.cells[at][k] = moduli.primes[k] +% u64.wrap(value) }
-  }
+  cells = entries.values.map(value => {
+    var loose = copy moduli.primes
+    for k in 0..width { loose[k] = loose[k] +% u64.wrap(value) }
+    loose
+  })
 
+  var grid = Grid { size: entries.size, columns: entries.size, cells }, pivots = Pivots.new()
   remainder = grid.determinant(moduli, edit pivots)
   Outcome { remainders: [remainder], set_aside: pivots.set_aside() }
 }
