@@ -1,6 +1,6 @@
 // Arithmetic on the small square matrices that the block method has in place of numbers.
 
-import ./lanes { Moduli, Sums, Wide, tile, width }
+import ./lanes { Lanes, Moduli, Sums, Wide, tile, width }
 import ./pivots { Pivots }
 
 // Loose residues, row after row. The size is a whole number of tiles, and at most 16.
@@ -38,8 +38,9 @@ pub simd fn multiply_add(moduli: Moduli, a: Square, b: Square, take plus: Square
   plus
 }
 
-// Returns -1 / a, by Gauss and Jordan's elimination, or none if `a` is singular in every live lane.
-pub simd fn negated_inverse(moduli: Moduli, a: Square, edit pivots: Pivots) -> Square? {
+// Returns -1 / a and the determinant of `a`, by Gauss and Jordan's elimination. Returns none if `a`
+// is singular in every live lane.
+pub simd fn negated_inverse(moduli: Moduli, a: Square, edit pivots: Pivots) -> (Square, Lanes)? {
   // Each row has `a` and then minus the identity. They're sums, which are only reduced when used.
   size = a.size
   one = lanes.widen(moduli.one)
@@ -49,11 +50,14 @@ pub simd fn negated_inverse(moduli: Moduli, a: Square, edit pivots: Pivots) -> S
     row[size + i] = lanes.product(moduli.minus(one), one)
   }
 
-  var pivot_row = List<Wide>.filled(2 * size, [0; width])
+  var pivot_row = List<Wide>.filled(2 * size, [0; width]), determinant = moduli.one
   for step in 0..size {
     chosen = try pivots.choose(step, size, row => moduli.tighten(moduli.loosen(rows[row][step])))
     rows.swap(step, chosen)
-    inverse = lanes.widen(moduli.invert(moduli.tighten(moduli.loosen(rows[step][step]))))
+    pivot = moduli.tighten(moduli.loosen(rows[step][step]))
+    determinant =
+      moduli.multiply(determinant, if chosen == step { pivot } else { moduli.negate(pivot) })
+    inverse = lanes.widen(moduli.invert(pivot))
     edit scaled = pivot_row[step + 1..]
     for j, edit sums in rows[step][step + 1..] {
       scaled[j] = moduli.times(moduli.loosen(sums), inverse)
@@ -73,5 +77,5 @@ pub simd fn negated_inverse(moduli: Moduli, a: Square, edit pivots: Pivots) -> S
     for j in 0..size { inverse.cells[i * size + j] = moduli.loosen(row[size + j]) }
   }
 
-  inverse
+  (inverse, determinant)
 }

@@ -17,7 +17,7 @@ test "a square times its negated inverse is minus the identity" {
   }))
 
   var pivots = Pivots.new()
-  inverse = negated_inverse(moduli, a, edit pivots) else panic("it isn't singular")
+  (inverse, _) = negated_inverse(moduli, a, edit pivots) else panic("it isn't singular")
   expect pivots.set_aside() == 0
   expect multiply_add(moduli, a, inverse, square_of(moduli, identity(size))).cells
     .all(cell => moduli.tighten(cell) == lanes.zero)

@@ -85,10 +85,7 @@ simd fn evens_first(polynomial: Polynomial, tiling: Tiling) -> List<List<Factors
   for at, edit of_strip in coefficients {
     for degree in 0..terms {
       splits = polynomial[at % polynomial.size][degree * block + at / polynomial.size]
-      edit factors = of_strip[position(degree, terms)]
-      for j in 0..tile {
-        tiling.put_factor(edit factors, j, tiling.moduli.tighten(tiling.residue(splits[j])))
-      }
+      of_strip[position(degree, terms)] = tiling.factors(splits)
     }
   }
 

@@ -35,7 +35,7 @@ pub simd fn last_polynomial(found: Moments, tiling: Tiling, edit pivots: Pivots)
   var earlier_inverse = Square.zero(block), earlier_next = Square.zero(block)
   for step in 0..shape.blocks() {
     [pivot, next] = residuals(tiling, residues, current, step)
-    inverse = try blocks.negated_inverse(moduli, pivot, edit pivots)
+    (inverse, _) = try blocks.negated_inverse(moduli, pivot, edit pivots)
 
     // These multiples of the last two polynomials cancel the residuals of x times the last.
     of_previous = blocks.multiply_add(moduli, earlier_inverse, pivot, Square.zero(block))
@@ -163,10 +163,7 @@ simd fn advance(
 
       for at, rows in band {
         if at > 0 and at % (products_per_fold / tile) == 0 { tiling.fold(edit sums) }
-        four = of_strip[at * tile..][..tile]
-        for k in 0..tile {
-          for i in 0..tile { tiles.add_multiples(edit sums[i], rows[i][k], four[k]) }
-        }
+        tiles.add_tile_product(edit sums, rows, of_strip[at * tile..][..tile])
       }
 
       edit out = previous[strip][top..][..tile]

@@ -11,6 +11,7 @@ import ./small
 import ./plan
 import ./lanczos
 import ./interpolation
+import ./tiled
 
 pub fn determinant(matrix: Matrix, primes: [Prime]) -> Finished {
   if small.Entries.of(matrix) is some(entries) {
@@ -24,7 +25,9 @@ pub fn determinant(matrix: Matrix, primes: [Prime]) -> Finished {
   }
 
   entries = Packed.of(matrix)
-  batch.finish_on_all_cores(primes, moduli => gaussian.eliminate(entries, moduli))
+  batch.finish_on_all_cores(primes, moduli => {
+    tiled.determinant(entries, moduli) else gaussian.eliminate(entries, moduli)
+  })
 }
 
 pub fn characteristic_polynomial(matrix: Matrix, primes: [Prime]) -> Finished {

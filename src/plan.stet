@@ -58,7 +58,7 @@ fn cheapest(size: Size, profile: Profile, primes: Size, goal: Goal) -> Plan? {
 fn direct_cost(size: Size, goal: Goal) -> F64 {
   n = F64(size)
   match goal {
-    :determinant => n * n * (0.45 * n + 20.0)
+    :determinant => n * n * (0.25 * n + 30.0)
     :polynomial => n * n * (1.5 * n + 40.0)
   }
 }

@@ -83,6 +83,15 @@ pub inline fn Tiling.residue(self, split: Split) -> Wide {
   lanes.widen(loose)
 }
 
+pub inline fn Tiling.factors(self, splits: Splits) -> Factors {
+  var factors = Factors { low: [0; tile * width], high: [0; tile * width] }
+  for j in 0..tile {
+    @put_factor(edit factors, j, @moduli.tighten(@residue(splits[j])))
+  }
+
+  factors
+}
+
 // Starts the sums at these residues.
 pub inline fn start_row(edit row: Row, splits: Splits) {
   for pair in 0..2 {
@@ -155,6 +164,30 @@ pub inline fn Tiling.add_products(self, edit totals: Tile, splits: [Splits], fac
 
   for i in 0..tile {
     for v in 0..4 { totals[i][v] = sums[i][v] }
+  }
+}
+
+// The same for four rows of residues.
+pub inline fn Tiling.add_products_to(
+  self,
+  edit rows: [Splits],
+  splits: [Splits],
+  factors: [Factors],
+) {
+  require rows.size == tile, splits.size == factors.size
+
+  var sums: Tile = [[[0; vector_size]; 4]; tile]
+  for i in 0..tile { start_row(edit sums[i], rows[i]) }
+  @add_products(edit sums, splits, factors)
+  for i in 0..tile { rows[i] = @reduce(sums[i]) }
+}
+
+// Adds `rows[i][step] * factors[step][j]` to each `sums[i][j]`, which is four products.
+pub inline fn add_tile_product(edit sums: Tile, rows: [Splits], factors: [Factors]) {
+  require rows.size == tile, factors.size == tile
+
+  for step in 0..tile {
+    for i in 0..tile { add_multiples(edit sums[i], rows[i][step], factors[step]) }
   }
 }
 
