@@ -47,7 +47,7 @@ pub fn start_entry(shape: Shape, vector: Size, row: Size) -> Int {
 }
 
 // Returns 32 bits that look random, and are the same in every run.
-fn scrambled(n: Size) -> Size {
+pub fn scrambled(n: Size) -> Size {
   mixed = u64(n + 1) *% 0x9e37_79b9_7f4a_7c15
   Int(((mixed ^ (mixed >> 29)) *% 0xbf58_476d_1ce4_e5b9) >> 32)
 }

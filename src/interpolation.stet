@@ -13,8 +13,7 @@ pub simd fn characteristic_polynomial(found: Moments, moduli: Moduli) -> Outcome
   (tiling, shape) = (Tiling.new(moduli), found.shape)
   var pivots = Pivots.new()
   polynomial = try lanczos.last_polynomial(found, tiling, edit pivots)
-  values = values_around_zero(polynomial, shape.padded() / 2, tiling, edit pivots)
-  var remainders = interpolate(values, moduli)
+  var remainders = determinant(polynomial, tiling, edit pivots)
 
   // The padding multiplied the polynomial by x^k + 1.
   remainders.truncate(shape.size + 1)
@@ -25,6 +24,16 @@ pub simd fn characteristic_polynomial(found: Moments, moduli: Moduli) -> Outcome
   }
 
   Outcome { remainders, set_aside: pivots.set_aside() }
+}
+
+// Returns the ordinary remainders of its coefficients, lowest first.
+pub simd fn determinant(
+  polynomial: Polynomial,
+  tiling: Tiling,
+  edit pivots: Pivots,
+) -> List<Lanes> {
+  degree = polynomial[0].size - polynomial.size * tile
+  interpolate(values_around_zero(polynomial, degree / 2, tiling, edit pivots), tiling.moduli)
 }
 
 // Returns the determinants at `-reach..=reach`. The even and odd terms are added up apart, so that

@@ -56,13 +56,17 @@ simd fn residues_of(found: Moments, tiling: Tiling) -> List<List<Factors>> {
   size = (found.shape.steps() * found.shape.block).round_up(vector_size)
   var residues =
     List.filled_by(found.shape.block / tile, _ => List.filled(size, tiles.zero_factors))
+  var splits = [tiles.zero_splits; vector_size]
   for strip, edit of_strip in residues {
     for at in 0..size / vector_size {
       for v in 0..tile {
         reducer.reduce(found.of_vectors[strip * tile + v].bundles[at], (i, four) => {
-          edit factors = of_strip[at * vector_size + i * tile..][..tile]
-          for j in 0..tile { tiling.put_factor(edit factors[j], v, four[j]) }
+          for j in 0..tile { splits[i * tile + j][v] = tiling.split(four[j]) }
         })
+      }
+
+      for i, edit factors in of_strip[at * vector_size..][..vector_size] {
+        factors = tiling.factors(splits[i])
       }
     }
   }
@@ -70,7 +74,7 @@ simd fn residues_of(found: Moments, tiling: Tiling) -> List<List<Factors>> {
   residues
 }
 
-inline fn put_identity(tiling: Tiling, edit polynomial: Polynomial, degree: Size) {
+pub inline fn put_identity(tiling: Tiling, edit polynomial: Polynomial, degree: Size) {
   block = polynomial.size * tile
   for at in 0..block {
     polynomial[at / tile][degree * block + at][at % tile] = tiling.split([1; lanes.width])
@@ -127,9 +131,9 @@ simd fn factors_of(tiling: Tiling, first: Square, second: Square) -> List<List<F
     for row, edit of_row in of_strip {
       square = if row < block { first } else { second }
       forms = square.cells[row % block * block + strip * tile..][..tile]
-      for j in 0..tile {
-        tiling.put_factor(edit of_row, j, tiling.moduli.reduce(forms[j]))
-      }
+      var splits: Splits = [[0; lanes.width]; tile]
+      for j in 0..tile { splits[j] = tiling.split(tiling.moduli.reduce(forms[j])) }
+      of_row = tiling.factors(splits)
     }
   }
 

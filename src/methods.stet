@@ -12,6 +12,10 @@ import ./plan
 import ./lanczos
 import ./interpolation
 import ./tiled
+import ./block_krylov
+
+// With fewer rows, setting up the tiles for a polynomial takes longer than they save.
+const least_tiled_rows = 32
 
 pub fn determinant(matrix: Matrix, primes: [Prime]) -> Finished {
   if small.Entries.of(matrix) is some(entries) {
@@ -46,5 +50,12 @@ pub fn characteristic_polynomial(matrix: Matrix, primes: [Prime]) -> Finished {
   }
 
   entries = Packed.of(matrix)
-  batch.finish_on_all_cores(primes, moduli => hessenberg.eliminate(entries, moduli))
+  batch.finish_on_all_cores(primes, moduli => {
+    if matrix.size() >= least_tiled_rows
+        and block_krylov.characteristic_polynomial(entries, moduli) is some(outcome) {
+      return outcome
+    }
+
+    hessenberg.eliminate(entries, moduli)
+  })
 }

@@ -59,7 +59,7 @@ fn direct_cost(size: Size, goal: Goal) -> F64 {
   n = F64(size)
   match goal {
     :determinant => n * n * (0.25 * n + 30.0)
-    :polynomial => n * n * (1.5 * n + 40.0)
+    :polynomial => n * n * (0.95 * n + 60.0)
   }
 }
 

@@ -58,8 +58,13 @@ pub simd fn Elimination.take_pivot(edit self, tiling: Tiling, strip: [Splits]) -
 
   // The multipliers are ratios, so Montgomery's factor comes out of both the inverse and the rows.
   var factors = [tiles.zero_factors; tile]
-  for at, cell in inverse.cells {
-    tiling.put_factor(edit factors[at / tile], at % tile, moduli.reduce(moduli.shrink(cell)))
+  for i in 0..tile {
+    var splits = tiles.zero_splits
+    for j in 0..tile {
+      splits[j] = tiling.split(moduli.reduce(moduli.shrink(inverse.cells[i * tile + j])))
+    }
+
+    factors[i] = tiling.factors(splits)
   }
 
   for t in top / tile + 1..@multipliers.size {
@@ -89,10 +94,7 @@ pub simd fn determinant(matrix: Packed, moduli: Moduli) -> Outcome? {
   var state = Elimination.new(size, moduli), strip = List.filled(size, tiles.zero_splits)
   for u in 0..size / tile {
     for t, of_rows in matrix.bundles {
-      reducer.reduce(of_rows[u], (i, four) => {
-        edit splits = strip[t * tile + i]
-        for j in 0..tile { splits[j] = tiling.split(four[j]) }
-      })
+      reducer.reduce(of_rows[u], (i, four) => { strip[t * tile + i] = tiling.splits(four) })
     }
 
     state.apply(tiling, edit strip)

@@ -10,7 +10,7 @@ import ./lanes { Lanes, Moduli, Wide, tile, width }
 pub type Split = [Halves; width]
 pub type Splits = [Split; tile]
 
-// Four factors.
+// Four residues and each of them times 2^14, with their low digits apart from their high ones.
 pub data Factors { low: [Halves; tile * width], high: [Halves; tile * width] }
 
 pub const zero_splits: Splits = [[0; width]; tile]
@@ -23,15 +23,13 @@ pub type Tile = [Row; tile]
 
 pub const zero_tile: Tile = [[halves.zeros; 4]; tile]
 
-// A product adds less than 2.08 * 2^26 to a sum, and a folded sum is below 4.01 * 2^26.
+// A product adds less than 2.22 * 2^26 to a sum, and a folded sum is below 4.01 * 2^26.
 pub const products_per_fold = 12
 
 // What the tiles need to know about the primes.
 pub type Tiling {
   pub readonly moduli: Moduli,
   primes: Vector,
-  // The form of 2^14.
-  shift: Lanes,
   // 2^14 divided by each prime.
   reciprocals: [F32; vector_size],
   // The digits of 2^30, which is what a 1 in the upper half of a high sum is worth.
@@ -50,19 +48,10 @@ pub simd fn Tiling.new(moduli: Moduli) -> Tiling {
   Tiling {
     moduli,
     primes,
-    shift: moduli.encode(1 << digit_bits),
     reciprocals,
     low_of_top: halves.joined(top.low, top.low),
     high_of_top: halves.joined(top.high, top.high),
   }
-}
-
-pub inline fn Tiling.put_factor(self, edit factors: Factors, at: Size, residue: Lanes) {
-  require at < tile
-
-  factor = Factor.of(@moduli, residue, @moduli.multiply(residue, @shift))
-  for k in 0..width { factors.low[at * width + k] = factor.low[k] }
-  for k in 0..width { factors.high[at * width + k] = factor.high[k] }
 }
 
 pub inline fn Tiling.split(self, residue: Lanes) -> Split {
@@ -73,20 +62,36 @@ pub inline fn Tiling.split(self, residue: Lanes) -> Split {
 
 inline fn digits_of(n: i32) -> Halves { halves.pack(halves.low_digit(n), halves.high_digit(n)) }
 
+inline fn value_of(digits: Halves) -> i32 { low_of(digits) +% (high_of(digits) <<% digit_bits) }
+
 // The result is loose.
 pub inline fn Tiling.residue(self, split: Split) -> Wide {
   var loose = [u32(0); width]
-  for k in 0..width {
-    loose[k] = u32.wrap(low_of(split[k]) +% (high_of(split[k]) <<% digit_bits) +% @primes[k])
-  }
+  for k in 0..width { loose[k] = u32.wrap(value_of(split[k]) +% @primes[k]) }
 
   lanes.widen(loose)
 }
 
+pub inline fn Tiling.splits(self, residues: lanes.Strip) -> Splits {
+  var splits: Splits = [[0; width]; tile]
+  for j in 0..tile { splits[j] = @split(residues[j]) }
+  splits
+}
+
 pub inline fn Tiling.factors(self, splits: Splits) -> Factors {
   var factors = Factors { low: [0; tile * width], high: [0; tile * width] }
-  for j in 0..tile {
-    @put_factor(edit factors, j, @moduli.tighten(@residue(splits[j])))
+  for pair in 0..2 {
+    plain = halves.joined(splits[2 * pair], splits[2 * pair + 1])
+    var values: Vector = [0; vector_size]
+    for k in 0..vector_size { values[k] = value_of(plain[k]) }
+    shifted = @reduce_pair([0; vector_size], values)
+    for k in 0..vector_size {
+      factors.low[pair * vector_size + k] = halves.pack(plain[k], shifted[k])
+    }
+
+    for k in 0..vector_size {
+      factors.high[pair * vector_size + k] = halves.pack(high_of(plain[k]), high_of(shifted[k]))
+    }
   }
 
   factors

@@ -19,14 +19,22 @@ test "a tile has the plain sums of products" (seed: Int, steps: u8) {
   tiling = Tiling.new(Moduli.new(ends))
   var rng = random.new(seed), splits = List<Splits>(), factors = List<Factors>()
   var expected = [[0; tile]; tile]
-  for step in 0..steps % 30 {
+  for _ in 0..steps % 30 {
     a = List.filled_by(tile, _ => rng.below(1 << 29) - (1 << 28))
     b = List.filled_by(tile, _ => rng.below(1 << 29) - (1 << 28))
-    splits.push(zero_splits)
-    factors.push(zero_factors)
+    splits.push(tiling.splits([
+      remainders(a[0]),
+      remainders(a[1]),
+      remainders(a[2]),
+      remainders(a[3]),
+    ]))
+    factors.push(tiling.factors(tiling.splits([
+      remainders(b[0]),
+      remainders(b[1]),
+      remainders(b[2]),
+      remainders(b[3]),
+    ])))
     for i in 0..tile {
-      splits[step][i] = tiling.split(remainders(a[i]))
-      tiling.put_factor(edit factors[step], i, remainders(b[i]))
       for j in 0..tile { expected[i][j] += a[i] * b[j] }
     }
   }
@@ -43,7 +51,7 @@ test "a tile has the plain sums of products" (seed: Int, steps: u8) {
 
 test "any sums reduce to a small residue, and fold to the same one" (low: i32, high: i32) {
   tiling = Tiling.new(Moduli.new(ends))
-  limit = i32(29 << 26)
+  limit = i32(31 << 26)
   (a, b) = (each(low % limit, limit, -limit), each(high % limit, limit, -limit))
   var sums: Tile = [[[a; vector_size], [b; vector_size], halves.zeros, halves.zeros]; tile]
   expected = remainders(Int(a) + (Int(b) << digit_bits))
@@ -60,5 +68,5 @@ test "any sums reduce to a small residue, and fold to the same one" (low: i32, h
 }
 
 test "the largest products don't overflow a sum between folds" {
-  expect 269_000_000 + products_per_fold * (8192 + 8765) * 8192 < 29 << 26
+  expect 269_000_000 + products_per_fold * (8192 + 8765) * 8765 < 31 << 26
 }
