@@ -25,7 +25,7 @@ pub type Polynomial = List<List<Splits>>
 pub simd fn last_polynomial(found: Moments, tiling: Tiling, edit pivots: Pivots) -> Polynomial? {
   (moduli, shape) = (tiling.moduli, found.shape)
   block = shape.block
-  residues = residues_of(found, tiling)
+  var window = Window.new(found, tiling)
   var current: Polynomial =
     List.filled_by(block / tile, _ => { List.filled(shape.padded() + block, tiles.zero_splits) })
 
@@ -34,7 +34,8 @@ pub simd fn last_polynomial(found: Moments, tiling: Tiling, edit pivots: Pivots)
 
   var earlier_inverse = Square.zero(block), earlier_next = Square.zero(block)
   for step in 0..shape.blocks() {
-    [pivot, next] = residuals(tiling, residues, current, step)
+    window.load(found, tiling, 2 * (step + 1) * block)
+    [pivot, next] = residuals(tiling, window.residues, current, step)
     (inverse, _) = try blocks.negated_inverse(moduli, pivot, edit pivots)
 
     // These multiples of the last two polynomials cancel the residuals of x times the last.
@@ -49,29 +50,41 @@ pub simd fn last_polynomial(found: Moments, tiling: Tiling, edit pivots: Pivots)
   current
 }
 
-// `[vector / tile][i * block + probe]`. The residues keep Montgomery's factor, which scales every
-// moment alike, and so changes no polynomial.
-simd fn residues_of(found: Moments, tiling: Tiling) -> List<List<Factors>> {
-  reducer = Reducer.new(tiling.moduli, moments.radix, found.longest())
-  size = (found.shape.steps() * found.shape.block).round_up(vector_size)
-  var residues =
-    List.filled_by(found.shape.block / tile, _ => List.filled(size, tiles.zero_factors))
+// The moments that a step needs, which are never more than half of them. They keep Montgomery's
+// factor, which scales every moment alike, and so changes no polynomial.
+type Window {
+  reducer: Reducer,
+  // `[vector / tile][i * block + probe]`, where the second index goes around a ring.
+  residues: List<List<Factors>>,
+  bundles_loaded: Size = 0,
+}
+
+fn Window.new(found: Moments, tiling: Tiling) -> Window {
+  shape = found.shape
+  size = (shape.padded() + shape.block).round_up(vector_size) + vector_size
+  Window {
+    reducer: Reducer.new(tiling.moduli, moments.radix, found.longest()),
+    residues: List.filled_by(shape.block / tile, _ => List.filled(size, tiles.zero_factors)),
+  }
+}
+
+// Loads each vector's moments up to `end`.
+simd fn Window.load(edit self, found: Moments, tiling: Tiling, end: Size) {
   var splits = [tiles.zero_splits; vector_size]
-  for strip, edit of_strip in residues {
-    for at in 0..size / vector_size {
+  for at in @bundles_loaded..end.ceil_div(vector_size) {
+    for strip, edit ring in @residues {
       for v in 0..tile {
-        reducer.reduce(found.of_vectors[strip * tile + v].bundles[at], (i, four) => {
+        @reducer.reduce(found.of_vectors[strip * tile + v].bundles[at], (i, four) => {
           for j in 0..tile { splits[i * tile + j][v] = tiling.split(four[j]) }
         })
       }
 
-      for i, edit factors in of_strip[at * vector_size..][..vector_size] {
-        factors = tiling.factors(splits[i])
-      }
+      start = at * vector_size % ring.size
+      for i, edit factors in ring[start..][..vector_size] { factors = tiling.factors(splits[i]) }
     }
   }
 
-  residues
+  @bundles_loaded = end.ceil_div(vector_size)
 }
 
 pub inline fn put_identity(tiling: Tiling, edit polynomial: Polynomial, degree: Size) {
@@ -95,18 +108,21 @@ simd fn residuals(
   rows = (step + 1) * block
   var found: [Square; 2] = [Square.zero(block), Square.zero(block)]
   var totals = List<Tile>.filled(2 * polynomial.size, tiles.zero_tile)
-  for top, of_vectors in residues {
+  for top, ring in residues {
     totals.fill(tiles.zero_tile)
-    for start in 0..rows by stretch {
-      count = min(stretch, rows - start)
+    var start: Size = 0
+    while start < rows {
+      from = [(step * block + start) % ring.size, (rows + start) % ring.size]
+      count = min(min(stretch, rows - start), ring.size - max(from[0], from[1]))
       for at, edit total in totals {
-        from = (step + at % 2) * block + start
         tiling.add_products(
           edit total,
           polynomial[at / 2][start..][..count],
-          of_vectors[from..][..count],
+          ring[from[at % 2]..][..count],
         )
       }
+
+      start += count
     }
 
     for at, total in totals {

@@ -19,7 +19,7 @@ test "a lane that isn't set aside has the determinant's remainder" (sample: Samp
 }
 
 test "every block size and padding finishes, whether or not the matrix is singular" {
-  (size, block) = each((12, 4), (13, 4), (14, 4), (17, 8), (31, 16))
+  (size, block) = each((12, 4), (13, 4), (14, 4), (17, 8), (31, 16), (33, 4))
   expect checked_lanes_set_aside(samples.draw(size, :bytes, each(:general, :singular), 1), block)
     == 0
 }
