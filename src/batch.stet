@@ -11,7 +11,10 @@ pub data Finished { remainders: List<List<Lanes>>, set_aside: Size }
 
 type Batch { remainders: List<Lanes>, set_aside: Size }
 
-pub fn finish_on_all_cores(primes: [Prime], eliminate: pure fn(Moduli) -> Outcome) -> Finished {
+pub fn finish_on_all_cores<E>(
+  primes: [Prime],
+  eliminate: pure fn(Moduli) -> Outcome fails E,
+) -> Finished fails E {
   batches = parallel.filled_by(primes.size.ceil_div(width), at => {
     finish(primes.chunk_up_to(at, width), eliminate)
   })
@@ -19,6 +22,25 @@ pub fn finish_on_all_cores(primes: [Prime], eliminate: pure fn(Moduli) -> Outcom
   var finished = Finished { remainders: [], set_aside: 0 }
   for batch in take batches { finished.add(batch) }
   finished
+}
+
+type Unsuitable {}
+
+// For an elimination that can't finish every matrix. If it can't finish a lone prime, which was
+// probably set aside, `fallback` does. If it can't finish any of several, the matrix doesn't suit
+// it, and this returns none without waiting for the other batches to find that out.
+pub fn attempt_on_all_cores(
+  primes: [Prime],
+  eliminate: pure fn(Moduli) -> Outcome?,
+  fallback: pure fn(Moduli) -> Outcome,
+) -> Finished? {
+  finish_on_all_cores(primes, moduli => {
+    if eliminate(moduli) is some(outcome) { return outcome }
+    if moduli.primes[0] != moduli.primes[1] { fail Unsuitable {} }
+    fallback(moduli)
+  }) catch Unsuitable(_) {
+    return none
+  }
 }
 
 // This is for work that's over before another core could start.
@@ -52,7 +74,7 @@ fn moduli_of(primes: [Prime]) -> Moduli {
 
 // The lanes that are set aside start again in an elimination of their own, where they choose pivots
 // that suit them. That may set some aside once more, but never all.
-fn finish(primes: [Prime], eliminate: fn(Moduli) -> Outcome) -> Batch {
+fn finish<E>(primes: [Prime], eliminate: fn(Moduli) -> Outcome fails E) -> Batch fails E {
   require 1 <= primes.size <= width
 
   first = eliminate(moduli_of(primes))

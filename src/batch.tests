@@ -31,3 +31,15 @@ test "the batches come back in order, with their counts added up" {
   expect finished.remainders.map(of_batch => Int(of_batch[0][0]))
     == [first_primes[0], first_primes[width]]
 }
+
+test "a lone prime that an attempt can't finish falls back, and several end the attempt" {
+  stuck = each(1, 2)
+  finished = attempt_on_all_cores(first_primes[..stuck + 1], moduli => {
+    if moduli.primes.has(u64(first_primes[stuck])) { finish_smallest(moduli) } else { none }
+  }, finish_smallest)
+
+  expect (finished is none) == (stuck == 2)
+  if finished is some(found) {
+    expect found.remainders[0][0][..2] == first_primes[..2].map(prime => u32(prime))
+  }
+}

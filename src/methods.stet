@@ -1,20 +1,24 @@
-// Chooses the elimination that suits a matrix, and runs it on every batch of primes.
+// Chooses the elimination that suits a matrix, and runs it on every batch of primes. The faster
+// ones can't finish every matrix, and what they leave goes to Gauss's or Hessenberg's, which can.
 
 import ./batch { Finished }
+import ./block_krylov
 import ./determinant as gaussian
 import ./hessenberg
+import ./interpolation
 import ./krylov
+import ./lanczos
+import ./lanes { Moduli }
 import ./matrix { Matrix }
+import ./moments { Moments }
 import ./packed { Packed }
+import ./pivots { Outcome }
+import ./plan
 import ./primes { Prime }
 import ./small
-import ./plan
-import ./lanczos
-import ./interpolation
 import ./tiled
-import ./block_krylov
 
-// With fewer rows, setting up the tiles for a polynomial takes longer than they save.
+// With fewer rows, setting up the tiles takes longer than they save.
 const least_tiled_rows = 32
 
 pub fn determinant(matrix: Matrix, primes: [Prime]) -> Finished {
@@ -22,16 +26,9 @@ pub fn determinant(matrix: Matrix, primes: [Prime]) -> Finished {
     return batch.finish_in_turn(primes, moduli => small.determinant(entries, moduli))
   }
 
-  if plan.moments_for(matrix, primes.size, :determinant) is some(found) {
-    return batch.finish_on_all_cores(primes, moduli => {
-      lanczos.determinant(found, moduli) else gaussian.eliminate(Packed.of(matrix), moduli)
-    })
-  }
-
-  entries = Packed.of(matrix)
-  batch.finish_on_all_cores(primes, moduli => {
-    tiled.determinant(entries, moduli) else gaussian.eliminate(entries, moduli)
-  })
+  by_moments = from_moments(matrix, primes, :determinant, lanczos.determinant, gaussian.eliminate)
+  if by_moments is some(finished) { return finished }
+  from_entries(matrix, primes, tiled.determinant, gaussian.eliminate)
 }
 
 pub fn characteristic_polynomial(matrix: Matrix, primes: [Prime]) -> Finished {
@@ -42,20 +39,45 @@ pub fn characteristic_polynomial(matrix: Matrix, primes: [Prime]) -> Finished {
     })
   }
 
-  if plan.moments_for(matrix, primes.size, :polynomial) is some(found) {
-    return batch.finish_on_all_cores(primes, moduli => {
-      if interpolation.characteristic_polynomial(found, moduli) is some(outcome) { return outcome }
-      hessenberg.eliminate(Packed.of(matrix), moduli)
-    })
+  by_moments = from_moments(
+    matrix, primes, :polynomial, interpolation.characteristic_polynomial, hessenberg.eliminate,
+  )
+  if by_moments is some(finished) { return finished }
+  from_entries(matrix, primes, block_krylov.characteristic_polynomial, hessenberg.eliminate)
+}
+
+// Returns none if the moments aren't worth finding, or don't suit the matrix.
+fn from_moments(
+  matrix: Matrix,
+  primes: [Prime],
+  goal: plan.Goal,
+  eliminate: pure fn(Moments, Moduli) -> Outcome?,
+  general: pure fn(Packed, Moduli) -> Outcome,
+) -> Finished? {
+  found = try plan.moments_for(matrix, primes.size, goal)
+  batch.attempt_on_all_cores(
+    primes,
+    moduli => eliminate(found, moduli),
+    moduli => general(Packed.of(matrix), moduli),
+  )
+}
+
+fn from_entries(
+  matrix: Matrix,
+  primes: [Prime],
+  in_tiles: pure fn(Packed, Moduli) -> Outcome?,
+  general: pure fn(Packed, Moduli) -> Outcome,
+) -> Finished {
+  entries = Packed.of(matrix)
+  if matrix.size() >= least_tiled_rows {
+    by_tiles = batch.attempt_on_all_cores(
+      primes,
+      moduli => in_tiles(entries, moduli),
+      moduli => general(entries, moduli),
+    )
+
+    if by_tiles is some(finished) { return finished }
   }
 
-  entries = Packed.of(matrix)
-  batch.finish_on_all_cores(primes, moduli => {
-    if matrix.size() >= least_tiled_rows
-        and block_krylov.characteristic_polynomial(entries, moduli) is some(outcome) {
-      return outcome
-    }
-
-    hessenberg.eliminate(entries, moduli)
-  })
+  batch.finish_on_all_cores(primes, moduli => general(entries, moduli))
 }

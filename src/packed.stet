@@ -28,9 +28,17 @@ pub type Packed {
 // A limb is two of these digits.
 pub const decimal_radix = 10_000
 
+// With fewer limbs than this, the work isn't worth handing to another core.
+const limbs_for_a_core = 8192
+
 pub fn Packed.of(matrix: Matrix) -> Packed {
   tiles = matrix.size().ceil_div(tile)
-  bundles = parallel.filled_by(tiles, t => List.filled_by(tiles, u => bundle_at(matrix, t, u)))
+  limbs_in_a_row = matrix.rows.first()?.sum(entry => entry.limb_count() + 1) else 0
+  bundles = if matrix.size() * limbs_in_a_row < limbs_for_a_core {
+    List.filled_by(tiles, t => bundles_at(matrix, t))
+  } else {
+    parallel.filled_by(tiles, t => bundles_at(matrix, t))
+  }
 
   var longest: Size = 0
   for of_rows in bundles {
@@ -40,8 +48,13 @@ pub fn Packed.of(matrix: Matrix) -> Packed {
   Packed { size: matrix.size(), bundles, longest }
 }
 
+fn bundles_at(matrix: Matrix, t: Size) -> List<Bundle> {
+  List.filled_by(matrix.size().ceil_div(tile), u => bundle_at(matrix, t, u))
+}
+
 fn bundle_at(matrix: Matrix, t: Size, u: Size) -> Bundle {
   var bundle: Bundle = []
+  bundle.reserve_exact(matrix.rows[t * tile][u * tile].limb_count())
   for at in 0..vector_size {
     (row, column) = (t * tile + at / tile, u * tile + at % tile)
     if row < matrix.size() and column < matrix.size() {

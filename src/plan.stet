@@ -13,8 +13,8 @@ import ./sparse
 
 pub type Goal = determinant | polynomial
 
-// Below this, the estimates never favor the moments, so it isn't worth looking at the entries.
-const least_rows = 48
+// Below this, the moments seldom save anything, so it isn't worth looking at the entries.
+const least_rows = 64
 
 // Blocks of 4 are seldom faster, and fail for more matrices.
 const block_sizes: [Block; 2] = [8, 16]
