@@ -141,7 +141,13 @@ inline fn is_less(a: LowMantissa, a_exponent: Size, b: LowMantissa, b_exponent: 
 
   // A longer shift would take any mantissa to the same 0.
   shift = min((a_exponent - b_exponent).abs(), low_mantissa_bits)
-  if a_exponent >= b_exponent { b > 0 and a <= (b - 1) >> shift } else { a >> shift < b }
+  if a_exponent >= b_exponent {
+    proof compares_after_shift(a, a_exponent, b - 1, b_exponent, shift)
+    b > 0 and a <= (b - 1) >> shift
+  } else {
+    proof compares_after_shift(b, b_exponent, a, a_exponent, shift)
+    a >> shift < b
+  }
 }
 
 inline fn rounded_up(n: i128, exponent: Size) -> Estimate {
@@ -160,4 +166,19 @@ proof fn rescaled(n: Int, exponent: Int, coarser: Int, shift: Int) {
   claim coarser * (1 << (exponent + shift)) >= n * (1 << exponent)
 
   shift_of_sum(exponent, shift)
+}
+
+proof fn compares_after_shift(coarse: Int, larger: Int, fine: Int, smaller: Int, shift: Int) {
+  require coarse >= 0, -1 <= fine < 1 << low_mantissa_bits, 0 <= smaller <= larger
+  require shift == min(larger - smaller, low_mantissa_bits)
+  claim (coarse * (1 << larger) <= fine * (1 << smaller)) == (fine >= 0 and coarse <= fine >> shift)
+  claim (coarse * (1 << larger) < (fine + 1) * (1 << smaller))
+    == (fine >= 0 and coarse <= fine >> shift)
+
+  shift_of_sum(smaller, larger - smaller)
+  shift_of_sum(shift, larger - smaller - shift)
+  spec scaled = coarse * (1 << (larger - smaller))
+  prove coarse * (1 << larger) == scaled * (1 << smaller)
+  prove (coarse * (1 << shift) <= fine) == (fine >= 0 and coarse <= fine >> shift)
+  prove (scaled <= fine) == (coarse * (1 << shift) <= fine)
 }
