@@ -18,6 +18,7 @@ pub const most_blocks = (karatsuba_blocks - 1) << 5
 // Adds the product of `a` and `b` to `sums`.
 pub simd fn add_product(edit sums: [SumBlock], a: [Block], b: [Block]) {
   require sums.size == a.size + b.size, a.size <= most_blocks, b.size <= most_blocks
+  decreases max(a.size, b.size)
 
   half = max(a.size, b.size).ceil_div(2)
   if min(a.size, b.size) < karatsuba_blocks or min(a.size, b.size) <= half {

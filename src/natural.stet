@@ -48,7 +48,7 @@ pub fn Natural.of(n: u64) -> Natural {
 
 // There may be zeros at the top.
 pub fn Natural.of_limbs(take limbs: List<Limb>) -> Natural {
-  claim result.value() == value_of(old limbs)
+  claim result.value() == value_of(old limbs) and result.limbs.size <= (old limbs).size
 
   while limbs.last() == 0 { _ = limbs.pop() }
   Natural { limbs }
@@ -97,6 +97,7 @@ pub fn Natural.minus(self, other: Natural) -> Natural {
 
 pub fn Natural.plus(self, other: Natural) -> Natural {
   tested claim result.value() == @value() + other.value()
+  claim result.limbs.size <= max(@limbs.size, other.limbs.size) + 1
 
   var limbs = List<Limb>.filled(max(@limbs.size, other.limbs.size) + 1, 0)
   add_into(edit limbs, @limbs)
@@ -147,7 +148,8 @@ pub fn sum_of_products(a: Natural, b: Natural, c: Natural, d: Natural) -> Natura
 
 // Karatsuba's method splits the factors until they have at most `longest` limbs.
 fn product(a: [Limb], b: [Limb], longest: Size) -> Natural {
-  require 2 * block_size <= longest <= most_terms
+  require 4 <= longest <= most_terms
+  decreases max(a.size, b.size)
 
   if max(a.size, b.size) <= longest {
     var sums = room_for(a.size + b.size)
@@ -155,7 +157,7 @@ fn product(a: [Limb], b: [Limb], longest: Size) -> Natural {
     return carried_blocks(sums, a.size + b.size)
   }
 
-  half = max(a.size, b.size).ceil_div(2).round_up(block_size)
+  half = max(a.size, b.size).ceil_div(2)
   (a_low, a_high) = halves(a, half)
   (b_low, b_high) = halves(b, half)
   low = product(a_low.limbs, b_low.limbs, longest)
