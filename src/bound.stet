@@ -76,6 +76,8 @@ fn small_lengths(matrix: Matrix, is_characteristic: Bool) -> Lengths? {
 
     var of_row = 0
     for j, entry in row {
+      // Each sum has the squares so far, apart from moving the diagonal, which waits for the row's
+      // end.
       spec pending = if is_characteristic and i < j { 2 * row[i].value().abs() + 1 } else { 0 }
 
       invariant of_row + pending == squared_length(pencil, i, j)

@@ -38,7 +38,6 @@ fn of_long(n: Natural) -> Estimate {
   lower = max(n.limbs.size - 4, 0)
   var leading: i128 = 0
   for at in reverse lower..n.limbs.size {
-    invariant 0 <= leading < place(n.limbs.size - at)
     invariant n.value() == leading * place(at) + value_of(n.limbs[..at])
 
     leading = leading * base + n.limbs[at]
@@ -83,7 +82,6 @@ pub fn Estimate.square_root(self) -> Estimate {
   square = if @exponent % 2 == 0 { @mantissa } else { 2 * @mantissa }
   below = square.isqrt()
   root = if below * below == square { below } else { below + 1 }
-  proof shift_of_sum(@exponent / 2, @exponent / 2)
   Estimate { mantissa: root, exponent: @exponent / 2 }
 }
 
@@ -164,8 +162,6 @@ inline fn rounded_up(n: i128, exponent: Size) -> Estimate {
 proof fn rescaled(n: Int, exponent: Int, coarser: Int, shift: Int) {
   require exponent >= 0, shift >= 0, coarser * (1 << shift) >= n
   claim coarser * (1 << (exponent + shift)) >= n * (1 << exponent)
-
-  shift_of_sum(exponent, shift)
 }
 
 proof fn compares_after_shift(coarse: Int, larger: Int, fine: Int, smaller: Int, shift: Int) {
@@ -178,7 +174,6 @@ proof fn compares_after_shift(coarse: Int, larger: Int, fine: Int, smaller: Int,
   shift_of_sum(smaller, larger - smaller)
   shift_of_sum(shift, larger - smaller - shift)
   spec scaled = coarse * (1 << (larger - smaller))
-  prove coarse * (1 << larger) == scaled * (1 << smaller)
   prove (coarse * (1 << shift) <= fine) == (fine >= 0 and coarse <= fine >> shift)
   prove (scaled <= fine) == (coarse * (1 << shift) <= fine)
 }

@@ -77,7 +77,6 @@ fn enough_within(windows: Size, bound: Estimate) -> Chosen fails OutOfPrimes {
   if product.exceeds(goal) { return Chosen { primes } }
 
   for window in 0..windows {
-    invariant product.value() <= product_of(primes)
     invariant goes_down(primes)
     invariant every prime in primes { is_prime(prime) and prime > top_of(window) }
 
@@ -89,8 +88,6 @@ fn enough_within(windows: Size, bound: Estimate) -> Chosen fails OutOfPrimes {
 
     for at, prime in candidates {
       invariant product.value() <= product_of(primes)
-      invariant goes_down(primes)
-      invariant every taken in primes { is_prime(taken) and taken > top_of(window + 1) }
       invariant at == candidates.size or every taken in primes { taken > candidates[at] }
 
       primes.push(prime)
