@@ -1,5 +1,5 @@
-// Whole numbers of any size that aren't negative, with just the arithmetic that it takes to bound
-// an answer and to rebuild it.
+// Whole numbers of any size that aren't negative, with just the arithmetic that it takes to rebuild
+// an answer.
 
 part proofs/natural
 
