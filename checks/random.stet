@@ -1,0 +1,113 @@
+// Checks the built package on random matrices, whose residues fill their whole range, as those of
+// the matrices in large.stet don't. Exact plain answers would take too long at these sizes, so each
+// is compared with a plain elimination modulo a prime that the package never uses.
+
+import primelanes { Integer, Matrix }
+import random
+
+const prime = (1 << 31) - 1
+
+fn remainder(n: Integer) -> Int {
+  var total = 0
+  for digit in n.text().trim_prefix("-").bytes { total = (total * 10 + (digit - '0')) % prime }
+  if n.is_negative { (prime - total) % prime } else { total }
+}
+
+fn inverse(n: Int) -> Int {
+  var found = 1
+  for bit in reverse 0..31 {
+    found = found * found % prime
+    if ((prime - 2) >> bit) & 1 == 1 { found = found * n % prime }
+  }
+
+  found
+}
+
+fn plain_determinant(take rows: List<List<Int>>) -> Int {
+  var product = 1
+  for step in 0..rows.size {
+    offset = rows[step..].find_where(row => row[step] != 0) else return 0
+    rows.swap(step, step + offset)
+    pivot_row = copy rows[step]
+    product =
+      product * (if offset == 0 { pivot_row[step] } else { prime - pivot_row[step] }) % prime
+    scale = prime - inverse(pivot_row[step])
+    for edit row in rows[step + 1..] {
+      multiplier = row[step] * scale % prime
+      for j in step..row.size { row[j] = (row[j] + multiplier * pivot_row[j]) % prime }
+    }
+  }
+
+  product
+}
+
+// A wrong polynomial agrees with the right one at hardly any points, so one is enough to try.
+fn check(name: Str, matrix: Matrix, edit rng: random.Rng) {
+  rows = matrix.rows.map(row => row.map(remainder))
+  if remainder(primelanes.determinant(matrix).value) != plain_determinant(rows) {
+    panic("the determinant of {name} is wrong")
+  }
+
+  x = rng.below(prime)
+  var value = 0
+  for coefficient in reverse primelanes.characteristic_polynomial(matrix).value {
+    value = (value * x + remainder(coefficient)) % prime
+  }
+
+  shifted = List.filled_by(rows.size, i => {
+    List.filled_by(rows.size, j => (x * Int(i == j) + prime - rows[i][j]) % prime)
+  })
+
+  if value != plain_determinant(shifted) { panic("the polynomial of {name} is wrong") }
+}
+
+fn random_integer(digits: Size, edit rng: random.Rng) -> Integer {
+  var text = if rng.below(2) == 0 { "-" } else { "" }
+  for _ in 0..digits { text.add_int(rng.below(10)) }
+  Integer.parse(text) else panic("these are all digits")
+}
+
+// Each of these makes the longest sums of a different elimination.
+fn check_long_sums() {
+  var rng = random.new(1)
+  for (size, digits) in [(400, 25), (500, 3), (300, 1), (200, 18), (60, 300), (12, 3000)] {
+    rows = List.filled_by(size, _ => List.filled_by(size, _ => random_integer(digits, edit rng)))
+    check("{size} rows of {digits} digits", Matrix.of(rows), edit rng)
+  }
+}
+
+// Whatever limit an elimination puts on its entries, some of these are just inside it.
+fn check_largest_entries() {
+  var rng = random.new(2)
+  for (size, repeats) in [(2, 4), (23, 4), (24, 8), (25, 1), (32, 1), (96, 1)] {
+    for largest in List.filled_by(63, bits => Int.max_value() >> bits) + [99_999_999] {
+      for _ in 0..repeats {
+        rows =
+          List.filled_by(size, _ => List.filled_by(size, _ => largest * (1 - 2 * rng.below(2))))
+        check("{size} rows of {largest} with random signs", Matrix.of_ints(rows), edit rng)
+      }
+    }
+  }
+}
+
+// The same for the moments that are found in floats.
+fn check_largest_sparse_entries() {
+  var rng = random.new(3)
+  size = 160
+  for bits in 1..=28 {
+    var rows = List.filled(size, List.filled(size, 0))
+    for i, edit row in rows {
+      for column in [i, (i + 1) % size, rng.below(size), rng.below(size)] {
+        row[column] = ((1 << bits) - 1) * (1 - 2 * rng.below(2))
+      }
+    }
+
+    check("a sparse matrix with entries of {bits} bits", Matrix.of_ints(rows), edit rng)
+  }
+}
+
+fn main() {
+  check_long_sums()
+  check_largest_entries()
+  check_largest_sparse_entries()
+}
