@@ -98,7 +98,9 @@ simd fn add_up_group(
   Subtotal { product: carried(of_primes.product), sums }
 }
 
-fn carried(places: Places) -> Natural { natural.carried(places.size, at => places[at]) }
+fn carried(places: Places) -> Natural {
+  natural.carried(places.size, proof_only(places[..]), at => places[at])
+}
 
 // Returns the number nearest to zero that differs from `n` by a multiple of the modulus. The
 // quotient has to fit in 32 bits.
@@ -107,9 +109,7 @@ fn nearest_to_zero(n: Natural, modulus: Natural) -> Integer {
   lower = max(modulus.limbs.size - 3, 0)
   quotient = (leading(n, lower) / leading(modulus, lower)).round().to_int()
     else panic("a modulus isn't zero")
-  multiple = natural.carried(modulus.limbs.size + 2, at => {
-    if at < modulus.limbs.size { u64(modulus.limbs[at]) * u64(u32(quotient)) } else { 0 }
-  })
+  multiple = modulus.times_word(u32(quotient))
 
   is_below = n.is_less_than(multiple)
   distance = if is_below { multiple.minus(n) } else { n.minus(multiple) }
