@@ -1,6 +1,6 @@
 // Estimates of large numbers, which keep only their leading bits. So each operation takes a few
 // instructions, however large the number is. An Estimate always rounds up, and serves for a bound.
-// A LowEstimate always rounds down, and serves for the product of primes that has to exceed it.
+// A Bracket rounds both ways, and serves for the product of primes that has to exceed that.
 
 import ./integer { Integer }
 import ./natural { Natural, base, place, value_of }
@@ -103,42 +103,56 @@ pub fn Estimate.power_of_two(exponent: Size) -> Estimate {
   Estimate { mantissa: 1, exponent }
 }
 
-// So many bits are kept that the product of all the primes is too low by under 1 part in 2^70.
-const low_mantissa_bits = 96
+// This takes as long as multiplying numbers of that size.
+pub fn Estimate.to_natural(self) -> Natural {
+  claim result.value() == @value()
 
-type LowMantissa = i128 where 0 <= it < i128(1) << low_mantissa_bits
-
-pub type LowEstimate { mantissa: LowMantissa, exponent: Size }
-
-pub spec fn LowEstimate.value(self) -> Int { @mantissa * (1 << @exponent) }
-
-pub fn LowEstimate.one() -> LowEstimate {
-  claim result.value() == 1
-
-  LowEstimate { mantissa: 1, exponent: 0 }
+  Natural.of(u64(@mantissa)).times(Natural.power_of_two(@exponent))
 }
 
-pub inline fn LowEstimate.times(self, factor: Int) -> LowEstimate {
+// So many bits are kept that the product of all the primes is known to 1 part in 2^70.
+const long_mantissa_bits = 96
+
+type LongMantissa = i128 where 0 <= it < i128(1) << long_mantissa_bits
+
+// Stands for some number from `low * 2^exponent` to `high * 2^exponent`.
+pub type Bracket { low: LongMantissa, high: LongMantissa, exponent: Size } where low <= high
+
+pub spec fn Bracket.least(self) -> Int { @low * (1 << @exponent) }
+pub spec fn Bracket.most(self) -> Int { @high * (1 << @exponent) }
+
+pub fn Bracket.one() -> Bracket {
+  claim result.least() == 1 and result.most() == 1
+
+  Bracket { low: 1, high: 1, exponent: 0 }
+}
+
+pub inline fn Bracket.times(self, factor: Int) -> Bracket {
   require 0 <= factor < 1 << 30
-  claim result.value() <= @value() * factor
+  claim result.least() <= @least() * factor and @most() * factor <= result.most()
 
-  product = @mantissa * factor
-  shift = u64(product >> low_mantissa_bits).bit_width()
+  (low, high) = (@low * factor, @high * factor)
+  shift = u64(high >> (long_mantissa_bits - 1)).bit_width()
   proof shift_of_sum(@exponent, shift)
-  LowEstimate { mantissa: product >> shift, exponent: @exponent + shift }
+  proof rescaled(high, @exponent, ((high - 1) >> shift) + 1, shift)
+  Bracket { low: low >> shift, high: ((high - 1) >> shift) + 1, exponent: @exponent + shift }
 }
 
-pub inline fn LowEstimate.exceeds(self, other: Estimate) -> Bool {
-  claim result == (@value() > other.value())
+// Returns none if that depends on which number it stands for.
+pub inline fn Bracket.exceeds(self, other: Estimate) -> Bool? {
+  claim (result == true) == (@least() > other.value())
+  claim if result == false { @most() <= other.value() }
+  claim if result is none { @most() > other.value() }
 
-  is_less(other.mantissa, other.exponent, @mantissa, @exponent)
+  if not is_less(other.mantissa, other.exponent, @high, @exponent) { return false }
+  if is_less(other.mantissa, other.exponent, @low, @exponent) { true } else { none }
 }
 
-inline fn is_less(a: LowMantissa, a_exponent: Size, b: LowMantissa, b_exponent: Size) -> Bool {
+inline fn is_less(a: LongMantissa, a_exponent: Size, b: LongMantissa, b_exponent: Size) -> Bool {
   claim result == (a * (1 << a_exponent) < b * (1 << b_exponent))
 
   // A longer shift would take any mantissa to the same 0.
-  shift = min((a_exponent - b_exponent).abs(), low_mantissa_bits)
+  shift = min((a_exponent - b_exponent).abs(), long_mantissa_bits)
   if a_exponent >= b_exponent {
     proof compares_after_shift(a, a_exponent, b - 1, b_exponent, shift)
     b > 0 and a <= (b - 1) >> shift
@@ -165,8 +179,8 @@ proof fn rescaled(n: Int, exponent: Int, coarser: Int, shift: Int) {
 }
 
 proof fn compares_after_shift(coarse: Int, larger: Int, fine: Int, smaller: Int, shift: Int) {
-  require coarse >= 0, -1 <= fine < 1 << low_mantissa_bits, 0 <= smaller <= larger
-  require shift == min(larger - smaller, low_mantissa_bits)
+  require coarse >= 0, -1 <= fine < 1 << long_mantissa_bits, 0 <= smaller <= larger
+  require shift == min(larger - smaller, long_mantissa_bits)
   claim (coarse * (1 << larger) <= fine * (1 << smaller)) == (fine >= 0 and coarse <= fine >> shift)
   claim (coarse * (1 << larger) < (fine + 1) * (1 << smaller))
     == (fine >= 0 and coarse <= fine >> shift)

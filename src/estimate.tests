@@ -45,21 +45,33 @@ test "comparisons are exact" (a: Drawn, b: Drawn, factors: List<u16>) {
   (x, y) = (a.estimate(), each(a, b).estimate())
   expect x.is_less_than(y) == (x.plain().compare(y.plain()) < 0)
 
-  var low = LowEstimate.one()
-  for factor in factors { low = low.times(factor) }
-  expect low.exceeds(x) == (low.plain().compare(x.plain()) > 0)
+  var product = Bracket.one()
+  for factor in factors { product = product.times(factor) }
+  [low, high] = product.plain_ends().map(end => end.compare(x.plain()) > 0) else panic("it has two")
+  expect product.exceeds(x) == if low == high { some(low) } else { none }
 }
 
-fn LowEstimate.plain(self) -> big.Integer {
-  number(Int(@mantissa >> 48)).shl(48).add_int(Int(@mantissa % (1 << 48))).shl(@exponent)
+fn Bracket.plain_ends(self) -> List<big.Integer> {
+  [@low, @high].map(
+    end => number(Int(end >> 48)).shl(48).add_int(Int(end % (1 << 48))).shl(@exponent)
+  )
 }
 
-test "a low estimate of a product is just below the truth" (factors: List<u32>) {
-  var low = LowEstimate.one(), exact = number(1)
+test "a bracket is close around a product" (factors: List<u32>) {
+  var product = Bracket.one(), exact = number(1)
   for factor in factors {
-    (low, exact) = (low.times(factor / 4), exact.mul_int(factor / 4))
+    (product, exact) = (product.times(factor / 4), exact.mul_int(factor / 4))
   }
 
-  expect low.plain().compare(exact) <= 0
-  expect low.plain().compare(exact.sub(exact.shr(80))) >= 0
+  [low, high] = product.plain_ends() else panic("it has two")
+  expect low.compare(exact) <= 0 and low.compare(exact.sub(exact.shr(80))) >= 0
+  expect high.compare(exact) >= 0 and high.compare(exact.add(exact.shr(80))) <= 0
+}
+
+test "a bracket that has the other number inside it doesn't guess" {
+  expect Bracket { low: 6, high: 7, exponent: 1 }.exceeds(Estimate.exactly(each(12, 13))) is none
+}
+
+test "an estimate can be written out in full" (a: Drawn) {
+  expect integer.with_sign(false, a.estimate().to_natural()) == to_integer(a.estimate().plain())
 }

@@ -168,6 +168,18 @@ pub fn Natural.times_word(self, factor: u32) -> Natural {
   })
 }
 
+pub fn Natural.power_of_two(exponent: Size) -> Natural {
+  decreases exponent
+  claim result.value() == 1 << exponent
+
+  if exponent == 0 { return Natural.of(1) }
+  root = Natural.power_of_two(exponent / 2)
+  proof shift_of_sum(exponent / 2, exponent / 2)
+  proof shift_of_sum(exponent / 2 * 2, exponent % 2)
+  square = root.times(root)
+  if exponent % 2 == 0 { square } else { square.times_word(2) }
+}
+
 // Returns `a * b + c * d`. If that's short enough, both products share one pass of carries.
 pub fn sum_of_products(a: Natural, b: Natural, c: Natural, d: Natural) -> Natural {
   claim result.value() == a.value() * b.value() + c.value() * d.value()

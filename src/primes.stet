@@ -2,7 +2,8 @@
 
 part proofs/primes
 
-import ./estimate { Estimate, LowEstimate }
+import ./estimate { Bracket, Estimate }
+import ./natural { Natural }
 
 // With 28 bits, hundreds of products of residues can be added in 64 bits before one is reduced.
 pub const prime_bits = 28
@@ -55,13 +56,16 @@ pub spec fn goes_down(primes: [Prime]) -> Bool {
   }
 }
 
+// The product exceeds twice the bound, and wouldn't without the last prime.
+pub spec fn is_just_enough(primes: [Prime], bound: Int) -> Bool {
+  product_of(primes) > 2 * bound
+    and (primes.size == 0 or product_of(primes[..primes.size - 1]) <= 2 * bound)
+}
+
 // Returns the fewest primes whose product exceeds twice the bound. A number within the bound is
 // then the only one with its remainders, whatever its sign.
 pub fn enough_for(bound: Estimate) -> Chosen fails OutOfPrimes {
-  claim if succeeds { product_of(result.primes) > 2 * bound.value() }
-  tested claim if succeeds and result.primes.size > 0 {
-    product_of(result.primes[..result.primes.size - 1]) <= 2 * bound.value()
-  }
+  claim if succeeds { is_just_enough(result.primes, bound.value()) }
 
   // This saves sieving all of them to find out.
   if not bound.is_less_than(Estimate.power_of_two(bits_of_all_primes)) { fail OutOfPrimes {} }
@@ -70,13 +74,14 @@ pub fn enough_for(bound: Estimate) -> Chosen fails OutOfPrimes {
 
 fn enough_within(windows: Size, bound: Estimate) -> Chosen fails OutOfPrimes {
   require windows <= window_count
-  claim if succeeds { product_of(result.primes) > 2 * bound.value() }
+  claim if succeeds { is_just_enough(result.primes, bound.value()) }
 
   goal = bound.doubled()
-  var primes = List<Prime>(), product = LowEstimate.one()
-  if product.exceeds(goal) { return Chosen { primes } }
+  var primes = List<Prime>(), product = Bracket.one()
+  if product_exceeds(primes, product, goal) { return Chosen { primes } }
 
   for window in 0..windows {
+    invariant product.least() <= product_of(primes) <= min(product.most(), goal.value())
     invariant goes_down(primes)
     invariant every prime in primes { is_prime(prime) and prime > top_of(window) }
 
@@ -87,16 +92,34 @@ fn enough_within(windows: Size, bound: Estimate) -> Chosen fails OutOfPrimes {
     }
 
     for at, prime in candidates {
-      invariant product.value() <= product_of(primes)
+      invariant product.least() <= product_of(primes) <= min(product.most(), goal.value())
       invariant at == candidates.size or every taken in primes { taken > candidates[at] }
 
       primes.push(prime)
       product = product.times(prime)
-      if product.exceeds(goal) { return Chosen { primes } }
+      if product_exceeds(primes, product, goal) { return Chosen { primes } }
     }
   }
 
   fail OutOfPrimes {}
+}
+
+// The bracket settles it unless the goal has the same leading 70 bits as the product.
+inline fn product_exceeds(primes: [Prime], product: Bracket, goal: Estimate) -> Bool {
+  proved require product.least() <= product_of(primes) <= product.most()
+  claim result == (product_of(primes) > goal.value())
+
+  product.exceeds(goal) else goal.to_natural().is_less_than(exact_product(primes))
+}
+
+fn exact_product(primes: [Prime]) -> Natural {
+  decreases primes.size
+  claim result.value() == product_of(primes)
+
+  if primes.size <= 1 { return Natural.of(u64(primes.first() else 1)) }
+  half = primes.size / 2
+  proof product_of_parts(primes, half)
+  exact_product(primes[..half]).times(exact_product(primes[half..]))
 }
 
 spec fn top_of(window: Int) -> Int { prime_limit - 1 - window * window_size }

@@ -20,3 +20,11 @@ proof fn partner_divides(n: Prime, divisor: Int) {
     2 <= n / divisor < 1 << (prime_bits / 2) and n % (n / divisor) == 0
   }
 }
+
+pub proof fn product_of_parts(primes: [Prime], at: Int) {
+  require 0 <= at <= primes.size
+  decreases primes.size
+  claim product_of(primes) == product_of(primes[..at]) * product_of(primes[at..])
+
+  if at < primes.size { product_of_parts(primes[..primes.size - 1], at) }
+}
