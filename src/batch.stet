@@ -3,7 +3,7 @@
 import parallel
 import ./lanes { Lanes, Moduli, width }
 import ./pivots { Outcome }
-import ./primes { Prime }
+import ./primes { Prime, are_prime }
 
 // Lane k of `remainders[batch][i]` has number i modulo that batch's prime k. `set_aside` counts the
 // primes that hit a zero pivot.
@@ -15,6 +15,8 @@ pub fn finish_on_all_cores<E>(
   primes: [Prime],
   eliminate: pure fn(Moduli) -> Outcome fails E,
 ) -> Finished fails E {
+  proved require are_prime(primes)
+
   batches = parallel.filled_by(primes.size.ceil_div(width), at => {
     finish(primes.chunk_up_to(at, width), eliminate)
   })
@@ -34,6 +36,8 @@ pub fn attempt_on_all_cores(
   eliminate: pure fn(Moduli) -> Outcome?,
   fallback: pure fn(Moduli) -> Outcome,
 ) -> Finished? {
+  proved require are_prime(primes)
+
   finish_on_all_cores(primes, moduli => {
     if eliminate(moduli) is some(outcome) { return outcome }
     if moduli.primes[0] != moduli.primes[1] { fail Unsuitable {} }
@@ -45,6 +49,8 @@ pub fn attempt_on_all_cores(
 
 // This is for work that's over before another core could start.
 pub fn finish_in_turn(primes: [Prime], eliminate: fn(Moduli) -> Outcome) -> Finished {
+  proved require are_prime(primes)
+
   var finished = Finished { remainders: [], set_aside: 0 }
   for of_batch in primes.chunks(width) { finished.add(finish(of_batch, eliminate)) }
   finished
@@ -57,25 +63,39 @@ fn Finished.add(edit self, take batch: Batch) {
 
 // Small matrices need only the first two batches, whose moduli are set up when the package is
 // built. Item k is for the batch that ends with prime k.
-const first_primes = primes.first(2 * width)
+const first_moduli: List<Moduli> = List.filled_by(2 * width, k => moduli_up_to(k))
 
-const first_moduli: List<Moduli> =
-  List.filled_by(first_primes.size, k => Moduli.new(first_primes[k / width * width..k + 1]))
+fn moduli_up_to(last: Size) -> Moduli { Moduli.new(primes.first(last + 1)[last / width * width..]) }
 
-fn moduli_of(primes: [Prime]) -> Moduli {
+pub fn moduli_of(primes: [Prime]) -> Moduli {
   require 1 <= primes.size <= width
+  proved require are_prime(primes)
+  claim result.is_for(primes)
 
-  for start in 0..first_primes.size by width {
-    if first_primes[start..].starts_with(primes) { return first_moduli[start + primes.size - 1] }
+  find_moduli(first_moduli, primes) else Moduli.new(primes)
+}
+
+inline fn find_moduli(ready: [Moduli], primes: [Prime]) -> Moduli? {
+  require 1 <= primes.size <= width
+  claim if result is some(moduli) { moduli.is_for(primes) }
+
+  for at in primes.size - 1..ready.size by width {
+    moduli = ready[at]
+    if every k in 0..width {
+      moduli.primes[k] == primes[if k < primes.size { k } else { 0 }]
+    } {
+      return moduli
+    }
   }
 
-  Moduli.new(primes)
+  none
 }
 
 // The lanes that are set aside start again in an elimination of their own, where they choose pivots
 // that suit them. That may set some aside once more, but never all.
 fn finish<E>(primes: [Prime], eliminate: fn(Moduli) -> Outcome fails E) -> Batch fails E {
   require 1 <= primes.size <= width
+  proved require are_prime(primes)
 
   first = eliminate(moduli_of(primes))
   if first.set_aside == 0 { return Batch { remainders: first.remainders, set_aside: 0 } }

@@ -1,3 +1,5 @@
+const first_primes = primes.first(2 * width)
+
 // An elimination that finishes only the smallest of its primes, and gives that prime as its answer.
 fn finish_smallest(moduli: Moduli) -> Outcome {
   var remainder = lanes.zero, set_aside: lanes.LaneSet = 0

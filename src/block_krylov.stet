@@ -107,11 +107,18 @@ simd fn back_substitute(
   var known = List.filled(size, tiles.zero_factors)
   for t in reverse 0..upper.size {
     edit rows = last[t * tile..][..tile]
-    var sums: Tile = [[[0; vector_size]; 4]; tile]
+    var sums: Tile = [[[0; vector_size]; 4]; tile], added: tiles.Added = proof_only(0)
     for i in 0..tile { tiles.start_row(edit sums[i], rows[i]) }
     for u in t + 1..upper.size {
-      if (u - t) % (products_per_fold / tile) == 0 { tiling.fold(edit sums) }
-      tiles.add_tile_product(edit sums, upper[u][t * tile..][..tile], known[u * tile..][..tile])
+      invariant added <= ((u - t - 1) % (products_per_fold / tile) + 1) * tile
+
+      if (u - t) % (products_per_fold / tile) == 0 { tiling.fold(edit sums, edit added) }
+      tiles.add_tile_product(
+        edit sums,
+        edit added,
+        upper[u][t * tile..][..tile],
+        known[u * tile..][..tile],
+      )
     }
 
     for i in 0..tile { rows[i] = tiling.reduce(sums[i]) }

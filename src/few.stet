@@ -1,11 +1,12 @@
 // Rebuilds numbers from their remainders for the first few primes. Small matrices need no more, and
 // for them the setting up would take longer than the work, so it's done when the package is built.
 
+import ./batch { moduli_of }
 import ./group { Group, limb_count }
 import ./integer { Integer }
 import ./lanes { Lanes, Moduli, width }
 import ./natural { Limb, Natural, base }
-import ./primes { Prime }
+import ./primes { Prime, are_prime }
 
 // The sum of shares times cofactors then leaves its last place free.
 const most_primes = 14
@@ -18,7 +19,8 @@ const fraction_place = limb_count - 1
 
 pub type Basis {
   primes: List<Prime>,
-  batches: List<Batch>,
+  // For each batch.
+  inverse_cofactors: List<Lanes>,
   group: Group,
   // The product has this many limbs, and so has an answer, as its ten's complement.
   size: Int where 1 <= it <= fraction_place,
@@ -26,11 +28,11 @@ pub type Basis {
   negated_product: group.Places,
 }
 
-type Batch { moduli: Moduli, inverse_cofactors: Lanes }
-
 const bases: List<Basis> = List.filled_by(most_primes, at => Basis.new(primes.first(at + 1)))
 
 fn Basis.new(chosen: [Prime]) -> Basis {
+  proved require are_prime(chosen)
+
   var of_primes = Group.new(chosen)
   for at, prime in chosen {
     of_primes.cofactors[at][fraction_place] = u64((1 << fraction_bits) / prime)
@@ -42,12 +44,11 @@ fn Basis.new(chosen: [Prime]) -> Basis {
     negated_product[at] = base - 1 - negated_product[at] + u64(at == 0)
   }
 
-  batches = List.filled_by(chosen.size.ceil_div(width), batch => {
-    moduli = Moduli.new(chosen.chunk_up_to(batch, width))
-    Batch { moduli, inverse_cofactors: group.inverse_cofactors(moduli, chosen, batch) }
+  inverse_cofactors = List.filled_by(chosen.size.ceil_div(width), at => {
+    group.inverse_cofactors(Moduli.new(chosen.chunk_up_to(at, width)), chosen, at)
   })
 
-  Basis { primes: chosen, batches, group: of_primes, size: top + 1, negated_product }
+  Basis { primes: chosen, inverse_cofactors, group: of_primes, size: top + 1, negated_product }
 }
 
 // Returns the numbers nearest to zero that have these remainders. Returns none for other primes, or
@@ -57,14 +58,21 @@ pub simd fn from_remainders(
   remainders: [List<Lanes>],
   count: Size,
 ) -> List<Integer>? {
+  proved require are_prime(chosen)
+  claim if result is some(numbers) { numbers.size == count }
+
   basis = try bases.get(chosen.size - 1)
   if basis.primes != chosen { return none }
 
+  moduli = [
+    moduli_of(chosen.first_items(width)),
+    moduli_of(chosen[(chosen.size - 1) / width * width..]),
+  ]
   var numbers = List<Integer>(), shares = [lanes.zero; 2], limbs = [u32(0); limb_count]
   numbers.reserve(count)
   for i in 0..count {
-    for at, batch in basis.batches {
-      shares[at] = batch.moduli.multiply(remainders[at][i], batch.inverse_cofactors)
+    for at, inverses in basis.inverse_cofactors {
+      shares[at] = moduli[at].multiply(remainders[at][i], inverses)
     }
 
     places = basis.group.sum(at => shares[at / width][at % width])

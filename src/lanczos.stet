@@ -177,13 +177,16 @@ simd fn advance(
     }
 
     for strip, of_strip in factors {
-      var sums: Tile = [[[0; vector_size]; 4]; tile]
+      var sums: Tile = [[[0; vector_size]; 4]; tile], added: tiles.Added = proof_only(0)
       lower = if top >= block { current[strip][top - block..][..tile] } else { no_rows[..] }
       for i in 0..tile { tiles.start_row(edit sums[i], lower[i]) }
 
       for at, rows in band {
-        if at > 0 and at % (products_per_fold / tile) == 0 { tiling.fold(edit sums) }
-        tiles.add_tile_product(edit sums, rows, of_strip[at * tile..][..tile])
+        invariant added
+          == if at == 0 { 0 } else { ((at - 1) % (products_per_fold / tile) + 1) * tile }
+
+        if at > 0 and at % (products_per_fold / tile) == 0 { tiling.fold(edit sums, edit added) }
+        tiles.add_tile_product(edit sums, edit added, rows, of_strip[at * tile..][..tile])
       }
 
       edit out = previous[strip][top..][..tile]

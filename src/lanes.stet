@@ -3,9 +3,14 @@
 // A residue x is kept in Montgomery's form, as x * 2^32 modulo its prime. Reducing a product then
 // takes two multiplications and a shift, and no division. A sum of products is reduced only once.
 
-import ./primes { Prime, prime_bits }
+part proofs/lanes
+
+import ./modular { congruent, is_prime }
+import ./primes { Prime, are_prime, prime_bits, prime_limit }
 
 pub const width = 8
+
+pub type Lane = Int where 0 <= it < width
 
 // A residue in each lane, below that lane's prime.
 pub type Lanes = [u32; width]
@@ -36,6 +41,8 @@ pub type Strip = [Lanes; tile]
 // A set of lanes, with bit k for lane k.
 pub type LaneSet = u8
 
+pub spec fn has_lane(set: LaneSet, k: Lane) -> Bool { (set >> k) & 1 == 1 }
+
 pub const all_lanes: LaneSet = 0xff
 pub const zero: Lanes = [0; width]
 
@@ -51,32 +58,101 @@ pub type Moduli {
   pub readonly one: Lanes,
   pub readonly radix: Lanes,
 }
+  claim every k in 0..width {
+    is_set_up(@primes[k], @negated_inverses[k], @one[k], @radix[k])
+  }
+
+// 1 / 2^32 modulo an odd number. Each reduction multiplies by this.
+pub spec fn shrinkage(modulus: Int) -> Int {
+  opaque
+
+  ((modulus + 1) / 2).power(32)
+}
+
+// Whether two numbers are the same in lane k.
+pub spec fn Moduli.agree(self, k: Lane, a: Int, b: Int) -> Bool { congruent(a, b, @primes[k]) }
+
+// What `n` becomes in lane k when it's reduced. That's the number whose form it is.
+pub spec fn Moduli.shrunk(self, k: Lane, n: Int) -> Int { n * shrinkage(@primes[k]) }
+
+pub spec fn Moduli.is_tight(self, a: Lanes) -> Bool {
+  every k in 0..width { a[k] < @primes[k] }
+}
+
+pub spec fn Moduli.is_loose(self, a: Wide) -> Bool {
+  every k in 0..width { a[k] < 2 * @primes[k] }
+}
+
+pub spec fn Moduli.is_within(self, multiple: Int, a: Wide) -> Bool {
+  every k in 0..width { a[k] <= multiple * @primes[k] }
+}
+
+// Whether one reduction makes the sums loose.
+pub spec fn Moduli.is_folded(self, sums: Sums) -> Bool {
+  every k in 0..width { sums[k] < @primes[k] * (1 << 32) }
+}
+
+// Whether the sums are no larger than folded ones with this many products added.
+pub spec fn has_at_most(products: Int, sums: Sums) -> Bool {
+  every k in 0..width { sums[k] < (16 + products) * (1 << 56) }
+}
+
+pub spec fn Moduli.is_for(self, batch: [Prime]) -> Bool {
+  batch.size > 0 and every k in 0..width {
+    @primes[k] == batch[if k < batch.size { k } else { 0 }]
+  }
+}
 
 // Lanes that are left over repeat the first prime, and so do just what its lane does.
 pub fn Moduli.new(batch: [Prime]) -> Moduli {
   require 1 <= batch.size <= width
+  proved require are_prime(batch)
+  claim result.is_for(batch)
 
-  var moduli = Moduli { primes: [0; width], negated_inverses: [0; width], one: zero, radix: zero }
+  var primes: Wide = [0; width], negated_inverses: Wide = [0; width], one = zero, radix = zero
   for k in 0..width {
+    invariant every j in 0..k {
+      primes[j] == batch[if j < batch.size { j } else { 0 }]
+    }
+
+    invariant every j in 0..k { is_set_up(primes[j], negated_inverses[j], one[j], radix[j]) }
+
     prime = batch[if k < batch.size { k } else { 0 }]
-    one = (1 << 32) % prime
-    moduli.primes[k] = u64(prime)
-    moduli.negated_inverses[k] = negated_inverse(u32(prime))
-    moduli.one[k] = u32(one)
-    moduli.radix[k] = u32(one * one % prime)
+    proof shrinkage_inverts(prime)
+    of_one = (1 << 32) % prime
+    primes[k] = u64(prime)
+    negated_inverses[k] = negated_inverse(u32(prime))
+    one[k] = u32(of_one)
+    radix[k] = u32(of_one * of_one % prime)
+    prove is_set_up(primes[k], negated_inverses[k], one[k], radix[k])
   }
 
-  moduli
+  Moduli { primes, negated_inverses, one, radix }
 }
 
 // Newton's method. An odd number is its own inverse to 3 bits, and each step doubles that.
 fn negated_inverse(odd: u32) -> u32 {
+  proved require odd % 2 == 1
+  claim congruent(odd * result, -1, 1 << 32)
+
   var inverse = odd
-  for _ in 0..4 { inverse = inverse *% (2 -% odd *% inverse) }
+  spec var known = 4
+  proof odd_square(odd)
+  for step in 0..4 {
+    invariant known == [4, 1 << 4, 1 << 8, 1 << 16, 1 << 32][step]
+    invariant congruent(odd * inverse, 1, known)
+
+    proof newton_step(odd, inverse, known)
+    inverse = inverse *% (2 -% odd *% inverse)
+    spec known *= known
+  }
+
   0 -% inverse
 }
 
 pub inline fn widen(a: Lanes) -> Wide {
+  claim every k in 0..width { result[k] == a[k] }
+
   var wide: Wide = [0; width]
   for k in 0..width { wide[k] = a[k] }
   wide
@@ -85,29 +161,71 @@ pub inline fn widen(a: Lanes) -> Wide {
 inline fn low_half(n: u64) -> u64 { u64(u32.wrap(n)) }
 
 pub inline fn product(a: Wide, b: Wide) -> Sums {
+  claim every k in 0..width { result[k] == a[k] % (1 << 32) * (b[k] % (1 << 32)) }
+
   var sums: Sums = [0; width]
   for k in 0..width { sums[k] = low_half(a[k]) * low_half(b[k]) }
   sums
 }
 
 pub inline fn add_wide_product(edit sums: Sums, a: Wide, b: Wide) {
+  spec is_in_range = every k in 0..width {
+    a[k] < 1 << 32 and b[k] < 1 << 32 and (old sums)[k] + a[k] * b[k] < 1 << 64
+  }
+
+  claim if is_in_range {
+    every k in 0..width { sums[k] == (old sums)[k] + a[k] * b[k] }
+  }
+
   for k in 0..width { sums[k] = sums[k] +% low_half(a[k]) * low_half(b[k]) }
 }
 
 // Montgomery's reduction, which divides by 2^32 modulo the prime. The result is below
 // `sums / 2^32 + prime`, so it's loose if the sums are below `prime * 2^32`.
 pub inline fn Moduli.shrink(self, sums: Sums) -> Wide {
+  spec is_in_range = @is_folded(sums)
+  claim if is_in_range { @is_loose(result) }
+  claim if is_in_range {
+    every k in 0..width { @agree(k, result[k], @shrunk(k, sums[k])) }
+  }
+
   var shrunk = copy sums
-  add_wide_product(edit shrunk, product(sums, @negated_inverses), @primes)
+  multiples = product(sums, @negated_inverses)
+  for k in 0..width {
+    shrunk[k] = shrunk[k] +% low_half(multiples[k]) * low_half(@primes[k])
+  }
+
   for k in 0..width { shrunk[k] >>= 32 }
+  prove every k in 0..width {
+    if is_in_range {
+      shrunk[k] < 2 * @primes[k] and @agree(k, shrunk[k], @shrunk(k, sums[k]))
+    }
+  } by {
+    reduces_a_lane(self, k, sums[k], multiples[k], shrunk[k])
+  }
+
   shrunk
 }
 
 // Returns a loose product, if both factors are below four times the prime.
-pub inline fn Moduli.times(self, a: Wide, b: Wide) -> Wide { @shrink(product(a, b)) }
+pub inline fn Moduli.times(self, a: Wide, b: Wide) -> Wide {
+  spec is_in_range = @is_within(4, a) and @is_within(4, b)
+  claim if is_in_range { @is_loose(result) }
+  claim if is_in_range {
+    every k in 0..width { @agree(k, result[k], @shrunk(k, a[k] * b[k])) }
+  }
+
+  @shrink(product(a, b))
+}
 
 // Returns `a * b + c * d`, for loose residues.
 pub inline fn Moduli.combine(self, a: Wide, b: Wide, c: Wide, d: Wide) -> Wide {
+  spec is_in_range = @is_within(2, a) and @is_within(2, b) and @is_within(2, c) and @is_within(2, d)
+  claim if is_in_range { @is_loose(result) }
+  claim if is_in_range {
+    every k in 0..width { @agree(k, result[k], @shrunk(k, a[k] * b[k] + c[k] * d[k])) }
+  }
+
   var sums = product(a, b)
   add_wide_product(edit sums, c, d)
   @shrink(sums)
@@ -115,6 +233,12 @@ pub inline fn Moduli.combine(self, a: Wide, b: Wide, c: Wide, d: Wide) -> Wide {
 
 // Takes a loose residue below its prime.
 pub inline fn Moduli.tighten(self, a: Wide) -> Lanes {
+  spec is_in_range = @is_loose(a)
+  claim if is_in_range { @is_tight(result) }
+  claim if is_in_range {
+    every k in 0..width { @agree(k, result[k], a[k]) }
+  }
+
   var tight = zero
   for k in 0..width { tight[k] = u32.wrap(min(a[k], a[k] -% @primes[k])) }
   tight
@@ -122,6 +246,8 @@ pub inline fn Moduli.tighten(self, a: Wide) -> Lanes {
 
 // Returns a sum that reduces to `a`, for products to be added to.
 pub inline fn start_sum(a: Lanes) -> Sums {
+  claim every k in 0..width { result[k] == a[k] * (1 << 32) }
+
   var sums: Sums = [0; width]
   for k in 0..width { sums[k] = u64(a[k]) << 32 }
   sums
@@ -129,31 +255,69 @@ pub inline fn start_sum(a: Lanes) -> Sums {
 
 // The caller has to `fold` at least once in every `products_per_fold` calls.
 pub inline fn add_product(edit sums: Sums, a: Lanes, b: Lanes) {
+  spec is_in_range = every k in 0..width { (old sums)[k] + a[k] * b[k] < 1 << 64 }
+  claim if is_in_range {
+    every k in 0..width { sums[k] == (old sums)[k] + a[k] * b[k] }
+  }
+
   for k in 0..width { sums[k] = sums[k] +% u64(a[k]) * u64(b[k]) }
 }
 
 // Makes room in a sum without changing its residue.
 pub inline fn Moduli.fold(self, edit sums: Sums) {
+  claim @is_folded(sums)
+  claim every k in 0..width { @agree(k, sums[k], (old sums)[k]) }
+
   for k in 0..width {
     sums[k] = u64(u32(sums[k] >> 32)) * u64(@one[k]) + u64(u32.wrap(sums[k]))
+  }
+
+  prove every k in 0..width {
+    sums[k] < @primes[k] * (1 << 32) and @agree(k, sums[k], (old sums)[k])
+  } by {
+    constants(self, k)
+    prove sums[k] == (old sums)[k] / (1 << 32) * @one[k] + (old sums)[k] % (1 << 32)
   }
 }
 
 // Reduces sums of any size to loose residues.
 pub inline fn Moduli.loosen(self, sums: Sums) -> Wide {
+  claim @is_loose(result)
+  claim every k in 0..width { @agree(k, result[k], @shrunk(k, sums[k])) }
+
   var folded = copy sums
   @fold(edit folded)
   @shrink(folded)
 }
 
 // The sums have to be just folded, or else of no more than 8 products.
-pub inline fn Moduli.reduce(self, sums: Sums) -> Lanes { @tighten(@shrink(sums)) }
+pub inline fn Moduli.reduce(self, sums: Sums) -> Lanes {
+  spec is_in_range = @is_folded(sums)
+  claim if is_in_range { @is_tight(result) }
+  claim if is_in_range {
+    every k in 0..width { @agree(k, result[k], @shrunk(k, sums[k])) }
+  }
+
+  @tighten(@shrink(sums))
+}
 
 pub inline fn Moduli.multiply(self, a: Lanes, b: Lanes) -> Lanes {
+  spec is_in_range = @is_tight(b)
+  claim if is_in_range { @is_tight(result) }
+  claim if is_in_range {
+    every k in 0..width { @agree(k, result[k], @shrunk(k, a[k] * b[k])) }
+  }
+
   @reduce(product(widen(a), widen(b)))
 }
 
 pub inline fn Moduli.add(self, a: Lanes, b: Lanes) -> Lanes {
+  spec is_in_range = @is_tight(a) and @is_tight(b)
+  claim if is_in_range { @is_tight(result) }
+  claim if is_in_range {
+    every k in 0..width { @agree(k, result[k], a[k] + b[k]) }
+  }
+
   var total: Wide = [0; width]
   for k in 0..width { total[k] = u64(a[k]) + u64(b[k]) }
   @tighten(total)
@@ -161,6 +325,12 @@ pub inline fn Moduli.add(self, a: Lanes, b: Lanes) -> Lanes {
 
 // The second term may be twice the prime.
 pub inline fn Moduli.loose_sum(self, a: Wide, b: Wide) -> Wide {
+  spec is_in_range = @is_loose(a) and @is_within(2, b)
+  claim if is_in_range { @is_loose(result) }
+  claim if is_in_range {
+    every k in 0..width { @agree(k, result[k], a[k] + b[k]) }
+  }
+
   var total: Wide = [0; width]
   for k in 0..width {
     total[k] = min(a[k] +% b[k], a[k] +% b[k] -% (@primes[k] +% @primes[k]))
@@ -171,12 +341,24 @@ pub inline fn Moduli.loose_sum(self, a: Wide, b: Wide) -> Wide {
 
 // The result may be twice the prime, which is still small enough for a factor.
 pub inline fn Moduli.minus(self, a: Wide) -> Wide {
+  spec is_in_range = @is_within(2, a)
+  claim if is_in_range { @is_within(2, result) }
+  claim if is_in_range {
+    every k in 0..width { @agree(k, result[k], -a[k]) }
+  }
+
   var negated: Wide = [0; width]
   for k in 0..width { negated[k] = @primes[k] +% @primes[k] -% a[k] }
   negated
 }
 
 pub inline fn Moduli.negate(self, a: Lanes) -> Lanes {
+  spec is_in_range = @is_tight(a)
+  claim if is_in_range { @is_tight(result) }
+  claim if is_in_range {
+    every k in 0..width { @agree(k, result[k], -a[k]) }
+  }
+
   var negated: Wide = [0; width]
   for k in 0..width { negated[k] = @primes[k] -% u64(a[k]) }
   @tighten(negated)
@@ -185,41 +367,151 @@ pub inline fn Moduli.negate(self, a: Lanes) -> Lanes {
 // Raises each lane to the power `prime - 2`, which by Fermat's little theorem inverts it. A lane
 // that's zero stays zero.
 pub simd fn Moduli.invert(self, a: Lanes) -> Lanes {
+  spec is_in_range = @is_tight(a)
+  claim if is_in_range { @is_tight(result) }
+  claim if is_in_range {
+    every k in 0..width {
+      a[k] == 0 or @agree(k, @shrunk(k, a[k]) * @shrunk(k, result[k]), 1)
+    }
+  }
+
   one = widen(@one)
   var inverse = copy one, square = widen(a), exponents = copy @primes
   for k in 0..width { exponents[k] = exponents[k] -% 2 }
-  for _ in 0..prime_bits {
-    var factor: Wide = [0; width]
-    for k in 0..width {
-      factor[k] = if exponents[k] & 1 == 1 { square[k] } else { one[k] }
+  for bit in 0..prime_bits {
+    invariant if is_in_range { @is_loose(inverse) and @is_loose(square) }
+    invariant every k in 0..width { exponents[k] < 1 << (prime_bits - bit) }
+    invariant if is_in_range {
+      every k in 0..width {
+        raised_to(self, k, inverse[k], square[k], exponents[k])
+          == raised_to(self, k, @one[k], a[k], @primes[k] - 2)
+      }
     }
 
+    factor = where_odd(exponents, square, one)
+    (inverse, square) = @raise_further(inverse, square, factor, proof_only(exponents))
     for k in 0..width { exponents[k] >>= 1 }
-
-    square = @times(square, square)
-    inverse = @times(inverse, factor)
   }
 
-  @tighten(inverse)
+  tight = @tighten(inverse)
+  prove every k in 0..width {
+    if is_in_range {
+      a[k] == 0 or @agree(k, @shrunk(k, a[k]) * @shrunk(k, tight[k]), 1)
+    }
+  } by {
+    prove exponents[k] == 0
+    inverts_a_lane(self, k, a[k], inverse[k], square[k], tight[k])
+  }
+
+  tight
 }
 
 pub simd fn Moduli.power(self, a: Lanes, exponent: Size) -> Lanes {
-  var raised = widen(@one), square = widen(a)
-  for bit in 0..u64(exponent).bit_width() {
-    if (exponent >> bit) & 1 == 1 { raised = @times(raised, square) }
-    square = @times(square, square)
+  spec is_in_range = @is_tight(a)
+  claim if is_in_range { @is_tight(result) }
+  claim if is_in_range {
+    every k in 0..width {
+      @agree(k, @shrunk(k, result[k]), @shrunk(k, a[k]).power(exponent))
+    }
   }
 
-  @tighten(raised)
+  one = widen(@one)
+  var raised = copy one, square = widen(a), left = u64(exponent)
+  while left > 0 {
+    invariant if is_in_range { @is_loose(raised) and @is_loose(square) }
+    invariant if is_in_range {
+      every k in 0..width {
+        raised_to(self, k, raised[k], square[k], left)
+          == raised_to(self, k, @one[k], a[k], exponent)
+      }
+    }
+
+    factor = where_odd([left; width], square, one)
+    (raised, square) = @raise_further(raised, square, factor, proof_only([left; width]))
+    left /= 2
+  }
+
+  tight = @tighten(raised)
+  prove every k in 0..width {
+    if is_in_range {
+      @agree(k, @shrunk(k, tight[k]), @shrunk(k, a[k]).power(exponent))
+    }
+  } by {
+    raises_a_lane(self, k, a[k], exponent, raised[k], square[k], tight[k])
+  }
+
+  tight
+}
+
+inline fn where_odd(numbers: Wide, if_odd: Wide, if_even: Wide) -> Wide {
+  claim every k in 0..width {
+    result[k] == if numbers[k] % 2 == 1 { if_odd[k] } else { if_even[k] }
+  }
+
+  var chosen: Wide = [0; width]
+  for k in 0..width {
+    chosen[k] = if numbers[k] & 1 == 1 { if_odd[k] } else { if_even[k] }
+  }
+
+  chosen
+}
+
+// Uses up the lowest bit of what's left of each exponent.
+inline fn Moduli.raise_further(
+  self,
+  raised: Wide,
+  square: Wide,
+  factor: Wide,
+  left: ProofOnly<Wide>,
+) -> (Wide, Wide) {
+  spec is_in_range = @is_loose(raised)
+    and @is_loose(square)
+    and (every k in 0..width {
+      factor[k] == if left[k] % 2 == 1 { square[k] } else { @one[k] }
+    })
+
+  claim if is_in_range { @is_loose(result.0) and @is_loose(result.1) }
+  claim if is_in_range {
+    every k in 0..width {
+      raised_to(self, k, result.0[k], result.1[k], left[k] / 2)
+        == raised_to(self, k, raised[k], square[k], left[k])
+    }
+  }
+
+  (next_square, next) = (@times(square, square), @times(raised, factor))
+  prove every k in 0..width {
+    if is_in_range {
+      raised_to(self, k, next[k], next_square[k], left[k] / 2)
+        == raised_to(self, k, raised[k], square[k], left[k])
+    }
+  } by {
+    squaring_keeps_lane(self, k, raised[k], square[k], factor[k], left[k], next[k], next_square[k])
+  }
+
+  (next, next_square)
 }
 
 // Returns the form of `n` in every lane.
-pub inline fn Moduli.encode(self, n: u32) -> Lanes { @multiply([n; width], @radix) }
+pub inline fn Moduli.encode(self, n: u32) -> Lanes {
+  claim @is_tight(result)
+  claim every k in 0..width { @agree(k, @shrunk(k, result[k]), n) }
+
+  form = @multiply([n; width], @radix)
+  prove every k in 0..width { @agree(k, @shrunk(k, form[k]), n) } by { constants(self, k) }
+  form
+}
 
 // Returns the ordinary remainders that `a` is the form of.
-pub inline fn Moduli.decode(self, a: Lanes) -> Lanes { @multiply(a, [1; width]) }
+pub inline fn Moduli.decode(self, a: Lanes) -> Lanes {
+  claim @is_tight(result)
+  claim every k in 0..width { @agree(k, result[k], @shrunk(k, a[k])) }
+
+  @multiply(a, [1; width])
+}
 
 pub inline fn nonzero_lanes(a: Lanes) -> LaneSet {
+  claim every k in 0..width { has_lane(result, k) == (a[k] != 0) }
+
   var lanes: LaneSet = 0
   for k in 0..width {
     lanes |= if a[k] != 0 { u8(1) << k } else { 0 }

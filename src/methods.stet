@@ -14,7 +14,7 @@ import ./moments { Moments }
 import ./packed { Packed }
 import ./pivots { Outcome }
 import ./plan
-import ./primes { Prime }
+import ./primes { Prime, are_prime }
 import ./small
 import ./tiled
 
@@ -22,6 +22,8 @@ import ./tiled
 const least_tiled_rows = 32
 
 pub fn determinant(matrix: Matrix, primes: [Prime]) -> Finished {
+  proved require are_prime(primes)
+
   if small.Entries.of(matrix) is some(entries) {
     return batch.finish_in_turn(primes, moduli => small.determinant(entries, moduli))
   }
@@ -32,6 +34,8 @@ pub fn determinant(matrix: Matrix, primes: [Prime]) -> Finished {
 }
 
 pub fn characteristic_polynomial(matrix: Matrix, primes: [Prime]) -> Finished {
+  proved require are_prime(primes)
+
   if krylov.Columns.of(matrix) is some(columns) {
     return batch.finish_in_turn(primes, moduli => {
       if krylov.polynomial(columns, moduli) is some(outcome) { return outcome }
@@ -54,6 +58,8 @@ fn from_moments(
   eliminate: pure fn(Moments, Moduli) -> Outcome?,
   general: pure fn(Packed, Moduli) -> Outcome,
 ) -> Finished? {
+  proved require are_prime(primes)
+
   found = try plan.moments_for(matrix, primes.size, goal)
   batch.attempt_on_all_cores(
     primes,
@@ -68,6 +74,8 @@ fn from_entries(
   in_tiles: pure fn(Packed, Moduli) -> Outcome?,
   general: pure fn(Packed, Moduli) -> Outcome,
 ) -> Finished {
+  proved require are_prime(primes)
+
   entries = Packed.of(matrix)
   if matrix.size() >= least_tiled_rows {
     by_tiles = batch.attempt_on_all_cores(

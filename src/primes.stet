@@ -3,6 +3,7 @@
 part proofs/primes
 
 import ./estimate { Bracket, Estimate }
+import ./modular { is_prime }
 import ./natural { Natural }
 
 // With 28 bits, hundreds of products of residues can be added in 64 bits before one is reduced.
@@ -21,7 +22,11 @@ type Window { index: Size, primes: List<Prime> }
 // These are enough for answers of about 7,000 digits, so most calls sieve nothing.
 const first_window = sieve_window(0)
 
-pub fn first(count: Size) -> List<Prime> { copy first_window.primes[..count] }
+pub fn first(count: Size) -> List<Prime> {
+  claim result.size == count and are_prime(result) and goes_down(result)
+
+  copy first_window.primes[..count]
+}
 
 // The product of all 7,027,290 primes has this many bits.
 const bits_of_all_primes = 193_632_364
@@ -37,7 +42,7 @@ pub OutOfPrimes is Shown {
 
 // Primes that all differ.
 pub type Chosen { pub readonly primes: List<Prime> }
-  claim goes_down(@primes) and every prime in @primes { is_prime(prime) }
+  claim goes_down(@primes) and are_prime(@primes)
 
 pub spec fn product_of(primes: [Prime]) -> Int {
   claim result > 0
@@ -46,8 +51,8 @@ pub spec fn product_of(primes: [Prime]) -> Int {
   product_of(primes[..primes.size - 1]) * last
 }
 
-pub spec fn is_prime(n: Int) -> Bool {
-  n > 1 and every divisor in 2..n { n % divisor != 0 }
+pub spec fn are_prime(primes: [Prime]) -> Bool {
+  every i in 0..primes.size { is_prime(primes[i]) }
 }
 
 pub spec fn goes_down(primes: [Prime]) -> Bool {

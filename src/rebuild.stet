@@ -10,7 +10,7 @@ import ./group { Group, Places }
 import ./integer { Integer }
 import ./lanes { Lanes, Moduli, width }
 import ./natural { Natural, base }
-import ./primes { Chosen, Prime }
+import ./primes { Chosen, Prime, are_prime }
 
 // With fewer primes than this, the work isn't worth handing to another core.
 const primes_for_a_core = 128
@@ -38,6 +38,8 @@ pub fn from_remainders(
 }
 
 simd fn make_shares(edit remainders: [Lanes], primes: [Prime], batch: Size) {
+  proved require are_prime(primes)
+
   moduli = Moduli.new(primes.chunk_up_to(batch, width))
   inverses = group.inverse_cofactors(moduli, primes, batch)
 

@@ -25,6 +25,8 @@ pub simd fn Reducer.new(moduli: Moduli, radix: Radix, longest: Size) -> Reducer 
   double_step = moduli.multiply(step, step)
   var weights = List.filled(min(longest, stretch), halves.zeros), weight = moduli.radix
   for edit of_pair in weights {
+    invariant moduli.is_tight(weight)
+
     factor = Factor.of(moduli, weight, moduli.multiply(weight, step))
     of_pair = halves.joined(factor.low, factor.high)
     weight = moduli.multiply(weight, double_step)

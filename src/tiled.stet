@@ -68,8 +68,8 @@ pub simd fn Elimination.take_pivot(edit self, tiling: Tiling, strip: [Splits]) -
   }
 
   for t in top / tile + 1..@multipliers.size {
-    var sums: Tile = [[[0; vector_size]; 4]; tile]
-    tiles.add_tile_product(edit sums, strip[t * tile..][..tile], factors)
+    var sums: Tile = [[[0; vector_size]; 4]; tile], added: tiles.Added = proof_only(0)
+    tiles.add_tile_product(edit sums, edit added, strip[t * tile..][..tile], factors)
     edit steps = @multipliers[t][top..][..tile]
     for i in 0..tile {
       of_row = tiling.reduce(sums[i])

@@ -3,7 +3,12 @@
 // One factor is *split* into its two digits. The other is given both as itself and times 2^14, so
 // the product is the first's halves times those two. The residues here aren't in Montgomery's form.
 
-import ./halves { Factor, Halves, Vector, digit_bits, high_of, low_of, vector_size }
+part proofs/tiles
+
+import ./modular { congruent }
+import ./halves {
+  Factor, Halves, Vector, are_digits, dot, is_exact, digit_bits, high_of, low_of, vector_size,
+}
 import ./lanes { Lanes, Moduli, Wide, tile, width }
 
 // A residue that's within 1.07 * 2^27 of zero, as its two digits.
@@ -26,6 +31,51 @@ pub const zero_tile: Tile = [[halves.zeros; 4]; tile]
 // A product adds less than 2.22 * 2^26 to a sum, and a folded sum is below 4.01 * 2^26.
 pub const products_per_fold = 12
 
+// The number of products in each of a tile's sums since they were started or folded. It's never
+// computed, but whoever adds more has to prove from it that there's room.
+pub type Added = ProofOnly<Size>
+
+// A split's high digit is at most this, and its low digit is at most 2^13.
+const largest_digit = 8765
+const largest_product = ((1 << (digit_bits - 1)) + largest_digit) * largest_digit
+const largest_folded = 269_000_000
+
+pub spec fn is_split(split: Split) -> Bool {
+  every k in 0..width { are_within(split[k], 1 << (digit_bits - 1)) }
+}
+
+pub spec fn are_split(splits: Splits) -> Bool {
+  every i in 0..tile { is_split(splits[i]) }
+}
+
+pub spec fn Factors.are_small(self) -> Bool {
+  every at in 0..tile * width {
+    are_within(@low[at], largest_digit) and are_within(@high[at], largest_digit)
+  }
+}
+
+spec fn are_within(digits: Halves, largest_low: Int) -> Bool {
+  Int(low_of(digits)).abs() <= largest_low and Int(high_of(digits)).abs() <= largest_digit
+}
+
+// Whether the sums are no larger than folded ones with this many products added.
+pub spec fn row_is_within(row: Row, products: Int) -> Bool {
+  every v in 0..4 {
+    every k in 0..vector_size {
+      Int(row[v][k]).abs() <= largest_folded + products * largest_product
+    }
+  }
+}
+
+pub spec fn is_within(sums: Tile, products: Int) -> Bool {
+  every i in 0..tile { row_is_within(sums[i], products) }
+}
+
+pub spec fn are_in_range(splits: [Splits], factors: [Factors]) -> Bool {
+  (every at in 0..splits.size { are_split(splits[at]) })
+    and every at in 0..factors.size { factors[at].are_small() }
+}
+
 // What the tiles need to know about the primes.
 pub type Tiling {
   pub readonly moduli: Moduli,
@@ -36,6 +86,9 @@ pub type Tiling {
   low_of_top: Vector,
   high_of_top: Vector,
 }
+  claim every k in 0..vector_size {
+    is_top(@low_of_top[k], @high_of_top[k], @moduli.primes[k % width])
+  }
 
 pub simd fn Tiling.new(moduli: Moduli) -> Tiling {
   var primes = halves.zeros, reciprocals = [F32(0); vector_size]
@@ -44,7 +97,12 @@ pub simd fn Tiling.new(moduli: Moduli) -> Tiling {
     reciprocals[k] = F32(F64(1 << digit_bits) / F64(primes[k]))
   }
 
-  top = Factor.of(moduli, lanes.zero, moduli.decode(moduli.encode(1 << (digit_bits + 16))))
+  worth = moduli.decode(moduli.encode(1 << (digit_bits + 16)))
+  top = Factor.of(moduli, lanes.zero, worth)
+  prove every k in 0..width { is_top(top.low[k], top.high[k], moduli.primes[k]) } by {
+    digits_make_top(top.low[k], top.high[k], worth[k], moduli.primes[k])
+  }
+
   Tiling {
     moduli,
     primes,
@@ -99,7 +157,13 @@ pub inline fn Tiling.factors(self, splits: Splits) -> Factors {
 
 // Starts the sums at these residues.
 pub inline fn start_row(edit row: Row, splits: Splits) {
+  claim row_is_within(row, 0)
+
   for pair in 0..2 {
+    invariant every v in 0..2 * pair {
+      every k in 0..vector_size { Int(row[v][k]).abs() <= 1 << 15 }
+    }
+
     both = halves.joined(splits[2 * pair], splits[2 * pair + 1])
     var low: Vector = [0; vector_size], high: Vector = [0; vector_size]
     for k in 0..vector_size { low[k] = low_of(both[k]) }
@@ -110,17 +174,44 @@ pub inline fn start_row(edit row: Row, splits: Splits) {
 }
 
 // Adds the residue times each of the factors.
-pub inline fn add_multiples(edit row: Row, split: Split, factors: Factors) {
+inline fn add_multiples(edit row: Row, added: Added, split: Split, factors: Factors) {
+  proved require added < products_per_fold
+  claim if row_is_within(old row, added) and is_split(split) and factors.are_small() {
+    row_is_within(row, added + 1) and every v in 0..4 {
+      every k in 0..vector_size {
+        row[v][k] == (old row)[v][k] + dot(split[k % width], factors.for_sum(v, k))
+      }
+    }
+  }
+
   var twice = halves.zeros
   for k in 0..vector_size { twice[k] = split[k % width] }
   for pair in 0..2 {
+    invariant every v in 2 * pair..4 { row[v] == (old row)[v] }
+    invariant every v in 0..2 * pair {
+      every k in 0..vector_size {
+        is_exact((old row)[v][k] + dot(split[k % width], factors.for_sum(v, k)), row[v][k])
+      }
+    }
+
     halves.add_products(edit row[2 * pair], twice, half_of(factors.low, pair))
     halves.add_products(edit row[2 * pair + 1], twice, half_of(factors.high, pair))
+  }
+
+  prove every v in 0..4 {
+    every k in 0..vector_size {
+      if is_split(split) and factors.are_small() {
+        dot(split[k % width], factors.for_sum(v, k)).abs() <= largest_product
+      }
+    }
+  } by {
+    product_is_small(split[k % width], factors.for_sum(v, k))
   }
 }
 
 inline fn half_of(four: [Halves; tile * width], pair: Size) -> Vector {
   require pair < 2
+  claim every k in 0..vector_size { result[k] == four[pair * vector_size + k] }
 
   var two = halves.zeros
   for k in 0..vector_size { two[k] = four[pair * vector_size + k] }
@@ -128,21 +219,64 @@ inline fn half_of(four: [Halves; tile * width], pair: Size) -> Vector {
 }
 
 // Makes room in the sums without changing their residues.
-pub inline fn Tiling.fold(self, edit sums: Tile) {
+pub inline fn Tiling.fold(self, edit sums: Tile, edit added: Added) {
+  claim added == 0 and is_within(sums, 0)
+
   for i in 0..tile {
-    for pair in 0..2 {
-      var high = lower_halves(sums[i][2 * pair + 1])
-      halves.add_products(edit high, sums[i][2 * pair + 1], @high_of_top)
-      halves.add_products(edit high, sums[i][2 * pair], [4 << 16; vector_size])
-      var low = lower_halves(sums[i][2 * pair])
-      halves.add_products(edit low, sums[i][2 * pair + 1], @low_of_top)
-      sums[i][2 * pair] = low
-      sums[i][2 * pair + 1] = high
+    invariant every done in 0..i { row_is_within(sums[done], 0) }
+
+    @fold_row(edit sums[i])
+  }
+
+  added = proof_only(0)
+}
+
+inline fn Tiling.fold_row(self, edit row: Row) {
+  claim row_is_within(row, 0)
+
+  for pair in 0..2 {
+    invariant every v in 0..2 * pair {
+      every k in 0..vector_size { Int(row[v][k]).abs() <= largest_folded }
     }
+
+    (low, high) = @folded(row[2 * pair], row[2 * pair + 1])
+    row[2 * pair] = low
+    row[2 * pair + 1] = high
   }
 }
 
+inline fn Tiling.folded(self, low: Vector, high: Vector) -> (Vector, Vector) {
+  claim every k in 0..vector_size {
+    is_fold_of(result.0[k], result.1[k], low[k], high[k], @moduli.primes[k % width])
+  }
+
+  var new_high = lower_halves(high)
+  halves.add_products(edit new_high, high, @high_of_top)
+  spec partway = new_high
+  halves.add_products(edit new_high, low, [4 << 16; vector_size])
+  var new_low = lower_halves(low)
+  halves.add_products(edit new_low, high, @low_of_top)
+  prove every k in 0..vector_size {
+    is_fold_of(new_low[k], new_high[k], low[k], high[k], @moduli.primes[k % width])
+  } by {
+    folds_a_lane(
+      low[k],
+      high[k],
+      @low_of_top[k],
+      @high_of_top[k],
+      partway[k],
+      new_low[k],
+      new_high[k],
+      @moduli.primes[k % width],
+    )
+  }
+
+  (new_low, new_high)
+}
+
 inline fn lower_halves(sums: Vector) -> Vector {
+  claim every k in 0..vector_size { result[k] == sums[k] & 0xffff }
+
   var lower: Vector = [0; vector_size]
   for k in 0..vector_size { lower[k] = sums[k] & 0xffff }
   lower
@@ -152,24 +286,56 @@ inline fn lower_halves(sums: Vector) -> Vector {
 // they end so.
 pub inline fn Tiling.add_products(self, edit totals: Tile, splits: [Splits], factors: [Factors]) {
   require splits.size == factors.size
+  claim if is_within(old totals, 0) { is_within(totals, 0) }
 
   // These stay in registers only if they're made from a literal, and copied one at a time.
   var sums: Tile = [[[0; vector_size]; 4]; tile]
-  for i in 0..tile {
-    for v in 0..4 { sums[i][v] = totals[i][v] }
-  }
+  copy_tile(edit sums, totals)
 
   for start in 0..splits.size by products_per_fold {
+    invariant if is_within(totals, 0) { is_within(sums, 0) }
+
+    var added: Added = proof_only(0)
     for step in start..min(start + products_per_fold, splits.size) {
-      for i in 0..tile { add_multiples(edit sums[i], splits[step][i], factors[step]) }
+      invariant added == step - start
+      invariant if is_within(totals, 0) and are_in_range(splits, factors) { is_within(sums, added) }
+
+      add_step(edit sums, edit added, splits[step], factors[step])
     }
 
-    @fold(edit sums)
+    @fold(edit sums, edit added)
+  }
+
+  copy_tile(edit totals, sums)
+}
+
+inline fn copy_tile(edit to: Tile, from: Tile) {
+  claim every i in 0..tile {
+    every v in 0..4 { to[i][v] == from[i][v] }
   }
 
   for i in 0..tile {
-    for v in 0..4 { totals[i][v] = sums[i][v] }
+    for v in 0..4 { to[i][v] = from[i][v] }
   }
+}
+
+// Adds one product to each sum.
+inline fn add_step(edit sums: Tile, edit added: Added, splits: Splits, factors: Factors) {
+  spec is_in_range = is_within(old sums, old added) and are_split(splits) and factors.are_small()
+  proved require added < products_per_fold
+  claim added == old added + 1
+  claim if is_in_range { is_within(sums, added) }
+
+  for i in 0..tile {
+    invariant every later in i..tile { sums[later] == (old sums)[later] }
+    invariant if is_in_range {
+      every done in 0..i { row_is_within(sums[done], added + 1) }
+    }
+
+    add_multiples(edit sums[i], added, splits[i], factors)
+  }
+
+  added = proof_only(added + 1)
 }
 
 // The same for four rows of residues.
@@ -188,11 +354,29 @@ pub inline fn Tiling.add_products_to(
 }
 
 // Adds `rows[i][step] * factors[step][j]` to each `sums[i][j]`, which is four products.
-pub inline fn add_tile_product(edit sums: Tile, rows: [Splits], factors: [Factors]) {
+pub inline fn add_tile_product(
+  edit sums: Tile,
+  edit added: Added,
+  rows: [Splits],
+  factors: [Factors],
+) {
   require rows.size == tile, factors.size == tile
+  proved require added + tile <= products_per_fold
+  claim added == old added + tile
+  claim if is_within(old sums, old added) and are_in_range(rows, factors) { is_within(sums, added) }
 
   for step in 0..tile {
-    for i in 0..tile { add_multiples(edit sums[i], rows[i][step], factors[step]) }
+    invariant added == old added + step
+    invariant if is_within(old sums, old added) and are_in_range(rows, factors) {
+      is_within(sums, added)
+    }
+
+    add_step(
+      edit sums,
+      edit added,
+      [rows[0][step], rows[1][step], rows[2][step], rows[3][step]],
+      factors[step],
+    )
   }
 }
 

@@ -62,7 +62,8 @@ test "any sums reduce to a small residue, and fold to the same one" (low: i32, h
   start_row(edit sums[1], reduced)
   expect tiling.plain(tiling.reduce(sums[1]), 1) == expected
 
-  tiling.fold(edit sums)
+  var added: Added = proof_only(products_per_fold)
+  tiling.fold(edit sums, edit added)
   expect tiling.plain(tiling.reduce(sums[0]), 1) == expected
   expect sums[0].all(vector => vector.all(n => n.abs() < 269_000_000))
 }
