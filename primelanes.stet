@@ -69,7 +69,7 @@ fn solve(
   eliminate: fn(Matrix, [Prime]) -> Finished,
 ) -> Answer<List<Integer>> fails OutOfPrimes {
   chosen = primes.enough_for(bound)
-  Finished { remainders, set_aside } = eliminate(matrix, chosen.primes)
+  Finished { remainders, set_aside, .. } = eliminate(matrix, chosen.primes)
   Answer {
     value: rebuild.from_remainders(chosen, remainders, count),
     primes_needed: chosen.primes.size,

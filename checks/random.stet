@@ -106,7 +106,26 @@ fn check_largest_sparse_entries() {
   }
 }
 
+// Modulo the odd primes these are multiples of the identity, whose moments can't be eliminated. A
+// lone one falls back by itself, and two in one batch hand the whole matrix to the next method.
+fn check_handovers() {
+  var rng = random.new(4)
+  size = 250
+  for odd_ones in [[268_435_367, 1], [268_435_399, 268_435_243], [268_435_361, 268_435_291]] {
+    matrix = Matrix.of_ints(List.filled_by(size, i => List.filled_by(size, j => {
+      (rng.below(19) - 9) * odd_ones[0] * odd_ones[1] + 2 * Int(i == j)
+    })))
+
+    name = "a matrix that's diagonal modulo {odd_ones}"
+    check(name, matrix, edit rng)
+    if primelanes.characteristic_polynomial(matrix).primes_set_aside != odd_ones.count(n => n > 1) {
+      panic("the primes that were set aside for {name} are miscounted")
+    }
+  }
+}
+
 fn main() {
+  check_handovers()
   check_long_sums()
   check_largest_entries()
   check_largest_sparse_entries()

@@ -1,28 +1,71 @@
 // Finishes every prime, a batch at a time, however many lanes are set aside on the way.
 
 import parallel
-import ./lanes { Lanes, Moduli, width }
+import ./lanes { Lane, Lanes, Moduli, has_lane, width }
 import ./pivots { Outcome }
 import ./primes { Prime, are_prime }
 
 // Lane k of `remainders[batch][i]` has number i modulo that batch's prime k. `set_aside` counts the
 // primes that hit a zero pivot.
-pub data Finished { remainders: List<List<Lanes>>, set_aside: Size }
+pub data Finished {
+  remainders: List<List<Lanes>> = [],
+  set_aside: Size = 0,
+  // Where each prime was finished.
+  sources: ProofOnly<List<Source>> = proof_only([]),
+}
 
-type Batch { remainders: List<Lanes>, set_aside: Size }
+// A lane of an elimination that was run, and whether its prime was set aside on its first try.
+pub spec data Source { moduli: Moduli, outcome: Outcome, lane: Lane, was_set_aside: Bool }
+
+// Whether the lane worked on this prime to the end, and its remainders are those in lane k.
+pub spec fn Source.gave(self, prime: Int, remainders: [Lanes], k: Int) -> Bool {
+  @moduli.primes[@lane] == prime
+    and not has_lane(@outcome.set_aside, @lane)
+    and remainders.size == @outcome.remainders.size
+    and 0 <= k < width
+    and every i in 0..remainders.size { remainders[i][k] == @outcome.remainders[i][@lane] }
+}
+
+// Every prime has its own remainders in its own place, and is counted once if it was set aside.
+pub spec fn Finished.covers(self, primes: [Prime]) -> Bool {
+  @sources.size == primes.size
+    and @remainders.size == primes.size.ceil_div(width)
+    and @set_aside == @sources.count(source => source.was_set_aside)
+    and every at in 0..primes.size {
+      @sources[at].gave(primes[at], @remainders[at / width], at % width)
+    }
+}
 
 pub fn finish_on_all_cores<E>(
   primes: [Prime],
   eliminate: pure fn(Moduli) -> Outcome fails E,
 ) -> Finished fails E {
   proved require are_prime(primes)
+  claim if succeeds { result.covers(primes) }
 
-  batches = parallel.filled_by(primes.size.ceil_div(width), at => {
-    finish(primes.chunk_up_to(at, width), eliminate)
-  })
+  joined(
+    proof_only(primes),
+    parallel.filled_by(primes.size.ceil_div(width), at => {
+      finish(primes.chunk_up_to(at, width), eliminate)
+    }),
+  )
+}
 
-  var finished = Finished { remainders: [], set_aside: 0 }
-  for batch in take batches { finished.add(batch) }
+fn joined(primes: ProofOnly<List<Prime>>, take batches: List<Batch>) -> Finished {
+  proved require batches.size == primes.size.ceil_div(width)
+  proved require every at in 0..batches.size {
+    batches[at].has_finished(primes[at * width..min((at + 1) * width, primes.size)])
+  }
+
+  claim result.covers(primes)
+
+  var finished = Finished {}
+  for at, batch in take batches {
+    invariant finished.covers(primes[..min(at * width, primes.size)])
+
+    finished.add(batch, primes, proof_only(at))
+  }
+
   finished
 }
 
@@ -37,6 +80,7 @@ pub fn attempt_on_all_cores(
   fallback: pure fn(Moduli) -> Outcome,
 ) -> Finished? {
   proved require are_prime(primes)
+  claim if result is some(finished) { finished.covers(primes) }
 
   finish_on_all_cores(primes, moduli => {
     if eliminate(moduli) is some(outcome) { return outcome }
@@ -50,14 +94,31 @@ pub fn attempt_on_all_cores(
 // This is for work that's over before another core could start.
 pub fn finish_in_turn(primes: [Prime], eliminate: fn(Moduli) -> Outcome) -> Finished {
   proved require are_prime(primes)
+  claim result.covers(primes)
 
-  var finished = Finished { remainders: [], set_aside: 0 }
-  for of_batch in primes.chunks(width) { finished.add(finish(of_batch, eliminate)) }
+  var finished = Finished {}
+  for at in 0..primes.size.ceil_div(width) {
+    invariant finished.covers(primes[..min(at * width, primes.size)])
+
+    finished.add(
+      finish(primes.chunk_up_to(at, width), eliminate),
+      proof_only(primes),
+      proof_only(at),
+    )
+  }
+
   finished
 }
 
-fn Finished.add(edit self, take batch: Batch) {
+fn Finished.add(edit self, take batch: Batch, primes: ProofOnly<List<Prime>>, at: ProofOnly<Size>) {
+  spec end = min((at + 1) * width, primes.size)
+  proved require at * width < primes.size, @covers(primes[..at * width])
+  proved require batch.has_finished(primes[at * width..end])
+  claim @covers(primes[..end])
+  claim @sources == old @sources + (old batch).sources
+
   @set_aside += batch.set_aside
+  @sources = proof_only(@sources + batch.sources)
   @remainders.push(batch.remainders)
 }
 
@@ -96,31 +157,126 @@ inline fn find_moduli(ready: [Moduli], primes: [Prime]) -> Moduli? {
 fn finish<E>(primes: [Prime], eliminate: fn(Moduli) -> Outcome fails E) -> Batch fails E {
   require 1 <= primes.size <= width
   proved require are_prime(primes)
+  claim if succeeds { result.has_finished(primes) }
 
-  first = eliminate(moduli_of(primes))
-  if first.set_aside == 0 { return Batch { remainders: first.remainders, set_aside: 0 } }
+  moduli = moduli_of(primes)
+  var batch = Batch.new(primes, proof_only(moduli), eliminate(moduli))
+  while not batch.waiting.is_empty() {
+    invariant batch.is_for(primes)
+    decreases batch.waiting.size
 
-  var waiting = List.filled_by(primes.size, k => k).filter(k => first.has_set_aside(k))
-  var remainders = first.remainders
-  set_aside = waiting.size
-
-  while not waiting.is_empty() {
-    decreases waiting.size
-
-    again = eliminate(Moduli.new(waiting.map(k => primes[k])))
-    var still_waiting = List<Int>()
-    for lane, k in waiting {
-      if again.has_set_aside(lane) {
-        still_waiting.push(k)
-        continue
-      }
-
-      for i, edit remainder in remainders { remainder[k] = again.remainders[i][lane] }
-    }
-
-    if still_waiting.size >= waiting.size { panic("an elimination always finishes a lane") }
-    waiting = still_waiting
+    of_waiting = batch.waiting_moduli(primes)
+    batch.collect(proof_only(primes), proof_only(of_waiting), eliminate(of_waiting))
   }
 
-  Batch { remainders, set_aside }
+  batch
+}
+
+type Batch {
+  remainders: List<Lanes>,
+  // The lanes that were set aside, and haven't been finished yet.
+  waiting: List<Lane>,
+  set_aside: Size,
+  sources: ProofOnly<List<Source>>,
+}
+
+// Each prime is either waiting or finished.
+spec fn Batch.is_for(self, primes: [Prime]) -> Bool {
+  @sources.size == primes.size
+    and @waiting.size <= primes.size <= width
+    and (every k in @waiting { k < primes.size })
+    and @set_aside == @sources.count(source => source.was_set_aside)
+    and every k in 0..primes.size {
+      @waiting.has(k) or @sources[k].gave(primes[k], @remainders, k)
+    }
+}
+
+spec fn Batch.has_finished(self, primes: [Prime]) -> Bool { @is_for(primes) and @waiting.size == 0 }
+
+inline fn Batch.new(primes: [Prime], moduli: ProofOnly<Moduli>, take first: Outcome) -> Batch {
+  require primes.size <= width
+  proved require moduli.is_for(primes)
+  claim result.is_for(primes)
+  claim every k in 0..primes.size {
+    result.sources[k].was_set_aside == has_lane((old first).set_aside, k)
+  }
+
+  var waiting = List<Lane>()
+  spec var sources = List<Source>()
+  for lane in 0..primes.size {
+    invariant sources.size == lane and waiting.size == sources.count(source => source.was_set_aside)
+    invariant every k in waiting { k < lane }
+    invariant every k in 0..lane {
+      sources[k]
+          == Source { moduli, outcome: first, lane: k, was_set_aside: has_lane(first.set_aside, k) }
+        and waiting.has(k) == has_lane(first.set_aside, k)
+    }
+
+    if first.has_set_aside(lane) { waiting.push(lane) }
+    spec sources += [
+      Source { moduli, outcome: first, lane, was_set_aside: has_lane(first.set_aside, lane) },
+    ]
+  }
+
+  Batch {
+    set_aside: waiting.size,
+    waiting,
+    sources: proof_only(sources),
+    remainders: first.remainders,
+  }
+}
+
+fn Batch.waiting_moduli(self, primes: [Prime]) -> Moduli {
+  require not @waiting.is_empty()
+  proved require are_prime(primes), @is_for(primes)
+  claim every lane, k in @waiting { result.primes[lane] == primes[k] }
+
+  Moduli.new(@waiting.map(k => primes[k]))
+}
+
+// Moves the lanes that were finished this time to where they were waiting.
+fn Batch.collect(
+  edit self,
+  primes: ProofOnly<List<Prime>>,
+  moduli: ProofOnly<Moduli>,
+  again: Outcome,
+) {
+  require again.remainders.size == @remainders.size
+  proved require @is_for(primes), every lane, k in @waiting { moduli.primes[lane] == primes[k] }
+  claim @is_for(primes) and @waiting.size < old @waiting.size
+  claim @sources.map(source => source.was_set_aside)
+    == (old @sources).map(source => source.was_set_aside)
+
+  var still_waiting = List<Lane>()
+  for lane, k in @waiting {
+    invariant @sources.size == primes.size and @remainders.size == again.remainders.size
+    invariant every j in still_waiting { j < primes.size }
+    invariant @set_aside == @sources.count(source => source.was_set_aside)
+    invariant every j in 0..primes.size {
+      still_waiting.has(j) or @waiting[lane..].has(j) or @sources[j].gave(primes[j], @remainders, j)
+    }
+
+    if again.has_set_aside(lane) {
+      still_waiting.push(k)
+      continue
+    }
+
+    copy_lane(again.remainders, lane, edit @remainders, k)
+    @sources =
+      proof_only(@sources.with_item_at(k, Source { ..@sources[k], moduli, outcome: again, lane }))
+  }
+
+  if still_waiting.size >= @waiting.size { panic("an elimination always finishes a lane") }
+  @waiting = still_waiting
+}
+
+fn copy_lane(source: [Lanes], from: Lane, edit target: [Lanes], to: Lane) {
+  require source.size == target.size
+  claim every i in 0..target.size {
+    every k in 0..width {
+      target[i][k] == if k == to { source[i][from] } else { (old target)[i][k] }
+    }
+  }
+
+  for i, edit remainder in target { remainder[to] = source[i][from] }
 }

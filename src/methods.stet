@@ -23,6 +23,7 @@ const least_tiled_rows = 32
 
 pub fn determinant(matrix: Matrix, primes: [Prime]) -> Finished {
   proved require are_prime(primes)
+  claim result.covers(primes)
 
   if small.Entries.of(matrix) is some(entries) {
     return batch.finish_in_turn(primes, moduli => small.determinant(entries, moduli))
@@ -35,6 +36,7 @@ pub fn determinant(matrix: Matrix, primes: [Prime]) -> Finished {
 
 pub fn characteristic_polynomial(matrix: Matrix, primes: [Prime]) -> Finished {
   proved require are_prime(primes)
+  claim result.covers(primes)
 
   if krylov.Columns.of(matrix) is some(columns) {
     return batch.finish_in_turn(primes, moduli => {
@@ -59,6 +61,7 @@ fn from_moments(
   general: pure fn(Packed, Moduli) -> Outcome,
 ) -> Finished? {
   proved require are_prime(primes)
+  claim if result is some(finished) { finished.covers(primes) }
 
   found = try plan.moments_for(matrix, primes.size, goal)
   batch.attempt_on_all_cores(
@@ -75,6 +78,7 @@ fn from_entries(
   general: pure fn(Packed, Moduli) -> Outcome,
 ) -> Finished {
   proved require are_prime(primes)
+  claim result.covers(primes)
 
   entries = Packed.of(matrix)
   if matrix.size() >= least_tiled_rows {

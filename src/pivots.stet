@@ -1,15 +1,15 @@
 // All lanes take their pivot from the same row, so that they can share each step. A lane in which
 // that entry is zero can't follow, and is set aside.
 
-import ./lanes { Lanes, LaneSet }
+import ./lanes { Lane, Lanes, LaneSet, has_lane, width }
 
 // An answer's remainders. Those in a lane that was set aside mean nothing.
 pub data Outcome { remainders: List<Lanes>, set_aside: LaneSet }
 
-pub fn Outcome.has_set_aside(self, lane: Size) -> Bool { (@set_aside >> lane) & 1 == 1 }
+pub fn Outcome.has_set_aside(self, lane: Lane) -> Bool { (@set_aside >> lane) & 1 == 1 }
 
 // There's always a live lane, so each elimination finishes at least one prime.
-pub type Pivots { live: LaneSet = lanes.all_lanes }
+pub type Pivots { pub readonly live: LaneSet = lanes.all_lanes }
   claim @live != 0
 
 pub fn Pivots.new() -> Pivots { Pivots {} }
@@ -17,6 +17,16 @@ pub fn Pivots.new() -> Pivots { Pivots {} }
 // Returns the first row in `from..to` whose entry isn't zero in every live lane, and sets aside the
 // lanes in which it is. Returns none if the live lanes have only zeros.
 pub inline fn Pivots.choose(edit self, from: Size, to: Size, entry: fn(Size) -> Lanes) -> Size? {
+  spec end = result else to
+  claim if result is some(row) { from <= row < to }
+  claim every row in from..end {
+    every k in 0..width { not has_lane(old @live, k) or entry(row)[k] == 0 }
+  }
+
+  claim every k in 0..width {
+    has_lane(@live, k) == (has_lane(old @live, k) and (result is none or entry(end)[k] != 0))
+  }
+
   for row in from..to {
     can_follow = @live & lanes.nonzero_lanes(entry(row))
     if can_follow != 0 {
@@ -30,6 +40,7 @@ pub inline fn Pivots.choose(edit self, from: Size, to: Size, entry: fn(Size) -> 
 
 pub fn Pivots.set_aside(self) -> LaneSet {
   claim result != lanes.all_lanes
+  claim every k in 0..width { has_lane(result, k) != has_lane(@live, k) }
 
   ~@live
 }
