@@ -44,13 +44,23 @@ pub inline fn with_sign(is_negative: Bool, take magnitude: Natural) -> Integer {
   }
 }
 
-// The number of limbs in the magnitude.
+// Those of the magnitude.
+internal spec fn Integer.limbs(self) -> [Limb] {
+  claim @value() == if @is_negative { -natural.value_of(result) } else { natural.value_of(result) }
+
+  if @long is some(long) { long.limbs } else if @capped == 0 { [] } else { [u32(@capped.abs())] }
+}
+
 internal inline fn Integer.limb_count(self) -> Size {
+  claim result == @limbs().size
+
   if @long is some(long) { long.limbs.size } else { Int(@capped != 0) }
 }
 
 // Those above the last are 0.
 internal inline fn Integer.limb(self, at: Size) -> Limb {
+  claim result == (@limbs().get(at) else 0)
+
   if at >= @limb_count() { return 0 }
   if @long is some(long) { long.limbs[at] } else { u32(@capped.abs()) }
 }

@@ -35,7 +35,7 @@ pub spec fn Pencil.slope(self, row: Int, column: Int) -> Int {
   Int(@is_characteristic and row == column)
 }
 
-spec fn entry(matrix: Matrix, row: Int, column: Int) -> Int {
+pub spec fn entry(matrix: Matrix, row: Int, column: Int) -> Int {
   if 0 <= row < matrix.rows.size and 0 <= column < matrix.rows[row].size {
     matrix.rows[row][column].value()
   } else {

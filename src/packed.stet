@@ -1,11 +1,14 @@
 // Big integers, laid out once for all the batches of primes to reduce.
 
+part proofs/packed
+
 import parallel
-import ./halves { Vector, vector_size }
+import ./halves { Halves, Vector, high_of, low_of, vector_size }
 import ./integer { Integer }
 import ./lanes { tile }
 import ./matrix { Matrix }
-import ./natural { base }
+import ./meaning
+import ./natural { Limb, base }
 
 // Digits have signs, which keeps them this small.
 pub const largest_digit = 5000
@@ -15,6 +18,53 @@ pub type Bundle = List<Vector>
 
 pub type Radix = Int where 2 <= it <= 2 * largest_digit
 
+pub spec fn are_small(digits: Halves) -> Bool {
+  Int(low_of(digits)).abs() <= largest_digit and Int(high_of(digits)).abs() <= largest_digit
+}
+
+pub spec fn has_small_digits(bundle: [Vector]) -> Bool {
+  every place in 0..bundle.size {
+    every at in 0..vector_size { are_small(bundle[place][at]) }
+  }
+}
+
+// The number at this position of the bundle.
+pub spec fn number_in(bundle: [Vector], at: Int, radix: Int) -> Int {
+  require 0 <= at < vector_size
+  decreases bundle.size
+
+  if bundle.size == 0 { return 0 }
+  top = bundle.size - 1
+  number_in(bundle[..top], at, radix) + pair_value(bundle[top][at], radix) * worth(radix, top)
+}
+
+pub spec fn pair_value(digits: Halves, radix: Int) -> Int {
+  low_of(digits) + high_of(digits) * radix
+}
+
+// What a 1 in this pair of digits is worth.
+pub spec fn worth(radix: Int, place: Int) -> Int {
+  decreases max(place, 0)
+
+  if place <= 0 { 1 } else { radix * radix * worth(radix, place - 1) }
+}
+
+// Whether the bundle has the entries of tile (t, u).
+pub spec fn is_tile_of(bundle: [Vector], matrix: Matrix, t: Int, u: Int) -> Bool {
+  has_small_digits(bundle) and every at in 0..vector_size {
+    number_in(bundle, at, decimal_radix)
+      == padded_entry(matrix, t * tile + at / tile, u * tile + at % tile)
+  }
+}
+
+pub spec fn padded_entry(matrix: Matrix, row: Int, column: Int) -> Int {
+  if max(row, column) < matrix.rows.size {
+    meaning.entry(matrix, row, column)
+  } else {
+    Int(row == column)
+  }
+}
+
 // The matrix is padded to whole tiles with the identity, which leaves its determinant alone.
 pub type Packed {
   // The size before it was padded.
@@ -23,6 +73,14 @@ pub type Packed {
   pub readonly bundles: List<List<Bundle>>,
   // The size of the longest bundle.
   pub readonly longest: Size,
+  pub readonly matrix: ProofOnly<Matrix>,
+}
+  claim @size == @matrix.rows.size and @bundles.size == @size.ceil_div(tile)
+  claim every t in 0..@bundles.size { are_tiles_of(@bundles[t], @matrix, t) }
+
+pub spec fn are_tiles_of(bundles: [Bundle], matrix: Matrix, t: Int) -> Bool {
+  bundles.size == matrix.rows.size.ceil_div(tile)
+    and every u in 0..bundles.size { is_tile_of(bundles[u], matrix, t, u) }
 }
 
 // A limb is two of these digits.
@@ -32,6 +90,8 @@ pub const decimal_radix = 10_000
 const limbs_for_a_core = 8192
 
 pub fn Packed.of(matrix: Matrix) -> Packed {
+  claim result.matrix == matrix
+
   tiles = matrix.size().ceil_div(tile)
   limbs_in_a_row = matrix.rows.first()?.sum(entry => entry.limb_count() + 1) else 0
   bundles = if matrix.size() * limbs_in_a_row < limbs_for_a_core {
@@ -45,17 +105,27 @@ pub fn Packed.of(matrix: Matrix) -> Packed {
     for bundle in of_rows { longest = max(longest, bundle.size) }
   }
 
-  Packed { size: matrix.size(), bundles, longest }
+  Packed { size: matrix.size(), bundles, longest, matrix: proof_only(matrix) }
 }
 
 fn bundles_at(matrix: Matrix, t: Size) -> List<Bundle> {
+  claim are_tiles_of(result, matrix, t)
+
   List.filled_by(matrix.size().ceil_div(tile), u => bundle_at(matrix, t, u))
 }
 
 fn bundle_at(matrix: Matrix, t: Size, u: Size) -> Bundle {
+  claim is_tile_of(result, matrix, t, u)
+
   var bundle: Bundle = []
   bundle.reserve_exact(matrix.rows[t * tile][u * tile].limb_count())
   for at in 0..vector_size {
+    invariant has_small_digits(bundle) and is_free_from(bundle, at)
+    invariant every done in 0..at {
+      number_in(bundle, done, decimal_radix)
+        == padded_entry(matrix, t * tile + done / tile, u * tile + done % tile)
+    }
+
     (row, column) = (t * tile + at / tile, u * tile + at % tile)
     if row < matrix.size() and column < matrix.size() {
       put(edit bundle, at, matrix.rows[row][column])
@@ -71,22 +141,59 @@ fn bundle_at(matrix: Matrix, t: Size, u: Size) -> Bundle {
 // Adding half of the radix to each digit, and taking it off after the carries, gives it a sign.
 pub inline fn put(edit bundle: Bundle, at: Size, n: Integer) {
   require at < vector_size
+  proved require has_small_digits(bundle), is_free_from(bundle, at)
+  claim has_small_digits(bundle) and is_free_from(bundle, at + 1)
+  claim number_in(bundle, at, decimal_radix) == n.value()
+  claim every other in 0..at {
+    number_in(bundle, other, decimal_radix) == number_in(old bundle, other, decimal_radix)
+  }
 
   sign = 1 - 2 * i32(n.is_negative)
   var carry: u32 = 0
   bundle.grow_to(n.limb_count(), halves.zeros)
   for place in 0..n.limb_count() {
-    total = n.limb(place) + carry + largest_digit * (decimal_radix + 1)
-    carry = u32(total >= base)
-    raised = total - carry * base
-    bundle[place][at] = halves.pack(
-      sign * (i32(raised % decimal_radix) - largest_digit),
-      sign * (i32(raised / decimal_radix) - largest_digit),
-    )
+    invariant carry <= 1 and bundle.size >= n.limb_count()
+    invariant differs_only_below(bundle, old bundle, at, place) and has_small_digits(bundle)
+    invariant number_in(bundle[..place], at, decimal_radix)
+      == signed(n, natural.value_of(n.limbs()[..place]) - carry * natural.place(place))
+
+    spec before = bundle
+    spec carried = carry
+    bundle[place][at] = signed_digits(n.limb(place), sign, edit carry)
+    proof takes_a_limb(before, bundle, at, n, place, carried, carry)
   }
 
+  spec before = bundle
   if carry > 0 {
     bundle.grow_to(n.limb_count() + 1, halves.zeros)
     bundle[n.limb_count()][at] = halves.pack(sign, 0)
   }
+
+  spec end = n.limb_count() + carry
+  prove differs_only_below(bundle, old bundle, at, end)
+  prove number_in(bundle[..end], at, decimal_radix) == n.value() by {
+    same_digits(before[..n.limb_count()], bundle[..n.limb_count()], at)
+    worth_is_place(n.limb_count())
+  }
+
+  proof same_digits(bundle[..end], bundle, at)
+  prove every other in 0..at {
+    number_in(bundle, other, decimal_radix) == number_in(old bundle, other, decimal_radix)
+  } by {
+    same_digits(old bundle, bundle, other)
+  }
+}
+
+inline fn signed_digits(limb: Limb, sign: i32, edit carry: u32) -> Halves {
+  proved require carry <= 1, sign == 1 or sign == -1
+  claim carry <= 1 and are_small(result)
+  claim pair_value(result, decimal_radix) == sign * (limb + old carry - carry * base)
+
+  total = limb + carry + largest_digit * (decimal_radix + 1)
+  carry = u32(total >= base)
+  raised = total - carry * base
+  halves.pack(
+    sign * (i32(raised % decimal_radix) - largest_digit),
+    sign * (i32(raised / decimal_radix) - largest_digit),
+  )
 }
