@@ -27,6 +27,11 @@ pub proof fn close_means_equal(a: Int, b: Int, modulus: Int) {
   claim congruent(a, b, modulus) == (a == b)
 }
 
+pub proof fn sizes_multiply(a: Int, b: Int, largest_a: Int, largest_b: Int) {
+  require a.abs() <= largest_a, b.abs() <= largest_b
+  claim (a * b).abs() <= largest_a * largest_b
+}
+
 pub proof fn powers_agree(a: Int, b: Int, exponent: Int, modulus: Int) {
   require congruent(a, b, modulus), exponent >= 0
   decreases exponent

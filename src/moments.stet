@@ -4,7 +4,7 @@
 
 import ./extended { Shape }
 import ./halves { vector_size }
-import ./packed { Bundle }
+import ./packed { Bundle, has_small_digits }
 
 const radix_bits = 13
 pub const radix = 1 << radix_bits
@@ -18,6 +18,7 @@ pub fn Moments.longest(self) -> Size {
 }
 
 pub type Sequence { pub readonly bundles: List<Bundle> = [], count: Size = 0 }
+  claim every bundle in @bundles { has_small_digits(bundle) }
 
 pub fn Sequence.new() -> Sequence { Sequence {} }
 
@@ -33,9 +34,13 @@ pub inline fn Sequence.push(edit self, size: Size, bits: Size, digit: fn(Size) -
   edit bundle = @bundles[@bundles.size - 1]
   var rest: i128 = 0, known = 0, place: Size = 0
   for from in 0..size {
+    invariant has_small_digits(bundle)
+
     rest += i128(digit(from)) << known
     known += bits
     while known >= 2 * radix_bits {
+      invariant has_small_digits(bundle)
+
       put_pair(edit bundle, place, at, edit rest)
       place += 1
       known -= 2 * radix_bits
@@ -43,6 +48,8 @@ pub inline fn Sequence.push(edit self, size: Size, bits: Size, digit: fn(Size) -
   }
 
   while rest != 0 {
+    invariant has_small_digits(bundle)
+
     put_pair(edit bundle, place, at, edit rest)
     place += 1
   }
@@ -51,6 +58,8 @@ pub inline fn Sequence.push(edit self, size: Size, bits: Size, digit: fn(Size) -
 // Takes the lowest two digits off `rest`.
 inline fn put_pair(edit bundle: Bundle, place: Size, at: Size, edit rest: i128) {
   require at < vector_size
+  proved require has_small_digits(bundle)
+  claim has_small_digits(bundle)
 
   low = take_digit(edit rest)
   high = take_digit(edit rest)

@@ -5,7 +5,7 @@
 
 part proofs/tiles
 
-import ./modular { congruent }
+import ./modular { congruent, sizes_multiply }
 import ./halves {
   Factor, Halves, Vector, are_digits, dot, is_exact, digit_bits, high_of, low_of, vector_size,
 }

@@ -9,11 +9,6 @@ spec fn Factors.for_sum(self, v: Int, k: Int) -> Halves {
   if v % 2 == 0 { @low[v / 2 * vector_size + k] } else { @high[v / 2 * vector_size + k] }
 }
 
-proof fn sizes_multiply(a: Int, b: Int, largest_a: Int, largest_b: Int) {
-  require a.abs() <= largest_a, b.abs() <= largest_b
-  claim (a * b).abs() <= largest_a * largest_b
-}
-
 proof fn product_is_small(split: Halves, factor: Halves) {
   require are_within(split, 1 << (digit_bits - 1)), are_within(factor, largest_digit)
   claim dot(split, factor).abs() <= largest_product
