@@ -108,9 +108,10 @@ simd fn back_substitute(
   for t in reverse 0..upper.size {
     edit rows = last[t * tile..][..tile]
     var sums: Tile = [[[0; vector_size]; 4]; tile], added: tiles.Added = proof_only(0)
-    for i in 0..tile { tiles.start_row(edit sums[i], rows[i]) }
+    tiles.start_tile(edit sums, rows)
     for u in t + 1..upper.size {
       invariant added <= ((u - t - 1) % (products_per_fold / tile) + 1) * tile
+      invariant tiles.is_within(sums, added)
 
       if (u - t) % (products_per_fold / tile) == 0 { tiling.fold(edit sums, edit added) }
       tiles.add_tile_product(

@@ -7,11 +7,17 @@ import ./pivots { Pivots }
 pub data Square { size: Size, cells: List<Wide> }
 
 pub fn Square.zero(size: Size) -> Square {
+  claim result.size == size and result.cells.size == size * size
+  claim every cell in result.cells { cell == [0; width] }
+
   Square { size, cells: List.filled(size * size, [0; width]) }
 }
 
 // Returns `plus + a * b`.
 pub simd fn multiply_add(moduli: Moduli, a: Square, b: Square, take plus: Square) -> Square {
+  proved require moduli.are_loose(plus.cells)
+  claim moduli.are_loose(result.cells) and result.size == (old plus).size
+
   size = a.size
   one = lanes.widen(moduli.one)
   for top in 0..size by tile {
@@ -41,6 +47,10 @@ pub simd fn multiply_add(moduli: Moduli, a: Square, b: Square, take plus: Square
 // Returns -1 / a and the determinant of `a`, by Gauss and Jordan's elimination. Returns none if `a`
 // is singular in every live lane.
 pub simd fn negated_inverse(moduli: Moduli, a: Square, edit pivots: Pivots) -> (Square, Lanes)? {
+  claim if result is some((inverse, _)) {
+    moduli.are_loose(inverse.cells) and inverse.size == a.size
+  }
+
   // Each row has `a` and then minus the identity. They're sums, which are only reduced when used.
   size = a.size
   one = lanes.widen(moduli.one)

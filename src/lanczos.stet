@@ -60,6 +60,8 @@ type Window {
 }
 
 fn Window.new(found: Moments, tiling: Tiling) -> Window {
+  claim result.reducer.moduli == tiling.moduli
+
   shape = found.shape
   size = (shape.padded() + shape.block).round_up(vector_size) + vector_size
   Window {
@@ -70,6 +72,9 @@ fn Window.new(found: Moments, tiling: Tiling) -> Window {
 
 // Loads each vector's moments up to `end`.
 simd fn Window.load(edit self, found: Moments, tiling: Tiling, end: Size) {
+  proved require @reducer.moduli == tiling.moduli
+  claim @reducer == old @reducer
+
   var splits = [tiles.zero_splits; vector_size]
   for at in @bundles_loaded..end.ceil_div(vector_size) {
     for strip, edit ring in @residues {
@@ -104,6 +109,10 @@ simd fn residuals(
   polynomial: Polynomial,
   step: Size,
 ) -> [Square; 2] {
+  claim every square in result {
+    tiling.moduli.are_loose(square.cells) and square.size == polynomial.size * tile
+  }
+
   block = polynomial.size * tile
   rows = (step + 1) * block
   var found: [Square; 2] = [Square.zero(block), Square.zero(block)]
@@ -141,13 +150,15 @@ simd fn residuals(
 
 // `[column / tile][row]`, with the rows of the second square after those of the first.
 simd fn factors_of(tiling: Tiling, first: Square, second: Square) -> List<List<Factors>> {
+  proved require tiling.moduli.are_loose(first.cells), tiling.moduli.are_loose(second.cells)
+
   block = first.size
   var factors = List.filled_by(block / tile, _ => List.filled(2 * block, tiles.zero_factors))
   for strip, edit of_strip in factors {
     for row, edit of_row in of_strip {
       square = if row < block { first } else { second }
       forms = square.cells[row % block * block + strip * tile..][..tile]
-      var splits: Splits = [[0; lanes.width]; tile]
+      var splits = tiles.zero_splits
       for j in 0..tile { splits[j] = tiling.split(tiling.moduli.reduce(forms[j])) }
       of_row = tiling.factors(splits)
     }
@@ -179,11 +190,12 @@ simd fn advance(
     for strip, of_strip in factors {
       var sums: Tile = [[[0; vector_size]; 4]; tile], added: tiles.Added = proof_only(0)
       lower = if top >= block { current[strip][top - block..][..tile] } else { no_rows[..] }
-      for i in 0..tile { tiles.start_row(edit sums[i], lower[i]) }
+      tiles.start_tile(edit sums, lower)
 
       for at, rows in band {
         invariant added
           == if at == 0 { 0 } else { ((at - 1) % (products_per_fold / tile) + 1) * tile }
+        invariant tiles.is_within(sums, added)
 
         if at > 0 and at % (products_per_fold / tile) == 0 { tiling.fold(edit sums, edit added) }
         tiles.add_tile_product(edit sums, edit added, rows, of_strip[at * tile..][..tile])

@@ -83,6 +83,14 @@ pub spec fn Moduli.is_loose(self, a: Wide) -> Bool {
   every k in 0..width { a[k] < 2 * @primes[k] }
 }
 
+pub spec fn Moduli.are_tight(self, xs: [Lanes]) -> Bool {
+  every at in 0..xs.size { @is_tight(xs[at]) }
+}
+
+pub spec fn Moduli.are_loose(self, xs: [Wide]) -> Bool {
+  every at in 0..xs.size { @is_loose(xs[at]) }
+}
+
 pub spec fn Moduli.is_within(self, multiple: Int, a: Wide) -> Bool {
   every k in 0..width { a[k] <= multiple * @primes[k] }
 }

@@ -12,13 +12,18 @@ import ./halves {
 import ./lanes { Lanes, Moduli, Wide, tile, width }
 
 // A residue that's within 1.07 * 2^27 of zero, as its two digits.
-pub type Split = [Halves; width]
+pub type Split { digits: [Halves; width] }
+  claim every k in 0..width { are_within(@digits[k], 1 << (digit_bits - 1)) }
+
 pub type Splits = [Split; tile]
 
 // Four residues and each of them times 2^14, with their low digits apart from their high ones.
-pub data Factors { low: [Halves; tile * width], high: [Halves; tile * width] }
+pub type Factors { low: [Halves; tile * width], high: [Halves; tile * width] }
+  claim every at in 0..tile * width {
+    are_within(@low[at], largest_digit) and are_within(@high[at], largest_digit)
+  }
 
-pub const zero_splits: Splits = [[0; width]; tile]
+pub const zero_splits: Splits = [Split { digits: [0; width] }; tile]
 pub const zero_factors = Factors { low: [0; tile * width], high: [0; tile * width] }
 
 // Four sums, two to a vector. They're the low and the high sums of the first two, and then of the
@@ -37,22 +42,9 @@ pub type Added = ProofOnly<Size>
 
 // A split's high digit is at most this, and its low digit is at most 2^13.
 const largest_digit = 8765
+const largest_split = largest_digit << digit_bits
 const largest_product = ((1 << (digit_bits - 1)) + largest_digit) * largest_digit
 const largest_folded = 269_000_000
-
-pub spec fn is_split(split: Split) -> Bool {
-  every k in 0..width { are_within(split[k], 1 << (digit_bits - 1)) }
-}
-
-pub spec fn are_split(splits: Splits) -> Bool {
-  every i in 0..tile { is_split(splits[i]) }
-}
-
-pub spec fn Factors.are_small(self) -> Bool {
-  every at in 0..tile * width {
-    are_within(@low[at], largest_digit) and are_within(@high[at], largest_digit)
-  }
-}
 
 spec fn are_within(digits: Halves, largest_low: Int) -> Bool {
   Int(low_of(digits)).abs() <= largest_low and Int(high_of(digits)).abs() <= largest_digit
@@ -71,11 +63,6 @@ pub spec fn is_within(sums: Tile, products: Int) -> Bool {
   every i in 0..tile { row_is_within(sums[i], products) }
 }
 
-pub spec fn are_in_range(splits: [Splits], factors: [Factors]) -> Bool {
-  (every at in 0..splits.size { are_split(splits[at]) })
-    and every at in 0..factors.size { factors[at].are_small() }
-}
-
 // What the tiles need to know about the primes.
 pub type Tiling {
   pub readonly moduli: Moduli,
@@ -86,11 +73,14 @@ pub type Tiling {
   low_of_top: Vector,
   high_of_top: Vector,
 }
+  claim every k in 0..vector_size { @primes[k] == @moduli.primes[k % width] }
   claim every k in 0..vector_size {
     is_top(@low_of_top[k], @high_of_top[k], @moduli.primes[k % width])
   }
 
 pub simd fn Tiling.new(moduli: Moduli) -> Tiling {
+  claim result.moduli == moduli
+
   var primes = halves.zeros, reciprocals = [F32(0); vector_size]
   for k in 0..vector_size {
     primes[k] = i32(moduli.primes[k % width])
@@ -113,50 +103,76 @@ pub simd fn Tiling.new(moduli: Moduli) -> Tiling {
 }
 
 pub inline fn Tiling.split(self, residue: Lanes) -> Split {
-  var digits = halves.nearest_to_zero(@moduli, residue)
-  for k in 0..width { digits[k] = digits_of(digits[k]) }
-  digits
+  proved require @moduli.is_tight(residue)
+
+  nearest = halves.nearest_to_zero(@moduli, residue)
+  var digits: [Halves; width] = [0; width]
+  for k in 0..width { digits[k] = digits_of(nearest[k]) }
+  Split { digits }
 }
 
-inline fn digits_of(n: i32) -> Halves { halves.pack(halves.low_digit(n), halves.high_digit(n)) }
+inline fn digits_of(n: i32) -> Halves {
+  proved require Int(n).abs() <= largest_split
+  claim are_within(result, 1 << (digit_bits - 1))
+
+  halves.pack(halves.low_digit(n), halves.high_digit(n))
+}
 
 inline fn value_of(digits: Halves) -> i32 { low_of(digits) +% (high_of(digits) <<% digit_bits) }
 
-// The result is loose.
 pub inline fn Tiling.residue(self, split: Split) -> Wide {
+  claim @moduli.is_loose(result)
+
   var loose = [u32(0); width]
-  for k in 0..width { loose[k] = u32.wrap(value_of(split[k]) +% @primes[k]) }
+  for k in 0..width {
+    value = u32.wrap(value_of(split.digits[k]))
+    loose[k] = min(value, value +% 2 *% u32.wrap(@primes[k]))
+  }
 
   lanes.widen(loose)
 }
 
 pub inline fn Tiling.splits(self, residues: lanes.Strip) -> Splits {
-  var splits: Splits = [[0; width]; tile]
+  proved require every j in 0..tile { @moduli.is_tight(residues[j]) }
+
+  var splits = zero_splits
   for j in 0..tile { splits[j] = @split(residues[j]) }
   splits
 }
 
 pub inline fn Tiling.factors(self, splits: Splits) -> Factors {
-  var factors = Factors { low: [0; tile * width], high: [0; tile * width] }
+  var low: [Halves; tile * width] = [0; tile * width]
+  var high: [Halves; tile * width] = [0; tile * width]
   for pair in 0..2 {
-    plain = halves.joined(splits[2 * pair], splits[2 * pair + 1])
+    plain = halves.joined(splits[2 * pair].digits, splits[2 * pair + 1].digits)
     var values: Vector = [0; vector_size]
     for k in 0..vector_size { values[k] = value_of(plain[k]) }
     shifted = @reduce_pair([0; vector_size], values)
     for k in 0..vector_size {
-      factors.low[pair * vector_size + k] = halves.pack(plain[k], shifted[k])
+      low[pair * vector_size + k] = halves.pack(plain[k], shifted[k])
     }
 
     for k in 0..vector_size {
-      factors.high[pair * vector_size + k] = halves.pack(high_of(plain[k]), high_of(shifted[k]))
+      high[pair * vector_size + k] = halves.pack(high_of(plain[k]), high_of(shifted[k]))
     }
   }
 
-  factors
+  Factors { low, high }
 }
 
 // Starts the sums at these residues.
-pub inline fn start_row(edit row: Row, splits: Splits) {
+pub inline fn start_tile(edit sums: Tile, rows: [Splits]) {
+  require rows.size == tile
+  claim is_within(sums, 0)
+
+  for i in 0..tile {
+    invariant every done in 0..i { row_is_within(sums[done], 0) }
+
+    start_row(edit sums[i], rows[i])
+  }
+}
+
+inline fn start_row(edit row: Row, splits: Splits) {
   claim row_is_within(row, 0)
 
   for pair in 0..2 {
@@ -164,7 +180,7 @@ pub inline fn start_row(edit row: Row, splits: Splits) {
       every k in 0..vector_size { Int(row[v][k]).abs() <= 1 << 15 }
     }
 
-    both = halves.joined(splits[2 * pair], splits[2 * pair + 1])
+    both = halves.joined(splits[2 * pair].digits, splits[2 * pair + 1].digits)
     var low: Vector = [0; vector_size], high: Vector = [0; vector_size]
     for k in 0..vector_size { low[k] = low_of(both[k]) }
     for k in 0..vector_size { high[k] = high_of(both[k]) }
@@ -175,22 +191,21 @@ pub inline fn start_row(edit row: Row, splits: Splits) {
 
 // Adds the residue times each of the factors.
 inline fn add_multiples(edit row: Row, added: Added, split: Split, factors: Factors) {
-  proved require added < products_per_fold
-  claim if row_is_within(old row, added) and is_split(split) and factors.are_small() {
-    row_is_within(row, added + 1) and every v in 0..4 {
-      every k in 0..vector_size {
-        row[v][k] == (old row)[v][k] + dot(split[k % width], factors.for_sum(v, k))
-      }
+  proved require added < products_per_fold, row_is_within(row, added)
+  claim row_is_within(row, added + 1)
+  claim every v in 0..4 {
+    every k in 0..vector_size {
+      row[v][k] == (old row)[v][k] + dot(split.digits[k % width], factors.for_sum(v, k))
     }
   }
 
   var twice = halves.zeros
-  for k in 0..vector_size { twice[k] = split[k % width] }
+  for k in 0..vector_size { twice[k] = split.digits[k % width] }
   for pair in 0..2 {
     invariant every v in 2 * pair..4 { row[v] == (old row)[v] }
     invariant every v in 0..2 * pair {
       every k in 0..vector_size {
-        is_exact((old row)[v][k] + dot(split[k % width], factors.for_sum(v, k)), row[v][k])
+        is_exact((old row)[v][k] + dot(split.digits[k % width], factors.for_sum(v, k)), row[v][k])
       }
     }
 
@@ -200,12 +215,10 @@ inline fn add_multiples(edit row: Row, added: Added, split: Split, factors: Fact
 
   prove every v in 0..4 {
     every k in 0..vector_size {
-      if is_split(split) and factors.are_small() {
-        dot(split[k % width], factors.for_sum(v, k)).abs() <= largest_product
-      }
+      dot(split.digits[k % width], factors.for_sum(v, k)).abs() <= largest_product
     }
   } by {
-    product_is_small(split[k % width], factors.for_sum(v, k))
+    product_is_small(split.digits[k % width], factors.for_sum(v, k))
   }
 }
 
@@ -286,19 +299,19 @@ inline fn lower_halves(sums: Vector) -> Vector {
 // they end so.
 pub inline fn Tiling.add_products(self, edit totals: Tile, splits: [Splits], factors: [Factors]) {
   require splits.size == factors.size
-  claim if is_within(old totals, 0) { is_within(totals, 0) }
+  proved require is_within(totals, 0)
+  claim is_within(totals, 0)
 
   // These stay in registers only if they're made from a literal, and copied one at a time.
   var sums: Tile = [[[0; vector_size]; 4]; tile]
   copy_tile(edit sums, totals)
 
   for start in 0..splits.size by products_per_fold {
-    invariant if is_within(totals, 0) { is_within(sums, 0) }
+    invariant is_within(sums, 0)
 
     var added: Added = proof_only(0)
     for step in start..min(start + products_per_fold, splits.size) {
-      invariant added == step - start
-      invariant if is_within(totals, 0) and are_in_range(splits, factors) { is_within(sums, added) }
+      invariant added == step - start and is_within(sums, added)
 
       add_step(edit sums, edit added, splits[step], factors[step])
     }
@@ -321,16 +334,12 @@ inline fn copy_tile(edit to: Tile, from: Tile) {
 
 // Adds one product to each sum.
 inline fn add_step(edit sums: Tile, edit added: Added, splits: Splits, factors: Factors) {
-  spec is_in_range = is_within(old sums, old added) and are_split(splits) and factors.are_small()
-  proved require added < products_per_fold
-  claim added == old added + 1
-  claim if is_in_range { is_within(sums, added) }
+  proved require added < products_per_fold, is_within(sums, added)
+  claim added == old added + 1 and is_within(sums, added)
 
   for i in 0..tile {
     invariant every later in i..tile { sums[later] == (old sums)[later] }
-    invariant if is_in_range {
-      every done in 0..i { row_is_within(sums[done], added + 1) }
-    }
+    invariant every done in 0..i { row_is_within(sums[done], added + 1) }
 
     add_multiples(edit sums[i], added, splits[i], factors)
   }
@@ -348,7 +357,7 @@ pub inline fn Tiling.add_products_to(
   require rows.size == tile, splits.size == factors.size
 
   var sums: Tile = [[[0; vector_size]; 4]; tile]
-  for i in 0..tile { start_row(edit sums[i], rows[i]) }
+  start_tile(edit sums, rows)
   @add_products(edit sums, splits, factors)
   for i in 0..tile { rows[i] = @reduce(sums[i]) }
 }
@@ -361,15 +370,11 @@ pub inline fn add_tile_product(
   factors: [Factors],
 ) {
   require rows.size == tile, factors.size == tile
-  proved require added + tile <= products_per_fold
-  claim added == old added + tile
-  claim if is_within(old sums, old added) and are_in_range(rows, factors) { is_within(sums, added) }
+  proved require added + tile <= products_per_fold, is_within(sums, added)
+  claim added == old added + tile and is_within(sums, added)
 
   for step in 0..tile {
-    invariant added == old added + step
-    invariant if is_within(old sums, old added) and are_in_range(rows, factors) {
-      is_within(sums, added)
-    }
+    invariant added == old added + step and is_within(sums, added)
 
     add_step(
       edit sums,
@@ -386,23 +391,41 @@ const rounder = F32(3 << 22)
 // A quotient is below 2^18, so a float finds it to within 1 / 32. The remainder is then small
 // enough that it doesn't matter if the arithmetic for it wraps.
 pub inline fn Tiling.reduce(self, row: Row) -> Splits {
-  var splits = zero_splits
-  for pair in 0..2 {
-    both = @reduce_pair(row[2 * pair], row[2 * pair + 1])
-    for k in 0..width { splits[2 * pair][k] = both[k] }
-    for k in 0..width { splits[2 * pair + 1][k] = both[width + k] }
-  }
+  proved require row_is_within(row, products_per_fold)
 
-  splits
+  (first, second) = (@reduce_pair(row[0], row[1]), @reduce_pair(row[2], row[3]))
+  [split_at(first, 0), split_at(first, width), split_at(second, 0), split_at(second, width)]
+}
+
+inline fn split_at(both: Vector, from: Size) -> Split {
+  require from <= width
+  proved require every k in 0..vector_size { are_within(both[k], 1 << (digit_bits - 1)) }
+
+  var digits: [Halves; width] = [0; width]
+  for k in 0..width { digits[k] = both[from + k] }
+  Split { digits }
 }
 
 inline fn Tiling.reduce_pair(self, low: Vector, high: Vector) -> Vector {
-  var both = halves.zeros
+  proved require every k in 0..vector_size {
+    (Int(high[k]) + (low[k] >> digit_bits)).abs() < 1 << 31
+  }
+
+  claim every k in 0..vector_size { are_within(result[k], 1 << (digit_bits - 1)) }
+
+  var remainders = halves.zeros, both = halves.zeros, is_too_large = false
   for k in 0..vector_size {
     rounded = F32(high[k] +% (low[k] >> digit_bits)).mul_add(@reciprocals[k], rounder)
     quotient = i32.wrap(rounded.bits() -% rounder.bits())
-    both[k] = digits_of(low[k] +% (high[k] <<% digit_bits) -% quotient *% @primes[k])
+    remainders[k] = low[k] +% (high[k] <<% digit_bits) -% quotient *% @primes[k]
   }
 
+  // The prover can't follow a float's rounding this closely, so this is checked as it runs.
+  for k in 0..vector_size {
+    is_too_large |= u32.wrap(remainders[k] +% largest_split) > 2 * largest_split
+  }
+
+  if is_too_large { panic("a float finds each quotient to within 1 / 32") }
+  for k in 0..vector_size { both[k] = digits_of(remainders[k]) }
   both
 }

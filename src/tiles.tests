@@ -58,7 +58,7 @@ test "any sums reduce to a small residue, and fold to the same one" (low: i32, h
 
   reduced = tiling.reduce(sums[0])
   expect tiling.plain(reduced, 1) == expected
-  expect reduced[1].all(n => low_of(n).abs() <= 8192 and high_of(n).abs() <= 8765)
+  expect reduced[1].digits.all(n => low_of(n).abs() <= 8192 and high_of(n).abs() <= 8765)
   start_row(edit sums[1], reduced)
   expect tiling.plain(tiling.reduce(sums[1]), 1) == expected
 
