@@ -103,6 +103,8 @@ simd fn back_substitute(
   negated_inverses: [Square],
   take last: List<Splits>,
 ) -> Polynomial {
+  proved require every square in negated_inverses { tiling.moduli.are_loose(square.cells) }
+
   (moduli, size) = (tiling.moduli, last.size)
   var known = List.filled(size, tiles.zero_factors)
   for t in reverse 0..upper.size {

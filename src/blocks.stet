@@ -1,12 +1,14 @@
 // Arithmetic on the small square matrices that the block method has in place of numbers.
 
-import ./lanes { Lanes, Moduli, Sums, Wide, tile, width }
+import ./lanes { Lanes, Moduli, Sums, Wide, has_at_most_loose, tile, width }
 import ./pivots { Pivots }
 
 // Loose residues, row after row. The size is a whole number of tiles, and at most 16.
-pub data Square { size: Size, cells: List<Wide> }
+pub data Square { size: Side, cells: List<Wide> }
 
-pub fn Square.zero(size: Size) -> Square {
+pub type Side = Int where 0 <= it <= 16
+
+pub fn Square.zero(size: Side) -> Square {
   claim result.size == size and result.cells.size == size * size
   claim every cell in result.cells { cell == [0; width] }
 
@@ -15,7 +17,7 @@ pub fn Square.zero(size: Size) -> Square {
 
 // Returns `plus + a * b`.
 pub simd fn multiply_add(moduli: Moduli, a: Square, b: Square, take plus: Square) -> Square {
-  proved require moduli.are_loose(plus.cells)
+  proved require moduli.are_loose(a.cells), moduli.are_loose(b.cells), moduli.are_loose(plus.cells)
   claim moduli.are_loose(result.cells) and result.size == (old plus).size
 
   size = a.size
@@ -24,19 +26,24 @@ pub simd fn multiply_add(moduli: Moduli, a: Square, b: Square, take plus: Square
     for left in 0..size by tile {
       var sums: [[Sums; tile]; tile] = [[[0; width]; tile]; tile]
       for step in 0..size {
+        invariant every i in 0..tile { all_have_at_most(step, sums[i]) }
+
         of_b = b.cells[step * size + left..][..tile]
         for i in 0..tile {
+          invariant every at in 0..tile { all_have_at_most(step + Int(at < i), sums[at]) }
+
           of_a = copy a.cells[(top + i) * size + step]
-          for j in 0..tile { lanes.add_wide_product(edit sums[i][j], of_a, of_b[j]) }
+          add_multiple(proof_only(moduli), edit sums[i], proof_only(step), of_a, of_b)
         }
       }
 
       for i in 0..tile {
+        invariant moduli.are_loose(plus.cells)
+          and every at in i..tile { all_have_at_most(size, sums[at]) }
+
         edit row = plus.cells[(top + i) * size + left..][..tile]
-        for j in 0..tile {
-          lanes.add_wide_product(edit sums[i][j], row[j], one)
-          row[j] = moduli.loosen(sums[i][j])
-        }
+        add_multiple(proof_only(moduli), edit sums[i], proof_only(size), one, row)
+        for j in 0..tile { row[j] = moduli.loosen(sums[i][j]) }
       }
     }
   }
@@ -44,11 +51,36 @@ pub simd fn multiply_add(moduli: Moduli, a: Square, b: Square, take plus: Square
   plus
 }
 
+spec fn all_have_at_most(products: Int, row: [Sums]) -> Bool {
+  every j in 0..row.size { has_at_most_loose(products, row[j]) }
+}
+
+// Adds a product to each of the sums, which have `added` of them so far.
+inline fn add_multiple(
+  moduli: ProofOnly<Moduli>,
+  edit sums: [Sums],
+  added: ProofOnly<Size>,
+  factor: Wide,
+  terms: [Wide],
+) {
+  require sums.size == terms.size
+  proved require added < lanes.most_loose_products, all_have_at_most(added, sums)
+  proved require every k in 0..width { factor[k] < 1 << 29 }, moduli.are_loose(terms)
+  claim all_have_at_most(added + 1, sums)
+
+  for j in 0..terms.size {
+    invariant every at in 0..sums.size { has_at_most_loose(added + Int(at < j), sums[at]) }
+
+    lanes.add_wide_product(edit sums[j], factor, terms[j])
+  }
+}
+
 // Returns -1 / a and the determinant of `a`, by Gauss and Jordan's elimination. Returns none if `a`
 // is singular in every live lane.
 pub simd fn negated_inverse(moduli: Moduli, a: Square, edit pivots: Pivots) -> (Square, Lanes)? {
-  claim if result is some((inverse, _)) {
-    moduli.are_loose(inverse.cells) and inverse.size == a.size
+  proved require moduli.are_loose(a.cells)
+  claim if result is some((inverse, of_a)) {
+    moduli.are_loose(inverse.cells) and moduli.is_tight(of_a)
   }
 
   // Each row has `a` and then minus the identity. They're sums, which are only reduced when used.
@@ -56,29 +88,38 @@ pub simd fn negated_inverse(moduli: Moduli, a: Square, edit pivots: Pivots) -> (
   one = lanes.widen(moduli.one)
   var rows = List.filled_by(size, _ => List<Sums>.filled(2 * size, [0; width]))
   for i, edit row in rows {
+    invariant every at in 0..rows.size { all_have_at_most(1, rows[at]) }
+
     for j in 0..size { row[j] = lanes.product(a.cells[i * size + j], one) }
     row[size + i] = lanes.product(moduli.minus(one), one)
   }
 
   var pivot_row = List<Wide>.filled(2 * size, [0; width]), determinant = moduli.one
   for step in 0..size {
-    chosen = try pivots.choose(step, size, row => moduli.tighten(moduli.loosen(rows[row][step])))
+    invariant moduli.is_tight(determinant)
+    invariant every row in rows { all_have_at_most(step + 1, row) }
+
+    chosen =
+      try pivots.choose(step, size, row => moduli.nonzero_lanes(moduli.loosen(rows[row][step])))
     rows.swap(step, chosen)
     pivot = moduli.tighten(moduli.loosen(rows[step][step]))
     determinant =
       moduli.multiply(determinant, if chosen == step { pivot } else { moduli.negate(pivot) })
     inverse = lanes.widen(moduli.invert(pivot))
     edit scaled = pivot_row[step + 1..]
-    for j, edit sums in rows[step][step + 1..] {
-      scaled[j] = moduli.times(moduli.loosen(sums), inverse)
-      sums = lanes.product(scaled[j], one)
-    }
-
+    scale_row(moduli, edit rows[step][step + 1..], inverse, edit scaled)
     for i, edit row in rows {
+      invariant every at in 0..rows.size { all_have_at_most(step + 1 + Int(at < i), rows[at]) }
+
       if i == step { continue }
       multiplier = moduli.minus(moduli.loosen(row[step]))
-      edit rest = row[step + 1..][..scaled.size]
-      for j in 0..scaled.size { lanes.add_wide_product(edit rest[j], multiplier, scaled[j]) }
+      add_multiple(
+        proof_only(moduli),
+        edit row[step + 1..],
+        proof_only(step + 1),
+        multiplier,
+        scaled,
+      )
     }
   }
 
@@ -88,4 +129,19 @@ pub simd fn negated_inverse(moduli: Moduli, a: Square, edit pivots: Pivots) -> (
   }
 
   (inverse, determinant)
+}
+
+// Multiplies the sums by the factor, and leaves the same residues in `scaled`.
+inline fn scale_row(moduli: Moduli, edit row: [Sums], factor: Wide, edit scaled: [Wide]) {
+  require row.size == scaled.size
+  proved require moduli.is_loose(factor)
+  claim moduli.are_loose(scaled) and all_have_at_most(1, row)
+
+  one = lanes.widen(moduli.one)
+  for j in 0..row.size {
+    invariant moduli.are_loose(scaled[..j]) and all_have_at_most(1, row[..j])
+
+    scaled[j] = moduli.times(moduli.loosen(row[j]), factor)
+    row[j] = lanes.product(scaled[j], one)
+  }
 }

@@ -4,7 +4,7 @@
 // nearly all of the work is long sums of products, in tiles of four rows by four columns that stay
 // in registers. Only the multipliers are kept from one block of panels to the next.
 
-import ./lanes { Lanes, Moduli, Strip, Sums, products_per_fold, tile, width }
+import ./lanes { Lanes, Moduli, Strip, Sums, has_at_most, products_per_fold, tile, width }
 import ./packed { Packed }
 import ./pivots { Outcome, Pivots }
 import ./reducer { Reducer }
@@ -30,6 +30,20 @@ type Elimination {
   product: Lanes,
 }
 
+spec fn are_tight(moduli: Moduli, strips: [Strip]) -> Bool {
+  every at in 0..strips.size { moduli.is_tight_strip(strips[at]) }
+}
+
+spec fn all_are_tight(moduli: Moduli, lists: [List<Strip>]) -> Bool {
+  every at in 0..lists.size { are_tight(moduli, lists[at]) }
+}
+
+spec fn Elimination.is_tight(self, moduli: Moduli) -> Bool {
+  all_are_tight(moduli, @panels)
+    and all_are_tight(moduli, @multipliers)
+    and moduli.is_tight(@product)
+}
+
 pub fn eliminate(matrix: Packed, moduli: Moduli) -> Outcome {
   reducer = Reducer.for_matrix(matrix, moduli)
   size = matrix.size.round_up(tile)
@@ -43,10 +57,14 @@ pub fn eliminate(matrix: Packed, moduli: Moduli) -> Outcome {
   }
 
   for start in 0..size by block {
+    invariant state.is_tight(moduli)
+
     state.panels.truncate((size - start) / tile)
     state.load_block(matrix, reducer, start)
     apply_steps(moduli, edit state.panels, state.multipliers, 0, start)
     for at in 0..state.panels.size {
+      invariant state.is_tight(moduli)
+
       left = start + at * tile
       apply_steps(moduli, edit state.panels[at..at + 1], state.multipliers, start, left)
       if not state.eliminate_panel(moduli, at, left) {
@@ -59,6 +77,9 @@ pub fn eliminate(matrix: Packed, moduli: Moduli) -> Outcome {
 }
 
 simd fn Elimination.load_block(edit self, matrix: Packed, reducer: Reducer, start: Size) {
+  proved require @is_tight(reducer.moduli)
+  claim @is_tight(reducer.moduli)
+
   for t, of_rows in matrix.bundles {
     for at, edit panel in @panels {
       reducer.reduce(of_rows[start / tile + at], (i, strip) => {
@@ -76,6 +97,9 @@ simd fn apply_steps(
   from: Size,
   to: Size,
 ) {
+  proved require all_are_tight(moduli, panels), all_are_tight(moduli, multipliers)
+  claim all_are_tight(moduli, panels)
+
   for t in from / tile..multipliers.size {
     top = t * tile
     end = min(top, to)
@@ -101,9 +125,15 @@ simd fn apply_steps(
 
 // Returns false if a column has no pivot, so that the determinant is zero in every live lane.
 simd fn Elimination.eliminate_panel(edit self, moduli: Moduli, at: Size, left: Size) -> Bool {
+  proved require @is_tight(moduli)
+  claim @is_tight(moduli)
+
   for j in 0..tile {
+    invariant @is_tight(moduli)
+
     step = left + j
-    chosen = @pivots.choose(step, @order.size, row => @panels[at][row][j]) else return false
+    chosen = @pivots.choose(step, @order.size, row => lanes.nonzero_lanes(@panels[at][row][j]))
+      else return false
     if chosen != step {
       @swap_rows(step, chosen)
       @product = moduli.negate(@product)
@@ -114,6 +144,8 @@ simd fn Elimination.eliminate_panel(edit self, moduli: Moduli, at: Size, left: S
     @product = moduli.multiply(@product, pivot_row[j])
     scale = moduli.negate(moduli.invert(pivot_row[j]))
     for row in step + 1..panel.size {
+      invariant @is_tight(moduli)
+
       multiplier = moduli.multiply(panel[row][j], scale)
       @multipliers[row / tile][step][row % tile] = multiplier
       add_multiple(moduli, edit panel[row], multiplier, pivot_row, j + 1)
@@ -125,6 +157,10 @@ simd fn Elimination.eliminate_panel(edit self, moduli: Moduli, at: Size, left: S
 
 // Swaps the row at this step with a later one.
 fn Elimination.swap_rows(edit self, step: Size, other: Size) {
+  claim every moduli: Moduli {
+    if (old self).is_tight(moduli) { @is_tight(moduli) }
+  }
+
   @positions.swap(@order[step], @order[other])
   @order.swap(step, other)
   for edit panel in @panels { panel.swap(step, other) }
@@ -143,6 +179,9 @@ inline fn add_multiple(
   pivot_row: Strip,
   from: Size,
 ) {
+  proved require moduli.is_tight_strip(row), moduli.is_tight_strip(pivot_row)
+  claim moduli.is_tight_strip(row)
+
   for j in from..tile {
     row[j] = moduli.add(row[j], moduli.multiply(multiplier, pivot_row[j]))
   }
@@ -157,6 +196,10 @@ simd fn add_products(
   pivot_rows: [Strip],
 ) {
   require rows.size == tile, multipliers.size == pivot_rows.size
+  proved require are_tight(moduli, rows),
+    are_tight(moduli, multipliers),
+    are_tight(moduli, pivot_rows)
+  claim are_tight(moduli, rows)
 
   if multipliers.is_empty() { return }
 
@@ -166,7 +209,15 @@ simd fn add_products(
   }
 
   for start in 0..multipliers.size by products_per_fold {
+    invariant every i in 0..tile {
+      every j in 0..tile { moduli.is_folded(sums[i][j]) }
+    }
+
     for step in start..min(start + products_per_fold, multipliers.size) {
+      invariant every i in 0..tile {
+        every j in 0..tile { has_at_most(step - start, sums[i][j]) }
+      }
+
       for i in 0..tile {
         for j in 0..tile {
           lanes.add_product(edit sums[i][j], multipliers[step][i], pivot_rows[step][j])

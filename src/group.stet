@@ -58,6 +58,8 @@ pub inline fn Group.sum(self, share: fn(Size) -> u32) -> Places {
 
 // For each prime of one batch, returns the inverse of the product of all the other primes.
 pub simd fn inverse_cofactors(moduli: Moduli, primes: [Prime], batch: Size) -> Lanes {
+  claim moduli.is_tight(result)
+
   // The primes aren't in Montgomery's form, so each product is short by a factor of 2^32.
   var cofactors = lanes.widen(moduli.power(moduli.radix, primes.size))
 

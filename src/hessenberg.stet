@@ -5,7 +5,7 @@
 // and its columns give that by a recurrence. In this order all of the work is long sums of
 // products.
 
-import ./lanes { Lanes, Moduli, Sums, products_per_fold, tile, width }
+import ./lanes { Lanes, Moduli, Sums, has_at_most, products_per_fold, tile, width }
 import ./packed { Packed }
 import ./pivots { Outcome, Pivots }
 import ./reducer { Reducer }
@@ -32,6 +32,18 @@ type Polynomials {
   scale: Lanes,
 }
 
+spec fn all_are_tight(moduli: Moduli, rows: [List<Lanes>]) -> Bool {
+  every at in 0..rows.size { moduli.are_tight(rows[at]) }
+}
+
+spec fn Elimination.is_tight(self, moduli: Moduli) -> Bool {
+  all_are_tight(moduli, @rows) and moduli.are_tight(@vector) and moduli.are_tight(@sums)
+}
+
+spec fn Polynomials.are_tight(self, moduli: Moduli) -> Bool {
+  all_are_tight(moduli, @coefficients) and moduli.is_tight(@scale)
+}
+
 // The remainders are those of the coefficients of det(xI - A), lowest first.
 pub fn eliminate(matrix: Packed, moduli: Moduli) -> Outcome {
   var state = Elimination {
@@ -43,6 +55,8 @@ pub fn eliminate(matrix: Packed, moduli: Moduli) -> Outcome {
 
   var polynomials = Polynomials { coefficients: [[moduli.one]], block_start: 0, scale: moduli.one }
   for step in 0..matrix.size {
+    invariant state.is_tight(moduli) and polynomials.are_tight(moduli)
+
     state.find_column(moduli, step)
     pivot = state.take_pivot(moduli, step)
     polynomials.push(moduli, state.vector[..step + 1], pivot)
@@ -52,6 +66,8 @@ pub fn eliminate(matrix: Packed, moduli: Moduli) -> Outcome {
 }
 
 simd fn residues(matrix: Packed, moduli: Moduli) -> List<List<Lanes>> {
+  claim all_are_tight(moduli, result)
+
   reducer = Reducer.for_matrix(matrix, moduli)
   padded = matrix.size.round_up(tile)
   var rows = List.filled_by(padded, _ => List.filled(padded, lanes.zero))
@@ -71,6 +87,9 @@ simd fn residues(matrix: Packed, moduli: Moduli) -> List<List<Lanes>> {
 
 // Finds H's column down to the diagonal. Below that, it leaves L's next column, not yet scaled.
 simd fn Elimination.find_column(edit self, moduli: Moduli, step: Size) {
+  proved require @is_tight(moduli)
+  claim @is_tight(moduli)
+
   size = @rows.size
   @vector[step + 1] = moduli.one
   for row in step + 1..size {
@@ -99,6 +118,9 @@ simd fn dot_each(
   vector: [Lanes],
   edit out: [Lanes],
 ) {
+  proved require all_are_tight(moduli, rows), moduli.are_tight(vector), moduli.are_tight(out)
+  claim moduli.are_tight(out)
+
   var top: Size = 0
   while top + 4 <= rows.size {
     end = from + vector.size
@@ -106,7 +128,11 @@ simd fn dot_each(
     (c, d) = (rows[top + 2][from..end], rows[top + 3][from..end])
     var sums: [Sums; 4] = [[0; width]; 4]
     for start in 0..vector.size by products_per_fold {
+      invariant every i in 0..4 { moduli.is_folded(sums[i]) }
+
       for at in start..min(start + products_per_fold, vector.size) {
+        invariant every i in 0..4 { has_at_most(at - start, sums[i]) }
+
         lanes.add_product(edit sums[0], a[at], vector[at])
         lanes.add_product(edit sums[1], b[at], vector[at])
         lanes.add_product(edit sums[2], c[at], vector[at])
@@ -129,8 +155,14 @@ type Pivot { value: Lanes, inverse: Lanes }
 // Brings a pivot to the subdiagonal, and scales L's next column by it. Returns none if there are
 // only zeros below the diagonal.
 simd fn Elimination.take_pivot(edit self, moduli: Moduli, step: Size) -> Pivot? {
+  proved require @is_tight(moduli)
+  claim @is_tight(moduli)
+  claim if result is some(pivot) {
+    moduli.is_tight(pivot.value) and moduli.is_tight(pivot.inverse)
+  }
+
   next = step + 1
-  chosen = try @pivots.choose(next, @rows.size, row => @rows[row][step])
+  chosen = try @pivots.choose(next, @rows.size, row => lanes.nonzero_lanes(@rows[row][step]))
   if chosen != next {
     // Swapping the same two columns keeps the matrix similar.
     @rows.swap(next, chosen)
@@ -149,6 +181,13 @@ simd fn Elimination.take_pivot(edit self, moduli: Moduli, step: Size) -> Pivot? 
 // The next polynomial is x times the last, less each one in the block times its entry of H's
 // column, all divided by the pivot.
 simd fn Polynomials.push(edit self, moduli: Moduli, negated_column: [Lanes], pivot: Pivot?) {
+  proved require @are_tight(moduli), moduli.are_tight(negated_column)
+  proved require if pivot is some(found) {
+    moduli.is_tight(found.value) and moduli.is_tight(found.inverse)
+  }
+
+  claim @are_tight(moduli)
+
   next = negated_column.size
   inverse = pivot?.inverse else moduli.one
   @coefficients.push([])
@@ -168,6 +207,8 @@ simd fn Polynomials.push(edit self, moduli: Moduli, negated_column: [Lanes], piv
 
 // Returns the ordinary remainders of the last polynomial, with 1 as its leading coefficient.
 simd fn Polynomials.last(self, moduli: Moduli) -> List<Lanes> {
+  proved require @are_tight(moduli)
+
   @coefficients.map(
     of_degree => moduli.decode(moduli.multiply(of_degree[of_degree.size - 1], @scale))
   )

@@ -32,6 +32,8 @@ pub simd fn determinant(
   tiling: Tiling,
   edit pivots: Pivots,
 ) -> List<Lanes> {
+  claim tiling.moduli.are_tight(result)
+
   degree = polynomial[0].size - polynomial.size * tile
   interpolate(values_around_zero(polynomial, degree / 2, tiling, edit pivots), tiling.moduli)
 }
@@ -44,6 +46,8 @@ simd fn values_around_zero(
   tiling: Tiling,
   edit pivots: Pivots,
 ) -> List<Lanes> {
+  claim tiling.moduli.are_tight(result)
+
   (moduli, block) = (tiling.moduli, polynomial.size * tile)
   terms = polynomial[0].size / block
   evens = terms.ceil_div(2)
@@ -52,6 +56,8 @@ simd fn values_around_zero(
   var powers = List.filled(terms, tiles.zero_splits)
   var grids = List.filled_by(2 * tile, _ => Grid.zero(block))
   for first in 0..=reach by tile {
+    invariant moduli.are_tight(values) and every grid in grids { moduli.are_loose(grid.cells) }
+
     put_powers(edit powers, first, tiling)
     for at, of_strip in coefficients {
       var even = tiles.zero_tile
@@ -119,6 +125,8 @@ simd fn put_powers(edit powers: [Splits], first: Size, tiling: Tiling) {
 // formula. There have to be fewer values than any prime.
 simd fn interpolate(values: [Lanes], moduli: Moduli) -> List<Lanes> {
   require values.size % 2 == 1
+  proved require moduli.are_tight(values)
+  claim moduli.are_tight(result)
 
   degree = values.size - 1
   var differences = List<Wide>.filled(values.size, [0; width])
@@ -139,11 +147,15 @@ simd fn interpolate(values: [Lanes], moduli: Moduli) -> List<Lanes> {
   var inverse = moduli.invert(factorial)
   one = lanes.widen(moduli.one)
   for order in reverse 0..=degree {
+    invariant moduli.are_loose(differences) and moduli.is_tight(inverse)
+
     point = moduli.add(moduli.encode(u32(order)), moduli.negate(moduli.encode(u32(degree / 2))))
     negated_point = moduli.minus(lanes.widen(point))
     edit terms = differences[order..]
     terms[0] = moduli.times(terms[0], lanes.widen(inverse))
     for at in 0..terms.size - 1 {
+      invariant moduli.are_loose(terms)
+
       terms[at] = moduli.combine(terms[at], one, terms[at + 1], negated_point)
     }
 

@@ -47,6 +47,9 @@ pub simd fn polynomial(matrix: Columns, moduli: Moduli) -> Outcome? {
     else => find_vectors<24>(matrix.columns, moduli, edit cells)
   }
 
+  // The prover can't follow a float's rounding this closely, so this is checked as it runs.
+  if not moduli.finds_loose(cells) { panic("a float's remainder is within its prime of zero") }
+
   first_row = cells.split_off((size - 1) * size)
   var grid = Grid { size: size - 1, columns: size, cells }, pivots = Pivots.new()
   degree = grid.eliminate(moduli, edit pivots).steps + 1
@@ -72,9 +75,13 @@ pub simd fn polynomial(matrix: Columns, moduli: Moduli) -> Outcome? {
 // The vectors of a singular matrix often fall one short, and give all the roots but one. That's
 // what the others lack of the trace.
 simd fn include_last_root(matrix: Columns, moduli: Moduli, edit coefficients: List<Wide>) {
+  proved require moduli.are_loose(coefficients)
+  claim moduli.are_loose(coefficients)
+
   var diagonal = 0.0
   for at, column in matrix.columns { diagonal += column[at] }
-  sum = diagonal.to_int() else panic("the entries are small")
+  sum = diagonal.to_int(-most_rows * entry_limit, most_rows * entry_limit)
+    else panic("the entries are small")
 
   var root = copy coefficients[coefficients.size - 2]
   for k in 0..width { root[k] = root[k] +% moduli.primes[k] +% u64.wrap(sum) }
@@ -136,6 +143,9 @@ inline fn loose(remainders: Floats, primes: Floats) -> Wide {
 
 // Montgomery's trick: the inverse of the pivots' product gives that of each.
 inline fn invert_pivots(grid: Grid, moduli: Moduli, edit inverses: [Wide]) {
+  proved require moduli.are_loose(grid.cells), moduli.are_loose(inverses)
+  claim moduli.are_loose(inverses)
+
   var product = lanes.widen(moduli.one)
   for row, edit before in inverses {
     before = product

@@ -87,6 +87,10 @@ pub spec fn Moduli.are_tight(self, xs: [Lanes]) -> Bool {
   every at in 0..xs.size { @is_tight(xs[at]) }
 }
 
+pub spec fn Moduli.is_tight_strip(self, strip: Strip) -> Bool {
+  every j in 0..tile { @is_tight(strip[j]) }
+}
+
 pub spec fn Moduli.are_loose(self, xs: [Wide]) -> Bool {
   every at in 0..xs.size { @is_loose(xs[at]) }
 }
@@ -103,6 +107,10 @@ pub spec fn Moduli.is_folded(self, sums: Sums) -> Bool {
 // Whether the sums are no larger than folded ones with this many products added.
 pub spec fn has_at_most(products: Int, sums: Sums) -> Bool {
   every k in 0..width { sums[k] < (16 + products) * (1 << 56) }
+}
+
+pub spec fn has_at_most_loose(products: Int, sums: Sums) -> Bool {
+  every k in 0..width { sums[k] <= products * (1 << 58) }
 }
 
 pub spec fn Moduli.is_for(self, batch: [Prime]) -> Bool {
@@ -177,12 +185,12 @@ pub inline fn product(a: Wide, b: Wide) -> Sums {
 }
 
 pub inline fn add_wide_product(edit sums: Sums, a: Wide, b: Wide) {
-  spec is_in_range = every k in 0..width {
-    a[k] < 1 << 32 and b[k] < 1 << 32 and (old sums)[k] + a[k] * b[k] < 1 << 64
+  proved require every k in 0..width {
+    a[k] < 1 << 29 and b[k] < 1 << 29 and sums[k] <= (1 << 64) - (1 << 58)
   }
 
-  claim if is_in_range {
-    every k in 0..width { sums[k] == (old sums)[k] + a[k] * b[k] }
+  claim every k in 0..width {
+    sums[k] == (old sums)[k] + a[k] * b[k] and sums[k] < (old sums)[k] + (1 << 58)
   }
 
   for k in 0..width { sums[k] = sums[k] +% low_half(a[k]) * low_half(b[k]) }
@@ -191,11 +199,9 @@ pub inline fn add_wide_product(edit sums: Sums, a: Wide, b: Wide) {
 // Montgomery's reduction, which divides by 2^32 modulo the prime. The result is below
 // `sums / 2^32 + prime`, so it's loose if the sums are below `prime * 2^32`.
 pub inline fn Moduli.shrink(self, sums: Sums) -> Wide {
-  spec is_in_range = @is_folded(sums)
-  claim if is_in_range { @is_loose(result) }
-  claim if is_in_range {
-    every k in 0..width { @agree(k, result[k], @shrunk(k, sums[k])) }
-  }
+  proved require @is_folded(sums)
+  claim @is_loose(result)
+  claim every k in 0..width { @agree(k, result[k], @shrunk(k, sums[k])) }
 
   var shrunk = copy sums
   multiples = product(sums, @negated_inverses)
@@ -205,9 +211,7 @@ pub inline fn Moduli.shrink(self, sums: Sums) -> Wide {
 
   for k in 0..width { shrunk[k] >>= 32 }
   prove every k in 0..width {
-    if is_in_range {
-      shrunk[k] < 2 * @primes[k] and @agree(k, shrunk[k], @shrunk(k, sums[k]))
-    }
+    shrunk[k] < 2 * @primes[k] and @agree(k, shrunk[k], @shrunk(k, sums[k]))
   } by {
     reduces_a_lane(self, k, sums[k], multiples[k], shrunk[k])
   }
@@ -217,35 +221,44 @@ pub inline fn Moduli.shrink(self, sums: Sums) -> Wide {
 
 // Returns a loose product, if both factors are below four times the prime.
 pub inline fn Moduli.times(self, a: Wide, b: Wide) -> Wide {
-  spec is_in_range = @is_within(4, a) and @is_within(4, b)
-  claim if is_in_range { @is_loose(result) }
-  claim if is_in_range {
-    every k in 0..width { @agree(k, result[k], @shrunk(k, a[k] * b[k])) }
-  }
+  proved require @is_within(4, a) and @is_within(4, b)
+  claim @is_loose(result)
+  claim every k in 0..width { @agree(k, result[k], @shrunk(k, a[k] * b[k])) }
 
   @shrink(product(a, b))
 }
 
 // Returns `a * b + c * d`, for loose residues.
 pub inline fn Moduli.combine(self, a: Wide, b: Wide, c: Wide, d: Wide) -> Wide {
-  spec is_in_range = @is_within(2, a) and @is_within(2, b) and @is_within(2, c) and @is_within(2, d)
-  claim if is_in_range { @is_loose(result) }
-  claim if is_in_range {
-    every k in 0..width { @agree(k, result[k], @shrunk(k, a[k] * b[k] + c[k] * d[k])) }
-  }
+  proved require @is_within(2, a) and @is_within(2, b) and @is_within(2, c) and @is_within(2, d)
+  claim @is_loose(result)
+  claim every k in 0..width { @agree(k, result[k], @shrunk(k, a[k] * b[k] + c[k] * d[k])) }
 
   var sums = product(a, b)
   add_wide_product(edit sums, c, d)
   @shrink(sums)
 }
 
+pub inline fn Moduli.finds_loose(self, xs: [Wide]) -> Bool {
+  claim if result { @are_loose(xs) }
+
+  var largest: Wide = [0; width]
+  for at, x in xs {
+    invariant every done in 0..at {
+      every k in 0..width { xs[done][k] <= largest[k] }
+    }
+
+    for k in 0..width { largest[k] = max(largest[k], x[k]) }
+  }
+
+  every k in 0..width { largest[k] < 2 * @primes[k] }
+}
+
 // Takes a loose residue below its prime.
 pub inline fn Moduli.tighten(self, a: Wide) -> Lanes {
-  spec is_in_range = @is_loose(a)
-  claim if is_in_range { @is_tight(result) }
-  claim if is_in_range {
-    every k in 0..width { @agree(k, result[k], a[k]) }
-  }
+  proved require @is_loose(a)
+  claim @is_tight(result)
+  claim every k in 0..width { @agree(k, result[k], a[k]) }
 
   var tight = zero
   for k in 0..width { tight[k] = u32.wrap(min(a[k], a[k] -% @primes[k])) }
@@ -263,9 +276,12 @@ pub inline fn start_sum(a: Lanes) -> Sums {
 
 // The caller has to `fold` at least once in every `products_per_fold` calls.
 pub inline fn add_product(edit sums: Sums, a: Lanes, b: Lanes) {
-  spec is_in_range = every k in 0..width { (old sums)[k] + a[k] * b[k] < 1 << 64 }
-  claim if is_in_range {
-    every k in 0..width { sums[k] == (old sums)[k] + a[k] * b[k] }
+  proved require every k in 0..width {
+    a[k] < prime_limit and b[k] < prime_limit and sums[k] <= (1 << 64) - (1 << 56)
+  }
+
+  claim every k in 0..width {
+    sums[k] == (old sums)[k] + a[k] * b[k] and sums[k] < (old sums)[k] + (1 << 56)
   }
 
   for k in 0..width { sums[k] = sums[k] +% u64(a[k]) * u64(b[k]) }
@@ -300,31 +316,25 @@ pub inline fn Moduli.loosen(self, sums: Sums) -> Wide {
 
 // The sums have to be just folded, or else of no more than 8 products.
 pub inline fn Moduli.reduce(self, sums: Sums) -> Lanes {
-  spec is_in_range = @is_folded(sums)
-  claim if is_in_range { @is_tight(result) }
-  claim if is_in_range {
-    every k in 0..width { @agree(k, result[k], @shrunk(k, sums[k])) }
-  }
+  proved require @is_folded(sums)
+  claim @is_tight(result)
+  claim every k in 0..width { @agree(k, result[k], @shrunk(k, sums[k])) }
 
   @tighten(@shrink(sums))
 }
 
 pub inline fn Moduli.multiply(self, a: Lanes, b: Lanes) -> Lanes {
-  spec is_in_range = @is_tight(b)
-  claim if is_in_range { @is_tight(result) }
-  claim if is_in_range {
-    every k in 0..width { @agree(k, result[k], @shrunk(k, a[k] * b[k])) }
-  }
+  proved require @is_tight(b)
+  claim @is_tight(result)
+  claim every k in 0..width { @agree(k, result[k], @shrunk(k, a[k] * b[k])) }
 
   @reduce(product(widen(a), widen(b)))
 }
 
 pub inline fn Moduli.add(self, a: Lanes, b: Lanes) -> Lanes {
-  spec is_in_range = @is_tight(a) and @is_tight(b)
-  claim if is_in_range { @is_tight(result) }
-  claim if is_in_range {
-    every k in 0..width { @agree(k, result[k], a[k] + b[k]) }
-  }
+  proved require @is_tight(a) and @is_tight(b)
+  claim @is_tight(result)
+  claim every k in 0..width { @agree(k, result[k], a[k] + b[k]) }
 
   var total: Wide = [0; width]
   for k in 0..width { total[k] = u64(a[k]) + u64(b[k]) }
@@ -333,11 +343,9 @@ pub inline fn Moduli.add(self, a: Lanes, b: Lanes) -> Lanes {
 
 // The second term may be twice the prime.
 pub inline fn Moduli.loose_sum(self, a: Wide, b: Wide) -> Wide {
-  spec is_in_range = @is_loose(a) and @is_within(2, b)
-  claim if is_in_range { @is_loose(result) }
-  claim if is_in_range {
-    every k in 0..width { @agree(k, result[k], a[k] + b[k]) }
-  }
+  proved require @is_loose(a) and @is_within(2, b)
+  claim @is_loose(result)
+  claim every k in 0..width { @agree(k, result[k], a[k] + b[k]) }
 
   var total: Wide = [0; width]
   for k in 0..width {
@@ -349,11 +357,9 @@ pub inline fn Moduli.loose_sum(self, a: Wide, b: Wide) -> Wide {
 
 // The result may be twice the prime, which is still small enough for a factor.
 pub inline fn Moduli.minus(self, a: Wide) -> Wide {
-  spec is_in_range = @is_within(2, a)
-  claim if is_in_range { @is_within(2, result) }
-  claim if is_in_range {
-    every k in 0..width { @agree(k, result[k], -a[k]) }
-  }
+  proved require @is_within(2, a)
+  claim @is_within(2, result)
+  claim every k in 0..width { @agree(k, result[k], -a[k]) }
 
   var negated: Wide = [0; width]
   for k in 0..width { negated[k] = @primes[k] +% @primes[k] -% a[k] }
@@ -361,11 +367,9 @@ pub inline fn Moduli.minus(self, a: Wide) -> Wide {
 }
 
 pub inline fn Moduli.negate(self, a: Lanes) -> Lanes {
-  spec is_in_range = @is_tight(a)
-  claim if is_in_range { @is_tight(result) }
-  claim if is_in_range {
-    every k in 0..width { @agree(k, result[k], -a[k]) }
-  }
+  proved require @is_tight(a)
+  claim @is_tight(result)
+  claim every k in 0..width { @agree(k, result[k], -a[k]) }
 
   var negated: Wide = [0; width]
   for k in 0..width { negated[k] = @primes[k] -% u64(a[k]) }
@@ -375,25 +379,21 @@ pub inline fn Moduli.negate(self, a: Lanes) -> Lanes {
 // Raises each lane to the power `prime - 2`, which by Fermat's little theorem inverts it. A lane
 // that's zero stays zero.
 pub simd fn Moduli.invert(self, a: Lanes) -> Lanes {
-  spec is_in_range = @is_tight(a)
-  claim if is_in_range { @is_tight(result) }
-  claim if is_in_range {
-    every k in 0..width {
-      a[k] == 0 or @agree(k, @shrunk(k, a[k]) * @shrunk(k, result[k]), 1)
-    }
+  proved require @is_tight(a)
+  claim @is_tight(result)
+  claim every k in 0..width {
+    a[k] == 0 or @agree(k, @shrunk(k, a[k]) * @shrunk(k, result[k]), 1)
   }
 
   one = widen(@one)
   var inverse = copy one, square = widen(a), exponents = copy @primes
   for k in 0..width { exponents[k] = exponents[k] -% 2 }
   for bit in 0..prime_bits {
-    invariant if is_in_range { @is_loose(inverse) and @is_loose(square) }
+    invariant @is_loose(inverse) and @is_loose(square)
     invariant every k in 0..width { exponents[k] < 1 << (prime_bits - bit) }
-    invariant if is_in_range {
-      every k in 0..width {
-        raised_to(self, k, inverse[k], square[k], exponents[k])
-          == raised_to(self, k, @one[k], a[k], @primes[k] - 2)
-      }
+    invariant every k in 0..width {
+      raised_to(self, k, inverse[k], square[k], exponents[k])
+        == raised_to(self, k, @one[k], a[k], @primes[k] - 2)
     }
 
     factor = where_odd(exponents, square, one)
@@ -403,9 +403,7 @@ pub simd fn Moduli.invert(self, a: Lanes) -> Lanes {
 
   tight = @tighten(inverse)
   prove every k in 0..width {
-    if is_in_range {
-      a[k] == 0 or @agree(k, @shrunk(k, a[k]) * @shrunk(k, tight[k]), 1)
-    }
+    a[k] == 0 or @agree(k, @shrunk(k, a[k]) * @shrunk(k, tight[k]), 1)
   } by {
     prove exponents[k] == 0
     inverts_a_lane(self, k, a[k], inverse[k], square[k], tight[k])
@@ -415,23 +413,18 @@ pub simd fn Moduli.invert(self, a: Lanes) -> Lanes {
 }
 
 pub simd fn Moduli.power(self, a: Lanes, exponent: Size) -> Lanes {
-  spec is_in_range = @is_tight(a)
-  claim if is_in_range { @is_tight(result) }
-  claim if is_in_range {
-    every k in 0..width {
-      @agree(k, @shrunk(k, result[k]), @shrunk(k, a[k]).power(exponent))
-    }
+  proved require @is_tight(a)
+  claim @is_tight(result)
+  claim every k in 0..width {
+    @agree(k, @shrunk(k, result[k]), @shrunk(k, a[k]).power(exponent))
   }
 
   one = widen(@one)
   var raised = copy one, square = widen(a), left = u64(exponent)
   while left > 0 {
-    invariant if is_in_range { @is_loose(raised) and @is_loose(square) }
-    invariant if is_in_range {
-      every k in 0..width {
-        raised_to(self, k, raised[k], square[k], left)
-          == raised_to(self, k, @one[k], a[k], exponent)
-      }
+    invariant @is_loose(raised) and @is_loose(square)
+    invariant every k in 0..width {
+      raised_to(self, k, raised[k], square[k], left) == raised_to(self, k, @one[k], a[k], exponent)
     }
 
     factor = where_odd([left; width], square, one)
@@ -441,9 +434,7 @@ pub simd fn Moduli.power(self, a: Lanes, exponent: Size) -> Lanes {
 
   tight = @tighten(raised)
   prove every k in 0..width {
-    if is_in_range {
-      @agree(k, @shrunk(k, tight[k]), @shrunk(k, a[k]).power(exponent))
-    }
+    @agree(k, @shrunk(k, tight[k]), @shrunk(k, a[k]).power(exponent))
   } by {
     raises_a_lane(self, k, a[k], exponent, raised[k], square[k], tight[k])
   }
@@ -472,26 +463,22 @@ inline fn Moduli.raise_further(
   factor: Wide,
   left: ProofOnly<Wide>,
 ) -> (Wide, Wide) {
-  spec is_in_range = @is_loose(raised)
+  proved require @is_loose(raised)
     and @is_loose(square)
     and (every k in 0..width {
       factor[k] == if left[k] % 2 == 1 { square[k] } else { @one[k] }
     })
 
-  claim if is_in_range { @is_loose(result.0) and @is_loose(result.1) }
-  claim if is_in_range {
-    every k in 0..width {
-      raised_to(self, k, result.0[k], result.1[k], left[k] / 2)
-        == raised_to(self, k, raised[k], square[k], left[k])
-    }
+  claim @is_loose(result.0) and @is_loose(result.1)
+  claim every k in 0..width {
+    raised_to(self, k, result.0[k], result.1[k], left[k] / 2)
+      == raised_to(self, k, raised[k], square[k], left[k])
   }
 
   (next_square, next) = (@times(square, square), @times(raised, factor))
   prove every k in 0..width {
-    if is_in_range {
-      raised_to(self, k, next[k], next_square[k], left[k] / 2)
-        == raised_to(self, k, raised[k], square[k], left[k])
-    }
+    raised_to(self, k, next[k], next_square[k], left[k] / 2)
+      == raised_to(self, k, raised[k], square[k], left[k])
   } by {
     squaring_keeps_lane(self, k, raised[k], square[k], factor[k], left[k], next[k], next_square[k])
   }
@@ -528,17 +515,45 @@ pub inline fn nonzero_lanes(a: Lanes) -> LaneSet {
   lanes
 }
 
-// Returns the sum of `count` products, each of the pair that `factors` gives for its position.
-pub inline fn Moduli.sum_of_products(
-  self,
-  count: Size,
-  factors: fn(Size) -> (Lanes, Lanes),
-) -> Lanes {
+// The same for loose residues, in which the prime is zero too.
+pub inline fn Moduli.nonzero_lanes(self, a: Wide) -> LaneSet {
+  claim every k in 0..width { has_lane(result, k) == (a[k] != 0 and a[k] != @primes[k]) }
+
+  var tight = zero
+  for k in 0..width { tight[k] = u32(a[k] != 0 and a[k] != @primes[k]) }
+  nonzero_lanes(tight)
+}
+
+// The sum of the first `count` products in lane k.
+pub spec fn exact_dot(xs: [Lanes], ys: [Lanes], k: Lane, count: Int) -> Int {
+  require count <= min(xs.size, ys.size)
+  decreases max(count, 0)
+
+  if count <= 0 {
+    0
+  } else {
+    exact_dot(xs, ys, k, count - 1) + xs[count - 1][k] * ys[count - 1][k]
+  }
+}
+
+pub inline fn Moduli.dot(self, xs: [Lanes], ys: [Lanes]) -> Lanes {
+  require xs.size == ys.size
+  proved require @are_tight(xs), @are_tight(ys)
+  claim @is_tight(result)
+  claim every k in 0..width {
+    @agree(k, result[k], @shrunk(k, exact_dot(xs, ys, k, xs.size)))
+  }
+
   var sums: Sums = [0; width]
-  for start in 0..count by products_per_fold {
-    for at in start..min(start + products_per_fold, count) {
-      (a, b) = factors(at)
-      add_product(edit sums, a, b)
+  for start in 0..xs.size by products_per_fold {
+    invariant @is_folded(sums)
+    invariant every k in 0..width { @agree(k, sums[k], exact_dot(xs, ys, k, start)) }
+
+    for at in start..min(start + products_per_fold, xs.size) {
+      invariant has_at_most(at - start, sums)
+      invariant every k in 0..width { @agree(k, sums[k], exact_dot(xs, ys, k, at)) }
+
+      add_product(edit sums, xs[at], ys[at])
     }
 
     @fold(edit sums)
@@ -547,20 +562,21 @@ pub inline fn Moduli.sum_of_products(
   @reduce(sums)
 }
 
-pub inline fn Moduli.dot(self, xs: [Lanes], ys: [Lanes]) -> Lanes {
-  require xs.size == ys.size
-
-  @sum_of_products(xs.size, at => (xs[at], ys[at]))
-}
-
 // A sum has room for this many products of loose residues.
-const most_loose_products = 63
+pub const most_loose_products = 63
 
 pub inline fn Moduli.loose_dot(self, xs: [Wide], ys: [Wide]) -> Wide {
   require xs.size == ys.size, xs.size <= most_loose_products
+  proved require @are_loose(xs), @are_loose(ys)
+  claim @is_loose(result)
 
   // The newest of the terms is usually the first, so it's added last.
   var sums: Sums = [0; width]
-  for at in reverse 0..xs.size { add_wide_product(edit sums, xs[at], ys[at]) }
+  for at in reverse 0..xs.size {
+    invariant has_at_most_loose(xs.size - at, sums)
+
+    add_wide_product(edit sums, xs[at], ys[at])
+  }
+
   @loosen(sums)
 }

@@ -15,20 +15,26 @@ pub type Pivots { pub readonly live: LaneSet = lanes.all_lanes }
 pub fn Pivots.new() -> Pivots { Pivots {} }
 
 // Returns the first row in `from..to` whose entry isn't zero in every live lane, and sets aside the
-// lanes in which it is. Returns none if the live lanes have only zeros.
-pub inline fn Pivots.choose(edit self, from: Size, to: Size, entry: fn(Size) -> Lanes) -> Size? {
+// lanes in which it is. Returns none if the live lanes have only zeros. `nonzero` gives the lanes
+// in which a row's entry isn't zero.
+pub inline fn Pivots.choose(
+  edit self,
+  from: Size,
+  to: Size,
+  nonzero: fn(Size) -> LaneSet,
+) -> Size? {
   spec end = result else to
   claim if result is some(row) { from <= row < to }
   claim every row in from..end {
-    every k in 0..width { not has_lane(old @live, k) or entry(row)[k] == 0 }
+    every k in 0..width { not (has_lane(old @live, k) and has_lane(nonzero(row), k)) }
   }
 
   claim every k in 0..width {
-    has_lane(@live, k) == (has_lane(old @live, k) and (result is none or entry(end)[k] != 0))
+    has_lane(@live, k) == (has_lane(old @live, k) and (result is none or has_lane(nonzero(end), k)))
   }
 
   for row in from..to {
-    can_follow = @live & lanes.nonzero_lanes(entry(row))
+    can_follow = @live & nonzero(row)
     if can_follow != 0 {
       @live = can_follow
       return row

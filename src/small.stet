@@ -11,6 +11,7 @@ pub const most_rows = 24
 
 // A small matrix whose entries are all below every prime, row after row.
 pub type Entries { size: Size, values: List<Int> }
+  claim every value in @values { -base < value < base }
 
 pub fn Entries.of(matrix: Matrix) -> Entries? {
   size = matrix.size()
@@ -49,6 +50,9 @@ pub simd fn determinant(entries: Entries, moduli: Moduli) -> Outcome {
 
 // Both the cells and the result are ordinary remainders. The cells are used up.
 pub simd fn Grid.determinant(edit self, moduli: Moduli, edit pivots: Pivots) -> Lanes {
+  proved require moduli.are_loose(@cells)
+  claim moduli.are_loose(@cells) and moduli.is_tight(result)
+
   size = @size
   Progress { steps, swaps } = @eliminate(moduli, edit pivots)
   if steps < size { return lanes.zero }
@@ -80,6 +84,9 @@ pub data Progress { steps: Size, swaps: Size }
 // Leaves a triangular system on and above the diagonal, as far as the first column with no pivot.
 // It takes two columns at once, which halves the reductions.
 pub simd fn Grid.eliminate(edit self, moduli: Moduli, edit pivots: Pivots) -> Progress {
+  proved require moduli.are_loose(@cells)
+  claim moduli.are_loose(@cells)
+
   (size, columns) = (@size, @columns)
   var swaps: Size = 0
   for top in 0..size by 2 {
@@ -109,7 +116,11 @@ pub simd fn Grid.eliminate(edit self, moduli: Moduli, edit pivots: Pivots) -> Pr
 
 // Brings a pivot to the diagonal, and returns the number of swaps that it took.
 inline fn Grid.take_pivot(edit self, moduli: Moduli, edit pivots: Pivots, step: Size) -> Size? {
-  chosen = try pivots.choose(step, @size, row => moduli.tighten(@cells[row * @columns + step]))
+  proved require moduli.are_loose(@cells)
+  claim moduli.are_loose(@cells)
+
+  chosen =
+    try pivots.choose(step, @size, row => moduli.nonzero_lanes(@cells[row * @columns + step]))
   if chosen == step { return 0 }
 
   for column in 0..@columns {
@@ -129,20 +140,28 @@ inline fn apply_pair(
   columns: Size,
 ) {
   require 2 <= first_row.size <= columns, second_row.size == first_row.size
+  proved require moduli.are_loose(first_row), moduli.are_loose(second_row), moduli.are_loose(below)
+  claim moduli.are_loose(second_row) and moduli.are_loose(below)
 
   (first, second) = (first_row[0], copy second_row[1])
   under_first = moduli.minus(second_row[0])
   for j in 2..first_row.size {
+    invariant moduli.are_loose(second_row)
+
     second_row[j] = moduli.combine(first, second_row[j], under_first, first_row[j])
   }
 
   both = moduli.times(first, second)
   negated_second = moduli.minus(second)
   for end in columns..=below.size by columns {
+    invariant moduli.are_loose(below)
+
     edit row = below[end - first_row.size..][..first_row.size]
     of_first = moduli.times(row[0], negated_second)
     of_second = moduli.minus(row[1])
     for j in 2..first_row.size {
+      invariant moduli.are_loose(row)
+
       // Three products of loose residues are below 12 / 16 of the prime times 2^32.
       var sums = lanes.product(both, row[j])
       lanes.add_wide_product(edit sums, of_first, first_row[j])

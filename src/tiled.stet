@@ -22,7 +22,13 @@ pub type Elimination {
   pivot_rows: List<Factors>,
 }
 
+pub spec fn Elimination.is_in_range(self, moduli: Moduli) -> Bool {
+  moduli.is_tight(@product) and every square in @negated_inverses { moduli.are_loose(square.cells) }
+}
+
 pub fn Elimination.new(size: Size, moduli: Moduli) -> Elimination {
+  claim result.is_in_range(moduli)
+
   Elimination {
     multipliers: List.filled_by(size / tile, t => List.filled(t * tile, tiles.zero_splits)),
     negated_inverses: [],
@@ -34,6 +40,8 @@ pub fn Elimination.new(size: Size, moduli: Moduli) -> Elimination {
 
 // Applies the steps so far to a strip of columns.
 pub simd fn Elimination.apply(edit self, tiling: Tiling, edit strip: [Splits]) {
+  claim @product == old @product and @negated_inverses == old @negated_inverses
+
   steps = @negated_inverses.size * tile
   for t, of_rows in @multipliers {
     edit rows = strip[t * tile..][..tile]
@@ -48,6 +56,9 @@ pub simd fn Elimination.apply(edit self, tiling: Tiling, edit strip: [Splits]) {
 // Takes the next pivot from a strip that has had the steps so far. Returns false if it's singular
 // in every live lane.
 pub simd fn Elimination.take_pivot(edit self, tiling: Tiling, strip: [Splits]) -> Bool {
+  proved require @is_in_range(tiling.moduli)
+  claim @is_in_range(tiling.moduli)
+
   (moduli, top) = (tiling.moduli, @negated_inverses.size * tile)
   (inverse, of_pivot) = blocks.negated_inverse(
     moduli,
@@ -82,6 +93,8 @@ pub simd fn Elimination.take_pivot(edit self, tiling: Tiling, strip: [Splits]) -
 }
 
 pub inline fn square_of(tiling: Tiling, rows: [Splits]) -> Square {
+  claim tiling.moduli.are_loose(result.cells)
+
   var square = Square.zero(tile)
   for at, edit cell in square.cells { cell = tiling.residue(rows[at / tile][at % tile]) }
   square
