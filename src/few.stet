@@ -6,7 +6,7 @@ import ./group { Group, limb_count }
 import ./integer { Integer }
 import ./lanes { Lanes, Moduli, width }
 import ./natural { Limb, Natural, base }
-import ./primes { Prime, are_prime }
+import ./primes { Prime, are_prime, goes_down }
 
 // The sum of shares times cofactors then leaves its last place free.
 const most_primes = 14
@@ -27,11 +27,20 @@ pub type Basis {
   // The ten's complement of the product.
   negated_product: group.Places,
 }
+  claim @group.cofactors.size == @primes.size and 1 <= @primes.size <= most_primes
+  claim every at in 0..@primes.size {
+    every k in 0..limb_count { @group.cofactors[at][k] < 1 << 32 }
+  }
+  claim @inverse_cofactors.size == @primes.size.ceil_div(width)
+  claim every at in 0..@inverse_cofactors.size {
+    group.invert_cofactors(@inverse_cofactors[at], @primes, at)
+  }
 
 const bases: List<Basis> = List.filled_by(most_primes, at => Basis.new(primes.first(at + 1)))
 
 fn Basis.new(chosen: [Prime]) -> Basis {
-  proved require are_prime(chosen)
+  require 1 <= chosen.size <= most_primes
+  proved require are_prime(chosen), goes_down(chosen)
 
   var of_primes = Group.new(chosen)
   for at, prime in chosen {
@@ -68,14 +77,14 @@ pub simd fn from_remainders(
     moduli_of(chosen.first_items(width)),
     moduli_of(chosen[(chosen.size - 1) / width * width..]),
   ]
-  var numbers = List<Integer>(), shares = [lanes.zero; 2], limbs = [u32(0); limb_count]
+  var numbers = List<Integer>(), shares: group.Shares = [0; 2 * width], limbs = [u32(0); limb_count]
   numbers.reserve(count)
   for i in 0..count {
     for at, inverses in basis.inverse_cofactors {
-      shares[at] = moduli[at].multiply(remainders[at][i], inverses)
+      shares[at * width..][..width].copy_from(moduli[at].multiply(remainders[at][i], inverses))
     }
 
-    places = basis.group.sum(at => shares[at / width][at % width])
+    places = basis.group.sum(shares)
     rounded = places[fraction_place] + (1 << (fraction_bits - 1))
     quotient = rounded >> fraction_bits
     if (rounded + fraction_error) >> fraction_bits != quotient { return none }

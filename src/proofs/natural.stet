@@ -35,6 +35,15 @@ proof fn one_limb_differs(a: [Limb], b: [Limb], at: Int) {
   if at < top { one_limb_differs(a[..top], b[..top], at) } else { prove a[..top] == b[..top] }
 }
 
+pub proof fn one_sum_differs(a: [u64], b: [u64], at: Int) {
+  require a.size == b.size, 0 <= at < a.size, every i in 0..a.size { i == at or a[i] == b[i] }
+  decreases a.size
+  claim total_of(a) == total_of(b) + (a[at] - b[at]) * place(at)
+
+  top = a.size - 1
+  if at < top { one_sum_differs(a[..top], b[..top], at) } else { prove a[..top] == b[..top] }
+}
+
 proof fn value_of_parts(limbs: [Limb], at: Int) {
   require 0 <= at <= limbs.size
   decreases limbs.size
