@@ -143,6 +143,7 @@ pub inline fn Group.sum(self, shares: Shares) -> Places {
 
   claim every k in 0..limb_count {
     result[k] == column(@cofactors, shares[..@cofactors.size], k, @cofactors.size)
+      and result[k] <= most_primes * (1 << 60)
   }
 
   var sums: Places = [0; limb_count]
@@ -174,10 +175,9 @@ pub spec fn are_of_batch(moduli: Moduli, primes: [Prime], batch: Int) -> Bool {
 }
 
 pub spec fn invert_cofactors(inverses: Lanes, primes: [Prime], batch: Int) -> Bool {
-  every k in 0..width {
-    if 0 <= batch * width + k < primes.size {
-      inverts_cofactor(inverses[k], primes, primes[batch * width + k])
-    }
+  0 <= batch * width < primes.size and every k in 0..width {
+    own = primes[batch * width + if batch * width + k < primes.size { k } else { 0 }]
+    inverses[k] < own and inverts_cofactor(inverses[k], primes, own)
   }
 }
 
@@ -188,7 +188,7 @@ pub spec fn inverts_cofactor(form: Int, primes: [Prime], own: Int) -> Bool {
 // For each prime of one batch, returns the inverse of the product of all the other primes.
 pub simd fn inverse_cofactors(moduli: Moduli, primes: [Prime], batch: Size) -> Lanes {
   proved require are_prime(primes), goes_down(primes), are_of_batch(moduli, primes, batch)
-  claim moduli.is_tight(result) and invert_cofactors(result, primes, batch)
+  claim invert_cofactors(result, primes, batch)
 
   // The primes aren't in Montgomery's form, so each product is short by a factor of 2^32.
   scale = lanes.widen(moduli.power(moduli.radix, primes.size))
@@ -225,9 +225,7 @@ pub inline fn shares_of_batch(
   primes: ProofOnly<List<Prime>>,
   batch: ProofOnly<Size>,
 ) -> Lanes {
-  proved require are_of_batch(moduli, primes, batch),
-    moduli.is_tight(inverses),
-    invert_cofactors(inverses, primes, batch)
+  proved require are_of_batch(moduli, primes, batch), invert_cofactors(inverses, primes, batch)
   claim are_batch_shares(result, remainders, primes, batch)
 
   found = moduli.multiply(remainders, inverses)

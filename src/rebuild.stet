@@ -28,6 +28,7 @@ pub fn from_remainders(
 ) -> List<Integer> {
   require remainders.size == chosen.primes.size.ceil_div(width)
   require remainders.all(of_batch => of_batch.size == count)
+  claim group.are_rebuilt(result, chosen.primes, old remainders, count)
 
   few.from_remainders(chosen.primes, remainders, count) else from_any(chosen, remainders, count)
 }

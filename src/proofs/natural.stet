@@ -44,6 +44,17 @@ pub proof fn one_sum_differs(a: [u64], b: [u64], at: Int) {
   if at < top { one_sum_differs(a[..top], b[..top], at) } else { prove a[..top] == b[..top] }
 }
 
+pub proof fn top_places_are_zero(sums: [u64], size: Int) {
+  require 0 <= size <= sums.size, total_of(sums) < place(size)
+  decreases sums.size
+  claim total_of(sums[..size]) == total_of(sums)
+
+  if size == sums.size { return }
+  places_grow(size, sums.size - 1)
+  prove sums[sums.size - 1] == 0
+  top_places_are_zero(sums[..sums.size - 1], size)
+}
+
 proof fn value_of_parts(limbs: [Limb], at: Int) {
   require 0 <= at <= limbs.size
   decreases limbs.size
