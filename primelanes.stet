@@ -5,14 +5,16 @@
 
 pub module
 
-import ./src/batch { Finished }
+import ./src/batch { Finished, are_right }
 import ./src/bound as bounds
-import ./src/estimate { Estimate }
+import ./src/group
 import ./src/integer
 import ./src/matrix as matrices
 import ./src/meaning
 import ./src/methods
-import ./src/primes { Prime }
+import ./src/modular { congruent }
+import ./src/primes { Chosen, Prime, is_just_enough, product_of }
+import ./src/proofs/chinese
 import ./src/rebuild
 
 // An integer of any size. Make one with `Integer.of` or `Integer.parse`.
@@ -32,10 +34,28 @@ pub data Answer<T> { value: T, primes_needed: Size, primes_set_aside: Size }
 pub fn determinant(matrix: Matrix) -> Answer<Integer> fails OutOfPrimes {
   claim if succeeds { rebuild.from_remainders returned _ }
   claim before rebuild.from_remainders(chosen, _, _) {
-    primes.product_of(chosen.primes) > 2 * meaning.determinant(matrix).abs()
+    product_of(chosen.primes) > 2 * meaning.determinant(matrix).abs()
   }
 
-  var found = solve(matrix, bounds.of_determinant(matrix), 1, methods.determinant)
+  // Every prime is finished and counted, and if those lanes are right, so is the answer.
+  claim if succeeds {
+    any methods.determinant(given, used) returned finished {
+      given == matrix
+        and is_just_enough(used, bounds.of_determinant(matrix).value())
+        and reports(result.primes_needed, result.primes_set_aside, used, finished)
+        and (not are_right(finished.sources, [meaning.determinant(matrix)])
+          or result.value.value() == meaning.determinant(matrix))
+    }
+  }
+
+  chosen = primes.enough_for(bounds.of_determinant(matrix))
+  finished = methods.determinant(matrix, chosen.primes)
+  var found = rebuilt(
+    chosen,
+    finished,
+    1,
+    proof_only(meaning.Numbers { values: [meaning.determinant(matrix)] }),
+  )
   Answer {
     value: found.value.swap_remove(0),
     primes_needed: found.primes_needed,
@@ -49,30 +69,70 @@ pub fn characteristic_polynomial(matrix: Matrix) -> Answer<List<Integer>> fails 
   claim if succeeds { rebuild.from_remainders returned _ }
   claim before rebuild.from_remainders(chosen, _, _) {
     every degree: Int {
-      primes.product_of(chosen.primes) > 2 * meaning.coefficient(matrix, degree).abs()
+      product_of(chosen.primes) > 2 * meaning.coefficient(matrix, degree).abs()
     }
   }
 
-  solve(
-    matrix,
-    bounds.of_coefficients(matrix),
+  // Every prime is finished and counted, and if those lanes are right, so is the answer.
+  claim if succeeds {
+    any methods.characteristic_polynomial(given, used) returned finished {
+      given == matrix
+        and is_just_enough(used, bounds.of_coefficients(matrix).value())
+        and reports(result.primes_needed, result.primes_set_aside, used, finished)
+        and (not are_right(finished.sources, meaning.coefficients(matrix))
+          or are_exactly(result.value, meaning.coefficients(matrix)))
+    }
+  }
+
+  chosen = primes.enough_for(bounds.of_coefficients(matrix))
+  finished = methods.characteristic_polynomial(matrix, chosen.primes)
+  rebuilt(
+    chosen,
+    finished,
     matrix.size() + 1,
-    methods.characteristic_polynomial,
+    proof_only(meaning.Numbers { values: meaning.coefficients(matrix) }),
   )
 }
 
-// Returns the `count` numbers whose remainders `eliminate` finds, if none exceeds the bound.
-fn solve(
-  matrix: Matrix,
-  bound: Estimate,
+spec fn reports(needed: Int, set_aside: Int, used: [Prime], finished: Finished) -> Bool {
+  finished.covers(used)
+    and primes.goes_down(used)
+    and needed == used.size
+    and set_aside == finished.set_aside
+    and set_aside <= needed
+}
+
+spec fn are_exactly(found: [Integer], wanted: [Int]) -> Bool {
+  found.size == wanted.size and every i in 0..found.size { found[i].value() == wanted[i] }
+}
+
+fn rebuilt(
+  chosen: Chosen,
+  take finished: Finished,
   count: Size,
-  eliminate: fn(Matrix, [Prime]) -> Finished,
-) -> Answer<List<Integer>> fails OutOfPrimes {
-  chosen = primes.enough_for(bound)
-  Finished { remainders, set_aside, .. } = eliminate(matrix, chosen.primes)
-  Answer {
-    value: rebuild.from_remainders(chosen, remainders, count),
-    primes_needed: chosen.primes.size,
-    primes_set_aside: set_aside,
+  wanted: ProofOnly<meaning.Numbers>,
+) -> Answer<List<Integer>> {
+  spec sources = (old finished).sources
+  proved require finished.covers(chosen.primes), wanted.values.size == count
+  proved require every n in wanted.values { 2 * n.abs() < product_of(chosen.primes) }
+  claim reports(result.primes_needed, result.primes_set_aside, chosen.primes, old finished)
+  claim result.value.size == count
+    and (not are_right(sources, wanted.values) or are_exactly(result.value, wanted.values))
+
+  Finished { remainders, set_aside, .. } = take finished
+  value = rebuild.from_remainders(chosen, remainders, count)
+  prove every i in 0..count {
+    if are_right(sources, wanted.values) { value[i].value() == wanted.values[i] }
+  } by {
+    prove every at in 0..chosen.primes.size {
+      congruent(value[i].value(), wanted.values[i], chosen.primes[at])
+    } by {
+      prove group.cell((old finished).remainders, i, at)
+        == sources[at].outcome.remainders[i][sources[at].lane]
+    }
+
+    chinese.remainders_decide(chosen.primes, value[i].value(), wanted.values[i])
   }
+
+  Answer { value, primes_needed: chosen.primes.size, primes_set_aside: set_aside }
 }

@@ -36,6 +36,13 @@ pub spec fn Finished.covers(self, primes: [Prime]) -> Bool {
     }
 }
 
+// Whether each lane that finished a prime found the remainders of these numbers.
+pub spec fn are_right(sources: [Source], numbers: [Int]) -> Bool {
+  every source in sources {
+    source.outcome.is_right_in(source.lane, source.moduli, numbers)
+  }
+}
+
 pub fn finish_on_all_cores<E>(
   primes: [Prime],
   eliminate: pure fn(Moduli) -> Outcome fails E,

@@ -9,6 +9,14 @@ pub spec fn coefficient(matrix: Matrix, degree: Int) -> Int {
   coefficient_of(Pencil.characteristic(matrix), degree)
 }
 
+// Numbers of any size.
+pub spec data Numbers { values: List<Int> }
+
+// All the coefficients, lowest first.
+pub spec fn coefficients(matrix: Matrix) -> [Int] {
+  range_list(0, matrix.rows.size + 1).map(degree => coefficient(matrix, degree))
+}
+
 // A or xI - A, or the transpose of one. Each entry is a constant plus a slope times x.
 pub spec data Pencil { matrix: Matrix, is_characteristic: Bool, is_transposed: Bool }
 

@@ -1,12 +1,19 @@
 // All lanes take their pivot from the same row, so that they can share each step. A lane in which
 // that entry is zero can't follow, and is set aside.
 
-import ./lanes { Lane, Lanes, LaneSet, has_lane, width }
+import ./lanes { Lane, Lanes, LaneSet, Moduli, has_lane, width }
+import ./modular { congruent }
 
 // An answer's remainders. Those in a lane that was set aside mean nothing.
 pub data Outcome { remainders: List<Lanes>, set_aside: LaneSet }
 
 pub fn Outcome.has_set_aside(self, lane: Lane) -> Bool { (@set_aside >> lane) & 1 == 1 }
+
+// Whether lane k has the remainders of these numbers.
+pub spec fn Outcome.is_right_in(self, k: Lane, moduli: Moduli, numbers: [Int]) -> Bool {
+  @remainders.size == numbers.size
+    and every i in 0..numbers.size { congruent(@remainders[i][k], numbers[i], moduli.primes[k]) }
+}
 
 // There's always a live lane, so each elimination finishes at least one prime.
 pub type Pivots { pub readonly live: LaneSet = lanes.all_lanes }
