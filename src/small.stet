@@ -1,10 +1,15 @@
 // Elimination for small matrices, in which inverting each pivot would take longer than all the
 // rest. It multiplies the other rows by the pivots instead, and inverts only once, at the end.
 
-import ./lanes { Lanes, Moduli, Wide, width }
+part proofs/small
+
+import ./lanes { Lane, Lanes, LaneSet, Moduli, Wide, has_lane, is_unit, width }
 import ./matrix { Matrix }
+import ./meaning { alternated }
+import ./modular { congruent }
 import ./natural { base }
 import ./pivots { Outcome, Pivots }
+import ./proofs/rows { Row, item }
 
 // A matrix of this size fills the fastest cache.
 pub const most_rows = 24
@@ -84,89 +89,418 @@ pub data Progress { steps: Size, swaps: Size }
 // Leaves a triangular system on and above the diagonal, as far as the first column with no pivot.
 // It takes two columns at once, which halves the reductions.
 pub simd fn Grid.eliminate(edit self, moduli: Moduli, edit pivots: Pivots) -> Progress {
+  require @size <= @columns, @cells.size == @size * @columns
   proved require moduli.are_loose(@cells)
-  claim moduli.are_loose(@cells)
+  claim moduli.are_loose(@cells) and @has_shape_of(old self)
+  claim if result.steps < @size {
+    (old self).is_singular(moduli, pivots.live)
+  } else {
+    @has_reached(old self, moduli, pivots.live, @size, result.swaps)
+  }
 
-  (size, columns) = (@size, @columns)
+  spec first = self
   var swaps: Size = 0
-  for top in 0..size by 2 {
-    first_swaps = @take_pivot(moduli, edit pivots, top) else return Progress { steps: top, swaps }
-    swaps += first_swaps
-    next = top + 1
-    if next == size { break }
+  proof starts(first, moduli, pivots.live)
+  for pair in 0..@size.ceil_div(2) {
+    invariant moduli.are_loose(@cells)
+    invariant @has_reached(first, moduli, pivots.live, min(2 * pair, @size), swaps)
 
-    first = copy @cells[top * columns + top]
-    beside = moduli.minus(@cells[top * columns + next])
-    for row in next..size {
-      at = row * columns + top
-      @cells[at + 1] = moduli.combine(first, @cells[at + 1], beside, @cells[at])
+    (top, next) = (2 * pair, 2 * pair + 1)
+    if not @take_pivot(moduli, edit pivots, top, edit swaps, proof_only(first)) {
+      return Progress { steps: top, swaps }
     }
 
-    next_swaps = @take_pivot(moduli, edit pivots, next) else return Progress { steps: next, swaps }
-    swaps += next_swaps
-    @cells.edit_split((top + 2) * columns, (edit above, edit below) => {
-      above[top * columns..].edit_split(columns, (edit first_row, edit second_row) => {
-        apply_pair(moduli, first_row[top..], edit second_row[top..], edit below, columns)
-      })
-    })
+    spec before = self
+    if next < @size { @apply_to_next_column(moduli, top) }
+    proof step_keeps(self, before, first, moduli, pivots.live, top, swaps)
+    if next == @size { continue }
+
+    if not @take_pivot(moduli, edit pivots, next, edit swaps, proof_only(first)) {
+      return Progress { steps: next, swaps }
+    }
+
+    spec halfway = self
+    @apply_pair(moduli, top)
+    proof step_keeps(self, halfway, first, moduli, pivots.live, next, swaps)
   }
 
-  Progress { steps: size, swaps }
+  Progress { steps: @size, swaps }
 }
 
-// Brings a pivot to the diagonal, and returns the number of swaps that it took.
-inline fn Grid.take_pivot(edit self, moduli: Moduli, edit pivots: Pivots, step: Size) -> Size? {
-  proved require moduli.are_loose(@cells)
-  claim moduli.are_loose(@cells)
+// Brings a pivot to the diagonal. Returns false if there's none, in any live lane.
+inline fn Grid.take_pivot(
+  edit self,
+  moduli: Moduli,
+  edit pivots: Pivots,
+  step: Size,
+  edit swaps: Size,
+  first: ProofOnly<Grid>,
+) -> Bool {
+  proved require moduli.are_loose(@cells),
+    step < @size,
+    @has_reached(first, moduli, pivots.live, step, swaps)
+  claim moduli.are_loose(@cells) and @has_shape_of(first)
+  claim if result {
+    @has_reached(first, moduli, pivots.live, step, swaps) and @has_pivot(moduli, pivots.live, step)
+  } else {
+    first.is_singular(moduli, pivots.live)
+  }
 
-  chosen =
-    try pivots.choose(step, @size, row => moduli.nonzero_lanes(@cells[row * @columns + step]))
-  if chosen == step { return 0 }
+  chosen = @choose_pivot(moduli, edit pivots, step) else {
+    prove every k in 0..width {
+      if has_lane(pivots.live, k) { moduli.agree(k, 0, first.det(moduli, k)) }
+    } by {
+      zeros_make_singular(self, first.det(moduli, k), moduli, k, step, swaps)
+    }
 
+    return false
+  }
+
+  if chosen == step { return true }
+  @swap_rows(step, chosen)
+  prove every k in 0..width {
+    if has_lane(pivots.live, k) {
+      @comes_from(first.det(moduli, k), moduli, k, step, swaps + 1)
+    }
+  } by {
+    swap_keeps_lane(self, old self, first.det(moduli, k), moduli, k, step, chosen, swaps)
+  }
+
+  swaps += 1
+  true
+}
+
+inline fn Grid.choose_pivot(self, moduli: Moduli, edit pivots: Pivots, step: Size) -> Size? {
+  proved require moduli.are_loose(@cells), step < @size, @has_shape_of(self)
+  claim if result is some(row) { step <= row < @size }
+  claim every k in 0..width {
+    if has_lane(pivots.live, k) {
+      has_lane(old pivots.live, k)
+        and if result is some(row) {
+          is_unit(moduli, k, @at(row, step)[k])
+        } else {
+          every row in step..@size { moduli.agree(k, @at(row, step)[k], 0) }
+        }
+    }
+  }
+
+  prove every row in step..@size { 0 <= row * @columns + step < @cells.size } by {
+    cells_are_apart(@columns, row, step, @size)
+  }
+
+  prove every row in step..@size {
+    every k in 0..width {
+      n = @at(row, step)[k]
+      is_unit(moduli, k, n) == (n != 0 and n != moduli.primes[k])
+        and is_unit(moduli, k, n) != moduli.agree(k, n, 0)
+    }
+  } by {
+    lanes.loose_is_a_unit(moduli, k, @at(row, step)[k])
+  }
+
+  pivots.choose(step, @size, row => moduli.nonzero_lanes(@cells[row * @columns + step]))
+}
+
+inline fn Grid.swap_rows(edit self, a: Size, b: Size) {
+  proved require a < b < @size, @has_shape_of(self)
+  claim @is_swap_of(old self, a, b)
+  claim every moduli: Moduli {
+    if moduli.are_loose(old @cells) { moduli.are_loose(@cells) }
+  }
+
+  (of_a, of_b) = (a * @columns, b * @columns)
+  prove of_a + @columns <= of_b and of_b + @columns <= @cells.size
   for column in 0..@columns {
-    @cells.swap(step * @columns + column, chosen * @columns + column)
+    invariant @has_shape_of(old self) and every at in 0..@cells.size {
+      @cells[at]
+        == (old @cells)[
+          if of_a <= at < of_a + column {
+            at - of_a + of_b
+          } else if of_b <= at < of_b + column {
+            at - of_b + of_a
+          } else {
+            at
+          }
+        ]
+    }
+
+    @cells.swap(of_a + column, of_b + column)
   }
 
-  1
+  prove every i in 0..@size {
+    every j in 0..@columns {
+      @at(i, j) == (old self).at(if i == a { b } else if i == b { a } else { i }, j)
+    }
+  } by {
+    cells_are_apart(@columns, i, j, a)
+    cells_are_apart(@columns, i, j, b)
+  }
 }
 
-// The two pivot rows start at the first pivot's column. That pivot has already been applied to the
-// next column, and to no other.
-inline fn apply_pair(
+inline fn Grid.apply_to_next_column(edit self, moduli: Moduli, top: Size) {
+  proved require moduli.are_loose(@cells), top % 2 == 0, top + 1 < @size, @has_shape_of(self)
+  claim moduli.are_loose(@cells) and @has_shape_of(old self)
+  claim every k in 0..width { @follows(old self, moduli, k, top) }
+
+  first = copy @cells[top * @columns + top]
+  beside = moduli.minus(@cells[top * @columns + top + 1])
+  for row in top + 1..@size {
+    invariant moduli.are_loose(@cells) and @has_shape_of(old self)
+    invariant every i in 0..@size {
+      every j in 0..@columns {
+        (top < i < row and j == top + 1) or @at(i, j) == (old self).at(i, j)
+      }
+    }
+
+    invariant every i in top + 1..row {
+      every k in 0..width {
+        moduli.agree(k, @at(i, top + 1)[k], (old self).stepped_at(moduli, k, top, i, top + 1))
+      }
+    }
+
+    at = row * @columns + top
+    (below, entry) = (@cells[at], @cells[at + 1])
+    prove below == (old self).at(row, top) and entry == (old self).at(row, top + 1) by {
+      prove @at(row, top) == (old self).at(row, top)
+        and @at(row, top + 1) == (old self).at(row, top + 1)
+    }
+
+    found = moduli.combine(first, entry, beside, below)
+    prove every k in 0..width {
+      moduli.agree(k, found[k], (old self).stepped_at(moduli, k, top, row, top + 1))
+    } by {
+      takes_a_step(
+        moduli,
+        k,
+        found[k],
+        entry[k],
+        first[k],
+        below[k],
+        (old self).at(top, top + 1)[k],
+        beside[k],
+        below[k],
+      )
+    }
+
+    @set(row, top + 1, found)
+  }
+}
+
+inline fn Grid.set(edit self, row: Size, column: Size, cell: Wide) {
+  proved require row < @size, column < @columns, @has_shape_of(self)
+  claim @has_shape_of(old self)
+    and @cells == (old @cells).with_item_at(row * @columns + column, cell)
+  claim every i in 0..@size {
+    every j in 0..@columns {
+      @at(i, j) == if i == row and j == column { cell } else { (old self).at(i, j) }
+    }
+  }
+
+  @cells[row * @columns + column] = cell
+  prove every i in 0..@size {
+    every j in 0..@columns {
+      @at(i, j) == if i == row and j == column { cell } else { (old self).at(i, j) }
+    }
+  } by {
+    cells_are_apart(@columns, i, j, row)
+  }
+}
+
+// The first pivot has already been applied to the next column, and to no other.
+inline fn Grid.apply_pair(edit self, moduli: Moduli, top: Size) {
+  proved require moduli.are_loose(@cells), top % 2 == 0, top + 1 < @size, @has_shape_of(self)
+  claim moduli.are_loose(@cells) and @has_shape_of(old self)
+  claim every k in 0..width { @follows(old self, moduli, k, top + 1) }
+
+  @apply_to_second_row(moduli, top)
+  spec middle = self
+  (first, second) = (@cells[top * @columns + top], @cells[(top + 1) * @columns + top + 1])
+  (both, negated_second) = (moduli.times(first, second), moduli.minus(second))
+  for row in top + 2..@size {
+    invariant moduli.are_loose(@cells) and @has_shape_of(middle)
+    invariant every i in 0..@size {
+      every j in 0..@columns { top + 2 <= i < row or @at(i, j) == middle.at(i, j) }
+    }
+
+    invariant every i in top + 2..row { @has_had_pair(middle, moduli, top, i) }
+
+    spec before = self
+    @apply_pair_to_row(moduli, top, row, both, negated_second)
+    proof pair_reaches_row(self, before, middle, moduli, top, row)
+  }
+
+  prove every k in 0..width { @follows(old self, moduli, k, top + 1) } by {
+    pair_follows(self, middle, old self, moduli, k, top)
+  }
+}
+
+inline fn Grid.apply_to_second_row(edit self, moduli: Moduli, top: Size) {
+  proved require moduli.are_loose(@cells), top + 1 < @size, @has_shape_of(self)
+  claim moduli.are_loose(@cells) and @has_second_row(old self, moduli, top)
+
+  (length, start) = (@columns - top, (top + 1) * @columns + top)
+  apply_one(moduli, @cells[..start][start - @columns..][..length], edit @cells[start..][..length])
+  proof only_row_differs(self, old self, top + 1)
+  prove every j in top..@columns {
+    @at(top + 1, j) == @cells[start..][..length][j - top]
+      and (old self).at(top + 1, j) == (old @cells)[start..][..length][j - top]
+      and (old self).at(top, j) == (old @cells)[..start][start - @columns..][..length][j - top]
+  }
+}
+
+// Both rows start at the pivot's column.
+inline fn apply_one(moduli: Moduli, pivot_row: [Wide], edit row: [Wide]) {
+  require 2 <= row.size, pivot_row.size == row.size
+  proved require moduli.are_loose(pivot_row), moduli.are_loose(row)
+  claim moduli.are_loose(row) and row[1] == (old row)[1]
+  claim every j in 2..row.size { is_stepped(moduli, row[j], pivot_row, old row, j) }
+
+  (pivot, negated) = (pivot_row[0], moduli.minus(row[0]))
+  for j in 2..row.size {
+    invariant moduli.are_loose(row) and every at in 0..row.size {
+      if 2 <= at < j {
+        is_stepped(moduli, row[at], pivot_row, old row, at)
+      } else {
+        row[at] == (old row)[at]
+      }
+    }
+
+    row[j] = moduli.combine(pivot, row[j], negated, pivot_row[j])
+    prove every k in 0..width {
+      moduli.agree(
+        k,
+        row[j][k],
+        stepped(moduli, k, (old row)[j][k], pivot[k], (old row)[0][k], pivot_row[j][k]),
+      )
+    } by {
+      takes_a_step(
+        moduli,
+        k,
+        row[j][k],
+        (old row)[j][k],
+        pivot[k],
+        (old row)[0][k],
+        pivot_row[j][k],
+        negated[k],
+        pivot_row[j][k],
+      )
+    }
+  }
+}
+
+inline fn Grid.apply_pair_to_row(
+  edit self,
+  moduli: Moduli,
+  top: Size,
+  row: Size,
+  both: Wide,
+  negated_second: Wide,
+) {
+  proved require moduli.are_loose(@cells), top + 1 < row < @size, @has_shape_of(self)
+  proved require are_for_pair(moduli, both, negated_second, @at(top, top), @at(top + 1, top + 1))
+  claim moduli.are_loose(@cells)
+    and @differs_in_row(old self, row)
+    and @has_had_pair(old self, moduli, top, row)
+
+  (length, first, start) = (@columns - top, top * @columns + top, row * @columns + top)
+  apply_two(
+    moduli,
+    @cells[..start][first..][..length],
+    @cells[..start][first + @columns..][..length],
+    edit @cells[start..][..length],
+    both,
+    negated_second,
+  )
+  proof only_row_differs(self, old self, row)
+  prove every j in top..@columns {
+    @at(row, j) == @cells[start..][..length][j - top]
+      and (old self).at(row, j) == (old @cells)[start..][..length][j - top]
+      and (old self).at(top, j) == (old @cells)[..start][first..][..length][j - top]
+      and (old self).at(top + 1, j) == (old @cells)[..start][first + @columns..][..length][j - top]
+  }
+}
+
+// The rows start at the first pivot's column. This is the hot loop.
+inline fn apply_two(
   moduli: Moduli,
   first_row: [Wide],
-  edit second_row: [Wide],
-  edit below: [Wide],
-  columns: Size,
+  second_row: [Wide],
+  edit row: [Wide],
+  both: Wide,
+  negated_second: Wide,
 ) {
-  require 2 <= first_row.size <= columns, second_row.size == first_row.size
-  proved require moduli.are_loose(first_row), moduli.are_loose(second_row), moduli.are_loose(below)
-  claim moduli.are_loose(second_row) and moduli.are_loose(below)
-
-  (first, second) = (first_row[0], copy second_row[1])
-  under_first = moduli.minus(second_row[0])
-  for j in 2..first_row.size {
-    invariant moduli.are_loose(second_row)
-
-    second_row[j] = moduli.combine(first, second_row[j], under_first, first_row[j])
+  require 2 <= row.size, first_row.size == row.size, second_row.size == row.size
+  proved require moduli.are_loose(first_row), moduli.are_loose(second_row), moduli.are_loose(row)
+  proved require are_for_pair(moduli, both, negated_second, first_row[0], second_row[1])
+  claim moduli.are_loose(row)
+  claim every j in 2..row.size {
+    is_stepped_twice(moduli, row[j], first_row, second_row, old row, j)
   }
 
-  both = moduli.times(first, second)
-  negated_second = moduli.minus(second)
-  for end in columns..=below.size by columns {
-    invariant moduli.are_loose(below)
+  of_first = moduli.times(row[0], negated_second)
+  of_second = moduli.minus(row[1])
+  for j in 2..row.size {
+    invariant moduli.are_loose(row) and every at in 0..row.size {
+      if 2 <= at < j {
+        is_stepped_twice(moduli, row[at], first_row, second_row, old row, at)
+      } else {
+        row[at] == (old row)[at]
+      }
+    }
 
-    edit row = below[end - first_row.size..][..first_row.size]
-    of_first = moduli.times(row[0], negated_second)
-    of_second = moduli.minus(row[1])
-    for j in 2..first_row.size {
-      invariant moduli.are_loose(row)
-
-      // Three products of loose residues are below 12 / 16 of the prime times 2^32.
-      var sums = lanes.product(both, row[j])
-      lanes.add_wide_product(edit sums, of_first, first_row[j])
-      lanes.add_wide_product(edit sums, of_second, second_row[j])
-      row[j] = moduli.shrink(sums)
+    row[j] = combine_three(moduli, both, row[j], of_first, first_row[j], of_second, second_row[j])
+    prove every k in 0..width {
+      moduli.agree(
+        k,
+        row[j][k],
+        stepped(
+          moduli,
+          k,
+          stepped(moduli, k, (old row)[j][k], first_row[0][k], (old row)[0][k], first_row[j][k]),
+          second_row[1][k],
+          (old row)[1][k],
+          second_row[j][k],
+        ),
+      )
+    } by {
+      steps_merge(
+        moduli,
+        k,
+        row[j][k],
+        (old row)[j][k],
+        first_row[0][k],
+        (old row)[0][k],
+        first_row[j][k],
+        second_row[1][k],
+        (old row)[1][k],
+        second_row[j][k],
+        both[k],
+        of_first[k],
+        of_second[k],
+      )
     }
   }
+}
+
+// Three products of loose residues are below 12 / 16 of the prime times 2^32.
+inline fn combine_three(
+  moduli: Moduli,
+  a: Wide,
+  b: Wide,
+  c: Wide,
+  d: Wide,
+  e: Wide,
+  f: Wide,
+) -> Wide {
+  proved require moduli.is_loose(a), moduli.is_loose(b), moduli.is_loose(c), moduli.is_loose(d)
+  proved require moduli.is_within(2, e), moduli.is_loose(f)
+  claim moduli.is_loose(result)
+  claim every k in 0..width {
+    moduli.agree(k, result[k], moduli.shrunk(k, a[k] * b[k] + c[k] * d[k] + e[k] * f[k]))
+  }
+
+  var sums = lanes.product(a, b)
+  lanes.add_wide_product(edit sums, c, d)
+  lanes.add_wide_product(edit sums, e, f)
+  moduli.shrink(sums)
 }

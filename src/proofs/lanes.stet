@@ -202,3 +202,63 @@ proof fn squaring_keeps_power(
   prove square.power(left)
     == (square * square).power(left / 2) * (if left % 2 == 1 { square } else { 1 })
 }
+
+// Whether the number has an inverse in lane k.
+pub spec fn is_unit(moduli: Moduli, k: Lane, n: Int) -> Bool {
+  opaque
+
+  not moduli.agree(k, n, 0)
+}
+
+pub proof fn loose_is_a_unit(moduli: Moduli, k: Lane, n: Int) {
+  require 0 <= n < 2 * moduli.primes[k]
+  claim is_unit(moduli, k, n) == (n != 0 and n != moduli.primes[k])
+  claim is_unit(moduli, k, n) != moduli.agree(k, n, 0)
+
+  modular.close_means_equal(
+    n,
+    if n < moduli.primes[k] { 0 } else { moduli.primes[k] },
+    moduli.primes[k],
+  )
+}
+
+pub proof fn one_is_a_unit(moduli: Moduli, k: Lane) {
+  claim is_unit(moduli, k, 1)
+
+  loose_is_a_unit(moduli, k, 1)
+}
+
+pub proof fn product_is_a_unit(moduli: Moduli, k: Lane, a: Int, b: Int) {
+  require is_unit(moduli, k, a), is_unit(moduli, k, b)
+  claim is_unit(moduli, k, a * b)
+
+  constants(moduli, k)
+  modular.divides_a_factor(moduli.primes[k], a, b)
+}
+
+pub proof fn shrunk_is_a_unit(moduli: Moduli, k: Lane, n: Int) {
+  require is_unit(moduli, k, n)
+  claim is_unit(moduli, k, moduli.shrunk(k, n))
+
+  constants(moduli, k)
+  prove if moduli.agree(k, moduli.shrunk(k, n), 0) { moduli.agree(k, n, 0) }
+}
+
+pub proof fn power_is_a_unit(moduli: Moduli, k: Lane, n: Int, exponent: Int) {
+  require is_unit(moduli, k, n), exponent >= 0
+  decreases exponent
+  claim is_unit(moduli, k, n.power(exponent))
+
+  one_is_a_unit(moduli, k)
+  if exponent == 0 { return }
+  power_is_a_unit(moduli, k, n, exponent - 1)
+  product_is_a_unit(moduli, k, n, n.power(exponent - 1))
+}
+
+pub proof fn unit_cancels(moduli: Moduli, k: Lane, unit: Int, a: Int, b: Int) {
+  require is_unit(moduli, k, unit), moduli.agree(k, a * unit, b * unit)
+  claim moduli.agree(k, a, b)
+
+  constants(moduli, k)
+  modular.divides_a_factor(moduli.primes[k], a - b, unit)
+}
