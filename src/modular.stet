@@ -32,6 +32,11 @@ pub proof fn sizes_multiply(a: Int, b: Int, largest_a: Int, largest_b: Int) {
   claim (a * b).abs() <= largest_a * largest_b
 }
 
+pub proof fn multiples_agree(a: Int, b: Int, factor: Int, modulus: Int) {
+  require congruent(a, b, modulus)
+  claim congruent(a * factor, b * factor, modulus)
+}
+
 pub proof fn powers_agree(a: Int, b: Int, exponent: Int, modulus: Int) {
   require congruent(a, b, modulus), exponent >= 0
   decreases exponent

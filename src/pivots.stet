@@ -15,6 +15,11 @@ pub spec fn Outcome.is_right_in(self, k: Lane, moduli: Moduli, numbers: [Int]) -
     and every i in 0..numbers.size { congruent(@remainders[i][k], numbers[i], moduli.primes[k]) }
 }
 
+// The same for every lane that wasn't set aside.
+pub spec fn Outcome.is_right(self, moduli: Moduli, numbers: [Int]) -> Bool {
+  every k in 0..width { has_lane(@set_aside, k) or @is_right_in(k, moduli, numbers) }
+}
+
 // There's always a live lane, so each elimination finishes at least one prime.
 pub type Pivots { pub readonly live: LaneSet = lanes.all_lanes }
   claim @live != 0

@@ -89,7 +89,7 @@ inline fn next_weights(
   } by {
     weight_grows(moduli, k, (old weight)[k], worth(radix, place), step[k], radix, for_high[k])
     prove moduli.agree(k, moduli.shrunk(k, double_step[k]), radix * radix) by {
-      forms_multiply(moduli, k, step[k], radix, double_step[k])
+      lanes.forms_multiply(moduli, k, step[k], radix, step[k], radix, double_step[k])
     }
 
     weight_grows(

@@ -3,6 +3,7 @@
 
 part proofs/small
 
+import ./integer { Integer }
 import ./lanes { Lane, Lanes, LaneSet, Moduli, Wide, has_lane, is_unit, width }
 import ./matrix { Matrix }
 import ./meaning { alternated }
@@ -15,23 +16,57 @@ import ./proofs/rows { Row, item }
 pub const most_rows = 24
 
 // A small matrix whose entries are all below every prime, row after row.
-pub type Entries { size: Size, values: List<Int> }
+pub type Entries { size: Size, values: List<Int>, pub readonly matrix: ProofOnly<Matrix> }
   claim every value in @values { -base < value < base }
+  claim @size == @matrix.rows.size and @values.size == @size * @size
+  claim has_rows(@values, @matrix, @size)
+
+// Whether a matrix is one for this module.
+pub spec fn suits(matrix: Matrix) -> Bool {
+  matrix.rows.size <= most_rows and every row in matrix.rows {
+    every entry in row { entry.value().abs() < base }
+  }
+}
 
 pub fn Entries.of(matrix: Matrix) -> Entries? {
+  claim if suits(matrix) { result is not none }
+  claim if result is some(entries) { entries.matrix == matrix }
+
   size = matrix.size()
   if size > most_rows { return none }
 
   var values = List.filled(size * size, 0)
   for i, row in matrix.rows {
-    edit of_row = values[i * size..][..row.size]
-    for j, entry in row {
-      if entry.capped.abs() == base { return none }
-      of_row[j] = entry.capped
-    }
+    invariant values.size == size * size and has_rows(values, matrix, i)
+    invariant every value in values { -base < value < base }
+
+    spec before = values
+    if not copy_row(row, edit values[i * size..][..size]) { return none }
+    proof has_next_row(values, before, matrix, i)
   }
 
-  Entries { size, values }
+  Entries { size, values, matrix: proof_only(matrix) }
+}
+
+// Returns false if an entry is too long.
+inline fn copy_row(row: [Integer], edit values: [Int]) -> Bool {
+  require values.size == row.size
+  claim result == every entry in row { entry.value().abs() < base }
+  claim if result {
+    every j in 0..row.size { values[j] == row[j].value() }
+  }
+
+  for j, entry in row {
+    invariant every done in 0..j {
+      values[done] == row[done].value() and values[done].abs() < base
+    }
+
+    proof integer.cap_shows_size(entry)
+    if entry.capped.abs() == base { return false }
+    values[j] = entry.capped
+  }
+
+  true
 }
 
 // `size` rows of `columns` loose residues.
@@ -42,46 +77,195 @@ pub fn Grid.zero(size: Size) -> Grid {
 }
 
 pub simd fn determinant(entries: Entries, moduli: Moduli) -> Outcome {
-  cells = entries.values.map(value => {
-    var loose = copy moduli.primes
-    for k in 0..width { loose[k] = loose[k] +% u64.wrap(value) }
-    loose
-  })
+  claim result.is_right(moduli, [meaning.determinant(entries.matrix)])
 
+  cells = entries.values.map(value => loose_residue(moduli, value))
   var grid = Grid { size: entries.size, columns: entries.size, cells }, pivots = Pivots.new()
+  prove every k in 0..width {
+    moduli.agree(k, grid.det(moduli, k), meaning.determinant(entries.matrix))
+  } by {
+    grid_has_determinant(grid, entries, moduli, k)
+  }
+
   remainder = grid.determinant(moduli, edit pivots)
   Outcome { remainders: [remainder], set_aside: pivots.set_aside() }
+}
+
+inline fn loose_residue(moduli: Moduli, n: Int) -> Wide {
+  claim if n.abs() < base {
+    every k in 0..width { result[k] == moduli.primes[k] + n }
+  }
+
+  var loose = copy moduli.primes
+  for k in 0..width { loose[k] = loose[k] +% u64.wrap(n) }
+  loose
 }
 
 // Both the cells and the result are ordinary remainders. The cells are used up.
 pub simd fn Grid.determinant(edit self, moduli: Moduli, edit pivots: Pivots) -> Lanes {
   proved require moduli.are_loose(@cells)
   claim moduli.are_loose(@cells) and moduli.is_tight(result)
+  claim every k in 0..width {
+    not has_lane(pivots.live, k) or moduli.agree(k, result[k], (old self).det(moduli, k))
+  }
 
-  size = @size
   Progress { steps, swaps } = @eliminate(moduli, edit pivots)
-  if steps < size { return lanes.zero }
+  if steps < @size { return lanes.zero }
 
-  // Each row has been multiplied by the pivots of all the pairs above it. Dividing that by 2^32
-  // makes up for the cells not being in Montgomery's form.
+  (numerator, denominator) = @diagonal_ratio(moduli, proof_only(pivots.live))
+  remainder =
+    quotient(moduli, if swaps % 2 == 1 { moduli.minus(numerator) } else { numerator }, denominator)
+  prove every k in 0..width {
+    if has_lane(pivots.live, k) { moduli.agree(k, remainder[k], (old self).det(moduli, k)) }
+  } by {
+    prove moduli.agree(
+      k,
+      remainder[k] * moduli.shrunk(k, denominator[k]),
+      alternated(swaps, moduli.shrunk(k, numerator[k])),
+    )
+    ratio_is_determinant(
+      self,
+      (old self).det(moduli, k),
+      moduli,
+      k,
+      swaps,
+      moduli.shrunk(k, numerator[k]),
+      moduli.shrunk(k, denominator[k]),
+      remainder[k],
+    )
+  }
+
+  remainder
+}
+
+// Each row has been multiplied by the pivots of all the pairs above it. Dividing that by 2^32 makes
+// up for the cells not being in Montgomery's form.
+inline fn Grid.diagonal_ratio(self, moduli: Moduli, live: ProofOnly<LaneSet>) -> (Wide, Wide) {
+  proved require moduli.are_loose(@cells), @has_shape_of(self)
+  proved require every k in 0..width { not has_lane(live, k) or @has_pivots(moduli, k, @size) }
+  claim moduli.is_loose(result.0) and moduli.is_loose(result.1)
+  claim every k in 0..width {
+    not has_lane(live, k)
+      or @has_ratio(
+        moduli,
+        k,
+        @size,
+        moduli.shrunk(k, result.0[k]),
+        moduli.shrunk(k, result.1[k]),
+        1,
+      )
+  }
+
   var numerator = lanes.widen(moduli.one), denominator = copy numerator, scale = copy numerator
-  for top in 0..size by 2 {
-    first = @cells[top * size + top]
-    if top + 1 == size {
-      numerator = moduli.times(numerator, first)
-      denominator = moduli.times(denominator, moduli.shrink(scale))
-    } else {
-      second = @cells[(top + 1) * size + top + 1]
-      of_row = moduli.shrink(scale)
-      numerator = moduli.times(numerator, second)
-      denominator = moduli.times(denominator, moduli.times(of_row, of_row))
-      scale = moduli.times(scale, moduli.times(first, second))
+  prove every k in 0..width {
+    @has_forms(moduli, k, 0, numerator[k], denominator[k], scale[k])
+  } by {
+    ratio_starts(self, moduli, k)
+  }
+
+  for pair in 0..@size / 2 {
+    invariant moduli.is_loose(numerator) and moduli.is_loose(denominator) and moduli.is_loose(scale)
+    invariant every k in 0..width {
+      not has_lane(live, k)
+        or @has_forms(moduli, k, 2 * pair, numerator[k], denominator[k], scale[k])
+    }
+
+    spec before = (numerator, denominator, scale)
+    (first, second) = (@diagonal(2 * pair), @diagonal(2 * pair + 1))
+    of_row = moduli.shrink(scale)
+    (of_rows, both) = (moduli.times(of_row, of_row), moduli.times(first, second))
+    numerator = moduli.times(numerator, second)
+    denominator = moduli.times(denominator, of_rows)
+    scale = moduli.times(scale, both)
+    prove every k in 0..width {
+      if has_lane(live, k) {
+        @has_forms(moduli, k, 2 * pair + 2, numerator[k], denominator[k], scale[k])
+      }
+    } by {
+      ratio_takes_pair(
+        self,
+        moduli,
+        k,
+        2 * pair,
+        before.0[k],
+        before.1[k],
+        before.2[k],
+        of_row[k],
+        of_rows[k],
+        both[k],
+        numerator[k],
+        denominator[k],
+        scale[k],
+      )
     }
   }
 
-  if swaps % 2 == 1 { numerator = moduli.minus(numerator) }
-  inverse = lanes.widen(moduli.invert(moduli.tighten(denominator)))
-  moduli.tighten(moduli.times(moduli.shrink(numerator), inverse))
+  if @size % 2 == 0 {
+    prove every k in 0..width {
+      if has_lane(live, k) {
+        @has_ratio(
+          moduli,
+          k,
+          @size,
+          moduli.shrunk(k, numerator[k]),
+          moduli.shrunk(k, denominator[k]),
+          1,
+        )
+      }
+    } by {
+      ratio_ends(self, moduli, k, numerator[k], denominator[k], scale[k])
+    }
+
+    return (numerator, denominator)
+  }
+
+  of_row = moduli.shrink(scale)
+  last = (moduli.times(numerator, @diagonal(@size - 1)), moduli.times(denominator, of_row))
+  prove every k in 0..width {
+    if has_lane(live, k) {
+      @has_ratio(moduli, k, @size, moduli.shrunk(k, last.0[k]), moduli.shrunk(k, last.1[k]), 1)
+    }
+  } by {
+    ratio_takes_last(
+      self,
+      moduli,
+      k,
+      numerator[k],
+      denominator[k],
+      scale[k],
+      of_row[k],
+      last.0[k],
+      last.1[k],
+    )
+  }
+
+  last
+}
+
+inline fn Grid.diagonal(self, step: Size) -> Wide { @cells[step * @columns + step] }
+
+// Takes two forms to an ordinary remainder.
+inline fn quotient(moduli: Moduli, numerator: Wide, denominator: Wide) -> Lanes {
+  proved require moduli.is_within(2, numerator), moduli.is_loose(denominator)
+  claim moduli.is_tight(result)
+  claim every k in 0..width {
+    divisor = moduli.shrunk(k, denominator[k])
+    not is_unit(moduli, k, divisor)
+      or moduli.agree(k, result[k] * divisor, moduli.shrunk(k, numerator[k]))
+  }
+
+  tight = moduli.tighten(denominator)
+  (plain, inverse) = (moduli.shrink(numerator), moduli.invert(tight))
+  found = moduli.tighten(moduli.times(plain, lanes.widen(inverse)))
+  prove every k in 0..width {
+    if is_unit(moduli, k, moduli.shrunk(k, denominator[k])) {
+      moduli.agree(k, found[k] * moduli.shrunk(k, denominator[k]), moduli.shrunk(k, numerator[k]))
+    }
+  } by {
+    divides(moduli, k, numerator[k], denominator[k], tight[k], plain[k], inverse[k], found[k])
+  }
+
+  found
 }
 
 pub data Progress { steps: Size, swaps: Size }

@@ -203,6 +203,20 @@ proof fn squaring_keeps_power(
     == (square * square).power(left / 2) * (if left % 2 == 1 { square } else { 1 })
 }
 
+pub proof fn forms_multiply(
+  moduli: Moduli,
+  k: Lane,
+  a: Int,
+  of_a: Int,
+  b: Int,
+  of_b: Int,
+  product: Int,
+) {
+  require moduli.agree(k, moduli.shrunk(k, a), of_a), moduli.agree(k, moduli.shrunk(k, b), of_b)
+  require moduli.agree(k, product, moduli.shrunk(k, a * b))
+  claim moduli.agree(k, moduli.shrunk(k, product), of_a * of_b)
+}
+
 // Whether the number has an inverse in lane k.
 pub spec fn is_unit(moduli: Moduli, k: Lane, n: Int) -> Bool {
   opaque

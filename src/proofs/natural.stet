@@ -7,7 +7,7 @@ proof fn places_grow(a: Int, b: Int) {
   claim place(a) <= place(b)
 }
 
-proof fn shorter_is_less(a: [Limb], b: [Limb]) {
+pub proof fn shorter_is_less(a: [Limb], b: [Limb]) {
   require b.last() != 0
   claim if a.size < b.size { value_of(a) < value_of(b) }
 

@@ -55,12 +55,6 @@ proof fn last_weight(moduli: Moduli, k: Lane, weight: Int, stride: Int, of: Int)
   claim moduli.agree(k, moduli.shrunk(k, stride), of)
 }
 
-proof fn forms_multiply(moduli: Moduli, k: Lane, form: Int, n: Int, square: Int) {
-  require moduli.agree(k, moduli.shrunk(k, form), n)
-  require moduli.agree(k, square, moduli.shrunk(k, form * form))
-  claim moduli.agree(k, moduli.shrunk(k, square), n * n)
-}
-
 proof fn weight_grows(
   moduli: Moduli,
   k: Lane,

@@ -112,6 +112,8 @@ spec fn Grid.keeps_pivots(self, before: Grid, steps: Int) -> Bool {
 spec fn Grid.comes_from(self, whole: Int, moduli: Moduli, k: Lane, steps: Int, swaps: Int) -> Bool {
   opaque
 
+  claim if result { @has_pivots(moduli, k, steps) }
+
   @has_pivots(moduli, k, steps)
     and moduli.agree(
       k,
@@ -654,4 +656,417 @@ proof fn starts(grid: Grid, moduli: Moduli, live: LaneSet) {
   claim grid.has_reached(grid, moduli, live, 0, 0)
 
   prove every k in 0..width { grid.comes_from(grid.det(moduli, k), moduli, k, 0, 0) }
+}
+
+spec fn has_rows(values: [Int], matrix: Matrix, count: Int) -> Bool {
+  every i in 0..count {
+    every j in 0..matrix.rows.size {
+      values.get(i * matrix.rows.size + j) == meaning.entry(matrix, i, j)
+    }
+  }
+}
+
+proof fn has_next_row(after: [Int], before: [Int], matrix: Matrix, row: Int) {
+  spec size = matrix.rows.size
+
+  require 0 <= row < size,
+    has_rows(before, matrix, row),
+    after.size == before.size,
+    row * size + size <= after.size
+  require every at in 0..row * size { after[at] == before[at] }
+  require every j in 0..size {
+    after[row * size..][..size][j] == matrix.rows[row][j].value()
+  }
+
+  claim has_rows(after, matrix, row + 1)
+
+  prove every i in 0..row + 1 {
+    every j in 0..size { after.get(i * size + j) == meaning.entry(matrix, i, j) }
+  } by {
+    cells_are_apart(size, i, j, row)
+  }
+}
+
+proof fn grid_has_determinant(grid: Grid, entries: Entries, moduli: Moduli, k: Lane) {
+  require grid.size == entries.size,
+    grid.columns == entries.size,
+    grid.cells.size == entries.values.size
+  require every at in 0..grid.cells.size {
+    grid.cells[at][k] == moduli.primes[k] + entries.values[at]
+  }
+
+  claim moduli.agree(k, grid.det(moduli, k), meaning.determinant(entries.matrix))
+
+  exact = rows.rows_of(entries.matrix, range_list(0, grid.size))
+  rest_has_entries(grid, moduli, k, 0)
+  prove every i in 0..grid.size {
+    every j in 0..grid.size {
+      item(grid.rest(moduli, k, 0)[i], j) == moduli.primes[k] + item(exact[i], j)
+    }
+  } by {
+    prove entries.values.get(i * grid.size + j) == meaning.entry(entries.matrix, i, j)
+    prove item(exact[i], j) == meaning.entry(entries.matrix, i, j)
+  }
+
+  rows.dets_agree(grid.rest(moduli, k, 0), exact, 0, moduli.primes[k])
+  rows.det_has_its_meaning(entries.matrix)
+}
+
+// Whether this is the ratio of the first pivots' product to their growth. Each of the rows after
+// them has been multiplied by `scale`, which is still to be divided out.
+spec fn Grid.has_ratio(
+  self,
+  moduli: Moduli,
+  k: Lane,
+  steps: Int,
+  numerator: Int,
+  denominator: Int,
+  scale: Int,
+) -> Bool {
+  opaque
+
+  claim if result { is_unit(moduli, k, denominator) }
+
+  is_unit(moduli, k, denominator)
+    and is_unit(moduli, k, scale)
+    and moduli.agree(
+      k,
+      numerator * @growth(moduli, k, steps),
+      @pivots_product(k, steps) * denominator * scale.power(@size - steps),
+    )
+}
+
+spec fn Grid.has_forms(
+  self,
+  moduli: Moduli,
+  k: Lane,
+  steps: Int,
+  numerator: Int,
+  denominator: Int,
+  scale: Int,
+) -> Bool {
+  @has_ratio(
+    moduli,
+    k,
+    steps,
+    moduli.shrunk(k, numerator),
+    moduli.shrunk(k, denominator),
+    moduli.shrunk(k, scale),
+  )
+}
+
+proof fn same_ratio(
+  grid: Grid,
+  moduli: Moduli,
+  k: Lane,
+  steps: Int,
+  a: Int,
+  b: Int,
+  c: Int,
+  x: Int,
+  y: Int,
+  z: Int,
+) {
+  require grid.has_ratio(moduli, k, steps, a, b, c), steps <= grid.size
+  require moduli.agree(k, x, a), moduli.agree(k, y, b), moduli.agree(k, z, c)
+  claim grid.has_ratio(moduli, k, steps, x, y, z)
+
+  unfold grid.has_ratio(moduli, k, steps, a, b, c)
+  modular.powers_agree(z, c, grid.size - steps, moduli.primes[k])
+  prove is_unit(moduli, k, y) and is_unit(moduli, k, z)
+}
+
+proof fn ratio_starts(grid: Grid, moduli: Moduli, k: Lane) {
+  claim grid.has_forms(moduli, k, 0, moduli.one[k], moduli.one[k], moduli.one[k])
+
+  lanes.one_is_a_unit(moduli, k)
+  prove every n in 0..grid.size + 1 { Int(1).power(n) == 1 }
+  prove grid.has_ratio(moduli, k, 0, 1, 1, 1)
+  one = moduli.shrunk(k, moduli.one[k])
+  prove moduli.agree(k, one, 1) by { lanes.constants(moduli, k) }
+  same_ratio(grid, moduli, k, 0, 1, 1, 1, one, one, one)
+}
+
+proof fn exact_ratio_takes_pair(
+  grid: Grid,
+  moduli: Moduli,
+  k: Lane,
+  top: Int,
+  numerator: Int,
+  denominator: Int,
+  scale: Int,
+) {
+  spec a = moduli.shrunk(k, grid.pivot(k, top))
+  spec b = moduli.shrunk(k, grid.pivot(k, top + 1))
+  spec of_row = moduli.shrunk(k, scale)
+
+  require 0 <= top < grid.size - 1,
+    grid.has_pivots(moduli, k, grid.size),
+    grid.has_ratio(moduli, k, top, numerator, denominator, scale)
+
+  claim grid.has_ratio(
+    moduli,
+    k,
+    top + 2,
+    numerator * b,
+    denominator * (of_row * of_row),
+    scale * (a * b),
+  )
+
+  unfold grid.has_ratio(moduli, k, top, numerator, denominator, scale)
+  lanes.shrunk_is_a_unit(moduli, k, grid.pivot(k, top))
+  lanes.shrunk_is_a_unit(moduli, k, grid.pivot(k, top + 1))
+  lanes.shrunk_is_a_unit(moduli, k, scale)
+  lanes.product_is_a_unit(moduli, k, a, b)
+  lanes.product_is_a_unit(moduli, k, scale, a * b)
+  lanes.product_is_a_unit(moduli, k, of_row, of_row)
+  lanes.product_is_a_unit(moduli, k, denominator, of_row * of_row)
+
+  left = grid.size - top - 2
+  power_of_product(a, b, left)
+  power_of_product(scale, a * b, left)
+  prove scale.power(left + 2) == scale * scale * scale.power(left) by {
+    unfold scale.power(left + 2) 2
+  }
+
+  prove grid.growth(moduli, k, top + 2)
+      == grid.growth(moduli, k, top) * (a * a.power(left)) * b.power(left) by {
+    unfold grid.growth(moduli, k, top + 2) 2
+  }
+
+  prove grid.pivots_product(k, top + 2)
+      == grid.pivots_product(k, top) * grid.pivot(k, top) * grid.pivot(k, top + 1) by {
+    unfold grid.pivots_product(k, top + 2) 2
+  }
+
+  (product, powers) = (grid.pivots_product(k, top), a.power(left) * b.power(left))
+  prove (scale * (a * b)).power(left) == scale.power(left) * powers
+  modular.multiples_agree(
+    numerator * grid.growth(moduli, k, top),
+    product * denominator * scale.power(left + 2),
+    a * b * powers,
+    moduli.primes[k],
+  )
+  factors_regroup(
+    product,
+    denominator,
+    scale,
+    scale.power(left),
+    powers,
+    grid.pivot(k, top),
+    grid.pivot(k, top + 1),
+    lanes.shrinkage(moduli.primes[k]),
+    grid.pivots_product(k, top + 2),
+    (scale * (a * b)).power(left),
+    scale.power(left + 2),
+  )
+  prove numerator * b * grid.growth(moduli, k, top + 2)
+    == numerator * grid.growth(moduli, k, top) * (a * b * powers)
+}
+
+proof fn factors_regroup(
+  product: Int,
+  denominator: Int,
+  scale: Int,
+  raised: Int,
+  powers: Int,
+  first: Int,
+  second: Int,
+  r: Int,
+  next_product: Int,
+  next_raised: Int,
+  whole: Int,
+) {
+  require next_product == product * first * second,
+    next_raised == raised * powers,
+    whole == scale * scale * raised
+  claim next_product * (denominator * (scale * r * (scale * r))) * next_raised
+    == product * denominator * whole * (first * r * (second * r) * powers)
+}
+
+proof fn ratio_takes_pair(
+  grid: Grid,
+  moduli: Moduli,
+  k: Lane,
+  top: Int,
+  numerator: Int,
+  denominator: Int,
+  scale: Int,
+  of_row: Int,
+  of_rows: Int,
+  both: Int,
+  x: Int,
+  y: Int,
+  z: Int,
+) {
+  spec first = grid.pivot(k, top)
+  spec second = grid.pivot(k, top + 1)
+
+  require 0 <= top < grid.size - 1,
+    grid.has_pivots(moduli, k, grid.size),
+    grid.has_forms(moduli, k, top, numerator, denominator, scale)
+  require moduli.agree(k, of_row, moduli.shrunk(k, scale)),
+    moduli.agree(k, of_rows, moduli.shrunk(k, of_row * of_row))
+  require moduli.agree(k, both, moduli.shrunk(k, first * second)),
+    moduli.agree(k, x, moduli.shrunk(k, numerator * second))
+  require moduli.agree(k, y, moduli.shrunk(k, denominator * of_rows)),
+    moduli.agree(k, z, moduli.shrunk(k, scale * both))
+
+  claim grid.has_forms(moduli, k, top + 2, x, y, z)
+
+  r = lanes.shrinkage(moduli.primes[k])
+  prove moduli.agree(k, of_row * r, scale * r * r)
+  lanes.forms_multiply(moduli, k, of_row, scale * r * r, of_row, scale * r * r, of_rows)
+  lanes.forms_multiply(
+    moduli,
+    k,
+    denominator,
+    denominator * r,
+    of_rows,
+    scale * r * r * (scale * r * r),
+    y,
+  )
+  lanes.forms_multiply(moduli, k, first, first * r, second, second * r, both)
+  lanes.forms_multiply(moduli, k, scale, scale * r, both, first * r * (second * r), z)
+  exact_ratio_takes_pair(grid, moduli, k, top, numerator * r, denominator * r, scale * r)
+  same_ratio(
+    grid,
+    moduli,
+    k,
+    top + 2,
+    numerator * r * (second * r),
+    denominator * r * (scale * r * r * (scale * r * r)),
+    scale * r * (first * r * (second * r)),
+    x * r,
+    y * r,
+    z * r,
+  )
+}
+
+proof fn ratio_ends(
+  grid: Grid,
+  moduli: Moduli,
+  k: Lane,
+  numerator: Int,
+  denominator: Int,
+  scale: Int,
+) {
+  require grid.has_forms(moduli, k, grid.size, numerator, denominator, scale)
+  claim grid.has_ratio(
+    moduli,
+    k,
+    grid.size,
+    moduli.shrunk(k, numerator),
+    moduli.shrunk(k, denominator),
+    1,
+  )
+
+  lanes.one_is_a_unit(moduli, k)
+}
+
+proof fn ratio_takes_last(
+  grid: Grid,
+  moduli: Moduli,
+  k: Lane,
+  numerator: Int,
+  denominator: Int,
+  scale: Int,
+  of_row: Int,
+  x: Int,
+  y: Int,
+) {
+  spec top = grid.size - 1
+
+  require top >= 0,
+    grid.has_forms(moduli, k, top, numerator, denominator, scale),
+    moduli.agree(k, of_row, moduli.shrunk(k, scale))
+  require moduli.agree(k, x, moduli.shrunk(k, numerator * grid.pivot(k, top))),
+    moduli.agree(k, y, moduli.shrunk(k, denominator * of_row))
+
+  claim grid.has_ratio(moduli, k, grid.size, moduli.shrunk(k, x), moduli.shrunk(k, y), 1)
+
+  r = lanes.shrinkage(moduli.primes[k])
+  unfold grid.has_ratio(moduli, k, top, numerator * r, denominator * r, scale * r)
+  lanes.one_is_a_unit(moduli, k)
+  lanes.shrunk_is_a_unit(moduli, k, scale * r)
+  lanes.product_is_a_unit(moduli, k, denominator * r, scale * r * r)
+  prove grid.growth(moduli, k, grid.size) == grid.growth(moduli, k, top)
+  prove grid.pivots_product(k, grid.size) == grid.pivots_product(k, top) * grid.pivot(k, top)
+  prove (scale * r).power(1) == scale * r
+  modular.multiples_agree(
+    numerator * r * grid.growth(moduli, k, top),
+    grid.pivots_product(k, top) * (denominator * r) * (scale * r),
+    grid.pivot(k, top) * r,
+    moduli.primes[k],
+  )
+  prove grid.has_ratio(
+    moduli,
+    k,
+    grid.size,
+    numerator * r * (grid.pivot(k, top) * r),
+    denominator * r * (scale * r * r),
+    1,
+  )
+  same_ratio(
+    grid,
+    moduli,
+    k,
+    grid.size,
+    numerator * r * (grid.pivot(k, top) * r),
+    denominator * r * (scale * r * r),
+    1,
+    x * r,
+    y * r,
+    1,
+  )
+}
+
+proof fn divides(
+  moduli: Moduli,
+  k: Lane,
+  numerator: Int,
+  denominator: Int,
+  tight: Int,
+  plain: Int,
+  inverse: Int,
+  found: Int,
+) {
+  require is_unit(moduli, k, moduli.shrunk(k, denominator)), moduli.agree(k, tight, denominator)
+  require tight == 0 or moduli.agree(k, moduli.shrunk(k, tight) * moduli.shrunk(k, inverse), 1)
+  require moduli.agree(k, plain, moduli.shrunk(k, numerator)),
+    moduli.agree(k, found, moduli.shrunk(k, plain * inverse))
+  claim moduli.agree(k, found * moduli.shrunk(k, denominator), moduli.shrunk(k, numerator))
+
+  unfold is_unit(moduli, k, moduli.shrunk(k, denominator))
+  prove tight != 0
+}
+
+proof fn ratio_is_determinant(
+  grid: Grid,
+  whole: Int,
+  moduli: Moduli,
+  k: Lane,
+  swaps: Int,
+  numerator: Int,
+  denominator: Int,
+  found: Int,
+) {
+  require grid.comes_from(whole, moduli, k, grid.size, swaps),
+    grid.has_ratio(moduli, k, grid.size, numerator, denominator, 1)
+  require moduli.agree(k, found * denominator, alternated(swaps, numerator))
+  claim moduli.agree(k, found, whole)
+
+  unfold grid.comes_from(whole, moduli, k, grid.size, swaps)
+  unfold grid.has_ratio(moduli, k, grid.size, numerator, denominator, 1)
+  rest_has_entries(grid, moduli, k, grid.size)
+  (growth, product) = (grid.growth(moduli, k, grid.size), grid.pivots_product(k, grid.size))
+  prove moduli.agree(k, alternated(swaps, whole) * growth, product)
+  prove moduli.agree(k, numerator * growth, product * denominator)
+  prove moduli.agree(k, found * denominator * growth, whole * denominator * growth) by {
+    cases swaps % 2 == 0
+  }
+
+  growth_is_a_unit(grid, moduli, k, grid.size)
+  lanes.unit_cancels(moduli, k, growth, found * denominator, whole * denominator)
+  lanes.unit_cancels(moduli, k, denominator, found, whole)
 }
