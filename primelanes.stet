@@ -16,6 +16,7 @@ import ./src/modular { congruent }
 import ./src/primes { Chosen, Prime, is_just_enough, product_of }
 import ./src/proofs/chinese
 import ./src/rebuild
+import ./src/small
 
 // An integer of any size. Make one with `Integer.of` or `Integer.parse`.
 pub type Integer = integer.Integer
@@ -47,6 +48,9 @@ pub fn determinant(matrix: Matrix) -> Answer<Integer> fails OutOfPrimes {
           or result.value.value() == meaning.determinant(matrix))
     }
   }
+
+  // The elimination for up to 24 rows of up to 8 digits is proved too.
+  claim if succeeds and small.suits(matrix) { result.value.value() == meaning.determinant(matrix) }
 
   chosen = primes.enough_for(bounds.of_determinant(matrix))
   finished = methods.determinant(matrix, chosen.primes)

@@ -2,8 +2,10 @@
 
 import parallel
 import ./lanes { Lane, Lanes, Moduli, has_lane, width }
+import ./meaning
 import ./pivots { Outcome }
 import ./primes { Prime, are_prime }
+import ./small
 
 // Lane k of `remainders[batch][i]` has number i modulo that batch's prime k. `set_aside` counts the
 // primes that hit a zero pivot.
@@ -117,6 +119,40 @@ pub fn finish_in_turn(primes: [Prime], eliminate: fn(Moduli) -> Outcome) -> Fini
   finished
 }
 
+// The same for a small determinant. A claim can't say what a closure finds, so this calls the
+// elimination by name.
+pub fn finish_determinant(primes: [Prime], entries: small.Entries) -> Finished {
+  spec wanted = [meaning.determinant(entries.matrix)]
+  proved require are_prime(primes)
+  claim result.covers(primes) and are_right(result.sources, wanted)
+
+  var finished = Finished {}
+  for at in 0..primes.size.ceil_div(width) {
+    invariant finished.covers(primes[..min(at * width, primes.size)])
+      and are_right(finished.sources, wanted)
+
+    of_batch = primes.chunk_up_to(at, width)
+    moduli = moduli_of(of_batch)
+    var batch = Batch.new(of_batch, proof_only(moduli), small.determinant(entries, moduli))
+    while not batch.waiting.is_empty() {
+      invariant batch.is_for(of_batch)
+      invariant every source in batch.sources { source.outcome.is_right(source.moduli, wanted) }
+      decreases batch.waiting.size
+
+      of_waiting = batch.waiting_moduli(of_batch)
+      batch.collect(
+        proof_only(of_batch),
+        proof_only(of_waiting),
+        small.determinant(entries, of_waiting),
+      )
+    }
+
+    finished.add(batch, proof_only(primes), proof_only(at))
+  }
+
+  finished
+}
+
 fn Finished.add(edit self, take batch: Batch, primes: ProofOnly<List<Prime>>, at: ProofOnly<Size>) {
   spec end = min((at + 1) * width, primes.size)
   proved require at * width < primes.size, @covers(primes[..at * width])
@@ -198,6 +234,11 @@ spec fn Batch.is_for(self, primes: [Prime]) -> Bool {
     }
 }
 
+// Whether this is the earlier source, or else a lane of this elimination.
+spec fn Source.follows(self, earlier: Source, moduli: Moduli, outcome: Outcome) -> Bool {
+  self == earlier or self == Source { ..earlier, moduli, outcome, lane: @lane }
+}
+
 spec fn Batch.has_finished(self, primes: [Prime]) -> Bool { @is_for(primes) and @waiting.size == 0 }
 
 inline fn Batch.new(primes: [Prime], moduli: ProofOnly<Moduli>, take first: Outcome) -> Batch {
@@ -205,7 +246,12 @@ inline fn Batch.new(primes: [Prime], moduli: ProofOnly<Moduli>, take first: Outc
   proved require moduli.is_for(primes)
   claim result.is_for(primes)
   claim every k in 0..primes.size {
-    result.sources[k].was_set_aside == has_lane((old first).set_aside, k)
+    result.sources[k] == Source {
+      moduli,
+      outcome: old first,
+      lane: k,
+      was_set_aside: has_lane((old first).set_aside, k),
+    }
   }
 
   var waiting = List<Lane>()
@@ -251,12 +297,12 @@ fn Batch.collect(
   require again.remainders.size == @remainders.size
   proved require @is_for(primes), every lane, k in @waiting { moduli.primes[lane] == primes[k] }
   claim @is_for(primes) and @waiting.size < old @waiting.size
-  claim @sources.map(source => source.was_set_aside)
-    == (old @sources).map(source => source.was_set_aside)
+  claim every k in 0..primes.size { @sources[k].follows((old @sources)[k], moduli, again) }
 
   var still_waiting = List<Lane>()
   for lane, k in @waiting {
     invariant @sources.size == primes.size and @remainders.size == again.remainders.size
+    invariant every j in 0..primes.size { @sources[j].follows((old @sources)[j], moduli, again) }
     invariant every j in still_waiting { j < primes.size }
     invariant @set_aside == @sources.count(source => source.was_set_aside)
     invariant every j in 0..primes.size {

@@ -10,6 +10,7 @@ import ./krylov
 import ./lanczos
 import ./lanes { Moduli }
 import ./matrix { Matrix }
+import ./meaning
 import ./moments { Moments }
 import ./packed { Packed }
 import ./pivots { Outcome }
@@ -24,10 +25,11 @@ const least_tiled_rows = 32
 pub fn determinant(matrix: Matrix, primes: [Prime]) -> Finished {
   proved require are_prime(primes)
   claim result.covers(primes)
-
-  if small.Entries.of(matrix) is some(entries) {
-    return batch.finish_in_turn(primes, moduli => small.determinant(entries, moduli))
+  claim if small.suits(matrix) {
+    batch.are_right(result.sources, [meaning.determinant(matrix)])
   }
+
+  if small.Entries.of(matrix) is some(entries) { return batch.finish_determinant(primes, entries) }
 
   by_moments = from_moments(matrix, primes, :determinant, lanczos.determinant, gaussian.eliminate)
   if by_moments is some(finished) { return finished }
