@@ -4,25 +4,41 @@
 // the combination of them that's zero. If the first n are independent, that's the polynomial. The
 // lanes share A's entries, which are small enough that its products are exact in floats.
 
+import ./integer { Integer }
 import ./lanes { Floats, Moduli, Wide, rounder, width }
 import ./matrix { Matrix }
 import ./pivots { Outcome, Pivots }
+import ./primes as all_primes
 import ./small { Grid, most_rows }
 
-// A row of entries below this, times residues of at most 2^27, adds up to less than 2^53.
 const entry_limit = 1 << 21
+
+// Half of any prime, and 1 more for a quotient that was rounded badly.
+const largest_remainder = all_primes.prime_limit / 2 + 1
 
 // Zeros follow the matrix's own entries.
 type Column = [F64; most_rows]
 
 pub type Columns { columns: List<Column> } where 1 <= columns.size <= most_rows
 
+spec fn norm(row: [Integer]) -> Int { row.sum(entry => entry.value().abs()) }
+
 pub fn Columns.of(matrix: Matrix) -> Columns? {
+  // A row times a vector of remainders is never too large for a float to hold exactly.
+  claim if result is not none {
+    every row in matrix.rows { norm(row) * largest_remainder <= lanes.largest_exact }
+  }
+
   if not 1 <= matrix.size() <= most_rows { return none }
 
   var columns = List<Column>.filled(matrix.size(), [0.0; most_rows])
   for i, row in matrix.rows {
+    invariant every done in matrix.rows[..i] { norm(done) <= most_rows * entry_limit }
+
     for j, entry in row {
+      invariant norm(row[..j]) <= j * entry_limit
+
+      proof integer.cap_shows_size(entry)
       if not -entry_limit < entry.capped < entry_limit { return none }
       columns[j][i] = F64(entry.capped)
     }

@@ -35,3 +35,15 @@ test "the trace gives the root that a repeated row hides" {
   expect checked_lanes_set_aside(rows) == 0
   expect checked_lanes_set_aside(rows_of([[-5, 7], [0, -9]])) == 0
 }
+
+test "a float's remainder is exact and small, even halfway between the largest multiples" (n: Int) {
+  prime = each(268_435_399, 268_435_367, 134_217_757)
+  multiples = lanes.largest_exact / prime - 1
+  sum = (each(n % multiples, multiples) * prime + prime / 2 + each(-1, 0, 1, 2)) * each(1, -1)
+  found = nearest_remainders([F64(sum); width], [F64(prime); width], [1.0 / F64(prime); width])
+
+  remainder = found[0].to_int() else panic("a remainder is small")
+  expect F64(remainder) == found[0] and remainder.abs() <= largest_remainder
+  expect (sum - remainder) % prime == 0
+  expect loose(found, [F64(prime); width])[0] == u64(remainder + prime)
+}

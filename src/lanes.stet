@@ -22,8 +22,10 @@ pub type Wide = [u64; width]
 // In each lane, a sum of products that hasn't been reduced.
 pub type Sums = [u64; width]
 
-// A whole number in each lane. Arithmetic on them is exact as far as 2^53.
+// A whole number in each lane. Arithmetic on them is exact as far as `largest_exact`.
 pub type Floats = [F64; width]
+
+pub const largest_exact = 1 << 53
 
 // Adding this to a float below 2^51 rounds it to a whole number, which is then in its low bits.
 pub const rounder = F64(3 << 51)

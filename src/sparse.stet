@@ -15,6 +15,13 @@ pub type DigitBits = Int where 27 <= it <= 52
 
 // Returns the longest digits that are safe, if any are.
 pub fn digit_bits_for(profile: Profile, shape: Shape) -> DigitBits? {
+  spec norm = profile.extended_norm(shape)
+
+  // A row's sum is small enough to be exact, and its carry is no more than half of a digit's room.
+  claim if result is some(bits) {
+    norm * (1 << bits) <= lanes.largest_exact and norm <= 1 << (bits - 1)
+  }
+
   DigitBits.of(53 - (try u64.of(profile.extended_norm(shape))).bit_width())
 }
 

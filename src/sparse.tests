@@ -31,3 +31,15 @@ test "entries that outgrow a layer go on in the next" {
 
   expect checked_digit_bits(matrix, 4) == 27
 }
+
+test "the largest sums are carried exactly, into digits that are short enough" (n: Int) {
+  bits = each(27, 28, 40, 52)
+  sum = each(n % lanes.largest_exact, lanes.largest_exact - 1, 1 << (bits - 1)) * each(1, -1)
+  var carry = 0.0
+  digits = carried([F64(sum); width], F64(1 << bits), 1.0 / F64(1 << bits), edit carry)
+
+  (low, high) =
+    (digits[0].to_int() else panic("it's small"), carry.to_int() else panic("it's small"))
+  expect low + (high << bits) == sum and low.abs() <= 1 << (bits - 1)
+  expect digits[1] == F64(low + high)
+}
