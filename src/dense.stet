@@ -3,10 +3,13 @@
 // A vector's entries are big integers, in signed digits that are short enough for a row's sum of
 // products to fit in 32 bits. An entry of the matrix that's longer than a digit is cut into pieces.
 
+part proofs/dense
+
 import parallel
 import ./extended { Profile, Shape }
-import ./halves { Vector, vector_size }
+import ./halves { Halves, Vector, dot, high_of, low_of, vector_size }
 import ./matrix { Matrix }
+import ./modular
 import ./moments { Moments, Sequence }
 
 // A carry has at most 23 bits, so it's used up by three of the shortest digits.
@@ -33,6 +36,8 @@ pub fn digits_for(profile: Profile, shape: Shape) -> Digits? {
 
 // There has to be room for a row's products, the carry, and half of a digit for rounding.
 fn is_safe(norm: i128, bits: DigitBits) -> Bool {
+  claim if result { leaves_room(norm * (1 << (bits - 1)), bits) }
+
   norm < 1 << 31 and (norm + 1) * (1 << (bits - 1)) + (1 << (31 - bits)) < 1 << 31
 }
 
@@ -63,6 +68,8 @@ pub fn moments(matrix: Matrix, shape: Shape, digits: Digits) -> Moments {
 }
 
 fn panel_at(matrix: Matrix, shape: Shape, digits: Digits, top: Size) -> Panel {
+  claim is_safe_panel(result, digits.bits)
+
   bands = shape.padded().ceil_div(band)
   half = 1 << (digits.bits - 1)
   var squares = List<Square>.filled(digits.pieces * bands, [[halves.zeros; 2]; vector_size])
@@ -78,7 +85,37 @@ fn panel_at(matrix: Matrix, shape: Shape, digits: Digits, top: Size) -> Panel {
     })
   }
 
+  if not has_safe_rows(squares, digits.bits) { panic("the digits were chosen to suit every row") }
   squares
+}
+
+// Adds up each row's magnitudes again, from the pieces that will really be multiplied.
+simd fn has_safe_rows(panel: Panel, bits: DigitBits) -> Bool {
+  claim if result { is_safe_panel(panel, bits) }
+
+  var norms = [[0; vector_size]; 2]
+  for at in 0..panel.size * vector_size {
+    invariant every side in 0..2 {
+      every m in 0..vector_size { norms[side][m] == norm(panel, side, m, at) }
+    }
+
+    pair = panel[at / vector_size][at % vector_size]
+    norms = [plus_magnitudes(norms[0], pair[0]), plus_magnitudes(norms[1], pair[1])]
+  }
+
+  every side in 0..2 {
+    every m in 0..vector_size { is_safe(norms[side][m], bits) }
+  }
+}
+
+inline fn plus_magnitudes(take sums: [Int; vector_size], entries: Vector) -> [Int; vector_size] {
+  claim every m in 0..vector_size { result[m] == (old sums)[m] + magnitude(entries[m]) }
+
+  for m in 0..vector_size {
+    sums[m] += low_of(entries[m]).abs() + high_of(entries[m]).abs()
+  }
+
+  sums
 }
 
 // Fills the half that belongs to this position in its band, which has to be zero.
@@ -94,21 +131,30 @@ inline fn half_at(lane: halves.Halves, position: Size) -> i32 {
 const least_places = 4
 
 fn sequence(panels: [Panel], shape: Shape, digits: Digits, v: Size) -> Sequence {
+  proved require every panel in panels { is_safe_panel(panel, digits.bits) }
+
   first = digits.pieces - 1
   var vector: BigVector = List.filled(panels.size, List.filled(first + 1, halves.zeros))
   var product = copy vector, size: Size = 1, found = Sequence.new()
-  for row in 0..shape.padded() {
-    put_half(
-      edit vector[row / band][first][row % vector_size],
-      row,
-      extended.start_entry(shape, v, row),
-    )
+  for at, edit of_band in vector {
+    invariant is_short_vector(vector, digits.bits)
+
+    of_band[first] = start_band(shape, v, at * band)
   }
 
   for _ in 0..shape.steps() {
+    invariant is_short_vector(vector, digits.bits) and is_short_vector(product, digits.bits)
+
     places = (size + first).round_up(least_places)
-    for edit of_band in vector { of_band.grow_to(first + places, halves.zeros) }
+    for edit of_band in vector {
+      invariant is_short_vector(vector, digits.bits)
+
+      of_band.grow_to(first + places, halves.zeros)
+    }
+
     for at, edit of_band in product {
+      invariant is_short_vector(product, digits.bits)
+
       of_band.grow_to(first + places + carry_digits, halves.zeros)
       multiply_band(panels[at], vector, digits, edit of_band[first..][..places + carry_digits])
       size =
@@ -126,11 +172,35 @@ fn sequence(panels: [Panel], shape: Shape, digits: Digits, v: Size) -> Sequence 
   found
 }
 
+// The entries that a vector starts with, in the band that starts at this row.
+fn start_band(shape: Shape, v: Size, top: Size) -> Vector {
+  claim every k in 0..vector_size { are_within(result[k], 1 << 7) }
+
+  var entries = halves.zeros
+  for k in 0..vector_size {
+    entries[k] =
+      halves.pack(start_entry(shape, v, top + k), start_entry(shape, v, top + vector_size + k))
+  }
+
+  entries
+}
+
+inline fn start_entry(shape: Shape, v: Size, row: Size) -> i32 {
+  if row < shape.padded() { i32(extended.start_entry(shape, v, row)) } else { 0 }
+}
+
 // Sets `out` to a band of the matrix times the vector.
 simd fn multiply_band(panel: Panel, vector: BigVector, digits: Digits, edit out: [Vector]) {
+  proved require is_safe_panel(panel, digits.bits),
+    is_short_vector(vector, digits.bits),
+    are_short(out, digits.bits)
+  claim are_short(out, digits.bits)
+
   places = out.size - carry_digits
   var carries: Pair = [halves.zeros; 2], done: Size = 0
   while done < places {
+    invariant are_carries(carries, digits.bits) and are_short(out, digits.bits)
+
     count = if places - done == 16 { 8 } else { min(places - done, 12) }
     match count {
       12 => multiply_places<12>(panel, vector, digits, done, edit carries, edit out[done..][..12])
@@ -142,6 +212,8 @@ simd fn multiply_band(panel: Panel, vector: BigVector, digits: Digits, edit out:
   }
 
   for edit digit in out[places..] {
+    invariant are_carries(carries, digits.bits) and are_short(out, digits.bits)
+
     digit = next_digits([halves.zeros; 2], edit carries, digits.bits)
   }
 }
@@ -155,41 +227,106 @@ simd fn multiply_places<count>(
   edit carries: Pair,
   edit out: [Vector],
 ) {
+  spec bits = digits.bits
   require out.size == count
+  proved require is_safe_panel(panel, bits),
+    is_short_vector(vector, bits),
+    are_carries(carries, bits)
+  claim are_short(out, bits) and are_carries(carries, bits)
 
   bands = panel.size / digits.pieces
   var sums: [Pair; count] = [[halves.zeros; 2]; count]
+  spec var done = 0
   for piece in 0..digits.pieces {
+    invariant done == piece * bands and done <= panel.size
+    invariant every place in 0..count { are_sums(sums[place], panel, done * vector_size, bits) }
+
     for at, square in panel[piece * bands..][..bands] {
+      invariant done == piece * bands + at
+      invariant every place in 0..count { are_sums(sums[place], panel, done * vector_size, bits) }
+
       places = vector[at][from + digits.pieces - 1 - piece..][..count]
       for k in 0..vector_size {
+        invariant every place in 0..count {
+          are_sums(sums[place], panel, done * vector_size + k, bits)
+        }
+
         entries = copy square[k]
         for place in 0..count {
-          both: Vector = [places[place][k]; vector_size]
-          for half in 0..2 {
-            halves.add_products(edit sums[place][half], entries[half], both)
+          invariant every other in 0..count {
+            are_sums(sums[other], panel, done * vector_size + k + Int(other < place), bits)
           }
+
+          spec at_pair = done * vector_size + k
+          proof products_fit(sums[place], panel, at_pair, places[place][k], bits)
+          add_multiple(edit sums[place], entries, places[place][k])
         }
       }
+
+      spec done += 1
     }
   }
 
   for place in 0..count {
+    invariant are_short(out[..place], bits) and are_carries(carries, bits)
+
+    proof sums_leave_room(sums[place], panel, done * vector_size, bits)
     out[place] = next_digits(sums[place], edit carries, digits.bits)
   }
 }
 
-inline fn next_digits(sums: Pair, edit carries: Pair, bits: DigitBits) -> Vector {
-  half = i32(1 << (bits - 1))
-  var found: Pair = [halves.zeros; 2], both = halves.zeros
-  for side in 0..2 {
-    for k in 0..vector_size {
-      total = sums[side][k] +% carries[side][k]
-      carries[side][k] = (total +% half) >> bits
-      found[side][k] = total -% (carries[side][k] <<% bits)
+inline fn add_multiple(edit sums: Pair, entries: Pair, digits: Halves) {
+  proved require every side in 0..2 {
+    every m in 0..vector_size {
+      (sums[side][m] + dot(entries[side][m], digits)).abs() < 1 << 31
     }
   }
 
-  for k in 0..vector_size { both[k] = halves.pack(found[0][k], found[1][k]) }
+  claim every side in 0..2 {
+    every m in 0..vector_size {
+      sums[side][m] == (old sums)[side][m] + dot(entries[side][m], digits)
+    }
+  }
+
+  both: Vector = [digits; vector_size]
+  halves.add_products(edit sums[0], entries[0], both)
+  halves.add_products(edit sums[1], entries[1], both)
+}
+
+inline fn next_digits(sums: Pair, edit carries: Pair, bits: DigitBits) -> Vector {
+  proved require all_leave_room(sums, bits), are_carries(carries, bits)
+  claim are_carries(carries, bits) and is_short(result, bits)
+
+  low = carried(sums[0], edit carries[0], bits)
+  high = carried(sums[1], edit carries[1], bits)
+  var both = halves.zeros
+  for k in 0..vector_size { both[k] = halves.pack(low[k], high[k]) }
+  prove is_short(both, bits) by { cases bits }
   both
+}
+
+inline fn carried(sums: Vector, edit carries: Vector, bits: DigitBits) -> Vector {
+  proved require every k in 0..vector_size {
+    leaves_room(Int(sums[k]).abs(), bits) and is_carry(carries[k], bits)
+  }
+
+  claim every k in 0..vector_size {
+    is_split(sums[k] + (old carries)[k], result[k], carries[k], bits)
+  }
+
+  half = i32(1 << (bits - 1))
+  var found = halves.zeros
+  for k in 0..vector_size {
+    invariant every later in k..vector_size { carries[later] == (old carries)[later] }
+    invariant every done in 0..k {
+      is_split(sums[done] + (old carries)[done], found[done], carries[done], bits)
+    }
+
+    total = sums[k] +% carries[k]
+    carries[k] = (total +% half) >> bits
+    found[k] = total -% (carries[k] <<% bits)
+    proof splits(sums[k], (old carries)[k], found[k], carries[k], bits)
+  }
+
+  found
 }

@@ -40,3 +40,9 @@ test "rows that are as large as their digits allow don't overflow" {
 test "an entry that's too long has no profile" {
   expect Profile.of(Matrix.of_ints([[each(1 << 62, Int.min_value())]])) is none
 }
+
+test "a row that's too large for its digits is noticed" {
+  matrix = Matrix.of_ints(List.filled(4, List.filled(4, 16_384 * each(1, -1))))
+  panel = panel_at(matrix, Shape { size: 4, block: 4 }, Digits { bits: 15, pieces: 1 }, 0)
+  expect not has_safe_rows(panel, 16)
+}

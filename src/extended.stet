@@ -41,8 +41,10 @@ pub inline fn each_entry(matrix: Matrix, shape: Shape, row: Size, visit: fn(Size
   }
 }
 
-// An entry of one of the block of vectors that are multiplied. It's within 2^7 of zero.
+// An entry of one of the block of vectors that are multiplied.
 pub fn start_entry(shape: Shape, vector: Size, row: Size) -> Int {
+  claim result.abs() <= 1 << 7
+
   scrambled((vector + 1) * shape.padded() + row) % 256 - 128
 }
 
