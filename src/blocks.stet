@@ -33,7 +33,15 @@ pub simd fn multiply_add(moduli: Moduli, a: Square, b: Square, take plus: Square
           invariant every at in 0..tile { all_have_at_most(step + Int(at < i), sums[at]) }
 
           of_a = copy a.cells[(top + i) * size + step]
-          add_multiple(proof_only(moduli), edit sums[i], proof_only(step), of_a, of_b)
+          for j in 0..tile {
+            invariant every at in 0..tile {
+              every m in 0..tile {
+                has_at_most_loose(step + Int(at < i or (at == i and m < j)), sums[at][m])
+              }
+            }
+
+            lanes.add_wide_product(edit sums[i][j], of_a, of_b[j])
+          }
         }
       }
 
@@ -42,8 +50,13 @@ pub simd fn multiply_add(moduli: Moduli, a: Square, b: Square, take plus: Square
           and every at in i..tile { all_have_at_most(size, sums[at]) }
 
         edit row = plus.cells[(top + i) * size + left..][..tile]
-        add_multiple(proof_only(moduli), edit sums[i], proof_only(size), one, row)
-        for j in 0..tile { row[j] = moduli.loosen(sums[i][j]) }
+        for j in 0..tile {
+          invariant moduli.are_loose(row)
+
+          var total = copy sums[i][j]
+          lanes.add_wide_product(edit total, row[j], one)
+          row[j] = moduli.loosen(total)
+        }
       }
     }
   }

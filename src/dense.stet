@@ -90,7 +90,7 @@ fn panel_at(matrix: Matrix, shape: Shape, digits: Digits, top: Size) -> Panel {
 }
 
 // Adds up each row's magnitudes again, from the pieces that will really be multiplied.
-simd fn has_safe_rows(panel: Panel, bits: DigitBits) -> Bool {
+fn has_safe_rows(panel: Panel, bits: DigitBits) -> Bool {
   claim if result { is_safe_panel(panel, bits) }
 
   var norms = [[0; vector_size]; 2]

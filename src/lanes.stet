@@ -244,16 +244,25 @@ pub inline fn Moduli.combine(self, a: Wide, b: Wide, c: Wide, d: Wide) -> Wide {
 pub inline fn Moduli.finds_loose(self, xs: [Wide]) -> Bool {
   claim if result { @are_loose(xs) }
 
-  var largest: Wide = [0; width]
+  // The top bit is set by a residue that's too large. That's quicker than finding the largest.
+  var excess: Wide = [0; width]
   for at, x in xs {
     invariant every done in 0..at {
-      every k in 0..width { xs[done][k] <= largest[k] }
+      every k in 0..width { excess[k] >= 1 << 63 or xs[done][k] < 2 * @primes[k] }
     }
 
-    for k in 0..width { largest[k] = max(largest[k], x[k]) }
+    for k in 0..width {
+      excess[k] = with_excess(excess[k], x[k], 2 *% @primes[k] -% 1)
+    }
   }
 
-  every k in 0..width { largest[k] < 2 * @primes[k] }
+  every k in 0..width { excess[k] < 1 << 63 }
+}
+
+inline fn with_excess(excess: u64, n: u64, limit: u64) -> u64 {
+  claim if limit < 1 << 63 { (result >= 1 << 63) == (excess >= 1 << 63 or n > limit) }
+
+  excess | n | (limit -% n)
 }
 
 // Takes a loose residue below its prime.
