@@ -26,6 +26,13 @@ pub fn Matrix.of(take rows: List<List<Integer>>) -> Matrix fails NotSquare {
 }
 
 pub fn Matrix.of_ints(rows: List<List<Int>>) -> Matrix fails NotSquare {
+  claim fails == rows.any(row => row.size != rows.size)
+  claim if succeeds {
+    result.rows.size == rows.size and every i in 0..rows.size {
+      every j in 0..rows.size { result.rows[i][j].value() == rows[i][j] }
+    }
+  }
+
   Matrix.of(rows.map(row => row.map(Integer.of)))
 }
 
