@@ -107,8 +107,6 @@ pub fn finish_in_turn(primes: [Prime], eliminate: fn(Moduli) -> Outcome) -> Fini
 
   var finished = Finished {}
   for at in 0..primes.size.ceil_div(width) {
-    invariant finished.covers(primes[..min(at * width, primes.size)])
-
     finished.add(
       finish(primes.chunk_up_to(at, width), eliminate),
       proof_only(primes),
@@ -128,14 +126,10 @@ pub fn finish_determinant(primes: [Prime], entries: small.Entries) -> Finished {
 
   var finished = Finished {}
   for at in 0..primes.size.ceil_div(width) {
-    invariant finished.covers(primes[..min(at * width, primes.size)])
-      and are_right(finished.sources, wanted)
-
     of_batch = primes.chunk_up_to(at, width)
     moduli = moduli_of(of_batch)
     var batch = Batch.new(of_batch, proof_only(moduli), small.determinant(entries, moduli))
     while not batch.waiting.is_empty() {
-      invariant batch.is_for(of_batch)
       invariant every source in batch.sources { source.outcome.is_right(source.moduli, wanted) }
       decreases batch.waiting.size
 
@@ -205,6 +199,7 @@ fn finish<E>(primes: [Prime], eliminate: fn(Moduli) -> Outcome fails E) -> Batch
   moduli = moduli_of(primes)
   var batch = Batch.new(primes, proof_only(moduli), eliminate(moduli))
   while not batch.waiting.is_empty() {
+    // No lane is ever dropped: each is finished or still waiting.
     invariant batch.is_for(primes)
     decreases batch.waiting.size
 
@@ -302,8 +297,6 @@ fn Batch.collect(
   var still_waiting = List<Lane>()
   for lane, k in @waiting {
     invariant @sources.size == primes.size and @remainders.size == again.remainders.size
-    invariant every j in 0..primes.size { @sources[j].follows((old @sources)[j], moduli, again) }
-    invariant every j in still_waiting { j < primes.size }
     invariant @set_aside == @sources.count(source => source.was_set_aside)
     invariant every j in 0..primes.size {
       still_waiting.has(j) or @waiting[lane..].has(j) or @sources[j].gave(primes[j], @remainders, j)

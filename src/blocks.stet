@@ -26,12 +26,8 @@ pub simd fn multiply_add(moduli: Moduli, a: Square, b: Square, take plus: Square
     for left in 0..size by tile {
       var sums: [[Sums; tile]; tile] = [[[0; width]; tile]; tile]
       for step in 0..size {
-        invariant every i in 0..tile { all_have_at_most(step, sums[i]) }
-
         of_b = b.cells[step * size + left..][..tile]
         for i in 0..tile {
-          invariant every at in 0..tile { all_have_at_most(step + Int(at < i), sums[at]) }
-
           of_a = copy a.cells[(top + i) * size + step]
           for j in 0..tile {
             invariant every at in 0..tile {
@@ -51,8 +47,6 @@ pub simd fn multiply_add(moduli: Moduli, a: Square, b: Square, take plus: Square
 
         edit row = plus.cells[(top + i) * size + left..][..tile]
         for j in 0..tile {
-          invariant moduli.are_loose(row)
-
           var total = copy sums[i][j]
           lanes.add_wide_product(edit total, row[j], one)
           row[j] = moduli.loosen(total)
@@ -81,11 +75,7 @@ inline fn add_multiple(
   proved require every k in 0..width { factor[k] < 1 << 29 }, moduli.are_loose(terms)
   claim all_have_at_most(added + 1, sums)
 
-  for j in 0..terms.size {
-    invariant every at in 0..sums.size { has_at_most_loose(added + Int(at < j), sums[at]) }
-
-    lanes.add_wide_product(edit sums[j], factor, terms[j])
-  }
+  for j in 0..terms.size { lanes.add_wide_product(edit sums[j], factor, terms[j]) }
 }
 
 // Returns -1 / a and the determinant of `a`, by Gauss and Jordan's elimination. Returns none if `a`
@@ -109,9 +99,6 @@ pub simd fn negated_inverse(moduli: Moduli, a: Square, edit pivots: Pivots) -> (
 
   var pivot_row = List<Wide>.filled(2 * size, [0; width]), determinant = moduli.one
   for step in 0..size {
-    invariant moduli.is_tight(determinant)
-    invariant every row in rows { all_have_at_most(step + 1, row) }
-
     chosen =
       try pivots.choose(step, size, row => moduli.nonzero_lanes(moduli.loosen(rows[row][step])))
     rows.swap(step, chosen)
@@ -152,8 +139,6 @@ inline fn scale_row(moduli: Moduli, edit row: [Sums], factor: Wide, edit scaled:
 
   one = lanes.widen(moduli.one)
   for j in 0..row.size {
-    invariant moduli.are_loose(scaled[..j]) and all_have_at_most(1, row[..j])
-
     scaled[j] = moduli.times(moduli.loosen(row[j]), factor)
     row[j] = lanes.product(scaled[j], one)
   }

@@ -81,10 +81,6 @@ fn small_lengths(matrix: Matrix, is_characteristic: Bool) -> Lengths? {
       spec pending = if is_characteristic and i < j { 2 * row[i].value().abs() + 1 } else { 0 }
 
       invariant of_row + pending == squared_length(pencil, i, j)
-      invariant every c in 0..size {
-        by_column[c] + (if c == i { pending } else { 0 })
-          == squared_length(pencil.transposed(), c, if c < j { i + 1 } else { i })
-      }
 
       if not -small_limit < entry.capped < small_limit { return none }
       square = Int(entry.capped) * entry.capped

@@ -79,11 +79,8 @@ pub simd fn add_product(edit sums: [SumBlock], a: [Block], b: [Block]) {
 
   var low = zeros(2 * half), high = zeros(sums.size - 2 * half), middle = zeros(2 * half)
   add_product(edit low, a[..half], b[..half])
-  prove holds_product(low, a[..half], b[..half])
   add_product(edit high, a[half..], b[half..])
-  prove holds_product(high, a[half..], b[half..])
   add_product(edit middle, a_sum, b_sum)
-  prove holds_product(middle, a_sum, b_sum)
 
   spec whole = middle
   add_parts(edit sums, low, edit middle, high, half)
@@ -129,16 +126,7 @@ inline fn sum_of_halves(factor: [Block], half: Size) -> List<Block> {
   claim result.size == half
 
   var sum = copy factor[..half]
-  for at in half..factor.size {
-    invariant sum.size == half
-    invariant every i in 0..half {
-      every k in 0..block_size {
-        sum[i][k] == if i < at - half { factor[i][k] +% factor[half + i][k] } else { factor[i][k] }
-      }
-    }
-
-    add_block(edit sum[at - half], factor[at])
-  }
+  for at in half..factor.size { add_block(edit sum[at - half], factor[at]) }
 
   sum
 }
@@ -156,20 +144,7 @@ inline fn add(edit sums: [SumBlock], from: Size, terms: [SumBlock]) {
     wraps_to(sum_at(old sums, n) + sum_at(terms, n - from * block_size), sum_at(sums, n))
   }
 
-  for at in 0..terms.size {
-    invariant every i in 0..sums.size {
-      every k in 0..block_size {
-        sums[i][k]
-          == if from <= i < from + at {
-            (old sums)[i][k] +% terms[i - from][k]
-          } else {
-            (old sums)[i][k]
-          }
-      }
-    }
-
-    add_sums(edit sums[from + at], terms[at])
-  }
+  for at in 0..terms.size { add_sums(edit sums[from + at], terms[at]) }
 }
 
 inline fn add_sums(edit sums: SumBlock, terms: SumBlock) {
@@ -184,15 +159,7 @@ inline fn subtract(edit sums: [SumBlock], terms: [SumBlock]) {
     wraps_to(sum_at(old sums, n) - sum_at(terms, n), sum_at(sums, n))
   }
 
-  for at in 0..terms.size {
-    invariant every i in 0..sums.size {
-      every k in 0..block_size {
-        sums[i][k] == if i < at { (old sums)[i][k] -% terms[i][k] } else { (old sums)[i][k] }
-      }
-    }
-
-    subtract_sums(edit sums[at], terms[at])
-  }
+  for at in 0..terms.size { subtract_sums(edit sums[at], terms[at]) }
 }
 
 inline fn subtract_sums(edit sums: SumBlock, terms: SumBlock) {
@@ -222,16 +189,9 @@ simd fn add_directly(edit sums: [SumBlock], a: [Block], b: [Block]) {
   }
 
   var padded: Padded = [0; block_size + 2 * width]
-  prove every n in 0..sums.size * block_size { coefficient(a, b[..0], n) == 0 } by {
-    no_terms(a, b[..0], n, 0, a.size * block_size)
-  }
+  prove every n in 0..sums.size * block_size { coefficient(a, b[..0], n) == 0 }
 
   for j in 0..b.size {
-    invariant has_zero_ends(padded)
-    invariant every n in 0..sums.size * block_size {
-      wraps_to(sum_at(old sums, n) + coefficient(a, b[..j], n), sum_at(sums, n))
-    }
-
     for k in 0..block_size { padded[width + k] = b[j][k] }
     add_block_product(edit sums, j, a, padded, proof_only(b[j]))
     prove every n in 0..sums.size * block_size {
@@ -287,8 +247,6 @@ inline fn product_of_blocks(a: Block, b: Padded) -> Product {
 
   var product: Product = [[0; width]; 2 * vectors]
   for shift in 0..width {
-    invariant has_shifts(product, a, b, shift)
-
     shifted = shifted_by(b, shift)
     spec before = product
     for u in 0..vectors {
@@ -331,18 +289,7 @@ inline fn add_multiples(edit product: Product, from: Size, factor: u32, terms: S
     }
   }
 
-  for v in 0..vectors + 1 {
-    invariant every w in 0..2 * vectors {
-      every k in 0..width {
-        wraps_to(
-          (old product)[w][k] + if from <= w < from + v { factor * terms[w - from][k] } else { 0 },
-          product[w][k],
-        )
-      }
-    }
-
-    add_multiple(edit product[from + v], factor, terms[v])
-  }
+  for v in 0..vectors + 1 { add_multiple(edit product[from + v], factor, terms[v]) }
 }
 
 inline fn add_multiple(edit sums: Vector, factor: u32, terms: [u32; width]) {

@@ -136,25 +136,15 @@ fn sequence(panels: [Panel], shape: Shape, digits: Digits, v: Size) -> Sequence 
   first = digits.pieces - 1
   var vector: BigVector = List.filled(panels.size, List.filled(first + 1, halves.zeros))
   var product = copy vector, size: Size = 1, found = Sequence.new()
-  for at, edit of_band in vector {
-    invariant is_short_vector(vector, digits.bits)
-
-    of_band[first] = start_band(shape, v, at * band)
-  }
+  for at, edit of_band in vector { of_band[first] = start_band(shape, v, at * band) }
 
   for _ in 0..shape.steps() {
     invariant is_short_vector(vector, digits.bits) and is_short_vector(product, digits.bits)
 
     places = (size + first).round_up(least_places)
-    for edit of_band in vector {
-      invariant is_short_vector(vector, digits.bits)
-
-      of_band.grow_to(first + places, halves.zeros)
-    }
+    for edit of_band in vector { of_band.grow_to(first + places, halves.zeros) }
 
     for at, edit of_band in product {
-      invariant is_short_vector(product, digits.bits)
-
       of_band.grow_to(first + places + carry_digits, halves.zeros)
       multiply_band(panels[at], vector, digits, edit of_band[first..][..places + carry_digits])
       size =
@@ -199,8 +189,6 @@ simd fn multiply_band(panel: Panel, vector: BigVector, digits: Digits, edit out:
   places = out.size - carry_digits
   var carries: Pair = [halves.zeros; 2], done: Size = 0
   while done < places {
-    invariant are_carries(carries, digits.bits) and are_short(out, digits.bits)
-
     count = if places - done == 16 { 8 } else { min(places - done, 12) }
     match count {
       12 => multiply_places<12>(panel, vector, digits, done, edit carries, edit out[done..][..12])
@@ -212,8 +200,6 @@ simd fn multiply_band(panel: Panel, vector: BigVector, digits: Digits, edit out:
   }
 
   for edit digit in out[places..] {
-    invariant are_carries(carries, digits.bits) and are_short(out, digits.bits)
-
     digit = next_digits([halves.zeros; 2], edit carries, digits.bits)
   }
 }
@@ -238,19 +224,12 @@ simd fn multiply_places<count>(
   var sums: [Pair; count] = [[halves.zeros; 2]; count]
   spec var done = 0
   for piece in 0..digits.pieces {
-    invariant done == piece * bands and done <= panel.size
-    invariant every place in 0..count { are_sums(sums[place], panel, done * vector_size, bits) }
-
     for at, square in panel[piece * bands..][..bands] {
       invariant done == piece * bands + at
       invariant every place in 0..count { are_sums(sums[place], panel, done * vector_size, bits) }
 
       places = vector[at][from + digits.pieces - 1 - piece..][..count]
       for k in 0..vector_size {
-        invariant every place in 0..count {
-          are_sums(sums[place], panel, done * vector_size + k, bits)
-        }
-
         entries = copy square[k]
         for place in 0..count {
           invariant every other in 0..count {
@@ -268,8 +247,6 @@ simd fn multiply_places<count>(
   }
 
   for place in 0..count {
-    invariant are_short(out[..place], bits) and are_carries(carries, bits)
-
     proof sums_leave_room(sums[place], panel, done * vector_size, bits)
     out[place] = next_digits(sums[place], edit carries, digits.bits)
   }
@@ -301,7 +278,6 @@ inline fn next_digits(sums: Pair, edit carries: Pair, bits: DigitBits) -> Vector
   high = carried(sums[1], edit carries[1], bits)
   var both = halves.zeros
   for k in 0..vector_size { both[k] = halves.pack(low[k], high[k]) }
-  prove is_short(both, bits) by { cases bits }
   both
 }
 

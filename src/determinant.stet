@@ -63,8 +63,6 @@ pub fn eliminate(matrix: Packed, moduli: Moduli) -> Outcome {
     state.load_block(matrix, reducer, start)
     apply_steps(moduli, edit state.panels, state.multipliers, 0, start)
     for at in 0..state.panels.size {
-      invariant state.is_tight(moduli)
-
       left = start + at * tile
       apply_steps(moduli, edit state.panels[at..at + 1], state.multipliers, start, left)
       if not state.eliminate_panel(moduli, at, left) {
@@ -144,8 +142,6 @@ simd fn Elimination.eliminate_panel(edit self, moduli: Moduli, at: Size, left: S
     @product = moduli.multiply(@product, pivot_row[j])
     scale = moduli.negate(moduli.invert(pivot_row[j]))
     for row in step + 1..panel.size {
-      invariant @is_tight(moduli)
-
       multiplier = moduli.multiply(panel[row][j], scale)
       @multipliers[row / tile][step][row % tile] = multiplier
       add_multiple(moduli, edit panel[row], multiplier, pivot_row, j + 1)

@@ -65,9 +65,7 @@ fn Basis.new(chosen: [Prime]) -> Basis {
   prove every at in 0..chosen.size {
     total_of(of_primes.cofactors[at][..top + 1]) * chosen[at] == product_of(chosen)
   } by {
-    prove total_of(whole[at]) * chosen[at] == product_of(chosen)
     natural.top_places_are_zero(whole[at], top + 1)
-    prove of_primes.cofactors[at][..top + 1] == whole[at][..top + 1]
   }
 
   prove every at in 0..chosen.size { (1 << fraction_bits) / chosen[at] < 1 << 32 } by {
@@ -88,12 +86,9 @@ fn complement(n: Places, size: Size) -> Places {
 
   var negated = copy n
   for at in 0..size {
-    invariant every k in 0..limb_count { negated[k] <= base }
     invariant at == 0 or total_of(negated[..at]) == place(at) - total_of(n[..at])
 
-    spec before = negated
     negated[at] = base - 1 - n[at] + u64(at == 0)
-    prove negated[..at] == before[..at]
   }
 
   negated
@@ -127,8 +122,6 @@ inline fn Basis.from_remainders(self, remainders: [List<Lanes>], count: Size) ->
   var limbs: [Limb; limb_count] = [0; limb_count]
   numbers.reserve(count)
   for i in 0..count {
-    invariant group.are_rebuilt(numbers, @primes, remainders, i)
-
     @find_shares(moduli, remainders, i, edit shares)
     number = try @combine(shares, edit limbs)
     proof group.shares_rebuild(number.value(), shares[..@primes.size], @primes, remainders, i)
@@ -152,10 +145,6 @@ inline fn Basis.find_shares(
   claim group.are_shares(shares[..@primes.size], @primes, remainders, i)
 
   for batch, inverses in @inverse_cofactors {
-    invariant every at in 0..min(batch * width, @primes.size) {
-      group.is_share(shares[at], group.cell(remainders, i, at), @primes, @primes[at])
-    }
-
     of_batch = group.shares_of_batch(
       moduli[batch],
       remainders[batch][i],
@@ -214,12 +203,9 @@ inline fn add_multiple(places: Places, factor: u64, n: Places, edit limbs: [Limb
     invariant value_of(limbs[..at]) + carry * place(at)
       == total_of(places[..at]) + factor * total_of(n[..at])
 
-    spec before = limbs
     total = places[at] +% factor *% n[at] +% carry
-    prove total == places[at] + factor * n[at] + carry
     limbs[at] = u32(total % base)
     carry = total / base
-    prove limbs[..at] == before[..at]
   }
 }
 
@@ -243,13 +229,11 @@ inline fn from_complement(edit limbs: [Limb]) -> Integer {
         value_of((old limbs)[..at])
       }
 
-    spec before = limbs
     var limb = offset +% sign *% limbs[at] +% carry
     prove limb == if is_negative { base - 1 - (old limbs)[at] + carry } else { (old limbs)[at] }
     carry = 0
     if limb == base { (limb, carry) = (0, 1) }
     limbs[at] = limb
-    prove limbs[..at] == before[..at] and limbs[..size] == before[..size]
     size = max(size, (at + 1) * Int(limb != 0))
   }
 

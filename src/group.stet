@@ -76,7 +76,6 @@ pub fn Group.new(primes: [Prime]) -> Group {
 
   var product: Places = [0; limb_count]
   product[0] = 1
-  prove every n in 1..limb_count + 1 { total_of(product[..n]) == 1 }
   for at, prime in primes {
     invariant are_limbs(product) and total_of(product) == product_of(primes[..at])
 
@@ -107,10 +106,8 @@ inline fn multiply(edit n: Places, factor: Prime) {
     invariant are_limbs(n) and every later in at..limb_count { n[later] == (old n)[later] }
     invariant total_of(n[..at]) + carry * place(at) == total_of((old n)[..at]) * factor
 
-    spec before = n
     total = n[at] * u64(factor) + carry
     (n[at], carry) = (total % base, total / base)
-    prove n[..at] == before[..at]
   }
 }
 
@@ -130,7 +127,6 @@ fn quotient(n: Places, divisor: Prime) -> Places {
     proof natural.one_sum_differs(limbs, before, at)
   }
 
-  proof modular.close_means_equal(remainder, 0, divisor)
   limbs
 }
 
@@ -229,13 +225,6 @@ pub inline fn shares_of_batch(
   claim are_batch_shares(result, remainders, primes, batch)
 
   found = moduli.multiply(remainders, inverses)
-  prove every k in 0..width {
-    if batch * width + k < primes.size {
-      is_share(found[k], remainders[k], primes, primes[batch * width + k])
-    }
-  } by {
-    makes_a_share(found[k], remainders[k], inverses[k], primes, primes[batch * width + k])
-  }
 
   found
 }
@@ -266,7 +255,6 @@ inline fn times_other_batches(moduli: Moduli, n: Wide, primes: [Prime], batch: S
 
   for other in 0..primes.size / width {
     invariant taken == primes[..min(other * width, start)] + primes[end..max(other * width, end)]
-    invariant moduli.are_loose(products)
     invariant every k in 0..width {
       moduli.agree(k, joint(moduli, k, products, width), scaled(moduli, k, taken))
     }
@@ -293,7 +281,6 @@ inline fn times_other_batches(moduli: Moduli, n: Wide, primes: [Prime], batch: S
 
   var total = copy n
   for j in 0..width {
-    invariant moduli.is_loose(total)
     invariant every k in 0..width {
       moduli.agree(
         k,
@@ -325,8 +312,6 @@ inline fn multiply_each(moduli: Moduli, edit products: [Wide; width], primes: [P
   }
 
   for j in 0..width {
-    invariant moduli.are_loose(products)
-      and every later in j..width { products[later] == (old products)[later] }
     invariant every done in 0..j {
       every k in 0..width {
         moduli.agree(k, products[done][k], moduli.shrunk(k, (old products)[done][k] * primes[done]))
@@ -357,7 +342,6 @@ inline fn times_each(moduli: Moduli, n: Wide, primes: [Prime]) -> Wide {
 
   var total = copy n
   for at, prime in primes {
-    invariant moduli.is_loose(total)
     invariant every k in 0..width {
       moduli.agree(
         k,
@@ -369,11 +353,6 @@ inline fn times_each(moduli: Moduli, n: Wide, primes: [Prime]) -> Wide {
     var factor: Wide = [u64(prime); width]
     for k in 0..width {
       factor[k] = if factor[k] == moduli.primes[k] { 1 } else { factor[k] }
-    }
-
-    prove every k in 0..width {
-      scaled(moduli, k, primes[..at + 1])
-        == scaled(moduli, k, primes[..at]) * moduli.shrunk(k, factor[k])
     }
 
     total = moduli.times(total, factor)

@@ -34,17 +34,7 @@ pub spec fn dot(a: Halves, b: Halves) -> Int {
 pub inline fn add_products(edit sums: Vector, a: Vector, b: Vector) {
   claim every k in 0..vector_size { is_exact((old sums)[k] + dot(a[k], b[k]), sums[k]) }
 
-  for k in 0..vector_size {
-    invariant every j in 0..vector_size {
-      if j < k {
-        is_exact((old sums)[j] + dot(a[j], b[j]), sums[j])
-      } else {
-        sums[j] == (old sums)[j]
-      }
-    }
-
-    sums[k] = plus_products(sums[k], a[k], b[k])
-  }
+  for k in 0..vector_size { sums[k] = plus_products(sums[k], a[k], b[k]) }
 }
 
 // Whether a sum was stored as it is, given that it fits.
@@ -76,8 +66,6 @@ pub spec fn are_digits(low: Int, high: Int, remainder: Int, prime: Int) -> Bool 
 proof fn digits_make_number(n: i32, remainder: Int, prime: Int) {
   require -(1 << 27) <= n <= 1 << 27, prime > 0, n == remainder or n == remainder - prime
   claim are_digits(low_of(low_digit(n)), low_of(high_digit(n)), remainder, prime)
-
-  prove low_of(low_digit(n)) + low_of(high_digit(n)) * (1 << digit_bits) == n
 }
 
 pub inline fn Factor.of(moduli: Moduli, for_low: Lanes, for_high: Lanes) -> Factor {

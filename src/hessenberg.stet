@@ -55,8 +55,6 @@ pub fn eliminate(matrix: Packed, moduli: Moduli) -> Outcome {
 
   var polynomials = Polynomials { coefficients: [[moduli.one]], block_start: 0, scale: moduli.one }
   for step in 0..matrix.size {
-    invariant state.is_tight(moduli) and polynomials.are_tight(moduli)
-
     state.find_column(moduli, step)
     pivot = state.take_pivot(moduli, step)
     polynomials.push(moduli, state.vector[..step + 1], pivot)

@@ -57,12 +57,6 @@ internal inline fn Integer.limb_count(self) -> Size {
   if @long is some(long) { long.limbs.size } else { Int(@capped != 0) }
 }
 
-internal proof fn cap_shows_size(n: Integer) {
-  claim if n.capped.abs() == base { n.value().abs() >= base } else { n.value() == n.capped }
-
-  if n.long is some(long) { natural.shorter_is_less([base - 1], long.limbs) }
-}
-
 // Those above the last are 0.
 internal inline fn Integer.limb(self, at: Size) -> Limb {
   claim result == (@limbs().get(at) else 0)

@@ -154,8 +154,6 @@ simd fn interpolate(values: [Lanes], moduli: Moduli) -> List<Lanes> {
     edit terms = differences[order..]
     terms[0] = moduli.times(terms[0], lanes.widen(inverse))
     for at in 0..terms.size - 1 {
-      invariant moduli.are_loose(terms)
-
       terms[at] = moduli.combine(terms[at], one, terms[at + 1], negated_point)
     }
 

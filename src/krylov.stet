@@ -33,12 +33,9 @@ pub fn Columns.of(matrix: Matrix) -> Columns? {
 
   var columns = List<Column>.filled(matrix.size(), [0.0; most_rows])
   for i, row in matrix.rows {
-    invariant every done in matrix.rows[..i] { norm(done) <= most_rows * entry_limit }
-
     for j, entry in row {
       invariant norm(row[..j]) <= j * entry_limit
 
-      proof integer.cap_shows_size(entry)
       if not -entry_limit < entry.capped < entry_limit { return none }
       columns[j][i] = F64(entry.capped)
     }

@@ -195,7 +195,6 @@ simd fn advance(
       for at, rows in band {
         invariant added
           == if at == 0 { 0 } else { ((at - 1) % (products_per_fold / tile) + 1) * tile }
-        invariant tiles.is_within(sums, added)
 
         if at > 0 and at % (products_per_fold / tile) == 0 { tiling.fold(edit sums, edit added) }
         tiles.add_tile_product(edit sums, edit added, rows, of_strip[at * tile..][..tile])

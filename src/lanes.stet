@@ -129,20 +129,12 @@ pub fn Moduli.new(batch: [Prime]) -> Moduli {
 
   var primes: Wide = [0; width], negated_inverses: Wide = [0; width], one = zero, radix = zero
   for k in 0..width {
-    invariant every j in 0..k {
-      primes[j] == batch[if j < batch.size { j } else { 0 }]
-    }
-
-    invariant every j in 0..k { is_set_up(primes[j], negated_inverses[j], one[j], radix[j]) }
-
     prime = batch[if k < batch.size { k } else { 0 }]
-    proof shrinkage_inverts(prime)
     of_one = (1 << 32) % prime
     primes[k] = u64(prime)
     negated_inverses[k] = negated_inverse(u32(prime))
     one[k] = u32(of_one)
     radix[k] = u32(of_one * of_one % prime)
-    prove is_set_up(primes[k], negated_inverses[k], one[k], radix[k])
   }
 
   Moduli { primes, negated_inverses, one, radix }
@@ -155,10 +147,8 @@ fn negated_inverse(odd: u32) -> u32 {
 
   var inverse = odd
   spec var known = 4
-  proof odd_square(odd)
   for step in 0..4 {
     invariant known == [4, 1 << 4, 1 << 8, 1 << 16, 1 << 32][step]
-    invariant congruent(odd * inverse, 1, known)
 
     proof newton_step(odd, inverse, known)
     inverse = inverse *% (2 -% odd *% inverse)
@@ -306,13 +296,6 @@ pub inline fn Moduli.fold(self, edit sums: Sums) {
   for k in 0..width {
     sums[k] = u64(u32(sums[k] >> 32)) * u64(@one[k]) + u64(u32.wrap(sums[k]))
   }
-
-  prove every k in 0..width {
-    sums[k] < @primes[k] * (1 << 32) and @agree(k, sums[k], (old sums)[k])
-  } by {
-    constants(self, k)
-    prove sums[k] == (old sums)[k] / (1 << 32) * @one[k] + (old sums)[k] % (1 << 32)
-  }
 }
 
 // Reduces sums of any size to loose residues.
@@ -400,7 +383,6 @@ pub simd fn Moduli.invert(self, a: Lanes) -> Lanes {
   var inverse = copy one, square = widen(a), exponents = copy @primes
   for k in 0..width { exponents[k] = exponents[k] -% 2 }
   for bit in 0..prime_bits {
-    invariant @is_loose(inverse) and @is_loose(square)
     invariant every k in 0..width { exponents[k] < 1 << (prime_bits - bit) }
     invariant every k in 0..width {
       raised_to(self, k, inverse[k], square[k], exponents[k])
@@ -433,11 +415,6 @@ pub simd fn Moduli.power(self, a: Lanes, exponent: Size) -> Lanes {
   one = widen(@one)
   var raised = copy one, square = widen(a), left = u64(exponent)
   while left > 0 {
-    invariant @is_loose(raised) and @is_loose(square)
-    invariant every k in 0..width {
-      raised_to(self, k, raised[k], square[k], left) == raised_to(self, k, @one[k], a[k], exponent)
-    }
-
     factor = where_odd([left; width], square, one)
     (raised, square) = @raise_further(raised, square, factor, proof_only([left; width]))
     left /= 2
@@ -558,7 +535,6 @@ pub inline fn Moduli.dot(self, xs: [Lanes], ys: [Lanes]) -> Lanes {
   var sums: Sums = [0; width]
   for start in 0..xs.size by products_per_fold {
     invariant @is_folded(sums)
-    invariant every k in 0..width { @agree(k, sums[k], exact_dot(xs, ys, k, start)) }
 
     for at in start..min(start + products_per_fold, xs.size) {
       invariant has_at_most(at - start, sums)

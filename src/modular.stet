@@ -17,8 +17,6 @@ pub proof fn same_remainder(a: Int, b: Int, modulus: Int) {
   require modulus > 0
   claim congruent(a, b, modulus) == (a.floor_mod(modulus) == b.floor_mod(modulus))
 
-  prove congruent(a.floor_mod(modulus), a, modulus) and congruent(b.floor_mod(modulus), b, modulus)
-
   close_means_equal(a.floor_mod(modulus), b.floor_mod(modulus), modulus)
 }
 
@@ -52,7 +50,6 @@ pub proof fn divides_a_factor(prime: Int, a: Int, b: Int) {
 
   if congruent(a * b, 0, prime) and not congruent(a, 0, prime) {
     rest = (a % prime).abs()
-    prove congruent(a % prime * b, 0, prime)
     small_factor_cancels(prime, rest, b)
   }
 }
@@ -63,7 +60,6 @@ proof fn small_factor_cancels(prime: Int, small: Int, n: Int) {
   claim congruent(n, 0, prime)
 
   if small == 1 { return }
-  prove prime % small * n == prime * n - prime / small * (small * n)
   small_factor_cancels(prime, prime % small, n)
 }
 
@@ -73,8 +69,6 @@ pub proof fn power_inverts(prime: Int, n: Int) {
   claim congruent(n, 0, prime) or congruent(n * n.power(prime - 2), 1, prime)
 
   power_repeats(prime, n)
-  prove n.power(prime) == n * n.power(prime - 1) and n.power(prime - 1) == n * n.power(prime - 2)
-  prove congruent(n * (n * n.power(prime - 2) - 1), 0, prime)
   divides_a_factor(prime, n, n * n.power(prime - 2) - 1)
 }
 
@@ -89,7 +83,6 @@ proof fn power_repeats(prime: Int, n: Int) {
   binomial_theorem(n - 1, prime)
   middle_terms_vanish(prime, n - 1, prime)
   ends_of_a_row(prime, prime)
-  prove n.power(prime) == expansion(n - 1, prime, prime) + (n - 1).power(prime)
 }
 
 spec fn choose(n: Int, k: Int) -> Int {
@@ -159,6 +152,5 @@ proof fn middle_terms_vanish(prime: Int, x: Int, count: Int) {
   if k == 0 { return }
   middle_terms_vanish(prime, x, k)
   along_a_row(prime - 1, k)
-  prove k * choose(prime, k) == prime * choose(prime - 1, k - 1)
   small_factor_cancels(prime, k, choose(prime, k))
 }

@@ -39,8 +39,6 @@ pub inline fn Sequence.push(edit self, size: Size, bits: Size, digit: fn(Size) -
     rest += i128(digit(from)) << known
     known += bits
     while known >= 2 * radix_bits {
-      invariant has_small_digits(bundle)
-
       put_pair(edit bundle, place, at, edit rest)
       place += 1
       known -= 2 * radix_bits
@@ -48,8 +46,6 @@ pub inline fn Sequence.push(edit self, size: Size, bits: Size, digit: fn(Size) -
   }
 
   while rest != 0 {
-    invariant has_small_digits(bundle)
-
     put_pair(edit bundle, place, at, edit rest)
     place += 1
   }

@@ -125,7 +125,6 @@ fn add_into(edit limbs: [Limb], from: Size, addend: [Limb]) {
 
   var at = from + addend.size
   while carry > 0 {
-    invariant carry <= 1
     invariant value_of(limbs) + carry * place(at)
       == value_of(old limbs) + value_of(addend) * place(from)
 
@@ -175,7 +174,6 @@ pub fn Natural.power_of_two(exponent: Size) -> Natural {
   if exponent == 0 { return Natural.of(1) }
   root = Natural.power_of_two(exponent / 2)
   proof shift_of_sum(exponent / 2, exponent / 2)
-  proof shift_of_sum(exponent / 2 * 2, exponent % 2)
   square = root.times(root)
   if exponent % 2 == 0 { square } else { square.times_word(2) }
 }
@@ -241,7 +239,6 @@ fn room_for(limbs: Size) -> List<SumBlock> {
   claim every n in 0..result.size * block_size { sum_at(result, n) == 0 }
 
   sums = convolution.zeros(limbs.ceil_div(block_size) + 1)
-  prove every n in 0..sums.size * block_size + 1 { worth(sums, n) == 0 }
   sums
 }
 
@@ -256,7 +253,6 @@ fn add_product(edit sums: [SumBlock], a: [Limb], b: [Limb]) {
   claim every n in 0..count { sum_at(sums, n) <= sum_at(old sums, n) + most_added }
 
   (a_blocks, b_blocks) = (in_blocks(a), in_blocks(b))
-  proof limbs_are_short_enough(max(a_blocks.size, b_blocks.size))
   used = a_blocks.size + b_blocks.size
   convolution.add_product(edit sums[..used], a_blocks, b_blocks)
   prove every n in 0..count {
@@ -264,10 +260,6 @@ fn add_product(edit sums: [SumBlock], a: [Limb], b: [Limb]) {
       and coefficient(a_blocks, b_blocks, n) <= most_added
   } by {
     partial_is_small(a_blocks, a, b_blocks, b, n, a_blocks.size * block_size)
-    prove if n < used * block_size {
-      sum_at(sums[..used], n) == sum_at(sums, n)
-        and sum_at((old sums)[..used], n) == sum_at(old sums, n)
-    }
   }
 
   proof coefficients_add_product(old sums, sums, a_blocks, a, b_blocks, b)
@@ -278,12 +270,6 @@ simd fn in_blocks(limbs: [Limb]) -> List<Block> {
 
   var blocks = List<Block>.filled(limbs.size.ceil_div(block_size), [0; block_size])
   for at, edit block in blocks {
-    invariant every i in 0..blocks.size {
-      every k in 0..block_size {
-        blocks[i][k] == if i < at { limb_at(limbs, i * block_size + k) } else { 0 }
-      }
-    }
-
     of_block = limbs.chunk_up_to(at, block_size)
     for k in 0..of_block.size { block[k] = of_block[k] }
   }

@@ -120,12 +120,6 @@ fn bundle_at(matrix: Matrix, t: Size, u: Size) -> Bundle {
   var bundle: Bundle = []
   bundle.reserve_exact(matrix.rows[t * tile][u * tile].limb_count())
   for at in 0..vector_size {
-    invariant has_small_digits(bundle) and is_free_from(bundle, at)
-    invariant every done in 0..at {
-      number_in(bundle, done, decimal_radix)
-        == padded_entry(matrix, t * tile + done / tile, u * tile + done % tile)
-    }
-
     (row, column) = (t * tile + at / tile, u * tile + at % tile)
     if row < matrix.size() and column < matrix.size() {
       put(edit bundle, at, matrix.rows[row][column])
@@ -170,7 +164,6 @@ pub inline fn put(edit bundle: Bundle, at: Size, n: Integer) {
   }
 
   spec end = n.limb_count() + carry
-  prove differs_only_below(bundle, old bundle, at, end)
   prove number_in(bundle[..end], at, decimal_radix) == n.value() by {
     same_digits(before[..n.limb_count()], bundle[..n.limb_count()], at)
     worth_is_place(n.limb_count())

@@ -86,7 +86,6 @@ fn enough_within(windows: Size, bound: Estimate) -> Chosen fails OutOfPrimes {
   if product_exceeds(primes, product, goal) { return Chosen { primes } }
 
   for window in 0..windows {
-    invariant product.least() <= product_of(primes) <= min(product.most(), goal.value())
     invariant goes_down(primes)
     invariant every prime in primes { is_prime(prime) and prime > top_of(window) }
 

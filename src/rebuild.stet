@@ -82,12 +82,7 @@ simd fn make_shares(edit remainders: [Lanes], primes: [Prime], batch: Size) {
 
   moduli = Moduli.new(primes.chunk_up_to(batch, width))
   inverses = group.inverse_cofactors(moduli, primes, batch)
-  for i, edit remainder in remainders {
-    invariant every later in i..remainders.size { remainders[later] == (old remainders)[later] }
-    invariant every done in 0..i {
-      group.are_batch_shares(remainders[done], (old remainders)[done], primes, batch)
-    }
-
+  for edit remainder in remainders {
     remainder =
       group.shares_of_batch(moduli, remainder, inverses, proof_only(primes), proof_only(batch))
   }
@@ -149,11 +144,7 @@ simd fn add_up_group(shares: Shares, from: Size, to: Size) -> Subtotal {
   proof group.product_fits(own)
   var sums = List<Natural>()
   for i in 0..shares.count {
-    invariant sums.size == i
-      and every done in 0..i { sums[done].value() == shares.sum(done, from, to) }
-
     of_number = gathered(shares.table, i, from, to)
-    prove every at in 0..own.size { of_number[at] < own[at] }
     places = of_primes.sum(of_number)
     proof group.sums_combine(
       of_primes.cofactors,
@@ -174,11 +165,7 @@ inline fn gathered(shares: [List<Lanes>], i: Size, from: Size, to: Size) -> grou
   claim result[..to - from] == shares_of(shares, i, from, to)
 
   var of_number: group.Shares = [0; 2 * width]
-  for at in from..to {
-    invariant every done in from..at { of_number[done - from] == group.cell(shares, i, done) }
-
-    of_number[at - from] = shares[at / width][i][at % width]
-  }
+  for at in from..to { of_number[at - from] = shares[at / width][i][at % width] }
 
   of_number
 }

@@ -43,10 +43,6 @@ pub simd fn Reducer.new(moduli: Moduli, radix: Radix, longest: Size) -> Reducer 
   var weights = List.filled(min(longest, stretch), halves.zeros), weight = moduli.radix
   prove every k in 0..width { is_weight(weight[k], moduli, k, 1) } by { first_weight(moduli, k) }
   for place, edit of_pair in weights {
-    invariant moduli.is_tight(weight)
-    invariant every k in 0..width { is_weight(weight[k], moduli, k, worth(radix, place)) }
-    invariant every done in 0..place { are_weights(weights[done], moduli, radix, done) }
-
     of_pair =
       next_weights(moduli, edit weight, step, double_step, proof_only(radix), proof_only(place))
   }
@@ -88,9 +84,6 @@ inline fn next_weights(
       and is_weight(weight[k], moduli, k, worth(radix, place + 1))
   } by {
     weight_grows(moduli, k, (old weight)[k], worth(radix, place), step[k], radix, for_high[k])
-    prove moduli.agree(k, moduli.shrunk(k, double_step[k]), radix * radix) by {
-      lanes.forms_multiply(moduli, k, step[k], radix, step[k], radix, double_step[k])
-    }
 
     weight_grows(
       moduli,
@@ -155,11 +148,6 @@ inline fn Reducer.strip_at(
 
   var strip: Strip = [lanes.zero; tile]
   for j in 0..tile {
-    invariant every done in 0..j {
-      @moduli.is_tight(strip[done])
-        and every k in 0..width { @is_form(strip[done][k], k, bundle, i * tile + done) }
-    }
-
     strip[j] = @moduli.tighten(residues[i * tile + j])
     prove every k in 0..width { @is_form(strip[j][k], k, bundle, i * tile + j) } by {
       same_form(self, k, residues[i * tile + j][k], strip[j][k], bundle, i * tile + j)
@@ -182,8 +170,6 @@ simd fn Reducer.find_residues(self, bundle: Bundle, edit residues: [Wide; vector
 
     pairs = bundle.chunk_up_to(at, stretch)
     spec rest = bundle[at * stretch..]
-    prove pairs == rest[..pairs.size]
-      and rest[pairs.size..] == bundle[min((at + 1) * stretch, bundle.size)..]
     @prepend(pairs, lift, edit residues, proof_only(rest))
   }
 }
@@ -253,13 +239,6 @@ inline fn add_stretch(edit totals: [Sums; vector_size], pairs: [Vector], weights
     (start, end) = (at * run, min((at + 1) * run, pairs.size))
     spec before = totals
     add_run(edit totals, pairs[start..end], weights[start..end])
-    prove every i in 0..vector_size {
-      every k in 0..width {
-        totals[i][k] == (old totals)[i][k] + weighted(pairs, weights, i, k, end)
-      }
-    } by {
-      weighted_parts(pairs, weights, i, k, start, end)
-    }
   }
 }
 
@@ -274,8 +253,6 @@ inline fn add_run(edit totals: [Sums; vector_size], pairs: [Vector], weights: [V
 
   var sums: [Vector; vector_size] = [halves.zeros; vector_size]
   for at in 0..pairs.size {
-    invariant every i in 0..vector_size { are_dots(sums[i], pairs, weights, i, at) }
-
     weight = copy weights[at]
     for i in 0..vector_size {
       invariant every j in 0..vector_size { are_dots(sums[j], pairs, weights, j, at + Int(j < i)) }
@@ -286,22 +263,7 @@ inline fn add_run(edit totals: [Sums; vector_size], pairs: [Vector], weights: [V
     }
   }
 
-  for i in 0..vector_size {
-    invariant every later in i..vector_size { totals[later] == (old totals)[later] }
-    invariant every done in 0..i {
-      every k in 0..width {
-        totals[done][k] == (old totals)[done][k] + weighted(pairs, weights, done, k, pairs.size)
-      }
-    }
-
-    add_both_digits(edit totals[i], sums[i])
-  }
-
-  prove every i in 0..vector_size {
-    every k in 0..width {
-      weighted(pairs, weights, i, k, pairs.size).abs() <= pairs.size * largest_weighted
-    }
-  }
+  for i in 0..vector_size { add_both_digits(edit totals[i], sums[i]) }
 }
 
 inline fn add_both_digits(edit totals: Sums, sums: Vector) {

@@ -37,12 +37,7 @@ pub fn Entries.of(matrix: Matrix) -> Entries? {
 
   var values = List.filled(size * size, 0)
   for i, row in matrix.rows {
-    invariant values.size == size * size and has_rows(values, matrix, i)
-    invariant every value in values { -base < value < base }
-
-    spec before = values
     if not copy_row(row, edit values[i * size..][..size]) { return none }
-    proof has_next_row(values, before, matrix, i)
   }
 
   Entries { size, values, matrix: proof_only(matrix) }
@@ -57,11 +52,6 @@ inline fn copy_row(row: [Integer], edit values: [Int]) -> Bool {
   }
 
   for j, entry in row {
-    invariant every done in 0..j {
-      values[done] == row[done].value() and values[done].abs() < base
-    }
-
-    proof integer.cap_shows_size(entry)
     if entry.capped.abs() == base { return false }
     values[j] = entry.capped
   }
@@ -118,11 +108,6 @@ pub simd fn Grid.determinant(edit self, moduli: Moduli, edit pivots: Pivots) -> 
   prove every k in 0..width {
     if has_lane(pivots.live, k) { moduli.agree(k, remainder[k], (old self).det(moduli, k)) }
   } by {
-    prove moduli.agree(
-      k,
-      remainder[k] * moduli.shrunk(k, denominator[k]),
-      alternated(swaps, moduli.shrunk(k, numerator[k])),
-    )
     ratio_is_determinant(
       self,
       (old self).det(moduli, k),
@@ -164,7 +149,6 @@ inline fn Grid.diagonal_ratio(self, moduli: Moduli, live: ProofOnly<LaneSet>) ->
   }
 
   for pair in 0..@size / 2 {
-    invariant moduli.is_loose(numerator) and moduli.is_loose(denominator) and moduli.is_loose(scale)
     invariant every k in 0..width {
       not has_lane(live, k)
         or @has_forms(moduli, k, 2 * pair, numerator[k], denominator[k], scale[k])
@@ -257,13 +241,6 @@ inline fn quotient(moduli: Moduli, numerator: Wide, denominator: Wide) -> Lanes 
   tight = moduli.tighten(denominator)
   (plain, inverse) = (moduli.shrink(numerator), moduli.invert(tight))
   found = moduli.tighten(moduli.times(plain, lanes.widen(inverse)))
-  prove every k in 0..width {
-    if is_unit(moduli, k, moduli.shrunk(k, denominator[k])) {
-      moduli.agree(k, found[k] * moduli.shrunk(k, denominator[k]), moduli.shrunk(k, numerator[k]))
-    }
-  } by {
-    divides(moduli, k, numerator[k], denominator[k], tight[k], plain[k], inverse[k], found[k])
-  }
 
   found
 }
@@ -284,9 +261,7 @@ pub simd fn Grid.eliminate(edit self, moduli: Moduli, edit pivots: Pivots) -> Pr
 
   spec first = self
   var swaps: Size = 0
-  proof starts(first, moduli, pivots.live)
   for pair in 0..@size.ceil_div(2) {
-    invariant moduli.are_loose(@cells)
     invariant @has_reached(first, moduli, pivots.live, min(2 * pair, @size), swaps)
 
     (top, next) = (2 * pair, 2 * pair + 1)
@@ -368,20 +343,6 @@ inline fn Grid.choose_pivot(self, moduli: Moduli, edit pivots: Pivots, step: Siz
     }
   }
 
-  prove every row in step..@size { 0 <= row * @columns + step < @cells.size } by {
-    cells_are_apart(@columns, row, step, @size)
-  }
-
-  prove every row in step..@size {
-    every k in 0..width {
-      n = @at(row, step)[k]
-      is_unit(moduli, k, n) == (n != 0 and n != moduli.primes[k])
-        and is_unit(moduli, k, n) != moduli.agree(k, n, 0)
-    }
-  } by {
-    lanes.loose_is_a_unit(moduli, k, @at(row, step)[k])
-  }
-
   pivots.choose(step, @size, row => moduli.nonzero_lanes(@cells[row * @columns + step]))
 }
 
@@ -393,7 +354,6 @@ inline fn Grid.swap_rows(edit self, a: Size, b: Size) {
   }
 
   (of_a, of_b) = (a * @columns, b * @columns)
-  prove of_a + @columns <= of_b and of_b + @columns <= @cells.size
   for column in 0..@columns {
     invariant @has_shape_of(old self) and every at in 0..@cells.size {
       @cells[at]
@@ -409,15 +369,6 @@ inline fn Grid.swap_rows(edit self, a: Size, b: Size) {
     }
 
     @cells.swap(of_a + column, of_b + column)
-  }
-
-  prove every i in 0..@size {
-    every j in 0..@columns {
-      @at(i, j) == (old self).at(if i == a { b } else if i == b { a } else { i }, j)
-    }
-  } by {
-    cells_are_apart(@columns, i, j, a)
-    cells_are_apart(@columns, i, j, b)
   }
 }
 
@@ -481,13 +432,6 @@ inline fn Grid.set(edit self, row: Size, column: Size, cell: Wide) {
   }
 
   @cells[row * @columns + column] = cell
-  prove every i in 0..@size {
-    every j in 0..@columns {
-      @at(i, j) == if i == row and j == column { cell } else { (old self).at(i, j) }
-    }
-  } by {
-    cells_are_apart(@columns, i, j, row)
-  }
 }
 
 // The first pivot has already been applied to the next column, and to no other.
@@ -501,16 +445,13 @@ inline fn Grid.apply_pair(edit self, moduli: Moduli, top: Size) {
   (first, second) = (@cells[top * @columns + top], @cells[(top + 1) * @columns + top + 1])
   (both, negated_second) = (moduli.times(first, second), moduli.minus(second))
   for row in top + 2..@size {
-    invariant moduli.are_loose(@cells) and @has_shape_of(middle)
     invariant every i in 0..@size {
       every j in 0..@columns { top + 2 <= i < row or @at(i, j) == middle.at(i, j) }
     }
 
     invariant every i in top + 2..row { @has_had_pair(middle, moduli, top, i) }
 
-    spec before = self
     @apply_pair_to_row(moduli, top, row, both, negated_second)
-    proof pair_reaches_row(self, before, middle, moduli, top, row)
   }
 
   prove every k in 0..width { @follows(old self, moduli, k, top + 1) } by {
@@ -524,12 +465,6 @@ inline fn Grid.apply_to_second_row(edit self, moduli: Moduli, top: Size) {
 
   (length, start) = (@columns - top, (top + 1) * @columns + top)
   apply_one(moduli, @cells[..start][start - @columns..][..length], edit @cells[start..][..length])
-  proof only_row_differs(self, old self, top + 1)
-  prove every j in top..@columns {
-    @at(top + 1, j) == @cells[start..][..length][j - top]
-      and (old self).at(top + 1, j) == (old @cells)[start..][..length][j - top]
-      and (old self).at(top, j) == (old @cells)[..start][start - @columns..][..length][j - top]
-  }
 }
 
 // Both rows start at the pivot's column.
@@ -541,14 +476,6 @@ inline fn apply_one(moduli: Moduli, pivot_row: [Wide], edit row: [Wide]) {
 
   (pivot, negated) = (pivot_row[0], moduli.minus(row[0]))
   for j in 2..row.size {
-    invariant moduli.are_loose(row) and every at in 0..row.size {
-      if 2 <= at < j {
-        is_stepped(moduli, row[at], pivot_row, old row, at)
-      } else {
-        row[at] == (old row)[at]
-      }
-    }
-
     row[j] = moduli.combine(pivot, row[j], negated, pivot_row[j])
     prove every k in 0..width {
       moduli.agree(
@@ -595,13 +522,6 @@ inline fn Grid.apply_pair_to_row(
     both,
     negated_second,
   )
-  proof only_row_differs(self, old self, row)
-  prove every j in top..@columns {
-    @at(row, j) == @cells[start..][..length][j - top]
-      and (old self).at(row, j) == (old @cells)[start..][..length][j - top]
-      and (old self).at(top, j) == (old @cells)[..start][first..][..length][j - top]
-      and (old self).at(top + 1, j) == (old @cells)[..start][first + @columns..][..length][j - top]
-  }
 }
 
 // The rows start at the first pivot's column. This is the hot loop.
@@ -624,14 +544,6 @@ inline fn apply_two(
   of_first = moduli.times(row[0], negated_second)
   of_second = moduli.minus(row[1])
   for j in 2..row.size {
-    invariant moduli.are_loose(row) and every at in 0..row.size {
-      if 2 <= at < j {
-        is_stepped_twice(moduli, row[at], first_row, second_row, old row, at)
-      } else {
-        row[at] == (old row)[at]
-      }
-    }
-
     row[j] = combine_three(moduli, both, row[j], of_first, first_row[j], of_second, second_row[j])
     prove every k in 0..width {
       moduli.agree(

@@ -89,9 +89,7 @@ pub simd fn Tiling.new(moduli: Moduli) -> Tiling {
 
   worth = moduli.decode(moduli.encode(1 << (digit_bits + 16)))
   top = Factor.of(moduli, lanes.zero, worth)
-  prove every k in 0..width { is_top(top.low[k], top.high[k], moduli.primes[k]) } by {
-    digits_make_top(top.low[k], top.high[k], worth[k], moduli.primes[k])
-  }
+  prove every k in 0..width { is_top(top.low[k], top.high[k], moduli.primes[k]) }
 
   Tiling {
     moduli,
@@ -165,21 +163,13 @@ pub inline fn start_tile(edit sums: Tile, rows: [Splits]) {
   require rows.size == tile
   claim is_within(sums, 0)
 
-  for i in 0..tile {
-    invariant every done in 0..i { row_is_within(sums[done], 0) }
-
-    start_row(edit sums[i], rows[i])
-  }
+  for i in 0..tile { start_row(edit sums[i], rows[i]) }
 }
 
 inline fn start_row(edit row: Row, splits: Splits) {
   claim row_is_within(row, 0)
 
   for pair in 0..2 {
-    invariant every v in 0..2 * pair {
-      every k in 0..vector_size { Int(row[v][k]).abs() <= 1 << 15 }
-    }
-
     both = halves.joined(splits[2 * pair].digits, splits[2 * pair + 1].digits)
     var low: Vector = [0; vector_size], high: Vector = [0; vector_size]
     for k in 0..vector_size { low[k] = low_of(both[k]) }
@@ -202,7 +192,6 @@ inline fn add_multiples(edit row: Row, added: Added, split: Split, factors: Fact
   var twice = halves.zeros
   for k in 0..vector_size { twice[k] = split.digits[k % width] }
   for pair in 0..2 {
-    invariant every v in 2 * pair..4 { row[v] == (old row)[v] }
     invariant every v in 0..2 * pair {
       every k in 0..vector_size {
         is_exact((old row)[v][k] + dot(split.digits[k % width], factors.for_sum(v, k)), row[v][k])
@@ -235,11 +224,7 @@ inline fn half_of(four: [Halves; tile * width], pair: Size) -> Vector {
 pub inline fn Tiling.fold(self, edit sums: Tile, edit added: Added) {
   claim added == 0 and is_within(sums, 0)
 
-  for i in 0..tile {
-    invariant every done in 0..i { row_is_within(sums[done], 0) }
-
-    @fold_row(edit sums[i])
-  }
+  for i in 0..tile { @fold_row(edit sums[i]) }
 
   added = proof_only(0)
 }
@@ -248,10 +233,6 @@ inline fn Tiling.fold_row(self, edit row: Row) {
   claim row_is_within(row, 0)
 
   for pair in 0..2 {
-    invariant every v in 0..2 * pair {
-      every k in 0..vector_size { Int(row[v][k]).abs() <= largest_folded }
-    }
-
     (low, high) = @folded(row[2 * pair], row[2 * pair + 1])
     row[2 * pair] = low
     row[2 * pair + 1] = high
@@ -307,10 +288,9 @@ pub inline fn Tiling.add_products(self, edit totals: Tile, splits: [Splits], fac
   copy_tile(edit sums, totals)
 
   for start in 0..splits.size by products_per_fold {
-    invariant is_within(sums, 0)
-
     var added: Added = proof_only(0)
     for step in start..min(start + products_per_fold, splits.size) {
+      // The sums have grown by one product for each step since they were folded.
       invariant added == step - start and is_within(sums, added)
 
       add_step(edit sums, edit added, splits[step], factors[step])
@@ -337,12 +317,7 @@ inline fn add_step(edit sums: Tile, edit added: Added, splits: Splits, factors: 
   proved require added < products_per_fold, is_within(sums, added)
   claim added == old added + 1 and is_within(sums, added)
 
-  for i in 0..tile {
-    invariant every later in i..tile { sums[later] == (old sums)[later] }
-    invariant every done in 0..i { row_is_within(sums[done], added + 1) }
-
-    add_multiples(edit sums[i], added, splits[i], factors)
-  }
+  for i in 0..tile { add_multiples(edit sums[i], added, splits[i], factors) }
 
   added = proof_only(added + 1)
 }
@@ -374,8 +349,6 @@ pub inline fn add_tile_product(
   claim added == old added + tile and is_within(sums, added)
 
   for step in 0..tile {
-    invariant added == old added + step and is_within(sums, added)
-
     add_step(
       edit sums,
       edit added,

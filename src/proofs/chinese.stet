@@ -40,7 +40,6 @@ pub proof fn cofactor_of_member(primes: [Prime], at: Int) {
     cofactor_of_stranger(primes[..top], primes[at])
   } else {
     cofactor_of_member(primes[..top], at)
-    prove cofactor(primes, primes[at]) == cofactor(primes[..top], primes[at]) * primes[top]
   }
 }
 
@@ -53,7 +52,6 @@ pub proof fn cofactor_is_no_multiple(primes: [Prime], own: Prime) {
   top = primes.size - 1
   cofactor_is_no_multiple(primes[..top], own)
   modular.divides_a_factor(own, cofactor(primes[..top], own), primes[top])
-  modular.close_means_equal(primes[top], own, own)
 }
 
 pub proof fn combined_of_parts(primes: [Prime], shares: [u32], cut: Int) {
@@ -67,10 +65,6 @@ pub proof fn combined_of_parts(primes: [Prime], shares: [u32], cut: Int) {
   top = primes.size - 1
   combined_of_parts(primes[..top], shares[..top], cut)
   product_of_parts(primes[..top], cut)
-  prove product_of(primes[cut..]) == product_of(primes[cut..top]) * primes[top]
-  prove combined(primes[cut..], shares[cut..])
-    == combined(primes[cut..top], shares[cut..top]) * primes[top]
-      + shares[top] * product_of(primes[cut..top])
 }
 
 // Modulo one of the primes, only its own term is left.
@@ -82,11 +76,9 @@ pub proof fn combined_has_remainder(primes: [Prime], shares: [u32], at: Int) {
   top = primes.size - 1
   if at == top {
     cofactor_of_stranger(primes[..top], primes[at])
-    prove cofactor(primes, primes[at]) == product_of(primes[..top])
   } else {
     combined_has_remainder(primes[..top], shares[..top], at)
     cofactor_of_member(primes[..top], at)
-    prove cofactor(primes, primes[at]) == cofactor(primes[..top], primes[at]) * primes[top]
   }
 }
 
@@ -107,7 +99,6 @@ pub proof fn product_is_small(primes: [Prime], most: Int) {
 
   if primes.size == 0 { return }
   product_is_small(primes[..primes.size - 1], most - 1)
-  shift_of_sum(prime_bits * (most - 1), prime_bits)
 }
 
 // Taking off a multiple of the product changes no remainder.
@@ -116,7 +107,6 @@ pub proof fn same_remainder(primes: [Prime], at: Int, a: Int, b: Int) {
   claim congruent(a, b, primes[at])
 
   cofactor_of_member(primes, at)
-  prove a - b == (a - b) / product_of(primes) * cofactor(primes, primes[at]) * primes[at]
 }
 
 proof fn product_divides(primes: [Prime], n: Int) {
@@ -131,8 +121,6 @@ proof fn product_divides(primes: [Prime], n: Int) {
   cofactor_is_no_multiple(rest, last)
   times = n / product_of(rest)
   modular.divides_a_factor(last, times, product_of(rest))
-  prove congruent(times, 0, last)
-  prove n == times / last * product_of(primes)
 }
 
 // No other number that's as near to zero has the same remainders.
@@ -143,5 +131,4 @@ pub proof fn remainders_decide(primes: [Prime], found: Int, wanted: Int) {
   claim found == wanted
 
   product_divides(primes, found - wanted)
-  modular.close_means_equal(found, wanted, product_of(primes))
 }

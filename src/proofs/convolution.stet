@@ -74,9 +74,6 @@ proof fn shift_adds_its_terms(
 
   if count == 0 { return }
   shift_adds_its_terms(a, i, b, padded, n, shift, count - 1)
-  at = (count - 1) * width + shift
-  prove term(a, i * block_size + at) == a[i][at]
-  prove term([b], n - i * block_size - at) == padded_term(padded, n - i * block_size - at)
 }
 
 proof fn shifts_add_their_terms(a: [Block], i: Int, b: Block, padded: Padded, n: Int, shifts: Int) {
@@ -85,22 +82,10 @@ proof fn shifts_add_their_terms(a: [Block], i: Int, b: Block, padded: Padded, n:
   claim of_shifts(a[i], padded, n - i * block_size, shifts)
     == of_vectors(a, [b], n, i * block_size, shifts, vectors)
 
-  if shifts == 0 {
-    whole_vectors(a, [b], n, i * block_size, vectors)
-  } else {
+  if shifts == 0 {} else {
     shifts_add_their_terms(a, i, b, padded, n, shifts - 1)
     shift_adds_its_terms(a, i, b, padded, n, shifts - 1, vectors)
   }
-}
-
-proof fn whole_vectors(a: [Block], b: [Block], n: Int, from: Int, count: Int) {
-  require count >= 0
-  decreases count
-  claim of_vectors(a, b, n, from, 0, count) == 0
-  claim of_vectors(a, b, n, from, width, count)
-    == partial(a, b, n, from + count * width) - partial(a, b, n, from)
-
-  if count > 0 { whole_vectors(a, b, n, from, count - 1) }
 }
 
 proof fn block_adds_its_terms(
@@ -118,16 +103,7 @@ proof fn block_adds_its_terms(
   )
 
   at = n - i * block_size
-  if 0 <= at < 2 * block_size {
-    shifts_add_their_terms(a, i, b, padded, n, width)
-    whole_vectors(a, [b], n, i * block_size, vectors)
-    prove wraps_to(
-      of_shifts(a[i], padded, at / width * width + at % width, width),
-      product[at / width][at % width],
-    )
-  } else {
-    no_terms(a, [b], n, i * block_size, (i + 1) * block_size)
-  }
+  if 0 <= at < 2 * block_size { shifts_add_their_terms(a, i, b, padded, n, width) }
 }
 
 // Terms add nothing if they're past the end of `a`, or if `b` has no partners for them.
@@ -151,8 +127,6 @@ proof fn one_more_block(a: [Block], b: [Block], j: Int, n: Int, count: Int) {
 
   if count == 0 { return }
   one_more_block(a, b, j, n, count - 1)
-  at = n - (count - 1)
-  prove term(b[..j + 1], at) == term(b[..j], at) + term([b[j]], at - j * block_size)
 }
 
 spec fn holds_product(sums: [SumBlock], a: [Block], b: [Block]) -> Bool {
@@ -180,12 +154,6 @@ pub proof fn limits_fall(fewer: Int, more: Int) {
   if fewer >= karatsuba_blocks { limits_fall((fewer + 1) / 2, (more + 1) / 2) }
 }
 
-proof fn terms_of_halves(factor: [Block], half: Int, n: Int) {
-  require 0 <= half <= factor.size
-  claim term(factor[..half], n) == if n < half * block_size { term(factor, n) } else { 0 }
-  claim term(factor[half..], n) == if n >= 0 { term(factor, n + half * block_size) } else { 0 }
-}
-
 proof fn halves_fit(factor: [Block], sum: [Block], longest: Int) {
   spec half = (longest + 1) / 2
 
@@ -198,13 +166,6 @@ proof fn halves_fit(factor: [Block], sum: [Block], longest: Int) {
   claim is_below(factor[half..], limit_for(longest - half))
 
   limits_fall(longest - half, half)
-  prove 2 * limit_for(longest) <= limit_for(half)
-  prove is_below(factor, 1 << 31)
-  prove every n in 0..half * block_size {
-    term(factor[..half], n) < limit_for(longest) and term(factor[half..], n) < limit_for(longest)
-  } by {
-    terms_of_halves(factor, half, n)
-  }
 }
 
 proof fn karatsuba(
@@ -252,29 +213,12 @@ proof fn karatsuba_for_a_term(
       - term(a[..half], i) * term(b[..half], j - step)
       - term(a[half..], i) * term(b[half..], j - step)
       + term(a[half..], i) * term(b[half..], j - 2 * step)
-
-  terms_of_halves(a, half, i)
-  halves_add_up(a, a_sum, half, i)
-  halves_add_up(b, b_sum, half, j)
-  halves_add_up(b, b_sum, half, j - step)
-}
-
-proof fn halves_add_up(factor: [Block], sum: [Block], half: Int, n: Int) {
-  require is_sum_of_halves(sum, factor, half)
-  claim term(sum, n) == term(factor[..half], n) + term(factor[half..], n)
-  claim term(factor, n) == term(factor[..half], n) + term(factor[half..], n - half * block_size)
-
-  terms_of_halves(factor, half, n)
-  terms_of_halves(factor, half, n - half * block_size)
 }
 
 // A product's sums are right beyond its ends too, where they're zero.
 proof fn holds_everywhere(sums: [SumBlock], a: [Block], b: [Block], n: Int, count: Int) {
   require holds_product(sums, a, b), count >= a.size * block_size
   claim wraps_to(partial(a, b, n, count), sum_at(sums, n))
-
-  no_terms(a, b, n, a.size * block_size, count)
-  if not 0 <= n < sums.size * block_size { no_terms(a, b, n, 0, a.size * block_size) }
 }
 
 proof fn parts_make_product(

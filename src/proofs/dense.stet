@@ -83,7 +83,7 @@ proof fn splits(sum: i32, carried: i32, digit: i32, carry: i32, bits: DigitBits)
   require leaves_room(Int(sum).abs(), bits), is_carry(carried, bits)
   require carry == (sum +% carried +% i32(1 << (bits - 1))) >> bits,
     digit == sum +% carried -% (carry <<% bits)
-  claim is_split(sum + carried, digit, carry, bits) by { cases bits }
+  claim is_split(sum + carried, digit, carry, bits)
 }
 
 proof fn part_leaves_room(panel: Panel, side: Int, m: Int, count: Int, bits: DigitBits) {
@@ -96,19 +96,11 @@ proof fn part_leaves_room(panel: Panel, side: Int, m: Int, count: Int, bits: Dig
   prove every end in count..panel.size * vector_size + 1 {
     norm(panel, side, m, count) <= norm(panel, side, m, end)
   }
-
-  prove norm(panel, side, m, count) <= norm(panel, side, m, panel.size * vector_size)
 }
 
 proof fn sums_leave_room(sums: Pair, panel: Panel, count: Int, bits: DigitBits) {
   require count >= 0, are_sums(sums, panel, count, bits), is_safe_panel(panel, bits)
   claim all_leave_room(sums, bits)
-
-  prove every side in 0..2 {
-    every m in 0..vector_size { leaves_room(Int(sums[side][m]).abs(), bits) }
-  } by {
-    part_leaves_room(panel, side, m, count, bits)
-  }
 }
 
 proof fn dot_is_small(entries: Halves, digits: Halves, largest: Int) {
@@ -116,7 +108,6 @@ proof fn dot_is_small(entries: Halves, digits: Halves, largest: Int) {
   claim dot(entries, digits).abs() <= magnitude(entries) * largest
 
   modular.sizes_multiply(low_of(entries), low_of(digits), Int(low_of(entries)).abs(), largest)
-  modular.sizes_multiply(high_of(entries), high_of(digits), Int(high_of(entries)).abs(), largest)
 }
 
 proof fn products_fit(sums: Pair, panel: Panel, at: Int, digits: Halves, bits: DigitBits) {

@@ -19,8 +19,6 @@ spec fn is_complement(negated: Places, n: Int, size: Int) -> Bool {
 proof fn fraction_fits(prime: Prime) {
   require modular.is_prime(prime)
   claim (1 << fraction_bits) / prime < 1 << 32
-
-  prove prime % 2 != 0
 }
 
 proof fn has_size(n: Places, size: Int) {
@@ -47,12 +45,6 @@ proof fn fractions_add_up(cofactors: [Places], primes: [Prime], shares: [u32], c
   if count == 0 { return }
   at = count - 1
   fractions_add_up(cofactors, primes, shares, at)
-  prove product == product_of(primes[..at]) * primes[at]
-  prove combined(primes[..count], shares[..count])
-    == combined(primes[..at], shares[..at]) * primes[at] + shares[at] * product_of(primes[..at])
-  prove fraction
-    == group.column(cofactors, shares, fraction_place, at)
-      + shares[at] * ((1 << fraction_bits) / primes[at])
   one_more_fraction(
     group.column(cofactors, shares, fraction_place, at),
     at * prime_limit,
@@ -81,13 +73,9 @@ proof fn one_more_fraction(
     <= (sum * prime + share * product) * one
     <= (next + error + prime_limit) * (product * prime)
 
-  prove fraction * product * prime <= sum * one * prime <= (fraction + error) * product * prime
   prove share * (one / prime) * prime
     <= share * one
     <= (share * (one / prime) + prime_limit) * prime
-  prove share * (one / prime) * prime * product
-    <= share * one * product
-    <= (share * (one / prime) + prime_limit) * prime * product
 }
 
 proof fn quotient_is_nearest(sum: Int, product: Int, fraction: Int, quotient: Int) {
@@ -98,18 +86,11 @@ proof fn quotient_is_nearest(sum: Int, product: Int, fraction: Int, quotient: In
     fraction + one / 2 + fraction_error < (quotient + 1) * one
 
   claim 2 * (sum - quotient * product).abs() <= product
-
-  prove quotient * one * product <= (fraction + one / 2) * product
-  prove (fraction + one / 2 + fraction_error) * product <= (quotient + 1) * one * product
 }
 
 proof fn top_limb_decides(limbs: [Limb]) {
   require limbs.size > 0
   claim (limbs[limbs.size - 1] >= base / 2) == (2 * value_of(limbs) >= place(limbs.size))
-
-  top = limbs.size - 1
-  prove value_of(limbs) == value_of(limbs[..top]) + limbs[top] * place(top)
-  prove place(limbs.size) == base * place(top)
 }
 
 proof fn complement_decides(

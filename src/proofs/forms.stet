@@ -117,9 +117,6 @@ pub proof fn is_bilinear(
       + s * q * inner(size, u, z)
       + t * p * inner(size, v, y)
       + t * q * inner(size, v, z)
-
-  is_linear(size, p, y, q, z, u)
-  is_linear(size, p, y, q, z, v)
 }
 
 proof fn is_adjoint(a: [Int], u: Form, v: Form) {

@@ -56,9 +56,6 @@ proof fn columns_combine(
   columns_combine(cofactors, primes, shares, size, at)
   one_more_share(cofactors, shares, size, at)
   prove total_of(cofactors[at][..size]) * primes[at] == product_of(primes)
-  prove product_of(primes[..count]) == product_of(primes[..at]) * primes[at]
-  prove combined(primes[..count], shares[..count])
-    == combined(primes[..at], shares[..at]) * primes[at] + shares[at] * product_of(primes[..at])
 }
 
 pub proof fn sums_combine(
@@ -83,9 +80,6 @@ pub proof fn product_fits(primes: [Prime]) {
   claim most_primes * product_of(primes) < place(limb_count)
 
   chinese.product_is_small(primes, most_primes)
-  prove place(limb_count) > most_primes * (1 << (prime_bits * most_primes)) by {
-    unfold place(limb_count) 17
-  }
 }
 
 // What the primes other than lane k's multiply a residue by, since each product is also reduced.
@@ -101,7 +95,6 @@ proof fn scaled_of_both(moduli: Moduli, k: Lane, a: [Prime], b: [Prime]) {
 
   if b.size == 0 { return }
   scaled_of_both(moduli, k, a, b[..b.size - 1])
-  prove (a + b)[..a.size + b.size - 1] == a + b[..b.size - 1]
 }
 
 proof fn radix_undoes_scaling(moduli: Moduli, k: Lane, primes: [Prime]) {
@@ -171,8 +164,6 @@ proof fn joint_grows(
   if count == 0 { return }
   top = count - 1
   joint_grows(moduli, k, before, after, primes, top)
-  prove scaled(moduli, k, primes[..count])
-    == scaled(moduli, k, primes[..top]) * moduli.shrunk(k, primes[top])
   prove moduli.agree(k, after[top][k], moduli.shrunk(k, before[top][k] * primes[top]))
 }
 
@@ -194,14 +185,9 @@ proof fn parts_make_cofactor(
   )
 
   radix_undoes_scaling(moduli, k, primes)
-  scaled_of_both(moduli, k, primes[..start], primes[end..whole])
-  scaled_of_both(moduli, k, primes[start..end], primes[whole..])
   scaled_of_both(moduli, k, primes[..start], primes[start..end])
   scaled_of_both(moduli, k, primes[..end], primes[end..whole])
   scaled_of_both(moduli, k, primes[..whole], primes[whole..])
-  prove primes[..start] + primes[start..end] == primes[..end]
-  prove primes[..end] + primes[end..whole] == primes[..whole]
-  prove primes[..whole] + primes[whole..] == primes
 }
 
 proof fn takes_a_batch(
@@ -257,12 +243,6 @@ pub spec fn are_shares(shares: [u32], primes: [Prime], remainders: [List<Lanes>]
   }
 }
 
-proof fn makes_a_share(share: Int, remainder: Int, inverse: Int, primes: [Prime], own: Int) {
-  require inverts_cofactor(inverse, primes, own), share < own
-  require congruent(share, remainder * inverse * lanes.shrinkage(own), own)
-  claim is_share(share, remainder, primes, own)
-}
-
 pub proof fn shares_rebuild(
   n: Int,
   shares: [u32],
@@ -278,6 +258,5 @@ pub proof fn shares_rebuild(
   prove every at in 0..primes.size { congruent(n, cell(remainders, i, at), primes[at]) } by {
     chinese.same_remainder(primes, at, n, combined(primes, shares))
     chinese.combined_has_remainder(primes, shares, at)
-    unfold gives_remainder(shares[at], cell(remainders, i, at), primes, primes[at])
   }
 }

@@ -27,8 +27,6 @@ pub proof fn constants(moduli: Moduli, k: Lane) {
   claim moduli.agree(k, moduli.shrunk(k, moduli.one[k]), 1)
   claim moduli.agree(k, moduli.shrunk(k, moduli.radix[k]), moduli.one[k])
 
-  prove has_constants(moduli.primes[k], moduli.negated_inverses[k], moduli.one[k], moduli.radix[k])
-
   shrinkage_inverts(moduli.primes[k])
 }
 
@@ -36,8 +34,6 @@ proof fn shrinkage_inverts(prime: Int) {
   require is_prime(prime), prime > 2
   claim prime % 2 == 1 and shrinkage(prime) >= 0
   claim congruent((1 << 32) * shrinkage(prime), 1, prime)
-
-  prove prime % 2 == 1
 
   halving_inverts(prime, (prime + 1) / 2, 32)
 }
@@ -49,21 +45,11 @@ proof fn halving_inverts(odd: Int, half: Int, count: Int) {
 
   if count == 0 { return }
   halving_inverts(odd, half, count - 1)
-  shift_of_sum(count - 1, 1)
-}
-
-proof fn odd_square(odd: Int) {
-  require odd % 2 == 1
-  claim congruent(odd * odd, 1, 4)
-
-  prove odd * odd - 1 == 4 * (odd / 2 * (odd / 2 + 1))
 }
 
 proof fn newton_step(odd: u32, inverse: u32, known: Int) {
   require known > 0, (1 << 32) % (known * known) == 0, congruent(odd * inverse, 1, known)
   claim congruent(odd * (inverse *% (2 -% odd *% inverse)), 1, known * known)
-
-  prove congruent(inverse *% (2 -% odd *% inverse), inverse * (2 - odd * inverse), 1 << 32)
 
   error_is_squared(odd, inverse, inverse *% (2 -% odd *% inverse), known, 1 << 32)
 }
@@ -72,10 +58,6 @@ proof fn error_is_squared(odd: Int, inverse: Int, next: Int, known: Int, word: I
   require congruent(odd * inverse, 1, known), congruent(word, 0, known * known)
   require congruent(next, inverse * (2 - odd * inverse), word)
   claim congruent(odd * next, 1, known * known)
-
-  error = (odd * inverse - 1) / known
-  wraps = (next - inverse * (2 - odd * inverse)) / word
-  prove odd * next - 1 == (odd * wraps * (word / (known * known)) - error * error) * (known * known)
 }
 
 // Adding this multiple of the prime clears the low half of the sum.
@@ -84,11 +66,8 @@ proof fn low_half_clears(moduli: Moduli, k: Lane, sum: Int, multiple: Int) {
   claim moduli.agree(k, (sum + multiple * moduli.primes[k]) / (1 << 32), moduli.shrunk(k, sum))
 
   constants(moduli, k)
-  prove has_constants(moduli.primes[k], moduli.negated_inverses[k], moduli.one[k], moduli.radix[k])
-  prove congruent(multiple, sum * moduli.negated_inverses[k], 1 << 32)
   total = sum + multiple * moduli.primes[k]
   prove congruent(total, 0, 1 << 32)
-  prove moduli.agree(k, total / (1 << 32) * (1 << 32), sum)
 }
 
 proof fn reduces_a_lane(moduli: Moduli, k: Lane, sum: u64, product: u64, shrunk: u64) {
@@ -101,11 +80,6 @@ proof fn reduces_a_lane(moduli: Moduli, k: Lane, sum: u64, product: u64, shrunk:
   claim shrunk < 2 * prime and moduli.agree(k, shrunk, moduli.shrunk(k, sum))
 
   multiple = product % (1 << 32)
-  prove low_half(prime) == prime
-    and moduli.negated_inverses[k] % (1 << 32) == moduli.negated_inverses[k]
-  prove multiple * prime < prime * (1 << 32)
-  prove low_half(product) *% low_half(prime) == multiple * prime
-  prove shrunk == (sum + multiple * prime) / (1 << 32)
   low_half_clears(moduli, k, sum, multiple)
 }
 
@@ -133,7 +107,6 @@ proof fn squaring_keeps_lane(
     == raised_to(moduli, k, raised, square, left)
 
   (prime, r) = (moduli.primes[k], shrinkage(moduli.primes[k]))
-  prove congruent(next_square * r, square * r * (square * r), prime)
   prove congruent(moduli.one[k] * r, 1, prime) by { constants(moduli, k) }
   squaring_keeps_power(prime, raised * r, square * r, left, next * r, next_square * r)
   modular.same_remainder(
@@ -199,8 +172,6 @@ proof fn squaring_keeps_power(
   modular.powers_agree(next_square, square * square, left / 2, modulus)
   power_of_product(square, square, left / 2)
   power_of_sum(square, left / 2, left / 2)
-  prove square.power(left)
-    == (square * square).power(left / 2) * (if left % 2 == 1 { square } else { 1 })
 }
 
 pub proof fn forms_multiply(
@@ -228,25 +199,14 @@ pub proof fn loose_is_a_unit(moduli: Moduli, k: Lane, n: Int) {
   require 0 <= n < 2 * moduli.primes[k]
   claim is_unit(moduli, k, n) == (n != 0 and n != moduli.primes[k])
   claim is_unit(moduli, k, n) != moduli.agree(k, n, 0)
-
-  modular.close_means_equal(
-    n,
-    if n < moduli.primes[k] { 0 } else { moduli.primes[k] },
-    moduli.primes[k],
-  )
 }
 
-pub proof fn one_is_a_unit(moduli: Moduli, k: Lane) {
-  claim is_unit(moduli, k, 1)
-
-  loose_is_a_unit(moduli, k, 1)
-}
+pub proof fn one_is_a_unit(moduli: Moduli, k: Lane) { claim is_unit(moduli, k, 1) }
 
 pub proof fn product_is_a_unit(moduli: Moduli, k: Lane, a: Int, b: Int) {
   require is_unit(moduli, k, a), is_unit(moduli, k, b)
   claim is_unit(moduli, k, a * b)
 
-  constants(moduli, k)
   modular.divides_a_factor(moduli.primes[k], a, b)
 }
 
@@ -255,7 +215,6 @@ pub proof fn shrunk_is_a_unit(moduli: Moduli, k: Lane, n: Int) {
   claim is_unit(moduli, k, moduli.shrunk(k, n))
 
   constants(moduli, k)
-  prove if moduli.agree(k, moduli.shrunk(k, n), 0) { moduli.agree(k, n, 0) }
 }
 
 pub proof fn power_is_a_unit(moduli: Moduli, k: Lane, n: Int, exponent: Int) {
@@ -263,7 +222,6 @@ pub proof fn power_is_a_unit(moduli: Moduli, k: Lane, n: Int, exponent: Int) {
   decreases exponent
   claim is_unit(moduli, k, n.power(exponent))
 
-  one_is_a_unit(moduli, k)
   if exponent == 0 { return }
   power_is_a_unit(moduli, k, n, exponent - 1)
   product_is_a_unit(moduli, k, n, n.power(exponent - 1))
@@ -273,6 +231,5 @@ pub proof fn unit_cancels(moduli: Moduli, k: Lane, unit: Int, a: Int, b: Int) {
   require is_unit(moduli, k, unit), moduli.agree(k, a * unit, b * unit)
   claim moduli.agree(k, a, b)
 
-  constants(moduli, k)
   modular.divides_a_factor(moduli.primes[k], a - b, unit)
 }

@@ -7,7 +7,7 @@ proof fn places_grow(a: Int, b: Int) {
   claim place(a) <= place(b)
 }
 
-pub proof fn shorter_is_less(a: [Limb], b: [Limb]) {
+proof fn shorter_is_less(a: [Limb], b: [Limb]) {
   require b.last() != 0
   claim if a.size < b.size { value_of(a) < value_of(b) }
 
@@ -32,7 +32,7 @@ proof fn one_limb_differs(a: [Limb], b: [Limb], at: Int) {
   claim value_of(a) == value_of(b) + (a[at] - b[at]) * place(at)
 
   top = a.size - 1
-  if at < top { one_limb_differs(a[..top], b[..top], at) } else { prove a[..top] == b[..top] }
+  if at < top { one_limb_differs(a[..top], b[..top], at) }
 }
 
 pub proof fn one_sum_differs(a: [u64], b: [u64], at: Int) {
@@ -41,7 +41,7 @@ pub proof fn one_sum_differs(a: [u64], b: [u64], at: Int) {
   claim total_of(a) == total_of(b) + (a[at] - b[at]) * place(at)
 
   top = a.size - 1
-  if at < top { one_sum_differs(a[..top], b[..top], at) } else { prove a[..top] == b[..top] }
+  if at < top { one_sum_differs(a[..top], b[..top], at) }
 }
 
 pub proof fn top_places_are_zero(sums: [u64], size: Int) {
@@ -51,7 +51,6 @@ pub proof fn top_places_are_zero(sums: [u64], size: Int) {
 
   if size == sums.size { return }
   places_grow(size, sums.size - 1)
-  prove sums[sums.size - 1] == 0
   top_places_are_zero(sums[..sums.size - 1], size)
 }
 
@@ -70,7 +69,6 @@ proof fn product_fits(a: [Limb], b: [Limb], size: Int) {
   claim value_of(a) * value_of(b) < place(size)
 
   place_of_sum(a.size, b.size)
-  places_grow(a.size + b.size, size)
 }
 
 // The number that has the first `count` sums in its places.
@@ -92,7 +90,6 @@ proof fn top_sums_are_zero(sums: [SumBlock], size: Int, count: Int) {
 
   if count == size { return }
   places_grow(size, count - 1)
-  prove sum_at(sums, count - 1) == 0
   top_sums_are_zero(sums, size, count - 1)
 }
 
@@ -103,16 +100,6 @@ spec fn limb_at(limbs: [Limb], n: Int) -> Int {
 spec fn has_limbs(blocks: [Block], limbs: [Limb]) -> Bool {
   blocks.size == limbs.size.ceil_div(block_size)
     and every n in 0..blocks.size * block_size { term(blocks, n) == limb_at(limbs, n) }
-}
-
-proof fn limbs_are_short_enough(blocks: Int) {
-  require 0 <= blocks <= convolution.most_blocks
-  claim base <= convolution.limit_for(blocks)
-
-  convolution.limits_fall(blocks, convolution.most_blocks)
-  prove convolution.limit_for(convolution.most_blocks) >= base by {
-    unfold convolution.limit_for(convolution.most_blocks) 7
-  }
 }
 
 // A coefficient has a product for each limb of `a` that has a partner in `b`.
@@ -133,7 +120,6 @@ proof fn partial_is_small(
   partial_is_small(a_blocks, a, b_blocks, b, n, count - 1)
   prove term(a_blocks, count - 1) == limb_at(a, count - 1)
   prove term(b_blocks, n - (count - 1)) == limb_at(b, n - (count - 1))
-  prove term(a_blocks, count - 1) * term(b_blocks, n - (count - 1)) <= largest_product
 }
 
 // The number that has the first `count` coefficients in its places, from the first `terms` of `a`.
@@ -154,13 +140,9 @@ proof fn one_more_term(a: [Block], b_blocks: [Block], b: [Limb], at: Int, count:
   if count == 0 { return }
   one_more_term(a, b_blocks, b, at, count - 1)
   partner = count - 1 - at
-  prove term(b_blocks, partner) == limb_at(b, partner)
   prove partial(a, b_blocks, count - 1, at + 1)
     == partial(a, b_blocks, count - 1, at) + term(a, at) * limb_at(b, partner)
-  if 0 <= partner < b.size {
-    place_of_sum(at, partner)
-    prove value_of(b[..partner + 1]) == value_of(b[..partner]) + b[partner] * place(partner)
-  }
+  if 0 <= partner < b.size { place_of_sum(at, partner) }
 }
 
 proof fn terms_make_product(
@@ -183,8 +165,6 @@ proof fn terms_make_product(
 
   terms_make_product(a_blocks, a, b_blocks, b, terms - 1, count)
   one_more_term(a_blocks, b_blocks, b, terms - 1, count)
-  prove value_of(a[..min(terms, a.size)])
-    == value_of(a[..min(terms - 1, a.size)]) + term(a_blocks, terms - 1) * place(terms - 1)
 }
 
 proof fn coefficients_add_product(

@@ -67,13 +67,6 @@ proof fn weight_grows(
   require is_weight(weight, moduli, k, of), moduli.agree(k, moduli.shrunk(k, form), factor)
   require moduli.agree(k, next, moduli.shrunk(k, weight * form))
   claim is_weight(next, moduli, k, of * factor)
-
-  unfold is_weight(weight, moduli, k, of)
-}
-
-proof fn same_weight(moduli: Moduli, k: Lane, weight: Int, same: Int, of: Int) {
-  require is_weight(weight, moduli, k, of), moduli.agree(k, same, weight)
-  claim is_weight(same, moduli, k, of)
 }
 
 proof fn digits_weigh(
@@ -91,21 +84,6 @@ proof fn digits_weigh(
   require are_digits(low_of(low), low_of(high), for_low, moduli.primes[k])
   require are_digits(high_of(low), high_of(high), for_high, moduli.primes[k])
   claim weighs(low, high, moduli, k, radix, place)
-
-  same_weight(
-    moduli,
-    k,
-    for_low,
-    low_of(low) + low_of(high) * (1 << digit_bits),
-    worth(radix, place),
-  )
-  same_weight(
-    moduli,
-    k,
-    for_high,
-    high_of(low) + high_of(high) * (1 << digit_bits),
-    worth(radix, place) * radix,
-  )
 }
 
 proof fn same_form(reducer: Reducer, k: Lane, form: Int, same: Int, bundle: [Vector], at: Int) {
@@ -165,9 +143,6 @@ spec fn have_added(
 proof fn dot_is_small(digits: Halves, weight: Halves) {
   require packed.are_small(digits), is_short(weight)
   claim dot(digits, weight).abs() <= largest_dot
-
-  modular.sizes_multiply(low_of(digits), low_of(weight), largest_digit, 1 << (digit_bits - 1))
-  modular.sizes_multiply(high_of(digits), high_of(weight), largest_digit, 1 << (digit_bits - 1))
 }
 
 proof fn adds_a_dot(
@@ -191,33 +166,15 @@ proof fn adds_a_dot(
   }
 }
 
-proof fn weighted_parts(pairs: [Vector], weights: [Vector], i: Int, k: Lane, start: Int, end: Int) {
-  require 0 <= i < vector_size, 0 <= start <= end <= min(pairs.size, weights.size)
-  claim weighted(pairs, weights, i, k, end)
-    == weighted(pairs, weights, i, k, start)
-      + weighted(pairs[start..end], weights[start..end], i, k, end - start)
-
-  prove every n in 0..end - start + 1 {
-    weighted(pairs, weights, i, k, start + n)
-      == weighted(pairs, weights, i, k, start)
-        + weighted(pairs[start..end], weights[start..end], i, k, n)
-  }
-}
-
 proof fn stretch_fits(residue: Int, stride: Int, prime: Int, sum: Int) {
   require 0 <= residue < 2 * prime, 0 <= stride < 2 * prime, 1 << 27 <= prime < 1 << 28
   require sum <= prime * (1 << lift_bits) + residue * stride + stretch * largest_weighted
   claim sum < prime * (1 << 32)
-
-  prove residue * stride <= 2 * prime * (1 << 29)
 }
 
 proof fn weight_adds(moduli: Moduli, k: Lane, a: Int, of_a: Int, times: Int, b: Int, of_b: Int) {
   require is_weight(a, moduli, k, of_a), is_weight(b, moduli, k, of_b)
   claim is_weight(a + times * b, moduli, k, of_a + times * of_b)
-
-  unfold is_weight(a, moduli, k, of_a)
-  unfold is_weight(b, moduli, k, of_b)
 }
 
 proof fn weighted_is_number(reducer: Reducer, k: Lane, pairs: [Vector], i: Int, count: Int) {
@@ -234,7 +191,6 @@ proof fn weighted_is_number(reducer: Reducer, k: Lane, pairs: [Vector], i: Int, 
   top = count - 1
   weighted_is_number(reducer, k, pairs, i, top)
   (digits, low, high) = (pairs[top][i], reducer.weights[top][k], reducer.weights[top][width + k])
-  prove weighs(low, high, reducer.moduli, k, reducer.radix, top)
   (sum, number) =
     (weighted(pairs, reducer.weights, i, k, top), number_in(pairs[..top], i, reducer.radix))
   for_low = low_of(low) + low_of(high) * (1 << digit_bits)
@@ -250,12 +206,6 @@ proof fn weighted_is_number(reducer: Reducer, k: Lane, pairs: [Vector], i: Int, 
     for_high,
     unit * reducer.radix,
   )
-  unfold dot(digits, low)
-  unfold dot(digits, high)
-  prove weighted(pairs, reducer.weights, i, k, count)
-    == sum + low_of(digits) * for_low + high_of(digits) * for_high
-  prove number_in(pairs[..count], i, reducer.radix)
-    == number + low_of(digits) * unit + high_of(digits) * (unit * reducer.radix)
 }
 
 proof fn horner_step(
@@ -285,8 +235,6 @@ proof fn horner_step(
   packed.number_of_parts(whole, i, reducer.radix, count)
   (low, high) =
     (number_in(whole[..count], i, reducer.radix), number_in(whole[count..], i, reducer.radix))
-  prove high * worth(reducer.radix, count) == high * worth(reducer.radix, reducer.weights.size)
-  unfold reducer.is_form(above, k, whole[count..], i)
   parts_join(
     moduli,
     k,

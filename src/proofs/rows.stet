@@ -52,11 +52,6 @@ proof fn terms_agree(a: [Row], b: [Row], left: Int, modulus: Int, count: Int) {
   terms_agree(a, b, left, modulus, at)
   dets_agree(a.without(at), b.without(at), left + 1, modulus)
   prove congruent(item(a[at], left), item(b[at], left), modulus)
-  prove congruent(
-    item(a[at], left) * det(a.without(at), left + 1),
-    item(b[at], left) * det(b.without(at), left + 1),
-    modulus,
-  )
 }
 
 // Whether `mixed` is s times `a` plus t times `b`, in the columns `left..right`.
@@ -148,7 +143,6 @@ pub proof fn swap_negates(rows: [Row], left: Int, i: Int, j: Int) {
   nearer = swapped(rows, j - 1, j)
   swap_negates(nearer, left, i, j - 1)
   neighbors_swap(swapped(nearer, i, j - 1), left, j - 1)
-  prove swapped(swapped(nearer, i, j - 1), j - 1, j) == swapped(rows, i, j)
 }
 
 // If a column is zero below its first row, only the first term is left.
@@ -156,7 +150,6 @@ pub proof fn first_term_is_all(rows: [Row], left: Int) {
   require rows.size > 0, every i in 1..rows.size { item(rows[i], left) == 0 }
   claim det(rows, left) == item(rows[0], left) * det(rows[1..], left + 1)
 
-  prove rows.without(0) == rows[1..]
   prove every count in 1..rows.size + 1 {
     terms(rows, left, count) == item(rows[0], left) * det(rows[1..], left + 1)
   }
@@ -190,10 +183,7 @@ proof fn clearing_scales(rows: [Row], left: Int, s: Int, end: Int) {
   claim det(cleared_below(rows, left, s, end), left)
     == (s * item(rows[0], left)).power(end - 1) * det(rows, left)
 
-  if end == 1 {
-    prove cleared_below(rows, left, s, end) == rows
-    return
-  }
+  if end == 1 { return }
 
   i = end - 1
   clearing_scales(rows, left, s, i)
@@ -205,7 +195,6 @@ proof fn clearing_scales(rows: [Row], left: Int, s: Int, end: Int) {
 
   // A square with the same row twice is its own negative.
   twice = before.with_item_at(i, rows[0])
-  prove swapped(twice, 0, i) == twice
   swap_negates(twice, left, 0, i)
 }
 
@@ -273,9 +262,6 @@ proof fn terms_are_expansion(matrix: Matrix, picks: [Int], left: Int, count: Int
   terms_are_expansion(matrix, picks, left, at)
   det_is_minor(matrix, picks.without(at), left + 1)
   prove rows_of(matrix, picks).without(at) == rows_of(matrix, picks.without(at))
-  prove range_list(left, matrix.rows.size)[1..] == range_list(left + 1, matrix.rows.size)
-  prove item(rows_of(matrix, picks)[at], left)
-    == Pencil.of(matrix).transposed().constant(left, picks[at])
 }
 
 // This determinant is the one that the package's claims are about.

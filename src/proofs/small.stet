@@ -16,32 +16,10 @@ spec fn Grid.has_shape_of(self, other: Grid) -> Bool {
     and @cells.size == @size * @columns
 }
 
-proof fn cells_are_apart(columns: Int, i: Int, j: Int, row: Int) {
-  require 0 <= j < columns
-  claim if i < row { i * columns + j < row * columns }
-  claim if i > row { i * columns + j >= row * columns + columns }
-}
-
 // Whether the other rows are the same.
 spec fn Grid.differs_in_row(self, before: Grid, row: Int) -> Bool {
   @has_shape_of(before) and every i in 0..@size {
     every j in 0..@columns { i == row or @at(i, j) == before.at(i, j) }
-  }
-}
-
-proof fn only_row_differs(after: Grid, before: Grid, row: Int) {
-  require after.has_shape_of(before)
-  require every at in 0..after.cells.size {
-    row * after.columns <= at < row * after.columns + after.columns
-      or after.cells[at] == before.cells[at]
-  }
-
-  claim after.differs_in_row(before, row)
-
-  prove every i in 0..after.size {
-    every j in 0..after.columns { i == row or after.at(i, j) == before.at(i, j) }
-  } by {
-    cells_are_apart(after.columns, i, j, row)
   }
 }
 
@@ -77,8 +55,6 @@ proof fn rest_has_entries(grid: Grid, moduli: Moduli, k: Lane, step: Int) {
       item(grid.rest(moduli, k, step)[i], j) == grid.entry(moduli, k, step, step + i, j)
     }
   }
-
-  unfold grid.rest(moduli, k, step)
 }
 
 // The determinant of the first `size` columns, in lane k.
@@ -149,7 +125,6 @@ proof fn growth_is_a_unit(grid: Grid, moduli: Moduli, k: Lane, steps: Int) {
   decreases steps
   claim is_unit(moduli, k, grid.growth(moduli, k, steps))
 
-  lanes.one_is_a_unit(moduli, k)
   if steps == 0 { return }
   growth_is_a_unit(grid, moduli, k, steps - 1)
   pivot = grid.pivot(k, steps - 1)
@@ -185,25 +160,9 @@ proof fn swap_keeps_lane(
   require before.comes_from(whole, moduli, k, step, swaps)
   claim after.comes_from(whole, moduli, k, step, swaps + 1)
 
-  unfold before.comes_from(whole, moduli, k, step, swaps)
-  prove after.keeps_pivots(before, step)
   same_pivots(after, before, moduli, k, step)
   swap_negates_rest(after, before, moduli, k, step, chosen)
   prove after.has_pivots(moduli, k, step)
-  prove alternated(swaps + 1, whole) == -alternated(swaps, whole)
-  negated_sides(
-    moduli.primes[k],
-    alternated(swaps, whole),
-    before.growth(moduli, k, step),
-    before.pivots_product(k, step),
-    rows.det(before.rest(moduli, k, step), step),
-    rows.det(after.rest(moduli, k, step), step),
-  )
-}
-
-proof fn negated_sides(prime: Int, whole: Int, growth: Int, product: Int, rest: Int, negated: Int) {
-  require congruent(whole * growth, product * rest, prime), congruent(negated, -rest, prime)
-  claim congruent(-whole * growth, product * negated, prime)
 }
 
 proof fn swap_negates_rest(
@@ -237,12 +196,6 @@ proof fn swap_negates_rest(
     }
   }
 
-  prove every i in 0..after.size - step {
-    every j in step..after.size {
-      item(after.rest(moduli, k, step)[i], j) == item(swapped[i], j)
-    }
-  }
-
   rows.dets_agree(after.rest(moduli, k, step), swapped, step, moduli.primes[k])
 }
 
@@ -258,11 +211,7 @@ proof fn zeros_make_singular(
   require every i in step..grid.size { moduli.agree(k, grid.at(i, step)[k], 0) }
   claim moduli.agree(k, 0, whole)
 
-  unfold grid.comes_from(whole, moduli, k, step, swaps)
   rest_has_entries(grid, moduli, k, step)
-  prove every i in 0..grid.size - step {
-    item(grid.rest(moduli, k, step)[i], step) == grid.at(step + i, step)[k]
-  }
 
   rows.zero_column(grid.rest(moduli, k, step), step, moduli.primes[k])
   growth_is_a_unit(grid, moduli, k, step)
@@ -308,7 +257,6 @@ proof fn step_condenses(after: Grid, before: Grid, moduli: Moduli, k: Lane, step
     after.rest(moduli, k, step + 1),
     lanes.shrinkage(moduli.primes[k]),
   )
-  prove item(old_rows[0], step) == pivot
   prove every i in 0..next.size {
     every j in step + 1..before.size {
       moduli.agree(
@@ -318,10 +266,6 @@ proof fn step_condenses(after: Grid, before: Grid, moduli: Moduli, k: Lane, step
       )
     }
   } by {
-    prove item(next[i], j) == after.entry(moduli, k, step + 1, step + 1 + i, j)
-    prove item(old_rows[i + 1], j) == before.entry(moduli, k, step, step + 1 + i, j)
-    prove item(old_rows[i + 1], step) == before.at(step + 1 + i, step)[k]
-    prove item(old_rows[0], j) == before.entry(moduli, k, step, step, j)
     prove moduli.agree(
       k,
       item(next[i], j),
@@ -333,14 +277,6 @@ proof fn step_condenses(after: Grid, before: Grid, moduli: Moduli, k: Lane, step
         item(old_rows[i + 1], step),
         item(old_rows[0], j),
       ),
-    )
-    unfold stepped(
-      moduli,
-      k,
-      item(old_rows[i + 1], j),
-      pivot,
-      item(old_rows[i + 1], step),
-      item(old_rows[0], j),
     )
   }
 
@@ -361,7 +297,6 @@ proof fn step_keeps_lane(
     is_unit(moduli, k, before.pivot(k, step))
   claim after.comes_from(whole, moduli, k, step + 1, swaps)
 
-  unfold before.comes_from(whole, moduli, k, step, swaps)
   same_pivots(after, before, moduli, k, step + 1)
   step_condenses(after, before, moduli, k, step)
   prove after.has_pivots(moduli, k, step + 1)
@@ -376,8 +311,6 @@ proof fn step_keeps_lane(
     scale,
     rows.det(after.rest(moduli, k, step + 1), step + 1),
   )
-  prove after.growth(moduli, k, step + 1) == before.growth(moduli, k, step) * scale
-  prove after.pivots_product(k, step + 1) == before.pivots_product(k, step) * before.pivot(k, step)
 }
 
 proof fn scaled_sides(
@@ -458,16 +391,6 @@ proof fn steps_merge(
       beside_next,
     ),
   )
-
-  unfold stepped(moduli, k, entry, first, below, beside)
-  unfold stepped(
-    moduli,
-    k,
-    stepped(moduli, k, entry, first, below, beside),
-    second,
-    below_next,
-    beside_next,
-  )
 }
 
 proof fn takes_a_step(
@@ -485,8 +408,6 @@ proof fn takes_a_step(
   require (other == below and moduli.agree(k, negated, -beside))
     or (other == beside and moduli.agree(k, negated, -below))
   claim moduli.agree(k, found, stepped(moduli, k, entry, pivot, below, beside))
-
-  unfold stepped(moduli, k, entry, pivot, below, beside)
 }
 
 proof fn same_step(
@@ -502,9 +423,6 @@ proof fn same_step(
   require moduli.agree(k, found, stepped(moduli, k, entry, pivot, below, beside)),
     moduli.agree(k, beside, same)
   claim moduli.agree(k, found, stepped(moduli, k, entry, pivot, below, same))
-
-  unfold stepped(moduli, k, entry, pivot, below, beside)
-  unfold stepped(moduli, k, entry, pivot, below, same)
 }
 
 // Whether row i has had both steps of the pair, from the second pivot's row as it was then.
@@ -561,8 +479,6 @@ proof fn pair_follows(after: Grid, middle: Grid, before: Grid, moduli: Moduli, k
     }
   } by {
     prove after.has_had_pair(middle, moduli, top, i)
-    prove middle.stepped_at(moduli, k, top, i, j) == before.stepped_at(moduli, k, top, i, j)
-    prove middle.at(i, top + 1) == before.at(i, top + 1)
     same_step(
       moduli,
       k,
@@ -574,32 +490,6 @@ proof fn pair_follows(after: Grid, middle: Grid, before: Grid, moduli: Moduli, k
       before.stepped_at(moduli, k, top, top + 1, j),
     )
   }
-}
-
-proof fn pair_reaches_row(
-  after: Grid,
-  before: Grid,
-  middle: Grid,
-  moduli: Moduli,
-  top: Int,
-  row: Int,
-) {
-  require 0 <= top, top + 2 <= row < before.size, before.has_shape_of(middle)
-  require every i in 0..before.size {
-    every j in 0..before.columns { top + 2 <= i < row or before.at(i, j) == middle.at(i, j) }
-  }
-
-  require every i in top + 2..row { before.has_had_pair(middle, moduli, top, i) }
-  require after.differs_in_row(before, row), after.has_had_pair(before, moduli, top, row)
-  claim every i in top + 2..row + 1 { after.has_had_pair(middle, moduli, top, i) }
-
-  prove every j in top..before.size {
-    before.at(top, j) == middle.at(top, j)
-      and before.at(top + 1, j) == middle.at(top + 1, j)
-      and before.at(row, j) == middle.at(row, j)
-  }
-
-  prove after.has_had_pair(middle, moduli, top, row)
 }
 
 spec fn is_stepped(moduli: Moduli, found: Wide, pivot_row: [Wide], row: [Wide], j: Int) -> Bool {
@@ -651,39 +541,11 @@ spec fn Grid.is_singular(self, moduli: Moduli, live: LaneSet) -> Bool {
   every k in 0..width { not has_lane(live, k) or moduli.agree(k, 0, @det(moduli, k)) }
 }
 
-proof fn starts(grid: Grid, moduli: Moduli, live: LaneSet) {
-  require grid.has_shape_of(grid)
-  claim grid.has_reached(grid, moduli, live, 0, 0)
-
-  prove every k in 0..width { grid.comes_from(grid.det(moduli, k), moduli, k, 0, 0) }
-}
-
 spec fn has_rows(values: [Int], matrix: Matrix, count: Int) -> Bool {
   every i in 0..count {
     every j in 0..matrix.rows.size {
       values.get(i * matrix.rows.size + j) == meaning.entry(matrix, i, j)
     }
-  }
-}
-
-proof fn has_next_row(after: [Int], before: [Int], matrix: Matrix, row: Int) {
-  spec size = matrix.rows.size
-
-  require 0 <= row < size,
-    has_rows(before, matrix, row),
-    after.size == before.size,
-    row * size + size <= after.size
-  require every at in 0..row * size { after[at] == before[at] }
-  require every j in 0..size {
-    after[row * size..][..size][j] == matrix.rows[row][j].value()
-  }
-
-  claim has_rows(after, matrix, row + 1)
-
-  prove every i in 0..row + 1 {
-    every j in 0..size { after.get(i * size + j) == meaning.entry(matrix, i, j) }
-  } by {
-    cells_are_apart(size, i, j, row)
   }
 }
 
@@ -703,9 +565,6 @@ proof fn grid_has_determinant(grid: Grid, entries: Entries, moduli: Moduli, k: L
     every j in 0..grid.size {
       item(grid.rest(moduli, k, 0)[i], j) == moduli.primes[k] + item(exact[i], j)
     }
-  } by {
-    prove entries.values.get(i * grid.size + j) == meaning.entry(entries.matrix, i, j)
-    prove item(exact[i], j) == meaning.entry(entries.matrix, i, j)
   }
 
   rows.dets_agree(grid.rest(moduli, k, 0), exact, 0, moduli.primes[k])
@@ -771,7 +630,6 @@ proof fn same_ratio(
   require moduli.agree(k, x, a), moduli.agree(k, y, b), moduli.agree(k, z, c)
   claim grid.has_ratio(moduli, k, steps, x, y, z)
 
-  unfold grid.has_ratio(moduli, k, steps, a, b, c)
   modular.powers_agree(z, c, grid.size - steps, moduli.primes[k])
   prove is_unit(moduli, k, y) and is_unit(moduli, k, z)
 }
@@ -779,9 +637,8 @@ proof fn same_ratio(
 proof fn ratio_starts(grid: Grid, moduli: Moduli, k: Lane) {
   claim grid.has_forms(moduli, k, 0, moduli.one[k], moduli.one[k], moduli.one[k])
 
-  lanes.one_is_a_unit(moduli, k)
   prove every n in 0..grid.size + 1 { Int(1).power(n) == 1 }
-  prove grid.has_ratio(moduli, k, 0, 1, 1, 1)
+
   one = moduli.shrunk(k, moduli.one[k])
   prove moduli.agree(k, one, 1) by { lanes.constants(moduli, k) }
   same_ratio(grid, moduli, k, 0, 1, 1, 1, one, one, one)
@@ -813,21 +670,12 @@ proof fn exact_ratio_takes_pair(
     scale * (a * b),
   )
 
-  unfold grid.has_ratio(moduli, k, top, numerator, denominator, scale)
   lanes.shrunk_is_a_unit(moduli, k, grid.pivot(k, top))
-  lanes.shrunk_is_a_unit(moduli, k, grid.pivot(k, top + 1))
-  lanes.shrunk_is_a_unit(moduli, k, scale)
-  lanes.product_is_a_unit(moduli, k, a, b)
   lanes.product_is_a_unit(moduli, k, scale, a * b)
-  lanes.product_is_a_unit(moduli, k, of_row, of_row)
   lanes.product_is_a_unit(moduli, k, denominator, of_row * of_row)
 
   left = grid.size - top - 2
   power_of_product(a, b, left)
-  power_of_product(scale, a * b, left)
-  prove scale.power(left + 2) == scale * scale * scale.power(left) by {
-    unfold scale.power(left + 2) 2
-  }
 
   prove grid.growth(moduli, k, top + 2)
       == grid.growth(moduli, k, top) * (a * a.power(left)) * b.power(left) by {
@@ -835,12 +683,9 @@ proof fn exact_ratio_takes_pair(
   }
 
   prove grid.pivots_product(k, top + 2)
-      == grid.pivots_product(k, top) * grid.pivot(k, top) * grid.pivot(k, top + 1) by {
-    unfold grid.pivots_product(k, top + 2) 2
-  }
+    == grid.pivots_product(k, top) * grid.pivot(k, top) * grid.pivot(k, top + 1)
 
   (product, powers) = (grid.pivots_product(k, top), a.power(left) * b.power(left))
-  prove (scale * (a * b)).power(left) == scale.power(left) * powers
   modular.multiples_agree(
     numerator * grid.growth(moduli, k, top),
     product * denominator * scale.power(left + 2),
@@ -915,8 +760,6 @@ proof fn ratio_takes_pair(
   claim grid.has_forms(moduli, k, top + 2, x, y, z)
 
   r = lanes.shrinkage(moduli.primes[k])
-  prove moduli.agree(k, of_row * r, scale * r * r)
-  lanes.forms_multiply(moduli, k, of_row, scale * r * r, of_row, scale * r * r, of_rows)
   lanes.forms_multiply(
     moduli,
     k,
@@ -960,8 +803,6 @@ proof fn ratio_ends(
     moduli.shrunk(k, denominator),
     1,
   )
-
-  lanes.one_is_a_unit(moduli, k)
 }
 
 proof fn ratio_takes_last(
@@ -986,13 +827,10 @@ proof fn ratio_takes_last(
   claim grid.has_ratio(moduli, k, grid.size, moduli.shrunk(k, x), moduli.shrunk(k, y), 1)
 
   r = lanes.shrinkage(moduli.primes[k])
-  unfold grid.has_ratio(moduli, k, top, numerator * r, denominator * r, scale * r)
   lanes.one_is_a_unit(moduli, k)
   lanes.shrunk_is_a_unit(moduli, k, scale * r)
   lanes.product_is_a_unit(moduli, k, denominator * r, scale * r * r)
   prove grid.growth(moduli, k, grid.size) == grid.growth(moduli, k, top)
-  prove grid.pivots_product(k, grid.size) == grid.pivots_product(k, top) * grid.pivot(k, top)
-  prove (scale * r).power(1) == scale * r
   modular.multiples_agree(
     numerator * r * grid.growth(moduli, k, top),
     grid.pivots_product(k, top) * (denominator * r) * (scale * r),
@@ -1021,26 +859,6 @@ proof fn ratio_takes_last(
   )
 }
 
-proof fn divides(
-  moduli: Moduli,
-  k: Lane,
-  numerator: Int,
-  denominator: Int,
-  tight: Int,
-  plain: Int,
-  inverse: Int,
-  found: Int,
-) {
-  require is_unit(moduli, k, moduli.shrunk(k, denominator)), moduli.agree(k, tight, denominator)
-  require tight == 0 or moduli.agree(k, moduli.shrunk(k, tight) * moduli.shrunk(k, inverse), 1)
-  require moduli.agree(k, plain, moduli.shrunk(k, numerator)),
-    moduli.agree(k, found, moduli.shrunk(k, plain * inverse))
-  claim moduli.agree(k, found * moduli.shrunk(k, denominator), moduli.shrunk(k, numerator))
-
-  unfold is_unit(moduli, k, moduli.shrunk(k, denominator))
-  prove tight != 0
-}
-
 proof fn ratio_is_determinant(
   grid: Grid,
   whole: Int,
@@ -1056,17 +874,10 @@ proof fn ratio_is_determinant(
   require moduli.agree(k, found * denominator, alternated(swaps, numerator))
   claim moduli.agree(k, found, whole)
 
-  unfold grid.comes_from(whole, moduli, k, grid.size, swaps)
   unfold grid.has_ratio(moduli, k, grid.size, numerator, denominator, 1)
-  rest_has_entries(grid, moduli, k, grid.size)
   (growth, product) = (grid.growth(moduli, k, grid.size), grid.pivots_product(k, grid.size))
   prove moduli.agree(k, alternated(swaps, whole) * growth, product)
-  prove moduli.agree(k, numerator * growth, product * denominator)
-  prove moduli.agree(k, found * denominator * growth, whole * denominator * growth) by {
-    cases swaps % 2 == 0
-  }
 
   growth_is_a_unit(grid, moduli, k, grid.size)
   lanes.unit_cancels(moduli, k, growth, found * denominator, whole * denominator)
-  lanes.unit_cancels(moduli, k, denominator, found, whole)
 }

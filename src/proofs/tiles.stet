@@ -12,9 +12,6 @@ spec fn Factors.for_sum(self, v: Int, k: Int) -> Halves {
 proof fn product_is_small(split: Halves, factor: Halves) {
   require are_within(split, 1 << (digit_bits - 1)), are_within(factor, largest_digit)
   claim dot(split, factor).abs() <= largest_product
-
-  sizes_multiply(low_of(split), low_of(factor), 1 << (digit_bits - 1), largest_digit)
-  sizes_multiply(high_of(split), high_of(factor), largest_digit, largest_digit)
 }
 
 // Whether the upper halves are the digits of 2^30, and the lower ones are zero.
@@ -22,12 +19,6 @@ spec fn is_top(low: Halves, high: Halves, prime: Int) -> Bool {
   opaque
 
   low_of(low) == 0 and low_of(high) == 0 and are_digits(high_of(low), high_of(high), 1 << 30, prime)
-}
-
-proof fn digits_make_top(low: Halves, high: Halves, worth: Int, prime: Int) {
-  require low_of(low) == 0, low_of(high) == 0
-  require are_digits(high_of(low), high_of(high), worth, prime), congruent(worth, 1 << 30, prime)
-  claim is_top(low, high, prime)
 }
 
 spec fn is_fold_of(new_low: Int, new_high: Int, low: Int, high: Int, prime: Int) -> Bool {
@@ -57,41 +48,5 @@ proof fn folds_a_lane(
   require is_exact((low & 0xffff) + dot(high, low_of_top), new_low)
   claim is_fold_of(new_low, new_high, low, high, prime)
 
-  unfold is_top(low_of_top, high_of_top, prime)
-  prove dot(high, high_of_top) == high_of(high) * high_of(high_of_top)
-  prove dot(high, low_of_top) == high_of(high) * high_of(low_of_top)
-  prove dot(low, 4 << 16) == 4 * high_of(low)
   sizes_multiply(high_of(high), high_of(high_of_top), 1 << 15, 1 << 13)
-  sizes_multiply(high_of(high), high_of(low_of_top), 1 << 15, 1 << 13)
-  prove new_low == low - high_of(low) * (1 << 16) + high_of(high) * high_of(low_of_top)
-  prove new_high
-    == high - high_of(high) * (1 << 16) + high_of(high) * high_of(high_of_top) + 4 * high_of(low)
-  top_is_replaced(
-    low,
-    high,
-    high_of(low),
-    high_of(high),
-    high_of(low_of_top),
-    high_of(high_of_top),
-    new_low,
-    new_high,
-    prime,
-  )
-}
-
-proof fn top_is_replaced(
-  low: Int,
-  high: Int,
-  over_low: Int,
-  over_high: Int,
-  low_digit: Int,
-  high_digit: Int,
-  new_low: Int,
-  new_high: Int,
-  prime: Int,
-) {
-  require congruent(low_digit + high_digit * (1 << digit_bits), 1 << 30, prime)
-  require new_low == low - over_low * (1 << 16) + over_high * low_digit
-  require new_high == high - over_high * (1 << 16) + over_high * high_digit + 4 * over_low
-  claim have_one_residue(new_low, new_high, low, high, prime)
 }
