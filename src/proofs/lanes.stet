@@ -195,12 +195,6 @@ pub spec fn is_unit(moduli: Moduli, k: Lane, n: Int) -> Bool {
   not moduli.agree(k, n, 0)
 }
 
-pub proof fn loose_is_a_unit(moduli: Moduli, k: Lane, n: Int) {
-  require 0 <= n < 2 * moduli.primes[k]
-  claim is_unit(moduli, k, n) == (n != 0 and n != moduli.primes[k])
-  claim is_unit(moduli, k, n) != moduli.agree(k, n, 0)
-}
-
 pub proof fn one_is_a_unit(moduli: Moduli, k: Lane) { claim is_unit(moduli, k, 1) }
 
 pub proof fn product_is_a_unit(moduli: Moduli, k: Lane, a: Int, b: Int) {
