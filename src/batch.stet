@@ -17,11 +17,11 @@ pub data Finished {
 }
 
 // A lane of an elimination that was run, and whether its prime was set aside on its first try.
-pub spec data Source { moduli: Moduli, outcome: Outcome, lane: Lane, was_set_aside: Bool }
+pub spec data Source { outcome: Outcome, lane: Lane, was_set_aside: Bool }
 
 // Whether the lane worked on this prime to the end, and its remainders are those in lane k.
 pub spec fn Source.gave(self, prime: Int, remainders: [Lanes], k: Int) -> Bool {
-  @moduli.primes[@lane] == prime
+  @outcome.moduli.primes[@lane] == prime
     and not has_lane(@outcome.set_aside, @lane)
     and remainders.size == @outcome.remainders.size
     and 0 <= k < width
@@ -40,9 +40,7 @@ pub spec fn Finished.covers(self, primes: [Prime]) -> Bool {
 
 // Whether each lane that finished a prime found the remainders of these numbers.
 pub spec fn are_right(sources: [Source], numbers: [Int]) -> Bool {
-  every source in sources {
-    source.outcome.is_right_in(source.lane, source.moduli, numbers)
-  }
+  every source in sources { source.outcome.is_right_in(source.lane, numbers) }
 }
 
 pub fn finish_on_all_cores<E>(
@@ -127,18 +125,13 @@ pub fn finish_determinant(primes: [Prime], entries: small.Entries) -> Finished {
   var finished = Finished {}
   for at in 0..primes.size.ceil_div(width) {
     of_batch = primes.chunk_up_to(at, width)
-    moduli = moduli_of(of_batch)
-    var batch = Batch.new(of_batch, proof_only(moduli), small.determinant(entries, moduli))
+    var batch = Batch.new(of_batch, small.determinant(entries, moduli_of(of_batch)))
     while not batch.waiting.is_empty() {
-      invariant every source in batch.sources { source.outcome.is_right(source.moduli, wanted) }
+      invariant every source in batch.sources { source.outcome.is_right(wanted) }
       decreases batch.waiting.size
 
-      of_waiting = batch.waiting_moduli(of_batch)
-      batch.collect(
-        proof_only(of_batch),
-        proof_only(of_waiting),
-        small.determinant(entries, of_waiting),
-      )
+      again = small.determinant(entries, batch.waiting_moduli(of_batch))
+      batch.collect(proof_only(of_batch), again)
     }
 
     finished.add(batch, proof_only(primes), proof_only(at))
@@ -196,15 +189,14 @@ fn finish<E>(primes: [Prime], eliminate: fn(Moduli) -> Outcome fails E) -> Batch
   proved require are_prime(primes)
   claim if succeeds { result.has_finished(primes) }
 
-  moduli = moduli_of(primes)
-  var batch = Batch.new(primes, proof_only(moduli), eliminate(moduli))
+  var batch = Batch.new(primes, eliminate(moduli_of(primes)))
   while not batch.waiting.is_empty() {
     // No lane is ever dropped: each is finished or still waiting.
     invariant batch.is_for(primes)
     decreases batch.waiting.size
 
-    of_waiting = batch.waiting_moduli(primes)
-    batch.collect(proof_only(primes), proof_only(of_waiting), eliminate(of_waiting))
+    again = eliminate(batch.waiting_moduli(primes))
+    batch.collect(proof_only(primes), again)
   }
 
   batch
@@ -230,23 +222,19 @@ spec fn Batch.is_for(self, primes: [Prime]) -> Bool {
 }
 
 // Whether this is the earlier source, or else a lane of this elimination.
-spec fn Source.follows(self, earlier: Source, moduli: Moduli, outcome: Outcome) -> Bool {
-  self == earlier or self == Source { ..earlier, moduli, outcome, lane: @lane }
+spec fn Source.follows(self, earlier: Source, outcome: Outcome) -> Bool {
+  self == earlier or self == Source { ..earlier, outcome, lane: @lane }
 }
 
 spec fn Batch.has_finished(self, primes: [Prime]) -> Bool { @is_for(primes) and @waiting.size == 0 }
 
-inline fn Batch.new(primes: [Prime], moduli: ProofOnly<Moduli>, take first: Outcome) -> Batch {
+inline fn Batch.new(primes: [Prime], take first: Outcome) -> Batch {
   require primes.size <= width
-  proved require moduli.is_for(primes)
+  proved require first.moduli.is_for(primes)
   claim result.is_for(primes)
   claim every k in 0..primes.size {
-    result.sources[k] == Source {
-      moduli,
-      outcome: old first,
-      lane: k,
-      was_set_aside: has_lane((old first).set_aside, k),
-    }
+    result.sources[k]
+      == Source { outcome: old first, lane: k, was_set_aside: has_lane((old first).set_aside, k) }
   }
 
   var waiting = List<Lane>()
@@ -255,14 +243,13 @@ inline fn Batch.new(primes: [Prime], moduli: ProofOnly<Moduli>, take first: Outc
     invariant sources.size == lane and waiting.size == sources.count(source => source.was_set_aside)
     invariant every k in waiting { k < lane }
     invariant every k in 0..lane {
-      sources[k]
-          == Source { moduli, outcome: first, lane: k, was_set_aside: has_lane(first.set_aside, k) }
+      sources[k] == Source { outcome: first, lane: k, was_set_aside: has_lane(first.set_aside, k) }
         and waiting.has(k) == has_lane(first.set_aside, k)
     }
 
     if first.has_set_aside(lane) { waiting.push(lane) }
     spec sources += [
-      Source { moduli, outcome: first, lane, was_set_aside: has_lane(first.set_aside, lane) },
+      Source { outcome: first, lane, was_set_aside: has_lane(first.set_aside, lane) },
     ]
   }
 
@@ -283,16 +270,12 @@ fn Batch.waiting_moduli(self, primes: [Prime]) -> Moduli {
 }
 
 // Moves the lanes that were finished this time to where they were waiting.
-fn Batch.collect(
-  edit self,
-  primes: ProofOnly<List<Prime>>,
-  moduli: ProofOnly<Moduli>,
-  again: Outcome,
-) {
+fn Batch.collect(edit self, primes: ProofOnly<List<Prime>>, again: Outcome) {
   require again.remainders.size == @remainders.size
-  proved require @is_for(primes), every lane, k in @waiting { moduli.primes[lane] == primes[k] }
+  proved require @is_for(primes)
+  proved require every lane, k in @waiting { again.moduli.primes[lane] == primes[k] }
   claim @is_for(primes) and @waiting.size < old @waiting.size
-  claim every k in 0..primes.size { @sources[k].follows((old @sources)[k], moduli, again) }
+  claim every k in 0..primes.size { @sources[k].follows((old @sources)[k], again) }
 
   var still_waiting = List<Lane>()
   for lane, k in @waiting {
@@ -308,8 +291,7 @@ fn Batch.collect(
     }
 
     copy_lane(again.remainders, lane, edit @remainders, k)
-    @sources =
-      proof_only(@sources.with_item_at(k, Source { ..@sources[k], moduli, outcome: again, lane }))
+    @sources = proof_only(@sources.with_item_at(k, Source { ..@sources[k], outcome: again, lane }))
   }
 
   if still_waiting.size >= @waiting.size { panic("an elimination always finishes a lane") }

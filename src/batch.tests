@@ -1,13 +1,16 @@
+import ./pivots { Pivots }
+
 const first_primes = primes.first(2 * width)
 
 // An elimination that finishes only the smallest of its primes, and gives that prime as its answer.
 fn finish_smallest(moduli: Moduli) -> Outcome {
-  var remainder = lanes.zero, set_aside: lanes.LaneSet = 0
+  var remainder = lanes.zero, pivots = Pivots.new()
   for k, prime in moduli.primes {
-    if prime == moduli.primes.min() { remainder[k] = u32(prime) } else { set_aside |= u8(1) << k }
+    if prime == moduli.primes.min() { remainder[k] = u32(prime) }
   }
 
-  Outcome { remainders: [remainder], set_aside }
+  _ = pivots.choose(0, 1, _ => lanes.nonzero_lanes(remainder))
+  Outcome.new(moduli, pivots, [remainder])
 }
 
 test "every prime is finished, in its own lane, even if it takes a round for each" {

@@ -20,6 +20,8 @@ import ./tiles { Factors, Splits, Tile, Tiling, products_per_fold }
 // The remainders are those of the coefficients of det(xI - A), lowest first. Returns none if a
 // pivot is singular in every live lane.
 pub simd fn characteristic_polynomial(matrix: Packed, moduli: Moduli) -> Outcome? {
+  claim if result is some(outcome) { outcome.moduli == moduli }
+
   tiling = Tiling.new(moduli)
   size = matrix.size.round_up(tile)
   bands = residues_of(matrix, tiling)
@@ -48,7 +50,7 @@ pub simd fn characteristic_polynomial(matrix: Packed, moduli: Moduli) -> Outcome
     remainders.remove(0)
   }
 
-  Outcome { remainders, set_aside: state.pivots.set_aside() }
+  Outcome.new(moduli, state.pivots, remainders)
 }
 
 // `[row / tile][column][row % tile]`, as ordinary remainders.

@@ -45,6 +45,8 @@ spec fn Elimination.is_tight(self, moduli: Moduli) -> Bool {
 }
 
 pub fn eliminate(matrix: Packed, moduli: Moduli) -> Outcome {
+  claim result.moduli == moduli
+
   reducer = Reducer.for_matrix(matrix, moduli)
   size = matrix.size.round_up(tile)
   var state = Elimination {
@@ -66,12 +68,12 @@ pub fn eliminate(matrix: Packed, moduli: Moduli) -> Outcome {
       left = start + at * tile
       apply_steps(moduli, edit state.panels[at..at + 1], state.multipliers, start, left)
       if not state.eliminate_panel(moduli, at, left) {
-        return Outcome { remainders: [lanes.zero], set_aside: state.pivots.set_aside() }
+        return Outcome.new(moduli, state.pivots, [lanes.zero])
       }
     }
   }
 
-  Outcome { remainders: [moduli.decode(state.product)], set_aside: state.pivots.set_aside() }
+  Outcome.new(moduli, state.pivots, [moduli.decode(state.product)])
 }
 
 simd fn Elimination.load_block(edit self, matrix: Packed, reducer: Reducer, start: Size) {

@@ -46,6 +46,8 @@ spec fn Polynomials.are_tight(self, moduli: Moduli) -> Bool {
 
 // The remainders are those of the coefficients of det(xI - A), lowest first.
 pub fn eliminate(matrix: Packed, moduli: Moduli) -> Outcome {
+  claim result.moduli == moduli
+
   var state = Elimination {
     rows: residues(matrix, moduli),
     vector: List.filled(matrix.size + 1, lanes.zero),
@@ -60,7 +62,7 @@ pub fn eliminate(matrix: Packed, moduli: Moduli) -> Outcome {
     polynomials.push(moduli, state.vector[..step + 1], pivot)
   }
 
-  Outcome { remainders: polynomials.last(moduli), set_aside: state.pivots.set_aside() }
+  Outcome.new(moduli, state.pivots, polynomials.last(moduli))
 }
 
 simd fn residues(matrix: Packed, moduli: Moduli) -> List<List<Lanes>> {

@@ -10,6 +10,8 @@ import ./tiles { Factors, Splits, Tiling }
 // The remainders are those of the coefficients of det(xI - A), lowest first. Returns none if the
 // moments couldn't be eliminated.
 pub simd fn characteristic_polynomial(found: Moments, moduli: Moduli) -> Outcome? {
+  claim if result is some(outcome) { outcome.moduli == moduli }
+
   (tiling, shape) = (Tiling.new(moduli), found.shape)
   var pivots = Pivots.new()
   polynomial = try lanczos.last_polynomial(found, tiling, edit pivots)
@@ -23,7 +25,7 @@ pub simd fn characteristic_polynomial(found: Moments, moduli: Moduli) -> Outcome
     }
   }
 
-  Outcome { remainders, set_aside: pivots.set_aside() }
+  Outcome.new(moduli, pivots, remainders)
 }
 
 // Returns the ordinary remainders of its coefficients, lowest first.

@@ -47,6 +47,8 @@ pub fn Columns.of(matrix: Matrix) -> Columns? {
 // The remainders are those of the coefficients of det(xI - A), lowest first. Returns none if the
 // first n - 1 vectors aren't independent in any live lane.
 pub simd fn polynomial(matrix: Columns, moduli: Moduli) -> Outcome? {
+  claim if result is some(outcome) { outcome.moduli == moduli }
+
   // Column k is for A^(k + 1) v. Only the first row has an entry of v itself, so it needs no
   // elimination, and is kept out of the grid.
   size = matrix.columns.size
@@ -82,7 +84,7 @@ pub simd fn polynomial(matrix: Columns, moduli: Moduli) -> Outcome? {
 
   var remainders = List.filled(size + 1, lanes.zero)
   for at, coefficient in coefficients { remainders[at] = moduli.tighten(coefficient) }
-  Outcome { remainders, set_aside: pivots.set_aside() }
+  Outcome.new(moduli, pivots, remainders)
 }
 
 // The vectors of a singular matrix often fall one short, and give all the roots but one. That's

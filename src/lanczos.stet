@@ -210,6 +210,8 @@ simd fn advance(
 
 // The padding multiplies the determinant by -1 for each of its rows.
 pub simd fn determinant(found: Moments, moduli: Moduli) -> Outcome? {
+  claim if result is some(outcome) { outcome.moduli == moduli }
+
   tiling = Tiling.new(moduli)
   var pivots = Pivots.new()
   polynomial = try last_polynomial(found, tiling, edit pivots)
@@ -222,8 +224,6 @@ pub simd fn determinant(found: Moments, moduli: Moduli) -> Outcome? {
   }
 
   padded = grid.determinant(moduli, edit pivots)
-  Outcome {
-    remainders: [if found.shape.padding() % 2 == 0 { padded } else { moduli.negate(padded) }],
-    set_aside: pivots.set_aside(),
-  }
+  remainder = if found.shape.padding() % 2 == 0 { padded } else { moduli.negate(padded) }
+  Outcome.new(moduli, pivots, [remainder])
 }

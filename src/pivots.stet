@@ -4,20 +4,29 @@
 import ./lanes { Lane, Lanes, LaneSet, Moduli, has_lane, width }
 import ./modular { congruent }
 
-// An answer's remainders. Those in a lane that was set aside mean nothing.
-pub data Outcome { remainders: List<Lanes>, set_aside: LaneSet }
+// An answer's remainders. Those in a lane that was set aside mean nothing. It knows which primes it
+// was found for, so that it can't be taken for that of others.
+pub type Outcome {
+  pub readonly remainders: List<Lanes>,
+  pub readonly set_aside: LaneSet,
+  pub readonly moduli: ProofOnly<Moduli>,
+}
+
+pub inline fn Outcome.new(moduli: Moduli, pivots: Pivots, take remainders: List<Lanes>) -> Outcome {
+  Outcome { remainders, set_aside: pivots.set_aside(), moduli: proof_only(moduli) }
+}
 
 pub fn Outcome.has_set_aside(self, lane: Lane) -> Bool { (@set_aside >> lane) & 1 == 1 }
 
 // Whether lane k has the remainders of these numbers.
-pub spec fn Outcome.is_right_in(self, k: Lane, moduli: Moduli, numbers: [Int]) -> Bool {
+pub spec fn Outcome.is_right_in(self, k: Lane, numbers: [Int]) -> Bool {
   @remainders.size == numbers.size
-    and every i in 0..numbers.size { congruent(@remainders[i][k], numbers[i], moduli.primes[k]) }
+    and every i in 0..numbers.size { congruent(@remainders[i][k], numbers[i], @moduli.primes[k]) }
 }
 
 // The same for every lane that wasn't set aside.
-pub spec fn Outcome.is_right(self, moduli: Moduli, numbers: [Int]) -> Bool {
-  every k in 0..width { has_lane(@set_aside, k) or @is_right_in(k, moduli, numbers) }
+pub spec fn Outcome.is_right(self, numbers: [Int]) -> Bool {
+  every k in 0..width { has_lane(@set_aside, k) or @is_right_in(k, numbers) }
 }
 
 // There's always a live lane, so each elimination finishes at least one prime.

@@ -67,7 +67,7 @@ pub fn Grid.zero(size: Size) -> Grid {
 }
 
 pub simd fn determinant(entries: Entries, moduli: Moduli) -> Outcome {
-  claim result.is_right(moduli, [meaning.determinant(entries.matrix)])
+  claim result.moduli == moduli and result.is_right([meaning.determinant(entries.matrix)])
 
   cells = entries.values.map(value => loose_residue(moduli, value))
   var grid = Grid { size: entries.size, columns: entries.size, cells }, pivots = Pivots.new()
@@ -78,7 +78,7 @@ pub simd fn determinant(entries: Entries, moduli: Moduli) -> Outcome {
   }
 
   remainder = grid.determinant(moduli, edit pivots)
-  Outcome { remainders: [remainder], set_aside: pivots.set_aside() }
+  Outcome.new(moduli, pivots, [remainder])
 }
 
 inline fn loose_residue(moduli: Moduli, n: Int) -> Wide {

@@ -102,6 +102,8 @@ pub inline fn square_of(tiling: Tiling, rows: [Splits]) -> Square {
 
 // Returns none if a pivot is singular in every live lane.
 pub simd fn determinant(matrix: Packed, moduli: Moduli) -> Outcome? {
+  claim if result is some(outcome) { outcome.moduli == moduli }
+
   (tiling, reducer) = (Tiling.new(moduli), Reducer.for_matrix(matrix, moduli))
   size = matrix.size.round_up(tile)
   var state = Elimination.new(size, moduli), strip = List.filled(size, tiles.zero_splits)
@@ -114,5 +116,5 @@ pub simd fn determinant(matrix: Packed, moduli: Moduli) -> Outcome? {
     if not state.take_pivot(tiling, strip) { return none }
   }
 
-  Outcome { remainders: [moduli.decode(state.product)], set_aside: state.pivots.set_aside() }
+  Outcome.new(moduli, state.pivots, [moduli.decode(state.product)])
 }
