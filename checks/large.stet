@@ -115,9 +115,20 @@ fn check_huge_entries() {
   ])
 }
 
+// Each entry is short enough to be an answer, but their product isn't.
+fn check_out_of_primes() {
+  entry = Integer.parse("7".repeat(30_000_000)) else panic("these are all digits")
+  matrix = Matrix.of([[entry, Integer.of(0)], [Integer.of(0), entry]])
+  var refusals = 0
+  _ = primelanes.determinant(matrix) catch _ { refusals += 1 }
+  _ = primelanes.characteristic_polynomial(matrix) catch _ { refusals += 1 }
+  if refusals != 2 { panic("an answer of 60 million digits wasn't refused") }
+}
+
 fn main() {
   check_many_rows()
   check_sizes_and_scales()
   check_sparse()
   check_huge_entries()
+  check_out_of_primes()
 }
