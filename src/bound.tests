@@ -39,3 +39,42 @@ test "small entries have the same lengths either way" (sample: Sample, is_charac
     expect sample.entries is not (:signs | :sparse | :bytes) or sample.shape is :long_column
   }
 }
+
+// The square of Hadamard's bound by rows, with the diagonal moved this much further from zero.
+fn squared_bound(rows: plain.Rows, moved: Int) -> big.Integer {
+  var total = number(1)
+  for i, row in rows {
+    var squares = number(0)
+    for j, entry in row {
+      squares = squares.add(entry.abs().add_int(moved * Int(i == j)).pow(2))
+    }
+
+    total = total.mul(squares)
+  }
+
+  total
+}
+
+// A square root keeps 30 bits, and is rounded up to a whole number.
+fn expect_no_looser_than_hadamard(rows: plain.Rows) {
+  matrix = to_matrix(rows)
+  columns = List.filled_by(rows.size, j => rows.map(row => row[j]))
+  for moved, bound in [of_determinant(matrix), of_coefficients(matrix)] {
+    rounded = from_estimate(bound)
+    if rounded.is_zero() { continue }
+
+    lowered = rounded.sub(rounded.shr(29)).sub_int(1)
+    expect lowered.pow(2).compare(squared_bound(rows, moved)) < 0
+    expect lowered.pow(2).compare(squared_bound(columns, moved)) < 0
+  }
+}
+
+test "a bound is within 1 part in 2^29 of Hadamard's, by rows and by columns" (sample: Sample) {
+  expect_no_looser_than_hadamard(sample.rows())
+}
+
+test "the roundings don't add up in a larger matrix" {
+  expect_no_looser_than_hadamard(
+    samples.draw(40, each(samples.Entries.all), each(:general, :long_column), 1)
+  )
+}
