@@ -16,7 +16,6 @@ import ./src/modular { congruent }
 import ./src/primes { Chosen, Prime, is_just_enough, product_of }
 import ./src/proofs/chinese
 import ./src/rebuild
-import ./src/small
 
 // An integer of any size. Make one with `Integer.of` or `Integer.parse`.
 pub type Integer = integer.Integer
@@ -50,7 +49,7 @@ pub fn determinant(matrix: Matrix) -> Answer<Integer> fails OutOfPrimes {
   }
 
   // The elimination for up to 24 rows of up to 8 digits is proved too.
-  claim if succeeds and small.suits(matrix) { result.value.value() == meaning.determinant(matrix) }
+  claim if succeeds and is_small(matrix) { result.value.value() == meaning.determinant(matrix) }
 
   chosen = primes.enough_for(bounds.of_determinant(matrix))
   finished = methods.determinant(matrix, chosen.primes)
@@ -96,6 +95,13 @@ pub fn characteristic_polynomial(matrix: Matrix) -> Answer<List<Integer>> fails 
     matrix.size() + 1,
     proof_only(meaning.Numbers { values: meaning.coefficients(matrix) }),
   )
+}
+
+// These are the limits that README.md promises, so they aren't taken from the code.
+spec fn is_small(matrix: Matrix) -> Bool {
+  matrix.rows.size <= 24 and every row in matrix.rows {
+    every entry in row { entry.value().abs() <= 99_999_999 }
+  }
 }
 
 spec fn reports(needed: Int, set_aside: Int, used: [Prime], finished: Finished) -> Bool {
