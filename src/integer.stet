@@ -1,5 +1,7 @@
 // The package's big integers, which are a matrix's entries and its answers.
 
+part proofs/integer
+
 import ./natural { Limb, Natural, base, limb_digits }
 
 // A whole number of any size. Zero isn't negative, so `==` compares values. A number of one limb is
@@ -67,21 +69,46 @@ internal inline fn Integer.limb(self, at: Size) -> Limb {
 
 // Reads decimal digits, which may follow a `+` or a `-`. Returns none for any other text.
 pub fn Integer.parse(text: Str) -> Integer? {
+  spec unsigned = if text.size > 0 and text.bytes[0] is '+' | '-' {
+    text.bytes[1..]
+  } else {
+    text.bytes
+  }
+
+  claim (result is not none) == (unsigned.size > 0 and are_digits(unsigned))
+  claim if result is some(n) {
+    n.value() == value_of_digits(unsigned, 10) * if text.bytes[0] == '-' { -1 } else { 1 }
+  }
+
   is_negative = text.starts_with("-")
   digits = if is_negative or text.starts_with("+") { text.bytes[1..] } else { text.bytes }
   if digits.is_empty() { return none }
 
   var limbs = List<Limb>.filled(digits.size.ceil_div(limb_digits), 0)
   for at, edit limb in limbs {
+    spec done = digits[max(digits.size - at * limb_digits, 0)..]
+
+    invariant are_digits(done) and natural.value_of(limbs[..at]) == value_of_digits(done, 10)
+
     end = digits.size - at * limb_digits
+    proof digits_are_short(digits[max(end - limb_digits, 0)..end])
+    proof digits_of_parts(digits[max(end - limb_digits, 0)..], at * limb_digits)
+    proof place_is_power(at)
     limb = u32(try digits[max(end - limb_digits, 0)..end].parse_digits(10))
   }
 
   with_sign(is_negative, Natural.of_limbs(limbs))
 }
 
+spec fn are_digits(bytes: [u8]) -> Bool {
+  every byte in bytes { '0' <= byte <= '9' }
+}
+
 // Returns none if the number doesn't fit in an Int.
 pub fn Integer.to_int(self) -> Int? {
+  claim (result is not none) == (Int.min_value() <= @value() <= Int.max_value())
+  claim if result is some(n) { n == @value() }
+
   if @limb_count() > 3 { return none }
 
   magnitude = (i128(@limb(2)) * base + @limb(1)) * base + @limb(0)
