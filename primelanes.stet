@@ -137,9 +137,6 @@ fn rebuilt(
     // The rebuilt number has each source's remainder, and so has the true one.
     prove every at in 0..chosen.primes.size {
       congruent(value[i].value(), wanted.values[i], chosen.primes[at])
-    } by {
-      prove group.cell((old finished).remainders, i, at)
-        == sources[at].outcome.remainders[i][sources[at].lane]
     }
 
     chinese.remainders_decide(chosen.primes, value[i].value(), wanted.values[i])

@@ -241,6 +241,8 @@ inline fn Batch.new(primes: [Prime], take first: Outcome) -> Batch {
   spec var sources = List<Source>()
   for lane in 0..primes.size {
     invariant sources.size == lane and waiting.size == sources.count(source => source.was_set_aside)
+
+    // Of the lanes so far, just those that were set aside are waiting.
     invariant every k in waiting { k < lane }
     invariant every k in 0..lane {
       sources[k] == Source { outcome: first, lane: k, was_set_aside: has_lane(first.set_aside, k) }

@@ -189,11 +189,12 @@ simd fn add_directly(edit sums: [SumBlock], a: [Block], b: [Block]) {
   }
 
   var padded: Padded = [0; block_size + 2 * width]
-  prove every n in 0..sums.size * block_size { coefficient(a, b[..0], n) == 0 }
 
   for j in 0..b.size {
     for k in 0..block_size { padded[width + k] = b[j][k] }
     add_block_product(edit sums, j, a, padded, proof_only(b[j]))
+
+    // Each block of `b` adds its own product, moved up to its place.
     prove every n in 0..sums.size * block_size {
       coefficient(a, b[..j + 1], n)
         == coefficient(a, b[..j], n) + coefficient(a, [b[j]], n - j * block_size)

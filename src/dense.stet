@@ -226,12 +226,15 @@ simd fn multiply_places<count>(
   for piece in 0..digits.pieces {
     for at, square in panel[piece * bands..][..bands] {
       invariant done == piece * bands + at
+
+      // A sum is no larger than its row's entries so far allow.
       invariant every place in 0..count { are_sums(sums[place], panel, done * vector_size, bits) }
 
       places = vector[at][from + digits.pieces - 1 - piece..][..count]
       for k in 0..vector_size {
         entries = copy square[k]
         for place in 0..count {
+          // The places before this one have had one more pair of entries.
           invariant every other in 0..count {
             are_sums(sums[other], panel, done * vector_size + k + Int(other < place), bits)
           }

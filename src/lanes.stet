@@ -398,6 +398,7 @@ pub simd fn Moduli.invert(self, a: Lanes) -> Lanes {
   prove every k in 0..width {
     a[k] == 0 or @agree(k, @shrunk(k, a[k]) * @shrunk(k, tight[k]), 1)
   } by {
+    // Every bit of the exponent has been used up.
     prove exponents[k] == 0
     inverts_a_lane(self, k, a[k], inverse[k], square[k], tight[k])
   }
@@ -534,6 +535,7 @@ pub inline fn Moduli.dot(self, xs: [Lanes], ys: [Lanes]) -> Lanes {
 
   var sums: Sums = [0; width]
   for start in 0..xs.size by products_per_fold {
+    // Each run of products starts with room for all of them.
     invariant @is_folded(sums)
 
     for at in start..min(start + products_per_fold, xs.size) {

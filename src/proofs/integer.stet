@@ -20,9 +20,6 @@ proof fn place_is_power(at: Int) {
 
   if at == 0 { return }
   place_is_power(at - 1)
-  prove 10.power(at * limb_digits) == base * 10.power((at - 1) * limb_digits) by {
-    unfold 10.power(at * limb_digits) 8
-  }
 }
 
 proof fn digits_are_short(digits: [u8]) {

@@ -149,10 +149,6 @@ pub proof fn swap_negates(rows: [Row], left: Int, i: Int, j: Int) {
 pub proof fn first_term_is_all(rows: [Row], left: Int) {
   require rows.size > 0, every i in 1..rows.size { item(rows[i], left) == 0 }
   claim det(rows, left) == item(rows[0], left) * det(rows[1..], left + 1)
-
-  prove every count in 1..rows.size + 1 {
-    terms(rows, left, count) == item(rows[0], left) * det(rows[1..], left + 1)
-  }
 }
 
 pub proof fn zero_column(rows: [Row], left: Int, modulus: Int) {

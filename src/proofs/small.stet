@@ -769,7 +769,6 @@ proof fn ratio_takes_pair(
     scale * r * r * (scale * r * r),
     y,
   )
-  lanes.forms_multiply(moduli, k, first, first * r, second, second * r, both)
   lanes.forms_multiply(moduli, k, scale, scale * r, both, first * r * (second * r), z)
   exact_ratio_takes_pair(grid, moduli, k, top, numerator * r, denominator * r, scale * r)
   same_ratio(

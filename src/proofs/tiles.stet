@@ -47,6 +47,4 @@ proof fn folds_a_lane(
   require is_exact(partway + dot(low, 4 << 16), new_high)
   require is_exact((low & 0xffff) + dot(high, low_of_top), new_low)
   claim is_fold_of(new_low, new_high, low, high, prime)
-
-  sizes_multiply(high_of(high), high_of(high_of_top), 1 << 15, 1 << 13)
 }
