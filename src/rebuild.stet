@@ -108,6 +108,7 @@ fn add_up(shares: Shares, from: Size, to: Size) -> Subtotal {
 
   middle = from + ((to - from) / 2).round_up(group.most_primes)
   if to - from < primes_for_a_core {
+    // allow(deep-input): each level halves the primes.
     (low, high) = (add_up(shares, from, middle), add_up(shares, middle, to))
     whole = Subtotal {
       product: low.product.times(high.product),
