@@ -27,7 +27,8 @@ pub type NotSquare = matrices.NotSquare
 pub type OutOfPrimes = primes.OutOfPrimes
 
 // `primes_needed` is the fewest primes whose product exceeds twice the bound on the answer.
-// `primes_set_aside` counts those of them that hit a zero pivot, and were finished separately.
+// `primes_set_aside` counts those of them that hit a zero pivot where another lane didn't, and were
+// finished separately.
 pub data Answer<T> { value: T, primes_needed: Size, primes_set_aside: Size }
 
 // Returns the exact determinant. That of a matrix with no rows is 1.
