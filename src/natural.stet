@@ -75,6 +75,13 @@ pub fn Natural.is_less_than(self, other: Natural) -> Bool {
   false
 }
 
+// About the value of the limbs from `lower` up.
+pub fn Natural.leading(self, lower: Size) -> F64 {
+  var value = 0.0
+  for at in reverse lower..@limbs.size { value = value * F64(base) + F64(@limbs[at]) }
+  value
+}
+
 pub fn Natural.minus(self, other: Natural) -> Natural {
   require not @is_less_than(other)
   claim result.value() == @value() - other.value()
@@ -191,6 +198,20 @@ pub fn sum_of_products(a: Natural, b: Natural, c: Natural, d: Natural) -> Natura
   proof product_fits(a.limbs, b.limbs, size)
   proof product_fits(c.limbs, d.limbs, size)
   carried_blocks(sums, size + 1)
+}
+
+// Returns `a * x - b * y` in one pass. That mustn't be negative, or have more limbs than both `a`
+// and `b`.
+pub fn difference_of_multiples(a: Natural, x: u32, b: Natural, y: u32) -> Natural {
+  var limbs = List<Limb>.filled(max(a.limbs.size, b.limbs.size), 0), carry = 0
+  for at, edit limb in limbs {
+    total = Int(a.limbs.get(at) else 0) * x - Int(b.limbs.get(at) else 0) * y + carry
+    limb = u32(total.floor_mod(base))
+    carry = total.floor_div(base)
+  }
+
+  if carry != 0 { panic("a difference of multiples is in range") }
+  Natural.of_limbs(limbs)
 }
 
 // Karatsuba's method splits the factors until they have at most `longest` limbs.

@@ -51,6 +51,13 @@ test "sums and products agree with std" (first: Pieces, second: Pieces) {
   expect sum_of_products(a, b, b, b).plain() == a.plain().add(b.plain()).mul(b.plain())
 }
 
+test "a difference of multiples undoes a product" (pieces: Pieces, factor: u32) {
+  n = natural_of(pieces)
+  multiple = n.times_word(factor)
+  expect difference_of_multiples(multiple.plus(n), 1, n, factor) == n
+  expect difference_of_multiples(n, factor, multiple, 1).is_zero()
+}
+
 fn drawn(size: Size, edit rng: random.Rng) -> Natural {
   Natural.of_limbs(List.filled_by(size, _ => u32([0, base - 1, rng.below(base)][rng.below(3)])))
 }

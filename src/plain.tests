@@ -5,6 +5,7 @@ import big
 import ./estimate { Estimate }
 import ./integer { Integer }
 import ./matrix { Matrix }
+import ./natural { Natural, base }
 
 pub type Rows = List<List<big.Integer>>
 
@@ -17,6 +18,12 @@ pub fn to_integer(n: big.Integer) -> Integer {
 }
 
 pub fn to_matrix(rows: Rows) -> Matrix { Matrix.of(rows.map(row => row.map(to_integer))) }
+
+pub fn from_natural(n: Natural) -> big.Nat {
+  var total = number(0)
+  for limb in reverse n.limbs { total = total.mul_int(base).add_int(limb) }
+  total.magnitude
+}
 
 pub fn from_estimate(n: Estimate) -> big.Integer { number(n.mantissa).shl(n.exponent) }
 

@@ -12,7 +12,7 @@ import ./group { Group, Places }
 import ./integer { Integer }
 import ./lanes { Lanes, Moduli, width }
 import ./modular { congruent }
-import ./natural { Natural, base }
+import ./natural { Natural }
 import ./primes { Chosen, Prime, are_prime, goes_down, product_of, product_of_parts }
 import ./proofs/chinese { cofactor, combined }
 
@@ -186,8 +186,8 @@ fn nearest_to_zero(n: Natural, modulus: Natural) -> Integer {
 
   // The leading limbs give the nearest multiple, or if two are about as near, one of them.
   lower = max(modulus.limbs.size - 3, 0)
-  quotient = (leading(n, lower) / leading(modulus, lower)).round().to_int()
-    else panic("a modulus isn't zero")
+  quotient =
+    (n.leading(lower) / modulus.leading(lower)).round().to_int() else panic("a modulus isn't zero")
   multiple = modulus.times_word(u32(quotient))
 
   is_below = n.is_less_than(multiple)
@@ -198,11 +198,4 @@ fn nearest_to_zero(n: Natural, modulus: Natural) -> Integer {
   } else {
     integer.with_sign(is_below, distance)
   }
-}
-
-// The value of the limbs from `lower` up.
-fn leading(n: Natural, lower: Size) -> F64 {
-  var value = 0.0
-  for at in reverse lower..n.limbs.size { value = value * F64(base) + F64(n.limbs[at]) }
-  value
 }

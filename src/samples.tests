@@ -1,8 +1,9 @@
-// Matrices for tests to draw.
+// Matrices and numbers for tests to draw.
 
 import big
 import random
 import ./lanes { LaneSet, Moduli, width }
+import ./natural { Natural, base }
 import ./pivots { Outcome }
 import ./plain { Rows, number }
 import ./primes { Prime }
@@ -64,6 +65,13 @@ fn draw_entry(entries: Entries, edit rng: random.Rng) -> big.Integer {
       entry
     }
   }
+}
+
+// A quotient is hardest to guess from limbs that are nearly empty or full.
+pub fn draw_natural(limbs: Size, edit rng: random.Rng) -> Natural {
+  Natural.of_limbs(List.filled_by(limbs, _ => {
+    u32([0, 1, base / 2, base - 1, rng.below(base), rng.below(base)][rng.below(6)])
+  }))
 }
 
 // The first primes, one in each lane.

@@ -1,0 +1,52 @@
+// Divides big integers, so that a fraction can be brought to its lowest terms.
+
+import ./natural { Limb, Natural, base }
+
+pub data Division { quotient: Natural, remainder: Natural }
+
+// Long division, a limb of the quotient at a time.
+pub fn divide(n: Natural, divisor: Natural) -> Division {
+  require not divisor.is_zero()
+
+  if divisor.limbs is [limb] { return divide_by_limb(n, limb) }
+
+  size = max(n.limbs.size - divisor.limbs.size + 1, 0)
+  var limbs = List<Limb>.filled(size, 0), remainder = Natural.of_limbs(copy n.limbs[size..])
+  for at in reverse 0..size {
+    remainder = Natural.of_limbs([n.limbs[at]] + remainder.limbs)
+    limbs[at] = take_multiples(edit remainder, divisor)
+  }
+
+  Division { quotient: Natural.of_limbs(limbs), remainder }
+}
+
+fn divide_by_limb(n: Natural, divisor: Limb) -> Division {
+  var limbs = List<Limb>.filled(n.limbs.size, 0), remainder: u64 = 0
+  for at in reverse 0..limbs.size {
+    total = remainder * base + n.limbs[at]
+    limbs[at] = u32(total / divisor)
+    remainder = total % divisor
+  }
+
+  Division { quotient: Natural.of_limbs(limbs), remainder: Natural.of(remainder) }
+}
+
+// The leading limbs give a limb of the quotient to within 2^-22. Taking this off makes sure that
+// the guess isn't too high, and it's still hardly ever too low.
+const margin = 1.0 / 1024.0
+
+// Takes the divisor from `n` as often as it goes, and returns how often that was.
+fn take_multiples(edit n: Natural, divisor: Natural) -> Limb {
+  lower = max(divisor.limbs.size - 3, 0)
+  guess =
+    (n.leading(lower) / divisor.leading(lower) - margin).to_int() else panic("a divisor isn't zero")
+
+  var count = u32(guess)
+  n = natural.difference_of_multiples(n, 1, divisor, count)
+  while not n.is_less_than(divisor) {
+    n = n.minus(divisor)
+    count += 1
+  }
+
+  count
+}
