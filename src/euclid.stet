@@ -1,0 +1,60 @@
+// The greatest common divisor, by Lehmer's form of Euclid's algorithm. It takes as many steps as it
+// can on the leading digits alone, and then applies them to the whole numbers at once.
+
+import ./division
+import ./natural { Natural, base, difference_of_multiples }
+
+pub fn greatest_common_divisor(take larger: Natural, take smaller: Natural) -> Natural {
+  loop {
+    if larger.is_less_than(smaller) { swap(edit larger, edit smaller) }
+    if smaller.is_zero() { return larger }
+
+    Steps { a, b, c, d } = leading_steps(larger, smaller)
+    if b == 0 {
+      // The quotient is too long for the leading digits, or they can't tell what it is.
+      larger = division.divide(larger, smaller).remainder
+    } else {
+      (larger, smaller) = (
+        difference_of_multiples(larger, a, smaller, b),
+        difference_of_multiples(smaller, d, larger, c),
+      )
+    }
+  }
+}
+
+// These take x and y to `a * x - b * y` and `d * y - c * x`.
+type Steps { a: u32, b: u32, c: u32, d: u32 }
+
+// The digits that are left out change each remainder by less than its larger factor. So while it's
+// at least that, the same steps can't make the whole numbers negative. It also keeps the factors
+// within the square root of the leading digits.
+fn leading_steps(larger: Natural, smaller: Natural) -> Steps {
+  var (x, y) = leading_digits(larger, smaller)
+  var a = 1, b = 0, c = 0, d = 1
+  while y > 0 {
+    from_x = x / y
+    x %= y
+    if x < b + from_x * d { break }
+    (a, b) = (a + from_x * c, b + from_x * d)
+
+    from_y = y / x
+    y %= x
+    if y < d + from_y * b { break }
+    (c, d) = (c + from_y * a, d + from_y * b)
+  }
+
+  Steps { a: u32(a), b: u32(b), c: u32(c), d: u32(d) }
+}
+
+// Divides both by the same number, which leaves the larger up to 18 digits.
+fn leading_digits(larger: Natural, smaller: Natural) -> (Int, Int) {
+  lower = max(larger.limbs.size - 3, 0)
+  scale = (larger.limbs.get(lower + 2) else 0) / 100 + 1
+  (Int(three_limbs(larger, lower) / scale), Int(three_limbs(smaller, lower) / scale))
+}
+
+fn three_limbs(n: Natural, lower: Size) -> i128 {
+  var total: i128 = 0
+  for at in reverse lower..n.limbs.size { total = total * base + n.limbs[at] }
+  total
+}
