@@ -46,6 +46,10 @@ pub inline fn with_sign(is_negative: Bool, take magnitude: Natural) -> Integer {
   }
 }
 
+internal fn Integer.magnitude(self) -> Natural {
+  if @long is some(long) { long.value } else { Natural.of(u64(@capped.abs())) }
+}
+
 // Those of the magnitude.
 internal spec fn Integer.limbs(self) -> [Limb] {
   claim @value() == if @is_negative { -natural.value_of(result) } else { natural.value_of(result) }
