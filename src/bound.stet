@@ -6,6 +6,7 @@ import ./matrix { Matrix }
 import ./meaning { Pencil, coefficient_of }
 import ./proofs/hadamard { squared_length, squared_volume }
 import ./proofs/transpose
+import ./right_side { RightSide }
 
 // Hadamard's inequality: a determinant's size is at most the product of the lengths of its rows.
 pub fn of_determinant(matrix: Matrix) -> Estimate {
@@ -22,14 +23,68 @@ pub fn of_coefficients(matrix: Matrix) -> Estimate {
   product_of_lengths(matrix, true)
 }
 
+// Covers the determinant and every numerator over it. By Cramer's rule, a numerator is the
+// determinant of A with one column replaced by one of B's.
+pub fn of_solution(matrix: Matrix, side: RightSide) -> Estimate {
+  require side.rows.size == matrix.size()
+
+  larger(of_determinant(matrix), of_numerators(matrix, side))
+}
+
+// Hadamard's bound, for whichever replacement would lengthen the rows or the columns most.
+fn of_numerators(matrix: Matrix, side: RightSide) -> Estimate {
+  require side.rows.size == matrix.size()
+
+  if side.column_count == 0 or matrix.size() == 0 { return Estimate.exactly(0) }
+
+  var Lengths { by_row, by_column } = lengths_of(matrix, false)
+  for i, edit length in by_row { length = length.plus(largest_square(side.rows[i])) }
+  shortest = position_of_least(by_column)
+  by_column[shortest] = longest_column(side)
+  (of_rows, of_columns) = (product(by_row).square_root(), product(by_column).square_root())
+  if of_columns.is_less_than(of_rows) { of_columns } else { of_rows }
+}
+
+fn largest_square(row: [Integer]) -> Estimate {
+  var largest = Estimate.exactly(0)
+  for entry in row { largest = larger(largest, squared_size(entry, false)) }
+  largest
+}
+
+// Returns its squared length.
+fn longest_column(side: RightSide) -> Estimate {
+  var longest = Estimate.exactly(0)
+  for column in 0..side.column_count {
+    var length = Estimate.exactly(0)
+    for row in side.rows { length = length.plus(squared_size(row[column], false)) }
+    longest = larger(longest, length)
+  }
+
+  longest
+}
+
+fn position_of_least(lengths: [Estimate]) -> Size {
+  require lengths.size > 0
+
+  var least: Size = 0
+  for at, length in lengths {
+    if length.is_less_than(lengths[least]) { least = at }
+  }
+
+  least
+}
+
+fn larger(a: Estimate, b: Estimate) -> Estimate {
+  if a.is_less_than(b) { b } else { a }
+}
+
 // Columns serve as well as rows, and this takes whichever give less. One long column, as in
 // Cramer's rule, would otherwise be counted in every row.
 fn product_of_lengths(matrix: Matrix, is_characteristic: Bool) -> Estimate {
   spec pencil = Pencil { matrix, is_characteristic, is_transposed: false }
   claim every degree: Int { coefficient_of(pencil, degree).abs() <= result.value() }
 
-  Lengths { by_row, by_column } =
-    (small_lengths(matrix, is_characteristic) else any_lengths(matrix, is_characteristic))
+  Lengths { by_row, by_column } = lengths_of(matrix, is_characteristic)
   (of_rows, of_columns) = (product(by_row).square_root(), product(by_column).square_root())
   prove every degree: Int {
     coefficient_of(pencil, degree).abs() <= min(of_rows.value(), of_columns.value())
@@ -56,6 +111,10 @@ spec fn Lengths.cover(self, matrix: Matrix, is_characteristic: Bool) -> Bool {
     and cover_rows(@by_row, pencil)
     and @by_column.size == pencil.size()
     and cover_rows(@by_column, pencil.transposed())
+}
+
+inline fn lengths_of(matrix: Matrix, is_characteristic: Bool) -> Lengths {
+  small_lengths(matrix, is_characteristic) else any_lengths(matrix, is_characteristic)
 }
 
 // Below this many rows and this size of entry, a squared length fits in an estimate's mantissa.

@@ -1,6 +1,6 @@
 import big
-import ./plain { from_estimate, number, rows_of, to_matrix }
-import ./samples { Sample }
+import ./plain { from_estimate, number, rows_of, to_matrix, to_side }
+import ./samples { Sample, System }
 
 fn is_within(n: big.Integer, bound: Estimate) -> Bool { n.abs().compare(from_estimate(bound)) <= 0 }
 
@@ -58,7 +58,7 @@ fn squared_bound(rows: plain.Rows, moved: Int) -> big.Integer {
 // A square root keeps 30 bits, and is rounded up to a whole number.
 fn expect_no_looser_than_hadamard(rows: plain.Rows) {
   matrix = to_matrix(rows)
-  columns = List.filled_by(rows.size, j => rows.map(row => row[j]))
+  columns = columns_of(rows)
   for moved, bound in [of_determinant(matrix), of_coefficients(matrix)] {
     rounded = from_estimate(bound)
     if rounded.is_zero() { continue }
@@ -77,4 +77,58 @@ test "the roundings don't add up in a larger matrix" {
   expect_no_looser_than_hadamard(
     samples.draw(40, each(samples.Entries.all), each(:general, :long_column), 1)
   )
+}
+
+test "no numerator of a solution exceeds its bound, nor does the determinant" (system: System) {
+  (rows, side) = (system.matrix.rows(), system.side())
+  bound = of_solution(to_matrix(rows), to_side(side))
+  expect is_within(plain.determinant(rows), bound)
+  expect plain.numerators(rows, side).all(row => row.all(n => is_within(n, bound)))
+}
+
+fn solution_bound(rows: List<List<Int>>, side: List<List<Int>>) -> Int? {
+  from_estimate(of_solution(Matrix.of_ints(rows), to_side(rows_of(side)))).to_int()
+}
+
+test solution_bound {
+  // B's longest column, of length 500, takes the place of A's shortest. A numerator meets that.
+  [[3, 0], [0, 2]], [[1, 0], [1, 500]]       => 1500
+  // With B's largest entry in each, the rows have the lengths 1,300 and 5.
+  [[300, 400], [0, 3]], [[0, 1200], [4, -1]] => 6500
+  // The determinant's own bound is the larger.
+  [[3, 0], [0, 2]], [[0], [1]]               => 6
+  [[3, 0], [0, 2]], [[], []]                 => 6
+  [], []                                     => 1
+}
+
+// The square of the bound that README.md gives.
+fn squared_solution_bound(rows: plain.Rows, side: plain.Rows) -> big.Integer {
+  of_determinant = least([squared_bound(rows, 0), squared_bound(columns_of(rows), 0)])
+  if rows.is_empty() or side[0].is_empty() { return of_determinant }
+
+  longer_rows = List.filled_by(rows.size, i => rows[i] + [greatest(side[i].map(n => n.abs()))])
+  var columns = columns_of(rows)
+  columns.sort_with((a, b) => squared_bound([a], 0).compare(squared_bound([b], 0)) < 0)
+  longest = greatest(columns_of(side).map(column => squared_bound([column], 0)))
+  by_columns = squared_bound(copy columns[1..], 0).mul(longest)
+  greatest([of_determinant, least([squared_bound(longer_rows, 0), by_columns])])
+}
+
+fn columns_of(rows: plain.Rows) -> plain.Rows {
+  List.filled_by(rows.first()?.size else 0, j => rows.map(row => row[j]))
+}
+
+fn greatest(take numbers: List<big.Integer>) -> big.Integer {
+  numbers.sort_with((a, b) => a.compare(b) > 0)
+  numbers[0]
+}
+
+fn least(numbers: List<big.Integer>) -> big.Integer { greatest(numbers.map(n => n.neg())).neg() }
+
+test "a solution's bound is the one that's documented, apart from its rounding" (system: System) {
+  (rows, side) = (system.matrix.rows(), system.side())
+  rounded = from_estimate(of_solution(to_matrix(rows), to_side(side)))
+  exact = squared_solution_bound(rows, side)
+  expect rounded.pow(2).compare(exact) >= 0
+  expect rounded.is_zero() or rounded.sub(rounded.shr(29)).sub_int(1).pow(2).compare(exact) < 0
 }

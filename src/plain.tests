@@ -6,6 +6,7 @@ import ./estimate { Estimate }
 import ./integer { Integer }
 import ./matrix { Matrix }
 import ./natural { Natural, base }
+import ./right_side { RightSide }
 
 pub type Rows = List<List<big.Integer>>
 
@@ -17,7 +18,11 @@ pub fn to_integer(n: big.Integer) -> Integer {
   Integer.parse(n.decimal()) else panic("std wrote {n}, which isn't decimal")
 }
 
-pub fn to_matrix(rows: Rows) -> Matrix { Matrix.of(rows.map(row => row.map(to_integer))) }
+pub fn to_integers(rows: Rows) -> List<List<Integer>> { rows.map(row => row.map(to_integer)) }
+
+pub fn to_matrix(rows: Rows) -> Matrix { Matrix.of(to_integers(rows)) }
+
+pub fn to_side(rows: Rows) -> RightSide { RightSide.of(to_integers(rows), rows.size) }
 
 pub fn from_natural(n: Natural) -> big.Nat {
   var total = number(0)
@@ -52,6 +57,15 @@ pub fn determinant(rows: Rows) -> big.Integer {
   }
 
   previous.mul_int(sign)
+}
+
+// Cramer's rule: these over the determinant solve the system. A singular matrix has them too.
+pub fn numerators(rows: Rows, side: Rows) -> Rows {
+  List.filled_by(rows.size, unknown => List.filled_by(side[unknown].size, column => {
+    var replaced = copy rows
+    for i, edit row in replaced { row[unknown] = side[i][column] }
+    determinant(replaced)
+  }))
 }
 
 // The coefficients of det(xI - A), lowest first, by the method of Faddeev and LeVerrier. It has no
@@ -90,6 +104,7 @@ test "the plain versions agree with answers that were worked out by hand" {
   rows = rows_of([[0, 2, 1], [3, -1, 4], [5, 0, 2]])
   expect determinant(rows) == number(33)
   expect characteristic_polynomial(rows) == [-33, -13, -1, 1].map(number)
+  expect numerators(rows, rows_of([[1], [2], [3]])) == rows_of([[17], [13], [7]])
   expect determinant(rows_of([[1, 2], [2, 4]])) == number(0)
   expect determinant([]) == number(1)
 }

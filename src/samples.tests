@@ -47,6 +47,20 @@ pub fn draw(size: Size, entries: Entries, shape: Shape, seed: Int) -> Rows {
   rows
 }
 
+// Five columns reach into a second panel.
+pub type ColumnCount = Int where 0 <= it <= 5
+
+pub data System { matrix: Sample, column_count: ColumnCount, entries: Entries }
+
+pub fn System.side(self) -> Rows {
+  draw_side(@matrix.size, @column_count, @entries, ~@matrix.seed)
+}
+
+pub fn draw_side(size: Size, column_count: Size, entries: Entries, seed: Int) -> Rows {
+  var rng = random.new(seed)
+  List.filled_by(size, _ => List.filled_by(column_count, _ => draw_entry(entries, edit rng)))
+}
+
 fn draw_entry(entries: Entries, edit rng: random.Rng) -> big.Integer {
   sign = 1 - 2 * rng.below(2)
   match entries {
