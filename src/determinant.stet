@@ -49,36 +49,55 @@ pub fn eliminate(matrix: Packed, moduli: Moduli) -> Outcome {
 
   reducer = Reducer.for_matrix(matrix, moduli)
   size = matrix.size.round_up(tile)
-  var state = Elimination {
-    positions: List.filled_by(size, row => row),
-    order: List.filled_by(size, row => row),
-    panels: List.filled(panels_per_block, List.filled(size, [lanes.zero; tile])),
-    multipliers: List.filled_by(size / tile, t => List.filled((t + 1) * tile, [lanes.zero; tile])),
-    pivots: Pivots.new(),
-    product: moduli.one,
-  }
-
-  for start in 0..size by block {
+  var state = Elimination.new(size, moduli)
+  for step in 0..size {
     invariant state.is_tight(moduli)
 
-    state.panels.truncate((size - start) / tile)
-    state.load_block(matrix, reducer, start)
-    apply_steps(moduli, edit state.panels, state.multipliers, 0, start)
-    for at in 0..state.panels.size {
-      left = start + at * tile
-      apply_steps(moduli, edit state.panels[at..at + 1], state.multipliers, start, left)
-      if not state.eliminate_panel(moduli, at, left) {
-        return Outcome.new(moduli, state.pivots, [lanes.zero])
-      }
+    state.prepare(matrix, reducer, step)
+    if state.take_step(moduli, step) is none {
+      return Outcome.new(moduli, state.pivots, [lanes.zero])
     }
   }
 
   Outcome.new(moduli, state.pivots, [moduli.decode(state.product)])
 }
 
+fn Elimination.new(size: Size, moduli: Moduli) -> Elimination {
+  claim result.is_tight(moduli)
+
+  Elimination {
+    positions: List.filled_by(size, row => row),
+    order: List.filled_by(size, row => row),
+    panels: [],
+    multipliers: List.filled_by(size / tile, t => List.filled((t + 1) * tile, [lanes.zero; tile])),
+    pivots: Pivots.new(),
+    product: moduli.one,
+  }
+}
+
+// Makes sure that this step's column is loaded, and has had all the earlier steps.
+fn Elimination.prepare(edit self, matrix: Packed, reducer: Reducer, step: Size) {
+  proved require @is_tight(reducer.moduli)
+  claim @is_tight(reducer.moduli)
+
+  (start, at) = (step / block * block, step % block / tile)
+  if step == start {
+    @load_block(matrix, reducer, start)
+    apply_steps(reducer.moduli, edit @panels, @multipliers, 0, start)
+  }
+
+  if step % tile == 0 {
+    apply_steps(reducer.moduli, edit @panels[at..at + 1], @multipliers, start, step)
+  }
+}
+
 simd fn Elimination.load_block(edit self, matrix: Packed, reducer: Reducer, start: Size) {
   proved require @is_tight(reducer.moduli)
   claim @is_tight(reducer.moduli)
+
+  count = min(panels_per_block, (matrix.column_count - start).ceil_div(tile))
+  @panels.truncate(count)
+  while @panels.size < count { @panels.push(List.filled(@order.size, [lanes.zero; tile])) }
 
   for t, of_rows in matrix.bundles {
     for at, edit panel in @panels {
@@ -123,34 +142,31 @@ simd fn apply_steps(
   }
 }
 
-// Returns false if a column has no pivot, so that the determinant is zero in every live lane.
-simd fn Elimination.eliminate_panel(edit self, moduli: Moduli, at: Size, left: Size) -> Bool {
+// Clears the column below its pivot, and returns -1 over that. Returns none if it has no pivot, so
+// that the determinant is zero in every live lane.
+simd fn Elimination.take_step(edit self, moduli: Moduli, step: Size) -> Lanes? {
   proved require @is_tight(moduli)
   claim @is_tight(moduli)
+  claim if result is some(scale) { moduli.is_tight(scale) }
 
-  for j in 0..tile {
-    invariant @is_tight(moduli)
-
-    step = left + j
-    chosen = @pivots.choose(step, @order.size, row => lanes.nonzero_lanes(@panels[at][row][j]))
-      else return false
-    if chosen != step {
-      @swap_rows(step, chosen)
-      @product = moduli.negate(@product)
-    }
-
-    edit panel = @panels[at]
-    pivot_row = panel[step]
-    @product = moduli.multiply(@product, pivot_row[j])
-    scale = moduli.negate(moduli.invert(pivot_row[j]))
-    for row in step + 1..panel.size {
-      multiplier = moduli.multiply(panel[row][j], scale)
-      @multipliers[row / tile][step][row % tile] = multiplier
-      add_multiple(moduli, edit panel[row], multiplier, pivot_row, j + 1)
-    }
+  (at, j) = (step % block / tile, step % tile)
+  chosen = try @pivots.choose(step, @order.size, row => lanes.nonzero_lanes(@panels[at][row][j]))
+  if chosen != step {
+    @swap_rows(step, chosen)
+    @product = moduli.negate(@product)
   }
 
-  true
+  edit panel = @panels[at]
+  pivot_row = panel[step]
+  @product = moduli.multiply(@product, pivot_row[j])
+  scale = moduli.negate(moduli.invert(pivot_row[j]))
+  for row in step + 1..panel.size {
+    multiplier = moduli.multiply(panel[row][j], scale)
+    @multipliers[row / tile][step][row % tile] = multiplier
+    add_multiple(moduli, edit panel[row], multiplier, pivot_row, j + 1)
+  }
+
+  scale
 }
 
 // Swaps the row at this step with a later one.

@@ -7,8 +7,8 @@ import ./halves { Halves, Vector, high_of, low_of, vector_size }
 import ./integer { Integer }
 import ./lanes { tile }
 import ./matrix { Matrix }
-import ./meaning
 import ./natural { Limb, base }
+import ./right_side { RightSide }
 
 // Digits have signs, which keeps them this small.
 pub const largest_digit = 5000
@@ -50,37 +50,39 @@ pub spec fn worth(radix: Int, place: Int) -> Int {
 }
 
 // Whether the bundle has the entries of tile (t, u).
-pub spec fn is_tile_of(bundle: [Vector], matrix: Matrix, t: Int, u: Int) -> Bool {
+pub spec fn is_tile_of(bundle: [Vector], rows: [List<Integer>], t: Int, u: Int) -> Bool {
   has_small_digits(bundle) and every at in 0..vector_size {
     number_in(bundle, at, decimal_radix)
-      == padded_entry(matrix, t * tile + at / tile, u * tile + at % tile)
+      == padded_entry(rows, t * tile + at / tile, u * tile + at % tile)
   }
 }
 
-pub spec fn padded_entry(matrix: Matrix, row: Int, column: Int) -> Int {
-  if max(row, column) < matrix.rows.size {
-    meaning.entry(matrix, row, column)
+pub spec fn padded_entry(rows: [List<Integer>], row: Int, column: Int) -> Int {
+  if 0 <= row < rows.size and 0 <= column < rows[row].size {
+    rows[row][column].value()
   } else {
     Int(row == column)
   }
 }
 
-// The matrix is padded to whole tiles with the identity, which leaves its determinant alone.
+// A matrix or a right-hand side. It's padded to whole tiles with the identity, which leaves a
+// determinant alone, and adds unknowns that have nothing to do with the others.
 pub type Packed {
-  // The size before it was padded.
+  // The numbers of rows and of columns before it was padded.
   pub readonly size: Size,
+  pub readonly column_count: Size,
   // `bundles[row / tile][column / tile]` has that tile's entries, row after row.
   pub readonly bundles: List<List<Bundle>>,
   // The size of the longest bundle.
   pub readonly longest: Size,
-  pub readonly matrix: ProofOnly<Matrix>,
+  pub readonly rows: ProofOnly<List<List<Integer>>>,
 }
-  claim @size == @matrix.rows.size and @bundles.size == @size.ceil_div(tile)
-  claim every t in 0..@bundles.size { are_tiles_of(@bundles[t], @matrix, t) }
+  claim @size == @rows.size and @bundles.size == @size.ceil_div(tile)
+  claim every t in 0..@bundles.size { are_tiles_of(@bundles[t], @rows, @column_count, t) }
 
-pub spec fn are_tiles_of(bundles: [Bundle], matrix: Matrix, t: Int) -> Bool {
-  bundles.size == matrix.rows.size.ceil_div(tile)
-    and every u in 0..bundles.size { is_tile_of(bundles[u], matrix, t, u) }
+pub spec fn are_tiles_of(bundles: [Bundle], rows: [List<Integer>], columns: Int, t: Int) -> Bool {
+  bundles.size == columns.ceil_div(tile)
+    and every u in 0..bundles.size { is_tile_of(bundles[u], rows, t, u) }
 }
 
 // A limb is two of these digits.
@@ -90,14 +92,26 @@ pub const decimal_radix = 10_000
 const limbs_for_a_core = 8192
 
 pub fn Packed.of(matrix: Matrix) -> Packed {
-  claim result.matrix == matrix
+  claim result.rows == matrix.rows and result.column_count == matrix.rows.size
 
-  tiles = matrix.size().ceil_div(tile)
-  limbs_in_a_row = matrix.rows.first()?.sum(entry => entry.limb_count() + 1) else 0
-  bundles = if matrix.size() * limbs_in_a_row < limbs_for_a_core {
-    List.filled_by(tiles, t => bundles_at(matrix, t))
+  pack(matrix.rows, matrix.size())
+}
+
+pub fn Packed.of_side(side: RightSide) -> Packed {
+  claim result.rows == side.rows and result.column_count == side.column_count
+
+  pack(side.rows, side.column_count)
+}
+
+fn pack(rows: [List<Integer>], column_count: Size) -> Packed {
+  claim result.rows == rows and result.column_count == column_count
+
+  tiles = rows.size.ceil_div(tile)
+  limbs_in_a_row = rows.first()?.sum(entry => entry.limb_count() + 1) else 0
+  bundles = if rows.size * limbs_in_a_row < limbs_for_a_core {
+    List.filled_by(tiles, t => bundles_at(rows, column_count, t))
   } else {
-    parallel.filled_by(tiles, t => bundles_at(matrix, t))
+    parallel.filled_by(tiles, t => bundles_at(rows, column_count, t))
   }
 
   var longest: Size = 0
@@ -105,24 +119,24 @@ pub fn Packed.of(matrix: Matrix) -> Packed {
     for bundle in of_rows { longest = max(longest, bundle.size) }
   }
 
-  Packed { size: matrix.size(), bundles, longest, matrix: proof_only(matrix) }
+  Packed { size: rows.size, column_count, bundles, longest, rows: proof_only(rows) }
 }
 
-fn bundles_at(matrix: Matrix, t: Size) -> List<Bundle> {
-  claim are_tiles_of(result, matrix, t)
+fn bundles_at(rows: [List<Integer>], column_count: Size, t: Size) -> List<Bundle> {
+  claim are_tiles_of(result, rows, column_count, t)
 
-  List.filled_by(matrix.size().ceil_div(tile), u => bundle_at(matrix, t, u))
+  List.filled_by(column_count.ceil_div(tile), u => bundle_at(rows, t, u))
 }
 
-fn bundle_at(matrix: Matrix, t: Size, u: Size) -> Bundle {
-  claim is_tile_of(result, matrix, t, u)
+fn bundle_at(rows: [List<Integer>], t: Size, u: Size) -> Bundle {
+  claim is_tile_of(result, rows, t, u)
 
   var bundle: Bundle = []
-  bundle.reserve_exact(matrix.rows[t * tile][u * tile].limb_count())
+  bundle.reserve_exact(rows[t * tile][u * tile].limb_count())
   for at in 0..vector_size {
     (row, column) = (t * tile + at / tile, u * tile + at % tile)
-    if row < matrix.size() and column < matrix.size() {
-      put(edit bundle, at, matrix.rows[row][column])
+    if row < rows.size and column < rows[row].size {
+      put(edit bundle, at, rows[row][column])
     } else {
       put(edit bundle, at, Integer.of(Int(row == column)))
     }

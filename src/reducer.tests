@@ -43,3 +43,18 @@ test "digits that all push one lane's sum the same way don't overflow it" {
   sum = number(2 * stretch * sign * largest_digit * ((1 << 13) + (1 << 27)))
   expect first[..] == moduli.primes.map(prime => plain.remainder(sum, Int(prime)))
 }
+
+test "a right-hand side is packed in tiles, though it isn't square" {
+  (size, column_count) = each((5, 1), (2, 9))
+  rows = samples.draw_side(size, column_count, :huge, 1)
+  (side, moduli) = (Packed.of_side(plain.to_side(rows)), samples.first_moduli())
+  reducer = Reducer.for_matrix(side, moduli)
+  for i, row in rows {
+    for j, n in row {
+      var strips = List<Strip>()
+      reducer.reduce(side.bundles[i / tile][j / tile], (_, strip) => strips.push(strip))
+      expect moduli.decode(strips[i % tile][j % tile])[..]
+        == moduli.primes.map(prime => plain.remainder(n, Int(prime)))
+    }
+  }
+}
