@@ -4,6 +4,8 @@
 // nearly all of the work is long sums of products, in tiles of four rows by four columns that stay
 // in registers. Only the multipliers are kept from one block of panels to the next.
 
+part numerators
+
 import ./lanes { Lanes, Moduli, Strip, Sums, has_at_most, products_per_fold, tile, width }
 import ./packed { Packed }
 import ./pivots { Outcome, Pivots }
