@@ -1,4 +1,4 @@
-// Exact determinants and characteristic polynomials of integer matrices.
+// Exact determinants, characteristic polynomials, solutions and inverses for integer matrices.
 //
 // Each lane of a vector does the same elimination modulo a different small prime, and the answer is
 // rebuilt from the remainders. So no number grows large until the very end.
@@ -7,6 +7,7 @@ pub module
 
 import ./src/batch { Finished, are_right }
 import ./src/bound as bounds
+import ./src/fractions
 import ./src/group
 import ./src/integer
 import ./src/matrix as matrices
@@ -16,6 +17,7 @@ import ./src/modular { congruent }
 import ./src/primes { Chosen, Prime, is_just_enough, product_of }
 import ./src/proofs/chinese
 import ./src/rebuild
+import ./src/right_side { RightSide }
 
 // An integer of any size. Make one with `Integer.of` or `Integer.parse`.
 pub type Integer = integer.Integer
@@ -23,8 +25,23 @@ pub type Integer = integer.Integer
 // A square matrix. Make one with `Matrix.of_ints` or `Matrix.of`.
 pub type Matrix = matrices.Matrix
 
+// `numerators` over the least positive `denominator` that will do. `entry` gives any one of them as
+// a Fraction in its own lowest terms.
+pub type Solution = fractions.Solution
+pub type ColumnSolution = fractions.ColumnSolution
+pub type Fraction = fractions.Fraction
+
 pub type NotSquare = matrices.NotSquare
 pub type OutOfPrimes = primes.OutOfPrimes
+pub type WrongRowCount = right_side.WrongRowCount
+pub type UnequalRows = right_side.UnequalRows
+
+// The matrix's determinant is 0.
+pub data Singular {}
+
+pub Singular is Shown {
+  fn text(self) -> Text { "the matrix is singular: its determinant is 0" }
+}
 
 // `primes_needed` is the fewest primes whose product exceeds twice the bound on the answer.
 // `primes_set_aside` counts those of them that hit a zero pivot where another lane didn't, and were
@@ -96,6 +113,61 @@ pub fn characteristic_polynomial(matrix: Matrix) -> Answer<List<Integer>> fails 
     matrix.size() + 1,
     proof_only(meaning.Numbers { values: meaning.coefficients(matrix) }),
   )
+}
+
+// Returns the X for which A X = B, where A is the matrix and B has these rows.
+pub fn solve(matrix: Matrix, take rows: List<List<Integer>>) -> Answer<Solution>
+    fails WrongRowCount | UnequalRows | Singular | OutOfPrimes {
+  solved(matrix, RightSide.of(rows, matrix.size()))
+}
+
+// The same for rows of Ints.
+pub fn solve_ints(matrix: Matrix, rows: List<List<Int>>) -> Answer<Solution>
+    fails WrongRowCount | UnequalRows | Singular | OutOfPrimes {
+  solve(matrix, rows.map(row => row.map(Integer.of)))
+}
+
+// The same for a single column, which is given and returned as a plain list.
+pub fn solve_column(matrix: Matrix, column: [Integer]) -> Answer<ColumnSolution>
+    fails WrongRowCount | Singular | OutOfPrimes {
+  found = solved(matrix, RightSide.of_column(column, matrix.size()))
+  Answer {
+    value: fractions.only_column(found.value),
+    primes_needed: found.primes_needed,
+    primes_set_aside: found.primes_set_aside,
+  }
+}
+
+// The same for a column of Ints.
+pub fn solve_column_ints(matrix: Matrix, column: [Int]) -> Answer<ColumnSolution>
+    fails WrongRowCount | Singular | OutOfPrimes {
+  solve_column(matrix, column.map(Integer.of))
+}
+
+// Returns the X for which A X is the identity.
+pub fn inverse(matrix: Matrix) -> Answer<Solution> fails Singular | OutOfPrimes {
+  solved(matrix, RightSide.identity(matrix.size()))
+}
+
+fn solved(matrix: Matrix, side: RightSide) -> Answer<Solution> fails Singular | OutOfPrimes {
+  require side.rows.size == matrix.size()
+
+  // This comes first so that a singular matrix is refused even if B is too large for the primes.
+  denominator = determinant(matrix).value
+  if denominator == Integer.of(0) { fail Singular {} }
+
+  (size, columns) = (matrix.size(), side.column_count)
+  chosen = primes.enough_for(bounds.of_solution(matrix, side))
+  finished = methods.solution(matrix, side, chosen.primes)
+  found = rebuilt(chosen, finished, size * columns + 1, proof_only(meaning.Numbers { values: [] }))
+  if found.value[size * columns] != denominator { panic("both eliminations find one determinant") }
+
+  rows = List.filled_by(size, row => copy found.value[row * columns..][..columns])
+  Answer {
+    value: fractions.in_lowest_terms(rows, denominator),
+    primes_needed: found.primes_needed,
+    primes_set_aside: found.primes_set_aside,
+  }
 }
 
 // These are the limits that README.md promises, so they aren't taken from the code.

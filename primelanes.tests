@@ -1,5 +1,6 @@
+import big
 import ./src/plain { number, rows_of, to_integer, to_matrix }
-import ./src/samples { Sample, first_primes }
+import ./src/samples { Sample, System, first_primes }
 
 fn determinant_text(rows: List<List<Int>>) -> Text {
   determinant(Matrix.of_ints(rows)).value.text()
@@ -111,4 +112,165 @@ test "lanes are set aside and finished in matrices of several blocks" {
   expect answer.value == to_integer(plain.determinant(rows))
   expect answer.primes_set_aside == 3
   expect_plain_polynomial(rows)
+}
+
+fn table_text(answer: Answer<Solution>) -> Text {
+  "{answer.value.numerators} over {answer.value.denominator}"
+}
+
+fn column_text(answer: Answer<ColumnSolution>) -> Text {
+  "{answer.value.numerators} over {answer.value.denominator}"
+}
+
+fn printed_entries(solution: Solution) -> List<List<Text>> {
+  List.filled_by(solution.numerators.size, row => {
+    List.filled_by(solution.numerators[row].size, column => solution.entry(row, column).text())
+  })
+}
+
+fn example() -> Matrix { Matrix.of_ints([[0, 2, 1], [3, -1, 4], [5, 0, 2]]) }
+
+test "a system is solved for a plain list, or for several columns" {
+  column = solve_column_ints(example(), [1, 2, 3])
+  expect column_text(column) == "[17, 13, 7] over 33" and column.value.entry(2).text() == "7/33"
+
+  both = solve_ints(example(), [[1, 3], [2, 6], [3, 7]])
+  expect table_text(both) == "[[17, 33], [13, 33], [7, 33]] over 33"
+  expect printed_entries(both.value)[0] == ["17/33", "1"]
+}
+
+test "an inverse has a positive denominator, though the determinant is negative" {
+  answer = inverse(Matrix.of_ints([[1, 2], [3, 4]]))
+  expect table_text(answer) == "[[-4, 2], [3, -1]] over 2"
+  expect printed_entries(answer.value) == [["-2", "1"], ["3/2", "-1/2"]]
+}
+
+test "an inverse has the least denominator, and not the determinant" {
+  answer = inverse(Matrix.of_ints([[2, 0], [0, 4]]))
+  expect table_text(answer) == "[[2, 0], [0, 1]] over 4"
+  expect printed_entries(answer.value) == [["1/2", "0"], ["0", "1/4"]]
+  expect answer.value.entry(0, 1).denominator == Integer.of(1)
+  expect answer.value.entry(1, 0).denominator == Integer.of(1)
+
+  hilbert = Matrix.of_ints([
+    [420, 210, 140, 105],
+    [210, 140, 105, 84],
+    [140, 105, 84, 70],
+    [105, 84, 70, 60],
+  ])
+  expect determinant(hilbert).value == Integer.of(5145)
+  expect table_text(inverse(hilbert))
+    == "[[4, -30, 60, -35], [-30, 300, -675, 420], [60, -675, 1620, -1050], [-35, 420, -1050, 700]]"
+      + " over 105"
+}
+
+test "a singular matrix is refused whatever B is" {
+  matrix = Matrix.of_ints([[1, 2], [2, 4]])
+  expect inverse(matrix) fails Singular {}
+  expect solve_column_ints(matrix, [3, 6]) fails Singular {}
+  expect solve_column_ints(matrix, [0, 0]) fails Singular {}
+  expect solve_ints(matrix, [[], []]) fails Singular {}
+  expect inverse(Matrix.of_ints([[0]])) fails Singular {}
+  expect Singular {}.text() == "the matrix is singular: its determinant is 0"
+}
+
+test "B's shape is checked before the matrix is found to be singular" {
+  matrix = Matrix.of_ints([[1, 2], [2, 4]])
+  expect solve_column_ints(matrix, [1, 2, 3]) fails WrongRowCount { row_count: 3, matrix_size: 2 }
+  expect solve_ints(matrix, []) fails WrongRowCount { row_count: 0, matrix_size: 2 }
+  expect solve_ints(matrix, [[1, 2], [3]]) fails UnequalRows {
+    row: 1,
+    row_size: 1,
+    first_row_size: 2,
+  }
+}
+
+test "a prime that divides the determinant is finished and counted" {
+  p = first_primes[0]
+  once = solve_column_ints(Matrix.of_ints([[p + 1, 1], [1, 1]]), [1, 0])
+  expect column_text(once) == "[1, -1] over {p}"
+  expect once.primes_needed == 2 and once.primes_set_aside == 1
+
+  twice = solve_column_ints(Matrix.of_ints([[p, 0, 0], [0, p, 0], [0, 0, 1]]), [1, p, 2])
+  expect column_text(twice) == "[1, {p}, 536870798] over {p}"
+
+  // The bound is about p * p * 3.2, by rows.
+  expect twice.primes_needed == 3 and twice.primes_set_aside == 1
+}
+
+test "a long right-hand side needs more primes than the matrix does" {
+  long = to_integer(number(10).pow(60).add_int(1))
+  answer = solve_column(Matrix.of_ints([[1, 1], [1, -1]]), [long, Integer.of(1)])
+  half = number(10).pow(59).mul_int(5)
+  expect column_text(answer) == "[{half.add_int(1)}, {half}] over 1"
+  expect answer.primes_needed == 8
+}
+
+test "a solution with only zeros, or with no entries, is over 1" {
+  expect column_text(solve_column_ints(example(), [0, 0, 0])) == "[0, 0, 0] over 1"
+  expect table_text(solve_ints(example(), [[], [], []])) == "[[], [], []] over 1"
+
+  empty = Matrix.of_ints([])
+  expect column_text(solve_column_ints(empty, [])) == "[] over 1"
+  expect table_text(solve_ints(empty, [])) == "[] over 1"
+  expect table_text(inverse(empty)) == "[] over 1"
+}
+
+test "a numerator's sign is right on both sides of the point where another prime is needed" {
+  half = first_primes[0] / 2
+  (size, needed) = each((half, 1), (half + 1, 2))
+  entry = size * each(1, -1)
+  answer = solve_column_ints(Matrix.of_ints([[1]]), [entry])
+  expect column_text(answer) == "[{entry}] over 1" and answer.primes_needed == needed
+}
+
+fn from_integer(n: Integer) -> big.Integer {
+  big.Integer.parse_decimal(n.text()) else panic("std didn't read {n}")
+}
+
+// Checks the rules themselves, with no other solution to compare with.
+fn expect_solved_or_singular(rows: plain.Rows, side: plain.Rows) {
+  if plain.determinant(rows).is_zero() {
+    expect solve(to_matrix(rows), plain.to_integers(side)) fails Singular {}
+    return
+  }
+
+  solution = solve(to_matrix(rows), plain.to_integers(side)).value
+  numerators = solution.numerators.map(row => row.map(from_integer))
+  denominator = from_integer(solution.denominator)
+  expect plain.product(rows, numerators) == side.map(row => row.map(n => n.mul(denominator)))
+
+  var common = denominator.magnitude
+  for n in numerators.flat_map(row => row) { common = common.gcd(n.magnitude) }
+  expect denominator.sign() == 1 and common.to_u64() == 1
+}
+
+test "A times the numerators is the least denominator times B, or A is singular" (system: System) {
+  expect_solved_or_singular(system.matrix.rows(), system.side())
+}
+
+test "every kind of sample is solved, or is singular" {
+  (size, entries) = (each(2, 9), each(samples.Entries.all))
+  rows = samples.draw(size, entries, each(samples.Shape.all), 1)
+  expect_solved_or_singular(rows, samples.draw_side(size, 2, entries, 2))
+}
+
+test "a matrix isn't taken for singular when whole batches of primes divide its determinant" {
+  var rows = samples.draw(6, :bytes, :general, 1)
+  rank_lost = each(1, 2, 3)
+  for edit row in rows {
+    for column in 0..rank_lost {
+      for prime in first_primes { row[2 * column] = row[2 * column].mul_int(prime) }
+    }
+  }
+
+  expect_solved_or_singular(rows, samples.draw_side(6, 2, :bytes, 2))
+}
+
+test "an inverse is the solution for the identity" (sample: Sample) {
+  rows = sample.rows()
+  if plain.determinant(rows).is_zero() { return }
+
+  identity = List.filled_by(rows.size, i => List.filled_by(rows.size, j => Int(i == j)))
+  expect inverse(to_matrix(rows)) == solve_ints(to_matrix(rows), identity)
 }

@@ -16,6 +16,7 @@ import ./packed { Packed }
 import ./pivots { Outcome }
 import ./plan
 import ./primes { Prime, are_prime }
+import ./right_side { RightSide }
 import ./small
 import ./tiled
 
@@ -52,6 +53,16 @@ pub fn characteristic_polynomial(matrix: Matrix, primes: [Prime]) -> Finished {
   )
   if by_moments is some(finished) { return finished }
   from_entries(matrix, primes, block_krylov.characteristic_polynomial, hessenberg.eliminate)
+}
+
+// The numerators of Cramer's rule, row after row, and then the determinant.
+pub fn solution(matrix: Matrix, side: RightSide, primes: [Prime]) -> Finished {
+  require side.rows.size == matrix.size()
+  proved require are_prime(primes)
+  claim result.covers(primes)
+
+  (entries, columns) = (Packed.of(matrix), Packed.of_side(side))
+  batch.finish_on_all_cores(primes, moduli => gaussian.solve(entries, columns, moduli))
 }
 
 // Returns none if the moments aren't worth finding, or don't suit the matrix.

@@ -86,8 +86,8 @@ pub fn characteristic_polynomial(rows: Rows) -> List<big.Integer> {
   coefficients
 }
 
-fn product(a: Rows, b: Rows) -> Rows {
-  a.map(row => List.filled_by(b.size, j => {
+pub fn product(a: Rows, b: Rows) -> Rows {
+  a.map(row => List.filled_by(b[0].size, j => {
     var total = number(0)
     for k, entry in row { total = total.add(entry.mul(b[k][j])) }
     total
