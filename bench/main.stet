@@ -1,4 +1,4 @@
-// Times both answers on random matrices, from many small entries to a few huge ones.
+// Times each answer on random matrices, from many small entries to a few huge ones.
 
 import primelanes { Integer, Matrix }
 import random
@@ -19,7 +19,9 @@ fn report(
   name: Str,
   size: Size,
   digits: Size,
-  run: fn(Matrix) -> Size fails primelanes.OutOfPrimes,
+  run: fn(
+    Matrix,
+  ) -> Size fails primelanes.OutOfPrimes | primelanes.Singular | primelanes.WrongRowCount,
 ) {
   matrix = random_matrix(size, digits)
   began = Clock.monotonic()
@@ -42,5 +44,17 @@ fn main() {
     report("polynomial", size, digits, matrix => {
       primelanes.characteristic_polynomial(matrix).primes_needed
     })
+  }
+
+  for (size, digits) in [(10, 3), (50, 3), (200, 3), (500, 3), (50, 300), (10, 10_000)] {
+    var rng = random.new(2)
+    column = List.filled_by(size, _ => random_integer(digits, edit rng))
+    report(
+      "one column",
+      size,
+      digits,
+      matrix => primelanes.solve_column(matrix, column).primes_needed,
+    )
+    report("inverse", size, digits, matrix => primelanes.inverse(matrix).primes_needed)
   }
 }
