@@ -10,6 +10,7 @@ import ../src/lanes { width }
 import ../src/methods
 import ../src/plan
 import ../src/primes { Prime }
+import ../src/right_side { RightSide }
 
 fn remainder(n: Integer, prime: Prime) -> Int {
   var total = 0
@@ -35,6 +36,21 @@ fn check(name: Str, matrix: Matrix, last: [Prime]) {
   if not agree(methods.characteristic_polynomial(matrix, last), last, coefficients) {
     panic("the polynomial of {name} is wrong")
   }
+
+  check_solution(name, matrix, last)
+}
+
+// If B is A, the numerators are the determinant times the identity.
+fn check_solution(name: Str, matrix: Matrix, last: [Prime]) {
+  proved require primes.are_prime(last)
+
+  (size, determinant) = (matrix.size(), primelanes.determinant(matrix).value)
+  exact = List.filled_by(size * size, at => {
+    if at / size == at % size { determinant } else { Integer.of(0) }
+  })
+
+  finished = methods.solution(matrix, RightSide.of(matrix.rows, size), last)
+  if not agree(finished, last, exact + [determinant]) { panic("the solution of {name} is wrong") }
 }
 
 // About one entry in `spacing` isn't zero, and each of those is nearly `2^bits` from it.
