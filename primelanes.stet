@@ -150,7 +150,10 @@ pub fn inverse(matrix: Matrix) -> Answer<Solution> fails Singular | OutOfPrimes 
 }
 
 fn solved(matrix: Matrix, side: RightSide) -> Answer<Solution> fails Singular | OutOfPrimes {
+  spec wanted = meaning.numbers_of_system(matrix, side)
+
   require side.rows.size == matrix.size()
+  claim if succeeds { rebuild.from_remainders returned _ }
 
   // This comes first so that a singular matrix is refused even if B is too large for the primes.
   denominator = determinant(matrix).value
@@ -159,7 +162,8 @@ fn solved(matrix: Matrix, side: RightSide) -> Answer<Solution> fails Singular | 
   (size, columns) = (matrix.size(), side.column_count)
   chosen = primes.enough_for(bounds.of_solution(matrix, side))
   finished = methods.solution(matrix, side, chosen.primes)
-  found = rebuilt(chosen, finished, size * columns + 1, proof_only(meaning.Numbers { values: [] }))
+  found =
+    rebuilt(chosen, finished, size * columns + 1, proof_only(meaning.Numbers { values: wanted }))
   if found.value[size * columns] != denominator { panic("both eliminations find one determinant") }
 
   rows = List.filled_by(size, row => copy found.value[row * columns..][..columns])

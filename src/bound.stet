@@ -1,5 +1,7 @@
 // Bounds on the size of an answer.
 
+part proofs/bound
+
 import ./estimate { Estimate }
 import ./integer { Integer }
 import ./matrix { Matrix }
@@ -27,36 +29,117 @@ pub fn of_coefficients(matrix: Matrix) -> Estimate {
 // determinant of A with one column replaced by one of B's.
 pub fn of_solution(matrix: Matrix, side: RightSide) -> Estimate {
   require side.rows.size == matrix.size()
+  claim meaning.determinant(matrix).abs() <= result.value()
+  claim covers_numerators(result.value(), matrix, side)
 
   larger(of_determinant(matrix), of_numerators(matrix, side))
+}
+
+pub spec fn covers_numerators(bound: Int, matrix: Matrix, side: RightSide) -> Bool {
+  every unknown in 0..matrix.rows.size {
+    every column in 0..side.column_count {
+      meaning.numerator(matrix, side, unknown, column).abs() <= bound
+    }
+  }
 }
 
 // Hadamard's bound, for whichever replacement would lengthen the rows or the columns most.
 fn of_numerators(matrix: Matrix, side: RightSide) -> Estimate {
   require side.rows.size == matrix.size()
+  claim covers_numerators(result.value(), matrix, side)
 
   if side.column_count == 0 or matrix.size() == 0 { return Estimate.exactly(0) }
 
-  var Lengths { by_row, by_column } = lengths_of(matrix, false)
-  for i, edit length in by_row { length = length.plus(largest_square(side.rows[i])) }
-  shortest = position_of_least(by_column)
-  by_column[shortest] = longest_column(side)
-  (of_rows, of_columns) = (product(by_row).square_root(), product(by_column).square_root())
+  Lengths { by_row, by_column } = lengths_of(matrix, false)
+  of_rows = with_longer_rows(proof_only(matrix), side, by_row)
+  of_columns = with_longest_column(proof_only(matrix), side, by_column)
   if of_columns.is_less_than(of_rows) { of_columns } else { of_rows }
 }
 
+// Each row gains the largest entry of B's.
+fn with_longer_rows(matrix: ProofOnly<Matrix>, side: RightSide, by_row: [Estimate]) -> Estimate {
+  proved require side.rows.size == matrix.rows.size, by_row.size == matrix.rows.size
+  proved require cover_rows(by_row, Pencil.of(matrix))
+  claim covers_numerators(result.value(), matrix, side)
+
+  longer = List.filled_by(by_row.size, i => by_row[i].plus(largest_square(side.rows[i])))
+  root = product(longer).square_root()
+  prove every unknown in 0..matrix.rows.size {
+    every column in 0..side.column_count {
+      meaning.numerator(matrix, side, unknown, column).abs() <= root.value()
+    }
+  } by {
+    pencil = Pencil.replaced(matrix, side, unknown, column)
+    prove every row in 0..longer.size {
+      longer[row].value() >= squared_length(pencil, row, pencil.size())
+    } by {
+      row_grows(matrix, side, unknown, column, row, pencil.size())
+    }
+
+    root_is_a_bound(pencil, longer, root.value(), 0)
+  }
+
+  root
+}
+
+// B's longest column takes the place of A's shortest.
+fn with_longest_column(
+  matrix: ProofOnly<Matrix>,
+  side: RightSide,
+  take by_column: List<Estimate>,
+) -> Estimate {
+  spec lengths = old by_column
+  proved require side.rows.size == matrix.rows.size,
+    by_column.size == matrix.rows.size,
+    by_column.size > 0
+  proved require cover_rows(by_column, Pencil.of(matrix).transposed())
+  claim covers_numerators(result.value(), matrix, side)
+
+  (shortest, longest) = (position_of_least(by_column), longest_column(side))
+  by_column[shortest] = longest
+  root = product(by_column).square_root()
+  prove every unknown in 0..matrix.rows.size {
+    every column in 0..side.column_count {
+      meaning.numerator(matrix, side, unknown, column).abs() <= root.value()
+    }
+  } by {
+    least_gives_most(lengths, shortest, unknown, longest)
+    columns_give_a_bound(matrix, side, unknown, column, lengths, longest, root.value())
+  }
+
+  root
+}
+
 fn largest_square(row: [Integer]) -> Estimate {
+  claim every j in 0..row.size { result.value() >= row[j].value() * row[j].value() }
+
   var largest = Estimate.exactly(0)
-  for entry in row { largest = larger(largest, squared_size(entry, false)) }
+  for at, entry in row {
+    invariant every j in 0..at { largest.value() >= row[j].value() * row[j].value() }
+
+    largest = larger(largest, squared_size(entry, false))
+  }
+
   largest
 }
 
 // Returns its squared length.
 fn longest_column(side: RightSide) -> Estimate {
+  claim every j in 0..side.column_count {
+    result.value() >= squared_column(side, j, side.rows.size)
+  }
+
   var longest = Estimate.exactly(0)
   for column in 0..side.column_count {
+    invariant every j in 0..column { longest.value() >= squared_column(side, j, side.rows.size) }
+
     var length = Estimate.exactly(0)
-    for row in side.rows { length = length.plus(squared_size(row[column], false)) }
+    for i, row in side.rows {
+      invariant length.value() >= squared_column(side, column, i)
+
+      length = length.plus(squared_size(row[column], false))
+    }
+
     longest = larger(longest, length)
   }
 
@@ -65,9 +148,14 @@ fn longest_column(side: RightSide) -> Estimate {
 
 fn position_of_least(lengths: [Estimate]) -> Size {
   require lengths.size > 0
+  claim result < lengths.size
+    and every length in lengths { lengths[result].value() <= length.value() }
 
   var least: Size = 0
   for at, length in lengths {
+    invariant least < lengths.size
+      and every i in 0..at { lengths[least].value() <= lengths[i].value() }
+
     if length.is_less_than(lengths[least]) { least = at }
   }
 
@@ -75,6 +163,8 @@ fn position_of_least(lengths: [Estimate]) -> Size {
 }
 
 fn larger(a: Estimate, b: Estimate) -> Estimate {
+  claim result.value() == max(a.value(), b.value())
+
   if a.is_less_than(b) { b } else { a }
 }
 
@@ -203,6 +293,8 @@ fn product(factors: [Estimate]) -> Estimate {
 }
 
 spec fn exact_product(factors: [Estimate]) -> Int {
+  claim result >= 0
+
   last = factors.last() else return 1
   exact_product(factors[..factors.size - 1]) * last.value()
 }

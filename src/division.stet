@@ -1,31 +1,51 @@
 // Divides big integers, so that a fraction can be brought to its lowest terms.
 
-import ./natural { Limb, Natural, base }
+import ./natural { Limb, Natural, base, value_of }
 
 pub data Division { quotient: Natural, remainder: Natural }
+
+pub spec fn Division.is_of(self, n: Int, divisor: Int) -> Bool {
+  n == @quotient.value() * divisor + @remainder.value() and @remainder.value() < divisor
+}
 
 // Long division, a limb of the quotient at a time.
 pub fn divide(n: Natural, divisor: Natural) -> Division {
   require not divisor.is_zero()
+  claim result.is_of(n.value(), divisor.value())
 
   if divisor.limbs is [limb] { return divide_by_limb(n, limb) }
 
   size = max(n.limbs.size - divisor.limbs.size + 1, 0)
   var limbs = List<Limb>.filled(size, 0), remainder = Natural.of_limbs(copy n.limbs[size..])
+  proof natural.shorter_is_less(remainder.limbs, divisor.limbs)
   for at in reverse 0..size {
+    invariant limbs.size == size and remainder.value() < divisor.value()
+    invariant value_of(n.limbs[at..]) == value_of(limbs[at..]) * divisor.value() + remainder.value()
+
+    proof natural.lowest_limb([n.limbs[at]] + remainder.limbs)
     remainder = Natural.of_limbs([n.limbs[at]] + remainder.limbs)
     limbs[at] = take_multiples(edit remainder, divisor)
+    proof natural.lowest_limb(n.limbs[at..])
+    proof natural.lowest_limb(limbs[at..])
   }
 
   Division { quotient: Natural.of_limbs(limbs), remainder }
 }
 
 fn divide_by_limb(n: Natural, divisor: Limb) -> Division {
+  require divisor > 0
+  claim result.is_of(n.value(), divisor)
+
   var limbs = List<Limb>.filled(n.limbs.size, 0), remainder: u64 = 0
   for at in reverse 0..limbs.size {
+    invariant limbs.size == n.limbs.size and remainder < divisor
+    invariant value_of(n.limbs[at..]) == value_of(limbs[at..]) * divisor + remainder
+
     total = remainder * base + n.limbs[at]
     limbs[at] = u32(total / divisor)
     remainder = total % divisor
+    proof natural.lowest_limb(n.limbs[at..])
+    proof natural.lowest_limb(limbs[at..])
   }
 
   Division { quotient: Natural.of_limbs(limbs), remainder: Natural.of(remainder) }
@@ -37,6 +57,8 @@ const margin = 1.0 / 1024.0
 
 // Takes the divisor from `n` as often as it goes, and returns how often that was.
 fn take_multiples(edit n: Natural, divisor: Natural) -> Limb {
+  claim (old n).value() == result * divisor.value() + n.value() and n.value() < divisor.value()
+
   lower = max(divisor.limbs.size - 3, 0)
   guess =
     (n.leading(lower) / divisor.leading(lower) - margin).to_int() else panic("a divisor isn't zero")
@@ -44,6 +66,8 @@ fn take_multiples(edit n: Natural, divisor: Natural) -> Limb {
   var count = u32(guess)
   n = natural.difference_of_multiples(n, 1, divisor, count)
   while not n.is_less_than(divisor) {
+    invariant (old n).value() == count * divisor.value() + n.value()
+
     n = n.minus(divisor)
     count += 1
   }

@@ -2,18 +2,34 @@
 // can on the leading digits alone, and then applies them to the whole numbers at once.
 
 import ./division
+import ./modular { Whole, divides }
 import ./natural { Natural, base, difference_of_multiples }
 
 pub fn greatest_common_divisor(take larger: Natural, take smaller: Natural) -> Natural {
+  claim share_divisors(result.value(), 0, (old larger).value(), (old smaller).value())
+  claim (result.value() == 0) == ((old larger).value() == 0 and (old smaller).value() == 0)
+
   loop {
+    invariant (larger.value() == 0 and smaller.value() == 0)
+      == ((old larger).value() == 0 and (old smaller).value() == 0)
+    invariant share_divisors(
+      larger.value(),
+      smaller.value(),
+      (old larger).value(),
+      (old smaller).value(),
+    )
+
     if larger.is_less_than(smaller) { swap(edit larger, edit smaller) }
     if smaller.is_zero() { return larger }
 
     Steps { a, b, c, d } = leading_steps(larger, smaller)
     if b == 0 {
       // The quotient is too long for the leading digits, or they can't tell what it is.
-      larger = division.divide(larger, smaller).remainder
+      divided = division.divide(larger, smaller)
+      proof steps_keep_divisors(larger.value(), smaller.value(), 1, divided.quotient.value(), 0, 1)
+      larger = divided.remainder
     } else {
+      proof steps_keep_divisors(larger.value(), smaller.value(), a, b, c, d)
       (larger, smaller) = (
         difference_of_multiples(larger, a, smaller, b),
         difference_of_multiples(smaller, d, larger, c),
@@ -22,8 +38,35 @@ pub fn greatest_common_divisor(take larger: Natural, take smaller: Natural) -> N
   }
 }
 
+// Whether the numbers that divide both x and y are just those that divide both u and v.
+pub spec fn share_divisors(x: Int, y: Int, u: Int, v: Int) -> Bool {
+  every k: Whole {
+    (divides(k.value, x) and divides(k.value, y)) == (divides(k.value, u) and divides(k.value, v))
+  }
+}
+
 // These take x and y to `a * x - b * y` and `d * y - c * x`.
 type Steps { a: u32, b: u32, c: u32, d: u32 }
+  claim @a * @d - @b * @c == 1
+
+// The steps can be undone in whole numbers, so they lose no common divisor and add none.
+proof fn steps_keep_divisors(x: Int, y: Int, a: Int, b: Int, c: Int, d: Int) {
+  require a * d - b * c == 1
+
+  spec u = a * x - b * y
+  spec v = d * y - c * x
+  claim share_divisors(u, v, x, y) and (u == 0 and v == 0) == (x == 0 and y == 0)
+
+  prove x == d * u + b * v and y == c * u + a * v
+  prove every k: Whole {
+    (divides(k.value, u) and divides(k.value, v)) == (divides(k.value, x) and divides(k.value, y))
+  } by {
+    modular.divides_a_sum(k.value, a, x, -b, y)
+    modular.divides_a_sum(k.value, -c, x, d, y)
+    modular.divides_a_sum(k.value, d, u, b, v)
+    modular.divides_a_sum(k.value, c, u, a, v)
+  }
+}
 
 // The digits that are left out change each remainder by less than its larger factor. So while it's
 // at least that, the same steps can't make the whole numbers negative. It also keeps the factors
@@ -32,6 +75,8 @@ fn leading_steps(larger: Natural, smaller: Natural) -> Steps {
   var (x, y) = leading_digits(larger, smaller)
   var a = 1, b = 0, c = 0, d = 1
   while y > 0 {
+    invariant a * d - b * c == 1
+
     from_x = x / y
     x %= y
     if x < b + from_x * d { break }

@@ -1,13 +1,17 @@
 // Fractions in their lowest terms, alone or over a common denominator.
 
+part proofs/fractions
+
 import parallel
 import ./division
 import ./euclid { greatest_common_divisor }
 import ./integer { Integer }
+import ./modular { Whole, divides }
 import ./natural { Natural }
 
 // The denominator is positive, and no factor above 1 divides both it and the numerator.
 pub type Fraction { pub readonly numerator: Integer, pub readonly denominator: Integer }
+  claim is_in_lowest_terms([[@numerator]], @denominator.value())
 
 pub Fraction is Equal
 
@@ -23,6 +27,7 @@ pub type Solution {
   pub readonly numerators: List<List<Integer>>,
   pub readonly denominator: Integer,
 }
+  claim is_in_lowest_terms(@numerators, @denominator.value())
 
 pub Solution is Equal
 
@@ -31,12 +36,39 @@ pub type ColumnSolution {
   pub readonly numerators: List<Integer>,
   pub readonly denominator: Integer,
 }
+  claim is_in_lowest_terms([@numerators], @denominator.value())
 
 pub ColumnSolution is Equal
+
+pub spec fn is_in_lowest_terms(rows: [List<Integer>], denominator: Int) -> Bool {
+  denominator > 0 and every k: Whole {
+    if divides(k.value, denominator) and divides_all(k.value, rows) { k.value == 1 }
+  }
+}
+
+pub spec fn divides_all(factor: Int, rows: [List<Integer>]) -> Bool {
+  every i in 0..rows.size {
+    every j in 0..rows[i].size { divides(factor, rows[i][j].value()) }
+  }
+}
+
+pub spec fn Fraction.equals(self, numerator: Integer, denominator: Integer) -> Bool {
+  @numerator.value() * denominator.value() == numerator.value() * @denominator.value()
+}
+
+// Whether each entry equals the one in its place in these rows, over this denominator.
+pub spec fn Solution.equals(self, rows: [List<Integer>], denominator: Int) -> Bool {
+  @numerators.size == rows.size and every i in 0..rows.size {
+    @numerators[i].size == rows[i].size and every j in 0..rows[i].size {
+      @numerators[i][j].value() * denominator == rows[i][j].value() * @denominator.value()
+    }
+  }
+}
 
 // Returns one entry in its own lowest terms. Rows and columns are counted from 0.
 pub fn Solution.entry(self, row: Int, column: Int) -> Fraction {
   require 0 <= row < @numerators.size, 0 <= column < @numerators[row].size
+  claim result.equals(@numerators[row][column], @denominator)
 
   fraction_of(@numerators[row][column], @denominator)
 }
@@ -44,47 +76,104 @@ pub fn Solution.entry(self, row: Int, column: Int) -> Fraction {
 // Returns one entry in its own lowest terms. Rows are counted from 0.
 pub fn ColumnSolution.entry(self, row: Int) -> Fraction {
   require 0 <= row < @numerators.size
+  claim result.equals(@numerators[row], @denominator)
 
   fraction_of(@numerators[row], @denominator)
 }
 
 fn fraction_of(numerator: Integer, denominator: Integer) -> Fraction {
-  common = greatest_common_divisor(denominator.magnitude(), numerator.magnitude())
-  factor = integer.with_sign(false, common)
-  Fraction { numerator: quotient(numerator, factor), denominator: quotient(denominator, factor) }
+  proved require denominator.value() > 0
+  claim result.equals(numerator, denominator)
+
+  factor = integer.with_sign(false, common_factor([[numerator]], denominator))
+  (above, below) = (quotient(numerator, factor), quotient(denominator, factor))
+  proof leaves_lowest_terms(
+    [[numerator]],
+    denominator.value(),
+    factor.value(),
+    [[above]],
+    below.value(),
+  )
+  Fraction { numerator: above, denominator: below }
 }
 
 // Cancels all that the numerators and the denominator have in common, and the denominator's sign.
 pub fn in_lowest_terms(rows: [List<Integer>], denominator: Integer) -> Solution {
   require denominator != Integer.of(0)
+  claim result.equals(rows, denominator.value())
 
   factor = integer.with_sign(denominator.is_negative, common_factor(rows, denominator))
-  Solution {
-    numerators: parallel.map(rows, row => row.map(n => quotient(n, factor))),
-    denominator: quotient(denominator, factor),
-  }
+  numerators = parallel.map(rows, row => quotients(row, factor))
+  least = quotient(denominator, factor)
+  proof leaves_lowest_terms(rows, denominator.value(), factor.value(), numerators, least.value())
+  Solution { numerators, denominator: least }
 }
 
 // Usually the first few numerators leave little or nothing in common, and the rest are quick.
 fn common_factor(rows: [List<Integer>], denominator: Integer) -> Natural {
+  proved require denominator.value() != 0
+  claim is_common_factor(result.value(), rows, denominator.value())
+
   var common = denominator.magnitude()
-  for row in rows {
-    for n in row {
-      if common.limbs == [1] { return common }
-      common = greatest_common_divisor(common, n.magnitude())
+  for i, row in rows {
+    invariant has_common_divisors(common.value(), rows[..i], denominator.value())
+
+    common = common_to_row(row, common)
+  }
+
+  proof divides_itself(Whole { value: common.value() }, rows, denominator.value())
+  common
+}
+
+fn common_to_row(row: [Integer], take common: Natural) -> Natural {
+  proved require common.value() > 0
+  claim result.value() > 0 and every k: Whole {
+    divides(k.value, result.value())
+      == (divides(k.value, (old common).value())
+        and every j in 0..row.size { divides(k.value, row[j].value()) })
+  }
+
+  for at, n in row {
+    invariant common.value() > 0 and every k: Whole {
+      divides(k.value, common.value())
+        == (divides(k.value, (old common).value())
+          and every j in 0..at { divides(k.value, row[j].value()) })
+    }
+
+    if common.limbs == [1] { return common }
+    spec before = common.value()
+    common = greatest_common_divisor(common, n.magnitude())
+    prove every k: Whole {
+      divides(k.value, common.value()) == (divides(k.value, before) and divides(k.value, n.value()))
+    } by {
+      prove divides(k.value, n.value()) == divides(k.value, n.value().abs())
     }
   }
 
   common
 }
 
+fn quotients(row: [Integer], factor: Integer) -> List<Integer> {
+  proved require every j in 0..row.size { divides(factor.value().abs(), row[j].value()) }
+  claim are_quotients(result, row, factor.value())
+
+  row.map(n => quotient(n, factor))
+}
+
 fn quotient(n: Integer, factor: Integer) -> Integer {
-  magnitude = division.divide(n.magnitude(), factor.magnitude()).quotient
-  integer.with_sign(n.is_negative != factor.is_negative, magnitude)
+  proved require divides(factor.value().abs(), n.value())
+  claim result.value() * factor.value() == n.value()
+
+  divided = division.divide(n.magnitude(), factor.magnitude())
+  proof leaves_no_remainder(divided, n.value(), factor.value().abs())
+  integer.with_sign(n.is_negative != factor.is_negative, divided.quotient)
 }
 
 pub fn only_column(solution: Solution) -> ColumnSolution {
   require solution.numerators.all(row => row.size == 1)
+  claim result.denominator == solution.denominator
+  claim result.numerators.size == solution.numerators.size
+    and every i in 0..result.numerators.size { result.numerators[i] == solution.numerators[i][0] }
 
   ColumnSolution {
     numerators: solution.numerators.map(row => row[0]),

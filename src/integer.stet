@@ -47,6 +47,8 @@ pub inline fn with_sign(is_negative: Bool, take magnitude: Natural) -> Integer {
 }
 
 internal fn Integer.magnitude(self) -> Natural {
+  claim result.value() == @value().abs()
+
   if @long is some(long) { long.value } else { Natural.of(u64(@capped.abs())) }
 }
 

@@ -1,6 +1,8 @@
-// What the answers are, for claims to refer to: determinants, defined by expansion along a row.
+// What the answers are, for claims to refer to: determinants, defined by expansion along a row, and
+// solutions.
 
 import ./matrix { Matrix }
+import ./right_side { RightSide }
 
 pub spec fn determinant(matrix: Matrix) -> Int { coefficient_of(Pencil.of(matrix), 0) }
 
@@ -17,8 +19,28 @@ pub spec fn coefficients(matrix: Matrix) -> [Int] {
   range_list(0, matrix.rows.size + 1).map(degree => coefficient(matrix, degree))
 }
 
+// The determinant of A with the unknown's column replaced by this one of B's.
+pub spec fn numerator(matrix: Matrix, side: RightSide, unknown: Int, column: Int) -> Int {
+  coefficient_of(Pencil.replaced(matrix, side, unknown, column), 0)
+}
+
+// All the numerators, row after row, and then the determinant.
+pub spec fn numbers_of_system(matrix: Matrix, side: RightSide) -> [Int] {
+  range_list(0, matrix.rows.size * side.column_count).map(
+    at => numerator(matrix, side, at / max(side.column_count, 1), at % max(side.column_count, 1))
+  ) + [determinant(matrix)]
+}
+
 // A or xI - A, or the transpose of one. Each entry is a constant plus a slope times x.
-pub spec data Pencil { matrix: Matrix, is_characteristic: Bool, is_transposed: Bool }
+pub spec data Pencil {
+  matrix: Matrix,
+  is_characteristic: Bool,
+  is_transposed: Bool,
+  replacement: Replacement? = none,
+}
+
+// A column of B, in the place of the unknown's column of A.
+pub spec data Replacement { side: RightSide, unknown: Int, column: Int }
 
 pub spec fn Pencil.of(matrix: Matrix) -> Pencil {
   Pencil { matrix, is_characteristic: false, is_transposed: false }
@@ -28,6 +50,10 @@ pub spec fn Pencil.characteristic(matrix: Matrix) -> Pencil {
   Pencil { matrix, is_characteristic: true, is_transposed: false }
 }
 
+pub spec fn Pencil.replaced(matrix: Matrix, side: RightSide, unknown: Int, column: Int) -> Pencil {
+  Pencil { ..Pencil.of(matrix), replacement: Replacement { side, unknown, column } }
+}
+
 pub spec fn Pencil.transposed(self) -> Pencil {
   Pencil { ..self, is_transposed: not @is_transposed }
 }
@@ -35,8 +61,16 @@ pub spec fn Pencil.transposed(self) -> Pencil {
 pub spec fn Pencil.size(self) -> Int { @matrix.rows.size }
 
 pub spec fn Pencil.constant(self, row: Int, column: Int) -> Int {
-  n = if @is_transposed { entry(@matrix, column, row) } else { entry(@matrix, row, column) }
+  n = if @is_transposed { @entry(column, row) } else { @entry(row, column) }
   if @is_characteristic { -n } else { n }
+}
+
+spec fn Pencil.entry(self, row: Int, column: Int) -> Int {
+  if @replacement is some(replacement) and replacement.unknown == column {
+    side_entry(replacement.side, row, replacement.column)
+  } else {
+    entry(@matrix, row, column)
+  }
 }
 
 pub spec fn Pencil.slope(self, row: Int, column: Int) -> Int {
@@ -46,6 +80,14 @@ pub spec fn Pencil.slope(self, row: Int, column: Int) -> Int {
 pub spec fn entry(matrix: Matrix, row: Int, column: Int) -> Int {
   if 0 <= row < matrix.rows.size and 0 <= column < matrix.rows[row].size {
     matrix.rows[row][column].value()
+  } else {
+    0
+  }
+}
+
+pub spec fn side_entry(side: RightSide, row: Int, column: Int) -> Int {
+  if 0 <= row < side.rows.size and 0 <= column < side.rows[row].size {
+    side.rows[row][column].value()
   } else {
     0
   }

@@ -203,8 +203,14 @@ pub fn sum_of_products(a: Natural, b: Natural, c: Natural, d: Natural) -> Natura
 // Returns `a * x - b * y` in one pass. That mustn't be negative, or have more limbs than both `a`
 // and `b`.
 pub fn difference_of_multiples(a: Natural, x: u32, b: Natural, y: u32) -> Natural {
+  claim result.value() == a.value() * x - b.value() * y
+
   var limbs = List<Limb>.filled(max(a.limbs.size, b.limbs.size), 0), carry = 0
   for at, edit limb in limbs {
+    invariant value_of(limbs[..at]) + carry * place(at)
+      == value_of(a.limbs[..min(at, a.limbs.size)]) * x
+        - value_of(b.limbs[..min(at, b.limbs.size)]) * y
+
     total = Int(a.limbs.get(at) else 0) * x - Int(b.limbs.get(at) else 0) * y + carry
     limb = u32(total.floor_mod(base))
     carry = total.floor_div(base)

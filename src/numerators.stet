@@ -59,12 +59,16 @@ fn Elimination.triangulate(edit self, matrix: Packed, reducer: Reducer) -> Trian
   }
 
   for step in 0..size {
+    invariant @is_tight(reducer.moduli) and triangle.is_tight(reducer.moduli)
+
     @prepare(matrix, reducer, step)
     triangle.scales.push(@take_step(reducer.moduli, step))
 
     // Later steps only swap and change the rows below these.
     panel = @panels[step % block / tile]
     for row in 0..step {
+      invariant all_are_tight(reducer.moduli, triangle.entries)
+
       triangle.entries[row / tile][step - row / tile * tile][row % tile] = panel[row][step % tile]
     }
   }

@@ -7,7 +7,7 @@ proof fn places_grow(a: Int, b: Int) {
   claim place(a) <= place(b)
 }
 
-proof fn shorter_is_less(a: [Limb], b: [Limb]) {
+pub proof fn shorter_is_less(a: [Limb], b: [Limb]) {
   require b.last() != 0
   claim if a.size < b.size { value_of(a) < value_of(b) }
 
@@ -62,6 +62,13 @@ proof fn value_of_parts(limbs: [Limb], at: Int) {
   if at == limbs.size { return }
   value_of_parts(limbs[..limbs.size - 1], at)
   place_of_sum(at, limbs.size - 1 - at)
+}
+
+pub proof fn lowest_limb(limbs: [Limb]) {
+  require limbs.size > 0
+  claim value_of(limbs) == limbs[0] + base * value_of(limbs[1..])
+
+  value_of_parts(limbs, 1)
 }
 
 proof fn product_fits(a: [Limb], b: [Limb], size: Int) {

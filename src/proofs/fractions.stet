@@ -1,0 +1,68 @@
+// Why cancelling the greatest common factor leaves the lowest terms.
+
+part of fractions
+
+spec fn has_common_divisors(factor: Int, rows: [List<Integer>], denominator: Int) -> Bool {
+  factor > 0 and every k: Whole {
+    divides(k.value, factor) == (divides(k.value, denominator) and divides_all(k.value, rows))
+  }
+}
+
+spec fn is_common_factor(factor: Int, rows: [List<Integer>], denominator: Int) -> Bool {
+  has_common_divisors(factor, rows, denominator)
+    and divides(factor, denominator)
+    and divides_all(factor, rows)
+}
+
+proof fn divides_itself(factor: Whole, rows: [List<Integer>], denominator: Int) {
+  require has_common_divisors(factor.value, rows, denominator)
+  claim is_common_factor(factor.value, rows, denominator)
+}
+
+// A factor that was left in common would make a larger one of the numbers before cancelling.
+proof fn leaves_lowest_terms(
+  rows: [List<Integer>],
+  denominator: Int,
+  factor: Int,
+  numerators: [List<Integer>],
+  least: Int,
+) {
+  require is_common_factor(factor.abs(), rows, denominator),
+    least > 0,
+    least * factor == denominator
+  require numerators.size == rows.size,
+    every i in 0..rows.size { are_quotients(numerators[i], rows[i], factor) }
+  claim is_in_lowest_terms(numerators, least)
+
+  prove every k: Whole {
+    if divides(k.value, least) and divides_all(k.value, numerators) { k.value == 1 }
+  } by {
+    larger = Whole { value: k.value * factor.abs() }
+    scales_a_divisor(k.value, least, factor)
+    prove every i in 0..rows.size {
+      every j in 0..rows[i].size { divides(larger.value, rows[i][j].value()) }
+    } by {
+      scales_a_divisor(k.value, numerators[i][j].value(), factor)
+    }
+
+    prove divides(larger.value, factor.abs())
+  }
+}
+
+proof fn scales_a_divisor(k: Int, n: Int, factor: Int) {
+  require divides(k, n), factor != 0
+  claim divides(k * factor.abs(), n * factor)
+}
+
+spec fn are_quotients(found: [Integer], row: [Integer], factor: Int) -> Bool {
+  found.size == row.size and every j in 0..row.size { found[j].value() * factor == row[j].value() }
+}
+
+proof fn leaves_no_remainder(divided: division.Division, n: Int, factor: Int) {
+  require divided.is_of(n.abs(), factor), divides(factor, n)
+  claim divided.remainder.value() == 0
+
+  prove divides(factor, n.abs())
+
+  division_is_unique(n.abs(), factor, divided.quotient.value(), divided.remainder.value())
+}
