@@ -11,11 +11,12 @@ import ./src/fractions
 import ./src/group
 import ./src/integer
 import ./src/matrix as matrices
-import ./src/meaning
+import ./src/meaning { Table }
 import ./src/methods
 import ./src/modular { congruent }
 import ./src/primes { Chosen, Prime, is_just_enough, product_of }
 import ./src/proofs/chinese
+import ./src/proofs/cramer
 import ./src/rebuild
 import ./src/right_side { RightSide }
 
@@ -118,18 +119,53 @@ pub fn characteristic_polynomial(matrix: Matrix) -> Answer<List<Integer>> fails 
 // Returns the X for which A X = B, where A is the matrix and B has these rows.
 pub fn solve(matrix: Matrix, take rows: List<List<Integer>>) -> Answer<Solution>
     fails WrongRowCount | UnequalRows | Singular | OutOfPrimes {
+  claim (fails WrongRowCount) == ((old rows).size != matrix.rows.size)
+  claim (fails UnequalRows)
+    == ((old rows).size == matrix.rows.size and not right_side.are_equally_long(old rows))
+  claim (fails Singular) == (solved(matrix, _) failed Singular)
+  claim if succeeds {
+    any solved(given, side) returned answer {
+      given == matrix and side.rows == old rows and answer == result
+    }
+  }
+
   solved(matrix, RightSide.of(rows, matrix.size()))
 }
 
 // The same for rows of Ints.
 pub fn solve_ints(matrix: Matrix, rows: List<List<Int>>) -> Answer<Solution>
     fails WrongRowCount | UnequalRows | Singular | OutOfPrimes {
+  claim (fails WrongRowCount) == (rows.size != matrix.rows.size)
+  claim (fails UnequalRows)
+    == (rows.size == matrix.rows.size and not right_side.are_equally_long(rows))
+  claim (fails Singular) == (solve(matrix, _) failed Singular)
+  claim if succeeds {
+    any solve(given, integers) returned answer {
+      given == matrix
+        and answer == result
+        and integers.size == rows.size
+        and every i in 0..rows.size { are_exactly(integers[i], rows[i]) }
+    }
+  }
+
   solve(matrix, rows.map(row => row.map(Integer.of)))
 }
 
 // The same for a single column, which is given and returned as a plain list.
 pub fn solve_column(matrix: Matrix, column: [Integer]) -> Answer<ColumnSolution>
     fails WrongRowCount | Singular | OutOfPrimes {
+  claim (fails WrongRowCount) == (column.size != matrix.rows.size)
+  claim (fails Singular) == (solved(matrix, _) failed Singular)
+  claim if succeeds {
+    any solved(given, side) returned answer {
+      given == matrix
+        and side.is_column(column)
+        and result.value.is_column_of(answer.value)
+        and result.primes_needed == answer.primes_needed
+        and result.primes_set_aside == answer.primes_set_aside
+    }
+  }
+
   found = solved(matrix, RightSide.of_column(column, matrix.size()))
   Answer {
     value: fractions.only_column(found.value),
@@ -141,11 +177,26 @@ pub fn solve_column(matrix: Matrix, column: [Integer]) -> Answer<ColumnSolution>
 // The same for a column of Ints.
 pub fn solve_column_ints(matrix: Matrix, column: [Int]) -> Answer<ColumnSolution>
     fails WrongRowCount | Singular | OutOfPrimes {
+  claim (fails WrongRowCount) == (column.size != matrix.rows.size)
+  claim (fails Singular) == (solve_column(matrix, _) failed Singular)
+  claim if succeeds {
+    any solve_column(given, integers) returned answer {
+      given == matrix and are_exactly(integers, column) and answer == result
+    }
+  }
+
   solve_column(matrix, column.map(Integer.of))
 }
 
 // Returns the X for which A X is the identity.
 pub fn inverse(matrix: Matrix) -> Answer<Solution> fails Singular | OutOfPrimes {
+  claim (fails Singular) == (solved(matrix, _) failed Singular)
+  claim if succeeds {
+    any solved(given, side) returned answer {
+      given == matrix and side.is_identity(matrix.rows.size) and answer == result
+    }
+  }
+
   solved(matrix, RightSide.identity(matrix.size()))
 }
 
@@ -153,7 +204,32 @@ fn solved(matrix: Matrix, side: RightSide) -> Answer<Solution> fails Singular | 
   spec wanted = meaning.numbers_of_system(matrix, side)
 
   require side.rows.size == matrix.size()
-  claim if succeeds { rebuild.from_remainders returned _ }
+  claim (fails Singular)
+    == any determinant(given) returned found { given == matrix and found.value.value() == 0 }
+  claim if is_small(matrix) and (fails Singular) { meaning.determinant(matrix) == 0 }
+  claim if is_small(matrix) and succeeds { meaning.determinant(matrix) != 0 }
+
+  // Only the determinant is rebuilt before the system is eliminated.
+  claim if succeeds {
+    after methods.solution(_, _, _) returned _ { rebuild.from_remainders returned _ }
+  }
+
+  claim before rebuild.from_remainders(chosen, _, _) {
+    product_of(chosen.primes) > 2 * meaning.determinant(matrix).abs()
+      and (methods.solution never called
+        or every n in wanted { product_of(chosen.primes) > 2 * n.abs() })
+  }
+
+  // Every prime is finished and counted, and if those lanes are right, so is the answer.
+  claim if succeeds {
+    any methods.solution(given, of_side, used) returned finished {
+      given == matrix
+        and of_side == side
+        and is_just_enough(used, bounds.of_solution(matrix, side).value())
+        and reports(result.primes_needed, result.primes_set_aside, used, finished)
+        and (not are_right(finished.sources, wanted) or is_solution(result.value, matrix, side))
+    }
+  }
 
   // This comes first so that a singular matrix is refused even if B is too large for the primes.
   denominator = determinant(matrix).value
@@ -162,16 +238,40 @@ fn solved(matrix: Matrix, side: RightSide) -> Answer<Solution> fails Singular | 
   (size, columns) = (matrix.size(), side.column_count)
   chosen = primes.enough_for(bounds.of_solution(matrix, side))
   finished = methods.solution(matrix, side, chosen.primes)
+  spec is_right = are_right(finished.sources, wanted)
   found =
     rebuilt(chosen, finished, size * columns + 1, proof_only(meaning.Numbers { values: wanted }))
   if found.value[size * columns] != denominator { panic("both eliminations find one determinant") }
 
-  rows = List.filled_by(size, row => copy found.value[row * columns..][..columns])
-  Answer {
-    value: fractions.in_lowest_terms(rows, denominator),
-    primes_needed: found.primes_needed,
-    primes_set_aside: found.primes_set_aside,
+  rows = in_rows(found.value, size, columns)
+  value = fractions.in_lowest_terms(rows, denominator)
+  prove if is_right { is_solution(value, matrix, side) } by {
+    prove every i in 0..size {
+      every j in 0..columns { rows[i][j].value() == meaning.numerator(matrix, side, i, j) }
+    } by {
+      meaning.place_of_numerator(matrix, side, i, j)
+      prove found.value[i * columns + j].value() == wanted[i * columns + j]
+    }
+
+    cramer.gives_the_solution(value, rows, matrix, side)
   }
+
+  Answer { value, primes_needed: found.primes_needed, primes_set_aside: found.primes_set_aside }
+}
+
+fn in_rows(numbers: [Integer], size: Size, columns: Size) -> List<List<Integer>> {
+  require size * columns <= numbers.size
+  claim result.size == size and every i in 0..size {
+    result[i].size == columns and every j in 0..columns { result[i][j] == numbers[i * columns + j] }
+  }
+
+  List.filled_by(size, row => copy numbers[row * columns..][..columns])
+}
+
+// The matrix isn't singular, and this is the one right answer.
+spec fn is_solution(found: Solution, matrix: Matrix, side: RightSide) -> Bool {
+  meaning.determinant(matrix) != 0
+    and Table.of(found.numerators, found.denominator).is_the_solution(matrix, side)
 }
 
 // These are the limits that README.md promises, so they aren't taken from the code.

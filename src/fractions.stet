@@ -169,11 +169,13 @@ fn quotient(n: Integer, factor: Integer) -> Integer {
   integer.with_sign(n.is_negative != factor.is_negative, divided.quotient)
 }
 
+pub spec fn ColumnSolution.is_column_of(self, solution: Solution) -> Bool {
+  @denominator == solution.denominator and solution.numerators == @numerators.map(n => [n])
+}
+
 pub fn only_column(solution: Solution) -> ColumnSolution {
   require solution.numerators.all(row => row.size == 1)
-  claim result.denominator == solution.denominator
-  claim result.numerators.size == solution.numerators.size
-    and every i in 0..result.numerators.size { result.numerators[i] == solution.numerators[i][0] }
+  claim result.is_column_of(solution)
 
   ColumnSolution {
     numerators: solution.numerators.map(row => row[0]),

@@ -1,6 +1,7 @@
 // What the answers are, for claims to refer to: determinants, defined by expansion along a row, and
 // solutions.
 
+import ./integer { Integer }
 import ./matrix { Matrix }
 import ./right_side { RightSide }
 
@@ -19,6 +20,49 @@ pub spec fn coefficients(matrix: Matrix) -> [Int] {
   range_list(0, matrix.rows.size + 1).map(degree => coefficient(matrix, degree))
 }
 
+// Rows of numerators of any size, over one denominator.
+pub spec data Table { numerators: List<List<Int>>, denominator: Int }
+
+pub spec fn Table.of(rows: [List<Integer>], denominator: Integer) -> Table {
+  Table { numerators: rows.map(row => row.map(n => n.value())), denominator: denominator.value() }
+}
+
+pub spec fn Table.numerator(self, row: Int, column: Int) -> Int {
+  if 0 <= row < @numerators.size and 0 <= column < @numerators[row].size {
+    @numerators[row][column]
+  } else {
+    0
+  }
+}
+
+// Whether it's shaped like B, and A times its numerators is its denominator times B.
+pub spec fn Table.solves(self, matrix: Matrix, side: RightSide) -> Bool {
+  @numerators.size == side.rows.size
+    and (every row in @numerators { row.size == side.column_count })
+    and every row in 0..matrix.rows.size {
+      every column in 0..side.column_count {
+        product_entry(matrix, self, row, column, matrix.rows.size)
+          == @denominator * side_entry(side, row, column)
+      }
+    }
+}
+
+// Whether it does so with the least positive denominator that any table can.
+pub spec fn Table.is_the_solution(self, matrix: Matrix, side: RightSide) -> Bool {
+  @solves(matrix, side) and @denominator > 0 and every other: Table {
+    if other.solves(matrix, side) and other.denominator > 0 { @denominator <= other.denominator }
+  }
+}
+
+// The first `count` terms of an entry of A times the numerators.
+pub spec fn product_entry(matrix: Matrix, found: Table, row: Int, column: Int, count: Int) -> Int {
+  decreases max(count, 0)
+
+  if count <= 0 { return 0 }
+  product_entry(matrix, found, row, column, count - 1)
+    + entry(matrix, row, count - 1) * found.numerator(count - 1, column)
+}
+
 // The determinant of A with the unknown's column replaced by this one of B's.
 pub spec fn numerator(matrix: Matrix, side: RightSide, unknown: Int, column: Int) -> Int {
   coefficient_of(Pencil.replaced(matrix, side, unknown, column), 0)
@@ -29,6 +73,17 @@ pub spec fn numbers_of_system(matrix: Matrix, side: RightSide) -> [Int] {
   range_list(0, matrix.rows.size * side.column_count).map(
     at => numerator(matrix, side, at / max(side.column_count, 1), at % max(side.column_count, 1))
   ) + [determinant(matrix)]
+}
+
+pub proof fn place_of_numerator(matrix: Matrix, side: RightSide, unknown: Int, column: Int) {
+  spec at = unknown * side.column_count + column
+
+  require 0 <= unknown < matrix.rows.size, 0 <= column < side.column_count
+
+  claim 0 <= at < matrix.rows.size * side.column_count
+    and numbers_of_system(matrix, side)[at] == numerator(matrix, side, unknown, column)
+
+  index_splits(unknown, column, side.column_count)
 }
 
 // A or xI - A, or the transpose of one. Each entry is a constant plus a slope times x.

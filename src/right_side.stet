@@ -26,8 +26,16 @@ pub UnequalRows is Shown {
   }
 }
 
+pub spec fn are_equally_long<T: Exact>(rows: [List<T>]) -> Bool {
+  every row in rows { row.size == rows[0].size }
+}
+
 pub fn RightSide.of(take rows: List<List<Integer>>, matrix_size: Size) -> RightSide
     fails WrongRowCount | UnequalRows {
+  claim (fails WrongRowCount) == ((old rows).size != matrix_size)
+  claim (fails UnequalRows) == ((old rows).size == matrix_size and not are_equally_long(old rows))
+  claim if succeeds { result.rows == old rows }
+
   if rows.size != matrix_size { fail WrongRowCount { row_count: rows.size, matrix_size } }
 
   column_count = rows.first()?.size else 0
@@ -38,12 +46,27 @@ pub fn RightSide.of(take rows: List<List<Integer>>, matrix_size: Size) -> RightS
   RightSide { rows, column_count }
 }
 
+pub spec fn RightSide.is_column(self, column: [Integer]) -> Bool {
+  @rows.size == column.size and every i in 0..column.size { @rows[i] == [column[i]] }
+}
+
 pub fn RightSide.of_column(column: [Integer], matrix_size: Size) -> RightSide fails WrongRowCount {
+  claim fails == (column.size != matrix_size)
+  claim if succeeds { result.is_column(column) }
+
   if column.size != matrix_size { fail WrongRowCount { row_count: column.size, matrix_size } }
   RightSide { rows: column.map(entry => [entry]), column_count: min(column.size, 1) }
 }
 
+pub spec fn RightSide.is_identity(self, size: Int) -> Bool {
+  @rows.size == size and @column_count == size and every i in 0..size {
+    every j in 0..size { @rows[i][j].value() == Int(i == j) }
+  }
+}
+
 pub fn RightSide.identity(size: Size) -> RightSide {
+  claim result.is_identity(size)
+
   RightSide {
     rows: List.filled_by(size, i => List.filled_by(size, j => Integer.of(Int(i == j)))),
     column_count: size,

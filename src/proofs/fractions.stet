@@ -66,3 +66,41 @@ proof fn leaves_no_remainder(divided: division.Division, n: Int, factor: Int) {
 
   division_is_unique(n.abs(), factor, divided.quotient.value(), divided.remainder.value())
 }
+
+// No smaller denominator makes all the entries whole. If one did, so would its remainder in this
+// one, and the last of those remainders would leave a factor to cancel.
+pub proof fn lowest_is_least(rows: [List<Integer>], denominator: Int, other: Int) {
+  require is_in_lowest_terms(rows, denominator), other > 0
+  require every i in 0..rows.size {
+    every j in 0..rows[i].size { divides(denominator, other * rows[i][j].value()) }
+  }
+
+  decreases other
+  claim denominator <= other
+
+  if denominator <= other { return }
+  (factor, rest) = (Whole { value: denominator / other }, denominator % other)
+  prove every i in 0..rows.size {
+    every j in 0..rows[i].size {
+      divides(denominator, rest * rows[i][j].value())
+        and (rest > 0 or divides(factor.value, rows[i][j].value()))
+    }
+  } by {
+    remainder_will_do(denominator, other, rows[i][j].value())
+  }
+
+  if rest > 0 {
+    lowest_is_least(rows, denominator, rest)
+  } else {
+    prove divides(factor.value, denominator) and divides_all(factor.value, rows)
+  }
+}
+
+proof fn remainder_will_do(denominator: Int, other: Int, n: Int) {
+  require 0 < other < denominator, divides(denominator, other * n)
+  claim divides(denominator, denominator % other * n)
+  claim denominator % other > 0 or divides(denominator / other, n)
+
+  modular.divides_a_sum(denominator, n, denominator, -(denominator / other), other * n)
+  if denominator % other == 0 { prove n == other * n / denominator * (denominator / other) }
+}

@@ -55,11 +55,11 @@ proof fn terms_agree(a: [Row], b: [Row], left: Int, modulus: Int, count: Int) {
 }
 
 // Whether `mixed` is s times `a` plus t times `b`, in the columns `left..right`.
-spec fn is_mix(mixed: Row, s: Int, a: Row, t: Int, b: Row, left: Int, right: Int) -> Bool {
+pub spec fn is_mix(mixed: Row, s: Int, a: Row, t: Int, b: Row, left: Int, right: Int) -> Bool {
   every j in left..right { item(mixed, j) == s * item(a, j) + t * item(b, j) }
 }
 
-proof fn is_linear(rows: [Row], left: Int, i: Int, mixed: Row, s: Int, t: Int, other: Row) {
+pub proof fn is_linear(rows: [Row], left: Int, i: Int, mixed: Row, s: Int, t: Int, other: Row) {
   require 0 <= i < rows.size, is_mix(mixed, s, rows[i], t, other, left, left + rows.size)
   decreases (rows.size, rows.size + 1)
   claim det(rows.with_item_at(i, mixed), left)
@@ -233,31 +233,32 @@ pub spec fn rows_of(matrix: Matrix, picks: [Int]) -> [Row] {
   picks.map(i => range_list(0, matrix.rows.size).map(j => meaning.entry(matrix, i, j)))
 }
 
-proof fn det_is_minor(matrix: Matrix, picks: [Int], left: Int) {
-  require left >= 0, left + picks.size == matrix.rows.size
-  decreases (picks.size, picks.size + 1)
-  claim det(rows_of(matrix, picks), left)
-    == minor(Pencil.of(matrix).transposed(), range_list(left, matrix.rows.size), picks, 0)
-
-  if picks.size > 0 { terms_are_expansion(matrix, picks, left, picks.size) }
+// These rows of the pencil, as far as this column.
+pub spec fn rows_in(pencil: Pencil, picks: [Int], right: Int) -> [Row] {
+  picks.map(i => range_list(0, right).map(j => pencil.constant(i, j)))
 }
 
-proof fn terms_are_expansion(matrix: Matrix, picks: [Int], left: Int, count: Int) {
-  require left >= 0, left + picks.size == matrix.rows.size, 0 <= count <= picks.size, picks.size > 0
+pub proof fn det_is_minor(pencil: Pencil, picks: [Int], left: Int, right: Int) {
+  require not pencil.is_characteristic, left >= 0, left + picks.size == right
+  decreases (picks.size, picks.size + 1)
+  claim det(rows_in(pencil, picks, right), left)
+    == minor(pencil.transposed(), range_list(left, right), picks, 0)
+
+  if picks.size > 0 { terms_are_expansion(pencil, picks, left, right, picks.size) }
+}
+
+proof fn terms_are_expansion(pencil: Pencil, picks: [Int], left: Int, right: Int, count: Int) {
+  require not pencil.is_characteristic, left >= 0, left + picks.size == right
+  require 0 <= count <= picks.size, picks.size > 0
   decreases (picks.size, count)
-  claim terms(rows_of(matrix, picks), left, count) == meaning.expansion(
-    Pencil.of(matrix).transposed(),
-    range_list(left, matrix.rows.size),
-    picks,
-    0,
-    count,
-  )
+  claim terms(rows_in(pencil, picks, right), left, count)
+    == meaning.expansion(pencil.transposed(), range_list(left, right), picks, 0, count)
 
   if count == 0 { return }
   at = count - 1
-  terms_are_expansion(matrix, picks, left, at)
-  det_is_minor(matrix, picks.without(at), left + 1)
-  prove rows_of(matrix, picks).without(at) == rows_of(matrix, picks.without(at))
+  terms_are_expansion(pencil, picks, left, right, at)
+  det_is_minor(pencil, picks.without(at), left + 1, right)
+  prove rows_in(pencil, picks, right).without(at) == rows_in(pencil, picks.without(at), right)
 }
 
 // This determinant is the one that the package's claims are about.
@@ -265,6 +266,7 @@ pub proof fn det_has_its_meaning(matrix: Matrix) {
   claim det(rows_of(matrix, range_list(0, matrix.rows.size)), 0) == meaning.determinant(matrix)
 
   all = range_list(0, matrix.rows.size)
-  det_is_minor(matrix, all, 0)
+  det_is_minor(Pencil.of(matrix), all, 0, matrix.rows.size)
+  prove rows_of(matrix, all) == rows_in(Pencil.of(matrix), all, matrix.rows.size)
   transpose.keeps_minors(Pencil.of(matrix), all, all, 0)
 }
