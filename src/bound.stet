@@ -114,12 +114,7 @@ fn largest_square(row: [Integer]) -> Estimate {
   claim every j in 0..row.size { result.value() >= row[j].value() * row[j].value() }
 
   var largest = Estimate.exactly(0)
-  for at, entry in row {
-    invariant every j in 0..at { largest.value() >= row[j].value() * row[j].value() }
-
-    largest = larger(largest, squared_size(entry, false))
-  }
-
+  for entry in row { largest = larger(largest, squared_size(entry, false)) }
   largest
 }
 
@@ -131,8 +126,6 @@ fn longest_column(side: RightSide) -> Estimate {
 
   var longest = Estimate.exactly(0)
   for column in 0..side.column_count {
-    invariant every j in 0..column { longest.value() >= squared_column(side, j, side.rows.size) }
-
     var length = Estimate.exactly(0)
     for i, row in side.rows {
       invariant length.value() >= squared_column(side, column, i)
@@ -153,9 +146,6 @@ fn position_of_least(lengths: [Estimate]) -> Size {
 
   var least: Size = 0
   for at, length in lengths {
-    invariant least < lengths.size
-      and every i in 0..at { lengths[least].value() <= lengths[i].value() }
-
     if length.is_less_than(lengths[least]) { least = at }
   }
 

@@ -53,8 +53,6 @@ pub fn eliminate(matrix: Packed, moduli: Moduli) -> Outcome {
   size = matrix.size.round_up(tile)
   var state = Elimination.new(size, moduli)
   for step in 0..size {
-    invariant state.is_tight(moduli)
-
     state.prepare(matrix, reducer, step)
     if state.take_step(moduli, step) is none {
       return Outcome.new(moduli, state.pivots, [lanes.zero])

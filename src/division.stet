@@ -25,7 +25,6 @@ pub fn divide(n: Natural, divisor: Natural) -> Division {
     proof natural.lowest_limb([n.limbs[at]] + remainder.limbs)
     remainder = Natural.of_limbs([n.limbs[at]] + remainder.limbs)
     limbs[at] = take_multiples(edit remainder, divisor)
-    proof natural.lowest_limb(n.limbs[at..])
     proof natural.lowest_limb(limbs[at..])
   }
 
@@ -45,7 +44,6 @@ fn divide_by_limb(n: Natural, divisor: Limb) -> Division {
     limbs[at] = u32(total / divisor)
     remainder = total % divisor
     proof natural.lowest_limb(n.limbs[at..])
-    proof natural.lowest_limb(limbs[at..])
   }
 
   Division { quotient: Natural.of_limbs(limbs), remainder: Natural.of(remainder) }
@@ -66,8 +64,6 @@ fn take_multiples(edit n: Natural, divisor: Natural) -> Limb {
   var count = u32(guess)
   n = natural.difference_of_multiples(n, 1, divisor, count)
   while not n.is_less_than(divisor) {
-    invariant (old n).value() == count * divisor.value() + n.value()
-
     n = n.minus(divisor)
     count += 1
   }

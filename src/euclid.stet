@@ -57,15 +57,8 @@ proof fn steps_keep_divisors(x: Int, y: Int, a: Int, b: Int, c: Int, d: Int) {
   spec v = d * y - c * x
   claim share_divisors(u, v, x, y) and (u == 0 and v == 0) == (x == 0 and y == 0)
 
+  // This undoes them.
   prove x == d * u + b * v and y == c * u + a * v
-  prove every k: Whole {
-    (divides(k.value, u) and divides(k.value, v)) == (divides(k.value, x) and divides(k.value, y))
-  } by {
-    modular.divides_a_sum(k.value, a, x, -b, y)
-    modular.divides_a_sum(k.value, -c, x, d, y)
-    modular.divides_a_sum(k.value, d, u, b, v)
-    modular.divides_a_sum(k.value, c, u, a, v)
-  }
 }
 
 // The digits that are left out change each remainder by less than its larger factor. So while it's
@@ -75,8 +68,6 @@ fn leading_steps(larger: Natural, smaller: Natural) -> Steps {
   var (x, y) = leading_digits(larger, smaller)
   var a = 1, b = 0, c = 0, d = 1
   while y > 0 {
-    invariant a * d - b * c == 1
-
     from_x = x / y
     x %= y
     if x < b + from_x * d { break }

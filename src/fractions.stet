@@ -121,7 +121,6 @@ fn common_factor(rows: [List<Integer>], denominator: Integer) -> Natural {
     common = common_to_row(row, common)
   }
 
-  proof divides_itself(Whole { value: common.value() }, rows, denominator.value())
   common
 }
 
@@ -141,13 +140,7 @@ fn common_to_row(row: [Integer], take common: Natural) -> Natural {
     }
 
     if common.limbs == [1] { return common }
-    spec before = common.value()
     common = greatest_common_divisor(common, n.magnitude())
-    prove every k: Whole {
-      divides(k.value, common.value()) == (divides(k.value, before) and divides(k.value, n.value()))
-    } by {
-      prove divides(k.value, n.value()) == divides(k.value, n.value().abs())
-    }
   }
 
   common

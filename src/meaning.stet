@@ -82,8 +82,6 @@ pub proof fn place_of_numerator(matrix: Matrix, side: RightSide, unknown: Int, c
 
   claim 0 <= at < matrix.rows.size * side.column_count
     and numbers_of_system(matrix, side)[at] == numerator(matrix, side, unknown, column)
-
-  index_splits(unknown, column, side.column_count)
 }
 
 // A or xI - A, or the transpose of one. Each entry is a constant plus a slope times x.

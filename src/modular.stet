@@ -19,10 +19,6 @@ pub spec data Whole { value: Int }
 // Only a positive factor divides anything.
 pub spec fn divides(factor: Int, n: Int) -> Bool { congruent(n, 0, factor) }
 
-pub proof fn divides_a_sum(factor: Int, s: Int, a: Int, t: Int, b: Int) {
-  claim if divides(factor, a) and divides(factor, b) { divides(factor, s * a + t * b) }
-}
-
 pub proof fn same_remainder(a: Int, b: Int, modulus: Int) {
   require modulus > 0
   claim congruent(a, b, modulus) == (a.floor_mod(modulus) == b.floor_mod(modulus))

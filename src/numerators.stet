@@ -32,8 +32,6 @@ pub fn solve(matrix: Packed, side: Packed, moduli: Moduli) -> Outcome {
   reducer = Reducer.for_matrix(side, moduli)
   var remainders = List.filled(side.size * side.column_count + 1, lanes.zero)
   for start in 0..side.column_count by block {
-    invariant state.is_tight(moduli)
-
     state.load_block(side, reducer, start)
     apply_steps(moduli, edit state.panels, state.multipliers, 0, state.order.size)
     triangle.substitute(moduli, state.product, edit state.panels)
@@ -59,8 +57,6 @@ fn Elimination.triangulate(edit self, matrix: Packed, reducer: Reducer) -> Trian
   }
 
   for step in 0..size {
-    invariant @is_tight(reducer.moduli) and triangle.is_tight(reducer.moduli)
-
     @prepare(matrix, reducer, step)
     triangle.scales.push(@take_step(reducer.moduli, step))
 

@@ -89,12 +89,7 @@ proof fn factor_comes_out(factors: [Estimate], at: Int) {
   claim exact_product(factors) == factors[at].value() * exact_product(factors.without(at))
 
   last = factors.size - 1
-  if at == last {
-    prove factors.without(at) == factors[..last]
-  } else {
-    factor_comes_out(factors[..last], at)
-    prove factors.without(at)[..last - 1] == factors[..last].without(at)
-  }
+  if at < last { factor_comes_out(factors[..last], at) }
 }
 
 // The product is largest when it's the least factor that's replaced.

@@ -34,11 +34,6 @@ pub proof fn gives_the_solution(
 
   claim found.is_the_solution(matrix, side)
 
-  prove every i in 0..whole.size {
-    every j in 0..side.column_count { found.numerator(i, j) == solution.numerators[i][j].value() }
-  }
-
-  prove follows_rule(found, matrix, side)
   rule_solves(found, matrix, side)
   prove every other: Table {
     if other.solves(matrix, side) and other.denominator > 0 {
@@ -69,8 +64,6 @@ pub proof fn gives_the_solution(
 proof fn ratios_agree(a: Int, b: Int, c: Int, d: Int, e: Int, f: Int) {
   require b > 0, f != 0, a * f == e * b, c * f == e * d
   claim divides(b, d * a)
-
-  cancels(d * a, c * b, f)
 }
 
 // Whether each entry equals that of the numerators over the determinant.
@@ -156,11 +149,7 @@ proof fn numerator_by_columns(matrix: Matrix, side: RightSide, unknown: Int, col
   rows.det_is_minor(pencil, range_list(0, size), 0, size)
   prove every at in 0..size {
     rows_in(pencil, range_list(0, size), size)[at] == replaced[at]
-  } by {
-    cases at == unknown
   }
-
-  prove rows_in(pencil, range_list(0, size), size) == replaced
 }
 
 proof fn repeated_row(square: [Row], i: Int, j: Int) {
@@ -168,7 +157,6 @@ proof fn repeated_row(square: [Row], i: Int, j: Int) {
   claim det(square, 0) == 0
 
   rows.swap_negates(square, 0, i, j)
-  prove swapped(square, i, j) == square
 }
 
 // The first `count` terms of an entry of A times the numerators of Cramer's rule.
@@ -197,8 +185,6 @@ proof fn product_scales(
 
   if count == 0 { return }
   product_scales(found, matrix, side, row, column, count - 1)
-  prove found.numerator(count - 1, column) * determinant(matrix)
-    == numerator(matrix, side, count - 1, column) * found.denominator
 }
 
 // A with one of B's columns after its last.
@@ -221,11 +207,12 @@ proof fn numerators_solve(matrix: Matrix, side: RightSide, row: Int, column: Int
   rows.det_is_minor(pencil, picks, 0, size + 1)
   transpose.keeps_minors(pencil, picks, all, 0)
   repeated_row(rows_in(pencil, picks, size + 1), 0, row + 1)
+
+  // The whole expansion is zero. Its last term has B's entry, and the others have A's.
   prove expansion(pencil, picks, all, 0, size + 1) == 0
 
   expansion_is_product(matrix, side, row, column, size)
   without_last_column(matrix, side, column)
-  prove picks[1..] == range_list(0, size) and all.without(size) == range_list(0, size)
   prove expansion(pencil, picks, all, 0, size + 1)
     == expansion(pencil, picks, all, 0, size)
       + alternated(size, side_entry(side, row, column) * determinant(matrix))
@@ -254,12 +241,8 @@ proof fn without_a_column(matrix: Matrix, side: RightSide, unknown: Int, column:
   last = side_column(side, column, size)
   moved = columns_of(matrix).without(unknown) + [last]
   rows.det_is_minor(pencil, others, 0, size)
-  prove every at in 0..size { rows_in(pencil, others, size)[at] == moved[at] } by {
-    cases at == size - 1
-    cases at < unknown
-  }
+  prove every at in 0..size { rows_in(pencil, others, size)[at] == moved[at] }
 
-  prove rows_in(pencil, others, size) == moved
   moves_to_the_end(columns_of(matrix), unknown, last)
   numerator_by_columns(matrix, side, unknown, column)
 }
@@ -270,15 +253,10 @@ proof fn moves_to_the_end(square: [Row], at: Int, row: Row) {
   claim det(square.without(at) + [row], 0)
     == alternated(square.size - 1 - at, det(square.with_item_at(at, row), 0))
 
-  if at == square.size - 1 {
-    prove square.without(at) + [row] == square.with_item_at(at, row)
-    return
-  }
+  if at == square.size - 1 { return }
 
   next = swapped(square, at, at + 1)
   moves_to_the_end(next, at + 1, row)
-  prove next.without(at + 1) == square.without(at)
-  prove next.with_item_at(at + 1, row) == swapped(square.with_item_at(at, row), at, at + 1)
   rows.swap_negates(square.with_item_at(at, row), 0, at, at + 1)
 }
 
@@ -296,13 +274,6 @@ proof fn expansion_is_product(matrix: Matrix, side: RightSide, row: Int, column:
   at = count - 1
   expansion_is_product(matrix, side, row, column, at)
   without_a_column(matrix, side, at, column)
-  prove picks[1..] == range_list(0, size)
-  signs_combine(at, size - 1 - at, entry(matrix, row, at), numerator(matrix, side, at, column))
-}
-
-proof fn signs_combine(i: Int, j: Int, a: Int, b: Int) {
-  require i >= 0, j >= 0
-  claim alternated(i, a * alternated(j, b)) == alternated(i + j, a * b)
 }
 
 // The sum of A's first `count` columns, each times its numerator.
@@ -329,9 +300,7 @@ proof fn own_term_is_left(matrix: Matrix, found: Table, unknown: Int, column: In
   at = count - 1
   own_term_is_left(matrix, found, unknown, column, at)
   before = columns.with_item_at(unknown, combination(matrix, found, column, at))
-  prove every j in 0..columns.size { rows.item(columns[at], j) == entry(matrix, j, at) }
   rows.is_linear(before, 0, unknown, sum, 1, found.numerator(at, column), columns[at])
-  prove before.with_item_at(unknown, sum) == columns.with_item_at(unknown, sum)
   if at == unknown {
     prove before.with_item_at(unknown, columns[at]) == columns
   } else {
@@ -357,7 +326,6 @@ proof fn entry_follows_rule(
   replaced = columns_of(matrix).with_item_at(unknown, side_column(side, column, size))
   own_term_is_left(matrix, found, unknown, column, size)
   rows.is_linear(replaced, 0, unknown, sum, found.denominator, 0, sum)
-  prove replaced.with_item_at(unknown, sum) == columns_of(matrix).with_item_at(unknown, sum)
   determinant_by_columns(matrix)
   numerator_by_columns(matrix, side, unknown, column)
 }

@@ -14,11 +14,6 @@ spec fn is_common_factor(factor: Int, rows: [List<Integer>], denominator: Int) -
     and divides_all(factor, rows)
 }
 
-proof fn divides_itself(factor: Whole, rows: [List<Integer>], denominator: Int) {
-  require has_common_divisors(factor.value, rows, denominator)
-  claim is_common_factor(factor.value, rows, denominator)
-}
-
 // A factor that was left in common would make a larger one of the numbers before cancelling.
 proof fn leaves_lowest_terms(
   rows: [List<Integer>],
@@ -44,8 +39,6 @@ proof fn leaves_lowest_terms(
     } by {
       scales_a_divisor(k.value, numerators[i][j].value(), factor)
     }
-
-    prove divides(larger.value, factor.abs())
   }
 }
 
@@ -63,8 +56,6 @@ proof fn leaves_no_remainder(divided: division.Division, n: Int, factor: Int) {
   claim divided.remainder.value() == 0
 
   prove divides(factor, n.abs())
-
-  division_is_unique(n.abs(), factor, divided.quotient.value(), divided.remainder.value())
 }
 
 // No smaller denominator makes all the entries whole. If one did, so would its remainder in this
@@ -89,11 +80,7 @@ pub proof fn lowest_is_least(rows: [List<Integer>], denominator: Int, other: Int
     remainder_will_do(denominator, other, rows[i][j].value())
   }
 
-  if rest > 0 {
-    lowest_is_least(rows, denominator, rest)
-  } else {
-    prove divides(factor.value, denominator) and divides_all(factor.value, rows)
-  }
+  if rest > 0 { lowest_is_least(rows, denominator, rest) }
 }
 
 proof fn remainder_will_do(denominator: Int, other: Int, n: Int) {
@@ -101,6 +88,5 @@ proof fn remainder_will_do(denominator: Int, other: Int, n: Int) {
   claim divides(denominator, denominator % other * n)
   claim denominator % other > 0 or divides(denominator / other, n)
 
-  modular.divides_a_sum(denominator, n, denominator, -(denominator / other), other * n)
   if denominator % other == 0 { prove n == other * n / denominator * (denominator / other) }
 }

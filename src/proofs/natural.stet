@@ -67,8 +67,6 @@ proof fn value_of_parts(limbs: [Limb], at: Int) {
 pub proof fn lowest_limb(limbs: [Limb]) {
   require limbs.size > 0
   claim value_of(limbs) == limbs[0] + base * value_of(limbs[1..])
-
-  value_of_parts(limbs, 1)
 }
 
 proof fn product_fits(a: [Limb], b: [Limb], size: Int) {
