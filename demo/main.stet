@@ -23,6 +23,9 @@ fn main() {
     "polynomial, lowest power first: {primelanes.characteristic_polynomial(matrix).value}"
   )
 
+  solution = primelanes.solve_column_ints(matrix, [1, 2, 3]).value
+  Console.print("solution for [1, 2, 3]: {solution.numerators} over {solution.denominator}")
+
   trees = primelanes.determinant(grid_laplacian(10))
   Console.print("a 10 x 10 grid has {trees.value} spanning trees ({trees.primes_needed} primes)")
 
