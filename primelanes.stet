@@ -1,4 +1,5 @@
-// Exact determinants, characteristic polynomials, solutions and inverses for integer matrices.
+// Exact determinants, characteristic polynomials, solutions and inverses for integer matrices, and
+// whether one is singular.
 //
 // Each lane of a vector does the same elimination modulo a different small prime, and the answer is
 // rebuilt from the remainders. So no number grows large until the very end.
@@ -10,6 +11,7 @@ import ./src/bound as bounds
 import ./src/fractions
 import ./src/group
 import ./src/integer
+import ./src/lanes { width }
 import ./src/matrix as matrices
 import ./src/meaning { Table }
 import ./src/methods
@@ -44,9 +46,9 @@ pub Singular is Shown {
   fn text(self) -> Text { "the matrix is singular: its determinant is 0" }
 }
 
-// `primes_needed` is the fewest primes whose product exceeds twice the bound on the answer.
-// `primes_set_aside` counts those of them that hit a zero pivot where another lane didn't, and were
-// finished separately.
+// `primes_needed` is the fewest primes whose product exceeds twice the bound on the answer, or the
+// first eight if they showed that a matrix isn't singular. `primes_set_aside` counts those of them
+// that hit a zero pivot where another lane didn't, and were finished separately.
 pub data Answer<T> { value: T, primes_needed: Size, primes_set_aside: Size }
 
 // Returns the exact determinant. That of a matrix with no rows is 1.
@@ -82,6 +84,28 @@ pub fn determinant(matrix: Matrix) -> Answer<Integer> fails OutOfPrimes {
     value: found.value.swap_remove(0),
     primes_needed: found.primes_needed,
     primes_set_aside: found.primes_set_aside,
+  }
+}
+
+// Returns whether the determinant is 0, without rebuilding it. A no nearly always takes at most
+// eight primes. A yes takes all of the determinant's.
+pub fn is_singular(matrix: Matrix) -> Answer<Bool> fails OutOfPrimes {
+  bound = bounds.of_determinant(matrix)
+  if primes.fills_a_batch(bound) {
+    first = primes.first(width)
+    tried = methods.determinant(matrix, first)
+    if not tried.is_zero(first) {
+      return Answer { value: false, primes_needed: width, primes_set_aside: tried.set_aside }
+    }
+  }
+
+  // Zeros settle nothing short of the bound, since the determinant may be a multiple of the primes.
+  all = primes.enough_for(bound).primes
+  finished = methods.determinant(matrix, all)
+  Answer {
+    value: finished.is_zero(all),
+    primes_needed: all.size,
+    primes_set_aside: finished.set_aside,
   }
 }
 

@@ -63,6 +63,109 @@ test "a prime that hits a zero pivot is counted, and finished" {
     == Answer { value: Integer.of(p - 6), primes_needed: 2, primes_set_aside: 1 }
 }
 
+fn singular_answer(rows: List<List<Int>>) -> (Bool, Size, Size) {
+  answer = is_singular(Matrix.of_ints(rows))
+  (answer.value, answer.primes_needed, answer.primes_set_aside)
+}
+
+test singular_answer {
+  [[0, 2, 1], [3, -1, 4], [5, 0, 2]] => (false, 1, 0)
+  [[1, 2], [2, 4]]                   => (true, 1, 0)
+  [[1, 2, 3], [4, 5, 6], [7, 8, 9]]  => (true, 1, 0)
+  [[1, 2, 3], [4, 5, 6], [7, 8, 10]] => (false, 1, 0)
+  []                                 => (false, 1, 0)
+  [[0]]                              => (true, 0, 0)
+}
+
+test "a row or a column of zeros is singular with no primes, however long the other entries are" {
+  (zero, one, long) = (number(0), number(1), number(10).pow(each(60, 3000)))
+  rows: plain.Rows = each([[zero, zero], [long, one]], [[zero, long], [zero, one]])
+  expect is_singular(to_matrix(rows))
+    == Answer { value: true, primes_needed: 0, primes_set_aside: 0 }
+}
+
+test "long entries that nearly cancel are told from those that do" {
+  e = number(10).pow(20)
+  nearly = is_singular(to_matrix([[e, e.add_int(1)], [e.add_int(-1), e]]))
+  expect not nearly.value and nearly.primes_needed == 5
+
+  wholly = is_singular(to_matrix([[e, e.mul_int(2)], [e.mul_int(3), e.mul_int(6)]]))
+  expect wholly.value and wholly.primes_needed == 5
+}
+
+// The product of the first primes, apart from any one that's left out.
+fn product_of_first(count: Size, left_out: Size? = none) -> big.Integer {
+  var product = number(1)
+  for at, prime in first_primes[..count] {
+    if at != left_out { product = product.mul_int(prime) }
+  }
+
+  product
+}
+
+fn expect_plain_singularity(rows: plain.Rows) {
+  (answer, whole) = (is_singular(to_matrix(rows)), determinant(to_matrix(rows)))
+  exact = plain.determinant(rows)
+  expect answer.value == exact.is_zero()
+
+  first_give_zero = first_primes[..8].all(prime => plain.remainder(exact, prime) == 0)
+  if first_give_zero or whole.primes_needed <= 8 {
+    expect answer.primes_needed == whole.primes_needed
+    expect answer.primes_set_aside == whole.primes_set_aside
+  } else {
+    expect answer.primes_needed == 8
+  }
+}
+
+test "a matrix is singular just when the plain determinant is zero" (sample: Sample) {
+  expect_plain_singularity(sample.rows())
+}
+
+test "every kind of sample is singular just when the plain determinant is zero" {
+  expect_plain_singularity(
+    samples.draw(each(2, 5, 9), each(samples.Entries.all), each(samples.Shape.all), 1)
+  )
+}
+
+test "a no takes at most eight primes, and no more than the determinant, for a bound of any length" {
+  expect_plain_singularity([[number(1).shl(each(190..230)).add_int(each(-(1 << 40), 0))]])
+
+  // The determinant needs a ninth prime for this, though it's below 2^223.
+  expect_plain_singularity([[number(1).shl(223).sub(number(1).shl(200))]])
+}
+
+test "a matrix isn't called singular because the first primes all divide its determinant" {
+  count = each(1..=first_primes.size)
+  product = product_of_first(count).mul_int(each(1, -1))
+  (one, next) = (number(1), product.add_int(1))
+  answer = is_singular(to_matrix(each([[product]], [[one, one], [one, next]])))
+  expect not answer.value and answer.primes_needed == count + 1
+}
+
+test "a diagonal of the first eight primes isn't singular, though every lane gives zero" {
+  diagonal = first_primes[..8]
+  rows = List.filled_by(8, i => List.filled_by(8, j => Int(i == j) * diagonal[i]))
+  expect singular_answer(rows) == (false, 9, 7)
+}
+
+test "any one lane can show that a matrix isn't singular" {
+  entry = product_of_first(8, left_out: each(0..8)).shl(100)
+  answer = is_singular(to_matrix([[entry]]))
+  expect answer == Answer { value: false, primes_needed: 8, primes_set_aside: 7 }
+}
+
+test "a lane that's set aside is finished before it's taken for zero, or for anything else" {
+  // The first pivot is zero for one prime. The others divide the determinant, or it's 0.
+  at = each(0..8)
+  (p, rest) = (number(first_primes[at]), product_of_first(8, left_out: at).shl(100))
+  (zero, one) = (number(0), number(1))
+  expect is_singular(to_matrix([[p, rest], [one, zero]]))
+    == Answer { value: false, primes_needed: 8, primes_set_aside: 1 }
+
+  singular = is_singular(to_matrix([[p, p.mul(rest)], [one, rest]]))
+  expect singular.value and singular.primes_set_aside == 1
+}
+
 fn polynomial_text(rows: List<List<Int>>) -> Text {
   characteristic_polynomial(Matrix.of_ints(rows)).value.map(n => n.text()).join(" ")
 }

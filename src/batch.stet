@@ -43,6 +43,15 @@ pub spec fn are_right(sources: [Source], numbers: [Int]) -> Bool {
   every source in sources { source.outcome.is_right_in(source.lane, numbers) }
 }
 
+// Whether the first number is zero modulo each prime. The last batch's spare lanes mean nothing.
+pub fn Finished.is_zero(self, primes: [Prime]) -> Bool {
+  for at, prime in primes {
+    if Int(@remainders[at / width][0][at % width]) % prime != 0 { return false }
+  }
+
+  true
+}
+
 pub fn finish_on_all_cores<E>(
   primes: [Prime],
   eliminate: pure fn(Moduli) -> Outcome fails E,

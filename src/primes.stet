@@ -3,6 +3,7 @@
 part proofs/primes
 
 import ./estimate { Bracket, Estimate }
+import ./lanes { width }
 import ./modular { is_prime }
 import ./natural { Natural }
 
@@ -65,6 +66,12 @@ pub spec fn goes_down(primes: [Prime]) -> Bool {
 pub spec fn is_just_enough(primes: [Prime], bound: Int) -> Bool {
   product_of(primes) > 2 * bound
     and (primes.size == 0 or product_of(primes[..primes.size - 1]) <= 2 * bound)
+}
+
+// If so, the bound needs at least a whole batch of primes, and otherwise it needs at most that.
+// Each prime is at least half of the limit, so this holds whichever they are.
+pub fn fills_a_batch(bound: Estimate) -> Bool {
+  not bound.is_less_than(Estimate.power_of_two((prime_bits - 1) * width - 1))
 }
 
 // Returns the fewest primes whose product exceeds twice the bound. A number within the bound is

@@ -42,6 +42,12 @@ test "a bound just over half of a product takes another prime" {
   expect enough_for(Estimate.exactly(0)).primes.is_empty()
 }
 
+test "a bound that fills a batch needs at least eight primes, and any other at most eight" {
+  bound = Estimate.power_of_two(each(0..300))
+  needed = enough_for(bound).primes.size
+  expect if fills_a_batch(bound) { needed >= 8 } else { needed <= 8 }
+}
+
 test "the primes go on into the next window, and it's a failure if there's none" {
   bound = Estimate.power_of_two(prime_bits * (first_window.primes.size + 2))
   expect enough_for(bound).primes == first_window.primes + sieve_window(1).primes[..3]
