@@ -1,0 +1,94 @@
+// Checks `is_singular` in the built package, at sizes that are too slow for a test.
+
+import primelanes { Answer, Integer, Matrix }
+import random
+
+const first_primes = [
+  268_435_399, 268_435_367, 268_435_361, 268_435_337, 268_435_331, 268_435_313, 268_435_291,
+  268_435_273,
+]
+
+fn parsed(text: Str) -> Integer { Integer.parse(text) else panic("these are all digits") }
+
+fn check_quick_no(name: Str, matrix: Matrix) {
+  answer = primelanes.is_singular(matrix)
+  if answer.value or answer.primes_needed != 8 { panic("{name} gave {answer}") }
+}
+
+// The first eight primes all give zero for these, so they need just what the determinant does.
+fn check_to_the_bound(name: Str, matrix: Matrix, is_singular: Bool) {
+  Answer { value, primes_needed, primes_set_aside } = primelanes.determinant(matrix)
+  if (value == Integer.of(0)) != is_singular { panic("the determinant of {name} is wrong") }
+
+  answer = primelanes.is_singular(matrix)
+  if answer != Answer { value: is_singular, primes_needed, primes_set_aside } {
+    panic("{name} gave {answer}")
+  }
+}
+
+fn check_many_rows() {
+  matrix = Matrix.of_ints(List.filled_by(1000, i => List.filled_by(1000, j => min(i, j) + 1)))
+  check_quick_no("min(i, j)", matrix)
+
+  whole = primelanes.determinant(matrix)
+  if whole.value != Integer.of(1) or whole.primes_needed != 472 {
+    panic("the determinant of min(i, j) gave {whole}")
+  }
+}
+
+fn check_long_entries() {
+  long = parsed("1" + "0".repeat(3000))
+  matrix = Matrix.of(List.filled_by(100, i => {
+    List.filled_by(100, j => if i == j { long } else { Integer.of(1) })
+  }))
+
+  check_quick_no("a diagonal of 10^3000", matrix)
+  needed = primelanes.determinant(matrix).primes_needed
+  if needed != 35_595 {
+    panic("the determinant of a diagonal of 10^3000 took {needed} primes")
+  }
+}
+
+// These sizes reach each of the determinant's eliminations. A diagonal that outweighs the rest of
+// its row makes sure that a matrix isn't singular.
+fn check_each_elimination() {
+  var rng = random.new(1)
+  for size in [12, 24, 25, 33, 64, 301] {
+    var rows = List.filled_by(size, i => List.filled_by(size, j => {
+      if i == j { 1_000_000 } else { rng.below(1999) - 999 }
+    }))
+
+    check_quick_no("{size} rows", Matrix.of_ints(rows))
+
+    var scaled = copy rows
+    for at, prime in first_primes { scaled[at + 2] = rows[at + 2].map(n => n * prime) }
+    check_to_the_bound("{size} rows with the primes as factors", Matrix.of_ints(scaled), false)
+
+    rows[size / 2] = List.filled_by(size, j => 3 * rows[0][j] - rows[size - 1][j])
+    check_to_the_bound("{size} dependent rows", Matrix.of_ints(rows), true)
+  }
+}
+
+// Its leading tiles are all zeros, so they have no pivots, though it isn't singular.
+fn check_handover() {
+  rows = List.filled_by(100, i => List.filled_by(100, j => 999 * Int(i + j == 99)))
+  check_quick_no("a reversed diagonal", Matrix.of_ints(rows))
+}
+
+// The determinants of these matrices are refused, since their bounds have 60 million digits.
+fn check_out_of_primes() {
+  (long, zero) = (parsed("7".repeat(30_000_000)), Integer.of(0))
+  check_quick_no("a diagonal of 30 million digits", Matrix.of([[long, zero], [zero, long]]))
+
+  singular = Matrix.of([[long, long], [long, long]])
+  answer = primelanes.is_singular(singular) catch primelanes.OutOfPrimes(_) { return }
+  panic("eight zeros were taken for {answer}")
+}
+
+fn main() {
+  check_many_rows()
+  check_long_entries()
+  check_each_elimination()
+  check_handover()
+  check_out_of_primes()
+}
