@@ -57,4 +57,9 @@ fn main() {
     )
     report("inverse", size, digits, matrix => primelanes.inverse(matrix).primes_needed)
   }
+
+  for (size, digits) in [(10, 3), (50, 3), (500, 3), (2000, 3), (50, 300), (150, 3000)] {
+    report("determinant", size, digits, matrix => primelanes.determinant(matrix).primes_needed)
+    report("is singular", size, digits, matrix => primelanes.is_singular(matrix).primes_needed)
+  }
 }
