@@ -6,6 +6,7 @@
 
 part numerators
 
+import parallel
 import ./lanes { Lanes, Moduli, Strip, Sums, has_at_most, products_per_fold, tile, width }
 import ./packed { Packed }
 import ./pivots { Outcome, Pivots }
@@ -16,15 +17,22 @@ import ./reducer { Reducer }
 const panels_per_block = 4
 const block = panels_per_block * tile
 
+// Panels don't depend on each other for the earlier steps. So cores can share a wide block, each
+// taking an ordinary block's worth at a time.
+const wide_block = 4 * block
+
 // Four columns, with a strip for each row.
 type Panel = List<Strip>
+
+type BlockSize = Int where it == block or it == wide_block
 
 type Elimination {
   // For each row of the matrix, the position that swaps have brought it to, and the reverse.
   positions: List<Size>,
   order: List<Size>,
-  // The block of columns that's being eliminated.
+  // The block of columns that's being eliminated, and how many a whole block has.
   panels: List<Panel>,
+  block_size: BlockSize,
   // `multipliers[row / tile][step][row % tile]` times the step's pivot row is added to the row.
   multipliers: List<List<Strip>>,
   pivots: Pivots,
@@ -49,9 +57,22 @@ spec fn Elimination.is_tight(self, moduli: Moduli) -> Bool {
 pub fn eliminate(matrix: Packed, moduli: Moduli) -> Outcome {
   claim result.moduli == moduli
 
+  eliminate_in_blocks(matrix, moduli, block)
+}
+
+// The same steps, for when there are no other batches to keep the cores busy.
+pub fn eliminate_on_all_cores(matrix: Packed, moduli: Moduli) -> Outcome {
+  claim result.moduli == moduli
+
+  eliminate_in_blocks(matrix, moduli, wide_block)
+}
+
+fn eliminate_in_blocks(matrix: Packed, moduli: Moduli, block_size: BlockSize) -> Outcome {
+  claim result.moduli == moduli
+
   reducer = Reducer.for_matrix(matrix, moduli)
   size = matrix.size.round_up(tile)
-  var state = Elimination.new(size, moduli)
+  var state = Elimination.new(size, moduli, block_size)
   for step in 0..size {
     state.prepare(matrix, reducer, step)
     if state.take_step(moduli, step) is none {
@@ -62,13 +83,14 @@ pub fn eliminate(matrix: Packed, moduli: Moduli) -> Outcome {
   Outcome.new(moduli, state.pivots, [moduli.decode(state.product)])
 }
 
-fn Elimination.new(size: Size, moduli: Moduli) -> Elimination {
+fn Elimination.new(size: Size, moduli: Moduli, block_size: BlockSize) -> Elimination {
   claim result.is_tight(moduli)
 
   Elimination {
     positions: List.filled_by(size, row => row),
     order: List.filled_by(size, row => row),
     panels: [],
+    block_size,
     multipliers: List.filled_by(size / tile, t => List.filled((t + 1) * tile, [lanes.zero; tile])),
     pivots: Pivots.new(),
     product: moduli.one,
@@ -80,10 +102,14 @@ fn Elimination.prepare(edit self, matrix: Packed, reducer: Reducer, step: Size) 
   proved require @is_tight(reducer.moduli)
   claim @is_tight(reducer.moduli)
 
-  (start, at) = (step / block * block, step % block / tile)
+  (start, at) = (step / @block_size * @block_size, step % @block_size / tile)
   if step == start {
     @load_block(matrix, reducer, start)
-    apply_steps(reducer.moduli, edit @panels, @multipliers, 0, start)
+    if @block_size == block {
+      apply_steps(reducer.moduli, edit @panels, @multipliers, 0, start)
+    } else {
+      apply_on_all_cores(reducer.moduli, edit @panels, @multipliers, start)
+    }
   }
 
   if step % tile == 0 {
@@ -95,7 +121,7 @@ simd fn Elimination.load_block(edit self, matrix: Packed, reducer: Reducer, star
   proved require @is_tight(reducer.moduli)
   claim @is_tight(reducer.moduli)
 
-  count = min(panels_per_block, (matrix.column_count - start).ceil_div(tile))
+  count = min(@block_size / tile, (matrix.column_count - start).ceil_div(tile))
   @panels.truncate(count)
   while @panels.size < count { @panels.push(List.filled(@order.size, [lanes.zero; tile])) }
 
@@ -142,6 +168,21 @@ simd fn apply_steps(
   }
 }
 
+// Applies the first `count` steps.
+fn apply_on_all_cores(
+  moduli: Moduli,
+  edit panels: [Panel],
+  multipliers: [List<Strip>],
+  count: Size,
+) {
+  proved require all_are_tight(moduli, panels), all_are_tight(moduli, multipliers)
+  claim all_are_tight(moduli, panels)
+
+  parallel.each_index(panels.size.ceil_div(panels_per_block), at => {
+    apply_steps(moduli, edit panels.chunk_up_to(at, panels_per_block), multipliers, 0, count)
+  })
+}
+
 // Clears the column below its pivot, and returns -1 over that. Returns none if it has no pivot, so
 // that the determinant is zero in every live lane.
 simd fn Elimination.take_step(edit self, moduli: Moduli, step: Size) -> Lanes? {
@@ -149,7 +190,7 @@ simd fn Elimination.take_step(edit self, moduli: Moduli, step: Size) -> Lanes? {
   claim @is_tight(moduli)
   claim if result is some(scale) { moduli.is_tight(scale) }
 
-  (at, j) = (step % block / tile, step % tile)
+  (at, j) = (step % @block_size / tile, step % tile)
   chosen = try @pivots.choose(step, @order.size, row => lanes.nonzero_lanes(@panels[at][row][j]))
   if chosen != step {
     @swap_rows(step, chosen)

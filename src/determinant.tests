@@ -29,6 +29,21 @@ test "steps and swaps carry over from one block to the next" {
   expect checked_lanes_set_aside(rows) == 0
 }
 
+test "sharing the steps among the cores changes neither the remainders nor the lanes set aside" {
+  set_time_limit(120s)
+
+  // The last of these has a second wide block, with one whole share and part of another.
+  size = each(0, 5, wide_block, wide_block + block + 5)
+  var rows = samples.draw(size, each(samples.Entries.sparse, :bytes), each(:general, :singular), 1)
+  if size > 0 {
+    rows[size - 2] = rows[size - 2].map(n => n.mul_int(first_primes[3]))
+  }
+
+  (matrix, moduli) = (Packed.of(plain.to_matrix(rows)), samples.first_moduli())
+  (wide, alone) = (eliminate_on_all_cores(matrix, moduli), eliminate(matrix, moduli))
+  expect wide.remainders == alone.remainders and wide.set_aside == alone.set_aside
+}
+
 // The same for the numerators of a system.
 fn lanes_set_aside_in_solving(rows: Rows, side: Rows) -> lanes.LaneSet {
   (matrix, columns) = (Packed.of(plain.to_matrix(rows)), Packed.of_side(plain.to_side(side)))
