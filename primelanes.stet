@@ -93,7 +93,7 @@ pub fn is_singular(matrix: Matrix) -> Answer<Bool> fails OutOfPrimes {
   bound = bounds.of_determinant(matrix)
   if primes.fills_a_batch(bound) {
     first = primes.first(width)
-    tried = methods.determinant(matrix, first)
+    tried = methods.determinant_for_few(matrix, first)
     if not tried.is_zero(first) {
       return Answer { value: false, primes_needed: width, primes_set_aside: tried.set_aside }
     }

@@ -49,11 +49,11 @@ fn check_long_entries() {
   }
 }
 
-// These sizes reach each of the determinant's eliminations. A diagonal that outweighs the rest of
+// These sizes reach each elimination for a dense matrix. A diagonal that outweighs the rest of
 // its row makes sure that a matrix isn't singular.
 fn check_each_elimination() {
   var rng = random.new(1)
-  for size in [12, 24, 25, 33, 64, 301] {
+  for size in [12, 24, 25, 33, 64, 255, 256, 301, 530] {
     var rows = List.filled_by(size, i => List.filled_by(size, j => {
       if i == j { 1_000_000 } else { rng.below(1999) - 999 }
     }))
@@ -69,10 +69,43 @@ fn check_each_elimination() {
   }
 }
 
-// Its leading tiles are all zeros, so they have no pivots, though it isn't singular.
-fn check_handover() {
-  rows = List.filled_by(100, i => List.filled_by(100, j => 999 * Int(i + j == 99)))
-  check_quick_no("a reversed diagonal", Matrix.of_ints(rows))
+// Only one prime doesn't divide the determinant, and its lane is set aside by the first pivot. The
+// rows are shuffled below that, so the tiles have no pivots, and the cores' shares have to swap.
+fn check_lone_lane() {
+  var rng = random.new(2)
+  for size in [100, 301] {
+    for lone in 0..first_primes.size {
+      var rows = List.filled_by(size, i => List.filled_by(size, j => {
+        if i == j { 999 } else if i < j and i >= 2 { rng.below(1999) - 999 } else { 0 }
+      }))
+
+      (rows[0][0], rows[0][1], rows[1][0], rows[1][1]) = (first_primes[lone], 1, 1, 0)
+      for at, prime in first_primes {
+        if at != lone { rows[size - 1 - at][size - 1 - at] = prime }
+      }
+
+      rng.shuffle(edit rows[2..])
+      check_quick_no("{size} rows that only lane {lone} can tell", Matrix.of_ints(rows))
+    }
+  }
+}
+
+// These are sparse enough for one batch to work on their moments.
+fn check_sparse() {
+  var rng = random.new(3)
+  size = 600
+  var rows = List.filled(size, List.filled(size, 0))
+  for i, edit row in rows {
+    for column in [(i + 1) % size, rng.below(size), rng.below(size)] { row[column] = -1 }
+    row[i] = 4 + rng.below(3)
+  }
+
+  check_quick_no("a sparse matrix", Matrix.of_ints(rows))
+  rows[7] = rows[size - 1]
+  check_to_the_bound("a sparse matrix with equal rows", Matrix.of_ints(rows), true)
+
+  doubled = List.filled_by(size, i => List.filled_by(size, j => 2 * Int(i == j)))
+  check_quick_no("twice the identity, whose moments can't be eliminated", Matrix.of_ints(doubled))
 }
 
 // The determinants of these matrices are refused, since their bounds have 60 million digits.
@@ -89,6 +122,7 @@ fn main() {
   check_many_rows()
   check_long_entries()
   check_each_elimination()
-  check_handover()
+  check_lone_lane()
+  check_sparse()
   check_out_of_primes()
 }

@@ -30,8 +30,6 @@ test "steps and swaps carry over from one block to the next" {
 }
 
 test "sharing the steps among the cores changes neither the remainders nor the lanes set aside" {
-  set_time_limit(120s)
-
   // The last of these has a second wide block, with one whole share and part of another.
   size = each(0, 5, wide_block, wide_block + block + 5)
   var rows = samples.draw(size, each(samples.Entries.sparse, :bytes), each(:general, :singular), 1)

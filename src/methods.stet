@@ -23,6 +23,9 @@ import ./tiled
 // With fewer rows, setting up the tiles takes longer than they save.
 const least_tiled_rows = 32
 
+// With fewer rows, one core in tiles is quicker than several that share Gauss's elimination.
+const least_shared_rows = 256
+
 pub fn determinant(matrix: Matrix, primes: [Prime]) -> Finished {
   proved require are_prime(primes)
   claim result.covers(primes)
@@ -35,6 +38,23 @@ pub fn determinant(matrix: Matrix, primes: [Prime]) -> Finished {
   by_moments = from_moments(matrix, primes, :determinant, lanczos.determinant, gaussian.eliminate)
   if by_moments is some(finished) { return finished }
   from_entries(matrix, primes, tiled.determinant, gaussian.eliminate)
+}
+
+// The same for so few primes that the cores have to share each batch, or be idle.
+pub fn determinant_for_few(matrix: Matrix, primes: [Prime]) -> Finished {
+  proved require are_prime(primes)
+  claim result.covers(primes)
+  claim if small.suits(matrix) {
+    batch.are_right(result.sources, [meaning.determinant(matrix)])
+  }
+
+  if matrix.size() < least_shared_rows { return determinant(matrix, primes) }
+
+  by_moments = from_moments(matrix, primes, :determinant, lanczos.determinant, gaussian.eliminate)
+  if by_moments is some(finished) { return finished }
+
+  entries = Packed.of(matrix)
+  batch.finish_in_turn(primes, moduli => gaussian.eliminate_on_all_cores(entries, moduli))
 }
 
 pub fn characteristic_polynomial(matrix: Matrix, primes: [Prime]) -> Finished {
