@@ -90,10 +90,54 @@ pub fn determinant(matrix: Matrix) -> Answer<Integer> fails OutOfPrimes {
 // Returns whether the determinant is 0, without rebuilding it. A no nearly always takes at most
 // eight primes. A yes takes all of the determinant's.
 pub fn is_singular(matrix: Matrix) -> Answer<Bool> fails OutOfPrimes {
+  spec exact = meaning.determinant(matrix)
+  spec limit = bounds.of_determinant(matrix).value()
+
+  // Either one batch says no, or every prime up to the bound is finished. Each is counted, and if
+  // those lanes are right, so is the answer.
+  claim if succeeds {
+    (not result.value and any methods.determinant_for_few(given, used) returned finished {
+      given == matrix and used.size == 8 and rests_on(result, exact, used, finished)
+    })
+      or any methods.determinant(given, used) returned finished {
+        given == matrix
+          and is_just_enough(used, limit)
+          and product_of(used) > 2 * exact.abs()
+          and rests_on(result, exact, used, finished)
+      }
+  }
+
+  claim if succeeds and is_small(matrix) { result.value == (exact == 0) }
+
+  // It goes past eight primes only if the first eight all gave zero.
+  claim if succeeds and result.primes_needed > 8 {
+    any methods.determinant_for_few(given, used) returned finished {
+      given == matrix and used.size == 8 and finished.is_zero(used)
+    }
+  }
+
+  // It asks for the same primes as the determinant does, or else takes no more than any choice
+  // could.
+  claim fails == (primes.enough_for(_) failed OutOfPrimes)
+  claim before primes.enough_for(asked) { asked == bounds.of_determinant(matrix) }
+  claim if succeeds {
+    any primes.enough_for(_) returned chosen { result.primes_needed == chosen.primes.size }
+      or every others: List<Prime> {
+        if product_of(others) > 2 * limit { result.primes_needed <= others.size }
+      }
+  }
+
   bound = bounds.of_determinant(matrix)
   if primes.fills_a_batch(bound) {
+    prove every others: List<Prime> {
+      if product_of(others) > 2 * limit { others.size >= width }
+    } by {
+      if others.size < width { chinese.product_is_small(others, width - 1) }
+    }
+
     first = primes.first(width)
     tried = methods.determinant_for_few(matrix, first)
+    proof batch.zero_means_divisible(tried, first, matrix)
     if not tried.is_zero(first) {
       return Answer { value: false, primes_needed: width, primes_set_aside: tried.set_aside }
     }
@@ -101,7 +145,13 @@ pub fn is_singular(matrix: Matrix) -> Answer<Bool> fails OutOfPrimes {
 
   // Zeros settle nothing short of the bound, since the determinant may be a multiple of the primes.
   all = primes.enough_for(bound).primes
+  proof primes.product_is_large(all[..max(all.size - 1, 0)], width)
   finished = methods.determinant(matrix, all)
+  prove if are_right(finished.sources, [exact]) { finished.is_zero(all) == (exact == 0) } by {
+    batch.zero_means_divisible(finished, all, matrix)
+    if finished.is_zero(all) { chinese.remainders_decide(all, 0, exact) }
+  }
+
   Answer {
     value: finished.is_zero(all),
     primes_needed: all.size,
@@ -311,6 +361,11 @@ spec fn reports(needed: Int, set_aside: Int, used: [Prime], finished: Finished) 
     and needed == used.size
     and set_aside == finished.set_aside
     and set_aside <= needed
+}
+
+spec fn rests_on(answer: Answer<Bool>, exact: Int, used: [Prime], finished: Finished) -> Bool {
+  reports(answer.primes_needed, answer.primes_set_aside, used, finished)
+    and (not are_right(finished.sources, [exact]) or answer.value == (exact == 0))
 }
 
 spec fn are_exactly(found: [Integer], wanted: [Int]) -> Bool {

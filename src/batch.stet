@@ -2,7 +2,9 @@
 
 import parallel
 import ./lanes { Lane, Lanes, Moduli, has_lane, width }
+import ./matrix { Matrix }
 import ./meaning
+import ./modular { congruent }
 import ./pivots { Outcome }
 import ./primes { Prime, are_prime }
 import ./small
@@ -45,11 +47,19 @@ pub spec fn are_right(sources: [Source], numbers: [Int]) -> Bool {
 
 // Whether the first number is zero modulo each prime. The last batch's spare lanes mean nothing.
 pub fn Finished.is_zero(self, primes: [Prime]) -> Bool {
-  for at, prime in primes {
-    if Int(@remainders[at / width][0][at % width]) % prime != 0 { return false }
+  every at in 0..primes.size {
+    Int(@remainders[at / width][0][at % width]) % primes[at] == 0
   }
+}
 
-  true
+pub proof fn zero_means_divisible(finished: Finished, primes: [Prime], matrix: Matrix) {
+  spec n = meaning.determinant(matrix)
+
+  require finished.covers(primes)
+
+  claim if are_right(finished.sources, [n]) {
+    finished.is_zero(primes) == every prime in primes { congruent(0, n, prime) }
+  }
 }
 
 pub fn finish_on_all_cores<E>(

@@ -28,3 +28,10 @@ pub proof fn product_of_parts(primes: [Prime], at: Int) {
 
   if at < primes.size { product_of_parts(primes[..primes.size - 1], at) }
 }
+
+pub proof fn product_is_large(primes: [Prime], least: Size) {
+  decreases least
+  claim if primes.size >= least { product_of(primes) >= 1 << ((prime_bits - 1) * least) }
+
+  if primes.size > 0 and least > 0 { product_is_large(primes[..primes.size - 1], least - 1) }
+}
