@@ -34,3 +34,44 @@ All of it went through a separate program that added the package. Determinants a
 - Cancelling Fibonacci numbers, and limbs of all zeros or all nines. A right-hand side with a million columns, and one with a single entry of 50,000 digits.
 - Hilbert's, Vandermonde's, Pascal's and Hadamard's matrices, a tree's, one long column, and one entry of 100,000 digits.
 - Empty and misshapen input, odd text for `Integer.parse`, the ends of Int, and twelve tasks calling on one matrix.
+
+## 2027-01-09, a second review, at 4b4dbcd
+No wrong answer, wrong refusal or panic was found. There are two more bugs of speed, and the one above is still open. Times are for the optimized build, on four cores of an EPYC with AVX-512.
+
+### Bug: a tridiagonal matrix takes minutes at some sizes, and under a second at the next
+**Input:** the matrix of a rod with fixed ends, of n rows. It has 2 on the diagonal and −1 beside it, except that its first and last rows and columns are the identity's.
+
+**Right:** about 0.2 s for the polynomial of 2,001 rows, as for 2,000 and 2,002. Swapping rows 0 and 1, and columns 0 and 1, can't change the polynomial, and then it does take 0.2 s. README.md only warns of *many* independent vectors for one eigenvalue. This has two, and so has the swapped one.
+
+**Seen:** the right answers, but at some sizes the polynomial took over 400 times as long, with 13 times the memory.
+
+| Rows | Determinant | Polynomial | Memory |
+|-:|-:|-:|-:|
+| 2,000 | 0.12 s | 0.17 s | 86 MB |
+| **2,001** | 5.7 s | 78 s | 1.1 GB |
+| 2,001, swapped | 0.12 s | 0.2 s | 87 MB |
+| 2,002 | 0.12 s | 0.18 s | 86 MB |
+| 3,000 | 0.34 s | 0.51 s | 175 MB |
+| **3,001** | 32 s | 387 s | 2.5 GB |
+
+1,001, 1,025 and 2,009 rows were slow too. So was a dense matrix, of 1,500 rows with random entries from −999 to 999. With zeros in columns 0 and 17, its polynomial took 1.9 s. With zeros in columns 0 and 16 it took 79 s, though that one's transpose took 1.9 s.
+
+### Bug: an inverse takes minutes if the entries share a factor
+**Input:** `inverse` of 100 A, where A has 800 rows of random entries from −999 to 999. Whole prices that are given in cents would look like that.
+
+**Right:** about 20 s at most. It's just A's inverse over 100, which takes 9 s, and it needs 590 primes against 400. Its denominator has 3,199 digits against 3,197. README.md only warns of slow cancelling for very long answers.
+
+**Seen:** it took 209 s. With 500 rows, A took 2 to 4 s, 2 A took 12 s, 100 A took 33 to 38 s, and 1,000 A took 50 s. The answers were right.
+
+### For the owner to decide
+README.md names each of these, so they aren't counted as bugs.
+- **One more repeated row can make `is_singular` 18 times slower.** Among 2,000 random rows of three digits, it takes 5 s with 1, 8 or 16 rows repeated, and 94 s with 17. README.md names matrices of low rank, but gives their cost only for the polynomial, and this one has rank 1,983.
+- **Time grows faster than the square of a very long answer's length.** A 1 × 1 determinant takes 2 s for a million digits, 9 s for two million, and about 80 s for four million. So the 58 million that are allowed would take over four hours, which wasn't tried. 58.4 million are refused with `OutOfPrimes`.
+
+### What was tried
+A separate program added the package. Determinants and polynomials were checked modulo a prime that the package never uses, and solutions and inverses were multiplied back modulo it.
+- Other builds, on about 370 generated matrices, nearly all of under 140 rows and the largest of 418. Each went through the optimized build and some of these: `--dev`, `--debug`, `--min`, `--no-avx512`, a single core, JavaScript and Wasm. All gave right answers and the same counts of primes. Node itself crashed on 11 of the Wasm runs, and those passed with its `--no-turbo-fast-api-calls`. A build for ARM couldn't be made here.
+- Those matrices were dense, sparse, banded, skew-symmetric or triangular, or had a corner of zeros, columns of the identity, or rows that are equal modulo one of the first primes.
+- Larger matrices than before: a dense one of 4,099 rows, and sparse ones of 4,100 and 8,193.
+- A long row together with a long column, inverses of matrices of 0 and 1 and of ±1, and solving or inverting the matrices of TICKET.md's cases 5 and 6.
+- Stopping an inverse partway, 20 times, by a limit on its time or its memory. The next call was right each time. 15,000 calls in one process stayed within 17 MB.
