@@ -1,0 +1,53 @@
+// Checks particular matrices that have to be about as quick as their twins, and their answers. The
+// argument is the number of rows for the dense ones that are timed.
+
+import primelanes { Integer, Matrix, characteristic_polynomial, determinant }
+import ./twins { check_as_quick, full, rod }
+
+fn check_equal(name: Str, found: Integer, expected: Int) {
+  if found != Integer.of(expected) { panic("{name} is {found}") }
+}
+
+fn check_long(name: Str, found: Integer, sign: Int, digits: Size, ending: Str) {
+  text = found.text()
+  if found.is_negative != (sign < 0)
+      or text.trim_prefix("-").size != digits
+      or not text.ends_with(ending) {
+    panic("{name} is {found}")
+  }
+}
+
+fn with_zero_columns(size: Size, columns: [Size]) -> Matrix {
+  var rows = full(size)
+  for edit row in rows {
+    for column in columns { row[column] = 0 }
+  }
+
+  Matrix.of_ints(rows)
+}
+
+fn check_order(size: Size) {
+  odd_rod = Matrix.of_ints(rod(2001))
+  check_as_quick("a rod", [:determinant, :polynomial], odd_rod, Matrix.of_ints(rod(2000)))
+  check_as_quick(
+    "zeros in columns 0 and 16",
+    [:polynomial],
+    with_zero_columns(size, [0, 16]),
+    with_zero_columns(size, [0, 17]),
+  )
+
+  of_rod = characteristic_polynomial(odd_rod).value
+  check_equal("the rod's determinant", determinant(odd_rod).value, 2000)
+  check_equal("the rod's constant", of_rod[0], -2000)
+  check_equal("the rod's coefficient of x^2000", of_rod[2000], -4000)
+
+  with_zeros = characteristic_polynomial(with_zero_columns(1000, [0, 16])).value
+  for n in with_zeros[..2] { check_equal("a low coefficient, with zero columns,", n, 0) }
+  check_long("the coefficient of x^2, with zero columns,", with_zeros[2], 1, 4035, "155052190")
+}
+
+fn main() {
+  [argument] = Env.args() else panic("give the number of rows")
+  size = Size.of(argument.to_int() else -1) else panic("give the number of rows")
+  check_order(size)
+}

@@ -1,0 +1,49 @@
+// Times a matrix against a *twin*, which is just as large and has nothing special about it.
+
+import primelanes { Matrix }
+
+pub type Rows = List<List<Int>>
+pub type Call = determinant | polynomial | is_singular | inverse
+
+fn time_of(call: Call, matrix: Matrix) -> Duration {
+  start = Clock.monotonic()
+  match call {
+    :determinant => _ = primelanes.determinant(matrix)
+    :polynomial => _ = primelanes.characteristic_polynomial(matrix)
+    :is_singular => _ = primelanes.is_singular(matrix)
+    :inverse => _ = primelanes.inverse(matrix)
+  }
+
+  Clock.monotonic() - start
+}
+
+// Other programs share the cores, and can slow either one down. So it has several tries.
+const tries = 5
+
+pub fn check_as_quick(name: Str, calls: [Call], matrix: Matrix, twin: Matrix) {
+  for call in calls {
+    for attempt in 1..=tries {
+      (of_twin, taken) = (time_of(call, twin), time_of(call, matrix))
+      Console.print("{name}, {call.name}: {taken.ms()} ms, and {of_twin.ms()} ms for its twin")
+      if taken <= of_twin * 4 { break }
+      if attempt == tries { panic("{name} takes over four times as long as its twin") }
+    }
+  }
+}
+
+// R(n), whose entries are from -999 to 999.
+pub fn full(size: Size) -> Rows {
+  var x = 1
+  List.filled_by(size, _ => List.filled_by(size, _ => {
+    x = 48_271 * x % ((1 << 31) - 1)
+    x % 1999 - 999
+  }))
+}
+
+// The second differences along a rod whose ends are fixed.
+pub fn rod(size: Size) -> Rows {
+  List.filled_by(size, i => List.filled_by(size, j => {
+    if min(i, j) == 0 or max(i, j) == size - 1 { return Int(i == j) }
+    if i == j { 2 } else { -Int((i - j).abs() == 1) }
+  }))
+}
