@@ -1,8 +1,9 @@
 // A matrix as the block method sees it, with some rows added.
 //
 // It's padded to a whole number of blocks, with a diagonal block whose polynomial is x^k + 1. After
-// that comes a block of *probes*. Each adds up some of a vector's entries, with weights that look
-// random, so multiplying by the extended matrix also takes the vector's measure.
+// that comes a block of *probes*. Each adds up all of a vector's entries, with weights that look
+// random, so multiplying by the extended matrix also takes the vector's measure. If a probe left
+// some out, whether it could tell two vectors apart would depend on the order of their entries.
 
 import ./matrix { Matrix }
 import ./natural { base }
@@ -34,11 +35,13 @@ pub inline fn each_entry(matrix: Matrix, shape: Shape, row: Size, visit: fn(Size
   } else if row < shape.padded() {
     if row == shape.size { visit(shape.padded() - 1, -1) } else { visit(row - 1, 1) }
   } else {
-    for column in row - shape.padded()..shape.padded() by shape.block {
-      bits = scrambled(column)
-      visit(column, (1 + bits / 2 % largest_weight) * (1 - 2 * (bits % 2)))
-    }
+    for column in 0..shape.padded() { visit(column, weight(shape, row - shape.padded(), column)) }
   }
+}
+
+pub fn weight(shape: Shape, probe: Size, column: Size) -> Int {
+  bits = scrambled(column * shape.block + probe) >> 8
+  (1 + bits / 2 % largest_weight) * (1 - 2 * (bits % 2))
 }
 
 // An entry of one of the block of vectors that are multiplied.
@@ -91,5 +94,5 @@ pub fn Profile.of(matrix: Matrix) -> Profile? {
 
 // The norm with the rows that are added.
 pub fn Profile.extended_norm(self, shape: Shape) -> i128 {
-  max(@norm, shape.blocks() * largest_weight)
+  max(@norm, shape.padded() * largest_weight)
 }

@@ -5,7 +5,7 @@
 
 import parallel
 import ./extended { Profile, Shape }
-import ./lanes { Floats, rounder, width }
+import ./lanes { Floats, rounder, tile, width }
 import ./matrix { Matrix }
 import ./moments { Moments, Sequence }
 
@@ -34,8 +34,12 @@ const together = 2
 // Eight digits of each entry of those vectors.
 type Layer = List<[Floats; together]>
 
+// The weights of four probes, for each column. Their rows are full, so they're taken together.
+type Probes = List<[F64; tile]>
+
 pub fn moments(matrix: Matrix, shape: Shape, bits: DigitBits) -> Moments {
-  var rows = parallel.filled_by(shape.padded() + shape.block, index => {
+  probes = List.filled_by(shape.block / tile, at => probes_from(shape, at * tile))
+  var rows = parallel.filled_by(shape.padded(), index => {
     var entries = List<Entry>()
     extended.each_entry(matrix, shape, index, (column, value) => {
       entries.push(Entry { column: u32(column), value: F64(value) })
@@ -48,7 +52,7 @@ pub fn moments(matrix: Matrix, shape: Shape, bits: DigitBits) -> Moments {
   rows.sort_by_int(row => row.entries.size)
   var of_vectors = List<Sequence>()
   for pair in take parallel.filled_by(shape.block / together, at => {
-    sequences(rows, shape, bits, at * together)
+    sequences(rows, probes, shape, bits, at * together)
   }) {
     of_vectors.append(pair)
   }
@@ -56,8 +60,23 @@ pub fn moments(matrix: Matrix, shape: Shape, bits: DigitBits) -> Moments {
   Moments { shape, of_vectors }
 }
 
-fn sequences(rows: [Row], shape: Shape, bits: DigitBits, first: Size) -> List<Sequence> {
-  zeros: Layer = List.filled(rows.size, [[0.0; width]; together])
+fn probes_from(shape: Shape, first: Size) -> Probes {
+  var probes: Probes = List.filled(shape.padded(), [0.0; tile])
+  for column, edit weights in probes {
+    for i in 0..tile { weights[i] = F64(extended.weight(shape, first + i, column)) }
+  }
+
+  probes
+}
+
+fn sequences(
+  rows: [Row],
+  probes: [Probes],
+  shape: Shape,
+  bits: DigitBits,
+  first: Size,
+) -> List<Sequence> {
+  zeros: Layer = List.filled(rows.size + shape.block, [[0.0; width]; together])
   var layers: List<Layer> = [zeros], product = copy zeros
   for row in 0..shape.padded() {
     for v in 0..together {
@@ -66,11 +85,12 @@ fn sequences(rows: [Row], shape: Shape, bits: DigitBits, first: Size) -> List<Se
   }
 
   var found = List.filled(together, Sequence.new())
-  var carries = List.filled(rows.size, [0.0; together])
+  var carries = List.filled(zeros.size, [0.0; together])
   for _ in 0..shape.steps() {
     carries.fill([0.0; together])
     for edit layer in layers {
       multiply_layer(rows, layer, bits, edit carries, edit product)
+      probe_layer(probes, layer, bits, edit carries[rows.size..], edit product[rows.size..])
       swap(edit layer, edit product)
     }
 
@@ -82,7 +102,7 @@ fn sequences(rows: [Row], shape: Shape, bits: DigitBits, first: Size) -> List<Se
     }
 
     for v, edit sequence in found {
-      for row in shape.padded()..rows.size {
+      for row in rows.size..zeros.size {
         sequence.push(layers.size * width, bits, at => {
           layers[at / width][row][v][at % width].to_int() else panic("a digit fits in 53 bits")
         })
@@ -114,6 +134,34 @@ simd fn multiply_layer(
 
     for v in 0..together {
       product[row.index][v] = carried(sums[v], radix, reciprocal, edit carries[row.index][v])
+    }
+  }
+}
+
+// The same for the probes' rows.
+simd fn probe_layer(
+  probes: [Probes],
+  layer: [[Floats; together]],
+  bits: DigitBits,
+  edit carries: [[F64; together]],
+  edit product: [[Floats; together]],
+) {
+  radix = F64(1 << bits)
+  for at, of_columns in probes {
+    var sums: [[Floats; together]; tile] = [[[0.0; width]; together]; tile]
+    for column, digits in layer[..of_columns.size] {
+      for i in 0..tile {
+        for v in 0..together {
+          lanes.add_multiple(edit sums[i][v], of_columns[column][i], digits[v])
+        }
+      }
+    }
+
+    for i in 0..tile {
+      row = at * tile + i
+      for v in 0..together {
+        product[row][v] = carried(sums[i][v], radix, 1.0 / radix, edit carries[row][v])
+      }
     }
   }
 }
