@@ -46,8 +46,42 @@ fn check_order(size: Size) {
   check_long("the coefficient of x^2, with zero columns,", with_zeros[2], 1, 4035, "155052190")
 }
 
+// Each entry is a row, a column and the text of a number.
+fn with_entries(size: Size, entries: [(Int, Int, Str)]) -> Matrix {
+  var rows = full(size).map(row => row.map(Integer.of))
+  for (row, column, text) in entries {
+    rows[row][column] = Integer.parse(text) else panic("these are all digits")
+  }
+
+  Matrix.of(rows)
+}
+
+fn check_long_entries(size: Size) {
+  for zeros in [18, 9, 30] {
+    check_as_quick(
+      "one entry of 10^{zeros}",
+      [:determinant, :polynomial],
+      with_entries(size, [(0, 0, "1" + "0".repeat(zeros))]),
+      Matrix.of_ints(full(size)),
+    )
+  }
+
+  corner = (0, 0, "1000000000000000000")
+  one = with_entries(1000, [corner])
+  of_one = characteristic_polynomial(one).value
+  for n in [determinant(one).value, of_one[0]] {
+    check_long("the determinant with one long entry", n, -1, 4058, "357107688")
+  }
+
+  check_equal("the coefficient of x^999", of_one[999], -1_000_000_000_000_006_260)
+
+  three = with_entries(1000, [corner, (500, 333, "-1" + "0".repeat(30)), (999, 1, "1000000000")])
+  check_long("the determinant with three", determinant(three).value, -1, 4089, "524555408")
+}
+
 fn main() {
   [argument] = Env.args() else panic("give the number of rows")
   size = Size.of(argument.to_int() else -1) else panic("give the number of rows")
   check_order(size)
+  check_long_entries(size)
 }
