@@ -80,8 +80,7 @@ fn check_long_entries(size: Size) {
 }
 
 fn main() {
-  [argument] = Env.args() else panic("give the number of rows")
-  size = Size.of(argument.to_int() else -1) else panic("give the number of rows")
+  size = twins.size_from_arguments()
   check_order(size)
   check_long_entries(size)
 }

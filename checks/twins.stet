@@ -31,6 +31,10 @@ pub fn check_as_quick(name: Str, calls: [Call], matrix: Matrix, twin: Matrix) {
   }
 }
 
+pub fn size_from_arguments() -> Size {
+  Env.args().first()?.to_int() else panic("give the number of rows")
+}
+
 // R(n), whose entries are from -999 to 999.
 pub fn full(size: Size) -> Rows {
   var x = 1

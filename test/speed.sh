@@ -5,3 +5,5 @@ set -e
 mkdir -p tmp
 stet build checks/speed.stet -o tmp/speed
 tmp/speed 700
+stet build checks/kinds.stet -o tmp/kinds
+tmp/kinds 600
