@@ -57,14 +57,12 @@ type Panel = List<Square>
 type BigVector = List<List<Vector>>
 
 pub fn moments(matrix: Matrix, shape: Shape, digits: Digits) -> Moments {
-  panels = parallel.filled_by((shape.padded() + shape.block).ceil_div(band), at => {
+  panels = parallel.filled_by((shape.padded() + shape.probes()).ceil_div(band), at => {
     panel_at(matrix, shape, digits, at * band)
   })
 
-  Moments {
-    shape,
-    of_vectors: parallel.filled_by(shape.block, v => sequence(panels, shape, digits, v)),
-  }
+  of_vectors = parallel.filled_by(shape.vectors(), v => sequence(panels, shape, digits, v))
+  Moments.of(matrix, shape, of_vectors)
 }
 
 fn panel_at(matrix: Matrix, shape: Shape, digits: Digits, top: Size) -> Panel {
@@ -73,7 +71,7 @@ fn panel_at(matrix: Matrix, shape: Shape, digits: Digits, top: Size) -> Panel {
   bands = shape.padded().ceil_div(band)
   half = 1 << (digits.bits - 1)
   var squares = List<Square>.filled(digits.pieces * bands, [[halves.zeros; 2]; vector_size])
-  for i in 0..min(band, shape.padded() + shape.block - top) {
+  for i in 0..min(band, shape.padded() + shape.probes() - top) {
     extended.each_entry(matrix, shape, top + i, (column, value) => {
       var rest = value
       for piece in 0..digits.pieces {
@@ -152,7 +150,7 @@ fn sequence(panels: [Panel], shape: Shape, digits: Digits, v: Size) -> Sequence 
     }
 
     swap(edit vector, edit product)
-    for row in shape.padded()..shape.padded() + shape.block {
+    for row in shape.padded()..shape.padded() + shape.probes() {
       of_band = vector[row / band][first..]
       found.push(size, digits.bits, place => half_at(of_band[place][row % vector_size], row))
     }

@@ -3,7 +3,7 @@ import ./moments as checks
 
 fn checked_digits(matrix: Matrix, block: extended.Block) -> Digits? {
   shape = Shape { size: matrix.size(), block }
-  digits = try digits_for(try Profile.of(matrix), shape)
+  digits = try digits_for(try extended.profiles(matrix, 0).first(), shape)
   checks.expect_plain_moments(moments(matrix, shape, digits), matrix)
   digits
 }
@@ -38,7 +38,7 @@ test "rows that are as large as their digits allow don't overflow" {
 }
 
 test "an entry that's too long has no profile" {
-  expect Profile.of(Matrix.of_ints([[each(1 << 62, Int.min_value())]])) is none
+  expect extended.profiles(Matrix.of_ints([[each(1 << 62, Int.min_value())]]), 0).is_empty()
 }
 
 test "a row that's too large for its digits is noticed" {

@@ -5,10 +5,10 @@
 // and its columns give that by a recurrence. In this order all of the work is long sums of
 // products.
 
-import ./lanes { Lanes, Moduli, Sums, has_at_most, products_per_fold, tile, width }
+import ./lanes { Lanes, Moduli, Sums, has_at_most, products_per_fold, width }
 import ./packed { Packed }
 import ./pivots { Outcome, Pivots }
-import ./reducer { Reducer }
+import ./reducer
 
 type Elimination {
   // Step k is the last to need column k of A, and leaves column k + 1 of L below the diagonal
@@ -49,7 +49,7 @@ pub fn eliminate(matrix: Packed, moduli: Moduli) -> Outcome {
   claim result.moduli == moduli
 
   var state = Elimination {
-    rows: residues(matrix, moduli),
+    rows: reducer.residues(matrix, moduli),
     vector: List.filled(matrix.size + 1, lanes.zero),
     sums: List.filled(matrix.size, lanes.zero),
     pivots: Pivots.new(),
@@ -63,26 +63,6 @@ pub fn eliminate(matrix: Packed, moduli: Moduli) -> Outcome {
   }
 
   Outcome.new(moduli, state.pivots, polynomials.last(moduli))
-}
-
-simd fn residues(matrix: Packed, moduli: Moduli) -> List<List<Lanes>> {
-  claim all_are_tight(moduli, result)
-
-  reducer = Reducer.for_matrix(matrix, moduli)
-  padded = matrix.size.round_up(tile)
-  var rows = List.filled_by(padded, _ => List.filled(padded, lanes.zero))
-  for t, of_rows in matrix.bundles {
-    for u, bundle in of_rows {
-      reducer.reduce(bundle, (i, strip) => {
-        edit entries = rows[t * tile + i][u * tile..][..tile]
-        for j in 0..tile { entries[j] = strip[j] }
-      })
-    }
-  }
-
-  rows.truncate(matrix.size)
-  for edit row in rows { row.truncate(matrix.size) }
-  rows
 }
 
 // Finds H's column down to the diagonal. Below that, it leaves L's next column, not yet scaled.

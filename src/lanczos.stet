@@ -9,6 +9,7 @@
 // whose determinant is therefore det(xI - A). Nothing here is left to chance but the speed.
 
 import ./blocks { Square }
+import ./feedback
 import ./halves { vector_size }
 import ./lanes { Moduli, tile }
 import ./moments { Moments }
@@ -50,8 +51,9 @@ pub simd fn last_polynomial(found: Moments, tiling: Tiling, edit pivots: Pivots)
   current
 }
 
-// The moments that a step needs, which are never more than half of them. They keep Montgomery's
-// factor, which scales every moment alike, and so changes no polynomial.
+// The moments that a step needs, which are never more than half of them. If long entries have to be
+// put back, it holds them all from the start. They keep Montgomery's factor, which scales every
+// moment alike, and so changes no polynomial.
 type Window {
   reducer: Reducer,
   // `[vector / tile][i * block + probe]`, where the second index goes around a ring.
@@ -63,9 +65,15 @@ fn Window.new(found: Moments, tiling: Tiling) -> Window {
   claim result.reducer.moduli == tiling.moduli
 
   shape = found.shape
+  reducer = Reducer.new(tiling.moduli, moments.radix, found.longest())
+  if not shape.long.is_empty() {
+    residues = feedback.whole_moments(found, reducer, tiling)
+    return Window { reducer, residues, bundles_loaded: found.of_vectors[0].bundles.size }
+  }
+
   size = (shape.padded() + shape.block).round_up(vector_size) + vector_size
   Window {
-    reducer: Reducer.new(tiling.moduli, moments.radix, found.longest()),
+    reducer,
     residues: List.filled_by(shape.block / tile, _ => List.filled(size, tiles.zero_factors)),
   }
 }
@@ -89,7 +97,7 @@ simd fn Window.load(edit self, found: Moments, tiling: Tiling, end: Size) {
     }
   }
 
-  @bundles_loaded = end.ceil_div(vector_size)
+  @bundles_loaded = max(@bundles_loaded, end.ceil_div(vector_size))
 }
 
 pub inline fn put_identity(tiling: Tiling, edit polynomial: Polynomial, degree: Size) {

@@ -1,12 +1,16 @@
 import random
 import ./dense
-import ./extended { Block, Profile, Shape }
+import ./extended { Block, Shape }
 import ./plain { Rows, rows_of }
 import ./samples { Sample }
 
 pub fn moments_of(rows: Rows, block: Block) -> Moments? {
   (matrix, shape) = (plain.to_matrix(rows), Shape { size: rows.size, block })
-  dense.moments(matrix, shape, try dense.digits_for(try Profile.of(matrix), shape))
+  dense.moments(
+    matrix,
+    shape,
+    try dense.digits_for(try extended.profiles(matrix, 0).first(), shape),
+  )
 }
 
 // Checks each lane that was finished, and returns the others.

@@ -4,13 +4,20 @@
 
 import ./extended { Shape }
 import ./halves { vector_size }
-import ./packed { Bundle, has_small_digits }
+import ./matrix { Matrix }
+import ./packed { Bundle, Packed, has_small_digits }
 
 const radix_bits = 13
 pub const radix = 1 << radix_bits
 
-// Number `i * block + probe` in `of_vectors[v]` is that probe of A^i v.
-pub data Moments { shape: Shape, of_vectors: List<Sequence> }
+// Number `i * probes + probe` in `of_vectors[v]` is that probe of A^i v, where A is without the
+// long entries. Those are in one row of their own.
+pub data Moments { shape: Shape, of_vectors: List<Sequence>, long_entries: Packed }
+
+pub fn Moments.of(matrix: Matrix, shape: Shape, take of_vectors: List<Sequence>) -> Moments {
+  long_entries = Packed.of_row(shape.long.map(place => matrix.rows[place.row][place.column]))
+  Moments { shape, of_vectors, long_entries }
+}
 
 // The size of the longest bundle.
 pub fn Moments.longest(self) -> Size {

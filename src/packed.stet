@@ -103,6 +103,11 @@ pub fn Packed.of_side(side: RightSide) -> Packed {
   pack(side.rows, side.column_count)
 }
 
+pub fn Packed.of_row(take row: List<Integer>) -> Packed {
+  column_count = row.size
+  pack([row], column_count)
+}
+
 fn pack(rows: [List<Integer>], column_count: Size) -> Packed {
   claim result.rows == rows and result.column_count == column_count
 

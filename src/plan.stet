@@ -19,6 +19,9 @@ const least_rows = 64
 // Blocks of 4 are seldom faster, and fail for more matrices.
 const block_sizes: [Block; 2] = [8, 16]
 
+// Leaving out more long entries than one for this many rows never pays.
+const rows_per_long_entry = 8
+
 type Product = dense(dense.Digits) | sparse(sparse.DigitBits)
 type Plan { shape: Shape, product: Product, cost: F64 }
 
@@ -26,7 +29,9 @@ type Plan { shape: Shape, product: Product, cost: F64 }
 pub fn moments_for(matrix: Matrix, primes: Size, goal: Goal) -> Moments? {
   if matrix.size() < least_rows { return none }
 
-  plan = try cheapest(matrix.size(), try Profile.of(matrix), primes, goal)
+  profiles = extended.profiles(matrix, matrix.size() / rows_per_long_entry)
+  plans = profiles.filter_map(profile => cheapest(matrix.size(), profile, primes, goal))
+  plan = try plans.min_by(plan => plan.cost)
   match plan.product {
     :dense(digits) => dense.moments(matrix, plan.shape, digits)
     :sparse(bits) => sparse.moments(matrix, plan.shape, bits)
@@ -37,7 +42,7 @@ fn cheapest(size: Size, profile: Profile, primes: Size, goal: Goal) -> Plan? {
   batches = F64(primes.ceil_div(width))
   var plans = List<Plan>()
   for block in block_sizes {
-    shape = Shape { size, block }
+    shape = Shape { size, block, long: profile.long }
     in_lanes = batches * block_cost(shape, profile, goal)
     if dense.digits_for(profile, shape) is some(digits) {
       cost = in_lanes + dense_cost(shape, profile, digits)
@@ -66,8 +71,9 @@ fn direct_cost(size: Size, goal: Goal) -> F64 {
 // For one batch.
 fn block_cost(shape: Shape, profile: Profile, goal: Goal) -> F64 {
   (n, m) = (F64(shape.padded()), F64(shape.block))
-  reducing = 2.0 * n * m * (25.0 + average_bits(shape, profile) / 40.0)
-  eliminating = n * (1.7 * m * n + 8.0 * m * m + 800.0)
+  more = growth(shape)
+  reducing = 2.0 * n * m * more * more * (25.0 + average_bits(shape, profile) / 40.0)
+  eliminating = n * (1.7 * (m + F64(shape.long.size) * more) * n + 8.0 * m * m + 800.0)
   match goal {
     :determinant => reducing + eliminating
     :polynomial => reducing + eliminating + n * ((0.4 * m + 3.0) * n + m * m * m + 900.0)
@@ -77,14 +83,17 @@ fn block_cost(shape: Shape, profile: Profile, goal: Goal) -> F64 {
 fn dense_cost(shape: Shape, profile: Profile, digits: dense.Digits) -> F64 {
   n = F64(shape.padded())
   places = average_bits(shape, profile) / F64(digits.bits) + 3.0
-  2.0 * n * n * (n + 32.0) * F64(digits.pieces) * places / 55.0
+  2.0 * n * n * (n + 32.0) * F64(digits.pieces) * places * growth(shape) / 55.0
 }
 
 fn sparse_cost(shape: Shape, profile: Profile, bits: sparse.DigitBits) -> F64 {
   n = F64(shape.padded())
   layers = average_bits(shape, profile) / F64(bits * width) + 0.6
-  2.0 * n * (1.5 * F64(profile.nonzeros) + 10.0 * n) * layers
+  2.0 * n * (1.5 * F64(profile.nonzeros) + 10.0 * n) * layers * growth(shape)
 }
+
+// How many times as many probes there are for the long entries' sake, and about as many vectors.
+fn growth(shape: Shape) -> F64 { F64(shape.probes()) / F64(shape.block) }
 
 // The length of a vector's entries, halfway through the steps. Signs that differ make it less than
 // the norm would allow.

@@ -115,6 +115,29 @@ pub fn Reducer.for_matrix(matrix: Packed, moduli: Moduli) -> Reducer {
   Reducer.new(moduli, packed.decimal_radix, matrix.longest)
 }
 
+// Returns the forms of all the entries, in rows, without the padding.
+pub simd fn residues(matrix: Packed, moduli: Moduli) -> List<List<Lanes>> {
+  claim every at in 0..result.size { moduli.are_tight(result[at]) }
+
+  reducer = Reducer.for_matrix(matrix, moduli)
+  var rows = List.filled_by(
+    matrix.size.round_up(tile),
+    _ => List.filled(matrix.column_count.round_up(tile), lanes.zero),
+  )
+  for t, of_rows in matrix.bundles {
+    for u, bundle in of_rows {
+      reducer.reduce(bundle, (i, strip) => {
+        edit entries = rows[t * tile + i][u * tile..][..tile]
+        for j in 0..tile { entries[j] = strip[j] }
+      })
+    }
+  }
+
+  rows.truncate(matrix.size)
+  for edit row in rows { row.truncate(matrix.column_count) }
+  rows
+}
+
 // Gives the bundle's numbers to `put`, in fours, with the position of each four.
 pub inline fn Reducer.reduce(self, bundle: Bundle, put: fn(Size, Strip)) {
   proved require has_small_digits(bundle)

@@ -39,7 +39,8 @@ type Probes = List<[F64; tile]>
 
 pub fn moments(matrix: Matrix, shape: Shape, bits: DigitBits) -> Moments {
   probes = List.filled_by(shape.block / tile, at => probes_from(shape, at * tile))
-  var rows = parallel.filled_by(shape.padded(), index => {
+  var rows = parallel.filled_by(shape.padded() + shape.probes() - shape.block, at => {
+    index = if at < shape.padded() { at } else { at + shape.block }
     var entries = List<Entry>()
     extended.each_entry(matrix, shape, index, (column, value) => {
       entries.push(Entry { column: u32(column), value: F64(value) })
@@ -51,13 +52,14 @@ pub fn moments(matrix: Matrix, shape: Shape, bits: DigitBits) -> Moments {
   // This lets the processor predict where each row ends.
   rows.sort_by_int(row => row.entries.size)
   var of_vectors = List<Sequence>()
-  for pair in take parallel.filled_by(shape.block / together, at => {
+  for pair in take parallel.filled_by(shape.vectors().ceil_div(together), at => {
     sequences(rows, probes, shape, bits, at * together)
   }) {
     of_vectors.append(pair)
   }
 
-  Moments { shape, of_vectors }
+  of_vectors.truncate(shape.vectors())
+  Moments.of(matrix, shape, of_vectors)
 }
 
 fn probes_from(shape: Shape, first: Size) -> Probes {
@@ -76,7 +78,7 @@ fn sequences(
   bits: DigitBits,
   first: Size,
 ) -> List<Sequence> {
-  zeros: Layer = List.filled(rows.size + shape.block, [[0.0; width]; together])
+  zeros: Layer = List.filled(shape.padded() + shape.probes(), [[0.0; width]; together])
   var layers: List<Layer> = [zeros], product = copy zeros
   for row in 0..shape.padded() {
     for v in 0..together {
@@ -90,7 +92,13 @@ fn sequences(
     carries.fill([0.0; together])
     for edit layer in layers {
       multiply_layer(rows, layer, bits, edit carries, edit product)
-      probe_layer(probes, layer, bits, edit carries[rows.size..], edit product[rows.size..])
+      probe_layer(
+        probes,
+        layer,
+        bits,
+        edit carries[shape.padded()..],
+        edit product[shape.padded()..],
+      )
       swap(edit layer, edit product)
     }
 
@@ -102,7 +110,7 @@ fn sequences(
     }
 
     for v, edit sequence in found {
-      for row in rows.size..zeros.size {
+      for row in shape.padded()..zeros.size {
         sequence.push(layers.size * width, bits, at => {
           layers[at / width][row][v][at % width].to_int() else panic("a digit fits in 53 bits")
         })
