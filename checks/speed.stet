@@ -2,7 +2,8 @@
 // argument is the number of rows for the dense ones that are timed.
 
 import primelanes { Integer, Matrix, characteristic_polynomial, determinant }
-import ./twins { check_as_quick, full, rod }
+import random
+import ./twins { check_as_quick, full, grid, permutation, rod }
 
 fn check_equal(name: Str, found: Integer, expected: Int) {
   if found != Integer.of(expected) { panic("{name} is {found}") }
@@ -79,8 +80,41 @@ fn check_long_entries(size: Size) {
   check_long("the determinant with three", determinant(three).value, -1, 4089, "524555408")
 }
 
+fn identity(size: Size) -> Matrix { Matrix.of_ints(permutation(List.filled_by(size, at => at))) }
+
+// For 1,500 dense rows, the grid is 45 by 45.
+fn check_sparse(dense_size: Size) {
+  side = (dense_size * 4 / 3).isqrt() + 1
+  size = side * side
+  twin = Matrix.of_ints(full(size))
+  check_as_quick("a grid", [:polynomial], Matrix.of_ints(grid([side, side])), twin)
+  check_as_quick("the identity", [:polynomial], identity(size), twin)
+
+  var rng = random.new(1), order = List.filled_by(size, at => at)
+  for _ in 0..5 {
+    rng.shuffle(edit order)
+    check_as_quick("a permutation", [:polynomial], Matrix.of_ints(permutation(order)), twin)
+  }
+
+  square = Matrix.of_ints(grid([30, 30]))
+  of_grid = characteristic_polynomial(square).value
+  for n in [determinant(square).value, of_grid[0]] {
+    if n.text().size != 463 or not n.text().starts_with("334135158") {
+      panic("the grid's determinant is {n}")
+    }
+  }
+
+  check_equal("the grid's coefficient of x^899", of_grid[899], -3600)
+
+  of_identity = characteristic_polynomial(identity(2000)).value
+  for degree, n in [1, -2000, 1_999_000] {
+    check_equal("the identity's coefficient of x^{degree}", of_identity[degree], n)
+  }
+}
+
 fn main() {
   size = twins.size_from_arguments()
   check_order(size)
   check_long_entries(size)
+  check_sparse(size)
 }

@@ -51,3 +51,25 @@ pub fn rod(size: Size) -> Rows {
     if i == j { 2 } else { -Int((i - j).abs() == 1) }
   }))
 }
+
+// The second differences in a box that has these sides, and is held at its edges.
+pub fn grid(sides: [Size]) -> Rows {
+  var size: Size = 1
+  for side in sides { size *= side }
+
+  var rows = List.filled_by(size, i => List.filled_by(size, j => 2 * sides.size * Int(i == j)))
+  var stride: Size = 1
+  for side in sides {
+    for at in 0..size {
+      if at / stride % side > 0 { (rows[at][at - stride], rows[at - stride][at]) = (-1, -1) }
+    }
+
+    stride *= side
+  }
+
+  rows
+}
+
+pub fn permutation(order: [Int]) -> Rows {
+  order.map(column => List.filled_by(order.size, j => Int(j == column)))
+}
