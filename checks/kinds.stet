@@ -1,10 +1,10 @@
 // Draws matrices of each kind that has to be about as quick as its twin, and checks their answers
-// too. The argument is the number of rows for the dense ones. The sparse ones have twice as many.
+// too. The argument is about how many rows they have.
 
 import primelanes { Integer, Matrix }
 import random { Rng }
 import ./modulo
-import ./twins { Rows, check_as_quick, full, rod }
+import ./twins { Rows, check_as_quick, full, grid, permutation, rod }
 
 fn check(name: Str, matrix: Matrix, twin: Matrix, edit rng: Rng) {
   check_as_quick(name, [:determinant, :polynomial], matrix, twin)
@@ -43,4 +43,60 @@ fn check_long_entries(size: Size) {
   }
 }
 
-fn main() { check_long_entries(twins.size_from_arguments()) }
+type Family = box | hypercube | random_tree | binary_tree | star | copies | one_way | diagonal
+
+// The Laplacian of a tree, with one more on its diagonal.
+fn tree(size: Size, parent_of: fn(Size) -> Size) -> Rows {
+  var rows = permutation(List.filled_by(size, at => at))
+  for child in 1..size {
+    parent = parent_of(child)
+    for (from, to) in [(child, parent), (parent, child)] {
+      rows[from][to] = -1
+      rows[from][from] += 1
+    }
+  }
+
+  rows
+}
+
+// Each of these has many vectors for one eigenvalue, and about this many rows.
+fn sparse(family: Family, size: Size, edit rng: Rng) -> Rows {
+  piece = full(2 + rng.below(30))
+  side = (size / piece.size).isqrt()
+  match family {
+    :box => grid([side, side, piece.size])
+    :hypercube => grid(List.filled(u64(size).bit_width() - 1, 2))
+    :random_tree => tree(size, child => rng.below(child))
+    :binary_tree => tree(size, child => (child - 1) / 2)
+    :star => tree(size, _ => 0)
+    :copies => List.filled_by(size, i => List.filled_by(size, j => {
+      if i / piece.size == j / piece.size { piece[i % piece.size][j % piece.size] } else { 0 }
+    }))
+    :one_way => List.filled_by(size, i => List.filled_by(size, j => {
+      Int(i == j or (i < j and rng.below(size) < 4))
+    }))
+    :diagonal => List.filled_by(size, i => {
+      List.filled_by(size, j => if i == j { 1 + rng.below(9) } else { 0 })
+    })
+  }
+}
+
+fn shuffled(rows: Rows, edit rng: Rng) -> Matrix {
+  var order = List.filled_by(rows.size, at => at)
+  rng.shuffle(edit order)
+  Matrix.of_ints(order.map(i => order.map(j => rows[i][j])))
+}
+
+fn check_sparse(size: Size) {
+  var rng = random.new(2)
+  for family in Family.all {
+    matrix = shuffled(sparse(family, size, edit rng), edit rng)
+    check("a sparse matrix, {family.name}", matrix, Matrix.of_ints(full(matrix.size())), edit rng)
+  }
+}
+
+fn main() {
+  size = twins.size_from_arguments()
+  check_long_entries(size)
+  check_sparse(size)
+}
