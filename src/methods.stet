@@ -3,6 +3,7 @@
 
 import ./batch { Finished }
 import ./block_krylov
+import ./chains
 import ./determinant as gaussian
 import ./hessenberg
 import ./interpolation
@@ -72,6 +73,15 @@ pub fn characteristic_polynomial(matrix: Matrix, primes: [Prime]) -> Finished {
     matrix, primes, :polynomial, interpolation.characteristic_polynomial, hessenberg.eliminate,
   )
   if by_moments is some(finished) { return finished }
+
+  if matrix.size() >= least_tiled_rows and chains.suits(matrix) {
+    entries = chains.Sparse.of(matrix)
+    return batch.finish_on_all_cores(
+      primes,
+      moduli => chains.characteristic_polynomial(entries, moduli),
+    )
+  }
+
   from_entries(matrix, primes, block_krylov.characteristic_polynomial, hessenberg.eliminate)
 }
 

@@ -1,0 +1,24 @@
+// Products of polynomials in every lane. Their coefficients go from the lowest power up.
+
+import ./lanes { Lanes, Moduli }
+
+// Adds the factor times each term to the sum beside it.
+pub simd fn add_multiple(moduli: Moduli, edit sums: [Lanes], factor: Lanes, terms: [Lanes]) {
+  require sums.size == terms.size
+  proved require moduli.are_tight(sums), moduli.is_tight(factor)
+  claim moduli.are_tight(sums)
+
+  for at, edit sum in sums { sum = moduli.add(sum, moduli.multiply(terms[at], factor)) }
+}
+
+// The first polynomial and the product are ordinary remainders, and the second is in forms.
+pub fn product(moduli: Moduli, remainders: [Lanes], forms: [Lanes]) -> List<Lanes> {
+  proved require moduli.are_tight(forms)
+
+  var sums = List.filled(remainders.size + forms.size - 1, lanes.zero)
+  for degree, form in forms {
+    add_multiple(moduli, edit sums[degree..][..remainders.size], form, remainders)
+  }
+
+  sums
+}
