@@ -73,7 +73,7 @@ fn main() {
 
   for spacing in [1, 40] {
     matrix = random_matrix(250, 10, spacing, edit rng)
-    if plan.moments_for(matrix, last.size, :determinant) is none { panic("this is for moments") }
+    if plan.cheapest_for(matrix, last.size, :determinant) is none { panic("this is for moments") }
     check("250 rows with a spacing of {spacing}", matrix, last)
   }
 }

@@ -1,11 +1,11 @@
 // Finishes every prime, a batch at a time, however many lanes are set aside on the way.
 
 import parallel
-import ./lanes { Lane, Lanes, Moduli, has_lane, width }
+import ./lanes { Lane, LaneSet, Lanes, Moduli, has_lane, width }
 import ./matrix { Matrix }
 import ./meaning
 import ./modular { congruent }
-import ./pivots { Outcome }
+import ./pivots { Outcome, Pivots }
 import ./primes { Prime, are_prime }
 import ./small
 
@@ -14,6 +14,8 @@ import ./small
 pub data Finished {
   remainders: List<List<Lanes>> = [],
   set_aside: Size = 0,
+  // Which those are, for each batch up to the last that has any.
+  lanes_set_aside: List<LaneSet> = [],
   // Where each prime was finished.
   sources: ProofOnly<List<Source>> = proof_only([]),
 }
@@ -35,10 +37,14 @@ pub spec fn Finished.covers(self, primes: [Prime]) -> Bool {
   @sources.size == primes.size
     and @remainders.size == primes.size.ceil_div(width)
     and @set_aside == @sources.count(source => source.was_set_aside)
+    and @lanes_set_aside.size <= @remainders.size
     and every at in 0..primes.size {
       @sources[at].gave(primes[at], @remainders[at / width], at % width)
+        and @sources[at].was_set_aside == has_lane(@set_aside_in(at / width), at % width)
     }
 }
+
+fn Finished.set_aside_in(self, batch: Size) -> LaneSet { @lanes_set_aside.get(batch) else 0 }
 
 // Whether each lane that finished a prime found the remainders of these numbers.
 pub spec fn are_right(sources: [Source], numbers: [Int]) -> Bool {
@@ -95,11 +101,49 @@ fn joined(primes: ProofOnly<List<Prime>>, take batches: List<Batch>) -> Finished
   finished
 }
 
+// For an answer that `combine` finds from those of some parts, given their remainders for a batch.
+// A prime counts as set aside if it was for any part.
+pub fn combined(
+  primes: [Prime],
+  parts: [Finished],
+  combine: pure fn(Moduli, [List<Lanes>]) -> List<Lanes>,
+) -> Finished {
+  proved require are_prime(primes), every part in parts { part.covers(primes) }
+  claim result.covers(primes)
+  claim every at in 0..primes.size {
+    result.sources[at].was_set_aside == parts.any(part => part.sources[at].was_set_aside)
+  }
+
+  joined(
+    proof_only(primes),
+    parallel.filled_by(primes.size.ceil_div(width), at => {
+      of_batch = primes.chunk_up_to(at, width)
+      moduli = moduli_of(of_batch)
+      remainders = combine(moduli, parts.map(part => part.remainders[at]))
+      Batch.whole(
+        of_batch,
+        Outcome.new(moduli, Pivots.new(), remainders),
+        set_aside_in_any(parts, at),
+      )
+    }),
+  )
+}
+
+fn set_aside_in_any(parts: [Finished], batch: Size) -> LaneSet {
+  claim every k in 0..width {
+    has_lane(result, k) == parts.any(part => has_lane(part.set_aside_in(batch), k))
+  }
+
+  var found: LaneSet = 0
+  for part in parts { found |= part.set_aside_in(batch) }
+  found
+}
+
 type Unsuitable {}
 
-// For an elimination that can't finish every matrix. If it can't finish a lone prime, which was
-// probably set aside, `fallback` does. If it can't finish any of several, the matrix doesn't suit
-// it, and this returns none without waiting for the other batches to find that out.
+// For an elimination that can't finish every matrix. If it can't finish a lone prime that was set
+// aside, `fallback` does. If it can't finish any of several, or a batch's only prime, the matrix
+// doesn't suit it, and this returns none without waiting for the other batches to find that out.
 pub fn attempt_on_all_cores(
   primes: [Prime],
   eliminate: pure fn(Moduli) -> Outcome?,
@@ -110,7 +154,8 @@ pub fn attempt_on_all_cores(
 
   finish_on_all_cores(primes, moduli => {
     if eliminate(moduli) is some(outcome) { return outcome }
-    if moduli.primes[0] != moduli.primes[1] { fail Unsuitable {} }
+    is_whole_batch = primes.size % width == 1 and moduli.primes[0] == primes[primes.size - 1]
+    if is_whole_batch or moduli.primes[0] != moduli.primes[1] { fail Unsuitable {} }
     fallback(moduli)
   }) catch Unsuitable(_) {
     return none
@@ -165,6 +210,11 @@ fn Finished.add(edit self, take batch: Batch, primes: ProofOnly<List<Prime>>, at
   proved require batch.has_finished(primes[at * width..end])
   claim @covers(primes[..end])
   claim @sources == old @sources + (old batch).sources
+
+  if batch.lanes_set_aside != 0 {
+    @lanes_set_aside.grow_to(@remainders.size, 0)
+    @lanes_set_aside.push(batch.lanes_set_aside)
+  }
 
   @set_aside += batch.set_aside
   @sources = proof_only(@sources + batch.sources)
@@ -226,6 +276,7 @@ type Batch {
   // The lanes that were set aside, and haven't been finished yet.
   waiting: List<Lane>,
   set_aside: Size,
+  lanes_set_aside: LaneSet,
   sources: ProofOnly<List<Source>>,
 }
 
@@ -235,6 +286,7 @@ spec fn Batch.is_for(self, primes: [Prime]) -> Bool {
     and @waiting.size <= primes.size <= width
     and (every k in @waiting { k < primes.size })
     and @set_aside == @sources.count(source => source.was_set_aside)
+    and (every k in 0..primes.size { @sources[k].was_set_aside == has_lane(@lanes_set_aside, k) })
     and every k in 0..primes.size {
       @waiting.has(k) or @sources[k].gave(primes[k], @remainders, k)
     }
@@ -276,9 +328,37 @@ inline fn Batch.new(primes: [Prime], take first: Outcome) -> Batch {
 
   Batch {
     set_aside: waiting.size,
+    lanes_set_aside: first.set_aside,
     waiting,
     sources: proof_only(sources),
     remainders: first.remainders,
+  }
+}
+
+// For an outcome that has every lane, though these were set aside on the way to it.
+fn Batch.whole(primes: [Prime], take outcome: Outcome, lanes_set_aside: LaneSet) -> Batch {
+  require primes.size <= width
+  proved require outcome.moduli.is_for(primes), outcome.set_aside == 0
+  claim result.has_finished(primes) and result.lanes_set_aside == lanes_set_aside
+
+  var set_aside: Size = 0
+  spec var sources = List<Source>()
+  for lane in 0..primes.size {
+    invariant sources.size == lane and set_aside == sources.count(source => source.was_set_aside)
+    invariant every k in 0..lane {
+      sources[k] == Source { outcome, lane: k, was_set_aside: has_lane(lanes_set_aside, k) }
+    }
+
+    set_aside += Int((lanes_set_aside >> lane) & 1)
+    spec sources += [Source { outcome, lane, was_set_aside: has_lane(lanes_set_aside, lane) }]
+  }
+
+  Batch {
+    set_aside,
+    lanes_set_aside,
+    waiting: [],
+    sources: proof_only(sources),
+    remainders: outcome.remainders,
   }
 }
 

@@ -48,3 +48,25 @@ test "a lone prime that an attempt can't finish falls back, and several end the 
     expect found.remainders[0][0][..2] == first_primes[..2].map(prime => u32(prime))
   }
 }
+
+test "a prime that's set aside for any of the parts is counted once" {
+  primes = first_primes[..width + 3]
+  unlucky: List<List<Size>> = [[1, width], [], [1, 5]]
+  parts = unlucky.map(positions => finish_in_turn(primes, moduli => {
+    var pivots = Pivots.new(), pivot: Lanes = [1; width]
+    for k, prime in moduli.primes { pivot[k] = u32(not positions.any(at => primes[at] == prime)) }
+    _ = pivots.choose(0, 1, _ => lanes.nonzero_lanes(pivot))
+    Outcome.new(moduli, pivots, [[7; width]])
+  }))
+
+  finished = combined(primes, parts, (_, of_parts) => of_parts.map(of_part => of_part[0]))
+  expect finished.set_aside == 3
+  expect finished.remainders == List.filled(2, List<Lanes>.filled(3, [7; width]))
+}
+
+test "a batch's only prime ends an attempt, since nothing shows that the prime is to blame" {
+  primes = first_primes[..each(1, width + 1)]
+  expect attempt_on_all_cores(primes, moduli => {
+    if moduli.primes[0] == primes[primes.size - 1] { none } else { finish_smallest(moduli) }
+  }, finish_smallest) is none
+}

@@ -22,7 +22,12 @@ pub type Sparse { columns: List<List<Size>>, entries: Packed }
 // With more than one entry in this many, finding the vectors takes longer than eliminating them.
 const least_spacing = 16
 
+// With fewer rows, the other eliminations are as quick.
+const least_rows = 64
+
 pub fn suits(matrix: Matrix) -> Bool {
+  if matrix.size() < least_rows { return false }
+
   var room = matrix.size() * matrix.size() / least_spacing
   for row in matrix.rows {
     room -= row.count(entry => entry.capped != 0)

@@ -36,5 +36,11 @@ pub fn Matrix.of_ints(rows: List<List<Int>>) -> Matrix fails NotSquare {
   Matrix.of(rows.map(row => row.map(Integer.of)))
 }
 
+internal fn Matrix.filled_by(size: Size, entry_at: fn(Size, Size) -> Integer) -> Matrix {
+  claim result.rows.size == size
+
+  Matrix { rows: List.filled_by(size, i => List.filled_by(size, j => entry_at(i, j))) }
+}
+
 // The number of rows, which is also the number of columns.
 pub fn Matrix.size(self) -> Size { @rows.size }

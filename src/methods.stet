@@ -1,6 +1,8 @@
 // Chooses the elimination that suits a matrix, and runs it on every batch of primes. The faster
-// ones can't finish every matrix, and what they leave goes to Gauss's or Hessenberg's, which can.
+// ones can't finish every matrix. What they leave is split into parts if it can be, and otherwise
+// goes to Gauss's, Hessenberg's or the chains, which finish any.
 
+import parallel
 import ./batch { Finished }
 import ./block_krylov
 import ./chains
@@ -12,10 +14,11 @@ import ./lanczos
 import ./lanes { Moduli }
 import ./matrix { Matrix }
 import ./meaning
-import ./moments { Moments }
 import ./packed { Packed }
+import ./parts
 import ./pivots { Outcome }
-import ./plan
+import ./plan { Goal, Plan }
+import ./polynomial
 import ./primes { Prime, are_prime }
 import ./right_side { RightSide }
 import ./small
@@ -27,6 +30,9 @@ const least_tiled_rows = 32
 // With fewer rows, one core in tiles is quicker than several that share Gauss's elimination.
 const least_shared_rows = 256
 
+// With fewer rows, looking for a matrix's parts takes longer than they save.
+const least_split_rows = 64
+
 pub fn determinant(matrix: Matrix, primes: [Prime]) -> Finished {
   proved require are_prime(primes)
   claim result.covers(primes)
@@ -36,9 +42,15 @@ pub fn determinant(matrix: Matrix, primes: [Prime]) -> Finished {
 
   if small.Entries.of(matrix) is some(entries) { return batch.finish_determinant(primes, entries) }
 
-  by_moments = from_moments(matrix, primes, :determinant, lanczos.determinant, gaussian.eliminate)
-  if by_moments is some(finished) { return finished }
-  from_entries(matrix, primes, tiled.determinant, gaussian.eliminate)
+  if plan.cheapest_for(matrix, primes.size, :determinant) is some(chosen) {
+    found = from_moments(matrix, primes, chosen, :determinant)
+      else from_parts(matrix, primes, :determinant)
+    if found is some(finished) { return finished }
+  }
+
+  entries = Packed.of(matrix)
+  in_tiles(entries, primes, :determinant)
+    else batch.finish_on_all_cores(primes, moduli => gaussian.eliminate(entries, moduli))
 }
 
 // The same for so few primes that the cores have to share each batch, or be idle.
@@ -51,8 +63,10 @@ pub fn determinant_for_few(matrix: Matrix, primes: [Prime]) -> Finished {
 
   if matrix.size() < least_shared_rows { return determinant(matrix, primes) }
 
-  by_moments = from_moments(matrix, primes, :determinant, lanczos.determinant, gaussian.eliminate)
-  if by_moments is some(finished) { return finished }
+  if plan.cheapest_for(matrix, primes.size, :determinant) is some(chosen)
+      and from_moments(matrix, primes, chosen, :determinant) is some(finished) {
+    return finished
+  }
 
   entries = Packed.of(matrix)
   batch.finish_in_turn(primes, moduli => gaussian.eliminate_on_all_cores(entries, moduli))
@@ -69,20 +83,25 @@ pub fn characteristic_polynomial(matrix: Matrix, primes: [Prime]) -> Finished {
     })
   }
 
-  by_moments = from_moments(
-    matrix, primes, :polynomial, interpolation.characteristic_polynomial, hessenberg.eliminate,
-  )
-  if by_moments is some(finished) { return finished }
+  at_first = match plan.cheapest_for(matrix, primes.size, :polynomial) {
+    some(chosen) => from_moments(matrix, primes, chosen, :polynomial)
+    none if chains.suits(matrix) => none
+    none => in_tiles(Packed.of(matrix), primes, :polynomial)
+  }
 
-  if matrix.size() >= least_tiled_rows and chains.suits(matrix) {
-    entries = chains.Sparse.of(matrix)
+  found = at_first else from_parts(matrix, primes, :polynomial)
+  if found is some(finished) { return finished }
+
+  if chains.suits(matrix) {
+    sparse = chains.Sparse.of(matrix)
     return batch.finish_on_all_cores(
       primes,
-      moduli => chains.characteristic_polynomial(entries, moduli),
+      moduli => chains.characteristic_polynomial(sparse, moduli),
     )
   }
 
-  from_entries(matrix, primes, block_krylov.characteristic_polynomial, hessenberg.eliminate)
+  entries = Packed.of(matrix)
+  batch.finish_on_all_cores(primes, moduli => hessenberg.eliminate(entries, moduli))
 }
 
 // The numerators of Cramer's rule, row after row, and then the determinant.
@@ -95,44 +114,59 @@ pub fn solution(matrix: Matrix, side: RightSide, primes: [Prime]) -> Finished {
   batch.finish_on_all_cores(primes, moduli => gaussian.solve(entries, columns, moduli))
 }
 
-// Returns none if the moments aren't worth finding, or don't suit the matrix.
-fn from_moments(
-  matrix: Matrix,
-  primes: [Prime],
-  goal: plan.Goal,
-  eliminate: pure fn(Moments, Moduli) -> Outcome?,
-  general: pure fn(Packed, Moduli) -> Outcome,
-) -> Finished? {
+// Returns none if the moments don't suit the matrix.
+fn from_moments(matrix: Matrix, primes: [Prime], chosen: Plan, goal: Goal) -> Finished? {
   proved require are_prime(primes)
   claim if result is some(finished) { finished.covers(primes) }
 
-  found = try plan.moments_for(matrix, primes.size, goal)
+  found = chosen.moments(matrix)
   batch.attempt_on_all_cores(
     primes,
-    moduli => eliminate(found, moduli),
-    moduli => general(Packed.of(matrix), moduli),
+    moduli => match goal {
+      :determinant => lanczos.determinant(found, moduli)
+      :polynomial => interpolation.characteristic_polynomial(found, moduli)
+    },
+    moduli => eliminate(Packed.of(matrix), moduli, goal),
   )
 }
 
-fn from_entries(
-  matrix: Matrix,
-  primes: [Prime],
-  in_tiles: pure fn(Packed, Moduli) -> Outcome?,
-  general: pure fn(Packed, Moduli) -> Outcome,
-) -> Finished {
+// Returns none if the tiles don't suit the matrix.
+fn in_tiles(entries: Packed, primes: [Prime], goal: Goal) -> Finished? {
   proved require are_prime(primes)
-  claim result.covers(primes)
+  claim if result is some(finished) { finished.covers(primes) }
 
-  entries = Packed.of(matrix)
-  if matrix.size() >= least_tiled_rows {
-    by_tiles = batch.attempt_on_all_cores(
-      primes,
-      moduli => in_tiles(entries, moduli),
-      moduli => general(entries, moduli),
-    )
+  if entries.size < least_tiled_rows { return none }
+  batch.attempt_on_all_cores(
+    primes,
+    moduli => match goal {
+      :determinant => tiled.determinant(entries, moduli)
+      :polynomial => block_krylov.characteristic_polynomial(entries, moduli)
+    },
+    moduli => eliminate(entries, moduli, goal),
+  )
+}
 
-    if by_tiles is some(finished) { return finished }
+// Returns none if the matrix can't be split.
+fn from_parts(matrix: Matrix, primes: [Prime], goal: Goal) -> Finished? {
+  proved require are_prime(primes)
+  claim if result is some(finished) { finished.covers(primes) }
+
+  if matrix.size() < least_split_rows { return none }
+  finished = parallel.map(try parts.of(matrix), part => match goal {
+    :determinant => determinant(part, primes)
+    :polynomial => characteristic_polynomial(part, primes)
+  })
+
+  // A determinant is a polynomial with only a constant.
+  batch.combined(primes, finished, polynomial.product_of_all)
+}
+
+// These finish any matrix.
+fn eliminate(entries: Packed, moduli: Moduli, goal: Goal) -> Outcome {
+  claim result.moduli == moduli
+
+  match goal {
+    :determinant => gaussian.eliminate(entries, moduli)
+    :polynomial => hessenberg.eliminate(entries, moduli)
   }
-
-  batch.finish_on_all_cores(primes, moduli => general(entries, moduli))
 }

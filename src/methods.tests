@@ -73,3 +73,20 @@ test "a prime that Krylov's method sets aside, and then can't finish, goes to He
   expect_each_as_if_alone(finished, matrix, hessenberg.eliminate)
   expect finished.set_aside == 1
 }
+
+test "no prime is lost or counted twice when a matrix is split into parts" {
+  // The first two blocks have a zero pivot for one prime, and the third has for another.
+  rows = List.filled_by(least_split_rows, i => List.filled_by(least_split_rows, j => {
+    if i / 2 != j / 2 { return 0 }
+    if i < 6 and i >= j {
+      Int(first_primes[if i < 4 { 3 } else { 9 }])
+    } else {
+      1 + i + 2 * j * j
+    }
+  }))
+
+  (matrix, goal) = (Matrix.of_ints(rows), each(Goal.all))
+  finished = from_parts(matrix, first_primes, goal) else panic("it has blocks")
+  expect_each_as_if_alone(finished, matrix, (entries, moduli) => eliminate(entries, moduli, goal))
+  expect finished.set_aside == 2
+}

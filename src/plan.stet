@@ -23,18 +23,21 @@ const block_sizes: [Block; 2] = [8, 16]
 const rows_per_long_entry = 8
 
 type Product = dense(dense.Digits) | sparse(sparse.DigitBits)
-type Plan { shape: Shape, product: Product, cost: F64 }
+pub type Plan { shape: Shape, product: Product, cost: F64 }
 
 // Returns none if it would be quicker to eliminate the matrix itself.
-pub fn moments_for(matrix: Matrix, primes: Size, goal: Goal) -> Moments? {
+pub fn cheapest_for(matrix: Matrix, primes: Size, goal: Goal) -> Plan? {
   if matrix.size() < least_rows { return none }
 
   profiles = extended.profiles(matrix, matrix.size() / rows_per_long_entry)
   plans = profiles.filter_map(profile => cheapest(matrix.size(), profile, primes, goal))
-  plan = try plans.min_by(plan => plan.cost)
-  match plan.product {
-    :dense(digits) => dense.moments(matrix, plan.shape, digits)
-    :sparse(bits) => sparse.moments(matrix, plan.shape, bits)
+  plans.min_by(plan => plan.cost)
+}
+
+pub fn Plan.moments(self, matrix: Matrix) -> Moments {
+  match @product {
+    :dense(digits) => dense.moments(matrix, @shape, digits)
+    :sparse(bits) => sparse.moments(matrix, @shape, bits)
   }
 }
 

@@ -1,6 +1,6 @@
 // Products of polynomials in every lane. Their coefficients go from the lowest power up.
 
-import ./lanes { Lanes, Moduli }
+import ./lanes { Lanes, Moduli, width }
 
 // Adds the factor times each term to the sum beside it.
 pub simd fn add_multiple(moduli: Moduli, edit sums: [Lanes], factor: Lanes, terms: [Lanes]) {
@@ -21,4 +21,15 @@ pub fn product(moduli: Moduli, remainders: [Lanes], forms: [Lanes]) -> List<Lane
   }
 
   sums
+}
+
+// These are all ordinary remainders.
+pub fn product_of_all(moduli: Moduli, factors: [List<Lanes>]) -> List<Lanes> {
+  var total: List<Lanes> = [[1; width]]
+  for factor in factors {
+    total =
+      product(moduli, total, factor.map(remainder => moduli.multiply(remainder, moduli.radix)))
+  }
+
+  total
 }
