@@ -3,10 +3,11 @@
 import ./lanes { Lanes, Moduli, Sums, Wide, has_at_most_loose, tile, width }
 import ./pivots { Pivots }
 
-// Loose residues, row after row. The size is a whole number of tiles, and at most 16.
+// Loose residues, row after row. The size is a whole number of tiles.
 pub data Square { size: Side, cells: List<Wide> }
 
-pub type Side = Int where 0 <= it <= 16
+// A sum has room for a row of products and a few more.
+pub type Side = Int where 0 <= it <= 60
 
 pub fn Square.zero(size: Side) -> Square {
   claim result.size == size and result.cells.size == size * size

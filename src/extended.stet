@@ -10,12 +10,13 @@
 // those (feedback.stet).
 
 import parallel
+import ./blocks
 import ./integer { Integer }
 import ./lanes { tile }
 import ./matrix { Matrix }
 import ./natural { base }
 
-pub type Block = Int where it == 4 or it == 8 or it == 16
+pub type Block = blocks.Side where it > 0 and it % tile == 0
 
 pub data Place { row: Size, column: Size }
 

@@ -14,7 +14,7 @@ test "a lane that isn't set aside has the remainder of every coefficient" (sampl
 }
 
 test "every block size and padding finishes" {
-  (size, block) = each((12, 4), (13, 4), (14, 4), (17, 8), (17, 16))
+  (size, block) = each((12, 4), (13, 4), (14, 4), (17, 8), (17, 16), (5, 32))
   expect checked_lanes_set_aside(samples.draw(size, :bytes, :general, 1), block) == 0
 }
 

@@ -24,7 +24,7 @@ test "a lane that isn't set aside has the determinant's remainder" (sample: Samp
 }
 
 test "every block size and padding finishes, whether or not the matrix is singular" {
-  (size, block) = each((12, 4), (13, 4), (14, 4), (17, 8), (31, 16), (33, 4))
+  (size, block) = each((12, 4), (13, 4), (14, 4), (17, 8), (31, 16), (33, 4), (35, 32), (9, 60))
   expect checked_lanes_set_aside(samples.draw(size, :bytes, each(:general, :singular), 1), block)
     == 0
 }

@@ -7,6 +7,7 @@ import ./batch { Finished }
 import ./block_krylov
 import ./chains
 import ./determinant as gaussian
+import ./extended
 import ./hessenberg
 import ./interpolation
 import ./krylov
@@ -45,6 +46,7 @@ pub fn determinant(matrix: Matrix, primes: [Prime]) -> Finished {
   if plan.cheapest_for(matrix, primes.size, :determinant) is some(chosen) {
     found = from_moments(matrix, primes, chosen, :determinant)
       else from_parts(matrix, primes, :determinant)
+      else from_wider_moments(with_rows_shuffled(matrix), primes, chosen, :determinant)
     if found is some(finished) { return finished }
   }
 
@@ -83,13 +85,15 @@ pub fn characteristic_polynomial(matrix: Matrix, primes: [Prime]) -> Finished {
     })
   }
 
-  at_first = match plan.cheapest_for(matrix, primes.size, :polynomial) {
+  found = match plan.cheapest_for(matrix, primes.size, :polynomial) {
     some(chosen) => from_moments(matrix, primes, chosen, :polynomial)
-    none if chains.suits(matrix) => none
-    none => in_tiles(Packed.of(matrix), primes, :polynomial)
+      else from_parts(matrix, primes, :polynomial)
+      else from_wider_moments(matrix, primes, chosen, :polynomial)
+    none if chains.suits(matrix) => from_parts(matrix, primes, :polynomial)
+    none =>
+      in_tiles(Packed.of(matrix), primes, :polynomial) else from_parts(matrix, primes, :polynomial)
   }
 
-  found = at_first else from_parts(matrix, primes, :polynomial)
   if found is some(finished) { return finished }
 
   if chains.suits(matrix) {
@@ -128,6 +132,28 @@ fn from_moments(matrix: Matrix, primes: [Prime], chosen: Plan, goal: Goal) -> Fi
     },
     moduli => eliminate(Packed.of(matrix), moduli, goal),
   )
+}
+
+// Tries ever wider blocks than the one that failed, for as long as they're worth it.
+fn from_wider_moments(matrix: Matrix, primes: [Prime], failed: Plan, goal: Goal) -> Finished? {
+  proved require are_prime(primes)
+  claim if result is some(finished) { finished.covers(primes) }
+
+  var block = failed.shape.block
+  while plan.cheapest_for(matrix, primes.size, goal, wider_than: block) is some(wider) {
+    if from_moments(matrix, primes, wider, goal) is some(finished) { return finished }
+    block = wider.shape.block
+  }
+
+  none
+}
+
+// An even number of swaps keeps the determinant, but scatters the eigenvalues that aren't 0.
+fn with_rows_shuffled(matrix: Matrix) -> Matrix {
+  size = matrix.size()
+  var order = List.filled_by(size, row => row)
+  for row in 1 + (size + 1) % 2..size { order.swap(row, extended.scrambled(row) % row) }
+  Matrix.filled_by(size, (i, j) => matrix.rows[order[i]][j])
 }
 
 // Returns none if the tiles don't suit the matrix.

@@ -1,3 +1,4 @@
+import ./integer { Integer }
 import ./lanes { width }
 import ./plain { Rows, number }
 import ./samples { first_primes }
@@ -89,4 +90,12 @@ test "no prime is lost or counted twice when a matrix is split into parts" {
   finished = from_parts(matrix, first_primes, goal) else panic("it has blocks")
   expect_each_as_if_alone(finished, matrix, (entries, moduli) => eliminate(entries, moduli, goal))
   expect finished.set_aside == 2
+}
+
+test "shuffling the rows keeps the determinant's sign" {
+  size = each(0..12)
+  identity = Matrix.filled_by(size, (i, j) => Integer.of(Int(i == j)))
+  shuffled = with_rows_shuffled(identity)
+  expect plain.determinant(shuffled.rows.map(row => row.map(n => number(n.capped)))) == number(1)
+  expect size < 3 or shuffled.rows != identity.rows
 }

@@ -16,21 +16,22 @@ pub type Goal = determinant | polynomial
 // Below this, the moments seldom save anything, so it isn't worth looking at the entries.
 const least_rows = 64
 
-// Blocks of 4 are seldom faster, and fail for more matrices.
-const block_sizes: [Block; 2] = [8, 16]
+// Blocks of 4 are seldom faster, and fail for more matrices. The widest are for an eigenvalue that
+// has too many vectors for the others.
+const block_sizes: [Block; 4] = [8, 16, 32, 60]
 
 // Leaving out more long entries than one for this many rows never pays.
 const rows_per_long_entry = 8
 
 type Product = dense(dense.Digits) | sparse(sparse.DigitBits)
-pub type Plan { shape: Shape, product: Product, cost: F64 }
+pub type Plan { pub readonly shape: Shape, product: Product, cost: F64 }
 
 // Returns none if it would be quicker to eliminate the matrix itself.
-pub fn cheapest_for(matrix: Matrix, primes: Size, goal: Goal) -> Plan? {
+pub fn cheapest_for(matrix: Matrix, primes: Size, goal: Goal, wider_than: Size = 0) -> Plan? {
   if matrix.size() < least_rows { return none }
 
   profiles = extended.profiles(matrix, matrix.size() / rows_per_long_entry)
-  plans = profiles.filter_map(profile => cheapest(matrix.size(), profile, primes, goal))
+  plans = profiles.filter_map(profile => cheapest(matrix.size(), profile, primes, goal, wider_than))
   plans.min_by(plan => plan.cost)
 }
 
@@ -41,10 +42,11 @@ pub fn Plan.moments(self, matrix: Matrix) -> Moments {
   }
 }
 
-fn cheapest(size: Size, profile: Profile, primes: Size, goal: Goal) -> Plan? {
+fn cheapest(size: Size, profile: Profile, primes: Size, goal: Goal, wider_than: Size = 0) -> Plan? {
   batches = F64(primes.ceil_div(width))
   var plans = List<Plan>()
   for block in block_sizes {
+    if block <= wider_than { continue }
     shape = Shape { size, block, long: profile.long }
     in_lanes = batches * block_cost(shape, profile, goal)
     if dense.digits_for(profile, shape) is some(digits) {
