@@ -1,9 +1,9 @@
 // Checks particular matrices that have to be about as quick as their twins, and their answers. The
 // argument is the number of rows for the dense ones that are timed.
 
-import primelanes { Integer, Matrix, characteristic_polynomial, determinant }
+import primelanes { Integer, Matrix, characteristic_polynomial, determinant, is_singular }
 import random
-import ./twins { check_as_quick, full, grid, permutation, rod }
+import ./twins { Rows, check_as_quick, full, grid, permutation, rod }
 
 fn check_equal(name: Str, found: Integer, expected: Int) {
   if found != Integer.of(expected) { panic("{name} is {found}") }
@@ -112,9 +112,49 @@ fn check_sparse(dense_size: Size) {
   }
 }
 
+fn with_repeats(size: Size, count: Size) -> Rows {
+  var rows = full(size)
+  for at in 0..count { rows[size - count + at] = rows[at] }
+  rows
+}
+
+fn check_repeated_rows(size: Size) {
+  for count in [17, 100] {
+    check_as_quick(
+      "{count} repeated rows",
+      [:is_singular, :determinant, :polynomial],
+      Matrix.of_ints(with_repeats(size, count)),
+      Matrix.of_ints(with_repeats(size, 16)),
+    )
+  }
+
+  var rows = with_repeats(1000, 17)
+  singular = Matrix.of_ints(rows)
+  of_singular = characteristic_polynomial(singular).value
+  if not is_singular(singular).value { panic("a matrix with repeated rows isn't called singular") }
+  check_equal("the determinant with repeated rows", determinant(singular).value, 0)
+  for n in of_singular[..17] { check_equal("a low coefficient, with repeated rows,", n, 0) }
+  check_long("the coefficient of x^17", of_singular[17], -1, 3975, "820943993")
+
+  for at in 1000 - 17..1000 { rows[at][at] += 268_435_399 }
+  nearly = Matrix.of_ints(rows)
+  if is_singular(nearly).value {
+    panic("rows that are only equal modulo a prime are called singular")
+  }
+
+  check_long(
+    "the determinant with nearly repeated rows",
+    determinant(nearly).value,
+    -1,
+    4116,
+    "578478756",
+  )
+}
+
 fn main() {
   size = twins.size_from_arguments()
   check_order(size)
   check_long_entries(size)
   check_sparse(size)
+  check_repeated_rows(size)
 }
