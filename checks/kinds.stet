@@ -95,8 +95,41 @@ fn check_sparse(size: Size) {
   }
 }
 
+type Repeat = same | multiple | sum
+
+// At least an eighth of the rows are made from the others, and at most a half.
+fn with_repeats(size: Size, repeat: Repeat, edit rng: Rng) -> Rows {
+  var rows = full(size)
+  kept = size - size / 8 - rng.below(size * 3 / 8)
+  for at in kept..size {
+    (a, b, factor) = (rows[rng.below(kept)], rows[rng.below(kept)], rng.below(9) - 4)
+    rows[at] = List.filled_by(size, j => match repeat {
+      :same => a[j]
+      :multiple => factor * a[j]
+      :sum => a[j] - b[j]
+    })
+  }
+
+  rng.shuffle(edit rows)
+  rows
+}
+
+fn check_repeats(size: Size) {
+  var rng = random.new(3)
+  twin = Matrix.of_ints(full(size))
+  for repeat in Repeat.all {
+    rows = with_repeats(size, repeat, edit rng)
+    columns = List.filled_by(size, j => rows.map(row => row[j]))
+    check("repeated rows, {repeat.name}", Matrix.of_ints(rows), twin, edit rng)
+    check("repeated columns, {repeat.name}", Matrix.of_ints(columns), twin, edit rng)
+    with_long = with_long_entries(rows, 2, :anywhere, edit rng)
+    check("repeated rows and long entries, {repeat.name}", with_long, twin, edit rng)
+  }
+}
+
 fn main() {
   size = twins.size_from_arguments()
   check_long_entries(size)
   check_sparse(size)
+  check_repeats(size)
 }
