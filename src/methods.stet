@@ -178,7 +178,12 @@ fn from_parts(matrix: Matrix, primes: [Prime], goal: Goal) -> Finished? {
   claim if result is some(finished) { finished.covers(primes) }
 
   if matrix.size() < least_split_rows { return none }
-  finished = parallel.map(try parts.of(matrix), part => match goal {
+  split = match goal {
+    :determinant => try parts.for_determinant(matrix)
+    :polynomial => try parts.for_polynomial(matrix)
+  }
+
+  finished = parallel.map(split, part => match goal {
     :determinant => determinant(part, primes)
     :polynomial => characteristic_polynomial(part, primes)
   })

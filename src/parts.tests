@@ -1,4 +1,5 @@
 import big
+import random
 import ./plain { Rows, number, rows_of }
 import ./samples { Sample }
 
@@ -24,7 +25,7 @@ fn expect_same_polynomial(parts: [Matrix], rows: Rows) {
 
 test "the parts' polynomials multiply to the matrix's" (sample: Sample) {
   rows = sample.rows()
-  if of(plain.to_matrix(rows)) is some(parts) {
+  if for_polynomial(plain.to_matrix(rows)) is some(parts) {
     expect parts.all(part => part.size() < rows.size)
     expect_same_polynomial(parts, rows)
   }
@@ -32,7 +33,45 @@ test "the parts' polynomials multiply to the matrix's" (sample: Sample) {
 
 test "a matrix is split wherever its blocks are" {
   rows = rows_of([[1, 0, 2, 0], [9, 5, 9, 0], [3, 0, 4, 0], [9, 9, 9, 0]])
-  parts = of(plain.to_matrix(rows)) else panic("it has three blocks")
+  parts = for_polynomial(plain.to_matrix(rows)) else panic("it has three blocks")
   expect parts.map(part => "{part.rows}").sorted() == ["[[0]]", "[[1, 2], [3, 4]]", "[[5]]"]
-  expect of(Matrix.of_ints([[0, 1, 0], [0, 0, 1], [1, 0, 0]])) is none
+  expect for_polynomial(Matrix.of_ints([[0, 1, 0], [0, 0, 1], [1, 0, 0]])) is none
+}
+
+test "the determinant of the parts is the matrix's" (sample: Sample) {
+  rows = sample.rows()
+  parts = for_determinant(plain.to_matrix(rows)) else return
+  var product = number(1)
+  for part in parts { product = product.mul(plain.determinant(plain_rows(part))) }
+
+  expect product == plain.determinant(rows)
+}
+
+// The last five rows are sums of the first four.
+fn with_sums(entries: samples.Entries, seed: Int) -> Rows {
+  var rng = random.new(seed), rows = samples.draw(9, entries, :general, seed)
+  for at in 4..9 {
+    (a, b, factor) = (rows[rng.below(4)], rows[rng.below(4)], rng.below(5) - 2)
+    rows[at] = List.filled_by(9, j => a[j].add(b[j].mul_int(factor)))
+  }
+
+  rows
+}
+
+test "taking out sums keeps the polynomial" (entries: samples.Entries, seed: Int) {
+  rows = with_sums(entries, seed)
+  if without_sums(plain.to_matrix(rows)) is some(parts) { expect_same_polynomial(parts, rows) }
+}
+
+test "rows and columns that are sums are taken out, and show that the determinant is 0" {
+  var made = samples.draw(9, :bytes, :general, 2)
+  for at in 4..9 {
+    made[at] = List.filled_by(9, j => made[at % 4][j].mul_int(at).sub(made[(at + 1) % 4][j]))
+  }
+
+  rows = each(made, List.filled_by(9, j => made.map(row => row[j])))
+  parts = for_polynomial(plain.to_matrix(rows)) else panic("it has five sums")
+  expect parts.count(part => part == zero()) == 5
+  expect_same_polynomial(parts, rows)
+  expect for_determinant(plain.to_matrix(rows)) == [zero()]
 }
