@@ -267,6 +267,14 @@ test "an inverse has the least denominator, and not the determinant" {
       + " over 105"
 }
 
+test "a factor that all the entries share, or only some, is cancelled" {
+  cents = Matrix.of_ints([[100, 200], [300, 400]])
+  expect table_text(inverse(cents)) == "[[-4, 2], [3, -1]] over 200"
+  expect column_text(solve_column_ints(cents, [100, 100])) == "[-1, 1] over 1"
+  expect table_text(inverse(Matrix.of_ints([[100, 200], [3, 4]])))
+    == "[[-4, 200], [3, -100]] over 200"
+}
+
 test "a singular matrix is refused whatever B is" {
   matrix = Matrix.of_ints([[1, 2], [2, 4]])
   expect inverse(matrix) fails Singular {}

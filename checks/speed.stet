@@ -1,7 +1,7 @@
 // Checks particular matrices that have to be about as quick as their twins, and their answers. The
 // argument is the number of rows for the dense ones that are timed.
 
-import primelanes { Integer, Matrix, characteristic_polynomial, determinant, is_singular }
+import primelanes { Integer, Matrix, characteristic_polynomial, determinant, inverse, is_singular }
 import random
 import ./twins { Rows, check_as_quick, full, grid, permutation, rod }
 
@@ -151,10 +151,28 @@ fn check_repeated_rows(size: Size) {
   )
 }
 
+fn times(factor: Int, size: Size) -> Matrix {
+  Matrix.of_ints(full(size).map(row => row.map(n => n * factor)))
+}
+
+fn check_shared_factor(size: Size) {
+  for factor in [100, 2] {
+    check_as_quick("a factor of {factor}", [:inverse], times(factor, size / 3), times(1, size / 3))
+  }
+
+  (plain, in_cents) = (inverse(times(1, 200)).value, inverse(times(100, 200)).value)
+  check_long("the inverse's denominator", plain.denominator, 1, 738, "870621314")
+  if in_cents.numerators != plain.numerators
+      or "{in_cents.denominator}" != "{plain.denominator}00" {
+    panic("the inverse in cents isn't a hundredth of the other")
+  }
+}
+
 fn main() {
   size = twins.size_from_arguments()
   check_order(size)
   check_long_entries(size)
   check_sparse(size)
   check_repeated_rows(size)
+  check_shared_factor(size)
 }
