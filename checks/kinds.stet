@@ -127,9 +127,38 @@ fn check_repeats(size: Size) {
   }
 }
 
+type Sharing = all_entries | most_rows | most_columns | differences
+
+// If the entries' differences share a factor, the determinant has nearly as many of it.
+fn with_factor(size: Size, factor: Int, sharing: Sharing, edit rng: Rng) -> Matrix {
+  (rows, spared) = (full(size), List.filled_by(size, _ => rng.below(8) == 0))
+  Matrix.of_ints(List.filled_by(size, i => List.filled_by(size, j => match sharing {
+    :most_rows if spared[i] => rows[i][j]
+    :most_columns if spared[j] => rows[i][j]
+    :differences => rows[i][j] * factor + 1
+    else => rows[i][j] * factor
+  })))
+}
+
+fn check_factors(size: Size) {
+  var rng = random.new(4)
+  for (sharing, limit) in Sharing.all.map(sharing => (sharing, 100)) + [(:all_entries, 1 << 50)] {
+    factor = limit - rng.below(limit / 2)
+    name = "a factor of {factor} in {sharing.name}"
+    matrix = with_factor(size / 3, factor, sharing, edit rng)
+    check_as_quick(name, [:inverse], matrix, Matrix.of_ints(full(size / 3)))
+    modulo.check_inverse(name, matrix)
+  }
+
+  factor = 1_000_000 + rng.below(1_000_000)
+  matrix = with_factor(size, factor, :all_entries, edit rng)
+  check("a factor of {factor}", matrix, Matrix.of_ints(full(size)), edit rng)
+}
+
 fn main() {
   size = twins.size_from_arguments()
   check_long_entries(size)
   check_sparse(size)
   check_repeats(size)
+  check_factors(size)
 }

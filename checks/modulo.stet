@@ -59,3 +59,19 @@ pub fn check(name: Str, matrix: Matrix, edit rng: random.Rng) {
 
   if value != plain_determinant(shifted) { panic("the polynomial of {name} is wrong") }
 }
+
+pub fn check_inverse(name: Str, matrix: Matrix) {
+  solution = primelanes.inverse(matrix).value
+  numerators = solution.numerators.map(row => row.map(remainder))
+  denominator = remainder(solution.denominator)
+  for i, row in matrix.rows {
+    var product = List.filled(row.size, 0)
+    for k, entry in row.map(remainder) {
+      for j, edit sum in product { sum = (sum + entry * numerators[k][j]) % prime }
+    }
+
+    if product != List.filled_by(row.size, j => denominator * Int(i == j)) {
+      panic("the inverse of {name} is wrong")
+    }
+  }
+}
