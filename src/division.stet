@@ -31,6 +31,44 @@ pub fn divide(n: Natural, divisor: Natural) -> Division {
   Division { quotient: Natural.of_limbs(limbs), remainder }
 }
 
+// A divisor that's expected to go exactly into many numbers. Two products then find and check each
+// quotient, which is far quicker than long division.
+pub type Divisor { pub readonly value: Natural, reciprocal: Reciprocal? }
+  claim @value.value() > 0
+
+// Just over `base^places` divided by the divisor.
+type Reciprocal { value: Natural, places: Size }
+
+// The reciprocal takes one long division, so fewer numbers don't repay it.
+const least_numbers = 8
+
+// It's for this many numbers, of up to `longest` limbs.
+pub fn Divisor.new(take value: Natural, count: Size, longest: Size) -> Divisor {
+  require not value.is_zero()
+  claim result.value == old value
+
+  if count < least_numbers or value.limbs.size == 1 { return Divisor { value, reciprocal: none } }
+
+  var power = List<Limb>.filled(longest + 1, 0)
+  power[longest] = 1
+  above = divide(Natural.of_limbs(power), value).quotient.plus(Natural.of(1))
+  Divisor { value, reciprocal: Reciprocal { value: above, places: longest } }
+}
+
+pub fn Divisor.divide(self, n: Natural) -> Division {
+  claim result.is_of(n.value(), @value.value())
+
+  if @reciprocal is some(reciprocal) {
+    scaled = n.times(reciprocal.value).limbs
+    quotient = Natural.of_limbs(copy scaled[min(reciprocal.places, scaled.size)..])
+    if quotient.times(@value) == n {
+      return Division { quotient, remainder: Natural.of_limbs([]) }
+    }
+  }
+
+  divide(n, @value)
+}
+
 fn divide_by_limb(n: Natural, divisor: Limb) -> Division {
   require divisor > 0
   claim result.is_of(n.value(), divisor)

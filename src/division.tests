@@ -31,3 +31,12 @@ test "a guess isn't too high when the leading limbs tell least about the divisor
   expect divide(quotient.times(divisor).plus(remainder), divisor)
     == Division { quotient, remainder }
 }
+
+test "a divisor's reciprocal changes no division" (first: Length, second: Length, seed: Int) {
+  var rng = random.new(seed)
+  (part, value) =
+    (draw_natural(first, edit rng), draw_natural(second, edit rng).plus(Natural.of(1)))
+  n = each(part, part.times(value), part.times(value).plus(Natural.of(1)))
+  divisor = Divisor.new(value, least_numbers, each(0, n.limbs.size, n.limbs.size + 3))
+  expect divisor.divide(n) == divide(n, value)
+}

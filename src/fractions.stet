@@ -3,7 +3,7 @@
 part proofs/fractions
 
 import parallel
-import ./division
+import ./division { Divisor }
 import ./euclid { greatest_common_divisor }
 import ./integer { Integer }
 import ./modular { Whole, divides }
@@ -86,7 +86,7 @@ fn fraction_of(numerator: Integer, denominator: Integer) -> Fraction {
   claim result.equals(numerator, denominator)
 
   factor = integer.with_sign(false, common_factor([[numerator]], denominator))
-  (above, below) = (quotient(numerator, factor), quotient(denominator, factor))
+  (above, below) = (quotients([numerator], factor)[0], quotients([denominator], factor)[0])
   proof leaves_lowest_terms(
     [[numerator]],
     denominator.value(),
@@ -104,7 +104,7 @@ pub fn in_lowest_terms(rows: [List<Integer>], denominator: Integer) -> Solution 
 
   factor = integer.with_sign(denominator.is_negative, common_factor(rows, denominator))
   numerators = parallel.map(rows, row => quotients(row, factor))
-  least = quotient(denominator, factor)
+  least = quotients([denominator], factor)[0]
   proof leaves_lowest_terms(rows, denominator.value(), factor.value(), numerators, least.value())
   Solution { numerators, denominator: least }
 }
@@ -118,10 +118,37 @@ fn common_factor(rows: [List<Integer>], denominator: Integer) -> Natural {
   for i, row in rows {
     invariant has_common_divisors(common.value(), rows[..i], denominator.value())
 
-    common = common_to_row(row, common)
+    if common.limbs == [1] { return common }
+    if row.size < least_shared_row or not divides_row(common, row) {
+      common = common_to_row(row, common)
+    }
   }
 
   common
+}
+
+// With fewer numbers, a row isn't worth sharing among the cores.
+const least_shared_row = 32
+
+fn divides_row(factor: Natural, row: [Integer]) -> Bool {
+  proved require factor.value() > 0
+  claim if result {
+    every j in 0..row.size { divides(factor.value(), row[j].value()) }
+  }
+
+  if factor.limbs is [limb] and row.all(n => n.long is none) {
+    return row.all(n => n.capped % i32(limb) == 0)
+  }
+
+  divisor = divisor_for(row, factor)
+  parallel.find_where(row, n => not divisor.divide(n.magnitude()).remainder.is_zero()) is none
+}
+
+fn divisor_for(row: [Integer], take factor: Natural) -> Divisor {
+  proved require factor.value() > 0
+  claim result.value == old factor
+
+  Divisor.new(factor, row.size, row.map(n => n.limb_count()).max() else 0)
 }
 
 fn common_to_row(row: [Integer], take common: Natural) -> Natural {
@@ -147,17 +174,22 @@ fn common_to_row(row: [Integer], take common: Natural) -> Natural {
 }
 
 fn quotients(row: [Integer], factor: Integer) -> List<Integer> {
+  proved require factor.value() != 0
   proved require every j in 0..row.size { divides(factor.value().abs(), row[j].value()) }
   claim are_quotients(result, row, factor.value())
 
-  row.map(n => quotient(n, factor))
+  divisor = divisor_for(row, factor.magnitude())
+  row.map(n => quotient(n, factor, divisor))
 }
 
-fn quotient(n: Integer, factor: Integer) -> Integer {
+fn quotient(n: Integer, factor: Integer, divisor: Divisor) -> Integer {
+  proved require divisor.value.value() == factor.value().abs()
   proved require divides(factor.value().abs(), n.value())
   claim result.value() * factor.value() == n.value()
 
-  divided = division.divide(n.magnitude(), factor.magnitude())
+  if n.long is none and factor.long is none { return Integer.of(n.capped / factor.capped) }
+
+  divided = divisor.divide(n.magnitude())
   proof leaves_no_remainder(divided, n.value(), factor.value().abs())
   integer.with_sign(n.is_negative != factor.is_negative, divided.quotient)
 }

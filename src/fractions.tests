@@ -41,3 +41,14 @@ test "a long common factor is cancelled, whatever its sign" (a: i32, b: i32, bas
   rows: List<List<Integer>> = [[to_integer(factor.mul_int(a))], [to_integer(factor.mul_int(b))]]
   expect in_lowest_terms(rows, to_integer(factor.mul_int(360))) == cancelled([[a], [b]], 360)
 }
+
+test "long rows are cancelled, wherever the numerator is that shares least" {
+  factor = number(-12_345_701).pow(each(0, 1, 9))
+  (i, j) = each((0, 0), (1, least_shared_row - 1), (2, 5))
+  var small = List.filled_by(3, row => List.filled_by(least_shared_row, at => 6 * (row - at)))
+  small[i][j] = 4
+  rows = small.map(row => row.map(n => to_integer(factor.mul_int(n))))
+  solution = in_lowest_terms(rows, to_integer(factor.mul_int(360)))
+  expect solution.denominator == Integer.of(180)
+  expect solution.numerators == small.map(row => row.map(n => Integer.of(n / 2)))
+}
