@@ -8,6 +8,7 @@ pub module
 
 import ./src/batch { Finished, are_right }
 import ./src/bound as bounds
+import ./src/factored { Factored, is_multiple }
 import ./src/fractions
 import ./src/group
 import ./src/integer
@@ -19,6 +20,7 @@ import ./src/modular { congruent }
 import ./src/primes { Chosen, Prime, is_just_enough, product_of }
 import ./src/proofs/chinese
 import ./src/proofs/cramer
+import ./src/proofs/scaling
 import ./src/rebuild
 import ./src/right_side { RightSide }
 
@@ -274,7 +276,50 @@ pub fn inverse(matrix: Matrix) -> Answer<Solution> fails Singular | OutOfPrimes 
   solved(matrix, RightSide.identity(matrix.size()))
 }
 
+// With fewer rows, a factor in every entry costs little, and looking for one isn't worth it.
+const least_factored_rows = 32
+
+// A factor in every entry would be in the determinant once for each row, only to be cancelled. So
+// this solves for the matrix without it, and then divides by it once.
 fn solved(matrix: Matrix, side: RightSide) -> Answer<Solution> fails Singular | OutOfPrimes {
+  require side.rows.size == matrix.size()
+  claim (fails Singular) == (solved_whole(_, _) failed Singular)
+  claim before solved_whole(given, of_side) {
+    of_side == side
+      and (meaning.determinant(given) == 0) == (meaning.determinant(matrix) == 0)
+      and (given == matrix or any factored.of(whole, _) returned some(found) {
+        whole == matrix and given == found.rest and is_multiple(matrix, found.factor.value(), given)
+      })
+  }
+
+  claim if is_small(matrix) and (fails Singular) { meaning.determinant(matrix) == 0 }
+  claim if is_small(matrix) and succeeds { meaning.determinant(matrix) != 0 }
+  claim if succeeds {
+    any solved_whole(given, _) returned answer {
+      result.primes_needed == answer.primes_needed
+        and result.primes_set_aside == answer.primes_set_aside
+        and (not is_solution(answer.value, given, side) or is_solution(result.value, matrix, side))
+    }
+  }
+
+  // A system that's too large for the primes is refused, whatever its entries share.
+  if matrix.size() < least_factored_rows
+      or not primes.is_well_within(bounds.of_solution(matrix, side)) {
+    return solved_whole(matrix, side)
+  }
+
+  Factored { factor, rest } = factored.of(matrix, 2) else return solved_whole(matrix, side)
+  proof scaling.keeps_zero(matrix, factor.value(), rest)
+  found = solved_whole(rest, side)
+  value = found.value.over(factor)
+  prove if is_solution(found.value, rest, side) { is_solution(value, matrix, side) } by {
+    scaling.divides_the_solution(value, found.value, matrix, factor.value(), rest, side)
+  }
+
+  Answer { value, primes_needed: found.primes_needed, primes_set_aside: found.primes_set_aside }
+}
+
+fn solved_whole(matrix: Matrix, side: RightSide) -> Answer<Solution> fails Singular | OutOfPrimes {
   spec wanted = meaning.numbers_of_system(matrix, side)
 
   require side.rows.size == matrix.size()

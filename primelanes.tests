@@ -366,6 +366,19 @@ test "every kind of sample is solved, or is singular" {
   expect_solved_or_singular(rows, samples.draw_side(size, 2, entries, 2))
 }
 
+test "a factor in every entry is taken out, and costs no primes" {
+  factor = each(number(2), number(-100), number(first_primes[0]), number(10).pow(30))
+  shape = each(samples.Shape.general, :singular)
+  plain_rows = samples.draw(least_factored_rows, :signs, shape, 1)
+  rows = plain_rows.map(row => row.map(n => n.mul(factor)))
+  side = samples.draw_side(rows.size, 2, :bytes, 2).map(row => row.map(n => n.mul_int(10)))
+  expect_solved_or_singular(rows, side)
+  if shape is :general {
+    expect solve(to_matrix(rows), plain.to_integers(side)).primes_needed
+      == solve(to_matrix(plain_rows), plain.to_integers(side)).primes_needed
+  }
+}
+
 test "a matrix isn't taken for singular when whole batches of primes divide its determinant" {
   var rows = samples.draw(6, :bytes, :general, 1)
   rank_lost = each(1, 2, 3)

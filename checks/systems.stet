@@ -146,6 +146,16 @@ fn check_refusals() {
     panic("a long right-hand side hid that the matrix is singular")
   }
 
+  // Without its factor, this would need only one prime.
+  factor = Integer.parse("7".repeat(2_000_000)) else panic("these are all digits")
+  multiple = Matrix.of(List.filled_by(32, i => {
+    List.filled_by(32, j => if i == j { factor } else { Integer.of(0) })
+  }))
+
+  if refusal(multiple, List.filled(32, Integer.of(1))) != "primes" {
+    panic("a determinant of 64 million digits wasn't refused")
+  }
+
   var rng = random.new(4), rows = random_rows(300, 300, 3, edit rng)
   rows[299] = List.filled_by(300, j => rows[7][j].sub(rows[150][j]))
   if refusal(Matrix.of(to_integers(rows)), List.filled(300, Integer.of(0))) != "singular" {

@@ -109,8 +109,17 @@ pub fn in_lowest_terms(rows: [List<Integer>], denominator: Integer) -> Solution 
   Solution { numerators, denominator: least }
 }
 
+// Divides each entry by a positive number.
+pub fn Solution.over(self, factor: Integer) -> Solution {
+  proved require factor.value() > 0
+  claim result.equals(@numerators, @denominator.value() * factor.value())
+
+  denominator = integer.with_sign(false, @denominator.magnitude().times(factor.magnitude()))
+  in_lowest_terms(@numerators, denominator)
+}
+
 // Usually the first few numerators leave little or nothing in common, and the rest are quick.
-fn common_factor(rows: [List<Integer>], denominator: Integer) -> Natural {
+pub fn common_factor(rows: [List<Integer>], denominator: Integer) -> Natural {
   proved require denominator.value() != 0
   claim is_common_factor(result.value(), rows, denominator.value())
 
@@ -173,7 +182,7 @@ fn common_to_row(row: [Integer], take common: Natural) -> Natural {
   common
 }
 
-fn quotients(row: [Integer], factor: Integer) -> List<Integer> {
+pub fn quotients(row: [Integer], factor: Integer) -> List<Integer> {
   proved require factor.value() != 0
   proved require every j in 0..row.size { divides(factor.value().abs(), row[j].value()) }
   claim are_quotients(result, row, factor.value())

@@ -74,6 +74,11 @@ pub fn fills_a_batch(bound: Estimate) -> Bool {
   not bound.is_less_than(Estimate.power_of_two((prime_bits - 1) * width - 1))
 }
 
+// If so, there are primes enough for the bound.
+pub fn is_well_within(bound: Estimate) -> Bool {
+  bound.is_less_than(Estimate.power_of_two(bits_of_all_primes - 2))
+}
+
 // Returns the fewest primes whose product exceeds twice the bound. A number within the bound is
 // then the only one with its remainders, whatever its sign.
 pub fn enough_for(bound: Estimate) -> Chosen fails OutOfPrimes {

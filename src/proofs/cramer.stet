@@ -35,6 +35,18 @@ pub proof fn gives_the_solution(
   claim found.is_the_solution(matrix, side)
 
   rule_solves(found, matrix, side)
+  is_the_only_one(solution, matrix, side)
+}
+
+// A solution that's in its lowest terms has the least denominator.
+pub proof fn is_the_only_one(solution: Solution, matrix: Matrix, side: RightSide) {
+  spec found = Table.of(solution.numerators, solution.denominator)
+
+  require side.rows.size == matrix.rows.size, determinant(matrix) != 0, found.solves(matrix, side)
+
+  claim found.is_the_solution(matrix, side)
+
+  solutions_follow_rule(found, matrix, side)
   prove every other: Table {
     if other.solves(matrix, side) and other.denominator > 0 {
       found.denominator <= other.denominator
@@ -113,7 +125,7 @@ proof fn solutions_follow_rule(found: Table, matrix: Matrix, side: RightSide) {
   }
 }
 
-proof fn cancels(a: Int, b: Int, factor: Int) {
+pub proof fn cancels(a: Int, b: Int, factor: Int) {
   require factor != 0, a * factor == b * factor
   claim a == b
 }

@@ -8,7 +8,7 @@ spec fn has_common_divisors(factor: Int, rows: [List<Integer>], denominator: Int
   }
 }
 
-spec fn is_common_factor(factor: Int, rows: [List<Integer>], denominator: Int) -> Bool {
+pub spec fn is_common_factor(factor: Int, rows: [List<Integer>], denominator: Int) -> Bool {
   has_common_divisors(factor, rows, denominator)
     and divides(factor, denominator)
     and divides_all(factor, rows)
@@ -47,7 +47,7 @@ proof fn scales_a_divisor(k: Int, n: Int, factor: Int) {
   claim divides(k * factor.abs(), n * factor)
 }
 
-spec fn are_quotients(found: [Integer], row: [Integer], factor: Int) -> Bool {
+pub spec fn are_quotients(found: [Integer], row: [Integer], factor: Int) -> Bool {
   found.size == row.size and every j in 0..row.size { found[j].value() * factor == row[j].value() }
 }
 
