@@ -8,6 +8,7 @@ import ./block_krylov
 import ./chains
 import ./determinant as gaussian
 import ./extended
+import ./factored { Factored }
 import ./hessenberg
 import ./interpolation
 import ./krylov
@@ -21,6 +22,7 @@ import ./pivots { Outcome }
 import ./plan { Goal, Plan }
 import ./polynomial
 import ./primes { Prime, are_prime }
+import ./reducer
 import ./right_side { RightSide }
 import ./small
 import ./tiled
@@ -34,6 +36,11 @@ const least_shared_rows = 256
 // With fewer rows, looking for a matrix's parts takes longer than they save.
 const least_split_rows = 64
 
+// Only the moments gain from shorter entries. With fewer rows or a smaller factor, they gain less
+// than it takes to divide the entries.
+const least_factored_rows = 200
+const least_factor = 16
+
 pub fn determinant(matrix: Matrix, primes: [Prime]) -> Finished {
   proved require are_prime(primes)
   claim result.covers(primes)
@@ -42,6 +49,7 @@ pub fn determinant(matrix: Matrix, primes: [Prime]) -> Finished {
   }
 
   if small.Entries.of(matrix) is some(entries) { return batch.finish_determinant(primes, entries) }
+  if from_rest(matrix, primes, :determinant) is some(finished) { return finished }
 
   if plan.cheapest_for(matrix, primes.size, :determinant) is some(chosen) {
     found = from_moments(matrix, primes, chosen, :determinant)
@@ -84,6 +92,8 @@ pub fn characteristic_polynomial(matrix: Matrix, primes: [Prime]) -> Finished {
       hessenberg.eliminate(Packed.of(matrix), moduli)
     })
   }
+
+  if from_rest(matrix, primes, :polynomial) is some(finished) { return finished }
 
   found = match plan.cheapest_for(matrix, primes.size, :polynomial) {
     some(chosen) => from_moments(matrix, primes, chosen, :polynomial)
@@ -183,13 +193,38 @@ fn from_parts(matrix: Matrix, primes: [Prime], goal: Goal) -> Finished? {
     :polynomial => try parts.for_polynomial(matrix)
   }
 
-  finished = parallel.map(split, part => match goal {
-    :determinant => determinant(part, primes)
-    :polynomial => characteristic_polynomial(part, primes)
-  })
-
   // A determinant is a polynomial with only a constant.
+  finished = parallel.map(split, part => finish(part, primes, goal))
   batch.combined(primes, finished, polynomial.product_of_all)
+}
+
+// Takes a factor out of every entry, and puts it back in the lanes. Returns none if there's none
+// that's worth it.
+fn from_rest(matrix: Matrix, primes: [Prime], goal: Goal) -> Finished? {
+  proved require are_prime(primes)
+  claim if result is some(finished) { finished.covers(primes) }
+
+  if matrix.size() < least_factored_rows { return none }
+  Factored { factor, rest } = try factored.of(matrix, least_factor)
+  packed_factor = Packed.of_row([factor])
+  batch.combined(primes, [finish(rest, primes, goal)], (moduli, of_rest) => {
+    polynomial.scaled(
+      moduli,
+      of_rest[0],
+      reducer.residues(packed_factor, moduli)[0][0],
+      rest.size(),
+    )
+  })
+}
+
+fn finish(matrix: Matrix, primes: [Prime], goal: Goal) -> Finished {
+  proved require are_prime(primes)
+  claim result.covers(primes)
+
+  match goal {
+    :determinant => determinant(matrix, primes)
+    :polynomial => characteristic_polynomial(matrix, primes)
+  }
 }
 
 // These finish any matrix.

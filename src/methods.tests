@@ -1,3 +1,4 @@
+import big
 import ./integer { Integer }
 import ./lanes { width }
 import ./plain { Rows, number }
@@ -98,4 +99,28 @@ test "shuffling the rows keeps the determinant's sign" {
   shuffled = with_rows_shuffled(identity)
   expect plain.determinant(shuffled.rows.map(row => row.map(n => number(n.capped)))) == number(1)
   expect size < 3 or shuffled.rows != identity.rows
+}
+
+test "a factor that's taken out is put back, even if a prime divides it" {
+  (factor, goal) = (each(least_factor, -Int(first_primes[1])), each(Goal.all))
+  size = least_factored_rows
+
+  // The roots of these blocks are 1 and -2.
+  matrix = Matrix.filled_by(size, (i, j) => {
+    Integer.of(if i / 2 == j / 2 { factor * [[0, 1], [2, -1]][i % 2][j % 2] } else { 0 })
+  })
+
+  var expected: List<big.Integer> = [number(1)]
+  for at in 0..size {
+    root = number(factor * [1, -2][at % 2])
+    expected.insert(0, number(0))
+    for k in 0..expected.size - 1 { expected[k] = expected[k].sub(expected[k + 1].mul(root)) }
+  }
+
+  finished = from_rest(matrix, first_primes[..2], goal) else panic("it has a factor")
+  if goal is :determinant { expected.truncate(1) }
+  for k, prime in first_primes[..2] {
+    expect finished.remainders[0].map(remainder => remainder[k])
+      == expected.map(n => plain.remainder(n, prime))
+  }
 }

@@ -33,3 +33,17 @@ pub fn product_of_all(moduli: Moduli, factors: [List<Lanes>]) -> List<Lanes> {
 
   total
 }
+
+// Multiplies the coefficient of x^k by `factor^(degree - k)`, which multiplies every root by the
+// factor. That's a form, and the rest are ordinary remainders.
+pub fn scaled(moduli: Moduli, remainders: [Lanes], factor: Lanes, degree: Size) -> List<Lanes> {
+  proved require moduli.is_tight(factor)
+
+  var found = copy remainders, power = moduli.power(factor, degree + 1 - remainders.size)
+  for at in reverse 0..found.size {
+    found[at] = moduli.multiply(found[at], power)
+    power = moduli.multiply(power, factor)
+  }
+
+  found
+}
