@@ -8,7 +8,7 @@ pub module
 
 import ./src/batch { Finished, are_right }
 import ./src/bound as bounds
-import ./src/factored { Factored, is_multiple }
+import ./src/factored { Factored }
 import ./src/fractions
 import ./src/group
 import ./src/integer
@@ -285,11 +285,7 @@ fn solved(matrix: Matrix, side: RightSide) -> Answer<Solution> fails Singular | 
   require side.rows.size == matrix.size()
   claim (fails Singular) == (solved_whole(_, _) failed Singular)
   claim before solved_whole(given, of_side) {
-    of_side == side
-      and (meaning.determinant(given) == 0) == (meaning.determinant(matrix) == 0)
-      and (given == matrix or any factored.of(whole, _) returned some(found) {
-        whole == matrix and given == found.rest and is_multiple(matrix, found.factor.value(), given)
-      })
+    of_side == side and (meaning.determinant(given) == 0) == (meaning.determinant(matrix) == 0)
   }
 
   claim if is_small(matrix) and (fails Singular) { meaning.determinant(matrix) == 0 }

@@ -40,11 +40,10 @@ pub spec fn Finished.covers(self, primes: [Prime]) -> Bool {
     and @lanes_set_aside.size <= @remainders.size
     and every at in 0..primes.size {
       @sources[at].gave(primes[at], @remainders[at / width], at % width)
-        and @sources[at].was_set_aside == has_lane(@set_aside_in(at / width), at % width)
+        and @sources[at].was_set_aside
+          == has_lane(@lanes_set_aside.get(at / width) else 0, at % width)
     }
 }
-
-fn Finished.set_aside_in(self, batch: Size) -> LaneSet { @lanes_set_aside.get(batch) else 0 }
 
 // Whether each lane that finished a prime found the remainders of these numbers.
 pub spec fn are_right(sources: [Source], numbers: [Int]) -> Bool {
@@ -61,7 +60,7 @@ pub fn Finished.is_zero(self, primes: [Prime]) -> Bool {
 pub proof fn zero_means_divisible(finished: Finished, primes: [Prime], matrix: Matrix) {
   spec n = meaning.determinant(matrix)
 
-  require finished.covers(primes)
+  require finished.covers(primes), primes.size <= Size.max_items()
 
   claim if are_right(finished.sources, [n]) {
     finished.is_zero(primes) == every prime in primes { congruent(0, n, prime) }
@@ -90,10 +89,16 @@ fn joined(primes: ProofOnly<List<Prime>>, take batches: List<Batch>) -> Finished
   }
 
   claim result.covers(primes)
+  claim every b in 0..(old batches).size {
+    (result.lanes_set_aside.get(b) else 0) == (old batches)[b].lanes_set_aside
+  }
 
   var finished = Finished {}
   for at, batch in take batches {
     invariant finished.covers(primes[..min(at * width, primes.size)])
+    invariant every b in 0..at {
+      (finished.lanes_set_aside.get(b) else 0) == (old batches)[b].lanes_set_aside
+    }
 
     finished.add(batch, primes, proof_only(at))
   }
@@ -114,28 +119,50 @@ pub fn combined(
     result.sources[at].was_set_aside == parts.any(part => part.sources[at].was_set_aside)
   }
 
-  joined(
-    proof_only(primes),
-    parallel.filled_by(primes.size.ceil_div(width), at => {
-      of_batch = primes.chunk_up_to(at, width)
-      moduli = moduli_of(of_batch)
-      remainders = combine(moduli, parts.map(part => part.remainders[at]))
-      Batch.whole(
-        of_batch,
-        Outcome.new(moduli, Pivots.new(), remainders),
-        set_aside_in_any(parts, at),
-      )
-    }),
-  )
+  batches = parallel.filled_by(primes.size.ceil_div(width), at => {
+    of_batch = primes.chunk_up_to(at, width)
+    moduli = moduli_of(of_batch)
+    remainders = combine(moduli, parts.map(part => part.remainders[at]))
+    Batch.whole(
+      of_batch,
+      Outcome.new(moduli, Pivots.new(), remainders),
+      set_aside_in_any(parts, at),
+    )
+  })
+
+  prove every b in 0..batches.size { is_union(batches[b].lanes_set_aside, parts, b) }
+  whole = joined(proof_only(primes), batches)
+  prove every at in 0..primes.size {
+    whole.sources[at].was_set_aside == parts.any(part => part.sources[at].was_set_aside)
+  } by {
+    union_has_the_prime(whole, parts, primes, at)
+  }
+
+  whole
+}
+
+spec fn is_union(set: LaneSet, parts: [Finished], batch: Int) -> Bool {
+  every k in 0..width {
+    has_lane(set, k) == any part in parts { has_lane(part.lanes_set_aside.get(batch) else 0, k) }
+  }
+}
+
+proof fn union_has_the_prime(whole: Finished, parts: [Finished], primes: [Prime], at: Int) {
+  require 0 <= at < primes.size, whole.covers(primes), every part in parts { part.covers(primes) }
+  require is_union(whole.lanes_set_aside.get(at / width) else 0, parts, at / width)
+  claim whole.sources[at].was_set_aside == parts.any(part => part.sources[at].was_set_aside)
+
+  prove every part in parts {
+    part.sources[at].was_set_aside
+      == has_lane(part.lanes_set_aside.get(at / width) else 0, at % width)
+  }
 }
 
 fn set_aside_in_any(parts: [Finished], batch: Size) -> LaneSet {
-  claim every k in 0..width {
-    has_lane(result, k) == parts.any(part => has_lane(part.set_aside_in(batch), k))
-  }
+  claim is_union(result, parts, batch)
 
   var found: LaneSet = 0
-  for part in parts { found |= part.set_aside_in(batch) }
+  for part in parts { found |= part.lanes_set_aside.get(batch) else 0 }
   found
 }
 
@@ -210,6 +237,10 @@ fn Finished.add(edit self, take batch: Batch, primes: ProofOnly<List<Prime>>, at
   proved require batch.has_finished(primes[at * width..end])
   claim @covers(primes[..end])
   claim @sources == old @sources + (old batch).sources
+  claim every b in 0..at + 1 {
+    (@lanes_set_aside.get(b) else 0)
+      == if b == at { (old batch).lanes_set_aside } else { (old @lanes_set_aside).get(b) else 0 }
+  }
 
   if batch.lanes_set_aside != 0 {
     @lanes_set_aside.grow_to(@remainders.size, 0)

@@ -67,8 +67,14 @@ pub fn characteristic_polynomial(matrix: Sparse, moduli: Moduli) -> Outcome {
   // Chains seldom get longer. So after a short one, several share a block, with a *run* for each.
   var run: Size = block, unfinished: Vector? = none
   while remainders.size <= size {
+    invariant all_are_tight(moduli, state.chain)
+      and if unfinished is some(next) { moduli.are_tight(next) }
+
     var vectors = List<Vector>()
     for at in 0..block / run * run {
+      invariant all_are_tight(moduli, vectors)
+        and if unfinished is some(next) { moduli.are_tight(next) }
+
       vectors.push(
         if at % run > 0 {
           multiply(matrix, moduli, forms, vectors[at - 1])
@@ -80,6 +86,8 @@ pub fn characteristic_polynomial(matrix: Sparse, moduli: Moduli) -> Outcome {
 
     var columns = state.eliminated(tiling, vectors), next_run: Size = block
     for first in 0..vectors.size by run {
+      invariant all_are_tight(moduli, columns) and all_are_tight(moduli, state.chain)
+
       ending = state.extend_chain(tiling, edit columns[first..], run) else {
         unfinished = multiply(matrix, moduli, forms, vectors[first + run - 1])
         next_run = block

@@ -150,7 +150,13 @@ fn divides_row(factor: Natural, row: [Integer]) -> Bool {
   }
 
   divisor = divisor_for(row, factor)
-  parallel.find_where(row, n => not divisor.divide(n.magnitude()).remainder.is_zero()) is none
+  not parallel.map(row, n => goes_into(divisor, n)).has(false)
+}
+
+fn goes_into(divisor: Divisor, n: Integer) -> Bool {
+  claim if result { divides(divisor.value.value(), n.value()) }
+
+  divisor.divide(n.magnitude()).remainder.is_zero()
 }
 
 fn divisor_for(row: [Integer], take factor: Natural) -> Divisor {

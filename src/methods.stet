@@ -2,7 +2,6 @@
 // ones can't finish every matrix. What they leave is split into parts if it can be, and otherwise
 // goes to Gauss's, Hessenberg's or the chains, which finish any.
 
-import parallel
 import ./batch { Finished }
 import ./block_krylov
 import ./chains
@@ -49,18 +48,7 @@ pub fn determinant(matrix: Matrix, primes: [Prime]) -> Finished {
   }
 
   if small.Entries.of(matrix) is some(entries) { return batch.finish_determinant(primes, entries) }
-  if from_rest(matrix, primes, :determinant) is some(finished) { return finished }
-
-  if plan.cheapest_for(matrix, primes.size, :determinant) is some(chosen) {
-    found = from_moments(matrix, primes, chosen, :determinant)
-      else from_parts(matrix, primes, :determinant)
-      else from_wider_moments(with_rows_shuffled(matrix), primes, chosen, :determinant)
-    if found is some(finished) { return finished }
-  }
-
-  entries = Packed.of(matrix)
-  in_tiles(entries, primes, :determinant)
-    else batch.finish_on_all_cores(primes, moduli => gaussian.eliminate(entries, moduli))
+  finish(matrix, primes, :determinant)
 }
 
 // The same for so few primes that the cores have to share each batch, or be idle.
@@ -86,25 +74,125 @@ pub fn characteristic_polynomial(matrix: Matrix, primes: [Prime]) -> Finished {
   proved require are_prime(primes)
   claim result.covers(primes)
 
+  finish(matrix, primes, :polynomial)
+}
+
+// The numerators of Cramer's rule, row after row, and then the determinant.
+pub fn solution(matrix: Matrix, side: RightSide, primes: [Prime]) -> Finished {
+  require side.rows.size == matrix.size()
+  proved require are_prime(primes)
+  claim result.covers(primes)
+
+  (entries, columns) = (Packed.of(matrix), Packed.of_side(side))
+  batch.finish_on_all_cores(primes, moduli => gaussian.solve(entries, columns, moduli))
+}
+
+// Takes any factor that's worth it out of the entries, and puts it back in the lanes.
+fn finish(matrix: Matrix, primes: [Prime], goal: Goal) -> Finished {
+  proved require are_prime(primes)
+  claim result.covers(primes)
+
+  shared = if matrix.size() >= least_factored_rows {
+    factored.of(matrix, least_factor)
+  } else {
+    none
+  }
+
+  Factored { factor, rest } = shared else return finish_in_parts(matrix, primes, goal)
+  packed_factor = Packed.of_row([factor])
+  batch.combined(primes, [finish_in_parts(rest, primes, goal)], (moduli, of_rest) => {
+    form = reducer.residues(packed_factor, moduli)[0][0]
+    polynomial.scaled(moduli, of_rest[0], form, rest.size())
+  })
+}
+
+// The parts are smaller than the matrix, and may be split again.
+type Progress = finished(Finished) | split(List<Matrix>)
+
+fn finish_in_parts(matrix: Matrix, primes: [Prime], goal: Goal) -> Finished {
+  proved require are_prime(primes)
+  claim result.covers(primes)
+
+  var done = List<Finished>()
+  var waiting = match take finish_or_split(matrix, primes, goal) {
+    :finished(whole) => return whole
+    :split(pieces) => pieces
+  }
+
+  while waiting.pop() is some(part) {
+    invariant every finished in done { finished.covers(primes) }
+
+    match take finish_or_split(part, primes, goal) {
+      :finished(finished) => done.push(finished)
+      :split(pieces) => waiting.append(pieces)
+    }
+  }
+
+  // A determinant is a polynomial with only a constant.
+  batch.combined(primes, done, polynomial.product_of_all)
+}
+
+fn finish_or_split(matrix: Matrix, primes: [Prime], goal: Goal) -> Progress {
+  proved require are_prime(primes)
+  claim if result is :finished(finished) { finished.covers(primes) }
+
+  match goal {
+    :determinant => determinant_or_parts(matrix, primes)
+    :polynomial => polynomial_or_parts(matrix, primes)
+  }
+}
+
+fn determinant_or_parts(matrix: Matrix, primes: [Prime]) -> Progress {
+  proved require are_prime(primes)
+  claim if result is :finished(finished) { finished.covers(primes) }
+
+  if plan.cheapest_for(matrix, primes.size, :determinant) is some(chosen) {
+    if from_moments(matrix, primes, chosen, :determinant) is some(found) { return :finished(found) }
+    if parts.for_determinant(matrix) is some(pieces) { return :split(pieces) }
+
+    by_wider = from_wider_moments(with_rows_shuffled(matrix), primes, chosen, :determinant)
+    if by_wider is some(found) { return :finished(found) }
+  }
+
+  entries = Packed.of(matrix)
+  if in_tiles(entries, primes, :determinant) is some(found) { return :finished(found) }
+  :finished(batch.finish_on_all_cores(primes, moduli => gaussian.eliminate(entries, moduli)))
+}
+
+fn polynomial_or_parts(matrix: Matrix, primes: [Prime]) -> Progress {
+  proved require are_prime(primes)
+  claim if result is :finished(finished) { finished.covers(primes) }
+
   if krylov.Columns.of(matrix) is some(columns) {
-    return batch.finish_in_turn(primes, moduli => {
+    return :finished(batch.finish_in_turn(primes, moduli => {
       if krylov.polynomial(columns, moduli) is some(outcome) { return outcome }
       hessenberg.eliminate(Packed.of(matrix), moduli)
-    })
+    }))
   }
 
-  if from_rest(matrix, primes, :polynomial) is some(finished) { return finished }
-
-  found = match plan.cheapest_for(matrix, primes.size, :polynomial) {
+  first_plan = plan.cheapest_for(matrix, primes.size, :polynomial)
+  at_first = match first_plan {
     some(chosen) => from_moments(matrix, primes, chosen, :polynomial)
-      else from_parts(matrix, primes, :polynomial)
-      else from_wider_moments(matrix, primes, chosen, :polynomial)
-    none if chains.suits(matrix) => from_parts(matrix, primes, :polynomial)
-    none =>
-      in_tiles(Packed.of(matrix), primes, :polynomial) else from_parts(matrix, primes, :polynomial)
+    none if chains.suits(matrix) => none
+    none => in_tiles(Packed.of(matrix), primes, :polynomial)
   }
 
-  if found is some(finished) { return finished }
+  if at_first is some(found) { return :finished(found) }
+  if matrix.size() >= least_split_rows and parts.for_polynomial(matrix) is some(pieces) {
+    return :split(pieces)
+  }
+
+  if first_plan is some(chosen)
+      and from_wider_moments(matrix, primes, chosen, :polynomial) is some(found) {
+    return :finished(found)
+  }
+
+  :finished(any_polynomial(matrix, primes))
+}
+
+fn any_polynomial(matrix: Matrix, primes: [Prime]) -> Finished {
+  proved require are_prime(primes)
+  claim result.covers(primes)
 
   if chains.suits(matrix) {
     sparse = chains.Sparse.of(matrix)
@@ -116,16 +204,6 @@ pub fn characteristic_polynomial(matrix: Matrix, primes: [Prime]) -> Finished {
 
   entries = Packed.of(matrix)
   batch.finish_on_all_cores(primes, moduli => hessenberg.eliminate(entries, moduli))
-}
-
-// The numerators of Cramer's rule, row after row, and then the determinant.
-pub fn solution(matrix: Matrix, side: RightSide, primes: [Prime]) -> Finished {
-  require side.rows.size == matrix.size()
-  proved require are_prime(primes)
-  claim result.covers(primes)
-
-  (entries, columns) = (Packed.of(matrix), Packed.of_side(side))
-  batch.finish_on_all_cores(primes, moduli => gaussian.solve(entries, columns, moduli))
 }
 
 // Returns none if the moments don't suit the matrix.
@@ -180,51 +258,6 @@ fn in_tiles(entries: Packed, primes: [Prime], goal: Goal) -> Finished? {
     },
     moduli => eliminate(entries, moduli, goal),
   )
-}
-
-// Returns none if the matrix can't be split.
-fn from_parts(matrix: Matrix, primes: [Prime], goal: Goal) -> Finished? {
-  proved require are_prime(primes)
-  claim if result is some(finished) { finished.covers(primes) }
-
-  if matrix.size() < least_split_rows { return none }
-  split = match goal {
-    :determinant => try parts.for_determinant(matrix)
-    :polynomial => try parts.for_polynomial(matrix)
-  }
-
-  // A determinant is a polynomial with only a constant.
-  finished = parallel.map(split, part => finish(part, primes, goal))
-  batch.combined(primes, finished, polynomial.product_of_all)
-}
-
-// Takes a factor out of every entry, and puts it back in the lanes. Returns none if there's none
-// that's worth it.
-fn from_rest(matrix: Matrix, primes: [Prime], goal: Goal) -> Finished? {
-  proved require are_prime(primes)
-  claim if result is some(finished) { finished.covers(primes) }
-
-  if matrix.size() < least_factored_rows { return none }
-  Factored { factor, rest } = try factored.of(matrix, least_factor)
-  packed_factor = Packed.of_row([factor])
-  batch.combined(primes, [finish(rest, primes, goal)], (moduli, of_rest) => {
-    polynomial.scaled(
-      moduli,
-      of_rest[0],
-      reducer.residues(packed_factor, moduli)[0][0],
-      rest.size(),
-    )
-  })
-}
-
-fn finish(matrix: Matrix, primes: [Prime], goal: Goal) -> Finished {
-  proved require are_prime(primes)
-  claim result.covers(primes)
-
-  match goal {
-    :determinant => determinant(matrix, primes)
-    :polynomial => characteristic_polynomial(matrix, primes)
-  }
 }
 
 // These finish any matrix.

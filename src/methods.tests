@@ -88,7 +88,7 @@ test "no prime is lost or counted twice when a matrix is split into parts" {
   }))
 
   (matrix, goal) = (Matrix.of_ints(rows), each(Goal.all))
-  finished = from_parts(matrix, first_primes, goal) else panic("it has blocks")
+  finished = finish(matrix, first_primes, goal)
   expect_each_as_if_alone(finished, matrix, (entries, moduli) => eliminate(entries, moduli, goal))
   expect finished.set_aside == 2
 }
@@ -117,7 +117,7 @@ test "a factor that's taken out is put back, even if a prime divides it" {
     for k in 0..expected.size - 1 { expected[k] = expected[k].sub(expected[k + 1].mul(root)) }
   }
 
-  finished = from_rest(matrix, first_primes[..2], goal) else panic("it has a factor")
+  finished = finish(matrix, first_primes[..2], goal)
   if goal is :determinant { expected.truncate(1) }
   for k, prime in first_primes[..2] {
     expect finished.remainders[0].map(remainder => remainder[k])
