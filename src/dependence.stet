@@ -17,18 +17,18 @@ pub data Term { at: Size, factor: Factor }
 // The row is the sum of each term's factor times the row that it's at. None of those is such a sum.
 pub data Sum { row: Size, terms: List<Term> }
 
-// Returns none if the rows are independent. Otherwise some are sums of others, but the list leaves
-// out any that would need fractions or long factors.
-pub fn sums_of_rows(matrix: Matrix) -> List<Sum>? {
-  Elimination { basis, dependent } = eliminate(matrix)
-  if dependent.is_empty() { return none }
+// `nullity` counts the rows that are sums of others modulo the prime. The list leaves out any that
+// would need fractions or long factors.
+pub data Dependence { nullity: Size, sums: List<Sum> }
 
+pub fn of_rows(matrix: Matrix) -> Dependence {
+  Elimination { basis, dependent } = eliminate(matrix)
   found = parallel.map(dependent, reduced => {
     sum = Sum { row: reduced.row, terms: terms_of(basis, reduced.multiples) }
     if is_exact(matrix, sum) { some(sum) } else { none }
   })
 
-  found.filter_map(sum => sum)
+  Dependence { nullity: dependent.size, sums: found.filter_map(sum => sum) }
 }
 
 fn is_exact(matrix: Matrix, sum: Sum) -> Bool {

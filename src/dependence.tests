@@ -3,7 +3,8 @@ import ./plain { number, to_integer }
 import ./samples
 
 fn sums_text(rows: List<List<Int>>) -> Text {
-  sums = sums_of_rows(Matrix.of_ints(rows)) else return "independent"
+  Dependence { nullity, sums } = of_rows(Matrix.of_ints(rows))
+  if nullity == 0 { return "independent" }
   sums.map(sum => "{sum.row} = {sum.terms.map(term => (term.factor, term.at))}").join(", ")
 }
 
@@ -27,7 +28,7 @@ test "sums are found among more rows than the cores share at once" (seed: Int) {
     rows[at] = List.filled_by(rows.size, j => a[j].mul_int(40).sub(b[j].mul_int(7)))
   }
 
-  sums = sums_of_rows(plain.to_matrix(rows)) else panic("five rows are sums")
+  sums = of_rows(plain.to_matrix(rows)).sums
   expect sums.map(sum => sum.row).sorted() == [0, 1, 2, 3, 4]
 }
 

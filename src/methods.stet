@@ -92,12 +92,8 @@ fn finish(matrix: Matrix, primes: [Prime], goal: Goal) -> Finished {
   proved require are_prime(primes)
   claim result.covers(primes)
 
-  shared = if matrix.size() >= least_factored_rows {
-    factored.of(matrix, least_factor)
-  } else {
-    none
-  }
-
+  is_large = matrix.size() >= least_factored_rows and not primes.is_empty()
+  shared = if is_large { factored.of(matrix, least_factor) } else { none }
   Factored { factor, rest } = shared else return finish_in_parts(matrix, primes, goal)
   packed_factor = Packed.of_row([factor])
   batch.combined(primes, [finish_in_parts(rest, primes, goal)], (moduli, of_rest) => {
@@ -148,9 +144,13 @@ fn determinant_or_parts(matrix: Matrix, primes: [Prime]) -> Progress {
 
   if plan.cheapest_for(matrix, primes.size, :determinant) is some(chosen) {
     if from_moments(matrix, primes, chosen, :determinant) is some(found) { return :finished(found) }
-    if parts.for_determinant(matrix) is some(pieces) { return :split(pieces) }
+    nullity = match take parts.for_determinant(matrix) {
+      :parts(pieces) => return :split(pieces)
+      :whole(count) => count
+    }
 
-    by_wider = from_wider_moments(with_rows_shuffled(matrix), primes, chosen, :determinant)
+    least_block = max(chosen.shape.block + 1, nullity)
+    by_wider = from_wider_moments(with_rows_shuffled(matrix), primes, least_block, :determinant)
     if by_wider is some(found) { return :finished(found) }
   }
 
@@ -178,13 +178,16 @@ fn polynomial_or_parts(matrix: Matrix, primes: [Prime]) -> Progress {
   }
 
   if at_first is some(found) { return :finished(found) }
-  if matrix.size() >= least_split_rows and parts.for_polynomial(matrix) is some(pieces) {
-    return :split(pieces)
+  if matrix.size() < least_split_rows { return :finished(any_polynomial(matrix, primes)) }
+
+  nullity = match take parts.for_polynomial(matrix) {
+    :parts(pieces) => return :split(pieces)
+    :whole(count) => count
   }
 
-  if first_plan is some(chosen)
-      and from_wider_moments(matrix, primes, chosen, :polynomial) is some(found) {
-    return :finished(found)
+  if first_plan is some(chosen) {
+    by_wider = from_wider_moments(matrix, primes, max(chosen.shape.block + 1, nullity), :polynomial)
+    if by_wider is some(found) { return :finished(found) }
   }
 
   :finished(any_polynomial(matrix, primes))
@@ -222,15 +225,15 @@ fn from_moments(matrix: Matrix, primes: [Prime], chosen: Plan, goal: Goal) -> Fi
   )
 }
 
-// Tries ever wider blocks than the one that failed, for as long as they're worth it.
-fn from_wider_moments(matrix: Matrix, primes: [Prime], failed: Plan, goal: Goal) -> Finished? {
+// Tries ever wider blocks, for as long as they're worth it.
+fn from_wider_moments(matrix: Matrix, primes: [Prime], least_block: Size, goal: Goal) -> Finished? {
   proved require are_prime(primes)
   claim if result is some(finished) { finished.covers(primes) }
 
-  var block = failed.shape.block
-  while plan.cheapest_for(matrix, primes.size, goal, wider_than: block) is some(wider) {
+  var least = least_block
+  while plan.cheapest_for(matrix, primes.size, goal, least_block: least) is some(wider) {
     if from_moments(matrix, primes, wider, goal) is some(finished) { return finished }
-    block = wider.shape.block
+    least = wider.shape.block + 1
   }
 
   none

@@ -3,22 +3,43 @@
 
 import graph { Graph }
 import ./chains
-import ./dependence { Sum, Term }
+import ./dependence { Dependence, Sum, Term }
 import ./integer { Integer }
 import ./lanes { tile }
 import ./matrix { Matrix }
 
-// Returns none if it can't be split, or that isn't worth it.
-pub fn for_polynomial(matrix: Matrix) -> List<Matrix>? {
-  found = diagonal_blocks(matrix).flat_map(block => without_sums(block) else [block])
-  if found.size > 1 { found } else { none }
+// A matrix that stays whole comes with its nullity, which is how many vectors it has for the
+// eigenvalue 0, modulo one prime.
+pub type Split = parts(List<Matrix>) | whole(Size)
+
+// Every elimination can take a tile of vectors for the eigenvalue 0, so fewer sums aren't taken
+// out.
+pub fn for_polynomial(matrix: Matrix) -> Split {
+  var found = List<Matrix>(), nullity: Size = 0
+  for block in take diagonal_blocks(matrix) {
+    search = find_sums(block, tile + 1)
+    nullity += search.nullity
+    if search.found is some((rows, sums)) and merged(rows, sums) is some(rest) {
+      found.push(rest)
+      found.grow_by(sums.size, zero())
+    } else {
+      found.push(block)
+    }
+  }
+
+  if found.size > 1 { :parts(found) } else { :whole(nullity) }
 }
 
 // If one part is 0, this returns just that.
-pub fn for_determinant(matrix: Matrix) -> List<Matrix>? {
-  blocks = diagonal_blocks(matrix)
-  if blocks.any(block => find_sums(block, 1) is not none) { return [zero()] }
-  if blocks.size > 1 { blocks } else { none }
+pub fn for_determinant(matrix: Matrix) -> Split {
+  var blocks = diagonal_blocks(matrix), nullity: Size = 0
+  for block in blocks {
+    search = find_sums(block, 1)
+    if search.found is not none { return :parts([zero()]) }
+    nullity += search.nullity
+  }
+
+  if blocks.size > 1 { :parts(blocks) } else { :whole(nullity) }
 }
 
 fn zero() -> Matrix { Matrix.filled_by(1, (_, _) => Integer.of(0)) }
@@ -38,33 +59,23 @@ fn diagonal_blocks(matrix: Matrix) -> List<Matrix> {
   })
 }
 
-// Returns the matrix, or else its transpose, if at least this many of its rows are sums of others.
-fn find_sums(matrix: Matrix, least: Size) -> (Matrix, List<Sum>)? {
-  of_rows = try dependence.sums_of_rows(matrix)
-  if of_rows.size >= least { return (matrix, of_rows) }
+// `found` has the matrix, or else its transpose, if enough of its rows are sums of others.
+type Search { nullity: Size, found: (Matrix, List<Sum>)? = none }
+
+fn find_sums(matrix: Matrix, least: Size) -> Search {
+  Dependence { nullity, sums } = dependence.of_rows(matrix)
+  if nullity < least { return Search { nullity } }
+  if sums.size >= least { return Search { nullity, found: (matrix, sums) } }
 
   transpose = Matrix.filled_by(matrix.size(), (i, j) => matrix.rows[j][i])
-  of_columns = try dependence.sums_of_rows(transpose)
-  if of_columns.size >= least { (transpose, of_columns) } else { none }
-}
-
-// Every elimination can take a tile of vectors for the eigenvalue 0, so fewer are left where they
-// are. So are any that would fill in a sparse matrix, unless little of it is left.
-fn without_sums(matrix: Matrix) -> List<Matrix>? {
-  if matrix.size() <= tile { return none }
-
-  (whole, sums) = try find_sums(matrix, tile + 1)
-  rest = merged(whole, sums)
-  if chains.suits(matrix) and not chains.suits(rest) and rest.size() > matrix.size() / 4 {
-    return none
-  }
-
-  [rest] + List.filled(sums.size, zero())
+  of_columns = dependence.of_rows(transpose).sums
+  Search { nullity, found: if of_columns.size >= least { (transpose, of_columns) } else { none } }
 }
 
 // The matrix is S K, where K has the rows that are kept and S makes all the rows from those. This
-// is K S, which has the same polynomial apart from a factor of x for each sum.
-fn merged(matrix: Matrix, sums: [Sum]) -> Matrix {
+// is K S, which has the same polynomial apart from a factor of x for each sum. Returns none if that
+// would fill in a sparse matrix, and leave much of it.
+fn merged(matrix: Matrix, sums: [Sum]) -> Matrix? {
   var columns: List<List<Term>> = List.filled_by(matrix.size(), at => [Term { at, factor: 1 }])
   for sum in sums {
     columns[sum.row].clear()
@@ -74,7 +85,10 @@ fn merged(matrix: Matrix, sums: [Sum]) -> Matrix {
   }
 
   kept = List.filled_by(matrix.size(), at => at).filter(at => not columns[at].is_empty())
-  Matrix.filled_by(kept.size, (i, j) => {
+  rest = Matrix.filled_by(kept.size, (i, j) => {
     dependence.total(columns[kept[j]], at => matrix.rows[kept[i]][at])
   })
+
+  is_filled_in = chains.suits(matrix) and not chains.suits(rest)
+  if is_filled_in and rest.size() > matrix.size() / 4 { none } else { rest }
 }

@@ -25,7 +25,7 @@ fn expect_same_polynomial(parts: [Matrix], rows: Rows) {
 
 test "the parts' polynomials multiply to the matrix's" (sample: Sample) {
   rows = sample.rows()
-  if for_polynomial(plain.to_matrix(rows)) is some(parts) {
+  if for_polynomial(plain.to_matrix(rows)) is :parts(parts) {
     expect parts.all(part => part.size() < rows.size)
     expect_same_polynomial(parts, rows)
   }
@@ -33,14 +33,14 @@ test "the parts' polynomials multiply to the matrix's" (sample: Sample) {
 
 test "a matrix is split wherever its blocks are" {
   rows = rows_of([[1, 0, 2, 0], [9, 5, 9, 0], [3, 0, 4, 0], [9, 9, 9, 0]])
-  parts = for_polynomial(plain.to_matrix(rows)) else panic("it has three blocks")
+  :parts(parts) = for_polynomial(plain.to_matrix(rows)) else panic("it has three blocks")
   expect parts.map(part => "{part.rows}").sorted() == ["[[0]]", "[[1, 2], [3, 4]]", "[[5]]"]
-  expect for_polynomial(Matrix.of_ints([[0, 1, 0], [0, 0, 1], [1, 0, 0]])) is none
+  expect for_polynomial(Matrix.of_ints([[0, 1, 0], [0, 0, 1], [1, 0, 0]])) == :whole(0)
 }
 
 test "the determinant of the parts is the matrix's" (sample: Sample) {
   rows = sample.rows()
-  parts = for_determinant(plain.to_matrix(rows)) else return
+  :parts(parts) = for_determinant(plain.to_matrix(rows)) else return
   var product = number(1)
   for part in parts { product = product.mul(plain.determinant(plain_rows(part))) }
 
@@ -60,7 +60,7 @@ fn with_sums(entries: samples.Entries, seed: Int) -> Rows {
 
 test "taking out sums keeps the polynomial" (entries: samples.Entries, seed: Int) {
   rows = with_sums(entries, seed)
-  if without_sums(plain.to_matrix(rows)) is some(parts) { expect_same_polynomial(parts, rows) }
+  if for_polynomial(plain.to_matrix(rows)) is :parts(parts) { expect_same_polynomial(parts, rows) }
 }
 
 test "rows and columns that are sums are taken out, and show that the determinant is 0" {
@@ -70,8 +70,14 @@ test "rows and columns that are sums are taken out, and show that the determinan
   }
 
   rows = each(made, List.filled_by(9, j => made.map(row => row[j])))
-  parts = for_polynomial(plain.to_matrix(rows)) else panic("it has five sums")
+  :parts(parts) = for_polynomial(plain.to_matrix(rows)) else panic("it has five sums")
   expect parts.count(part => part == zero()) == 5
   expect_same_polynomial(parts, rows)
-  expect for_determinant(plain.to_matrix(rows)) == [zero()]
+  expect for_determinant(plain.to_matrix(rows)) == :parts([zero()])
+}
+
+test "a matrix whose sums need fractions stays whole, and its nullity is given" {
+  factors: List<Int> = [4, 5, 6, 7, 9, 11, 13]
+  matrix = Matrix.of_ints(factors.map(a => factors.map(b => a * b)))
+  expect for_polynomial(matrix) == :whole(6) and for_determinant(matrix) == :whole(6)
 }

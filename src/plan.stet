@@ -27,11 +27,12 @@ type Product = dense(dense.Digits) | sparse(sparse.DigitBits)
 pub type Plan { pub readonly shape: Shape, product: Product, cost: F64 }
 
 // Returns none if it would be quicker to eliminate the matrix itself.
-pub fn cheapest_for(matrix: Matrix, primes: Size, goal: Goal, wider_than: Size = 0) -> Plan? {
+pub fn cheapest_for(matrix: Matrix, primes: Size, goal: Goal, least_block: Size = 0) -> Plan? {
   if matrix.size() < least_rows { return none }
 
   profiles = extended.profiles(matrix, matrix.size() / rows_per_long_entry)
-  plans = profiles.filter_map(profile => cheapest(matrix.size(), profile, primes, goal, wider_than))
+  plans =
+    profiles.filter_map(profile => cheapest(matrix.size(), profile, primes, goal, least_block))
   plans.min_by(plan => plan.cost)
 }
 
@@ -42,11 +43,17 @@ pub fn Plan.moments(self, matrix: Matrix) -> Moments {
   }
 }
 
-fn cheapest(size: Size, profile: Profile, primes: Size, goal: Goal, wider_than: Size = 0) -> Plan? {
+fn cheapest(
+  size: Size,
+  profile: Profile,
+  primes: Size,
+  goal: Goal,
+  least_block: Size = 0,
+) -> Plan? {
   batches = F64(primes.ceil_div(width))
   var plans = List<Plan>()
   for block in block_sizes {
-    if block <= wider_than { continue }
+    if block < least_block { continue }
     shape = Shape { size, block, long: profile.long }
     in_lanes = batches * block_cost(shape, profile, goal)
     if dense.digits_for(profile, shape) is some(digits) {

@@ -10,7 +10,8 @@ fn full(size: Size, entry_bits: Size) -> Profile {
 test "a block that has failed gives way to wider ones, while they're worth it" {
   grid = Profile { nonzeros: 9945, entry_bits: 3, norm: 8 }
   (failed, next) = each((8, some(16)), (16, some(32)), (32, some(60)), (60, none))
-  expect cheapest(2025, grid, 176, :polynomial, failed).map(plan => Int(plan.shape.block)) == next
+  expect cheapest(2025, grid, 176, :polynomial, failed + 1).map(plan => Int(plan.shape.block))
+    == next
 }
 
 test "moments are for large matrices that need many primes" {
