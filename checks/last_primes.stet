@@ -75,5 +75,19 @@ fn main() {
     matrix = random_matrix(250, 10, spacing, edit rng)
     if plan.cheapest_for(matrix, last.size, :determinant) is none { panic("this is for moments") }
     check("250 rows with a spacing of {spacing}", matrix, last)
+
+    var rows = copy matrix.rows
+    for _ in 0..3 {
+      rows[rng.below(250)][rng.below(250)] = Integer.of(Int.min_value())
+    }
+
+    check("the same with long entries", Matrix.of(rows), last)
   }
+
+  // A star's leaves give one eigenvalue too many vectors for the moments, so it takes chains.
+  star = Matrix.of_ints(List.filled_by(250, i => {
+    List.filled_by(250, j => 100 * if i == j { 7 } else { Int(min(i, j) == 0) * (i - 2 * j) })
+  }))
+
+  check("a star with a factor in its entries", star, last)
 }

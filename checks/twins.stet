@@ -18,7 +18,7 @@ fn time_of(call: Call, matrix: Matrix) -> Duration {
 }
 
 // Other programs share the cores, and can slow either one down. So it has several tries.
-const tries = 5
+const tries = 8
 
 pub fn check_as_quick(name: Str, calls: [Call], matrix: Matrix, twin: Matrix) {
   for call in calls {
