@@ -1,4 +1,5 @@
 # Reviews
+The three bugs of speed below have since been mended, and so have the slow sparse matrices and repeated rows. README.md lists what's still slow.
 
 ## 2027-01-09, at 08acb91
 No wrong answer, wrong refusal or panic was found. There's one bug, and it's of speed. Times are for the optimized build, on four cores of an EPYC with AVX-512.

@@ -49,8 +49,9 @@ pub Singular is Shown {
 }
 
 // `primes_needed` is the fewest primes whose product exceeds twice the bound on the answer, or the
-// first eight if they showed that a matrix isn't singular. `primes_set_aside` counts those of them
-// that hit a zero pivot where another lane didn't, and were finished separately.
+// first eight if they showed that a matrix isn't singular. A solution's bound may leave out a
+// factor that all of A's entries share. `primes_set_aside` counts those of them that hit a zero
+// pivot where another lane didn't, and were finished separately.
 pub data Answer<T> { value: T, primes_needed: Size, primes_set_aside: Size }
 
 // Returns the exact determinant. That of a matrix with no rows is 1.
