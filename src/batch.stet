@@ -96,9 +96,6 @@ fn joined(primes: ProofOnly<List<Prime>>, take batches: List<Batch>) -> Finished
   var finished = Finished {}
   for at, batch in take batches {
     invariant finished.covers(primes[..min(at * width, primes.size)])
-    invariant every b in 0..at {
-      (finished.lanes_set_aside.get(b) else 0) == (old batches)[b].lanes_set_aside
-    }
 
     finished.add(batch, primes, proof_only(at))
   }
@@ -151,11 +148,6 @@ proof fn union_has_the_prime(whole: Finished, parts: [Finished], primes: [Prime]
   require 0 <= at < primes.size, whole.covers(primes), every part in parts { part.covers(primes) }
   require is_union(whole.lanes_set_aside.get(at / width) else 0, parts, at / width)
   claim whole.sources[at].was_set_aside == parts.any(part => part.sources[at].was_set_aside)
-
-  prove every part in parts {
-    part.sources[at].was_set_aside
-      == has_lane(part.lanes_set_aside.get(at / width) else 0, at % width)
-  }
 }
 
 fn set_aside_in_any(parts: [Finished], batch: Size) -> LaneSet {
@@ -376,9 +368,6 @@ fn Batch.whole(primes: [Prime], take outcome: Outcome, lanes_set_aside: LaneSet)
   spec var sources = List<Source>()
   for lane in 0..primes.size {
     invariant sources.size == lane and set_aside == sources.count(source => source.was_set_aside)
-    invariant every k in 0..lane {
-      sources[k] == Source { outcome, lane: k, was_set_aside: has_lane(lanes_set_aside, k) }
-    }
 
     set_aside += Int((lanes_set_aside >> lane) & 1)
     spec sources += [Source { outcome, lane, was_set_aside: has_lane(lanes_set_aside, lane) }]

@@ -72,9 +72,6 @@ pub fn characteristic_polynomial(matrix: Sparse, moduli: Moduli) -> Outcome {
 
     var vectors = List<Vector>()
     for at in 0..block / run * run {
-      invariant all_are_tight(moduli, vectors)
-        and if unfinished is some(next) { moduli.are_tight(next) }
-
       vectors.push(
         if at % run > 0 {
           multiply(matrix, moduli, forms, vectors[at - 1])

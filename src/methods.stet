@@ -116,6 +116,7 @@ fn finish_in_parts(matrix: Matrix, primes: [Prime], goal: Goal) -> Finished {
   }
 
   while waiting.pop() is some(part) {
+    // Each part is finished for all of the whole matrix's primes.
     invariant every finished in done { finished.covers(primes) }
 
     match take finish_or_split(part, primes, goal) {

@@ -52,6 +52,7 @@ pub proof fn is_the_only_one(solution: Solution, matrix: Matrix, side: RightSide
       found.denominator <= other.denominator
     }
   } by {
+    // Both solutions are the numerators over the determinant.
     solutions_follow_rule(other, matrix, side)
     prove every i in 0..solution.numerators.size {
       every j in 0..solution.numerators[i].size {

@@ -57,6 +57,8 @@ proof fn expansion_scales(
   at = count - 1
   expansion_scales(matrix, factor, rest, rows, columns, at)
   minor_scales(matrix, factor, rest, rows[1..], columns.without(at))
+
+  // The last term's entry has the one factor that its minor lacks.
   entry_scales(matrix, factor, rest, rows[0], columns[at])
 }
 
