@@ -8,7 +8,7 @@ pub module
 
 import ./src/batch { Finished, are_right }
 import ./src/bound as bounds
-import ./src/factored { Factored }
+import ./src/factored { Factored, is_multiple }
 import ./src/fractions
 import ./src/group
 import ./src/integer
@@ -16,7 +16,7 @@ import ./src/lanes { width }
 import ./src/matrix as matrices
 import ./src/meaning { Table }
 import ./src/methods
-import ./src/modular { congruent }
+import ./src/modular { Whole, congruent }
 import ./src/primes { Chosen, Prime, is_just_enough, product_of }
 import ./src/proofs/chinese
 import ./src/proofs/cramer
@@ -286,7 +286,9 @@ fn solved(matrix: Matrix, side: RightSide) -> Answer<Solution> fails Singular | 
   require side.rows.size == matrix.size()
   claim (fails Singular) == (solved_whole(_, _) failed Singular)
   claim before solved_whole(given, of_side) {
-    of_side == side and (meaning.determinant(given) == 0) == (meaning.determinant(matrix) == 0)
+    of_side == side
+      and (given == matrix or any factor: Whole { is_multiple(matrix, factor.value, given) })
+      and (meaning.determinant(given) == 0) == (meaning.determinant(matrix) == 0)
   }
 
   claim if is_small(matrix) and (fails Singular) { meaning.determinant(matrix) == 0 }
@@ -306,6 +308,8 @@ fn solved(matrix: Matrix, side: RightSide) -> Answer<Solution> fails Singular | 
   }
 
   Factored { factor, rest } = factored.of(matrix, 2) else return solved_whole(matrix, side)
+  spec shared = Whole { value: factor.value() }
+  prove is_multiple(matrix, shared.value, rest)
   proof scaling.keeps_zero(matrix, factor.value(), rest)
   found = solved_whole(rest, side)
   value = found.value.over(factor)
