@@ -1,6 +1,7 @@
 import big
-import ./src/plain { number, rows_of, to_integer, to_matrix }
+import ./src/plain { number, rows_of, to_matrix }
 import ./src/samples { Sample, System, first_primes }
+import ./support/numbers { from_integer, from_integers, to_integer, to_integers }
 
 fn determinant_text(rows: List<List<Int>>) -> Text {
   determinant(Matrix.of_ints(rows)).value.text()
@@ -335,19 +336,15 @@ test "a numerator's sign is right on both sides of the point where another prime
   expect column_text(answer) == "[{entry}] over 1" and answer.primes_needed == needed
 }
 
-fn from_integer(n: Integer) -> big.Integer {
-  big.Integer.parse_decimal(n.text()) else panic("std didn't read {n}")
-}
-
 // Checks the rules themselves, with no other solution to compare with.
 fn expect_solved_or_singular(rows: plain.Rows, side: plain.Rows) {
   if plain.determinant(rows).is_zero() {
-    expect solve(to_matrix(rows), plain.to_integers(side)) fails Singular {}
+    expect solve(to_matrix(rows), to_integers(side)) fails Singular {}
     return
   }
 
-  solution = solve(to_matrix(rows), plain.to_integers(side)).value
-  numerators = solution.numerators.map(row => row.map(from_integer))
+  solution = solve(to_matrix(rows), to_integers(side)).value
+  numerators = from_integers(solution.numerators)
   denominator = from_integer(solution.denominator)
   expect plain.product(rows, numerators) == side.map(row => row.map(n => n.mul(denominator)))
 
@@ -374,8 +371,8 @@ test "a factor in every entry is taken out, and costs no primes" {
   side = samples.draw_side(rows.size, 2, :bytes, 2).map(row => row.map(n => n.mul_int(10)))
   expect_solved_or_singular(rows, side)
   if shape is :general {
-    expect solve(to_matrix(rows), plain.to_integers(side)).primes_needed
-      == solve(to_matrix(plain_rows), plain.to_integers(side)).primes_needed
+    expect solve(to_matrix(rows), to_integers(side)).primes_needed
+      == solve(to_matrix(plain_rows), to_integers(side)).primes_needed
   }
 }
 

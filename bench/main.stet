@@ -1,13 +1,8 @@
 // Times each answer on random matrices, from many small entries to a few huge ones.
 
-import primelanes { Integer, Matrix }
+import primelanes { Matrix }
 import random
-
-fn random_integer(digits: Size, edit rng: random.Rng) -> Integer {
-  var text = if rng.below(2) == 0 { "-" } else { "+" }
-  for _ in 0..digits { text.add_int(rng.below(10)) }
-  Integer.parse(text) else panic("these are all digits")
-}
+import ../support/numbers { random_integer }
 
 fn random_matrix(size: Size, digits: Size) -> Matrix {
   var rng = random.new(1)

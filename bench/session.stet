@@ -1,8 +1,9 @@
 // Times a heavy session of a computer algebra system, one call after another. The answers go to
 // standard output, and the time of each part to standard error.
 
-import primelanes { Integer, Matrix }
+import primelanes { Matrix }
 import random
+import ../support/numbers { parsed }
 
 fn random_rows(size: Size, digits: Size, edit rng: random.Rng) -> List<List<Int>> {
   largest = Int(10).pow(digits) - 1
@@ -18,7 +19,7 @@ fn random_text(digits: Size, edit rng: random.Rng) -> Text {
 
 fn parsed_matrix(size: Size, digits: Size, edit rng: random.Rng) -> Matrix {
   Matrix.of(List.filled_by(size, _ => List.filled_by(size, _ => {
-    Integer.parse(random_text(digits, edit rng)) else panic("these are all digits")
+    parsed(random_text(digits, edit rng))
   })))
 }
 

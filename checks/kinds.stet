@@ -5,6 +5,7 @@ import primelanes { Integer, Matrix }
 import random { Rng }
 import ./modulo
 import ./twins { Rows, check_as_quick, full, grid, permutation, rod }
+import ../support/numbers { parsed }
 
 fn check(name: Str, matrix: Matrix, twin: Matrix, edit rng: Rng) {
   check_as_quick(name, [:determinant, :polynomial], matrix, twin)
@@ -25,7 +26,7 @@ fn with_long_entries(usual: Rows, count: Size, placing: Placing, edit rng: Rng) 
     }
 
     text = "{rng.below(1999) - 999}" + "7".repeat(4 + rng.below(30))
-    rows[row][column] = Integer.parse(text) else panic("these are all digits")
+    rows[row][column] = parsed(text)
   }
 
   Matrix.of(rows)

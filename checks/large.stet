@@ -5,6 +5,7 @@
 import big
 import primelanes { Integer, Matrix }
 import random
+import ../support/numbers { parsed, to_integer }
 
 fn check(name: Str, found: [Integer], expected: [big.Integer]) {
   if found.map(n => n.text()) != expected.map(n => n.decimal()) { panic("{name} is wrong") }
@@ -53,10 +54,7 @@ fn with_roots(roots: [big.Integer]) -> List<big.Integer> {
 
 // Multiplying a matrix by the scale multiplies its eigenvalues too.
 fn check_scaled(name: Str, rows: List<List<Int>>, eigenvalues: [Int], scale: big.Integer) {
-  matrix = Matrix.of(rows.map(row => row.map(n => {
-    Integer.parse(scale.mul_int(n).decimal()) else panic("std's text wasn't read")
-  })))
-
+  matrix = Matrix.of(rows.map(row => row.map(n => to_integer(scale.mul_int(n)))))
   check_both("{name} times {scale}", matrix, with_roots(eigenvalues.map(n => scale.mul_int(n))))
 }
 
@@ -107,8 +105,8 @@ fn check_sparse() {
 fn check_huge_entries() {
   entries = [3, -5, -7, -11].map(n => big.Integer.from_int(n).pow(20_001))
   [a, b, c, d] = entries else panic("there are four entries")
-  parsed = entries.map(n => Integer.parse(n.decimal()) else panic("std's text wasn't read"))
-  check_both("entries of up to 20,000 digits", Matrix.of([copy parsed[..2], copy parsed[2..]]), [
+  matrix = Matrix.of([entries[..2].map(to_integer), entries[2..].map(to_integer)])
+  check_both("entries of up to 20,000 digits", matrix, [
     a.mul(d).sub(b.mul(c)),
     a.add(d).neg(),
     big.Integer.from_int(1),
@@ -117,7 +115,7 @@ fn check_huge_entries() {
 
 // Each entry is short enough to be an answer, but their product isn't.
 fn check_out_of_primes() {
-  entry = Integer.parse("7".repeat(30_000_000)) else panic("these are all digits")
+  entry = parsed("7".repeat(30_000_000))
   matrix = Matrix.of([[entry, Integer.of(0)], [Integer.of(0), entry]])
   var refusals = 0
   _ = primelanes.determinant(matrix) catch _ { refusals += 1 }

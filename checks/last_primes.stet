@@ -11,12 +11,7 @@ import ../src/methods
 import ../src/plan
 import ../src/primes { Prime }
 import ../src/right_side { RightSide }
-
-fn remainder(n: Integer, prime: Prime) -> Int {
-  var total = 0
-  for digit in n.text().trim_prefix("-").bytes { total = (total * 10 + (digit - '0')) % prime }
-  if n.is_negative { (prime - total) % prime } else { total }
-}
+import ../support/numbers { remainder }
 
 fn agree(finished: Finished, chosen: [Prime], exact: [Integer]) -> Bool {
   every at, prime in chosen {

@@ -3,14 +3,11 @@
 
 import primelanes { Integer, Matrix }
 import random
+import ../support/numbers { remainder }
 
 const prime = (1 << 31) - 1
 
-fn remainder(n: Integer) -> Int {
-  var total = 0
-  for digit in n.text().trim_prefix("-").bytes { total = (total * 10 + (digit - '0')) % prime }
-  if n.is_negative { (prime - total) % prime } else { total }
-}
+fn remainders(row: [Integer]) -> List<Int> { row.map(n => remainder(n, prime)) }
 
 fn inverse(n: Int) -> Int {
   var found = 1
@@ -42,15 +39,15 @@ fn plain_determinant(take rows: List<List<Int>>) -> Int {
 
 // A wrong polynomial agrees with the right one at hardly any points, so one is enough to try.
 pub fn check(name: Str, matrix: Matrix, edit rng: random.Rng) {
-  rows = matrix.rows.map(row => row.map(remainder))
-  if remainder(primelanes.determinant(matrix).value) != plain_determinant(rows) {
+  rows = matrix.rows.map(row => remainders(row))
+  if remainder(primelanes.determinant(matrix).value, prime) != plain_determinant(rows) {
     panic("the determinant of {name} is wrong")
   }
 
   x = rng.below(prime)
   var value = 0
   for coefficient in reverse primelanes.characteristic_polynomial(matrix).value {
-    value = (value * x + remainder(coefficient)) % prime
+    value = (value * x + remainder(coefficient, prime)) % prime
   }
 
   shifted = List.filled_by(rows.size, i => {
@@ -62,11 +59,11 @@ pub fn check(name: Str, matrix: Matrix, edit rng: random.Rng) {
 
 pub fn check_inverse(name: Str, matrix: Matrix) {
   solution = primelanes.inverse(matrix).value
-  numerators = solution.numerators.map(row => row.map(remainder))
-  denominator = remainder(solution.denominator)
+  numerators = solution.numerators.map(row => remainders(row))
+  denominator = remainder(solution.denominator, prime)
   for i, row in matrix.rows {
     var product = List.filled(row.size, 0)
-    for k, entry in row.map(remainder) {
+    for k, entry in remainders(row) {
       for j, edit sum in product { sum = (sum + entry * numerators[k][j]) % prime }
     }
 

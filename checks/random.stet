@@ -1,15 +1,10 @@
 // Checks the built package on random matrices, whose residues fill their whole range, as those of
 // the matrices in large.stet don't.
 
-import primelanes { Integer, Matrix }
+import primelanes { Matrix }
 import random
 import ./modulo { check }
-
-fn random_integer(digits: Size, edit rng: random.Rng) -> Integer {
-  var text = if rng.below(2) == 0 { "-" } else { "" }
-  for _ in 0..digits { text.add_int(rng.below(10)) }
-  Integer.parse(text) else panic("these are all digits")
-}
+import ../support/numbers { random_integer }
 
 // Each of these makes the longest sums of a different elimination.
 fn check_long_sums() {

@@ -2,13 +2,12 @@
 
 import primelanes { Answer, Integer, Matrix }
 import random
+import ../support/numbers { parsed }
 
 const first_primes = [
   268_435_399, 268_435_367, 268_435_361, 268_435_337, 268_435_331, 268_435_313, 268_435_291,
   268_435_273,
 ]
-
-fn parsed(text: Str) -> Integer { Integer.parse(text) else panic("these are all digits") }
 
 fn check_quick_no(name: Str, matrix: Matrix) {
   answer = primelanes.is_singular(matrix)

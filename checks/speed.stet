@@ -4,6 +4,7 @@
 import primelanes { Integer, Matrix, characteristic_polynomial, determinant, inverse, is_singular }
 import random
 import ./twins { Rows, check_as_quick, full, grid, permutation, rod }
+import ../support/numbers { parsed }
 
 fn check_equal(name: Str, found: Integer, expected: Int) {
   if found != Integer.of(expected) { panic("{name} is {found}") }
@@ -50,9 +51,7 @@ fn check_order(size: Size) {
 // Each entry is a row, a column and the text of a number.
 fn with_entries(size: Size, entries: [(Int, Int, Str)]) -> Matrix {
   var rows = full(size).map(row => row.map(Integer.of))
-  for (row, column, text) in entries {
-    rows[row][column] = Integer.parse(text) else panic("these are all digits")
-  }
+  for (row, column, text) in entries { rows[row][column] = parsed(text) }
 
   Matrix.of(rows)
 }

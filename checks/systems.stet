@@ -4,21 +4,13 @@
 import big
 import primelanes { Integer, Matrix, Solution }
 import random
+import ../support/numbers { from_integer, from_integers, parsed, random_integer, to_integers }
 
 type Rows = List<List<big.Integer>>
 
-fn to_plain(n: Integer) -> big.Integer {
-  text = n.text()
-  big.Integer.parse_decimal(text, text.size) else panic("std didn't read the text")
-}
-
-fn to_integers(rows: Rows) -> List<List<Integer>> {
-  rows.map(row => row.map(n => Integer.parse(n.decimal()) else panic("std's text wasn't read")))
-}
-
 fn check(name: Str, rows: Rows, side: Rows, solution: Solution) {
-  numerators = solution.numerators.map(row => row.map(to_plain))
-  denominator = to_plain(solution.denominator)
+  numerators = from_integers(solution.numerators)
+  denominator = from_integer(solution.denominator)
   for i, row in rows {
     for j, wanted in side[i] {
       var total = big.Integer.from_int(0)
@@ -40,9 +32,7 @@ fn check_system(name: Str, rows: Rows, side: Rows) {
 
 fn random_rows(size: Size, column_count: Size, digits: Size, edit rng: random.Rng) -> Rows {
   List.filled_by(size, _ => List.filled_by(column_count, _ => {
-    var text = if rng.below(2) == 0 { "-" } else { "" }
-    for _ in 0..digits { text.add_int(rng.below(10)) }
-    big.Integer.parse_decimal(text, text.size) else panic("these are all digits")
+    from_integer(random_integer(digits, edit rng))
   }))
 }
 
@@ -136,7 +126,7 @@ fn refusal(matrix: Matrix, column: [Integer]) -> Str {
 }
 
 fn check_refusals() {
-  long = Integer.parse("7".repeat(60_000_000)) else panic("these are all digits")
+  long = parsed("7".repeat(60_000_000))
   column = [long, Integer.of(1)]
   if refusal(Matrix.of_ints([[1, 2], [3, 4]]), column) != "primes" {
     panic("a solution of 60 million digits wasn't refused")
@@ -147,7 +137,7 @@ fn check_refusals() {
   }
 
   // Without its factor, this would need only one prime.
-  factor = Integer.parse("7".repeat(2_000_000)) else panic("these are all digits")
+  factor = parsed("7".repeat(2_000_000))
   multiple = Matrix.of(List.filled_by(32, i => {
     List.filled_by(32, j => if i == j { factor } else { Integer.of(0) })
   }))

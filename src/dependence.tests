@@ -1,6 +1,7 @@
 import random
-import ./plain { number, to_integer }
+import ./plain { number }
 import ./samples
+import ../support/numbers { to_integer }
 
 fn sums_text(rows: List<List<Int>>) -> Text {
   Dependence { nullity, sums } = of_rows(Matrix.of_ints(rows))

@@ -1,5 +1,6 @@
 import big
-import ./plain { number, to_integer }
+import ./plain { number }
+import ../support/numbers { to_integer }
 
 fn Estimate.plain(self) -> big.Integer { number(@mantissa).shl(@exponent) }
 

@@ -1,5 +1,6 @@
 import big
 import ./plain { number }
+import ../support/numbers { to_integer }
 
 fn rebuilt(n: big.Integer, chosen: [Prime]) -> Integer? {
   remainders: List<List<Lanes>> = chosen.chunks(width).map(batch => {
@@ -21,8 +22,8 @@ test "numbers of every length come back, with carries through their limbs" {
   chosen = primes.first(each(1..most_primes + 1))
   for limbs in 0..=chosen.size {
     for n in [-1, 0, 1].map(step => number(base).pow(limbs).add_int(step)) {
-      expect rebuilt(n, chosen) == plain.to_integer(n)
-      expect rebuilt(n.neg(), chosen) == plain.to_integer(n.neg())
+      expect rebuilt(n, chosen) == to_integer(n)
+      expect rebuilt(n.neg(), chosen) == to_integer(n.neg())
     }
   }
 }
@@ -32,7 +33,7 @@ test "a number near the end of the range is right, or is left to the general met
   half = half_of_product(chosen)
   n = half.sub(half.shr(bits % 64)).mul_int(each(1, -1))
   found = rebuilt(n, chosen)
-  expect found == plain.to_integer(n) or (bits % 64 > 24 and found is none)
+  expect found == to_integer(n) or (bits % 64 > 24 and found is none)
 }
 
 test "other primes are left to the general method" {

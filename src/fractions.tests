@@ -1,4 +1,5 @@
-import ./plain { number, to_integer }
+import ./plain { number }
+import ../support/numbers { to_integer }
 
 fn cancelled(rows: List<List<Int>>, denominator: Int) -> Solution {
   in_lowest_terms(rows.map(row => row.map(Integer.of)), Integer.of(denominator))

@@ -3,6 +3,7 @@ import ./integer { Integer }
 import ./lanes { width }
 import ./plain { Rows, number }
 import ./samples { first_primes }
+import ../support/numbers { from_integers }
 
 // Each matrix is `usual` modulo most primes, and `unusual` modulo those that are `odd_ones`.
 fn mixed(usual: Rows, odd_ones: [Size], unusual: fn(Size, Size) -> Int) -> Matrix {
@@ -97,7 +98,7 @@ test "shuffling the rows keeps the determinant's sign" {
   size = each(0..12)
   identity = Matrix.filled_by(size, (i, j) => Integer.of(Int(i == j)))
   shuffled = with_rows_shuffled(identity)
-  expect plain.determinant(shuffled.rows.map(row => row.map(n => number(n.capped)))) == number(1)
+  expect plain.determinant(from_integers(shuffled.rows)) == number(1)
   expect size < 3 or shuffled.rows != identity.rows
 }
 

@@ -2,18 +2,13 @@ import big
 import random
 import ./plain { Rows, number, rows_of }
 import ./samples { Sample }
-
-fn plain_rows(matrix: Matrix) -> Rows {
-  matrix.rows.map(
-    row => row.map(n => big.Integer.parse_decimal(n.text()) else panic("it's decimal"))
-  )
-}
+import ../support/numbers { from_integers }
 
 fn expect_same_polynomial(parts: [Matrix], rows: Rows) {
   var product: List<big.Integer> = [number(1)]
   for part in parts {
     var sums = List.filled(product.size + part.size(), number(0))
-    for i, a in plain.characteristic_polynomial(plain_rows(part)) {
+    for i, a in plain.characteristic_polynomial(from_integers(part.rows)) {
       for j, b in product { sums[i + j] = sums[i + j].add(a.mul(b)) }
     }
 
@@ -42,7 +37,9 @@ test "the determinant of the parts is the matrix's" (sample: Sample) {
   rows = sample.rows()
   :parts(parts) = for_determinant(plain.to_matrix(rows)) else return
   var product = number(1)
-  for part in parts { product = product.mul(plain.determinant(plain_rows(part))) }
+  for part in parts {
+    product = product.mul(plain.determinant(from_integers(part.rows)))
+  }
 
   expect product == plain.determinant(rows)
 }

@@ -3,22 +3,16 @@
 
 import big
 import ./estimate { Estimate }
-import ./integer { Integer }
 import ./matrix { Matrix }
 import ./natural { Natural, base }
 import ./right_side { RightSide }
+import ../support/numbers { to_integers }
 
 pub type Rows = List<List<big.Integer>>
 
 pub fn number(n: Int) -> big.Integer { big.Integer.from_int(n) }
 
 pub fn rows_of(rows: List<List<Int>>) -> Rows { rows.map(row => row.map(number)) }
-
-pub fn to_integer(n: big.Integer) -> Integer {
-  Integer.parse(n.decimal()) else panic("std wrote {n}, which isn't decimal")
-}
-
-pub fn to_integers(rows: Rows) -> List<List<Integer>> { rows.map(row => row.map(to_integer)) }
 
 pub fn to_matrix(rows: Rows) -> Matrix { Matrix.of(to_integers(rows)) }
 

@@ -1,6 +1,7 @@
 import big
 import ./estimate { Estimate }
 import ./plain { number }
+import ../support/numbers { to_integer }
 
 fn some_primes(count: Size) -> Chosen {
   chosen = primes.enough_for(Estimate.power_of_two(28 * count - 2))
@@ -21,7 +22,7 @@ fn expect_rebuilt(numbers: [big.Integer], chosen: Chosen) {
     of_number
   }))
 
-  expect from_remainders(chosen, remainders, numbers.size) == numbers.map(plain.to_integer)
+  expect from_remainders(chosen, remainders, numbers.size) == numbers.map(to_integer)
 }
 
 test "the ends of the range come back with their signs" {

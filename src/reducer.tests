@@ -2,13 +2,14 @@ import big
 import ./natural
 import ./plain { number }
 import ./samples
+import ../support/numbers { to_integer }
 
 // The number goes in several positions of a bundle, beside shorter ones.
 fn expect_right_residue(n: big.Integer) {
   (moduli, at) = (samples.first_moduli(), each(0, 6, 15))
   var bundle: Bundle = [], residues = List<lanes.Lanes>()
   for other in 0..vector_size {
-    packed.put(edit bundle, other, plain.to_integer(if other == at { n } else { number(other) }))
+    packed.put(edit bundle, other, to_integer(if other == at { n } else { number(other) }))
   }
 
   reducer = Reducer.new(moduli, packed.decimal_radix, bundle.size)
