@@ -1,13 +1,11 @@
 import big
-import ./plain { number }
+import ./plain { from_estimate, number }
 import ../support/numbers { to_integer }
-
-fn Estimate.plain(self) -> big.Integer { number(@mantissa).shl(@exponent) }
 
 // An estimate is never below the exact number, and is above it by at most 1 part in 2^50.
 fn expect_just_above(estimate: Estimate, exact: big.Integer) {
-  expect estimate.plain().compare(exact) >= 0
-  expect estimate.plain().compare(exact.add(exact.shr(50))) <= 0
+  expect from_estimate(estimate).compare(exact) >= 0
+  expect from_estimate(estimate).compare(exact.add(exact.shr(50))) <= 0
 }
 
 // A number with its leading bits anywhere, and either zeros or ones below them.
@@ -30,7 +28,7 @@ test "estimates, their sums and their products are just above the truth" (a: Dra
 }
 
 test "a square root is rounded up, by at most 1 and 1 part in 2^26" (a: Drawn) {
-  root = a.estimate().square_root().plain()
+  root = from_estimate(a.estimate().square_root())
   expect root.mul(root).compare(a.plain()) >= 0
 
   below = a.plain().magnitude.sqrt().to_integer()
@@ -39,16 +37,17 @@ test "a square root is rounded up, by at most 1 and 1 part in 2^26" (a: Drawn) {
 
 test "small numbers are exact" (n: u16) {
   estimate = Estimate.exactly(n)
-  expect estimate.times(estimate).square_root().plain() == number(n)
+  expect from_estimate(estimate.times(estimate).square_root()) == number(n)
 }
 
 test "comparisons are exact" (a: Drawn, b: Drawn, factors: List<u16>) {
   (x, y) = (a.estimate(), each(a, b).estimate())
-  expect x.is_less_than(y) == (x.plain().compare(y.plain()) < 0)
+  expect x.is_less_than(y) == (from_estimate(x).compare(from_estimate(y)) < 0)
 
   var product = Bracket.one()
   for factor in factors { product = product.times(factor) }
-  [low, high] = product.plain_ends().map(end => end.compare(x.plain()) > 0) else panic("it has two")
+  [low, high] =
+    product.plain_ends().map(end => end.compare(from_estimate(x)) > 0) else panic("it has two")
   expect product.exceeds(x) == if low == high { some(low) } else { none }
 }
 
@@ -74,5 +73,6 @@ test "a bracket that has the other number inside it doesn't guess" {
 }
 
 test "an estimate can be written out in full" (a: Drawn) {
-  expect integer.with_sign(false, a.estimate().to_natural()) == to_integer(a.estimate().plain())
+  expect integer.with_sign(false, a.estimate().to_natural())
+    == to_integer(from_estimate(a.estimate()))
 }

@@ -12,12 +12,6 @@ fn rebuilt(n: big.Integer, chosen: [Prime]) -> Integer? {
   (try from_remainders(chosen, remainders, 1))[0]
 }
 
-fn half_of_product(chosen: [Prime]) -> big.Integer {
-  var product = number(1)
-  for prime in chosen { product = product.mul_int(prime) }
-  product.shr(1)
-}
-
 test "numbers of every length come back, with carries through their limbs" {
   chosen = primes.first(each(1..most_primes + 1))
   for limbs in 0..=chosen.size {
@@ -30,7 +24,7 @@ test "numbers of every length come back, with carries through their limbs" {
 
 test "a number near the end of the range is right, or is left to the general method" (bits: u8) {
   chosen = primes.first(each(2, 8, 9, most_primes))
-  half = half_of_product(chosen)
+  half = plain.half_of_product(chosen)
   n = half.sub(half.shr(bits % 64)).mul_int(each(1, -1))
   found = rebuilt(n, chosen)
   expect found == to_integer(n) or (bits % 64 > 24 and found is none)

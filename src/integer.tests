@@ -1,5 +1,6 @@
 import big
 import ./plain { number, remainder }
+import ../support/numbers { to_integer }
 
 fn reprinted(text: Str) -> Text? { Integer.parse(text).map(n => n.text()) }
 
@@ -38,7 +39,7 @@ test "only the numbers in an Int's range convert to one" {
 
 test "long numbers are read and printed as std does it" (is_negative: Bool, bytes: List<u8>) {
   exact = big.Integer.from_sign_and_magnitude(is_negative, big.Nat.from_bytes(bytes))
-  n = Integer.parse(exact.decimal()) else panic("std's text wasn't read")
+  n = to_integer(exact)
   expect n.text() == exact.decimal()
   expect n.is_negative == exact.negative
   for at in 0..=n.limb_count() {

@@ -1,14 +1,4 @@
-// Some of the largest primes and some of the smallest.
-const ends: [Prime; width] = [
-  268_435_399, 268_435_367, 268_435_361, 268_435_337, 134_217_757, 134_217_773, 134_217_779,
-  134_217_781,
-]
-
-fn remainders(n: Int) -> Lanes {
-  var out = zero
-  for k, prime in ends { out[k] = u32(n.floor_mod(prime)) }
-  out
-}
+import ./samples { ends, remainders }
 
 test "each lane agrees with plain remainders" (x: u32, y: i32) {
   moduli = Moduli.new(ends)

@@ -5,6 +5,7 @@ import big
 import ./estimate { Estimate }
 import ./matrix { Matrix }
 import ./natural { Natural, base }
+import ./primes { Prime }
 import ./right_side { RightSide }
 import ../support/numbers { to_integers }
 
@@ -29,6 +30,13 @@ pub fn from_estimate(n: Estimate) -> big.Integer { number(n.mantissa).shl(n.expo
 pub fn remainder(n: big.Integer, prime: Int) -> u32 {
   division = n.div_rem_floor(number(prime)) else panic("divided by zero")
   u32(division.remainder.to_int() else panic("a remainder is larger than its divisor"))
+}
+
+// The largest number that these primes can rebuild.
+pub fn half_of_product(primes: [Prime]) -> big.Integer {
+  var total = number(1)
+  for prime in primes { total = total.mul_int(prime) }
+  total.shr(1)
 }
 
 // Bareiss's elimination, in which every division is exact.

@@ -9,12 +9,6 @@ fn some_primes(count: Size) -> Chosen {
   chosen
 }
 
-fn half_of_product(chosen: Chosen) -> big.Integer {
-  var product = number(1)
-  for prime in chosen.primes { product = product.mul_int(prime) }
-  product.shr(1)
-}
-
 fn expect_rebuilt(numbers: [big.Integer], chosen: Chosen) {
   remainders = chosen.primes.chunks(width).map(batch => numbers.map(n => {
     var of_number = lanes.zero
@@ -27,7 +21,7 @@ fn expect_rebuilt(numbers: [big.Integer], chosen: Chosen) {
 
 test "the ends of the range come back with their signs" {
   chosen = some_primes(each(1, 2, 3, 7, 8, 9, 15, 16, 17, 31, 265))
-  half = half_of_product(chosen)
+  half = plain.half_of_product(chosen.primes)
   expect_rebuilt([number(0), number(1), number(-1), half, half.neg(), half.sub_int(1)], chosen)
 }
 

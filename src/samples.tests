@@ -2,7 +2,7 @@
 
 import big
 import random
-import ./lanes { LaneSet, Moduli, width }
+import ./lanes { LaneSet, Lanes, Moduli, width }
 import ./natural { Natural, base }
 import ./pivots { Outcome }
 import ./plain { Rows, number }
@@ -13,6 +13,19 @@ pub const first_primes: List<Prime> = [
   268_435_399, 268_435_367, 268_435_361, 268_435_337, 268_435_331, 268_435_313, 268_435_291,
   268_435_273, 268_435_243, 268_435_183,
 ]
+
+// Some of the largest primes and some of the smallest.
+pub const ends: [Prime; width] = [
+  268_435_399, 268_435_367, 268_435_361, 268_435_337, 134_217_757, 134_217_773, 134_217_779,
+  134_217_781,
+]
+
+// Those of a number modulo each of the `ends`.
+pub fn remainders(n: Int) -> Lanes {
+  var out = lanes.zero
+  for k, prime in ends { out[k] = u32(n.floor_mod(prime)) }
+  out
+}
 
 pub type Entries = signs | sparse | bytes | extreme | huge | prime_multiples
 pub type Shape = general | singular | triangular | two_blocks | long_column
