@@ -1,6 +1,8 @@
-// Times a matrix against a *twin*, which is just as large and has nothing special about it.
+// Makes special matrices, and times one against a *twin*, which is just as large and has nothing
+// special about it.
 
-import primelanes { Matrix }
+import primelanes { Integer, Matrix }
+import ../support/numbers { parsed }
 
 pub type Rows = List<List<Int>>
 pub type Call = determinant | polynomial | is_singular | inverse
@@ -72,4 +74,35 @@ pub fn grid(sides: [Size]) -> Rows {
 
 pub fn permutation(order: [Int]) -> Rows {
   order.map(column => List.filled_by(order.size, j => Int(j == column)))
+}
+
+pub fn identity(size: Size) -> Rows { permutation(List.filled_by(size, at => at)) }
+
+pub fn full_times(factor: Int, size: Size) -> Matrix {
+  Matrix.of_ints(full(size).map(row => row.map(n => n * factor)))
+}
+
+pub fn with_zero_columns(size: Size, columns: [Size]) -> Matrix {
+  var rows = full(size)
+  for edit row in rows {
+    for column in columns { row[column] = 0 }
+  }
+
+  Matrix.of_ints(rows)
+}
+
+// The last rows are copies of the first.
+pub fn with_copied_rows(size: Size, count: Size) -> Rows {
+  var rows = full(size)
+  for at in 0..count { rows[size - count + at] = rows[at] }
+  rows
+}
+
+// A row, a column and the digits of a number.
+pub type Entry = (Int, Int, Text)
+
+pub fn with_entries(usual: Rows, entries: [Entry]) -> Matrix {
+  var rows = usual.map(row => row.map(Integer.of))
+  for (row, column, digits) in entries { rows[row][column] = parsed(digits) }
+  Matrix.of(rows)
 }

@@ -3,5 +3,5 @@
 set -e
 
 mkdir -p tmp
-stet build checks/kinds.stet -o tmp/kinds
-tmp/kinds 600
+stet build checks/speed_drawn.stet -o tmp/speed_drawn
+tmp/speed_drawn 600
