@@ -6,6 +6,7 @@ import big
 import primelanes { Integer, Matrix }
 import random
 import ../support/numbers { parsed, to_integer }
+import ../support/roots { with_roots }
 
 fn check(name: Str, found: [Integer], expected: [big.Integer]) {
   if found.map(n => n.text()) != expected.map(n => n.decimal()) { panic("{name} is wrong") }
@@ -38,18 +39,6 @@ fn with_eigenvalues(eigenvalues: [Int], edit rng: random.Rng) -> List<List<Int>>
   }
 
   rows
-}
-
-fn with_roots(roots: [big.Integer]) -> List<big.Integer> {
-  var coefficients: List<big.Integer> = [big.Integer.from_int(1)]
-  for root in roots {
-    coefficients.insert(0, big.Integer.from_int(0))
-    for k in 0..coefficients.size - 1 {
-      coefficients[k] = coefficients[k].sub(coefficients[k + 1].mul(root))
-    }
-  }
-
-  coefficients
 }
 
 // Multiplying a matrix by the scale multiplies its eigenvalues too.

@@ -1,9 +1,9 @@
-import big
 import ./integer { Integer }
 import ./lanes { width }
 import ./plain { Rows, number }
 import ./samples { first_primes }
 import ../support/numbers { from_integers }
+import ../support/roots { with_roots }
 
 // Each matrix is `usual` modulo most primes, and `unusual` modulo those that are `odd_ones`.
 fn mixed(usual: Rows, odd_ones: [Size], unusual: fn(Size, Size) -> Int) -> Matrix {
@@ -111,13 +111,7 @@ test "a factor that's taken out is put back, even if a prime divides it" {
     Integer.of(if i / 2 == j / 2 { factor * [[0, 1], [2, -1]][i % 2][j % 2] } else { 0 })
   })
 
-  var expected: List<big.Integer> = [number(1)]
-  for at in 0..size {
-    root = number(factor * [1, -2][at % 2])
-    expected.insert(0, number(0))
-    for k in 0..expected.size - 1 { expected[k] = expected[k].sub(expected[k + 1].mul(root)) }
-  }
-
+  var expected = with_roots(List.filled_by(size, at => number(factor * [1, -2][at % 2])))
   finished = finish(matrix, first_primes[..2], goal)
   if goal is :determinant { expected.truncate(1) }
   for k, prime in first_primes[..2] {
