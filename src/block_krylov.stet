@@ -6,7 +6,6 @@
 // combination is a square of polynomials whose determinant is det(xI - A).
 
 import ./blocks { Square }
-import ./extended
 import ./halves { vector_size }
 import ./interpolation
 import ./lanczos { Polynomial }
@@ -14,6 +13,7 @@ import ./lanes { Moduli, tile, width }
 import ./packed { Packed }
 import ./pivots { Outcome }
 import ./reducer { Reducer }
+import ./scrambling { scrambled }
 import ./tiled { Elimination }
 import ./tiles { Factors, Splits, Tile, Tiling, products_per_fold }
 
@@ -77,7 +77,7 @@ simd fn start_vectors(size: Size, tiling: Tiling) -> List<Splits> {
   var vectors = List.filled(size, tiles.zero_splits)
   for row, edit splits in vectors {
     for v in 0..tile {
-      splits[v] = tiling.split([u32(extended.scrambled(row * tile + v) >> 8); width])
+      splits[v] = tiling.split([u32(scrambled(row * tile + v) >> 8); width])
     }
   }
 

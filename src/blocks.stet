@@ -1,4 +1,5 @@
-// Arithmetic on the small square matrices that the block method has in place of numbers.
+// Arithmetic on small square matrices in every lane. They take the place of numbers in the
+// eliminations that work on a block of vectors, or a tile of entries, at a time.
 
 import ./lanes { Lanes, Moduli, Sums, Wide, has_at_most_loose, tile, width }
 import ./pivots { Pivots }

@@ -6,7 +6,6 @@
 //
 // The vectors are cheap to find, and they're eliminated a block at a time, in tiles.
 
-import ./extended
 import ./integer { Integer }
 import ./lanes { Lanes, Moduli, tile, width }
 import ./matrix { Matrix }
@@ -14,6 +13,7 @@ import ./packed { Packed }
 import ./pivots { Outcome, Pivots }
 import ./polynomial { add_multiple }
 import ./reducer
+import ./scrambling { scrambled }
 import ./tiles { Splits, Tiling }
 
 // The columns of each row's entries that aren't zero, and all of those entries in one row.
@@ -151,8 +151,7 @@ fn Elimination.start_vector(self, seed: Size) -> Vector {
 
   var vector = List.filled(@order.size, lanes.zero)
   for row in @order[@steps..] {
-    vector[row] =
-      [u32(extended.scrambled((@steps + seed) * @order.size + row) % (1 << 24) + 1); width]
+    vector[row] = [u32(scrambled((@steps + seed) * @order.size + row) % (1 << 24) + 1); width]
   }
 
   vector

@@ -6,11 +6,12 @@
 part proofs/dense
 
 import parallel
-import ./extended { Profile, Shape }
+import ./extended { Shape }
 import ./halves { Halves, Vector, dot, high_of, low_of, vector_size }
 import ./matrix { Matrix }
 import ./modular
 import ./moments { Moments, Sequence }
+import ./profiles { Profile }
 
 // A carry has at most 23 bits, so it's used up by three of the shortest digits.
 pub type DigitBits = Int where 9 <= it <= 16
@@ -21,7 +22,7 @@ pub data Digits { bits: DigitBits, pieces: Size }
 // Returns the longest digits that are safe, if any are.
 pub fn digits_for(profile: Profile, shape: Shape) -> Digits? {
   for bits in reverse 9..=16 {
-    if profile.entry_bits < 16 and is_safe(profile.extended_norm(shape), bits) {
+    if profile.entry_bits < 16 and is_safe(shape.norm(profile), bits) {
       return Digits { bits, pieces: 1 }
     }
   }

@@ -3,7 +3,7 @@ import ./moments as checks
 
 fn checked_digits(matrix: Matrix, block: extended.Block) -> Digits? {
   shape = Shape { size: matrix.size(), block }
-  digits = try digits_for(try extended.profiles(matrix, 0).first(), shape)
+  digits = try digits_for(try profiles.of(matrix, 0).first(), shape)
   checks.expect_plain_moments(moments(matrix, shape, digits), matrix)
   digits
 }
@@ -35,10 +35,6 @@ test "rows that are as large as their digits allow don't overflow" {
 
   expect checked_digits(Matrix.of_ints(List.filled(4, List.filled(4, entry * each(1, -1)))), 4)
     == expected
-}
-
-test "an entry that's too long has no profile" {
-  expect extended.profiles(Matrix.of_ints([[each(1 << 62, Int.min_value())]]), 0).is_empty()
 }
 
 test "a row that's too large for its digits is noticed" {

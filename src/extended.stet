@@ -1,24 +1,21 @@
-// A matrix as the block method sees it, with some rows added.
+// The matrix that multiplies the vectors when moments are found (moments.stet), which is the given
+// one with some rows added.
 //
 // It's padded to a whole number of blocks, with a diagonal block whose polynomial is x^k + 1. After
 // that comes a block of *probes*. Each adds up all of a vector's entries, with weights that look
 // random, so multiplying by the extended matrix also takes the vector's measure. If a probe left
 // some out, whether it could tell two vectors apart would depend on the order of their entries.
 //
-// A few *long* entries may be left out, since they'd lengthen every moment. Each gets a probe that
-// reads its column, and a vector that starts with a 1 in its row. The lanes put them back from
-// those (feedback.stet).
+// A few long entries may be left out (profiles.stet). Each gets a probe that reads its column, and
+// a vector that starts with a 1 in its row. The lanes put them back from those (feedback.stet).
 
-import parallel
 import ./blocks
-import ./integer { Integer }
 import ./lanes { tile }
 import ./matrix { Matrix }
-import ./natural { base }
+import ./profiles { Place, Profile, short_value }
+import ./scrambling { scrambled }
 
 pub type Block = blocks.Side where it > 0 and it % tile == 0
-
-pub data Place { row: Size, column: Size }
 
 pub data Shape { size: Size, block: Block, long: List<Place> = [] }
 
@@ -54,10 +51,6 @@ pub inline fn each_entry(matrix: Matrix, shape: Shape, row: Size, visit: fn(Size
   }
 }
 
-inline fn short_value(entry: Integer) -> Int? {
-  if entry.capped.abs() == base { entry.to_int() } else { Int(entry.capped) }
-}
-
 pub fn weight(shape: Shape, probe: Size, column: Size) -> Int {
   bits = scrambled(column * shape.block + probe) >> 8
   (1 + bits / 2 % largest_weight) * (1 - 2 * (bits % 2))
@@ -71,73 +64,5 @@ pub fn start_entry(shape: Shape, vector: Size, row: Size) -> Int {
   scrambled((vector + 1) * shape.padded() + row) % 256 - 128
 }
 
-// Returns 32 bits that look random, and are the same in every run.
-pub fn scrambled(n: Size) -> Size {
-  mixed = u64(n + 1) *% 0x9e37_79b9_7f4a_7c15
-  Int(((mixed ^ (mixed >> 29)) *% 0xbf58_476d_1ce4_e5b9) >> 32)
-}
-
-// What's left of a matrix, or of one row, without its long entries.
-pub data Profile {
-  nonzeros: Size = 0,
-  // The number of bits in the largest magnitude.
-  entry_bits: Size = 0,
-  // The most that the magnitudes in one row add up to.
-  norm: i128 = 0,
-  long: List<Place> = [],
-}
-
-// An entry can be given signed digits in an Int if it has no more bits than this.
-const most_entry_bits = 62
-
-// Returns a profile for each length at which the entries can be cut, so that at most `most_long`
-// are longer. The first leaves out the fewest.
-pub fn profiles(matrix: Matrix, most_long: Size) -> List<Profile> {
-  of_rows = parallel.filled_by(matrix.size(), row => profile_of_row(matrix, row, 64))
-  var lengths = of_rows.map(of_row => of_row.entry_bits).filter(bits => bits <= most_entry_bits)
-  lengths.sort_by_int(bits => -bits)
-  lengths.dedup()
-
-  var found = List<Profile>()
-  for bits in lengths {
-    var profile = Profile {}
-    for row, whole in of_rows {
-      profile.add(if whole.entry_bits <= bits { whole } else { profile_of_row(matrix, row, bits) })
-      if profile.long.size > most_long { return found }
-    }
-
-    found.push(profile)
-  }
-
-  found
-}
-
-// An entry that doesn't fit in an Int counts as having 64 bits.
-fn profile_of_row(matrix: Matrix, row: Size, most_bits: Size) -> Profile {
-  var profile = Profile {}, all_bits: u64 = 0
-  for column, entry in matrix.rows[row] {
-    if entry.capped == 0 { continue }
-    magnitude = u64(i128(short_value(entry) else Int.min_value()).abs())
-    if magnitude.bit_width() > most_bits {
-      profile.long.push(Place { row, column })
-    } else {
-      profile.nonzeros += 1
-      profile.norm += magnitude
-      all_bits |= magnitude
-    }
-  }
-
-  Profile { ..profile, entry_bits: all_bits.bit_width() }
-}
-
-fn Profile.add(edit self, of_row: Profile) {
-  @nonzeros += of_row.nonzeros
-  @entry_bits = max(@entry_bits, of_row.entry_bits)
-  @norm = max(@norm, of_row.norm)
-  @long.extend(of_row.long)
-}
-
-// The norm with the rows that are added.
-pub fn Profile.extended_norm(self, shape: Shape) -> i128 {
-  max(@norm, shape.padded() * largest_weight)
-}
+// The most that the magnitudes in one row add up to, counting the rows that are added.
+pub fn Shape.norm(self, profile: Profile) -> i128 { max(profile.norm, @padded() * largest_weight) }

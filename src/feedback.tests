@@ -1,7 +1,7 @@
 import random
 import ./extended { Shape }
-import ./matrix { Matrix }
 import ./plain { number }
+import ./profiles
 import ./samples
 import ./dense
 import ./sparse
@@ -19,7 +19,7 @@ test "the answers are right with long entries anywhere" (count: LongCount, seed:
   }
 
   matrix = plain.to_matrix(rows)
-  profile = extended.profiles(matrix, count).first_where(of_cut => of_cut.entry_bits <= 8)
+  profile = profiles.of(matrix, count).first_where(of_cut => of_cut.entry_bits <= 8)
     else panic("the last row has only bytes")
   shape = Shape { size, block: 4, long: profile.long }
   digits = dense.digits_for(profile, shape) else panic("the rest are short")
@@ -33,11 +33,4 @@ test "the answers are right with long entries anywhere" (count: LongCount, seed:
   expect samples.checked_lanes_set_aside(determinant, [plain.determinant(rows)]) != lanes.all_lanes
   expect samples.checked_lanes_set_aside(polynomial, plain.characteristic_polynomial(rows))
     != lanes.all_lanes
-}
-
-test "there's a profile for each cut that leaves out few enough entries" {
-  matrix = Matrix.of_ints([[1, Int.min_value(), 1 << 40], [-1000, 2, 0], [3, 0, -3]])
-  (most, expected) = each((1, ""), (2, "2 10 1002"), (3, "2 10 1002, 3 2 6"))
-  cuts = extended.profiles(matrix, most).map(cut => "{cut.long.size} {cut.entry_bits} {cut.norm}")
-  expect cuts.join(", ") == expected
 }

@@ -2,15 +2,12 @@ import random
 import ./dense
 import ./extended { Block, Shape }
 import ./plain { Rows, rows_of }
+import ./profiles
 import ./samples { Sample }
 
 pub fn moments_of(rows: Rows, block: Block) -> Moments? {
   (matrix, shape) = (plain.to_matrix(rows), Shape { size: rows.size, block })
-  dense.moments(
-    matrix,
-    shape,
-    try dense.digits_for(try extended.profiles(matrix, 0).first(), shape),
-  )
+  dense.moments(matrix, shape, try dense.digits_for(try profiles.of(matrix, 0).first(), shape))
 }
 
 // Checks each lane that was finished, and returns the others.

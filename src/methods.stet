@@ -6,7 +6,6 @@ import ./batch { Finished }
 import ./block_krylov
 import ./chains
 import ./determinant as gaussian
-import ./extended
 import ./factored { Factored }
 import ./hessenberg
 import ./interpolation
@@ -23,6 +22,7 @@ import ./polynomial
 import ./primes { Prime, are_prime }
 import ./reducer
 import ./right_side { RightSide }
+import ./scrambling { with_rows_shuffled }
 import ./small
 import ./tiled
 
@@ -238,14 +238,6 @@ fn from_wider_moments(matrix: Matrix, primes: [Prime], least_block: Size, goal: 
   }
 
   none
-}
-
-// An even number of swaps keeps the determinant, but scatters the eigenvalues that aren't 0.
-fn with_rows_shuffled(matrix: Matrix) -> Matrix {
-  size = matrix.size()
-  var order = List.filled_by(size, row => row)
-  for row in 1 + (size + 1) % 2..size { order.swap(row, extended.scrambled(row) % row) }
-  Matrix.filled_by(size, (i, j) => matrix.rows[order[i]][j])
 }
 
 // Returns none if the tiles don't suit the matrix.

@@ -2,7 +2,6 @@ import ./integer { Integer }
 import ./lanes { width }
 import ./plain { Rows, number }
 import ./samples { first_primes }
-import ../support/numbers { from_integers }
 import ../support/roots { with_roots }
 
 // Each matrix is `usual` modulo most primes, and `unusual` modulo those that are `odd_ones`.
@@ -92,14 +91,6 @@ test "no prime is lost or counted twice when a matrix is split into parts" {
   finished = finish(matrix, first_primes, goal)
   expect_each_as_if_alone(finished, matrix, (entries, moduli) => eliminate(entries, moduli, goal))
   expect finished.set_aside == 2
-}
-
-test "shuffling the rows keeps the determinant's sign" {
-  size = each(0..12)
-  identity = Matrix.filled_by(size, (i, j) => Integer.of(Int(i == j)))
-  shuffled = with_rows_shuffled(identity)
-  expect plain.determinant(from_integers(shuffled.rows)) == number(1)
-  expect size < 3 or shuffled.rows != identity.rows
 }
 
 test "a factor that's taken out is put back, even if a prime divides it" {

@@ -5,10 +5,11 @@
 // choice is too.
 
 import ./dense
-import ./extended { Block, Profile, Shape }
+import ./extended { Block, Shape }
 import ./lanes { width }
 import ./matrix { Matrix }
 import ./moments { Moments }
+import ./profiles { Profile }
 import ./sparse
 
 pub type Goal = determinant | polynomial
@@ -30,9 +31,8 @@ pub type Plan { pub readonly shape: Shape, product: Product, cost: F64 }
 pub fn cheapest_for(matrix: Matrix, primes: Size, goal: Goal, least_block: Size = 0) -> Plan? {
   if matrix.size() < least_rows { return none }
 
-  profiles = extended.profiles(matrix, matrix.size() / rows_per_long_entry)
-  plans =
-    profiles.filter_map(profile => cheapest(matrix.size(), profile, primes, goal, least_block))
+  cuts = profiles.of(matrix, matrix.size() / rows_per_long_entry)
+  plans = cuts.filter_map(profile => cheapest(matrix.size(), profile, primes, goal, least_block))
   plans.min_by(plan => plan.cost)
 }
 

@@ -4,10 +4,11 @@
 // products to be exact in a float. Eight digits of an entry are multiplied at once.
 
 import parallel
-import ./extended { Profile, Shape }
+import ./extended { Shape }
 import ./lanes { Floats, rounder, tile, width }
 import ./matrix { Matrix }
 import ./moments { Moments, Sequence }
+import ./profiles { Profile }
 
 // A digit is at most 2^bits, so that with a norm below 2^(53 - bits) the sums are exact. It's half
 // of that before a carry is added, which therefore mustn't be larger than the other half.
@@ -15,14 +16,14 @@ pub type DigitBits = Int where 27 <= it <= 52
 
 // Returns the longest digits that are safe, if any are.
 pub fn digit_bits_for(profile: Profile, shape: Shape) -> DigitBits? {
-  spec norm = profile.extended_norm(shape)
+  spec norm = shape.norm(profile)
 
   // A row's sum is small enough to be exact, and its carry is no more than half of a digit's room.
   claim if result is some(bits) {
     norm * (1 << bits) <= lanes.largest_exact and norm <= 1 << (bits - 1)
   }
 
-  DigitBits.of(53 - (try u64.of(profile.extended_norm(shape))).bit_width())
+  DigitBits.of(53 - (try u64.of(shape.norm(profile))).bit_width())
 }
 
 type Entry { column: u32, value: F64 }

@@ -3,7 +3,7 @@ import ./moments as checks
 
 fn checked_digit_bits(matrix: Matrix, block: extended.Block) -> DigitBits? {
   shape = Shape { size: matrix.size(), block }
-  bits = try digit_bits_for(try extended.profiles(matrix, 0).first(), shape)
+  bits = try digit_bits_for(try profiles.of(matrix, 0).first(), shape)
   checks.expect_plain_moments(moments(matrix, shape, bits), matrix)
   bits
 }
