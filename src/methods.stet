@@ -5,8 +5,8 @@
 import ./batch { Finished }
 import ./block_krylov
 import ./chains
-import ./determinant as gaussian
 import ./factored { Factored }
+import ./gauss
 import ./hessenberg
 import ./interpolation
 import ./krylov
@@ -67,7 +67,7 @@ pub fn determinant_for_few(matrix: Matrix, primes: [Prime]) -> Finished {
   }
 
   entries = Packed.of(matrix)
-  batch.finish_in_turn(primes, moduli => gaussian.eliminate_on_all_cores(entries, moduli))
+  batch.finish_in_turn(primes, moduli => gauss.determinant(entries, moduli, cores: :all))
 }
 
 pub fn characteristic_polynomial(matrix: Matrix, primes: [Prime]) -> Finished {
@@ -84,7 +84,7 @@ pub fn solution(matrix: Matrix, side: RightSide, primes: [Prime]) -> Finished {
   claim result.covers(primes)
 
   (entries, columns) = (Packed.of(matrix), Packed.of_side(side))
-  batch.finish_on_all_cores(primes, moduli => gaussian.solve(entries, columns, moduli))
+  batch.finish_on_all_cores(primes, moduli => gauss.solve(entries, columns, moduli))
 }
 
 // Takes any factor that's worth it out of the entries, and puts it back in the lanes.
@@ -157,7 +157,7 @@ fn determinant_or_parts(matrix: Matrix, primes: [Prime]) -> Progress {
 
   entries = Packed.of(matrix)
   if in_tiles(entries, primes, :determinant) is some(found) { return :finished(found) }
-  :finished(batch.finish_on_all_cores(primes, moduli => gaussian.eliminate(entries, moduli)))
+  :finished(batch.finish_on_all_cores(primes, moduli => gauss.determinant(entries, moduli)))
 }
 
 fn polynomial_or_parts(matrix: Matrix, primes: [Prime]) -> Progress {
@@ -261,7 +261,7 @@ fn eliminate(entries: Packed, moduli: Moduli, goal: Goal) -> Outcome {
   claim result.moduli == moduli
 
   match goal {
-    :determinant => gaussian.eliminate(entries, moduli)
+    :determinant => gauss.determinant(entries, moduli)
     :polynomial => hessenberg.eliminate(entries, moduli)
   }
 }

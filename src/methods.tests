@@ -41,7 +41,7 @@ test "no prime is lost or counted twice when the tiles hand over a determinant" 
     mixed(samples.draw(size, :bytes, :general, 1), set_aside, (i, j) => Int(i + j == size - 1) * 3)
 
   finished = determinant(matrix, first_primes)
-  expect_each_as_if_alone(finished, matrix, gaussian.eliminate)
+  expect_each_as_if_alone(finished, matrix, (entries, moduli) => gauss.determinant(entries, moduli))
 
   // When both primes of the second batch have zeros, they swap rows together.
   expect finished.set_aside == if set_aside == [8, 9] { 0 } else { set_aside.size }

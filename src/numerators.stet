@@ -4,7 +4,7 @@
 // divides the determinant. So this never divides by it. It passes over a column that has no pivot,
 // and substitutes in a way that's right for a triangle with zeros on its diagonal too.
 
-part of determinant
+part of gauss
 
 // What the elimination leaves of the matrix.
 type Triangle {
@@ -26,7 +26,7 @@ pub fn solve(matrix: Packed, side: Packed, moduli: Moduli) -> Outcome {
   require side.size == matrix.size
   claim result.moduli == moduli
 
-  var state = Elimination.new(matrix.size.round_up(tile), moduli, block)
+  var state = Elimination.new(matrix.size.round_up(tile), moduli, :one)
   triangle = state.triangulate(matrix, Reducer.for_matrix(matrix, moduli))
 
   reducer = Reducer.for_matrix(side, moduli)
@@ -61,7 +61,7 @@ fn Elimination.triangulate(edit self, matrix: Packed, reducer: Reducer) -> Trian
     triangle.scales.push(@take_step(reducer.moduli, step))
 
     // Later steps only swap and change the rows below these.
-    panel = @panels[step % @block_size / tile]
+    panel = @panels[step % @cores.block_size / tile]
     for row in 0..step {
       invariant all_are_tight(reducer.moduli, triangle.entries)
 

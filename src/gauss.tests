@@ -3,7 +3,7 @@ import ./samples { Sample, System, first_primes }
 
 // Checks each lane that was finished, and returns the others.
 fn checked_lanes_set_aside(rows: Rows) -> lanes.LaneSet {
-  outcome = eliminate(Packed.of(plain.to_matrix(rows)), samples.first_moduli())
+  outcome = determinant(Packed.of(plain.to_matrix(rows)), samples.first_moduli())
   samples.checked_lanes_set_aside(outcome, [plain.determinant(rows)])
 }
 
@@ -38,7 +38,7 @@ test "sharing the steps among the cores changes neither the remainders nor the l
   }
 
   (matrix, moduli) = (Packed.of(plain.to_matrix(rows)), samples.first_moduli())
-  (wide, alone) = (eliminate_on_all_cores(matrix, moduli), eliminate(matrix, moduli))
+  (wide, alone) = (determinant(matrix, moduli, :all), determinant(matrix, moduli, :one))
   expect wide.remainders == alone.remainders and wide.set_aside == alone.set_aside
 }
 

@@ -1,4 +1,5 @@
-// The determinant in every lane, by Gaussian elimination.
+// Gauss's elimination in every lane, which finishes any matrix. It gives the determinant, and in
+// numerators.stet it solves a system.
 //
 // It takes a panel of four columns at a time, and applies all the earlier steps to it at once. So
 // nearly all of the work is long sums of products, in tiles of four rows by four columns that stay
@@ -24,15 +25,20 @@ const wide_block = 4 * block
 // Four columns, with a strip for each row.
 type Panel = List<Strip>
 
-type BlockSize = Int where it == block or it == wide_block
+// Which cores work on one batch of primes. All of them do if there are no other batches to keep
+// them busy. The steps are the same either way.
+pub table Cores | block_size: Size {
+  one           | block
+  all           | wide_block
+}
 
 type Elimination {
   // For each row of the matrix, the position that swaps have brought it to, and the reverse.
   positions: List<Size>,
   order: List<Size>,
-  // The block of columns that's being eliminated, and how many a whole block has.
+  // The block of columns that's being eliminated.
   panels: List<Panel>,
-  block_size: BlockSize,
+  cores: Cores,
   // `multipliers[row / tile][step][row % tile]` times the step's pivot row is added to the row.
   multipliers: List<List<Strip>>,
   pivots: Pivots,
@@ -54,25 +60,12 @@ spec fn Elimination.is_tight(self, moduli: Moduli) -> Bool {
     and moduli.is_tight(@product)
 }
 
-pub fn eliminate(matrix: Packed, moduli: Moduli) -> Outcome {
-  claim result.moduli == moduli
-
-  eliminate_in_blocks(matrix, moduli, block)
-}
-
-// The same steps, for when there are no other batches to keep the cores busy.
-pub fn eliminate_on_all_cores(matrix: Packed, moduli: Moduli) -> Outcome {
-  claim result.moduli == moduli
-
-  eliminate_in_blocks(matrix, moduli, wide_block)
-}
-
-fn eliminate_in_blocks(matrix: Packed, moduli: Moduli, block_size: BlockSize) -> Outcome {
+pub fn determinant(matrix: Packed, moduli: Moduli, cores: Cores = :one) -> Outcome {
   claim result.moduli == moduli
 
   reducer = Reducer.for_matrix(matrix, moduli)
   size = matrix.size.round_up(tile)
-  var state = Elimination.new(size, moduli, block_size)
+  var state = Elimination.new(size, moduli, cores)
   for step in 0..size {
     state.prepare(matrix, reducer, step)
     if state.take_step(moduli, step) is none {
@@ -83,14 +76,14 @@ fn eliminate_in_blocks(matrix: Packed, moduli: Moduli, block_size: BlockSize) ->
   Outcome.new(moduli, state.pivots, [moduli.decode(state.product)])
 }
 
-fn Elimination.new(size: Size, moduli: Moduli, block_size: BlockSize) -> Elimination {
+fn Elimination.new(size: Size, moduli: Moduli, cores: Cores) -> Elimination {
   claim result.is_tight(moduli)
 
   Elimination {
     positions: List.filled_by(size, row => row),
     order: List.filled_by(size, row => row),
     panels: [],
-    block_size,
+    cores,
     multipliers: List.filled_by(size / tile, t => List.filled((t + 1) * tile, [lanes.zero; tile])),
     pivots: Pivots.new(),
     product: moduli.one,
@@ -102,13 +95,13 @@ fn Elimination.prepare(edit self, matrix: Packed, reducer: Reducer, step: Size) 
   proved require @is_tight(reducer.moduli)
   claim @is_tight(reducer.moduli)
 
-  (start, at) = (step / @block_size * @block_size, step % @block_size / tile)
+  block_size = @cores.block_size
+  (start, at) = (step / block_size * block_size, step % block_size / tile)
   if step == start {
     @load_block(matrix, reducer, start)
-    if @block_size == block {
-      apply_steps(reducer.moduli, edit @panels, @multipliers, 0, start)
-    } else {
-      apply_on_all_cores(reducer.moduli, edit @panels, @multipliers, start)
+    match @cores {
+      :one => apply_steps(reducer.moduli, edit @panels, @multipliers, 0, start)
+      :all => apply_on_all_cores(reducer.moduli, edit @panels, @multipliers, start)
     }
   }
 
@@ -121,7 +114,7 @@ simd fn Elimination.load_block(edit self, matrix: Packed, reducer: Reducer, star
   proved require @is_tight(reducer.moduli)
   claim @is_tight(reducer.moduli)
 
-  count = min(@block_size / tile, (matrix.column_count - start).ceil_div(tile))
+  count = min(@cores.block_size / tile, (matrix.column_count - start).ceil_div(tile))
   @panels.truncate(count)
   while @panels.size < count { @panels.push(List.filled(@order.size, [lanes.zero; tile])) }
 
@@ -190,7 +183,7 @@ simd fn Elimination.take_step(edit self, moduli: Moduli, step: Size) -> Lanes? {
   claim @is_tight(moduli)
   claim if result is some(scale) { moduli.is_tight(scale) }
 
-  (at, j) = (step % @block_size / tile, step % tile)
+  (at, j) = (step % @cores.block_size / tile, step % tile)
   chosen = try @pivots.choose(step, @order.size, row => lanes.nonzero_lanes(@panels[at][row][j]))
   if chosen != step {
     @swap_rows(step, chosen)
