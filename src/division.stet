@@ -1,4 +1,4 @@
-// Divides big integers, so that a fraction can be brought to its lowest terms.
+// Divides big integers, so that a factor that they share can be found and taken out.
 
 import ./natural { Limb, Natural, base, value_of }
 

@@ -1,5 +1,5 @@
-// Whole numbers of any size that aren't negative, with just the arithmetic that it takes to rebuild
-// an answer.
+// Whole numbers of any size that aren't negative, with the arithmetic that it takes to rebuild an
+// answer, and that division.stet and euclid.stet are built on.
 
 part proofs/natural
 

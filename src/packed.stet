@@ -65,8 +65,9 @@ pub spec fn padded_entry(rows: [List<Integer>], row: Int, column: Int) -> Int {
   }
 }
 
-// A matrix or a right-hand side. It's padded to whole tiles with the identity, which leaves a
-// determinant alone, and adds unknowns that have nothing to do with the others.
+// Rows of numbers: a matrix, a right-hand side, or any list as a single row. They're padded to
+// whole tiles with the identity, which leaves a determinant alone, and gives a system only unknowns
+// that have nothing to do with the others.
 pub type Packed {
   // The numbers of rows and of columns before it was padded.
   pub readonly size: Size,
