@@ -312,7 +312,7 @@ fn solved(matrix: Matrix, side: RightSide) -> Answer<Solution> fails Singular | 
   prove is_multiple(matrix, shared.value, rest)
   proof scaling.keeps_zero(matrix, factor.value(), rest)
   found = solved_whole(rest, side)
-  value = found.value.over(factor)
+  value = fractions.divided(found.value, factor)
   prove if is_solution(found.value, rest, side) { is_solution(value, matrix, side) } by {
     scaling.divides_the_solution(value, found.value, matrix, factor.value(), rest, side)
   }

@@ -1,7 +1,7 @@
 // A matrix as a number times another matrix, whose entries share no factor.
 
 import parallel
-import ./fractions
+import ./common_factor
 import ./integer { Integer }
 import ./matrix { Matrix }
 import ./natural { Natural }
@@ -10,7 +10,7 @@ pub data Factored { factor: Integer, rest: Matrix }
 
 pub spec fn is_multiple(matrix: Matrix, factor: Int, rest: Matrix) -> Bool {
   factor > 0 and rest.rows.size == matrix.rows.size and every i in 0..matrix.rows.size {
-    fractions.are_quotients(rest.rows[i], matrix.rows[i], factor)
+    common_factor.are_quotients(rest.rows[i], matrix.rows[i], factor)
   }
 }
 
@@ -18,11 +18,11 @@ pub spec fn is_multiple(matrix: Matrix, factor: Int, rest: Matrix) -> Bool {
 pub fn of(matrix: Matrix, least: u32) -> Factored? {
   claim if result is some(found) { is_multiple(matrix, found.factor.value(), found.rest) }
 
-  common = fractions.common_factor(matrix.rows, try shortest_entry(matrix))
+  common = common_factor.of(matrix.rows, try shortest_entry(matrix))
   if common.is_less_than(Natural.of(least)) { return none }
 
   factor = integer.with_sign(false, common)
-  rows = parallel.map(matrix.rows, row => fractions.quotients(row, factor))
+  rows = parallel.map(matrix.rows, row => common_factor.quotients(row, factor))
   rest = Matrix.of(rows) catch _ { panic("the quotients are as square as the matrix") }
   Factored { factor, rest }
 }

@@ -1,3 +1,4 @@
+import ./common_factor { least_shared_row }
 import ./plain { number }
 import ../support/numbers { to_integer }
 

@@ -2,18 +2,6 @@
 
 part of fractions
 
-spec fn has_common_divisors(factor: Int, rows: [List<Integer>], denominator: Int) -> Bool {
-  factor > 0 and every k: Whole {
-    divides(k.value, factor) == (divides(k.value, denominator) and divides_all(k.value, rows))
-  }
-}
-
-pub spec fn is_common_factor(factor: Int, rows: [List<Integer>], denominator: Int) -> Bool {
-  has_common_divisors(factor, rows, denominator)
-    and divides(factor, denominator)
-    and divides_all(factor, rows)
-}
-
 // A factor that was left in common would make a larger one of the numbers before cancelling.
 proof fn leaves_lowest_terms(
   rows: [List<Integer>],
@@ -45,17 +33,6 @@ proof fn leaves_lowest_terms(
 proof fn scales_a_divisor(k: Int, n: Int, factor: Int) {
   require divides(k, n), factor != 0
   claim divides(k * factor.abs(), n * factor)
-}
-
-pub spec fn are_quotients(found: [Integer], row: [Integer], factor: Int) -> Bool {
-  found.size == row.size and every j in 0..row.size { found[j].value() * factor == row[j].value() }
-}
-
-proof fn leaves_no_remainder(divided: division.Division, n: Int, factor: Int) {
-  require divided.is_of(n.abs(), factor), divides(factor, n)
-  claim divided.remainder.value() == 0
-
-  prove divides(factor, n.abs())
 }
 
 // No smaller denominator makes all the entries whole. If one did, so would its remainder in this
