@@ -199,14 +199,14 @@ pub fn solve(matrix: Matrix, take rows: List<List<Integer>>) -> Answer<Solution>
   claim (fails WrongRowCount) == ((old rows).size != matrix.rows.size)
   claim (fails UnequalRows)
     == ((old rows).size == matrix.rows.size and not right_side.are_equally_long(old rows))
-  claim (fails Singular) == (solved(matrix, _) failed Singular)
+  claim (fails Singular) == (solve_without_factor(matrix, _) failed Singular)
   claim if succeeds {
-    any solved(given, side) returned answer {
+    any solve_without_factor(given, side) returned answer {
       given == matrix and side.rows == old rows and answer == result
     }
   }
 
-  solved(matrix, RightSide.of(rows, matrix.size()))
+  solve_without_factor(matrix, RightSide.of(rows, matrix.size()))
 }
 
 // The same for rows of Ints.
@@ -232,9 +232,9 @@ pub fn solve_ints(matrix: Matrix, rows: List<List<Int>>) -> Answer<Solution>
 pub fn solve_column(matrix: Matrix, column: [Integer]) -> Answer<ColumnSolution>
     fails WrongRowCount | Singular | OutOfPrimes {
   claim (fails WrongRowCount) == (column.size != matrix.rows.size)
-  claim (fails Singular) == (solved(matrix, _) failed Singular)
+  claim (fails Singular) == (solve_without_factor(matrix, _) failed Singular)
   claim if succeeds {
-    any solved(given, side) returned answer {
+    any solve_without_factor(given, side) returned answer {
       given == matrix
         and side.is_column(column)
         and result.value.is_column_of(answer.value)
@@ -243,7 +243,7 @@ pub fn solve_column(matrix: Matrix, column: [Integer]) -> Answer<ColumnSolution>
     }
   }
 
-  found = solved(matrix, RightSide.of_column(column, matrix.size()))
+  found = solve_without_factor(matrix, RightSide.of_column(column, matrix.size()))
   Answer {
     value: fractions.only_column(found.value),
     primes_needed: found.primes_needed,
@@ -267,25 +267,23 @@ pub fn solve_column_ints(matrix: Matrix, column: [Int]) -> Answer<ColumnSolution
 
 // Returns the X for which A X is the identity.
 pub fn inverse(matrix: Matrix) -> Answer<Solution> fails Singular | OutOfPrimes {
-  claim (fails Singular) == (solved(matrix, _) failed Singular)
+  claim (fails Singular) == (solve_without_factor(matrix, _) failed Singular)
   claim if succeeds {
-    any solved(given, side) returned answer {
+    any solve_without_factor(given, side) returned answer {
       given == matrix and side.is_identity(matrix.rows.size) and answer == result
     }
   }
 
-  solved(matrix, RightSide.identity(matrix.size()))
+  solve_without_factor(matrix, RightSide.identity(matrix.size()))
 }
 
-// With fewer rows, a factor in every entry costs little, and looking for one isn't worth it.
-const least_factored_rows = 32
-
-// A factor in every entry would be in the determinant once for each row, only to be cancelled. So
-// this solves for the matrix without it, and then divides by it once.
-fn solved(matrix: Matrix, side: RightSide) -> Answer<Solution> fails Singular | OutOfPrimes {
+// Solves for the matrix without the factor that its entries share, if that's worth taking out, and
+// then divides by it.
+fn solve_without_factor(matrix: Matrix, side: RightSide) -> Answer<Solution>
+    fails Singular | OutOfPrimes {
   require side.rows.size == matrix.size()
-  claim (fails Singular) == (solved_whole(_, _) failed Singular)
-  claim before solved_whole(given, of_side) {
+  claim (fails Singular) == (solve_as_given(_, _) failed Singular)
+  claim before solve_as_given(given, of_side) {
     of_side == side
       and (given == matrix or any factor: Whole { is_multiple(matrix, factor.value, given) })
       and (meaning.determinant(given) == 0) == (meaning.determinant(matrix) == 0)
@@ -294,24 +292,19 @@ fn solved(matrix: Matrix, side: RightSide) -> Answer<Solution> fails Singular | 
   claim if is_small(matrix) and (fails Singular) { meaning.determinant(matrix) == 0 }
   claim if is_small(matrix) and succeeds { meaning.determinant(matrix) != 0 }
   claim if succeeds {
-    any solved_whole(given, _) returned answer {
+    any solve_as_given(given, _) returned answer {
       result.primes_needed == answer.primes_needed
         and result.primes_set_aside == answer.primes_set_aside
         and (not is_solution(answer.value, given, side) or is_solution(result.value, matrix, side))
     }
   }
 
-  // A system that's too large for the primes is refused, whatever its entries share.
-  if matrix.size() < least_factored_rows
-      or not primes.is_well_within(bounds.of_solution(matrix, side)) {
-    return solved_whole(matrix, side)
-  }
-
-  Factored { factor, rest } = factored.of(matrix, 2) else return solved_whole(matrix, side)
+  Factored { factor, rest } =
+    factored.for_solving(matrix, side) else return solve_as_given(matrix, side)
   spec shared = Whole { value: factor.value() }
   prove is_multiple(matrix, shared.value, rest)
   proof scaling.keeps_zero(matrix, factor.value(), rest)
-  found = solved_whole(rest, side)
+  found = solve_as_given(rest, side)
   value = fractions.divided(found.value, factor)
   prove if is_solution(found.value, rest, side) { is_solution(value, matrix, side) } by {
     scaling.divides_the_solution(value, found.value, matrix, factor.value(), rest, side)
@@ -320,7 +313,9 @@ fn solved(matrix: Matrix, side: RightSide) -> Answer<Solution> fails Singular | 
   Answer { value, primes_needed: found.primes_needed, primes_set_aside: found.primes_set_aside }
 }
 
-fn solved_whole(matrix: Matrix, side: RightSide) -> Answer<Solution> fails Singular | OutOfPrimes {
+// Solves by Cramer's rule, with whatever factor the entries have.
+fn solve_as_given(matrix: Matrix, side: RightSide) -> Answer<Solution>
+    fails Singular | OutOfPrimes {
   spec wanted = meaning.numbers_of_system(matrix, side)
 
   require side.rows.size == matrix.size()

@@ -366,7 +366,7 @@ test "every kind of sample is solved, or is singular" {
 test "a factor in every entry is taken out, and costs no primes" {
   factor = each(number(2), number(-100), number(first_primes[0]), number(10).pow(30))
   shape = each(samples.Shape.general, :singular)
-  plain_rows = samples.draw(least_factored_rows, :signs, shape, 1)
+  plain_rows = samples.draw(factored.least_rows_for_solving, :signs, shape, 1)
   rows = plain_rows.map(row => row.map(n => n.mul(factor)))
   side = samples.draw_side(rows.size, 2, :bytes, 2).map(row => row.map(n => n.mul_int(10)))
   expect_solved_or_singular(rows, side)

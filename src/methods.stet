@@ -5,7 +5,7 @@
 import ./batch { Finished }
 import ./block_krylov
 import ./chains
-import ./factored { Factored }
+import ./factored
 import ./gauss
 import ./hessenberg
 import ./interpolation
@@ -20,7 +20,6 @@ import ./pivots { Outcome }
 import ./plan { Goal, Plan }
 import ./polynomial
 import ./primes { Prime, are_prime }
-import ./reducer
 import ./right_side { RightSide }
 import ./scrambling { with_rows_shuffled }
 import ./small
@@ -34,11 +33,6 @@ const least_shared_rows = 256
 
 // With fewer rows, looking for a matrix's parts takes longer than they save.
 const least_split_rows = 64
-
-// Only the moments gain from shorter entries. With fewer rows or a smaller factor, they gain less
-// than it takes to divide the entries.
-const least_factored_rows = 200
-const least_factor = 16
 
 pub fn determinant(matrix: Matrix, primes: [Prime]) -> Finished {
   proved require are_prime(primes)
@@ -92,14 +86,11 @@ fn finish(matrix: Matrix, primes: [Prime], goal: Goal) -> Finished {
   proved require are_prime(primes)
   claim result.covers(primes)
 
-  is_large = matrix.size() >= least_factored_rows and not primes.is_empty()
-  shared = if is_large { factored.of(matrix, least_factor) } else { none }
-  Factored { factor, rest } = shared else return finish_in_parts(matrix, primes, goal)
-  packed_factor = Packed.of_row([factor])
-  batch.combined(primes, [finish_in_parts(rest, primes, goal)], (moduli, of_rest) => {
-    form = reducer.residues(packed_factor, moduli)[0][0]
-    polynomial.scaled(moduli, of_rest[0], form, rest.size())
-  })
+  if not primes.is_empty() and factored.for_moments(matrix) is some(shared) {
+    return shared.put_back(primes, finish_in_parts(shared.rest, primes, goal))
+  }
+
+  finish_in_parts(matrix, primes, goal)
 }
 
 // The parts are smaller than the matrix, and may be split again.

@@ -94,8 +94,8 @@ test "no prime is lost or counted twice when a matrix is split into parts" {
 }
 
 test "a factor that's taken out is put back, even if a prime divides it" {
-  (factor, goal) = (each(least_factor, -Int(first_primes[1])), each(Goal.all))
-  size = least_factored_rows
+  (factor, goal) = (each(factored.least_factor_for_moments, -Int(first_primes[1])), each(Goal.all))
+  size = factored.least_rows_for_moments
 
   // The roots of these blocks are 1 and -2.
   matrix = Matrix.filled_by(size, (i, j) => {
