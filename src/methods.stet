@@ -15,10 +15,9 @@ import ./lanes { Moduli }
 import ./matrix { Matrix }
 import ./meaning
 import ./packed { Packed }
-import ./parts
+import ./parts { Progress }
 import ./pivots { Outcome }
 import ./plan { Goal, Plan }
-import ./polynomial
 import ./primes { Prime, are_prime }
 import ./right_side { RightSide }
 import ./scrambling { with_rows_shuffled }
@@ -87,37 +86,17 @@ fn finish(matrix: Matrix, primes: [Prime], goal: Goal) -> Finished {
   claim result.covers(primes)
 
   if not primes.is_empty() and factored.for_moments(matrix) is some(shared) {
-    return shared.put_back(primes, finish_in_parts(shared.rest, primes, goal))
+    return shared.put_back(primes, part_by_part(shared.rest, primes, goal))
   }
 
-  finish_in_parts(matrix, primes, goal)
+  part_by_part(matrix, primes, goal)
 }
 
-// The parts are smaller than the matrix, and may be split again.
-type Progress = finished(Finished) | split(List<Matrix>)
-
-fn finish_in_parts(matrix: Matrix, primes: [Prime], goal: Goal) -> Finished {
+fn part_by_part(matrix: Matrix, primes: [Prime], goal: Goal) -> Finished {
   proved require are_prime(primes)
   claim result.covers(primes)
 
-  var done = List<Finished>()
-  var waiting = match take finish_or_split(matrix, primes, goal) {
-    :finished(whole) => return whole
-    :split(pieces) => pieces
-  }
-
-  while waiting.pop() is some(part) {
-    // Each part is finished for all of the whole matrix's primes.
-    invariant every finished in done { finished.covers(primes) }
-
-    match take finish_or_split(part, primes, goal) {
-      :finished(finished) => done.push(finished)
-      :split(pieces) => waiting.append(pieces)
-    }
-  }
-
-  // A determinant is a polynomial with only a constant.
-  batch.combined(primes, done, polynomial.product_of_all)
+  parts.product(matrix, primes, part => finish_or_split(part, primes, goal))
 }
 
 fn finish_or_split(matrix: Matrix, primes: [Prime], goal: Goal) -> Progress {

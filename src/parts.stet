@@ -2,11 +2,43 @@
 // determinants. An eigenvalue that has too many vectors in the whole may have few in each part.
 
 import graph { Graph }
+import ./batch { Finished }
 import ./chains
 import ./dependence { Dependence, Sum, Term }
 import ./integer { Integer }
 import ./lanes { tile }
 import ./matrix { Matrix }
+import ./polynomial
+import ./primes { Prime, are_prime }
+
+// What became of a matrix, or of one of its parts.
+pub type Progress = finished(Finished) | split(List<Matrix>)
+
+// Gives the matrix to `work_on`, and then each part of whatever that splits, until all of them are
+// finished. Returns the product of their answers.
+pub fn product(matrix: Matrix, primes: [Prime], work_on: fn(Matrix) -> Progress) -> Finished {
+  proved require are_prime(primes)
+  claim result.covers(primes)
+
+  var done = List<Finished>()
+  var waiting = match take work_on(matrix) {
+    :finished(whole) => return whole
+    :split(pieces) => pieces
+  }
+
+  while waiting.pop() is some(part) {
+    // Each part is finished for all of the whole matrix's primes.
+    invariant every finished in done { finished.covers(primes) }
+
+    match take work_on(part) {
+      :finished(finished) => done.push(finished)
+      :split(pieces) => waiting.append(pieces)
+    }
+  }
+
+  // A determinant is a polynomial with only a constant.
+  batch.combined(primes, done, polynomial.product_of_all)
+}
 
 // A matrix that stays whole comes with its nullity, which is how many vectors it has for the
 // eigenvalue 0, modulo one prime.

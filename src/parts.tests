@@ -1,21 +1,23 @@
 import big
 import random
+import ./gauss
+import ./packed { Packed }
 import ./plain { Rows, number, rows_of }
-import ./samples { Sample }
+import ./samples { Sample, first_primes }
 import ../support/numbers { from_integers }
 
 fn expect_same_polynomial(parts: [Matrix], rows: Rows) {
-  var product: List<big.Integer> = [number(1)]
+  var total: List<big.Integer> = [number(1)]
   for part in parts {
-    var sums = List.filled(product.size + part.size(), number(0))
+    var sums = List.filled(total.size + part.size(), number(0))
     for i, a in plain.characteristic_polynomial(from_integers(part.rows)) {
-      for j, b in product { sums[i + j] = sums[i + j].add(a.mul(b)) }
+      for j, b in total { sums[i + j] = sums[i + j].add(a.mul(b)) }
     }
 
-    product = sums
+    total = sums
   }
 
-  expect product == plain.characteristic_polynomial(rows)
+  expect total == plain.characteristic_polynomial(rows)
 }
 
 test "the parts' polynomials multiply to the matrix's" (sample: Sample) {
@@ -36,12 +38,12 @@ test "a matrix is split wherever its blocks are" {
 test "the determinant of the parts is the matrix's" (sample: Sample) {
   rows = sample.rows()
   :parts(parts) = for_determinant(plain.to_matrix(rows)) else return
-  var product = number(1)
+  var total = number(1)
   for part in parts {
-    product = product.mul(plain.determinant(from_integers(part.rows)))
+    total = total.mul(plain.determinant(from_integers(part.rows)))
   }
 
-  expect product == plain.determinant(rows)
+  expect total == plain.determinant(rows)
 }
 
 // The last five rows are sums of the first four.
@@ -77,4 +79,25 @@ test "a matrix whose sums need fractions stays whole, and its nullity is given" 
   factors: List<Int> = [4, 5, 6, 7, 9, 11, 13]
   matrix = Matrix.of_ints(factors.map(a => factors.map(b => a * b)))
   expect for_polynomial(matrix) == :whole(6) and for_determinant(matrix) == :whole(6)
+}
+
+test "every piece is in the product, however often its part was split" {
+  diagonal: List<Int> = [2, 3, 5, 7, 11, 13, 17]
+  matrix = Matrix.filled_by(diagonal.size, (i, j) => Integer.of(Int(i == j) * diagonal[i]))
+  finished = product(matrix, first_primes[..1], part => {
+    half = part.size() / 2
+    if half == 0 {
+      entries = Packed.of(part)
+      return :finished(batch.finish_in_turn(first_primes[..1], moduli => {
+        gauss.determinant(entries, moduli)
+      }))
+    }
+
+    :split([
+      Matrix.filled_by(half, (i, j) => part.rows[i][j]),
+      Matrix.filled_by(part.size() - half, (i, j) => part.rows[half + i][half + j]),
+    ])
+  })
+
+  expect finished.remainders[0].map(remainder => Int(remainder[0])) == [510_510]
 }
