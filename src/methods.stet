@@ -1,31 +1,19 @@
-// Chooses the elimination that suits a matrix, and runs it on every batch of primes. The faster
-// ones can't finish every matrix. What they leave is split into parts if it can be, and otherwise
-// goes to Gauss's, Hessenberg's or the chains, which finish any.
+// Finds an answer's remainders, for every batch of primes. The quicker eliminations can't finish
+// every matrix, so `try_in_order` goes on to slower ones. It's the same for a determinant and a
+// polynomial, and eliminations.stet has what differs between them.
 
 import ./batch { Finished }
-import ./block_krylov
-import ./chains
+import ./eliminations { Eliminations, ForDeterminant, ForPolynomial }
 import ./factored
 import ./gauss
-import ./hessenberg
-import ./interpolation
-import ./krylov
-import ./lanczos
-import ./lanes { Moduli }
 import ./matrix { Matrix }
 import ./meaning
 import ./packed { Packed }
 import ./parts { Progress }
-import ./pivots { Outcome }
-import ./plan { Goal, Plan }
+import ./plan { Plan }
 import ./primes { Prime, are_prime }
 import ./right_side { RightSide }
-import ./scrambling { with_rows_shuffled }
 import ./small
-import ./tiled
-
-// With fewer rows, setting up the tiles takes longer than they save.
-const least_tiled_rows = 32
 
 // With fewer rows, one core in tiles is quicker than several that share Gauss's elimination.
 const least_shared_rows = 256
@@ -41,7 +29,7 @@ pub fn determinant(matrix: Matrix, primes: [Prime]) -> Finished {
   }
 
   if small.Entries.of(matrix) is some(entries) { return batch.finish_determinant(primes, entries) }
-  finish(matrix, primes, :determinant)
+  without_factor(ForDeterminant {}, matrix, primes)
 }
 
 // The same for so few primes that the cores have to share each batch, or be idle.
@@ -55,7 +43,7 @@ pub fn determinant_for_few(matrix: Matrix, primes: [Prime]) -> Finished {
   if matrix.size() < least_shared_rows { return determinant(matrix, primes) }
 
   if plan.cheapest_for(matrix, primes.size, :determinant) is some(chosen)
-      and from_moments(matrix, primes, chosen, :determinant) is some(finished) {
+      and from_moments(ForDeterminant {}, matrix, primes, chosen) is some(finished) {
     return finished
   }
 
@@ -67,7 +55,7 @@ pub fn characteristic_polynomial(matrix: Matrix, primes: [Prime]) -> Finished {
   proved require are_prime(primes)
   claim result.covers(primes)
 
-  finish(matrix, primes, :polynomial)
+  without_factor(ForPolynomial {}, matrix, primes)
 }
 
 // The numerators of Cramer's rule, row after row, and then the determinant.
@@ -81,157 +69,93 @@ pub fn solution(matrix: Matrix, side: RightSide, primes: [Prime]) -> Finished {
 }
 
 // Takes any factor that's worth it out of the entries, and puts it back in the lanes.
-fn finish(matrix: Matrix, primes: [Prime], goal: Goal) -> Finished {
+fn without_factor(eliminations: any Eliminations, matrix: Matrix, primes: [Prime]) -> Finished {
   proved require are_prime(primes)
   claim result.covers(primes)
 
   if not primes.is_empty() and factored.for_moments(matrix) is some(shared) {
-    return shared.put_back(primes, part_by_part(shared.rest, primes, goal))
+    return shared.put_back(primes, part_by_part(eliminations, shared.rest, primes))
   }
 
-  part_by_part(matrix, primes, goal)
+  part_by_part(eliminations, matrix, primes)
 }
 
-fn part_by_part(matrix: Matrix, primes: [Prime], goal: Goal) -> Finished {
+// The whole matrix is the first part, and usually the only one.
+fn part_by_part(eliminations: any Eliminations, matrix: Matrix, primes: [Prime]) -> Finished {
   proved require are_prime(primes)
   claim result.covers(primes)
 
-  parts.product(matrix, primes, part => finish_or_split(part, primes, goal))
+  parts.product(matrix, primes, part => try_in_order(eliminations, part, primes))
 }
 
-fn finish_or_split(matrix: Matrix, primes: [Prime], goal: Goal) -> Progress {
+fn try_in_order(eliminations: any Eliminations, matrix: Matrix, primes: [Prime]) -> Progress {
   proved require are_prime(primes)
   claim if result is :finished(finished) { finished.covers(primes) }
 
-  match goal {
-    :determinant => determinant_or_parts(matrix, primes)
-    :polynomial => polynomial_or_parts(matrix, primes)
-  }
-}
-
-fn determinant_or_parts(matrix: Matrix, primes: [Prime]) -> Progress {
-  proved require are_prime(primes)
-  claim if result is :finished(finished) { finished.covers(primes) }
-
-  if plan.cheapest_for(matrix, primes.size, :determinant) is some(chosen) {
-    if from_moments(matrix, primes, chosen, :determinant) is some(found) { return :finished(found) }
-    nullity = match take parts.for_determinant(matrix) {
-      :parts(pieces) => return :split(pieces)
-      :whole(count) => count
-    }
-
-    least_block = max(chosen.shape.block + 1, nullity)
-    by_wider = from_wider_moments(with_rows_shuffled(matrix), primes, least_block, :determinant)
-    if by_wider is some(found) { return :finished(found) }
+  // 1. Try the quickest elimination, which is that of the moments if they're worth finding.
+  first_plan = plan.cheapest_for(matrix, primes.size, eliminations.goal())
+  by_quickest = match first_plan {
+    some(chosen) => from_moments(eliminations, matrix, primes, chosen)
+    none => eliminations.without_moments(matrix, primes)
   }
 
-  entries = Packed.of(matrix)
-  if in_tiles(entries, primes, :determinant) is some(found) { return :finished(found) }
-  :finished(batch.finish_on_all_cores(primes, moduli => gauss.determinant(entries, moduli)))
-}
+  if by_quickest is some(finished) { return :finished(finished) }
 
-fn polynomial_or_parts(matrix: Matrix, primes: [Prime]) -> Progress {
-  proved require are_prime(primes)
-  claim if result is :finished(finished) { finished.covers(primes) }
-
-  if krylov.Columns.of(matrix) is some(columns) {
-    return :finished(batch.finish_in_turn(primes, moduli => {
-      if krylov.polynomial(columns, moduli) is some(outcome) { return outcome }
-      hessenberg.eliminate(Packed.of(matrix), moduli)
-    }))
-  }
-
-  first_plan = plan.cheapest_for(matrix, primes.size, :polynomial)
-  at_first = match first_plan {
-    some(chosen) => from_moments(matrix, primes, chosen, :polynomial)
-    none if chains.suits(matrix) => none
-    none => in_tiles(Packed.of(matrix), primes, :polynomial)
-  }
-
-  if at_first is some(found) { return :finished(found) }
-  if matrix.size() < least_split_rows { return :finished(any_polynomial(matrix, primes)) }
-
-  nullity = match take parts.for_polynomial(matrix) {
+  // 2. Split the matrix, and start again on each part.
+  split = if matrix.size() < least_split_rows { :whole(0) } else { eliminations.split(matrix) }
+  nullity = match take split {
     :parts(pieces) => return :split(pieces)
     :whole(count) => count
   }
 
-  if first_plan is some(chosen) {
-    by_wider = from_wider_moments(matrix, primes, max(chosen.shape.block + 1, nullity), :polynomial)
-    if by_wider is some(found) { return :finished(found) }
+  // 3. Widen the moments' block. It needs at least as many vectors as the eigenvalue 0 has.
+  if first_plan is some(failed) {
+    least_block = max(failed.shape.block + 1, nullity)
+    by_wider = match eliminations.rearranged(matrix) {
+      some(rearranged) => from_wider_moments(eliminations, rearranged, primes, least_block)
+      none => from_wider_moments(eliminations, matrix, primes, least_block)
+    }
+
+    if by_wider is some(finished) { return :finished(finished) }
   }
 
-  :finished(any_polynomial(matrix, primes))
-}
-
-fn any_polynomial(matrix: Matrix, primes: [Prime]) -> Finished {
-  proved require are_prime(primes)
-  claim result.covers(primes)
-
-  if chains.suits(matrix) {
-    sparse = chains.Sparse.of(matrix)
-    return batch.finish_on_all_cores(
-      primes,
-      moduli => chains.characteristic_polynomial(sparse, moduli),
-    )
-  }
-
-  entries = Packed.of(matrix)
-  batch.finish_on_all_cores(primes, moduli => hessenberg.eliminate(entries, moduli))
+  // 4. Eliminate the matrix itself, in a way that finishes any.
+  :finished(eliminations.last_resort(matrix, primes))
 }
 
 // Returns none if the moments don't suit the matrix.
-fn from_moments(matrix: Matrix, primes: [Prime], chosen: Plan, goal: Goal) -> Finished? {
+fn from_moments(
+  eliminations: any Eliminations,
+  matrix: Matrix,
+  primes: [Prime],
+  chosen: Plan,
+) -> Finished? {
   proved require are_prime(primes)
   claim if result is some(finished) { finished.covers(primes) }
 
   found = chosen.moments(matrix)
   batch.attempt_on_all_cores(
     primes,
-    moduli => match goal {
-      :determinant => lanczos.determinant(found, moduli)
-      :polynomial => interpolation.characteristic_polynomial(found, moduli)
-    },
-    moduli => eliminate(Packed.of(matrix), moduli, goal),
+    moduli => eliminations.of_moments(found, moduli),
+    moduli => eliminations.general(Packed.of(matrix), moduli),
   )
 }
 
 // Tries ever wider blocks, for as long as they're worth it.
-fn from_wider_moments(matrix: Matrix, primes: [Prime], least_block: Size, goal: Goal) -> Finished? {
+fn from_wider_moments(
+  eliminations: any Eliminations,
+  matrix: Matrix,
+  primes: [Prime],
+  least_block: Size,
+) -> Finished? {
   proved require are_prime(primes)
   claim if result is some(finished) { finished.covers(primes) }
 
   var least = least_block
-  while plan.cheapest_for(matrix, primes.size, goal, least_block: least) is some(wider) {
-    if from_moments(matrix, primes, wider, goal) is some(finished) { return finished }
+  while plan.cheapest_for(matrix, primes.size, eliminations.goal(), least) is some(wider) {
+    if from_moments(eliminations, matrix, primes, wider) is some(finished) { return finished }
     least = wider.shape.block + 1
   }
 
   none
-}
-
-// Returns none if the tiles don't suit the matrix.
-fn in_tiles(entries: Packed, primes: [Prime], goal: Goal) -> Finished? {
-  proved require are_prime(primes)
-  claim if result is some(finished) { finished.covers(primes) }
-
-  if entries.size < least_tiled_rows { return none }
-  batch.attempt_on_all_cores(
-    primes,
-    moduli => match goal {
-      :determinant => tiled.determinant(entries, moduli)
-      :polynomial => block_krylov.characteristic_polynomial(entries, moduli)
-    },
-    moduli => eliminate(entries, moduli, goal),
-  )
-}
-
-// These finish any matrix.
-fn eliminate(entries: Packed, moduli: Moduli, goal: Goal) -> Outcome {
-  claim result.moduli == moduli
-
-  match goal {
-    :determinant => gauss.determinant(entries, moduli)
-    :polynomial => hessenberg.eliminate(entries, moduli)
-  }
 }

@@ -1,6 +1,11 @@
+import ./eliminations { least_tiled_rows }
+import ./hessenberg
 import ./integer { Integer }
-import ./lanes { width }
+import ./krylov
+import ./lanes { Moduli, width }
+import ./pivots { Outcome }
 import ./plain { Rows, number }
+import ./plan { Goal }
 import ./samples { first_primes }
 import ../support/roots { with_roots }
 
@@ -76,6 +81,13 @@ test "a prime that Krylov's method sets aside, and then can't finish, goes to He
   expect finished.set_aside == 1
 }
 
+fn answer_for(goal: Goal, matrix: Matrix, primes: [Prime]) -> Finished {
+  match goal {
+    :determinant => determinant(matrix, primes)
+    :polynomial => characteristic_polynomial(matrix, primes)
+  }
+}
+
 test "no prime is lost or counted twice when a matrix is split into parts" {
   // The first two blocks have a zero pivot for one prime, and the third has for another.
   rows = List.filled_by(least_split_rows, i => List.filled_by(least_split_rows, j => {
@@ -88,8 +100,12 @@ test "no prime is lost or counted twice when a matrix is split into parts" {
   }))
 
   (matrix, goal) = (Matrix.of_ints(rows), each(Goal.all))
-  finished = finish(matrix, first_primes, goal)
-  expect_each_as_if_alone(finished, matrix, (entries, moduli) => eliminate(entries, moduli, goal))
+  finished = answer_for(goal, matrix, first_primes)
+  expect_each_as_if_alone(finished, matrix, (entries, moduli) => match goal {
+    :determinant => gauss.determinant(entries, moduli)
+    :polynomial => hessenberg.eliminate(entries, moduli)
+  })
+
   expect finished.set_aside == 2
 }
 
@@ -103,7 +119,7 @@ test "a factor that's taken out is put back, even if a prime divides it" {
   })
 
   var expected = with_roots(List.filled_by(size, at => number(factor * [1, -2][at % 2])))
-  finished = finish(matrix, first_primes[..2], goal)
+  finished = answer_for(goal, matrix, first_primes[..2])
   if goal is :determinant { expected.truncate(1) }
   for k, prime in first_primes[..2] {
     expect finished.remainders[0].map(remainder => remainder[k])
