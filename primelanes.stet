@@ -142,7 +142,8 @@ pub fn is_singular(matrix: Matrix) -> Answer<Bool> fails OutOfPrimes {
     tried = methods.determinant_for_few(matrix, first)
     proof batch.zero_means_divisible(tried, first, matrix)
     if not tried.is_zero(first) {
-      return Answer { value: false, primes_needed: width, primes_set_aside: tried.set_aside }
+      primes_set_aside = tried.count_set_aside(first)
+      return Answer { value: false, primes_needed: width, primes_set_aside }
     }
   }
 
@@ -158,7 +159,7 @@ pub fn is_singular(matrix: Matrix) -> Answer<Bool> fails OutOfPrimes {
   Answer {
     value: finished.is_zero(all),
     primes_needed: all.size,
-    primes_set_aside: finished.set_aside,
+    primes_set_aside: finished.count_set_aside(all),
   }
 }
 
@@ -400,7 +401,7 @@ spec fn reports(needed: Int, set_aside: Int, used: [Prime], finished: Finished) 
   finished.covers(used)
     and primes.goes_down(used)
     and needed == used.size
-    and set_aside == finished.set_aside
+    and set_aside == finished.sources.count(source => source.was_set_aside)
     and set_aside <= needed
 }
 
@@ -426,8 +427,8 @@ fn rebuilt(
   claim result.value.size == count
     and (not are_right(sources, wanted.values) or are_exactly(result.value, wanted.values))
 
-  Finished { remainders, set_aside, .. } = take finished
-  value = rebuild.from_remainders(chosen, remainders, count)
+  primes_set_aside = finished.count_set_aside(chosen.primes)
+  value = rebuild.from_remainders(chosen, take finished.remainders, count)
   prove every i in 0..count {
     if are_right(sources, wanted.values) { value[i].value() == wanted.values[i] }
   } by {
@@ -439,5 +440,5 @@ fn rebuilt(
     chinese.remainders_decide(chosen.primes, value[i].value(), wanted.values[i])
   }
 
-  Answer { value, primes_needed: chosen.primes.size, primes_set_aside: set_aside }
+  Answer { value, primes_needed: chosen.primes.size, primes_set_aside }
 }

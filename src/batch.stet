@@ -9,13 +9,11 @@ import ./pivots { Outcome, Pivots }
 import ./primes { Prime, are_prime }
 import ./small
 
-// Lane k of `remainders[batch][i]` has number i modulo that batch's prime k. `set_aside` counts the
-// primes that hit a zero pivot.
+// Lane k of `remainders[batch][i]` has number i modulo that batch's prime k.
 pub data Finished {
   remainders: List<List<Lanes>> = [],
-  set_aside: Size = 0,
-  // Which those are, for each batch up to the last that has any.
-  lanes_set_aside: List<LaneSet> = [],
+  // The lanes that hit a zero pivot, for each batch up to the last that has any.
+  set_aside: List<LaneSet> = [],
   // Where each prime was finished.
   sources: ProofOnly<List<Source>> = proof_only([]),
 }
@@ -32,22 +30,36 @@ pub spec fn Source.gave(self, prime: Int, remainders: [Lanes], k: Int) -> Bool {
     and every i in 0..remainders.size { remainders[i][k] == @outcome.remainders[i][@lane] }
 }
 
-// Every prime has its own remainders in its own place, and is counted once if it was set aside.
+// Every prime has its own remainders in its own place, and is marked if it was set aside.
 pub spec fn Finished.covers(self, primes: [Prime]) -> Bool {
   @sources.size == primes.size
     and @remainders.size == primes.size.ceil_div(width)
-    and @set_aside == @sources.count(source => source.was_set_aside)
-    and @lanes_set_aside.size <= @remainders.size
+    and @set_aside.size <= @remainders.size
     and every at in 0..primes.size {
       @sources[at].gave(primes[at], @remainders[at / width], at % width)
-        and @sources[at].was_set_aside
-          == has_lane(@lanes_set_aside.get(at / width) else 0, at % width)
+        and @sources[at].was_set_aside == has_lane(@set_aside.get(at / width) else 0, at % width)
     }
 }
 
 // Whether each lane that finished a prime found the remainders of these numbers.
 pub spec fn are_right(sources: [Source], numbers: [Int]) -> Bool {
   every source in sources { source.outcome.is_right_in(source.lane, numbers) }
+}
+
+// Counts each prime that hit a zero pivot once. The last batch's spare lanes don't count.
+pub fn Finished.count_set_aside(self, primes: [Prime]) -> Size {
+  proved require @covers(primes)
+  claim result == @sources.count(source => source.was_set_aside)
+
+  var count: Size = 0
+  for at in 0..primes.size {
+    invariant count == @sources[..at].count(source => source.was_set_aside)
+
+    of_batch = @set_aside.get(at / width) else 0
+    count += Int((of_batch >> (at % width)) & 1)
+  }
+
+  count
 }
 
 // Whether the first number is zero modulo each prime. The last batch's spare lanes mean nothing.
@@ -90,7 +102,7 @@ fn joined(primes: ProofOnly<List<Prime>>, take batches: List<Batch>) -> Finished
 
   claim result.covers(primes)
   claim every b in 0..(old batches).size {
-    (result.lanes_set_aside.get(b) else 0) == (old batches)[b].lanes_set_aside
+    (result.set_aside.get(b) else 0) == (old batches)[b].set_aside
   }
 
   var finished = Finished {}
@@ -120,14 +132,11 @@ pub fn combined(
     of_batch = primes.chunk_up_to(at, width)
     moduli = moduli_of(of_batch)
     remainders = combine(moduli, parts.map(part => part.remainders[at]))
-    Batch.whole(
-      of_batch,
-      Outcome.new(moduli, Pivots.new(), remainders),
-      set_aside_in_any(parts, at),
-    )
+    outcome = Outcome.new(moduli, Pivots.new(), remainders)
+    Batch.new(of_batch, outcome, earlier: set_aside_in_any(parts, at))
   })
 
-  prove every b in 0..batches.size { is_union(batches[b].lanes_set_aside, parts, b) }
+  prove every b in 0..batches.size { is_union(batches[b].set_aside, parts, b) }
   whole = joined(proof_only(primes), batches)
   prove every at in 0..primes.size {
     whole.sources[at].was_set_aside == parts.any(part => part.sources[at].was_set_aside)
@@ -140,13 +149,13 @@ pub fn combined(
 
 spec fn is_union(set: LaneSet, parts: [Finished], batch: Int) -> Bool {
   every k in 0..width {
-    has_lane(set, k) == any part in parts { has_lane(part.lanes_set_aside.get(batch) else 0, k) }
+    has_lane(set, k) == any part in parts { has_lane(part.set_aside.get(batch) else 0, k) }
   }
 }
 
 proof fn union_has_the_prime(whole: Finished, parts: [Finished], primes: [Prime], at: Int) {
   require 0 <= at < primes.size, whole.covers(primes), every part in parts { part.covers(primes) }
-  require is_union(whole.lanes_set_aside.get(at / width) else 0, parts, at / width)
+  require is_union(whole.set_aside.get(at / width) else 0, parts, at / width)
   claim whole.sources[at].was_set_aside == parts.any(part => part.sources[at].was_set_aside)
 }
 
@@ -154,7 +163,7 @@ fn set_aside_in_any(parts: [Finished], batch: Size) -> LaneSet {
   claim is_union(result, parts, batch)
 
   var found: LaneSet = 0
-  for part in parts { found |= part.lanes_set_aside.get(batch) else 0 }
+  for part in parts { found |= part.set_aside.get(batch) else 0 }
   found
 }
 
@@ -174,7 +183,7 @@ pub fn attempt_on_all_cores(
   finish_on_all_cores(primes, moduli => {
     if eliminate(moduli) is some(outcome) { return outcome }
     is_whole_batch = primes.size % width == 1 and moduli.primes[0] == primes[primes.size - 1]
-    if is_whole_batch or moduli.primes[0] != moduli.primes[1] { fail Unsuitable {} }
+    if is_whole_batch or not moduli.has_one_prime() { fail Unsuitable {} }
     fallback(moduli)
   }) catch Unsuitable(_) {
     return none
@@ -230,16 +239,15 @@ fn Finished.add(edit self, take batch: Batch, primes: ProofOnly<List<Prime>>, at
   claim @covers(primes[..end])
   claim @sources == old @sources + (old batch).sources
   claim every b in 0..at + 1 {
-    (@lanes_set_aside.get(b) else 0)
-      == if b == at { (old batch).lanes_set_aside } else { (old @lanes_set_aside).get(b) else 0 }
+    (@set_aside.get(b) else 0)
+      == if b == at { (old batch).set_aside } else { (old @set_aside).get(b) else 0 }
   }
 
-  if batch.lanes_set_aside != 0 {
-    @lanes_set_aside.grow_to(@remainders.size, 0)
-    @lanes_set_aside.push(batch.lanes_set_aside)
+  if batch.set_aside != 0 {
+    @set_aside.grow_to(@remainders.size, 0)
+    @set_aside.push(batch.set_aside)
   }
 
-  @set_aside += batch.set_aside
   @sources = proof_only(@sources + batch.sources)
   @remainders.push(batch.remainders)
 }
@@ -296,10 +304,9 @@ fn finish<E>(primes: [Prime], eliminate: fn(Moduli) -> Outcome fails E) -> Batch
 
 type Batch {
   remainders: List<Lanes>,
-  // The lanes that were set aside, and haven't been finished yet.
+  set_aside: LaneSet,
+  // Those of them that haven't been finished yet.
   waiting: List<Lane>,
-  set_aside: Size,
-  lanes_set_aside: LaneSet,
   sources: ProofOnly<List<Source>>,
 }
 
@@ -308,8 +315,7 @@ spec fn Batch.is_for(self, primes: [Prime]) -> Bool {
   @sources.size == primes.size
     and @waiting.size <= primes.size <= width
     and (every k in @waiting { k < primes.size })
-    and @set_aside == @sources.count(source => source.was_set_aside)
-    and (every k in 0..primes.size { @sources[k].was_set_aside == has_lane(@lanes_set_aside, k) })
+    and (every k in 0..primes.size { @sources[k].was_set_aside == has_lane(@set_aside, k) })
     and every k in 0..primes.size {
       @waiting.has(k) or @sources[k].gave(primes[k], @remainders, k)
     }
@@ -322,64 +328,35 @@ spec fn Source.follows(self, earlier: Source, outcome: Outcome) -> Bool {
 
 spec fn Batch.has_finished(self, primes: [Prime]) -> Bool { @is_for(primes) and @waiting.size == 0 }
 
-inline fn Batch.new(primes: [Prime], take first: Outcome) -> Batch {
+// `earlier` has any lanes that were set aside and finished on the way to this outcome.
+inline fn Batch.new(primes: [Prime], take first: Outcome, earlier: LaneSet = 0) -> Batch {
   require primes.size <= width
   proved require first.moduli.is_for(primes)
-  claim result.is_for(primes)
+  claim result.is_for(primes) and result.set_aside == ((old first).set_aside | earlier)
+  claim if (old first).set_aside == 0 { result.has_finished(primes) }
   claim every k in 0..primes.size {
     result.sources[k]
-      == Source { outcome: old first, lane: k, was_set_aside: has_lane((old first).set_aside, k) }
+      == Source { outcome: old first, lane: k, was_set_aside: has_lane(result.set_aside, k) }
   }
 
+  set_aside = first.set_aside | earlier
   var waiting = List<Lane>()
   spec var sources = List<Source>()
   for lane in 0..primes.size {
-    invariant sources.size == lane and waiting.size == sources.count(source => source.was_set_aside)
+    invariant sources.size == lane and waiting.size <= lane
 
-    // Of the lanes so far, just those that were set aside are waiting.
-    invariant every k in waiting { k < lane }
+    // Of the lanes so far, just those that this outcome set aside are waiting.
+    invariant every k in waiting { k < lane and has_lane(first.set_aside, k) }
     invariant every k in 0..lane {
-      sources[k] == Source { outcome: first, lane: k, was_set_aside: has_lane(first.set_aside, k) }
+      sources[k] == Source { outcome: first, lane: k, was_set_aside: has_lane(set_aside, k) }
         and waiting.has(k) == has_lane(first.set_aside, k)
     }
 
     if first.has_set_aside(lane) { waiting.push(lane) }
-    spec sources += [
-      Source { outcome: first, lane, was_set_aside: has_lane(first.set_aside, lane) },
-    ]
+    spec sources += [Source { outcome: first, lane, was_set_aside: has_lane(set_aside, lane) }]
   }
 
-  Batch {
-    set_aside: waiting.size,
-    lanes_set_aside: first.set_aside,
-    waiting,
-    sources: proof_only(sources),
-    remainders: first.remainders,
-  }
-}
-
-// For an outcome that has every lane, though these were set aside on the way to it.
-fn Batch.whole(primes: [Prime], take outcome: Outcome, lanes_set_aside: LaneSet) -> Batch {
-  require primes.size <= width
-  proved require outcome.moduli.is_for(primes), outcome.set_aside == 0
-  claim result.has_finished(primes) and result.lanes_set_aside == lanes_set_aside
-
-  var set_aside: Size = 0
-  spec var sources = List<Source>()
-  for lane in 0..primes.size {
-    invariant sources.size == lane and set_aside == sources.count(source => source.was_set_aside)
-
-    set_aside += Int((lanes_set_aside >> lane) & 1)
-    spec sources += [Source { outcome, lane, was_set_aside: has_lane(lanes_set_aside, lane) }]
-  }
-
-  Batch {
-    set_aside,
-    lanes_set_aside,
-    waiting: [],
-    sources: proof_only(sources),
-    remainders: outcome.remainders,
-  }
+  Batch { set_aside, waiting, sources: proof_only(sources), remainders: first.remainders }
 }
 
 fn Batch.waiting_moduli(self, primes: [Prime]) -> Moduli {
@@ -401,7 +378,6 @@ fn Batch.collect(edit self, primes: ProofOnly<List<Prime>>, again: Outcome) {
   var still_waiting = List<Lane>()
   for lane, k in @waiting {
     invariant @sources.size == primes.size and @remainders.size == again.remainders.size
-    invariant @set_aside == @sources.count(source => source.was_set_aside)
     invariant every j in 0..primes.size {
       still_waiting.has(j) or @waiting[lane..].has(j) or @sources[j].gave(primes[j], @remainders, j)
     }

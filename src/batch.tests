@@ -15,9 +15,9 @@ fn finish_smallest(moduli: Moduli) -> Outcome {
 
 test "every prime is finished, in its own lane, even if it takes a round for each" {
   primes = first_primes[..each(1..width + 1)]
-  finished = finish(primes, finish_smallest)
-  expect finished.set_aside == primes.size - 1
-  for k, prime in primes { expect finished.remainders[0][k] == prime }
+  finished = finish_in_turn(primes, finish_smallest)
+  expect finished.count_set_aside(primes) == primes.size - 1
+  for k, prime in primes { expect finished.remainders[0][0][k] == prime }
 }
 
 test "the moduli that are set up ahead are those of their primes" {
@@ -32,7 +32,7 @@ test "the batches come back in order, with their counts added up" {
     finish_on_all_cores(first_primes, finish_smallest),
   )
 
-  expect finished.set_aside == 2 * (width - 1)
+  expect finished.count_set_aside(first_primes) == 2 * (width - 1)
   expect finished.remainders.map(of_batch => Int(of_batch[0][0]))
     == [first_primes[0], first_primes[width]]
 }
@@ -60,7 +60,7 @@ test "a prime that's set aside for any of the parts is counted once" {
   }))
 
   finished = combined(primes, parts, (_, of_parts) => of_parts.map(of_part => of_part[0]))
-  expect finished.set_aside == 3
+  expect finished.count_set_aside(primes) == 3
   expect finished.remainders == List.filled(2, List<Lanes>.filled(3, [7; width]))
 }
 

@@ -140,6 +140,10 @@ pub fn Moduli.new(batch: [Prime]) -> Moduli {
   Moduli { primes, negated_inverses, one, radix }
 }
 
+// A batch's primes all differ, and its spare lanes repeat the first. So lane 1 has the same prime
+// as lane 0 just when it's spare.
+pub fn Moduli.has_one_prime(self) -> Bool { @primes[1] == @primes[0] }
+
 // Newton's method. An odd number is its own inverse to 3 bits, and each step doubles that.
 fn negated_inverse(odd: u32) -> u32 {
   proved require odd % 2 == 1

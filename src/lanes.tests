@@ -52,3 +52,8 @@ test "there's room for a whole run of products after the largest start" {
 test "spare lanes repeat the first prime" {
   expect Moduli.new(ends[3..5]).primes[..] == [3, 4, 3, 3, 3, 3, 3, 3].map(at => u64(ends[at]))
 }
+
+test "a lone prime is told from several" {
+  count = each(1..=width)
+  expect Moduli.new(ends[..count]).has_one_prime() == (count == 1)
+}

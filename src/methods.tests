@@ -49,7 +49,8 @@ test "no prime is lost or counted twice when the tiles hand over a determinant" 
   expect_each_as_if_alone(finished, matrix, (entries, moduli) => gauss.determinant(entries, moduli))
 
   // When both primes of the second batch have zeros, they swap rows together.
-  expect finished.set_aside == if set_aside == [8, 9] { 0 } else { set_aside.size }
+  expect finished.count_set_aside(first_primes)
+    == if set_aside == [8, 9] { 0 } else { set_aside.size }
 }
 
 test "no prime is lost or counted twice when the tiles hand over a polynomial" {
@@ -59,7 +60,8 @@ test "no prime is lost or counted twice when the tiles hand over a polynomial" {
 
   finished = characteristic_polynomial(matrix, first_primes)
   expect_each_as_if_alone(finished, matrix, hessenberg.eliminate)
-  expect finished.set_aside == if set_aside == [8, 9] { 0 } else { set_aside.size }
+  expect finished.count_set_aside(first_primes)
+    == if set_aside == [8, 9] { 0 } else { set_aside.size }
 }
 
 test "a prime that Krylov's method sets aside, and then can't finish, goes to Hessenberg's" {
@@ -78,7 +80,7 @@ test "a prime that Krylov's method sets aside, and then can't finish, goes to He
 
   finished = characteristic_polynomial(matrix, first_primes)
   expect_each_as_if_alone(finished, matrix, hessenberg.eliminate)
-  expect finished.set_aside == 1
+  expect finished.count_set_aside(first_primes) == 1
 }
 
 fn answer_for(goal: Goal, matrix: Matrix, primes: [Prime]) -> Finished {
@@ -106,7 +108,7 @@ test "no prime is lost or counted twice when a matrix is split into parts" {
     :polynomial => hessenberg.eliminate(entries, moduli)
   })
 
-  expect finished.set_aside == 2
+  expect finished.count_set_aside(first_primes) == 2
 }
 
 test "a factor that's taken out is put back, even if a prime divides it" {
