@@ -85,7 +85,7 @@ fn part_by_part(eliminations: any Eliminations, matrix: Matrix, primes: [Prime])
   proved require are_prime(primes)
   claim result.covers(primes)
 
-  parts.product(matrix, primes, part => try_in_order(eliminations, part, primes))
+  parts.product(matrix, primes, (part, its_primes) => try_in_order(eliminations, part, its_primes))
 }
 
 fn try_in_order(eliminations: any Eliminations, matrix: Matrix, primes: [Prime]) -> Progress {

@@ -16,12 +16,16 @@ pub type Progress = finished(Finished) | split(List<Matrix>)
 
 // Gives the matrix to `work_on`, and then each part of whatever that splits, until all of them are
 // finished. Returns the product of their answers.
-pub fn product(matrix: Matrix, primes: [Prime], work_on: fn(Matrix) -> Progress) -> Finished {
+pub fn product(
+  matrix: Matrix,
+  primes: [Prime],
+  work_on: fn(Matrix, [Prime]) -> Progress,
+) -> Finished {
   proved require are_prime(primes)
   claim result.covers(primes)
 
   var done = List<Finished>()
-  var waiting = match take work_on(matrix) {
+  var waiting = match take work_on(matrix, primes) {
     :finished(whole) => return whole
     :split(pieces) => pieces
   }
@@ -30,7 +34,7 @@ pub fn product(matrix: Matrix, primes: [Prime], work_on: fn(Matrix) -> Progress)
     // Each part is finished for all of the whole matrix's primes.
     invariant every finished in done { finished.covers(primes) }
 
-    match take work_on(part) {
+    match take work_on(part, primes) {
       :finished(finished) => done.push(finished)
       :split(pieces) => waiting.append(pieces)
     }

@@ -84,11 +84,11 @@ test "a matrix whose sums need fractions stays whole, and its nullity is given" 
 test "every piece is in the product, however often its part was split" {
   diagonal: List<Int> = [2, 3, 5, 7, 11, 13, 17]
   matrix = Matrix.filled_by(diagonal.size, (i, j) => Integer.of(Int(i == j) * diagonal[i]))
-  finished = product(matrix, first_primes[..1], part => {
+  finished = product(matrix, first_primes[..1], (part, primes) => {
     half = part.size() / 2
     if half == 0 {
       entries = Packed.of(part)
-      return :finished(batch.finish_in_turn(first_primes[..1], moduli => {
+      return :finished(batch.finish_in_turn(primes, moduli => {
         gauss.determinant(entries, moduli)
       }))
     }
