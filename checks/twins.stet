@@ -7,7 +7,7 @@ import ../support/numbers { parsed }
 pub type Rows = List<List<Int>>
 pub type Call = determinant | polynomial | is_singular | inverse
 
-fn time_of(call: Call, matrix: Matrix) -> Duration {
+pub fn time_of(call: Call, matrix: Matrix) -> Duration {
   start = Clock.monotonic()
   match call {
     :determinant => _ = primelanes.determinant(matrix)
