@@ -16,6 +16,4 @@
 - The primes are always the largest below 2^28, in order, and the elimination is chosen from the matrix alone, never by the machine or at random. So a matrix gives the same counts on every machine.
 - Lanes may eliminate a matrix's moments or its parts in place of its entries, and may reduce by a prime's reciprocal, so long as that's exact. Every prime up to the bound still gets its own lane.
 - `primes_set_aside` counts the zero pivots of whichever elimination finished the matrix, or found a solution's numerators. A zero that all the lanes still at work share doesn't count, since they swap rows together. If the matrix was split into parts, a prime counts once if it was set aside for any of them.
-- A solution or an inverse never needs fewer primes than A's determinant, even if B is zero or has no columns, with one exception. From 32 rows, it needs only the primes that it would without the factor that all of A's entries share. It's still refused with `OutOfPrimes` just when it would be with that factor left in.
-- A system is refused for the first of these that applies: B has the wrong number of rows, B's rows differ in length, the primes run out for A's determinant, A is singular, or the primes run out for the numerators. So a singular matrix whose own bound is too large gives `OutOfPrimes`, as its determinant does.
-- Rows and columns are counted from 0, in calls and in refusals.
+- A solution or an inverse never needs fewer primes than A's determinant, even if B is zero or has no columns, except that from 32 rows it needs only those that it would without the factor that all of A's entries share. It's still refused with `OutOfPrimes` just when it would be with that factor left in.
