@@ -302,6 +302,8 @@ fn solve_without_factor(matrix: Matrix, side: RightSide) -> Answer<Solution>
 
   Factored { factor, rest } =
     factored.for_solving(matrix, side) else return solve_as_given(matrix, side)
+
+  // This is the factor that the claim on `solve_as_given` asks for.
   spec shared = Whole { value: factor.value() }
   prove is_multiple(matrix, shared.value, rest)
   proof scaling.keeps_zero(matrix, factor.value(), rest)

@@ -182,6 +182,8 @@ pub fn attempt_on_all_cores(
 
   finish_on_all_cores(primes, moduli => {
     if eliminate(moduli) is some(outcome) { return outcome }
+
+    // A lone prime was set aside, unless it's all that the last batch has.
     is_whole_batch = primes.size % width == 1 and moduli.primes[0] == primes[primes.size - 1]
     if is_whole_batch or not moduli.has_one_prime() { fail Unsuitable {} }
     fallback(moduli)
@@ -344,9 +346,9 @@ inline fn Batch.new(primes: [Prime], take first: Outcome, earlier: LaneSet = 0) 
   spec var sources = List<Source>()
   for lane in 0..primes.size {
     invariant sources.size == lane and waiting.size <= lane
-
-    // Of the lanes so far, just those that this outcome set aside are waiting.
     invariant every k in waiting { k < lane and has_lane(first.set_aside, k) }
+
+    // Each lane so far has its source, and is waiting just if this outcome set it aside.
     invariant every k in 0..lane {
       sources[k] == Source { outcome: first, lane: k, was_set_aside: has_lane(set_aside, k) }
         and waiting.has(k) == has_lane(first.set_aside, k)

@@ -125,6 +125,4 @@ fn quotient(n: Integer, factor: Integer, divisor: Divisor) -> Integer {
 proof fn leaves_no_remainder(divided: division.Division, n: Int, factor: Int) {
   require divided.is_of(n.abs(), factor), divides(factor, n)
   claim divided.remainder.value() == 0
-
-  prove divides(factor, n.abs())
 }
